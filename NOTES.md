@@ -1,0 +1,44 @@
+# Notes
+
+## Open questions for the owner
+Each has the answer that the app goes by today.
+
+1. **Where does a travel day count?** At the place where you arrive.
+2. **Does what you've earned ever lapse, or stop at a limit?** No. Someone who puts a break off keeps earning, and what they have also lasts through a gap between postings.
+3. **May a break be taken before it's earned?** No. It may be approved ahead of time, if it will have been earned by its first day.
+4. **What if a correction or a transfer leaves an approved break unearned?** The break stands, both people are warned, and the shortfall is carried forward like any other fraction. An officer can cancel the break.
+5. **How long is a break?** The person asks for 1 to 30 days, and the officer judges it. The form suggests 7. Any break uses up exactly one whole.
+6. **Who confirms an officer's own stays?** Another officer or an admin, so an agency needs at least two such people.
+
+## Rules that must always hold
+1. Each day earns toward a break at one location only. Nobody has two confirmed stays on the same day.
+2. Days on a break earn nothing, and nobody has two breaks on the same day.
+3. A day at a location with a cycle of N days earns exactly 1/N of a break. Nothing is rounded, so leftover fractions carry forward exactly.
+4. Only confirmed stays earn, and only approved breaks use up what's earned.
+5. A break is only approved if it's fully earned by its first day, without taking from a break that's already approved.
+6. Staff see only their own stays, breaks and requests.
+7. Nobody confirms their own stay or approves their own break. Only an officer changes someone's record, and never their own.
+8. Nobody makes a request in someone else's name, and a request can't be altered once it's sent.
+9. Every change to a record goes in its history with who made it, and the history is never rewritten.
+10. Only an officer enters or changes a location, and a location is never removed.
+
+| Who | May see | May do |
+|-|-|-|
+| A visitor | The sign-in form | Sign in, or ask for a link to reset their password |
+| Staff | Their own record, and every location's cycle | Report a stay, request a break, ask to correct or remove either, withdraw a request that's waiting, and plan a transfer |
+| A benefits officer | Everyone's records, and the list of accounts | All that staff may. Enter locations and cycles. Decide other people's requests, and correct their records. Invite and disable staff |
+| An admin | The same as an officer | All that an officer may, and give out roles |
+
+## Other rules that you'd notice
+- Nobody joins by themselves, since where an agency works can be sensitive. An officer invites them.
+- The date of your next break is the first day that it could start, which is the day after you finish earning it.
+- Forecasts assume that a stay with no last day goes on. A stay that's confirmed for the future counts in them too.
+- A stay that begins during an earlier one is a transfer, and ends that one the day before. If it's a visit, the earlier stay resumes afterward.
+- A stay with no last day ends when your next confirmed stay begins. Any other overlap is refused.
+- A change of cycle applies from a date, and the days before it keep the old cycle. A cycle is 1 to 365 days, and a location may have none.
+- A break may be requested for dates that have passed, so that one that was already taken can be recorded. The officer is told so.
+- A new request is checked as if your waiting ones had been approved. A decision is checked against the confirmed record alone.
+- Declining a request, or correcting someone's record unasked, takes a reason, which they see.
+- A person can have 20 requests waiting. A withdrawn request leaves no trace.
+- Dates run from 2000 to 2099, and a new stay or break can't begin more than two years from now.
+- "Today" is the date on the reader's device. It moves countdowns and progress, but never the day on which a break is earned.
