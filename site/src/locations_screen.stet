@@ -1,0 +1,89 @@
+// The list of locations, to which officers add.
+import fields
+import icons { Icon }
+import extra/data_table { DataTable }
+import ../../share/location { Cycle, Location }
+import ../../src/account
+import ../../src/locations
+import ./layout { Field, FormButtons, FormDialog, Shell }
+import ./today
+
+data LocationRow { id: Text, name: Text, country: Text, cycle: Cycle? }
+
+LocationRow is fields.Fields
+
+fn LocationRow.new(id: Str, location: Location, day: Int) -> LocationRow {
+  place = location.place
+  LocationRow { id, name: place.name, country: place.country, cycle: location.cycle_on(day) }
+}
+
+view LocationsScreen() at "/locations" in Shell {
+  live me = await Server.account.me()
+  live locations = await Server.locations.all()
+  live rows = @locations.map((id, location) => LocationRow(id, location, today.day))
+  live columns = [
+    data_table.column("name", "Location"),
+    data_table.column("country", "Country"),
+    data_table.column("cycle", "Cycle"),
+  ]
+  live table = data_table.table(@rows, row => row.id, @columns, default_sort: "name")
+  var is_adding = false
+
+  <title>"Locations"</title>
+  <header>
+    <hgroup>
+      <h1>"Locations"</h1>
+      <p>
+        "A location's cycle is how many days there earn one break. Harder places earn it sooner."
+      </p>
+    </hgroup>
+    if @me.is_officer {
+      <button class="primary" on.click={@is_adding = true}>
+        <Icon name={icons.plus}/>"Add a location"
+      </button>
+    }
+  </header>
+  <DataTable table={@table} label="Locations" empty="No locations have been entered yet.">
+    view cell(row, field) {
+      match field {
+        "name" => <span class="place">{row.name}</span>
+        "cycle" => <CycleBadge cycle={row.cycle}/>
+        else => "{@table.cell_text(row, field)}"
+      }
+    }
+  </DataTable>
+  if @is_adding { <NewLocation on.close={@is_adding = false}/> }
+}
+
+pub view CycleBadge(cycle: Cycle?) {
+  if cycle is some(days) {
+    <span class="cycle badge primary">"Every {days.with_noun("day", "days")}"</span>
+  } else {
+    <span class="cycle badge">"No rest breaks"</span>
+  }
+}
+
+pub view CycleField() {
+  <Field
+    label="Days that earn a break"
+    name="cycle"
+    inputmode="numeric"
+    hint="Six weeks is 42. Leave it blank if days here earn nothing."
+  />
+}
+
+view NewLocation(on.close) {
+  <FormDialog title="New location" on.close={on.close()}>
+    <form
+      on.submit={
+        _ = await Server.locations.add(form)
+        on.close()
+      }
+    >
+      <Field label="Name" name="name" required autocomplete="off" autofocus/>
+      <Field label="Country" name="country" required autocomplete="off"/>
+      <CycleField/>
+      <FormButtons submit="Add location" on.cancel={on.close()}/>
+    </form>
+  </FormDialog>
+}
