@@ -31,5 +31,12 @@ pub fn Location.new(place: Place, cycle: Cycle?, set_by: Str) -> Location {
 }
 
 pub fn Location.cycle_on(self, day: Int) -> Cycle? {
+  // A setting holds from its own day until the next one's.
+  claim every i, setting in @settings {
+    if setting.from <= day and (i + 1 == @settings.size or day < @settings[i + 1].from) {
+      result == setting.cycle
+    }
+  }
+
   @settings.last_where(setting => setting.from <= day)?.cycle
 }

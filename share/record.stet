@@ -1,0 +1,55 @@
+// What's been confirmed about one person: where they've stayed, and their approved breaks.
+import json { Json }
+import ./days { Day, horizon }
+
+// Some days in a row, including both ends.
+pub data Span { first: Day, last: Day }
+  where first <= last, "The last day can't be before the first."
+
+// A stay that has no last day goes on until further notice.
+pub data Stay { location_id: Text, first: Day, last: Day? }
+  where first <= (last else first), "The last day can't be before the first."
+
+// Both lists are in order of date, and nothing in either overlaps. No code can build a record in
+// which a day is spent at two locations, or on two breaks.
+pub data Record { stays: List<Stay> = [], breaks: List<Span> = [] }
+  where are_in_turn(stays) and are_apart(breaks)
+
+pub Record is Json  // Whoever may see a record may see all of it.
+
+pub fn are_in_turn(stays: [Stay]) -> Bool {
+  every j in 0..stays.size {
+    every i in 0..j { stays[i].end() <= stays[j].first }
+  }
+}
+
+pub fn are_apart(breaks: [Span]) -> Bool {
+  every j in 0..breaks.size {
+    every i in 0..j { breaks[i].last < breaks[j].first }
+  }
+}
+
+pub fn Span.has(self, day: Int) -> Bool { @first <= day <= @last }
+pub fn Span.length(self) -> Int { @last - @first + 1 }
+pub fn Span.overlaps(self, other: Span) -> Bool { @first <= other.last and other.first <= @last }
+
+// The first day after the stay.
+pub fn Stay.end(self) -> Int {
+  if @last is some(last) { last + 1 } else { horizon }
+}
+
+pub fn Stay.has(self, day: Int) -> Bool { @first <= day < @end() }
+pub fn Stay.overlaps(self, other: Stay) -> Bool { @first < other.end() and other.first < @end() }
+
+pub fn Record.stay_on(self, day: Int) -> Stay? {
+  // No other stay has that day.
+  claim every stay in @stays {
+    if stay.has(day) { result == stay }
+  }
+
+  claim if result is some(found) { @stays.has(found) and found.has(day) }
+
+  @stays.first_where(stay => stay.has(day))
+}
+
+pub fn Record.break_on(self, day: Int) -> Span? { @breaks.first_where(span => span.has(day)) }
