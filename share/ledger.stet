@@ -5,10 +5,16 @@
 import ./credit { Credit, one_break, one_day }
 import ./days { Day, earliest_day, horizon }
 import ./location { Cycle, Locations }
-import ./record { Record, Span }
+import ./record { Record, Span, Stay }
 
 // A record, with the locations that give it its meaning.
 pub data Ledger { record: Record, locations: Locations }
+
+pub fn Ledger.place_of(self, stay: Stay) -> Text { @name_of(stay.location_id) }
+
+pub fn Ledger.name_of(self, location_id: Str) -> Text {
+  @locations.get(location_id)?.place.name else "an unknown location"
+}
 
 // What a day earns: nothing on a break or outside a stay, and otherwise one day of the cycle that
 // the stay's location has on that day.
@@ -121,6 +127,19 @@ pub fn Ledger.is_earned(self, position: Size) -> Bool {
   claim result == (@earned_until(@record.breaks[position].first) >= (position + 1) * one_break())
 
   @earned_before(@record.breaks[position].first).covers(Credit.breaks(position + 1))
+}
+
+// The first break that starts on or after this day and isn't earned in time.
+pub fn Ledger.first_unearned(self, from: Day) -> Span? {
+  claim (result is none) == (every i, span in @record.breaks {
+    span.first < from or @earned_until(span.first) >= (i + 1) * one_break()
+  })
+
+  for position, span in @record.breaks {
+    if span.first >= from and not @is_earned(position) { return span }
+  }
+
+  none
 }
 
 // The approved breaks that aren't fully earned, as after a correction or a transfer.

@@ -1,6 +1,6 @@
 // What's been confirmed about one person: where they've stayed, and their approved breaks.
 import json { Json }
-import ./days { Day, horizon }
+import ./days { Day, day_text, horizon, range_text }
 
 // Some days in a row, including both ends.
 pub data Span { first: Day, last: Day }
@@ -53,3 +53,14 @@ pub fn Record.stay_on(self, day: Int) -> Stay? {
 }
 
 pub fn Record.break_on(self, day: Int) -> Span? { @breaks.first_where(span => span.has(day)) }
+
+// The stay that's under way before this one, and would still be after it.
+pub fn Record.host_of(self, visit: Stay) -> Stay? {
+  @stays.first_where(stay => stay.first < visit.first and visit.end() < stay.end())
+}
+
+pub fn Span.dates(self) -> Text { range_text(@first, @last) }
+
+pub fn Stay.dates(self) -> Text {
+  if @last is some(last) { range_text(@first, last) } else { "{day_text(@first)} onward" }
+}

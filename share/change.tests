@@ -1,0 +1,121 @@
+import ./record
+import ./samples { Post, Step, day, generated_ledger, ledger_of, model_earned_before, span, stay }
+
+const in_juba = stay("Juba", "01-01")
+
+fn Ledger.after(self, change: Change) -> Ledger { change.applied_to(self) }
+fn Ledger.obstacle_to(self, change: Change) -> Text? { change.objection(self) }
+
+fn stays_after(stays: List<Stay>, change: Change) -> List<Stay> {
+  copy ledger_of(stays).after(change).record.stays
+}
+
+test "a transfer ends the earlier stay the day before" {
+  expect stays_after([in_juba], :add_stay(stay("Kabul", "01-21")))
+    == [stay("Juba", "01-01", "01-20"), stay("Kabul", "01-21")]
+}
+
+test "a travel day that's in both stays counts where it ends" {
+  expect stays_after([stay("Juba", "01-01", "01-21")], :add_stay(stay("Kabul", "01-21")))
+    == [stay("Juba", "01-01", "01-20"), stay("Kabul", "01-21")]
+}
+
+test "after a visit, the earlier stay resumes" {
+  visit = stay("Kabul", "01-10", "01-14")
+  expect stays_after([in_juba], :add_visit(visit))
+    == [stay("Juba", "01-01", "01-09"), visit, stay("Juba", "01-15")]
+  expect stays_after([], :add_visit(visit)) fails Obstacle.nowhere_to_return
+  expect stays_after(
+    [stay("Juba", "01-01", "01-14")],
+    :add_visit(visit),
+  ) fails Obstacle.nowhere_to_return
+}
+
+test "two transfers come to the same thing in either order" {
+  (kabul, goma) = (Change.add_stay(stay("Kabul", "02-01")), Change.add_stay(stay("Goma", "03-01")))
+  start = ledger_of([in_juba])
+  expect start.after(kabul).after(goma).record == start.after(goma).after(kabul).record
+}
+
+test "any other overlap is refused" {
+  kabul = stay("Kabul", "02-01", "02-28")
+  added = each(stay("Juba", "01-01", "02-01"), stay("Juba", "02-01"), kabul)
+  expect ledger_of([kabul]).obstacle_to(:add_stay(added))
+    == "That overlaps the stay in Kabul, 1–28 Feb 2027. A day counts at one location only."
+}
+
+test "a correction needs the stay to be as it was seen" {
+  ended = stay("Juba", "01-01", "01-31")
+  expect stays_after([in_juba], :correct_stay(in_juba, ended)) == [ended]
+  expect stays_after([ended], :correct_stay(in_juba, ended)) fails Obstacle.no_such_stay
+  expect stays_after([ended], :remove_stay(in_juba)) fails Obstacle.no_such_stay
+  expect stays_after([ended], :correct_stay(ended, ended)) fails Obstacle.nothing_changed
+  expect stays_after([], :add_stay(stay("Atlantis", "01-01"))) fails Obstacle.unknown_location
+}
+
+test "a break can start on the day that it's earned by, and no sooner" {
+  ledger = ledger_of([in_juba])
+  expect ledger.obstacle_to(:add_break(span("02-12", "02-18"))) is none
+  expect ledger.obstacle_to(:add_break(span("02-11", "02-18")))
+    == "Only 97% of a break is earned by that day."
+}
+
+test "a break can't overlap another, use what another needs, or go on too long" {
+  ledger = ledger_of([in_juba], [span("03-26", "04-01")])
+  expect ledger.after(:add_break(span("03-20", "03-26"))) fails Obstacle.overlaps_break(_)
+
+  // Two breaks are earned by 26 March, but only if no day before it is spent on one.
+  expect ledger.obstacle_to(:add_break(span("02-12", "02-12")))
+    == "That would leave the break of 26 Mar – 1 Apr 2027 unearned."
+  expect ledger.obstacle_to(:add_break(span("06-01", "06-30"))) is none
+  expect ledger.after(:add_break(span("06-01", "07-01"))) fails Obstacle.too_long
+}
+
+test "canceling a break gives back the break, and its days" {
+  taken = span("02-12", "02-18")
+  ledger = ledger_of([in_juba], [taken]).after(:cancel_break(taken))
+  expect ledger.balance_on(day("03-26")).fraction() == "2"
+  expect ledger.after(:cancel_break(taken)) fails Obstacle.no_such_break
+}
+
+test "a new stay gets its own days, and leaves earlier days and later stays alone" (
+  steps: [Step],
+  is_ongoing: Bool,
+  post: Post,
+  days_in: u8,
+  extra_days: u8?,
+  is_visit: Bool,
+) {
+  before = generated_ledger(steps, [], is_ongoing)
+  first = day("01-01") + days_in
+  added = Stay { location_id: post.id, first, last: extra_days.map(days => first + days % 40) }
+  after = before.after(if is_visit { :add_visit(added) } else { :add_stay(added) }) catch _ {
+    return
+  }
+
+  for on_day in day("01-01")..day("12-31") {
+    (was, now) = (before.record.stay_on(on_day), after.record.stay_on(on_day))
+    is_later_stay = was is some(other) and other.first > first
+    if on_day < first or is_later_stay or (is_visit and not added.has(on_day)) {
+      expect now?.location_id == was?.location_id
+    } else if on_day <= (added.last else first) {
+      expect now?.location_id == post.id
+    }
+  }
+}
+
+test "a break is accepted just when it's clear of the others, and they're all still earned" (
+  stays: [Step],
+  breaks: [Step],
+  days_in: u8,
+) {
+  ledger = generated_ledger(stays, breaks[..min(breaks.size, 2)], true)
+  added = Span { first: day("01-01") + days_in, last: day("01-03") + days_in }
+  all = (ledger.record.breaks + [added]).sorted_by(it => it.first)
+  is_fair = record.are_apart(all) and all.all(it => {
+    earned = model_earned_before(Record { stays: ledger.record.stays, breaks: all }, it.first)
+    it.first < added.first or earned >= 840 * all.count(other => other.first <= it.first)
+  })
+
+  expect (ledger.obstacle_to(:add_break(added)) is none) == is_fair
+}
