@@ -1,0 +1,67 @@
+import ./record
+import ./samples { Step, day, generated_ledger, ledger_of, span, stay }
+
+const in_juba = stay("Juba", "01-01")
+
+test "the next break is due, then earned, then approved, then under way" {
+  waiting = ledger_of([in_juba])
+  expect next_break(waiting, day("02-11")) == :due(day("02-12"))
+  expect next_break(waiting, day("02-12")) == :earned(day("02-12"))
+  expect next_break(waiting, day("03-01")) == :earned(day("02-12"))
+
+  taken = span("03-02", "03-08")
+  booked = ledger_of([in_juba], [taken])
+  expect next_break(booked, day("03-01")) == :approved(taken)
+  expect next_break(booked, day(each("03-02", "03-08"))) == :under_way(taken)
+
+  // The 18 days served after it was earned count toward the next.
+  expect next_break(booked, day("03-09")) == :due(day("04-02"))
+}
+
+test "a break that's approved far ahead doesn't hide those that come before it" {
+  ledger = ledger_of([in_juba], [span("12-20", "12-26")])
+  expect next_break(ledger, day("01-15")) == :due(day("02-12"))
+}
+
+test "a break waits for days that earn nothing, if a later break needs the others" {
+  stays = [stay("Kabul", "01-01", "02-25"), stay("Geneva", "02-26")]
+  ledger = ledger_of(stays, [span("04-01", "04-07")])
+  expect next_break(ledger, day("01-15")) == :due(day("02-26"))
+}
+
+test "no break is in sight if the stays end before one is earned" {
+  stays = each(List<record.Stay>(), [stay("Juba", "01-01", "02-10")], [stay("Geneva", "01-01")])
+  expect next_break(ledger_of(stays), day("02-01")) == :not_in_sight
+  expect coming_breaks(ledger_of(stays), day("02-01"), 3).is_empty()
+}
+
+test "later breaks allow for the days spent on earlier ones" {
+  coming = coming_breaks(ledger_of([in_juba], [span("02-15", "02-17")]), day("02-01"), 3)
+  expect coming.map(it => it.span.dates())
+    == ["15–17 Feb 2027", "29 Mar – 4 Apr 2027", "17–23 May 2027"]
+  expect coming.map(it => it.is_approved) == [true, false, false]
+}
+
+test "a forecast stops at the end of the calendar" {
+  expect coming_breaks(ledger_of([in_juba]), latest_day, 3).size == 1
+}
+
+test "a break that's due can be approved for that day, and for no day sooner" (
+  stays: [Step],
+  breaks: [Step],
+  is_ongoing: Bool,
+  days_in: u8,
+) {
+  ledger = generated_ledger(stays, breaks[..min(breaks.size, 3)], is_ongoing)
+  today = day("01-01") + days_in
+  start = next_due(ledger, today)?.start
+  if start is some(first) {
+    expect Change.add_break(usual_span(first)).objection(ledger) is none
+  }
+
+  for sooner in today..(start else today + 200) {
+    expect Change.add_break(usual_span(sooner)).objection(ledger) is not none
+  }
+
+  expect coming_breaks(ledger, today, 3).size <= 3
+}
