@@ -51,6 +51,25 @@ pub fn Change.applied_to(self, ledger: Ledger) -> Ledger {
   }
 }
 
+// The ledger as it would be if each of these that can be made were made, in turn.
+pub fn all_applied(changes: [Change], ledger: Ledger) -> Ledger {
+  var changed = copy ledger
+  for change in changes {
+    changed = change.applied_to(changed) catch _ { continue }
+  }
+
+  changed
+}
+
+// The first day of the stay or the break that this brings in, if it brings one in.
+pub fn Change.first_day(self) -> Int? {
+  match self {
+    :add_stay(stay) | :add_visit(stay) | :correct_stay(_, stay) => stay.first
+    :add_break(span) => span.first
+    :remove_stay(_) | :cancel_break(_) => none
+  }
+}
+
 // ## Stays
 
 fn with_stay(ledger: Ledger, added: Stay, returns: Bool = false) -> Ledger {
@@ -87,7 +106,10 @@ fn without_stay(ledger: Ledger, removed: Stay) -> Ledger {
 }
 
 fn with_stays(ledger: Ledger, take stays: List<Stay>) -> Ledger {
-  Ledger { ..ledger, record: Record { stays, breaks: ledger.record.breaks } }
+  Ledger {
+    record: Record { stays, breaks: copy ledger.record.breaks },
+    locations: ledger.locations,
+  }
 }
 
 // ## Breaks
@@ -98,7 +120,7 @@ fn with_break(ledger: Ledger, added: Span) -> Ledger {
     fail Obstacle.overlaps_break(other)
   }
 
-  changed = with_breaks(ledger, (ledger.record.breaks + [added]).sorted_by(span => span.first))
+  changed = with_breaks(ledger, (copy ledger.record.breaks + [added]).sorted_by(span => span.first))
   unearned = changed.first_unearned(added.first) else return changed
   if unearned != added { fail Obstacle.takes_from(unearned) }
   fail Obstacle.not_earned(ledger.balance_on(added.first).percent())
@@ -110,7 +132,7 @@ fn without_break(ledger: Ledger, canceled: Span) -> Ledger {
 }
 
 fn with_breaks(ledger: Ledger, take breaks: List<Span>) -> Ledger {
-  Ledger { ..ledger, record: Record { stays: ledger.record.stays, breaks } }
+  Ledger { record: Record { stays: copy ledger.record.stays, breaks }, locations: ledger.locations }
 }
 
 // ## In words

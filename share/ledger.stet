@@ -7,8 +7,8 @@ import ./days { Day, earliest_day, horizon }
 import ./location { Cycle, Locations }
 import ./record { Record, Span, Stay }
 
-// A record, with the locations that give it its meaning.
-pub data Ledger { record: Record, locations: Locations }
+// A record, with the locations that give it its meaning. Many ledgers can share those.
+pub data Ledger { record: Record, locations: Frozen<Locations> }
 
 pub fn Ledger.place_of(self, stay: Stay) -> Text { @name_of(stay.location_id) }
 

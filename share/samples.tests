@@ -34,12 +34,18 @@ pub fn sample_locations() -> Locations {
 }
 
 pub fn ledger_of(stays: List<Stay>, breaks: List<Span> = []) -> Ledger {
-  Ledger { record: Record { stays, breaks }, locations: sample_locations() }
+  Ledger { record: Record { stays, breaks }, locations: Frozen.of(sample_locations()) }
 }
 
 // ## Generated records, and a slow model to check them by
 
-pub table Post | id: Str { kabul | "Kabul"; juba | "Juba"; geneva | "Geneva"; goma | "Goma" }
+pub table Post | id: Str {
+  kabul        | "Kabul"
+  juba         | "Juba"
+  geneva       | "Geneva"
+  goma         | "Goma"
+}
+
 pub type Gap = Int where 0 <= it <= 60
 
 // A stay or a break, which begins `gap` days after the one before it ends.
@@ -51,7 +57,11 @@ pub fn generated_ledger(stay_steps: [Step], break_steps: [Step], is_ongoing: Boo
     first = next + step.gap % 3 * step.gap
     next = first + step.extra_days + 1
     is_open = is_ongoing and i + 1 == min(stay_steps.size, 6)
-    stays.push(Stay { location_id: step.post.id, first, last: if is_open { none } else { next - 1 } })
+    stays.push(Stay {
+      location_id: step.post.id,
+      first,
+      last: if is_open { none } else { next - 1 },
+    })
   }
 
   next = day("01-01")

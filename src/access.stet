@@ -1,5 +1,40 @@
-// Who may see and do what. Queries and mutations don't test the user themselves.
+// Who may see and do what. Queries and mutations get their private rows from these functions, and
+// don't test the user themselves.
+import calls
 import server/backend { User }
+import server/private_rows { Private }
+import ../share/record { Record }
 import ./roles { Role }
+import ./state { Request, State }
 
 pub fn is_officer(user: User) -> Bool { user.role >= Role.officer.rank() }
+
+// The only way into a private row.
+pub fn open<T: Copy>(user: User, stored: Private<T>) -> T {
+  claim if succeeds { stored.owner == user.id or user.role >= Role.officer.rank() }
+
+  check_may_see(user, stored.owner)
+  copy (stored.read(private_rows.read_as(stored.owner)) else panic("it's read as its owner"))
+}
+
+// Staff get the same answer for a colleague as for someone who doesn't exist.
+fn check_may_see(user: User, person_id: Str) {
+  if person_id != user.id and not is_officer(user) { fail calls.not_found() }
+}
+
+pub fn name(db: State, user: User, person_id: Str) -> Text {
+  check_may_see(user, person_id)
+  db.names.get(person_id) else fail calls.not_found()
+}
+
+// A record is empty until its first stay is confirmed.
+pub fn record(db: State, user: User, person_id: Str) -> Record {
+  check_may_see(user, person_id)
+  open(user, db.records.get(person_id) else return Record {})
+}
+
+// A person's waiting requests with their ids, oldest first.
+pub fn requests(db: State, user: User, person_id: Str) -> List<(Text, Request)> {
+  check_may_see(user, person_id)
+  db.requests.all().under(person_id).to_list().map(((key, stored)) => (key.1, open(user, stored)))
+}

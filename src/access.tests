@@ -1,15 +1,18 @@
 import server/access_test { Customer }
 import server/scenarios { anonymous }
 import server/two_worlds
+import ../share/samples { stay }
 import ./account { joined, signed_in }
+import ./locations { add_location }
 import ./main { play }
 import ./people { invited }
+import ./requests { ask }
 
 // This fails if a user can see or change what's another's, or use what's only for staff. It finds
 // each export by itself, so only what is meant to be shared is listed.
 test "each route keeps users apart" with scenarios {
   set_time_limit(5m)
-  access_test.run(play, set_up_users, [
+  access_test.run(play_with_juba, set_up_users, [
     :shared("/_calls/account/join"),
     :shared("/_calls/reset/*"),
     :shared("/_calls/locations/all"),
@@ -23,12 +26,20 @@ test "only officers can tell what someone's email address is" with scenarios {
   set_time_limit(5m)
   two_worlds.run(play, worlds => {
     (admin, (bo, _)) = (signed_in("admin"), invited("bo"))
+    _ = ask(bo, :add_stay(stay(add_location(admin, "Juba", "South Sudan", 42), "01-01")))
     _ = worlds.secretly_either(
       owner: admin,
       outsiders: [bo, anonymous()],
       () => admin.post_call(Server.people.invite("Ann", "ann@example.com", :staff)),
       () => admin.post_call(Server.people.invite("Ann", "amy@example.com", :staff)),
     )
+  })
+}
+
+fn play_with_juba(scene: fn()) {
+  play(() => {
+    _ = add_location(signed_in("admin"), "Juba", "South Sudan", 42)
+    scene()
   })
 }
 
@@ -45,6 +56,9 @@ fn set_up_users(name: Str) -> Customer {
   expect signed_out.post("/_calls/sign_out", "").status() == 204
   ((clerk, _), (leaver, leaver_id)) =
     (invited("clerk-{name}", :officer), invited("left-{name}", :officer))
+  juba = copy admin.send(Server.locations.all()).keys()[0]
+  _ = ask(user, :add_stay(stay(juba, "01-01")), note: "Sent by {name}")
+  _ = ask(leaver, :add_stay(stay(juba, "01-01")))
   Customer {
     people: [user],
     staff: [copy admin, copy clerk],  // They may see every user's data.

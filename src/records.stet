@@ -1,0 +1,37 @@
+// Reading a person's file. The page works out its figures from that, by the rules in share/.
+import server/backend { User }
+import ../share/change { Change }
+import ../share/ledger { Ledger }
+import ../share/record { Record }
+import ./access
+import ./state { State }
+
+pub data Waiting { key id: Text, change: Change, note: Text, sent: Moment }
+
+pub data PersonFile { name: Text, record: Record, waiting: List<Waiting> }
+
+export query mine(user: User, db: State) -> PersonFile { file_of(db, user, user.id) }
+
+fn file_of(db: State, user: User, person_id: Str) -> PersonFile {
+  PersonFile {
+    name: access.name(db, user, person_id),
+    record: access.record(db, user, person_id),
+    waiting: waiting_of(db, user, person_id),
+  }
+}
+
+pub fn ledger_of(db: State, user: User, person_id: Str) -> Ledger {
+  Ledger {
+    record: access.record(db, user, person_id),
+    locations: Frozen.of(db.locations.all().to_map()),
+  }
+}
+
+pub fn waiting_of(db: State, user: User, person_id: Str) -> List<Waiting> {
+  access.requests(db, user, person_id).map(((id, request)) => Waiting {
+    id,
+    change: request.change,
+    note: request.note,
+    sent: request.sent,
+  })
+}

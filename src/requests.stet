@@ -1,0 +1,49 @@
+// What people ask for: a stay to be confirmed, a break to be approved, or either to be put right.
+// Nothing here changes a record.
+import calls
+import time
+import server/backend { Tx, User }
+import server/private_rows { Private }
+import ../share/change { Change, all_applied }
+import ./records
+import ./state { Request, State }
+
+pub type Note = state.Note
+
+const most_waiting = 20
+const furthest_ahead = 731  // Two years, which catches a mistyped year.
+
+// Returns the request's id.
+export mutation send(user: User, edit db: State, edit tx: Tx, change: Change, note: Note) -> Text {
+  waiting = records.waiting_of(db, user, user.id).map(request => request.change)
+  if waiting.size >= most_waiting {
+    fail calls.invalid(
+      "You have {most_waiting} requests waiting. Withdraw one, or wait for a decision."
+    )
+  }
+
+  check_not_far_ahead(change, tx.now)
+  confirmed = records.ledger_of(db, user, user.id)
+  if change.objection(all_applied(waiting, confirmed)) is some(objection) {
+    if change.objection(confirmed) is not none { fail calls.invalid(objection) }
+    fail calls.invalid("That clashes with a request that you have waiting. {objection}")
+  }
+
+  id = tx.new_id()
+  db.requests.insert((user.id, id), Private(user.id, Request { change, note, sent: tx.now }))
+  id
+}
+
+export mutation withdraw(user: User, edit db: State, id: Text) {
+  if not db.requests.has((user.id, id)) {
+    fail calls.not_found("That request has already been decided or withdrawn.")
+  }
+
+  db.requests.remove((user.id, id))
+}
+
+pub fn check_not_far_ahead(change: Change, now: Moment) {
+  if change.first_day() is some(first) and first > time.date(now).day_number() + furthest_ahead {
+    fail calls.invalid("That's more than two years from now. Check the year.", field: "first")
+  }
+}
