@@ -1,11 +1,11 @@
 // Who may see and do what. Queries and mutations get their private rows from these functions, and
 // don't test the user themselves.
 import calls
-import server/backend { User }
+import server/backend { Tx, User }
 import server/private_rows { Private }
 import ../share/record { Record }
 import ./roles { Role }
-import ./state { Request, State }
+import ./state { Decision, Request, State }
 
 pub fn is_officer(user: User) -> Bool { user.role >= Role.officer.rank() }
 
@@ -37,4 +37,29 @@ pub fn record(db: State, user: User, person_id: Str) -> Record {
 pub fn requests(db: State, user: User, person_id: Str) -> List<(Text, Request)> {
   check_may_see(user, person_id)
   db.requests.all().under(person_id).to_list().map(((key, stored)) => (key.1, open(user, stored)))
+}
+
+// The decisions about a person with their ids, newest first.
+pub fn history(db: State, user: User, person_id: Str) -> List<(Text, Decision)> {
+  check_may_see(user, person_id)
+  newest_first = db.history.all().under(person_id).reversed()
+  newest_first.to_list().map(((key, stored)) => (key.1, open(user, stored)))
+}
+
+pub fn may_decide(user_id: Str, rank: Int, person_id: Str) -> Bool {
+  rank >= Role.officer.rank() and person_id != user_id
+}
+
+// This goes by `tx`, as State's rules do, so that they can be proved.
+pub fn check_may_decide(tx: Tx, person_id: Str) {
+  if not may_decide(tx.user_id, tx.role, person_id) {
+    fail calls.forbidden("Another officer has to decide on your own stays and breaks.")
+  }
+}
+
+pub fn request_to_decide(db: State, user: User, tx: Tx, person_id: Str, id: Str) -> Request {
+  check_may_decide(tx, person_id)
+  stored = db.requests.get((person_id, id))
+    else fail calls.not_found("That request has already been decided or withdrawn.")
+  open(user, stored)
 }

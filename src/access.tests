@@ -1,8 +1,9 @@
 import server/access_test { Customer }
 import server/scenarios { anonymous }
 import server/two_worlds
-import ../share/samples { stay }
+import ../share/samples { span, stay }
 import ./account { joined, signed_in }
+import ./decisions { grant }
 import ./locations { add_location }
 import ./main { play }
 import ./people { invited }
@@ -57,12 +58,13 @@ fn set_up_users(name: Str) -> Customer {
   ((clerk, _), (leaver, leaver_id)) =
     (invited("clerk-{name}", :officer), invited("left-{name}", :officer))
   juba = copy admin.send(Server.locations.all()).keys()[0]
-  _ = ask(user, :add_stay(stay(juba, "01-01")), note: "Sent by {name}")
+  grant(user, :add_stay(stay(juba, "01-01")))
+  _ = ask(user, :add_break(span("03-08", "03-14")), note: "Sent by {name}")
   _ = ask(leaver, :add_stay(stay(juba, "01-01")))
   Customer {
     people: [user],
     staff: [copy admin, copy clerk],  // They may see every user's data.
-    staff_only: ["/_calls/people/*", "/_calls/locations/add"],
+    staff_only: ["/_calls/people/*", "/_calls/decisions/*", "/_calls/locations/add"],
     refused: [(signed_out, "/_calls/account/me"), (clerk, only_for_admins)],
     leavers: [(leaver, admin.new_call(Server.people.set_disabled(leaver_id, true)))],
   }

@@ -17,8 +17,9 @@ import ./people
 import ./routes
 import ./state { database }
 
-// Nothing else can look inside a saved record or request. This doesn't cover a copy of one.
-claim never uses private_rows.read_as except [access.open]
+// Nothing else can look inside a saved record, request or decision. This doesn't cover a copy of
+// one.
+claim never uses private_rows.read_as except [access.open, state.State.rules]
 
 fn main() {
   system.private_file_modes()  // so that this machine's other users can't read what it saves

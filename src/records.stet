@@ -4,11 +4,25 @@ import ../share/change { Change }
 import ../share/ledger { Ledger }
 import ../share/record { Record }
 import ./access
+import ./account
 import ./state { State }
 
 pub data Waiting { key id: Text, change: Change, note: Text, sent: Moment }
 
-pub data PersonFile { name: Text, record: Record, waiting: List<Waiting> }
+pub type Verdict = state.Verdict
+
+pub data Decided {
+  key id: Text,
+  change: Change,
+  note: Text,
+  verdict: Verdict,
+  reason: Text,
+  officer: Text,
+  made: Moment,
+}
+
+// `history` is newest first.
+pub data PersonFile { name: Text, record: Record, waiting: List<Waiting>, history: List<Decided> }
 
 export query mine(user: User, db: State) -> PersonFile { file_of(db, user, user.id) }
 
@@ -17,14 +31,12 @@ fn file_of(db: State, user: User, person_id: Str) -> PersonFile {
     name: access.name(db, user, person_id),
     record: access.record(db, user, person_id),
     waiting: waiting_of(db, user, person_id),
+    history: history_of(db, user, person_id),
   }
 }
 
 pub fn ledger_of(db: State, user: User, person_id: Str) -> Ledger {
-  Ledger {
-    record: access.record(db, user, person_id),
-    locations: Frozen.of(db.locations.all().to_map()),
-  }
+  db.ledger_for(access.record(db, user, person_id))
 }
 
 pub fn waiting_of(db: State, user: User, person_id: Str) -> List<Waiting> {
@@ -33,5 +45,17 @@ pub fn waiting_of(db: State, user: User, person_id: Str) -> List<Waiting> {
     change: request.change,
     note: request.note,
     sent: request.sent,
+  })
+}
+
+fn history_of(db: State, user: User, person_id: Str) -> List<Decided> {
+  access.history(db, user, person_id).map(((id, decision)) => Decided {
+    id,
+    change: decision.change,
+    note: decision.note,
+    verdict: decision.verdict,
+    reason: decision.reason,
+    officer: account.name_of(db, decision.officer_id),
+    made: decision.made,
   })
 }

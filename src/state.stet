@@ -5,6 +5,7 @@ import server/private_rows { Private }
 import server/saved_state
 import server/store
 import ../share/change { Change }
+import ../share/ledger { Ledger }
 import ../share/location { Location }
 import ../share/record { Record }
 import ./roles { Role }
@@ -18,6 +19,19 @@ pub type Note = Text where it.char_count() <= 500, "Keep it to 500 characters."
 // A change to their own record that someone has asked for, and that's waiting for an officer.
 pub data Request { change: Change, note: Note, sent: Moment }
 
+// An officer who changes a record without being asked has `corrected` it.
+pub type Verdict = approved | declined | corrected
+
+// A line of a person's history. The note is the person's, and the reason is the officer's.
+pub data Decision {
+  change: Change,
+  note: Note,
+  verdict: Verdict,
+  reason: Note,
+  officer_id: Text,
+  made: Moment,
+}
+
 // A private row's owner is the person whom it's about, whose id also begins its key.
 pub type State {
   // By user id. Show these to others, and not email addresses.
@@ -25,9 +39,14 @@ pub type State {
   pub locations: store.Table<Text, Location> = store.Table(),  // by id
   pub records: store.Table<Text, Private<Record>> = store.Table(),
   pub requests: store.Table<(Text, Text), Private<Request>> = store.Table(),
+  pub history: store.Table<(Text, Text), Private<Decision>> = store.Table(),
 }
 
 pub State is store.Tables
+
+pub fn State.ledger_for(self, take record: Record) -> Ledger {
+  Ledger { record, locations: Frozen.of(@locations.all().to_map()) }
+}
 
 pub const database = saved_state.Database<State>.new()
 
@@ -49,7 +68,7 @@ pub State is saved_state.Stored {
   // This runs after every change, whichever mutation, job or sign-up made it. If a rule is broken,
   // nothing is saved. state.tests breaks each one on purpose.
   fn rules(before: State, after: State, edit tx: saved_state.Tx) {
-    State { names, locations, records, requests } = after
+    State { names, locations, records, requests, history } = after
     is_officer = tx.role >= Role.officer.rank()
 
     only_own_name = names.all_changes(before.names, (member_id, _, _) => member_id == tx.user_id)
@@ -79,16 +98,57 @@ pub State is saved_state.Stored {
     kept_requests =
       tx.keeps_rule("a request is made in one's own name, and never altered", own_requests)
     proved require kept_requests
+
+    is_only_added_to = history.all_changes(before.history, (key, old_line, _) => {
+      old_line is none and is_officer and key.0 != tx.user_id
+    })
+
+    kept_history = tx.keeps_rule(
+      "only another officer adds to a history, and nobody rewrites it",
+      is_only_added_to,
+    )
+    proved require kept_history
+
+    is_signed = history.all_changes(before.history, (_, _, line) => {
+      inside(line)?.officer_id == tx.user_id
+    })
+
+    tx.guard_rule("a decision is saved in the name of whoever made it", is_signed)
+
+    // A record can only take a step that share/change.stet allows, so this is also what stops a
+    // break that isn't earned.
+    is_accounted_for = records.all_changes(before.records, (person_id, old_record, new_record) => {
+      if history.count_under(person_id) == before.history.count_under(person_id) { return false }
+      newest = history.all().under(person_id).reversed().limit(1).values()
+      decision = inside(newest.first()) else return false
+      changed = decision.change.applied_to(
+        after.ledger_for(inside(old_record) else Record {})
+      ) catch _ {
+        return false
+      }
+
+      decision.verdict != :declined and inside(new_record) == changed.record
+    })
+
+    tx.guard_rule("a record changes just as its history says", is_accounted_for)
   }
 
   fn invariants(before: State, after: State, edit checks: saved_state.Checks) {
-    State { records, requests, .. } = after
+    State { records, requests, history, .. } = after
     is_filed_right = records.all_changes(
       before.records,
       (id, _, row) => row is none or row?.owner == id,
-    ) and requests.all_changes(before.requests, (key, _, row) => row is none or row?.owner == key.0)
+    )
+      and requests.all_changes(before.requests, (key, _, row) => row is none or row?.owner == key.0)
+      and history.all_changes(before.history, (key, _, row) => row is none or row?.owner == key.0)
     kept_filing =
       checks.keeps_rule("a private row belongs to the person it's about", is_filed_right)
     proved require kept_filing
   }
+}
+
+// Only the rules may call this, as a claim in main.stet checks.
+fn inside<T: Copy>(stored: Private<T>?) -> T? {
+  row = try stored
+  copy try row.read(private_rows.read_as(row.owner))
 }

@@ -1,0 +1,18 @@
+// What a change does besides what it says, which is shown to whoever asks for it or decides on it.
+import ./change { Change }
+import ./ledger { Ledger }
+import ./record { Span, Stay }
+
+// The stays that go and those that take their place, and the approved breaks that lose their cover.
+pub data Effect { removed: List<Stay> = [], added: List<Stay> = [], unearned: List<Span> = [] }
+
+// A change that can't be made has no effect.
+pub fn Effect.new(change: Change, before: Ledger) -> Effect {
+  after = change.applied_to(before) catch _ { return Effect {} }
+  already_unearned = before.unearned_breaks()
+  Effect {
+    removed: before.record.stays.filter(stay => not after.record.stays.has(stay)),
+    added: after.record.stays.filter(stay => not before.record.stays.has(stay)),
+    unearned: after.unearned_breaks().filter(span => not already_unearned.has(span)),
+  }
+}

@@ -1,0 +1,90 @@
+// What officers decide. These are the only mutations that change a record.
+import calls { Seen }
+import server/backend { Staff, Tx, User }
+import server/private_rows { Private }
+import ../share/change { Change }
+import ../share/effect { Effect }
+import ../share/record { Record }
+import ./access
+import ./records { Waiting }
+import ./state { Decision, Note, Request, State, Verdict }
+
+pub type Reason = Text
+  where not it.is_blank() and it.char_count() <= 500, "Give a reason, in up to 500 characters."
+
+// Someone who has requests waiting.
+pub data Applicant {
+  key id: Text,
+  name: Text,
+  record: Record,
+  waiting: List<Waiting>,
+  may_decide: Bool,
+}
+
+// A request, and what the officer was shown that it would do. A request can't be altered, but its
+// effect changes with the record.
+pub data Proposal { person_id: Text, request_id: Text, effect: Effect }
+
+// Whoever has waited longest comes first.
+export query queue(officer: Staff, db: State) -> List<Applicant> {
+  user = User.of_staff(officer)
+  var applicants = List<Applicant>()
+  for id in Set.of(db.requests.all().keys().map(key => key.0)) {
+    applicants.push(Applicant {
+      id,
+      name: access.name(db, user, id),
+      record: access.record(db, user, id),
+      waiting: records.waiting_of(db, user, id),
+      may_decide: access.may_decide(user.id, user.role, id),
+    })
+  }
+
+  applicants.sorted_by(applicant => applicant.waiting[0].id[..])
+}
+
+export mutation approve(officer: Staff, edit db: State, edit tx: Tx, seen: Seen<Proposal>) {
+  (user, person_id, id) = (User.of_staff(officer), seen.value.person_id, seen.value.request_id)
+  request = access.request_to_decide(db, user, tx, person_id, id)
+  effect = Effect(request.change, records.ledger_of(db, user, person_id))
+
+  // This comes first, since its refusal says more than that something has changed.
+  make_change(edit db, user, person_id, request.change)
+  seen.check_unchanged(Proposal { person_id, request_id: id, effect })
+  db.requests.remove((person_id, id))
+  add_to_history(edit db, edit tx, person_id, request, :approved, "")
+}
+
+export mutation decline(
+  officer: Staff,
+  edit db: State,
+  edit tx: Tx,
+  person_id: Text,
+  id: Text,
+  reason: Reason,
+) {
+  request = access.request_to_decide(db, User.of_staff(officer), tx, person_id, id)
+  db.requests.remove((person_id, id))
+  add_to_history(edit db, edit tx, person_id, request, :declined, reason)
+}
+
+fn make_change(edit db: State, user: User, person_id: Str, change: Change) {
+  ledger = records.ledger_of(db, user, person_id)
+  changed = change.applied_to(ledger) catch obstacle {
+    fail calls.invalid(obstacle.explained(ledger))
+  }
+
+  db.records.put(person_id, Private(person_id, changed.record))
+}
+
+fn add_to_history(
+  edit db: State,
+  edit tx: Tx,
+  person_id: Str,
+  request: Request,
+  verdict: Verdict,
+  reason: Note,
+) {
+  Request { change, note, .. } = request
+  decision = Decision { change, note, verdict, reason, officer_id: tx.user_id, made: tx.now }
+  db.history.insert((person_id, tx.new_id()), Private(person_id, decision))
+}

@@ -1,0 +1,147 @@
+import calls { ExportCall }
+import tasks
+import server/scenarios { TestClient }
+import ../share/ledger { Ledger }
+import ../share/samples { span, stay }
+import ./account { joined, signed_in }
+import ./locations { add_location }
+import ./main { play }
+import ./people { invited }
+import ./requests { ask }
+
+with scenarios
+
+// The call that Approve would send, from a queue that's loaded now.
+pub fn approval(request_id: Str) -> ExportCall<()> {
+  admin = signed_in("admin")
+  locations = Frozen.of(admin.send(Server.locations.all()))
+  for person in admin.send(Server.decisions.queue()) {
+    request = person.waiting.first_where(it => it.id == request_id) else continue
+    effect = Effect(request.change, Ledger { record: person.record, locations })
+    return Server.decisions.approve(Seen.of(Proposal { person_id: person.id, request_id, effect }))
+  }
+
+  panic("that request isn't waiting")
+}
+
+// Has someone ask for a change, and the admin approve it.
+pub fn grant(person: TestClient, change: Change) {
+  signed_in("admin").send(approval(ask(person, change)))
+}
+
+fn record_of(person: TestClient) -> Record { copy person.send(Server.records.mine()).record }
+
+// Returns the ids of Juba and Kabul.
+pub fn add_posts() -> (Text, Text) {
+  admin = signed_in("admin")
+  (add_location(admin, "Juba", "South Sudan", 42), add_location(admin, "Kabul", "Afghanistan", 28))
+}
+
+test "an approval changes the record, a refusal doesn't, and both go in the history" {
+  play(() => {
+    ((ann, ann_id), (olga, _), (juba, _)) = (invited("ann"), invited("olga", :officer), add_posts())
+    olga.send(approval(ask(ann, :add_stay(stay(juba, "01-01")))))
+    id = ask(ann, :add_break(span("03-08", "03-14")))
+    olga.send(Server.decisions.decline(ann_id, id, "No cover that week"))
+
+    file = ann.send(Server.records.mine())
+    expect file.record == Record { stays: [stay(juba, "01-01")] } and file.waiting.is_empty()
+    expect file.history.map(it => "{it.verdict.name} by {it.officer}: {it.reason}")
+      == ["declined by olga: No cover that week", "approved by olga: "]
+  })
+}
+
+test "nobody confirms their own stay or approves their own break, whatever their role" {
+  play(() => {
+    ((me, my_id), (juba, _)) = (invited("me", each(:staff, :officer, :admin)), add_posts())
+    for change in [Change.add_stay(stay(juba, "01-01")), :add_break(span("03-08", "03-14"))] {
+      (before, id) = (record_of(me), ask(me, change))
+      expect me.send(approval(id)) fails e and e.kind is :forbidden
+      expect me.send(Server.decisions.decline(my_id, id, "No")) fails e and e.kind is :forbidden
+      expect record_of(me) == before
+      signed_in("admin").send(approval(id))
+    }
+  })
+}
+
+test "staff can't see the queue, or decide for a colleague" {
+  play(() => {
+    (ann, bo, (juba, _)) = (joined("ann"), joined("bo"), add_posts())
+    id = ask(ann, :add_stay(stay(juba, "01-01")))
+    expect bo.send(Server.decisions.queue()) fails e and e.kind is :forbidden
+    expect bo.send(approval(id)) fails e and e.kind is :forbidden
+  })
+}
+
+test "a break can't be approved until the stay that earns it is confirmed" {
+  play(() => {
+    (ann, admin, (juba, _)) = (joined("ann"), signed_in("admin"), add_posts())
+    stay_id = ask(ann, :add_stay(stay(juba, "01-01")))
+    break_id = ask(ann, :add_break(span("03-08", "03-14")))
+    expect admin.send(approval(break_id)) fails e and e.message.starts_with("Only 0%")
+    admin.send(approval(stay_id))
+    admin.send(approval(break_id))
+    expect record_of(ann).breaks == [span("03-08", "03-14")]
+  })
+}
+
+test "an approval is refused if it would now do more than the officer was shown" {
+  play(() => {
+    (ann, admin, (juba, kabul)) = (joined("ann"), signed_in("admin"), add_posts())
+    first = ask(ann, :add_stay(stay(juba, "01-01")))
+    second = ask(ann, :add_stay(stay(kabul, "02-01")))
+    stale = approval(second)
+    admin.send(approval(first))
+    expect admin.send(stale) fails e and e.code == "changed_elsewhere"
+    admin.send(approval(second))
+    expect record_of(ann).stays == [stay(juba, "01-01", "01-31"), stay(kabul, "02-01")]
+  })
+}
+
+test "when an approval, a refusal and a withdrawal race, just one of them happens" {
+  play(() => {
+    simulate(only: [], () => {
+      ((ann, ann_id), (olga, _)) = (invited("ann"), invited("olga", :officer))
+      id = ask(ann, :add_stay(stay(add_posts().0, "01-01")))
+      racers = [signed_in("admin"), olga, copy ann]
+      sent = [
+        approval(id),
+        Server.decisions.decline(ann_id, id, "No"),
+        Server.requests.withdraw(id),
+      ]
+      statuses = tasks.map_index(3, i => racers[i].post_call(sent[i]).status())
+      expect statuses.count(status => status == 404) == 2
+      expect record_of(ann).stays.is_empty() == (statuses[0] == 404)
+    })
+  })
+}
+
+test "two officers at once can't spend one earned break twice" {
+  play(() => {
+    simulate(only: [], () => {
+      (ann, (olga, _), (juba, kabul)) = (joined("ann"), invited("olga", :officer), add_posts())
+      grant(ann, :add_stay(stay(juba, "01-01")))
+
+      // Both breaks would be earned in Kabul, but Ann then withdraws that report.
+      transfer = ask(ann, :add_stay(stay(kabul, "01-02")))
+      ids = [span("03-08", "03-09"), span("03-15", "03-16")].map(it => ask(ann, :add_break(it)))
+      ann.send(Server.requests.withdraw(transfer))
+
+      (officers, sent) = ([signed_in("admin"), olga], ids.map(id => approval(id)))
+      _ = tasks.map_index(2, i => officers[i].post_call(sent[i]))
+      expect record_of(ann).breaks.size == 1
+    })
+  })
+}
+
+test "an approval is saved once, even if the server crashes or its disk fails" {
+  play(() => {
+    ann = joined("ann")
+    approving = approval(ask(ann, :add_stay(stay(add_posts().0, "01-01"))))
+    same_call = signed_in("admin").with_header("idempotency-key", "k1")
+    _ = simulate(() => same_call.post_call(approving))
+    same_call.send(approving)
+    file = ann.send(Server.records.mine())
+    expect file.record.stays.size == 1 and file.history.size == 1 and file.waiting.is_empty()
+  })
+}
