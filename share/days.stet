@@ -43,3 +43,23 @@ expect range_text(earliest_day, earliest_day + 31) == "1 Jan – 1 Feb 2000"
 expect range_text(earliest_day, earliest_day + 366) == "1 Jan 2000 – 1 Jan 2001"
 
 pub fn days_text(count: Int) -> Text { count.with_noun("day", "days") }
+
+const weekdays: [Str] = [
+  "Monday", "Tuesday", "Wednesday", "Thursday", "Friday", "Saturday", "Sunday",
+]
+
+// As in "Friday 5 Feb 2027".
+pub fn full_text(day: time.DayNumber) -> Text { "{weekdays[day_of_week(day)]} {day_text(day)}" }
+
+fn day_of_week(day: Int) -> Int { (day + 3).floor_mod(7) }  // Day 0 was a Thursday.
+
+expect full_text(earliest_day) == "Saturday 1 Jan 2000"
+
+pub fn relative_text(day: Int, today: Int) -> Text {
+  match day - today {
+    0 => "today"
+    1 => "tomorrow"
+    -1 => "yesterday"
+    else => if day > today { "in {day - today} days" } else { "{today - day} days ago" }
+  }
+}

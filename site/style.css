@@ -29,3 +29,16 @@ fieldset[name=code] { display: contents }
 .form-dialog { width: 32rem }
 .form-dialog > h2 { margin-bottom: 1rem }
 .hint { display: block; margin-top: 0.35rem }
+
+/* The colors of places and breaks, which a swatch, a meter or a timeline reads from --tone */
+.place-1 { --tone: #17789f }
+.place-2 { --tone: #3f7f4f }
+.place-3 { --tone: #7a5bb5 }
+.place-4 { --tone: #b5506b }
+.place-5 { --tone: #52687a }
+.carried, .rest { --tone: var(--dawn) }
+.list > li { align-items: center }
+.swatch { flex: none; width: 0.7rem; height: 0.7rem; border-radius: 0.2rem; background: var(--tone) }
+.meter { display: flex; height: 0.8rem; overflow: hidden; border-radius: 1rem; background: var(--muted) }
+.meter > span { background: var(--tone); box-shadow: inset -2px 0 var(--card) }
+.parts .number { max-width: 55%; overflow-wrap: anywhere }

@@ -1,16 +1,15 @@
 // The page. Each screen is a view with an address, in one of the files that's imported here.
 import calls { CallError }
 import site
-import ./layout { Entrance, Shell }
+import ./layout { Entrance }
 import ./account_screen
+import ./home_screen
 import ./locations_screen
 import ./people_screen
 import ./reset_screens
 import ./sign_in { SignInForm }
 
 const config = site.Config {}
-
-view Home() at "/" in Shell { <h1>"My next rest break"</h1> }
 
 // This takes a screen's place if there's no such address, or if a query that the screen awaits is
 // refused.

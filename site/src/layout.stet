@@ -46,6 +46,7 @@ pub view Shell(children: view()) in Layout {
     <header>
       <a class="brand" href="/"><Icon name={icons.sunrise}/>"My Next Rest Break"</a>
       <nav aria-label="Main">
+        <NavLink section="" icon={icons.calendar_heart}>"My break"</NavLink>
         <NavLink section="locations" icon={icons.map_pin}>"Locations"</NavLink>
         if @me.is_officer {
           <NavLink section="people" icon={icons.user_cog}>"People"</NavLink>

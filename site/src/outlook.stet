@@ -1,0 +1,82 @@
+// The banner that answers the question: when is the next break?
+import ../../share/days { Day, day_text, full_text, relative_text }
+import ../../share/forecast { NextBreak, next_break }
+import ../../share/ledger { Ledger }
+import ./today
+
+// `children` are its buttons.
+pub view Outlook(ledger: Ledger, children: view()) {
+  live words = headline(next_break(ledger, today.day), ledger, today.day)
+
+  <section class="outlook" aria-label="Next break">
+    <div>
+      <p class="lead-in">{@words.lead_in}</p>
+      <p class="answer">{@words.answer}</p>
+      <p class="detail">{@words.detail}</p>
+      <div class="row">children()</div>
+    </div>
+    <Dial percent={max(ledger.balance_on(today.day).percent(), 0)}/>
+  </section>
+  for span in ledger.unearned_breaks().filter(it => it.last >= today.day) key span.first {
+    <p class="alert warning">
+      "The approved break of {span.dates()} is no longer fully earned by its first day. The shortfall carries forward, unless the break is canceled."
+    </p>
+  }
+}
+
+data Headline { lead_in: Text, answer: Text, detail: Text }
+
+fn headline(next: NextBreak, ledger: Ledger, day: Day) -> Headline {
+  match next {
+    :under_way(span) => Headline {
+      lead_in: "On a rest break until",
+      answer: full_text(span.last),
+      detail: "Days on a break earn nothing.",
+    }
+    :approved(span) => Headline {
+      lead_in: "The next break is approved for",
+      answer: span.dates(),
+      detail: "It starts {relative_text(span.first, day)}.",
+    }
+    :earned(since) => Headline {
+      lead_in: "The next break is earned, and can start",
+      answer: "Today",
+      detail: "It's been available since {day_text(since)}. Any extra days count toward the one after.",
+    }
+    :due(start) => Headline {
+      lead_in: "The next break can start on",
+      answer: full_text(start),
+      detail: "That's {relative_text(start, day)}.",
+    }
+    :not_in_sight => Headline {
+      lead_in: "The next break has",
+      answer: "No date yet",
+      detail: why_none(ledger),
+    }
+  }
+}
+
+fn why_none(ledger: Ledger) -> Text {
+  final = ledger.record.stays.last() else return "Days start to count once a stay is confirmed."
+  last = final.last else return "Days in {ledger.place_of(final)} don't earn rest breaks."
+  "No stay is confirmed after {day_text(last)}. What's been earned is kept."
+}
+
+view Dial(percent: Int) {
+  <div class="dial">
+    <svg viewBox="0 0 36 36" aria-hidden="true">
+      <circle class="track" cx="18" cy="18" r="16"/>
+      if percent > 0 {
+        <circle
+          class="arc"
+          cx="18"
+          cy="18"
+          r="16"
+          pathLength="100"
+          stroke-dasharray="{min(percent, 100)} 100"
+        />
+      }
+    </svg>
+    <p><strong>"{percent}%"</strong><small>"of a break"</small></p>
+  </div>
+}

@@ -1,0 +1,31 @@
+// The people and places that the page's tests share. Every scene starts on Monday 1 March 2027.
+import server/scenarios { TestClient }
+import /share/samples { span, stay }
+import ../account { signed_in }
+import ../decisions { add_posts, grant }
+import ../locations { add_location }
+import ../people { invited }
+
+pub data Cast { ann: TestClient, ann_id: Text, juba: Text, kabul: Text, geneva: Text }
+
+// Juba's cycle is 42 days and Kabul's is 28, and Geneva has none. Ann has no stays.
+pub fn newcomer() -> Cast {
+  ((ann, ann_id), (juba, kabul)) = (invited("ann"), add_posts())
+  Cast {
+    ann,
+    ann_id,
+    juba,
+    kabul,
+    geneva: add_location(signed_in("admin"), "Geneva", "Switzerland", none),
+  }
+}
+
+// Ann has 3/28 left over from a break, and has since earned 6/28 in Kabul and 15/42 in Juba. That's
+// 19/28 in all, so she needs 13 1/2 more days in Juba, and can start a break on 15 March.
+pub fn midway() -> Cast {
+  cast = newcomer()
+  grant(cast.ann, :add_stay(stay(cast.kabul, "01-01")))
+  grant(cast.ann, :add_break(span("02-01", "02-07")))
+  grant(cast.ann, :add_stay(stay(cast.juba, "02-14")))
+  cast
+}

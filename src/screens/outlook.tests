@@ -1,0 +1,87 @@
+import test_tabs { BrowserTab, css, open_blank_tab }
+import server/scenarios { wait }
+import /share/samples { span, stay }
+import ../account { sign_in_by_form }
+import ../decisions { grant }
+import ../main { play }
+import ./cast { midway, newcomer }
+
+with scenarios, test_tabs
+
+pub fn headline(tab: BrowserTab) -> Text {
+  tab.texts(css(".outlook > div:first-child > p")).join(" | ")
+}
+
+test "the banner has the date, and the fractions that lead to it" {
+  play(() => {
+    tab = midway().ann.open_tab("/")
+    expect headline(tab) == "The next break can start on | Monday 15 Mar 2027 | That's in 14 days."
+    expect tab.texts(css(".dial strong")) == ["67%"]
+    expect tab.attribute(css(".arc"), "stroke-dasharray") == "67 100"
+    expect tab.texts(css(".parts .number")) == ["3/28", "6/28", "15/42", "19/28"]
+    expect tab.texts(css(".parts small")) == [
+      "Left over from the last break",
+      "6 days on a 28-day cycle",
+      "15 days on a 42-day cycle",
+      "67% of a break",
+    ]
+
+    for i, width in ["10.7%", "21.4%", "35.7%"] {
+      expect (tab.attribute(css(".meter span:nth-child({i + 1})"), "style") else "").contains(width)
+    }
+  })
+}
+
+test "the countdown moves on overnight, and goes by the reader's own date" {
+  play(() => {
+    _ = midway()
+    tab = open_blank_tab()
+    tab.set_time_zone("Pacific/Kiritimati")  // It's already 23:00 there.
+    tab.visit("/")
+    sign_in_by_form(tab, "ann", "a-password")
+    expect headline(tab).ends_with("That's in 14 days.")
+    wait(61m)
+    expect headline(tab).ends_with("Monday 15 Mar 2027 | That's in 13 days.")
+  })
+}
+
+test "the banner follows a break from earned to approved to under way" {
+  play(() => {
+    cast = newcomer()
+    grant(cast.ann, :add_stay(stay(cast.juba, "01-01")))
+    tab = cast.ann.open_tab("/")
+    expect headline(tab).contains("Today | It's been available since 12 Feb 2027.")
+    grant(cast.ann, :add_break(span("03-02", "03-08")))
+    wait(3s)
+    expect headline(tab).ends_with("approved for | 2–8 Mar 2027 | It starts tomorrow.")
+    grant(cast.ann, :cancel_break(span("03-02", "03-08")))
+    grant(cast.ann, :add_break(span("03-01", "03-05")))
+    wait(3s)
+    expect headline(tab).starts_with("On a rest break until | Friday 5 Mar 2027")
+  })
+}
+
+test "someone with no break in sight is told why" {
+  play(() => {
+    cast = newcomer()
+    tab = cast.ann.open_tab("/")
+    expect headline(tab).ends_with("No date yet | Days start to count once a stay is confirmed.")
+    grant(cast.ann, :add_stay(stay(cast.juba, "01-01", "01-21")))
+    wait(3s)
+    expect headline(tab).contains("No stay is confirmed after 21 Jan 2027.")
+    grant(cast.ann, :add_stay(stay(cast.geneva, "02-01")))
+    wait(3s)
+    expect headline(tab).ends_with("Days in Geneva don't earn rest breaks.")
+    expect tab.texts(css(".parts .number")) == ["21/42", "1/2"]
+  })
+}
+
+test "an approved break that a transfer leaves unearned is pointed out" {
+  play(() => {
+    cast = midway()
+    grant(cast.ann, :add_break(span("03-15", "03-21")))
+    grant(cast.ann, :add_stay(stay(cast.geneva, "03-10")))
+    expect cast.ann.open_tab("/")
+      .has_text(css(".alert"), "15–21 Mar 2027 is no longer fully earned")
+  })
+}
