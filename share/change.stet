@@ -61,13 +61,16 @@ pub fn all_applied(changes: [Change], ledger: Ledger) -> Ledger {
   changed
 }
 
+pub fn Change.new_stay(self) -> Stay? {
+  match self {
+    :add_stay(stay) | :add_visit(stay) | :correct_stay(_, stay) => stay
+    :remove_stay(_) | :add_break(_) | :cancel_break(_) => none
+  }
+}
+
 // The first day of the stay or the break that this brings in, if it brings one in.
 pub fn Change.first_day(self) -> Int? {
-  match self {
-    :add_stay(stay) | :add_visit(stay) | :correct_stay(_, stay) => stay.first
-    :add_break(span) => span.first
-    :remove_stay(_) | :cancel_break(_) => none
-  }
+  if self is :add_break(span) { span.first } else { @new_stay()?.first }
 }
 
 // ## Stays

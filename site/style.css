@@ -28,6 +28,8 @@ fieldset[name=code] { display: contents }
 .form-card { max-width: 28rem }
 .form-dialog { width: 32rem }
 .form-dialog > h2 { margin-bottom: 1rem }
+.field-pair { display: grid; grid-template-columns: repeat(auto-fit, minmax(9rem, 1fr)); gap: 1rem }
+.preview:empty { display: none }
 .hint { display: block; margin-top: 0.35rem }
 
 /* The colors of places and breaks, which a swatch, a meter or a timeline reads from --tone */
@@ -42,3 +44,14 @@ fieldset[name=code] { display: contents }
 .meter { display: flex; height: 0.8rem; overflow: hidden; border-radius: 1rem; background: var(--muted) }
 .meter > span { background: var(--tone); box-shadow: inset -2px 0 var(--card) }
 .parts .number { max-width: 55%; overflow-wrap: anywhere }
+
+/* Changes to a record */
+.cards { --gap: 1.25rem; --column-width: 22rem }
+.cards:empty { display: none }
+.change-icon { display: grid; flex: none; place-items: center; width: 2.25rem; height: 2.25rem; border-radius: 50%; background: var(--muted); color: var(--primary-text) }
+.change { flex: 1 1 12rem; min-width: 0; overflow-wrap: anywhere }
+.change > strong { font-weight: 550 }
+.change > small { display: block; color: var(--muted-foreground) }
+.consequences { display: grid; gap: 0.25rem; margin: 0; padding: 0.7rem 0.9rem; border-radius: var(--radius); background: var(--muted); list-style: none }
+.consequences > li { margin: 0 }
+.consequences:empty { display: none }

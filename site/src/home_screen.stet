@@ -1,21 +1,58 @@
 // A person's own page.
+import icons { Icon }
+import ../../share/change { all_applied }
 import ../../share/days { full_text }
+import ../../share/forecast { next_break }
 import ../../share/ledger { Ledger }
 import ../../src/locations
 import ../../src/records
+import ./break_form { BreakForm }
 import ./layout { Shell }
 import ./outlook { Outlook }
 import ./progress_card { ProgressCard }
+import ./stay_form { NewStayForm }
 import ./today
+import ./waiting_card { WaitingCard }
+import ./wording { next_break_text }
+
+type Form = new_stay | new_break
 
 view Home() at "/" in Shell {
   live file = await Server.records.mine()
   live locations = await Server.locations.all()
   live ledger = Ledger { record: @file.record, locations: Frozen.of(@locations) }
 
+  // A new request is checked against this, as it is on the server.
+  live if_approved = all_applied(@file.waiting.map(request => request.change), @ledger)
+  live is_new = @if_approved.record.stays.is_empty()
+  var open_form: Form? = none
+
   <header>
     <hgroup><h1>"My next rest break"</h1><p>{full_text(today.day)}</p></hgroup>
   </header>
-  <Outlook ledger={@ledger}></Outlook>
-  <ProgressCard ledger={@ledger}/>
+  <Outlook ledger={@ledger}>
+    if not @is_new {
+      <button class="primary" on.click={@open_form = :new_break}>
+        <Icon name={icons.sun}/>"Request a break"
+      </button>
+    }
+    <button class.primary={@is_new} on.click={@open_form = :new_stay}>
+      <Icon name={icons.map_pin}/>"Report a stay"
+    </button>
+  </Outlook>
+  <div class="columns cards">
+    if not @file.record.stays.is_empty() { <ProgressCard ledger={@ledger}/> }
+    if not @file.waiting.is_empty() {
+      <WaitingCard
+        waiting={@file.waiting}
+        ledger={@ledger}
+        next_break={next_break_text(next_break(@if_approved, today.day))}
+      />
+    }
+  </div>
+  match @open_form {
+    some(:new_stay) => <NewStayForm ledger={@if_approved} on.close={@open_form = none}/>
+    some(:new_break) => <BreakForm ledger={@if_approved} on.close={@open_form = none}/>
+    none => {}
+  }
 }

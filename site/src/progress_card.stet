@@ -52,7 +52,13 @@ fn parts_of(ledger: Ledger, progress: statement.Progress) -> List<Part> {
       "Left over from the last break"
     }
 
-    parts.insert(0, Part { color: "carried", title: "Carried forward", detail, amount, fraction: amount.fraction() })
+    parts.insert(0, Part {
+      color: "carried",
+      title: "Carried forward",
+      detail,
+      amount,
+      fraction: amount.fraction(),
+    })
   }
 
   parts

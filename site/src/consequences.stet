@@ -1,0 +1,61 @@
+// What a change would do, as it's shown both to whoever asks for it and to whoever decides.
+import ../../share/change { Change }
+import ../../share/days { day_text }
+import ../../share/effect { Effect }
+import ../../share/forecast { next_break }
+import ../../share/ledger { Ledger }
+import ../../share/record { Span, Stay }
+import ./today
+import ./wording { next_break_text }
+
+pub view Consequences(change: Change, ledger: Ledger) {
+  if change.objection(ledger) is some(objection) {
+    <p class="alert warning objection">{objection}</p>
+  } else {
+    <ul class="consequences">
+      for i, sentence in sentences(change, ledger) key i { <li>{sentence}</li> }
+      for span in Effect(change, ledger).unearned key span.first {
+        <li class="warning">
+          "The approved break of {span.dates()} would no longer be fully earned."
+        </li>
+      }
+      if change is :add_break(span) and span.first < today.day {
+        <li class="warning">
+          "That date has passed, so this records a break that was already taken."
+        </li>
+      }
+    </ul>
+  }
+}
+
+fn sentences(change: Change, before: Ledger) -> List<Text> {
+  after = change.applied_to(before) catch _ { return [] }
+  if change is :add_break(span) { return [leftover_text(span, after)] }
+
+  var found = Effect(change, before).added.filter_map(stay => side_effect(change, stay, before))
+  (was, now) = (next_break(before, today.day), next_break(after, today.day))
+  (old_text, new_text) = (next_break_text(was), next_break_text(now))
+  if old_text != new_text { found.push("Next break: {old_text} → {new_text}") }
+  found
+}
+
+// Describes a stay that the change leaves in the record, unless it's just the one that was entered.
+fn side_effect(change: Change, stay: Stay, ledger: Ledger) -> Text? {
+  entered = try change.new_stay()
+  if stay == entered { return none }
+  place = ledger.place_of(stay)
+  if stay.first > entered.first {
+    return "The stay in {place} resumes on {day_text(stay.first)}."
+  }
+
+  ending = "The stay in {place} ends on {day_text(stay.end() - 1)}"
+  was_until = ledger.record.stay_on(stay.first)?.last
+  if stay.first == entered.first { return "{ending}, since another begins the next day." }
+  if was_until is some(last) { "{ending}, and not on {day_text(last)}." } else { "{ending}." }
+}
+
+fn leftover_text(span: Span, after: Ledger) -> Text {
+  left = after.balance_on(span.first)
+  if left.is_zero() { return "It's exactly earned by its first day." }
+  "It's earned by its first day, with {left.fraction()} left over to carry forward."
+}

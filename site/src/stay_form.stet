@@ -1,0 +1,96 @@
+// Reporting a stay.
+import locale
+import time
+import ../../share/ledger { Ledger }
+import ../../share/location { Locations }
+import ../../share/record { Stay }
+import ./change_form { ChangeForm, Entry, day_in, last_day_in }
+import ./layout { Field }
+
+pub view NewStayForm(ledger: Ledger, on.close) {
+  var location_id = ""
+  var first: time.Date? = none
+  var last: time.Date? = none
+  var returns = true
+
+  live host = host_name(ledger, @location_id, @first, @last)
+  live entry = new_stay(@location_id, @first, @last, is_visit: @host is not none and @returns)
+
+  <ChangeForm title="Report a stay" entry={@entry} ledger={ledger} on.close={on.close()}>
+    <StayFields
+      locations={ledger.locations}
+      location_id={edit @location_id}
+      first={edit @first}
+      last={edit @last}
+    />
+    if @host is some(name) {
+      <label><input type="checkbox" checked={edit @returns}/>"I go back to {name} afterward"</label>
+    }
+  </ChangeForm>
+}
+
+view StayFields(
+  locations: Locations,
+  edit location_id: Text,
+  edit first: time.Date?,
+  edit last: time.Date?,
+) {
+  <LocationField label="Location" locations={locations} location_id={edit @location_id}/>
+  <div class="field-pair">
+    <Field
+      label="First day"
+      name="first"
+      type="date"
+      value={edit @first}
+      hint="The day of arrival."
+    />
+    <Field
+      label="Last day"
+      name="last"
+      type="date"
+      value={edit @last}
+      hint="Blank if it's ongoing."
+    />
+  </div>
+}
+
+pub view LocationField(label: Str, locations: Locations, edit location_id: Text) {
+  <div>
+    <label>
+      {label}
+      <select name="location" value={edit @location_id}>
+        <option value="">"Choose a location"</option>
+        for (id, name) in choices(locations) key id { <option value={id}>{name}</option> }
+      </select>
+    </label>
+  </div>
+}
+
+fn choices(locations: Locations) -> List<(Text, Text)> {
+  var all = locations.map((id, it) => (Text(id), "{it.place.name}, {it.place.country}"))
+  locale.sort_by(edit all, choice => choice.1)
+  all
+}
+
+fn stay_in(location_id: Str, first: time.Date?, last: time.Date?) -> Stay {
+  if location_id.is_empty() { fail Entry.unfinished("location", "Choose a location.") }
+  first_day = day_in("first", first)
+  last_day = if last is none { none } else { some(last_day_in(last, first_day)) }
+  Stay { location_id, first: first_day, last: last_day }
+}
+
+fn new_stay(
+  location_id: Str,
+  first: time.Date?,
+  last: time.Date?,
+  is_visit: Bool = false,
+) -> Entry {
+  stay = stay_in(location_id, first, last) catch entry { return entry }
+  :ready(if is_visit { :add_visit(stay) } else { :add_stay(stay) })
+}
+
+// The place that the person could go back to after this stay.
+fn host_name(ledger: Ledger, location_id: Str, first: time.Date?, last: time.Date?) -> Text? {
+  stay = stay_in(location_id, first, last) catch _ { return none }
+  ledger.place_of(try ledger.record.host_of(stay))
+}

@@ -1,0 +1,48 @@
+// A person's own requests that no officer has decided yet.
+import icons { Icon }
+import widgets/dialog
+import ../../share/change { Change }
+import ../../share/ledger { Ledger }
+import ../../src/records { Waiting }
+import ../../src/requests
+import ./wording { dates_of, icon_of, title_of }
+
+// `next_break` is when the next break would be if they were all approved.
+pub view WaitingCard(waiting: List<Waiting>, ledger: Ledger, next_break: Str) {
+  <section class="card stack waiting" aria-label="Waiting for an officer">
+    <h2>"Waiting for an officer"</h2>
+    <ul class="list">
+      for request in waiting { <WaitingRow request={request} ledger={ledger}/> }
+    </ul>
+    <p class="muted if-approved">"Once approved, the next break: " <strong>{next_break}</strong></p>
+  </section>
+}
+
+view WaitingRow(request: Waiting, ledger: Ledger) {
+  live summary = "{title_of(request.change, ledger)}, {dates_of(request.change, ledger)}"
+
+  <li>
+    <ChangeSummary change={request.change} ledger={ledger}/>
+    <button
+      class="ghost small"
+      aria-label="Withdraw {@summary}"
+      on.click={
+        if await dialog.confirm("Withdraw this request?", detail: @summary, accept: "Withdraw") {
+          await Server.requests.withdraw(request.id)
+        }
+      }
+    >
+      "Withdraw"
+    </button>
+  </li>
+}
+
+// `children` are further lines under the dates.
+pub view ChangeSummary(change: Change, ledger: Ledger, children: view()) {
+  <span class="change-icon"><Icon name={icon_of(change)}/></span>
+  <div class="change">
+    <strong>{title_of(change, ledger)}</strong>
+    <small class="dates">{dates_of(change, ledger)}</small>
+    children()
+  </div>
+}
