@@ -63,3 +63,7 @@ pub fn request_to_decide(db: State, user: User, tx: Tx, person_id: Str, id: Str)
     else fail calls.not_found("That request has already been decided or withdrawn.")
   open(user, stored)
 }
+
+pub fn count_to_decide(db: State, user: User) -> Int {
+  if is_officer(user) { db.requests.size() - db.requests.count_under(user.id) } else { 0 }
+}

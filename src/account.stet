@@ -11,13 +11,15 @@ pub type UserName = state.UserName
 
 pub fn name_of(db: State, user_id: Str) -> Text { db.names.get(user_id) else "" }
 
-pub data Me { name: Text, is_officer: Bool, is_admin: Bool }
+// `to_decide` is how many requests are waiting that they could decide.
+pub data Me { name: Text, is_officer: Bool, is_admin: Bool, to_decide: Int }
 
 export query me(user: User, db: State) -> Me {
   Me {
     name: name_of(db, user.id),
     is_officer: access.is_officer(user),
     is_admin: user.role >= Role.admin.rank(),
+    to_decide: access.count_to_decide(db, user),
   }
 }
 

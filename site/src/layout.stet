@@ -49,6 +49,10 @@ pub view Shell(children: view()) in Layout {
         <NavLink section="" icon={icons.calendar_heart}>"My break"</NavLink>
         <NavLink section="locations" icon={icons.map_pin}>"Locations"</NavLink>
         if @me.is_officer {
+          <NavLink section="approvals" icon={icons.inbox}>
+            "Approvals"
+            if @me.to_decide > 0 { <span class="badge primary count">"{@me.to_decide}"</span> }
+          </NavLink>
           <NavLink section="people" icon={icons.user_cog}>"People"</NavLink>
         }
       </nav>

@@ -5,7 +5,7 @@ import ../../share/change { Change }
 import ../../share/ledger { Ledger }
 import ../../src/records { Waiting }
 import ../../src/requests
-import ./wording { dates_of, icon_of, title_of }
+import ./wording { dates_of, icon_of, summary_of, title_of }
 
 // `next_break` is when the next break would be if they were all approved.
 pub view WaitingCard(waiting: List<Waiting>, ledger: Ledger, next_break: Str) {
@@ -19,7 +19,7 @@ pub view WaitingCard(waiting: List<Waiting>, ledger: Ledger, next_break: Str) {
 }
 
 view WaitingRow(request: Waiting, ledger: Ledger) {
-  live summary = "{title_of(request.change, ledger)}, {dates_of(request.change, ledger)}"
+  live summary = summary_of(request.change, ledger)
 
   <li>
     <ChangeSummary change={request.change} ledger={ledger}/>

@@ -25,6 +25,10 @@ pub fn dates_of(change: Change, ledger: Ledger) -> Text {
   }
 }
 
+pub fn summary_of(change: Change, ledger: Ledger) -> Text {
+  "{title_of(change, ledger)}, {dates_of(change, ledger)}"
+}
+
 pub fn icon_of(change: Change) -> icons.Drawing {
   match change {
     :add_stay(_) | :add_visit(_) => icons.map_pin

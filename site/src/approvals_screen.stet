@@ -1,0 +1,113 @@
+// The officers' queue: every request that's waiting, by person.
+import avatar { Avatar }
+import calls
+import icons { Icon }
+import widgets/relative_time { RelativeTime }
+import widgets/toasts
+import ../../share/effect { Effect }
+import ../../share/ledger { Ledger }
+import ../../share/location { Locations }
+import ../../src/decisions { Applicant, Proposal }
+import ../../src/locations
+import ../../src/records { Waiting }
+import ./consequences { Consequences }
+import ./layout { Field, FormButtons, FormDialog, Shell }
+import ./today
+import ./waiting_card { ChangeSummary }
+import ./wording { summary_of }
+
+view ApprovalsScreen() at "/approvals" in Shell {
+  live queue = await Server.decisions.queue()
+  live locations = await Server.locations.all()
+
+  <title>"Approvals"</title>
+  <header>
+    <hgroup>
+      <h1>"Approvals"</h1>
+      <p>"Stays to confirm and breaks to approve. Whoever has waited longest is first."</p>
+    </hgroup>
+  </header>
+  if @queue.is_empty() {
+    <div class="empty"><Icon name={icons.check_check}/><p>"Nothing is waiting."</p></div>
+  }
+  <div class="stack">
+    for applicant in @queue {
+      <ApplicantCard applicant={applicant} locations={@locations}/>
+    }
+  </div>
+}
+
+view ApplicantCard(applicant: Applicant, locations: Locations) {
+  live ledger = Ledger { record: applicant.record, locations: Frozen.of(locations) }
+  live place = @ledger.record.stay_on(today.day).map(stay => "In {@ledger.place_of(stay)}")
+  live percent = @ledger.balance_on(today.day).percent()
+
+  <section class="card applicant" aria-label={applicant.name}>
+    <div class="row">
+      <Avatar name={applicant.name}/>
+      <hgroup>
+        <h2>{applicant.name}</h2>
+        <p>"{@place else "No current stay"} · {@percent}% of a break in hand"</p>
+      </hgroup>
+    </div>
+    <ul class="list">
+      for request in applicant.waiting {
+        <RequestRow applicant={applicant} request={request} ledger={@ledger}/>
+      }
+    </ul>
+  </section>
+}
+
+view RequestRow(applicant: Applicant, request: Waiting, ledger: Ledger) {
+  live change = request.change
+  live decision = calls.deciding_on(Proposal {
+    person_id: applicant.id,
+    request_id: request.id,
+    effect: Effect(@change, ledger),
+  })
+
+  live summary = "{applicant.name}: {summary_of(@change, ledger)}"
+  live verb = if @change is :add_break(_) | :cancel_break(_) { "Approve" } else { "Confirm" }
+  var is_declining = false
+
+  <li class="request">
+    <ChangeSummary change={@change} ledger={ledger}>
+      if not request.note.is_blank() { <q>{request.note}</q> }
+      <small>"Sent " <RelativeTime at={request.sent} is_past={true}/></small>
+    </ChangeSummary>
+    <div class="outcome"><Consequences change={@change} ledger={ledger}/></div>
+    if applicant.may_decide {
+      <div class="row verdict">
+        <button aria-label="Decline {@summary}" on.click={@is_declining = true}>"Decline"</button>
+        <button
+          class="primary"
+          aria-label="{@verb} {@summary}"
+          disabled={@change.objection(ledger) is not none}
+          on.click={
+            await Server.decisions.approve(@decision.seen)
+            toasts.show("{applicant.name}'s record has been updated.", kind: :success)
+          }
+        >
+          {@verb}
+        </button>
+      </div>
+    } else {
+      <p class="muted verdict">"Another officer has to decide on this one."</p>
+    }
+    if @is_declining {
+      <FormDialog title="Decline this request?" on.close={@is_declining = false}>
+        <form on.submit={await Server.decisions.decline(applicant.id, request.id, form)}>
+          <p>{@summary}</p>
+          <Field
+            label="Reason"
+            name="reason"
+            hint="They'll see this."
+            autocomplete="off"
+            autofocus
+          />
+          <FormButtons submit="Decline" on.cancel={@is_declining = false}/>
+        </form>
+      </FormDialog>
+    }
+  </li>
+}
