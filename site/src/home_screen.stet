@@ -6,16 +6,18 @@ import ../../share/forecast { next_break }
 import ../../share/ledger { Ledger }
 import ../../src/locations
 import ../../src/records
+import ./amend_form { AmendForm, Amendment }
 import ./break_form { BreakForm }
 import ./layout { Shell }
 import ./outlook { Outlook }
 import ./progress_card { ProgressCard }
+import ./record_lists { RecordLists }
 import ./stay_form { NewStayForm }
 import ./today
 import ./waiting_card { WaitingCard }
 import ./wording { next_break_text }
 
-type Form = new_stay | new_break
+type Form = new_stay | new_break | amend(Amendment)
 
 view Home() at "/" in Shell {
   live file = await Server.records.mine()
@@ -50,9 +52,15 @@ view Home() at "/" in Shell {
       />
     }
   </div>
+  <RecordLists ledger={@ledger} on.amend={@open_form = :amend(value)}/>
   match @open_form {
     some(:new_stay) => <NewStayForm ledger={@if_approved} on.close={@open_form = none}/>
     some(:new_break) => <BreakForm ledger={@if_approved} on.close={@open_form = none}/>
+    some(:amend(amendment)) => <AmendForm
+      amendment={amendment}
+      ledger={@if_approved}
+      on.close={@open_form = none}
+    />
     none => {}
   }
 }

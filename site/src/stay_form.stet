@@ -29,7 +29,7 @@ pub view NewStayForm(ledger: Ledger, on.close) {
   </ChangeForm>
 }
 
-view StayFields(
+pub view StayFields(
   locations: Locations,
   edit location_id: Text,
   edit first: time.Date?,
@@ -72,7 +72,8 @@ fn choices(locations: Locations) -> List<(Text, Text)> {
   all
 }
 
-fn stay_in(location_id: Str, first: time.Date?, last: time.Date?) -> Stay {
+// Reads the fields of a stay. It fails with the Entry that says what's wrong.
+pub fn stay_in(location_id: Str, first: time.Date?, last: time.Date?) -> Stay {
   if location_id.is_empty() { fail Entry.unfinished("location", "Choose a location.") }
   first_day = day_in("first", first)
   last_day = if last is none { none } else { some(last_day_in(last, first_day)) }

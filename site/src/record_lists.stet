@@ -1,0 +1,73 @@
+// A person's confirmed stays and approved breaks, newest first.
+import icons { Icon }
+import widgets/menus
+import ../../share/days { days_text }
+import ../../share/ledger { Ledger }
+import ../../share/record { Span, Stay }
+import ./amend_form { Amendment }
+import ./colors { place_class }
+import ./today
+
+pub view RecordLists(ledger: Ledger, on.amend: Amendment) {
+  live unearned = ledger.unearned_breaks()
+
+  <div class="columns">
+    <section class="stays">
+      <h2>"Confirmed stays"</h2>
+      if ledger.record.stays.is_empty() { <p class="empty">"No stays are confirmed yet."</p> }
+      <ul class="list">
+        for stay in ledger.record.stays.reversed() key stay.first {
+          <StayRow stay={stay} ledger={ledger} on.amend={on.amend(value)}/>
+        }
+      </ul>
+    </section>
+    <section class="breaks">
+      <h2>"Approved breaks"</h2>
+      if ledger.record.breaks.is_empty() { <p class="empty">"No breaks are approved yet."</p> }
+      <ul class="list">
+        for span in ledger.record.breaks.reversed() key span.first {
+          <BreakRow span={span} is_earned={not @unearned.has(span)} on.amend={on.amend(value)}/>
+        }
+      </ul>
+    </section>
+  </div>
+}
+
+view StayRow(stay: Stay, ledger: Ledger, on.amend: Amendment) {
+  <li>
+    <span class="swatch {place_class(ledger, stay.location_id)}"></span>
+    <div><span>{ledger.place_of(stay)}</span><small>{stay.dates()}</small></div>
+    <When first={stay.first} end={stay.end()}/>
+    <RowMenu about="the stay of {stay.dates()}">
+      <menus.MenuItem on.click={on.amend(:correct(stay))}>"Correct or end it"</menus.MenuItem>
+      <menus.MenuItem on.click={on.amend(:remove(stay))}>"Remove it"</menus.MenuItem>
+    </RowMenu>
+  </li>
+}
+
+view BreakRow(span: Span, is_earned: Bool, on.amend: Amendment) {
+  <li>
+    <span class="swatch rest"></span>
+    <div><span>{span.dates()}</span><small>{days_text(span.length())}</small></div>
+    if not is_earned { <span class="badge warning">"Not fully earned"</span> }
+    <When first={span.first} end={span.last + 1}/>
+    <RowMenu about="the break of {span.dates()}">
+      <menus.MenuItem on.click={on.amend(:cancel(span))}>"Cancel it"</menus.MenuItem>
+    </RowMenu>
+  </li>
+}
+
+view When(first: Int, end: Int) {
+  if today.day < first {
+    <span class="badge">"Ahead"</span>
+  } else if today.day < end {
+    <span class="badge success">"Now"</span>
+  }
+}
+
+view RowMenu(about: Str, children: view()) {
+  <menus.Menu aria-label="Change {about}" class="ghost icon small">
+    view label() { <Icon name={icons.ellipsis}/> }
+    children()
+  </menus.Menu>
+}

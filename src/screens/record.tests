@@ -1,0 +1,66 @@
+import test_tabs { BrowserTab, css }
+import server/scenarios
+import /share/samples { span, stay }
+import ../decisions { grant }
+import ../main { play }
+import ./asking { consequences, waiting }
+import ./cast { midway, newcomer }
+
+with scenarios, test_tabs
+
+pub fn listed(tab: BrowserTab, list: Str) -> List<Text> {
+  tab.texts(css(".{list} li > div > *, .{list} .badge"))
+}
+
+test "stays and breaks are listed newest first" {
+  play(() => {
+    cast = midway()
+    grant(cast.ann, :add_break(span("03-15", "03-21")))
+    grant(cast.ann, :add_stay(stay(cast.geneva, "03-10")))
+    tab = cast.ann.open_tab("/")
+    expect listed(tab, "stays") == [
+      "Geneva", "10 Mar 2027 onward", "Ahead",
+      "Juba", "14 Feb – 9 Mar 2027", "Now",
+      "Kabul", "1 Jan – 13 Feb 2027",
+    ]
+
+    expect listed(tab, "breaks")
+      == ["15–21 Mar 2027", "7 days", "Not fully earned", "Ahead", "1–7 Feb 2027", "7 days"]
+  })
+}
+
+test "a correction waits for an officer, and the stay counts as it was until then" {
+  play(() => {
+    tab = midway().ann.open_tab("/")
+    tab.click("Change the stay of 14 Feb 2027 onward")
+    tab.click("Correct or end it")
+    tab.click("Send")
+    expect tab.is_visible("Nothing has been changed yet.")
+    tab.type("First day", "2027-02-08")
+    expect consequences(tab) == [
+      "The stay in Kabul ends on 7 Feb 2027, and not on 13 Feb 2027.",
+      "Next break: 15 Mar 2027 → 18 Mar 2027",
+    ]
+
+    tab.click("Send")
+    expect waiting(tab)
+      == ["Correct the stay in Juba", "14 Feb 2027 onward becomes Juba, 8 Feb 2027 onward"]
+    expect listed(tab, "stays")[1] == "14 Feb 2027 onward"
+  })
+}
+
+test "a person asks to remove a stay and to cancel a break" {
+  play(() => {
+    tab = midway().ann.open_tab("/")
+    tab.click("Change the break of 1–7 Feb 2027")
+    tab.click("Cancel it")
+    expect consequences(tab) == ["Next break: 15 Mar 2027 → today"]
+    tab.click("Send")
+    tab.click("Change the stay of 1 Jan – 13 Feb 2027")
+    tab.click("Remove it")
+    tab.click("Send")
+    expect waiting(tab).has("Cancel the rest break")
+      and waiting(tab).has("Remove the stay in Kabul")
+    expect tab.texts(css(".if-approved strong")) == ["28 Mar 2027"]
+  })
+}
