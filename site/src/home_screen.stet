@@ -8,10 +8,11 @@ import ../../src/locations
 import ../../src/records
 import ./amend_form { AmendForm, Amendment }
 import ./break_form { BreakForm }
+import ./history_list { RecentDecisions }
 import ./layout { Shell }
 import ./outlook { Outlook }
 import ./progress_card { ProgressCard }
-import ./record_lists { RecordLists }
+import ./record_tabs { RecordTabs }
 import ./stay_form { NewStayForm }
 import ./today
 import ./waiting_card { WaitingCard }
@@ -51,8 +52,9 @@ view Home() at "/" in Shell {
         next_break={next_break_text(next_break(@if_approved, today.day))}
       />
     }
+    <RecentDecisions history={@file.history} ledger={@ledger}/>
   </div>
-  <RecordLists ledger={@ledger} on.amend={@open_form = :amend(value)}/>
+  <RecordTabs ledger={@ledger} history={@file.history} on.amend={@open_form = :amend(value)}/>
   match @open_form {
     some(:new_stay) => <NewStayForm ledger={@if_approved} on.close={@open_form = none}/>
     some(:new_break) => <BreakForm ledger={@if_approved} on.close={@open_form = none}/>

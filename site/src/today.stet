@@ -3,16 +3,15 @@ import locale
 import time
 import ../../share/days { Day, earliest_day, latest_day }
 
-pub var day: Day = current_day()
+pub var day: Day = day_of(Clock.now())
 
-fn current_day() -> Day {
-  now = Clock.now()
-  (locale.local_date(now) else time.date(now)).day_number().clamp(earliest_day, latest_day)
+pub fn day_of(moment: Moment) -> Day {
+  (locale.local_date(moment) else time.date(moment)).day_number().clamp(earliest_day, latest_day)
 }
 
 task keep_up {
   loop {
     await sleep(1m)
-    @day = current_day()
+    @day = day_of(Clock.now())
   }
 }

@@ -1,8 +1,10 @@
 import test_tabs { BrowserTab, css }
-import server/scenarios
+import server/scenarios { wait }
 import /share/samples { span, stay }
+import ../account { signed_in }
 import ../decisions { grant }
 import ../main { play }
+import ../requests { ask }
 import ./asking { consequences, waiting }
 import ./cast { midway, newcomer }
 
@@ -62,5 +64,48 @@ test "a person asks to remove a stay and to cancel a break" {
     expect waiting(tab).has("Cancel the rest break")
       and waiting(tab).has("Remove the stay in Kabul")
     expect tab.texts(css(".if-approved strong")) == ["28 Mar 2027"]
+  })
+}
+
+test "the statement has every day up to yesterday, with a running balance" {
+  play(() => {
+    tab = midway().ann.open_tab("/")
+    tab.click("Statement")
+    expect tab.texts(css(".statement td")).chunks(5).map(row => row.join(" | ")) == [
+      "14–28 Feb 2027 | Juba, 42-day cycle | 15 | +15/42 | 19/28",
+      "8–13 Feb 2027 | Kabul, 28-day cycle | 6 | +6/28 | 9/28",
+      "1–7 Feb 2027 | Rest break | 7 | −1 | 3/28",
+      "1–31 Jan 2027 | Kabul, 28-day cycle | 31 | +31/28 | 1 3/28",
+    ]
+  })
+}
+
+test "a refusal is shown with its reason for two weeks, and stays in the history" {
+  play(() => {
+    cast = midway()
+    id = ask(cast.ann, :add_break(span("03-15", "03-21")))
+    signed_in("admin").send(Server.decisions.decline(cast.ann_id, id, "No cover that week"))
+    tab = cast.ann.open_tab("/")
+    expect tab.texts(css(".recent .signed")) == ["Admin, 1 Mar 2027: No cover that week"]
+    tab.close()
+
+    wait(14 * 24h)
+    later = signed_in("ann").open_tab("/")
+    expect later.count(css(".recent")) == 0
+    later.click("History")
+    expect later.texts(css(".history strong"))
+      == ["Rest break", "Stay in Juba", "Rest break", "Stay in Kabul"]
+    expect later.texts(css(".history .badge")) == ["Declined", "Approved", "Approved", "Approved"]
+  })
+}
+
+test "each tab says so when it's empty" {
+  play(() => {
+    tab = newcomer().ann.open_tab("/")
+    expect tab.is_visible("No stays are confirmed yet.")
+    tab.click("Statement")
+    expect tab.is_visible("Nothing has been earned yet.")
+    tab.click("History")
+    expect tab.is_visible("Nothing has been decided yet.")
   })
 }
