@@ -37,24 +37,19 @@ pub fn next_due(ledger: Ledger, today: Day) -> Due? {
   none
 }
 
-pub data Coming { span: Span, is_approved: Bool }
-
-// The next few breaks that haven't ended, if each that isn't yet approved is taken as soon as it
-// can be.
-pub fn coming_breaks(ledger: Ledger, today: Day, count: Size) -> List<Coming> {
-  var imagined = copy ledger
+// The next few breaks besides the approved ones, if each is taken as soon as it can be.
+pub fn expected_breaks(ledger: Ledger, today: Day, count: Size) -> List<Span> {
+  var imagined = copy ledger, expected = List<Span>()
   for _ in 0..count {
-    due = next_due(imagined, today) else break
-    imagined = Change.add_break(usual_span(due.start)).applied_to(imagined) catch _ {
+    span = usual_span(next_due(imagined, today)?.start else break)
+    imagined = Change.add_break(span).applied_to(imagined) catch _ {
       panic("a break that's due can be approved")
     }
+
+    expected.push(span)
   }
 
-  ahead = imagined.record.breaks.filter(span => span.last >= today)
-  ahead[..min(count, ahead.size)].map(span => Coming {
-    span,
-    is_approved: ledger.record.breaks.has(span),
-  })
+  expected
 }
 
 // The one answer that a person most wants.

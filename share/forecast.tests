@@ -32,18 +32,16 @@ test "a break waits for days that earn nothing, if a later break needs the other
 test "no break is in sight if the stays end before one is earned" {
   stays = each(List<record.Stay>(), [stay("Juba", "01-01", "02-10")], [stay("Geneva", "01-01")])
   expect next_break(ledger_of(stays), day("02-01")) == :not_in_sight
-  expect coming_breaks(ledger_of(stays), day("02-01"), 3).is_empty()
+  expect expected_breaks(ledger_of(stays), day("02-01"), 3).is_empty()
 }
 
 test "later breaks allow for the days spent on earlier ones" {
-  coming = coming_breaks(ledger_of([in_juba], [span("02-15", "02-17")]), day("02-01"), 3)
-  expect coming.map(it => it.span.dates())
-    == ["15–17 Feb 2027", "29 Mar – 4 Apr 2027", "17–23 May 2027"]
-  expect coming.map(it => it.is_approved) == [true, false, false]
+  expected = expected_breaks(ledger_of([in_juba], [span("02-15", "02-17")]), day("02-01"), 2)
+  expect expected.map(it => it.dates()) == ["29 Mar – 4 Apr 2027", "17–23 May 2027"]
 }
 
 test "a forecast stops at the end of the calendar" {
-  expect coming_breaks(ledger_of([in_juba]), latest_day, 3).size == 1
+  expect expected_breaks(ledger_of([in_juba]), latest_day, 3).size == 1
 }
 
 test "a break that's due can be approved for that day, and for no day sooner" (
@@ -63,5 +61,5 @@ test "a break that's due can be approved for that day, and for no day sooner" (
     expect Change.add_break(usual_span(sooner)).objection(ledger) is not none
   }
 
-  expect coming_breaks(ledger, today, 3).size <= 3
+  expect expected_breaks(ledger, today, 3).size <= 3
 }

@@ -46,7 +46,9 @@ fieldset[name=code] { display: contents }
 .parts .number { max-width: 55%; overflow-wrap: anywhere }
 
 /* Changes to a record */
-.cards { --gap: 1.25rem; --column-width: 22rem }
+.dashboard, .cards { gap: 1.25rem }
+.dashboard > *, .cards > * { margin: 0 }
+.cards { --column-width: 22rem }
 .cards:empty { display: none }
 .change-icon { display: grid; flex: none; place-items: center; width: 2.25rem; height: 2.25rem; border-radius: 50%; background: var(--muted); color: var(--primary-text) }
 .change { flex: 1 1 12rem; min-width: 0; overflow-wrap: anywhere }

@@ -15,9 +15,7 @@ pub view Consequences(change: Change, ledger: Ledger) {
     <ul class="consequences">
       for i, sentence in sentences(change, ledger) key i { <li>{sentence}</li> }
       for span in Effect(change, ledger).unearned key span.first {
-        <li class="warning">
-          "The approved break of {span.dates()} would no longer be fully earned."
-        </li>
+        <li class="warning">"The break of {span.dates()} would no longer be fully earned."</li>
       }
       if change is :add_break(span) and span.first < today.day {
         <li class="warning">
@@ -48,9 +46,12 @@ fn side_effect(change: Change, stay: Stay, ledger: Ledger) -> Text? {
     return "The stay in {place} resumes on {day_text(stay.first)}."
   }
 
-  ending = "The stay in {place} ends on {day_text(stay.end() - 1)}"
-  was_until = ledger.record.stay_on(stay.first)?.last
+  last_day = day_text(stay.end() - 1)
+  if change is :add_visit(_) { return "The stay in {place} pauses after {last_day}." }
+
+  ending = "The stay in {place} ends on {last_day}"
   if stay.first == entered.first { return "{ending}, since another begins the next day." }
+  was_until = ledger.record.stay_on(stay.first)?.last
   if was_until is some(last) { "{ending}, and not on {day_text(last)}." } else { "{ending}." }
 }
 

@@ -14,6 +14,7 @@ import ./outlook { Outlook }
 import ./progress_card { ProgressCard }
 import ./record_tabs { RecordTabs }
 import ./stay_form { NewStayForm }
+import ./timeline { TimelineCard }
 import ./today
 import ./waiting_card { WaitingCard }
 import ./wording { next_break_text }
@@ -33,26 +34,29 @@ view Home() at "/" in Shell {
   <header>
     <hgroup><h1>"My next rest break"</h1><p>{full_text(today.day)}</p></hgroup>
   </header>
-  <Outlook ledger={@ledger}>
-    if not @is_new {
-      <button class="primary" on.click={@open_form = :new_break}>
-        <Icon name={icons.sun}/>"Request a break"
+  <div class="stack dashboard">
+    <Outlook ledger={@ledger}>
+      if not @is_new {
+        <button class="primary" on.click={@open_form = :new_break}>
+          <Icon name={icons.sun}/>"Request a break"
+        </button>
+      }
+      <button class.primary={@is_new} on.click={@open_form = :new_stay}>
+        <Icon name={icons.map_pin}/>"Report a stay"
       </button>
-    }
-    <button class.primary={@is_new} on.click={@open_form = :new_stay}>
-      <Icon name={icons.map_pin}/>"Report a stay"
-    </button>
-  </Outlook>
-  <div class="columns cards">
-    if not @file.record.stays.is_empty() { <ProgressCard ledger={@ledger}/> }
-    if not @file.waiting.is_empty() {
-      <WaitingCard
-        waiting={@file.waiting}
-        ledger={@ledger}
-        next_break={next_break_text(next_break(@if_approved, today.day))}
-      />
-    }
-    <RecentDecisions history={@file.history} ledger={@ledger}/>
+    </Outlook>
+    if not @file.record.stays.is_empty() { <TimelineCard ledger={@ledger}/> }
+    <div class="columns cards">
+      if not @file.record.stays.is_empty() { <ProgressCard ledger={@ledger}/> }
+      if not @file.waiting.is_empty() {
+        <WaitingCard
+          waiting={@file.waiting}
+          ledger={@ledger}
+          next_break={next_break_text(next_break(@if_approved, today.day))}
+        />
+      }
+      <RecentDecisions history={@file.history} ledger={@ledger}/>
+    </div>
   </div>
   <RecordTabs ledger={@ledger} history={@file.history} on.amend={@open_form = :amend(value)}/>
   match @open_form {

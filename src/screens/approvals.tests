@@ -77,7 +77,7 @@ test "an officer is warned of a date that has passed, and of a break that would 
     wait(1s)
     tab.click("Approve ann: Rest break, 15–21 Feb 2027 (7 days)")
     _ = ask(cast.ann, :add_stay(stay(cast.geneva, "03-10")))
-    warning = "The approved break of 10–16 Apr 2027 would no longer be fully earned."
+    warning = "The break of 10–16 Apr 2027 would no longer be fully earned."
     expect becomes_true(5s, () => consequences(tab).has(warning))
   })
 }

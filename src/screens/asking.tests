@@ -45,7 +45,7 @@ test "a visit shows what it does to the stay around it, and to the next break" {
     tab = midway().ann.open_tab("/")
     enter_stay(tab, "Kabul, Afghanistan", "2027-03-02", "2027-03-05")
     expect consequences(tab) == [
-      "The stay in Juba ends on 1 Mar 2027.",
+      "The stay in Juba pauses after 1 Mar 2027.",
       "The stay in Juba resumes on 6 Mar 2027.",
       "Next break: 15 Mar 2027 → 13 Mar 2027",  // Four days in Kabul earn as much as six in Juba.
     ]

@@ -1,0 +1,94 @@
+// A strip of 200 days around today, with a person's stays and their breaks.
+import ../../share/days { date_of, month_text }
+import ../../share/forecast { expected_breaks }
+import ../../share/ledger { Ledger }
+import ../../share/record { Span }
+import ./colors { place_class }
+import ./today
+import ./wording { stay_text }
+
+const days_shown = 200
+const most_expected = 8
+
+pub view TimelineCard(ledger: Ledger) {
+  <section class="card stack" aria-label="The months ahead">
+    <h2>"The months ahead"</h2>
+    <Timeline ledger={ledger}/>
+    <Legend/>
+  </section>
+}
+
+// `days_back` is how much of the strip is in the past.
+pub view Timeline(ledger: Ledger, days_back: Int = 60) {
+  live start = today.day - days_back
+  live months = List.filled_by(days_shown, i => @start + i).filter(day => date_of(day).day == 1)
+
+  <div class="timeline">
+    <div class="lane">
+      for stay in ledger.record.stays key stay.first {
+        <Bar
+          start={@start}
+          first={stay.first}
+          end={stay.end()}
+          class="stay {place_class(ledger, stay.location_id)}"
+          about={stay_text(stay, ledger)}
+        >
+          {ledger.place_of(stay)}
+        </Bar>
+      }
+      for span in ledger.record.breaks key span.first {
+        <BreakBar start={@start} span={span} is_approved={true}/>
+      }
+      for span in expected_breaks(ledger, today.day, most_expected) key span.first {
+        <BreakBar start={@start} span={span} is_approved={false}/>
+      }
+      <span class="today" style.left="{percent(days_back)}%"><small>"Today"</small></span>
+    </div>
+    <div class="months" aria-hidden="true">
+      for day in @months key day {
+        <small style.left="{percent(day - @start)}%">{month_text(day)}</small>
+      }
+    </div>
+  </div>
+}
+
+fn percent(days: Int) -> F64 { F64(days) * 100.0 / F64(days_shown) }
+
+view BreakBar(start: Int, span: Span, is_approved: Bool) {
+  <Bar
+    start={start}
+    first={span.first}
+    end={span.last + 1}
+    class={if is_approved { "approved" } else { "expected" }}
+    about="{if is_approved { "Approved" } else { "Possible" }} break, {span.dates()}"
+  ></Bar>
+}
+
+// Draws the part of these days that's in view, if any is.
+view Bar(start: Int, first: Int, end: Int, about: Str, children: view(), ...span) {
+  live left = max(first - start, 0)
+  live right = min(end - start, days_shown)
+
+  if @left < @right {
+    <span
+      role="img"
+      aria-label={about}
+      data-tip={about}
+      class="bar"
+      style.left="{percent(@left)}%"
+      style.width="{percent(@right - @left)}%"
+      ...
+    >
+      <span>children()</span>
+    </span>
+  }
+}
+
+pub view Legend() {
+  <p class="row muted legend">
+    <span><i class="approved"></i>"Approved break"</span>
+    <span>
+      <i class="expected"></i>"Possible break, if each lasts a week and is taken once it's earned"
+    </span>
+  </p>
+}

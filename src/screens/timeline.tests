@@ -1,0 +1,26 @@
+import test_tabs { BrowserTab, css }
+import server/scenarios
+import ../main { play }
+import ./cast { midway }
+
+with scenarios, test_tabs
+
+// The left edge and the width of the bar that has this label. A day is 0.5% of the strip.
+fn place_of(tab: BrowserTab, label: Str) -> List<Text> {
+  style = tab.attribute(css(".bar[aria-label='{label}']"), "style") else ""
+  style.split(';').list().filter_map(rule => rule.cut(':').1.map(value => Text(value.trim())))
+}
+
+test "the timeline puts each stay and break at its dates" {
+  play(() => {
+    tab = midway().ann.open_tab("/")  // It begins on 31 December, 60 days ago.
+    expect place_of(tab, "Kabul, 1 Jan – 13 Feb 2027") == ["0.5%", "22%"]
+    expect place_of(tab, "Juba, 14 Feb 2027 onward") == ["22.5%", "77.5%"]
+    expect place_of(tab, "Approved break, 1–7 Feb 2027") == ["16%", "3.5%"]
+    expect place_of(tab, "Possible break, 15–21 Mar 2027") == ["37%", "3.5%"]
+    expect place_of(tab, "Possible break, 3–9 May 2027") == ["61.5%", "3.5%"]
+    expect tab.count(css(".bar.expected")) == 3
+    expect (tab.attribute(css(".today"), "style") else "").contains("30%")
+    expect tab.texts(css(".months small")) == ["Jan", "Feb", "Mar", "Apr", "May", "Jun", "Jul"]
+  })
+}
