@@ -7,6 +7,7 @@ import ./approvals_screen
 import ./home_screen
 import ./locations_screen
 import ./people_screen
+import ./plan_screen
 import ./reset_screens
 import ./sign_in { SignInForm }
 

@@ -48,14 +48,15 @@ pub view Shell(children: view()) in Layout {
     <header>
       <a class="brand" href="/"><Icon name={icons.sunrise}/>"My Next Rest Break"</a>
       <nav aria-label="Main">
-        <NavLink section="" icon={icons.calendar_heart}>"My break"</NavLink>
-        <NavLink section="locations" icon={icons.map_pin}>"Locations"</NavLink>
+        <NavLink to="/" icon={icons.calendar_heart}>"My break"</NavLink>
+        <NavLink to="/plan" icon={icons.route}>"Plan a move"</NavLink>
+        <NavLink to="/locations" icon={icons.map_pin}>"Locations"</NavLink>
         if @me.is_officer {
-          <NavLink section="approvals" icon={icons.inbox}>
+          <NavLink to="/approvals" icon={icons.inbox}>
             "Approvals"
             if @me.to_decide > 0 { <span class="badge primary count">"{@me.to_decide}"</span> }
           </NavLink>
-          <NavLink section="people" icon={icons.user_cog}>"People"</NavLink>
+          <NavLink to="/people" icon={icons.user_cog}>"People"</NavLink>
         }
       </nav>
       <div class="row"><AccountMenu name={@me.name}/></div>
@@ -64,10 +65,10 @@ pub view Shell(children: view()) in Layout {
   </div>
 }
 
-view NavLink(section: Str, icon: icons.Drawing, children: view()) {
-  live is_current = (router.segments().first() else "") == section
+view NavLink(to: Href, icon: icons.Drawing, children: view()) {
+  live is_current = "/{router.segments().first() else ""}" == "{to}"
 
-  <a href="/{section}" aria-current={if @is_current { "page" }}>
+  <a href={to} aria-current={if @is_current { "page" }}>
     <Icon name={icon}/>children()
   </a>
 }

@@ -7,9 +7,14 @@ import ../../share/record { Stay }
 import ./change_form { ChangeForm, Entry, day_in, last_day_in }
 import ./layout { Field }
 
-pub view NewStayForm(ledger: Ledger, on.close) {
-  var location_id = ""
-  var first: time.Date? = none
+pub view NewStayForm(
+  ledger: Ledger,
+  planned_location: Str = "",
+  planned_arrival: time.Date? = none,
+  on.close,
+) {
+  var location_id = Text(planned_location)
+  var first = planned_arrival
   var last: time.Date? = none
   var returns = true
 

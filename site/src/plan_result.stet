@@ -1,0 +1,59 @@
+// One transfer, side by side with staying put.
+import ../../share/change { Change, all_applied }
+import ../../share/days { Day, day_text }
+import ../../share/effect { Effect }
+import ../../share/ledger { Ledger }
+import ../../share/transfer { Shift, shifts }
+import ./timeline { Legend, Timeline }
+import ./today
+
+const ordinals: [Str] = ["Next break", "The one after", "The third"]
+
+// `children` are its buttons.
+pub view Comparison(ledger: Ledger, change: Change, children: view()) {
+  live moving = all_applied([change], ledger)
+  live has_booking = ledger.record.breaks.any(span => span.last >= today.day)
+
+  if change.objection(ledger) is some(objection) {
+    <p class="alert warning">{objection}</p>
+  } else {
+    <section class="card stack" aria-label="What the move would do">
+      <div class="row"><h2>"What the move would do"</h2><div class="end">children()</div></div>
+      for span in Effect(change, ledger).unearned key span.first {
+        <p class="alert warning">
+          "Your approved break of {span.dates()} would no longer be fully earned."
+        </p>
+      }
+      if @has_booking {
+        <p class="muted">
+          "Approved breaks keep their dates, so these are the ones that aren't booked yet."
+        </p>
+      }
+      <dl class="shifts">
+        for i, shift in shifts(ledger, @moving, today.day, ordinals.size) key i {
+          <div>
+            <dt>{ordinals[i]}</dt>
+            <dd class="when">{start_text(shift.moving)}</dd>
+            <dd class="row">
+              <ShiftBadge shift={shift}/>
+              if shift.staying != shift.moving and shift.staying is some(was) {
+                <small class="muted was">"was {day_text(was)}"</small>
+              }
+            </dd>
+          </div>
+        }
+      </dl>
+      <div class="staying"><h3>"If you stay"</h3><Timeline ledger={ledger} days_back={40}/></div>
+      <div class="moving"><h3>"If you move"</h3><Timeline ledger={@moving} days_back={40}/></div>
+      <Legend/>
+    </section>
+  }
+}
+
+pub fn start_text(start: Day?) -> Text { start.map(day => day_text(day)) else "No date" }
+
+pub view ShiftBadge(shift: Shift) {
+  <span class="badge shift" class.success={shift.is_better()} class.warning={shift.is_worse()}>
+    {shift.text()}
+  </span>
+}

@@ -1,0 +1,72 @@
+import test_tabs { BrowserTab, css }
+import server/scenarios
+import /share/samples { span }
+import ../decisions { grant }
+import ../main { play }
+import ../records
+import ./asking { waiting }
+import ./cast { midway, newcomer }
+
+with scenarios, test_tabs
+
+pub fn table_rows(tab: BrowserTab, width: Int) -> List<Text> {
+  tab.texts(css("tbody td")).chunks(width).map(row => row.join(" | "))
+}
+
+// By 8 March Ann has 71/84. The rest takes 6 1/2 days in Juba, or 4 1/3 in Kabul.
+test "the planner compares every location, and then one in detail" {
+  play(() => {
+    ann = midway().ann
+    tab = ann.open_tab("/plan")
+    expect table_rows(tab, 4) == [
+      "Kabul, Afghanistan | Every 28 days | 13 Mar 2027 | 2 days sooner",
+      "Juba, South Sudan | Every 42 days | 15 Mar 2027 | No change",
+      "Geneva, Switzerland | No rest breaks | No date | No longer earned",
+    ]
+
+    tab.click(css("button", text: "Kabul, Afghanistan"))
+    expect tab.texts(css(".shifts .when")) == ["13 Mar 2027", "17 Apr 2027", "22 May 2027"]
+    expect tab.texts(css(".shifts .was"))
+      == ["was 15 Mar 2027", "was 3 May 2027", "was 21 Jun 2027"]
+    expect tab.texts(css(".shifts .shift")) == ["2 days sooner", "16 days sooner", "30 days sooner"]
+    expect tab.texts(css(".staying .stay")) == ["Kabul", "Juba"]
+    expect tab.texts(css(".moving .stay")) == ["Kabul", "Juba", "Kabul"]
+
+    tab.type("Arriving on", "2027-04-01")
+    expect tab.texts(css(".shifts .shift"))[0] == "No change"
+    expect ann.send(Server.records.mine()).waiting.is_empty()
+  })
+}
+
+test "a plan can be reported as it stands" {
+  play(() => {
+    tab = midway().ann.open_tab("/plan")
+    tab.type("Moving to", "Kabul, Afghanistan")
+    tab.click("Report this transfer")
+    tab.click("Send")
+    tab.click("My break")
+    expect waiting(tab) == ["Stay in Kabul", "8 Mar 2027 onward"]
+  })
+}
+
+test "the planner warns of an approved break that the move would leave unearned" {
+  play(() => {
+    ann = midway().ann
+    grant(ann, :add_break(span("03-15", "03-21")))
+    tab = ann.open_tab("/plan")
+    tab.type("Moving to", "Geneva, Switzerland")
+    expect tab.is_visible("Your approved break of 15–21 Mar 2027 would no longer be fully earned.")
+
+    tab.type("Arriving on", "2027-02-14")
+    expect tab.has_text(css(".alert"), "That overlaps the stay in Juba")
+    tab.type("Arriving on", "")
+    expect tab.is_visible("Enter the day that you'd arrive.")
+  })
+}
+
+test "someone with no stays can plan their first posting" {
+  play(() => {
+    tab = newcomer().ann.open_tab("/plan")
+    expect table_rows(tab, 4)[0] == "Kabul, Afghanistan | Every 28 days | 5 Apr 2027 | Now earned"
+  })
+}
