@@ -57,3 +57,9 @@ fieldset[name=code] { display: contents }
 .consequences { display: grid; gap: 0.25rem; margin: 0; padding: 0.7rem 0.9rem; border-radius: var(--radius); background: var(--muted); list-style: none }
 .consequences > li { margin: 0 }
 .consequences:empty { display: none }
+
+/* Tables of people */
+.person { display: inline-flex; align-items: center; gap: 0.6rem; font-weight: 550 }
+.in-hand { display: inline-grid; grid-template-columns: 5rem 3rem; align-items: center; gap: 0.4rem }
+.in-hand .meter { height: 0.45rem }
+.in-hand .meter > span { box-shadow: none }

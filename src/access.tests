@@ -64,7 +64,10 @@ fn set_up_users(name: Str) -> Customer {
   Customer {
     people: [user],
     staff: [copy admin, copy clerk],  // They may see every user's data.
-    staff_only: ["/_calls/people/*", "/_calls/decisions/*", "/_calls/locations/add"],
+    staff_only: [
+      "/_calls/people/*", "/_calls/decisions/*", "/_calls/locations/add", "/_calls/records/of",
+      "/_calls/roster/*",
+    ],
     refused: [(signed_out, "/_calls/account/me"), (clerk, only_for_admins)],
     leavers: [(leaver, admin.new_call(Server.people.set_disabled(leaver_id, true)))],
   }

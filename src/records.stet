@@ -1,5 +1,5 @@
 // Reading a person's file. The page works out its figures from that, by the rules in share/.
-import server/backend { User }
+import server/backend { Staff, User }
 import ../share/change { Change }
 import ../share/ledger { Ledger }
 import ../share/record { Record }
@@ -25,6 +25,10 @@ pub data Decided {
 pub data PersonFile { name: Text, record: Record, waiting: List<Waiting>, history: List<Decided> }
 
 export query mine(user: User, db: State) -> PersonFile { file_of(db, user, user.id) }
+
+export query of(officer: Staff, db: State, person_id: Text) -> PersonFile {
+  file_of(db, User.of_staff(officer), person_id)
+}
 
 fn file_of(db: State, user: User, person_id: Str) -> PersonFile {
   PersonFile {

@@ -9,6 +9,7 @@ import ./people
 import ./records
 import ./requests
 import ./reset
+import ./roster
 import ./state { database }
 
 // To keep one user from filling the server, add `calls_per_tenant` (`stet doc OVERLOAD`).
@@ -27,6 +28,7 @@ pub fn add(edit router: backend.Router) {
   records.add_routes(edit router)
   requests.add_routes(edit router)
   reset.add_routes(edit router)
+  roster.add_routes(edit router)
   backend.add_sign_out(edit router, database)
   router.background(() => account_mail.send_codes(database))
   router.background(() => account_mail.send_links(database))

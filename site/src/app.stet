@@ -7,8 +7,10 @@ import ./approvals_screen
 import ./home_screen
 import ./locations_screen
 import ./people_screen
+import ./person_screen
 import ./plan_screen
 import ./reset_screens
+import ./roster_screen
 import ./sign_in { SignInForm }
 
 const config = site.Config {}

@@ -46,7 +46,7 @@ view ApplicantCard(applicant: Applicant, locations: Locations) {
     <div class="row">
       <Avatar name={applicant.name}/>
       <hgroup>
-        <h2>{applicant.name}</h2>
+        <h2><a href="/roster/{applicant.id}">{applicant.name}</a></h2>
         <p>"{@place else "No current stay"} · {@percent}% of a break in hand"</p>
       </hgroup>
     </div>

@@ -56,6 +56,7 @@ pub view Shell(children: view()) in Layout {
             "Approvals"
             if @me.to_decide > 0 { <span class="badge primary count">"{@me.to_decide}"</span> }
           </NavLink>
+          <NavLink to="/roster" icon={icons.users}>"Roster"</NavLink>
           <NavLink to="/people" icon={icons.user_cog}>"People"</NavLink>
         }
       </nav>

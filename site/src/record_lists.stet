@@ -8,7 +8,7 @@ import ./amend_form { Amendment }
 import ./colors { place_class }
 import ./today
 
-pub view RecordLists(ledger: Ledger, on.amend: Amendment) {
+pub view RecordLists(ledger: Ledger, may_amend: Bool, on.amend: Amendment) {
   live unearned = ledger.unearned_breaks()
 
   <div class="columns">
@@ -17,7 +17,7 @@ pub view RecordLists(ledger: Ledger, on.amend: Amendment) {
       if ledger.record.stays.is_empty() { <p class="empty">"No stays are confirmed yet."</p> }
       <ul class="list">
         for stay in ledger.record.stays.reversed() key stay.first {
-          <StayRow stay={stay} ledger={ledger} on.amend={on.amend(value)}/>
+          <StayRow stay={stay} ledger={ledger} may_amend={may_amend} on.amend={on.amend(value)}/>
         }
       </ul>
     </section>
@@ -26,34 +26,43 @@ pub view RecordLists(ledger: Ledger, on.amend: Amendment) {
       if ledger.record.breaks.is_empty() { <p class="empty">"No breaks are approved yet."</p> }
       <ul class="list">
         for span in ledger.record.breaks.reversed() key span.first {
-          <BreakRow span={span} is_earned={not @unearned.has(span)} on.amend={on.amend(value)}/>
+          <BreakRow
+            span={span}
+            is_earned={not @unearned.has(span)}
+            may_amend={may_amend}
+            on.amend={on.amend(value)}
+          />
         }
       </ul>
     </section>
   </div>
 }
 
-view StayRow(stay: Stay, ledger: Ledger, on.amend: Amendment) {
+view StayRow(stay: Stay, ledger: Ledger, may_amend: Bool, on.amend: Amendment) {
   <li>
     <span class="swatch {place_class(ledger, stay.location_id)}"></span>
     <div><span>{ledger.place_of(stay)}</span><small>{stay.dates()}</small></div>
     <When first={stay.first} end={stay.end()}/>
-    <RowMenu about="the stay of {stay.dates()}">
-      <menus.MenuItem on.click={on.amend(:correct(stay))}>"Correct or end it"</menus.MenuItem>
-      <menus.MenuItem on.click={on.amend(:remove(stay))}>"Remove it"</menus.MenuItem>
-    </RowMenu>
+    if may_amend {
+      <RowMenu about="the stay of {stay.dates()}">
+        <menus.MenuItem on.click={on.amend(:correct(stay))}>"Correct or end it"</menus.MenuItem>
+        <menus.MenuItem on.click={on.amend(:remove(stay))}>"Remove it"</menus.MenuItem>
+      </RowMenu>
+    }
   </li>
 }
 
-view BreakRow(span: Span, is_earned: Bool, on.amend: Amendment) {
+view BreakRow(span: Span, is_earned: Bool, may_amend: Bool, on.amend: Amendment) {
   <li>
     <span class="swatch rest"></span>
     <div><span>{span.dates()}</span><small>{days_text(span.length())}</small></div>
     if not is_earned { <span class="badge warning">"Not fully earned"</span> }
     <When first={span.first} end={span.last + 1}/>
-    <RowMenu about="the break of {span.dates()}">
-      <menus.MenuItem on.click={on.amend(:cancel(span))}>"Cancel it"</menus.MenuItem>
-    </RowMenu>
+    if may_amend {
+      <RowMenu about="the break of {span.dates()}">
+        <menus.MenuItem on.click={on.amend(:cancel(span))}>"Cancel it"</menus.MenuItem>
+      </RowMenu>
+    }
   </li>
 }
 

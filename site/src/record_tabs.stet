@@ -13,7 +13,12 @@ table Section | label: Str {
   history     | "History"
 }
 
-pub view RecordTabs(ledger: Ledger, history: List<Decided>, on.amend: Amendment) {
+pub view RecordTabs(
+  ledger: Ledger,
+  history: List<Decided>,
+  may_amend: Bool = true,
+  on.amend: Amendment,
+) {
   var shown = Section.record
 
   <div class="stack">
@@ -28,7 +33,7 @@ pub view RecordTabs(ledger: Ledger, history: List<Decided>, on.amend: Amendment)
     </tabs.Tabs>
     <tabs.Panel id="file">
       match @shown {
-        :record => <RecordLists ledger={ledger} on.amend={on.amend(value)}/>
+        :record => <RecordLists ledger={ledger} may_amend={may_amend} on.amend={on.amend(value)}/>
         :statement => <StatementTable ledger={ledger}/>
         :history => <HistoryList history={history} ledger={ledger}/>
       }

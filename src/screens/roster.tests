@@ -1,0 +1,58 @@
+import test_tabs { css }
+import server/scenarios { TestClient }
+import /share/samples { span, stay }
+import ../account { joined, signed_in }
+import ../decisions { grant }
+import ../main { play }
+import ../people { invited }
+import ../records
+import ./cast { midway }
+import ./outlook { headline }
+import ./plan { table_rows }
+
+with scenarios, test_tabs
+
+fn posted(name: Str, location_id: Str, since: Str) -> TestClient {
+  person = joined(name)
+  grant(person, :add_stay(stay(location_id, since)))
+  person
+}
+
+test "the roster has everyone who hasn't left, with the soonest break first" {
+  play(() => {
+    (cast, admin) = (midway(), signed_in("admin"))
+    _ = posted("bo", cast.juba, "01-01")
+    grant(posted("cy", cast.kabul, "01-01"), :add_break(span("02-26", "03-04")))
+    grant(posted("di", cast.kabul, "02-15"), :add_break(span("03-20", "03-26")))
+    _ = posted("ed", cast.juba, "02-02")
+    admin.send(Server.people.set_disabled(invited("left").1, true))
+
+    tab = admin.open_tab("/roster")
+    expect tab.texts(css(".person > span:last-child")) == ["bo", "cy", "ann", "ed", "di", "Admin"]
+    expect table_rows(tab, 5).map(row => Text(row.cut('|').1?.trim() else "")) == [
+      "Juba | Earned, not booked | Since 12 Feb 2027 | 140%",
+      "Kabul | On a break | 26 Feb – 4 Mar 2027 | 100%",
+      "Juba | Earning | 15 Mar 2027 | 67%",
+      "Juba | Earning | 16 Mar 2027 | 64%",
+      "Kabul | Booked | 20–26 Mar 2027 | 50%",
+      "| No break in sight |  | 0%",
+    ]
+
+    expect tab.texts(css(".stats dd")) == ["1", "1", "1", "1"]
+  })
+}
+
+test "an officer opens someone's file, and a colleague can't" {
+  play(() => {
+    cast = midway()
+    tab = signed_in("admin").open_tab("/roster")
+    tab.click(css(".person", showing: "ann"))
+    expect tab.texts(css("h1")) == ["ann"] and headline(tab).contains("Monday 15 Mar 2027")
+
+    bo = joined("bo")
+    expect bo.send(Server.records.of(cast.ann_id)) fails e and e.kind is :forbidden
+    for address in ["/roster", "/roster/{cast.ann_id}"] {
+      expect not bo.open_tab(address).has_text(css("body"), "Juba")
+    }
+  })
+}
