@@ -29,7 +29,6 @@ fieldset[name=code] { display: contents }
 .form-dialog { width: 32rem }
 .form-dialog > h2 { margin-bottom: 1rem }
 .field-pair { display: grid; grid-template-columns: repeat(auto-fit, minmax(9rem, 1fr)); gap: 1rem }
-.preview:empty { display: none }
 .hint { display: block; margin-top: 0.35rem }
 
 /* The colors of places and breaks, which a swatch, a meter or a timeline reads from --tone */

@@ -7,6 +7,7 @@ import ../share/effect { Effect }
 import ../share/record { Record }
 import ./access
 import ./records { Waiting }
+import ./requests { check_not_far_ahead }
 import ./state { Decision, Note, Request, State, Verdict }
 
 pub type Reason = Text
@@ -45,10 +46,7 @@ export query queue(officer: Staff, db: State) -> List<Applicant> {
 export mutation approve(officer: Staff, edit db: State, edit tx: Tx, seen: Seen<Proposal>) {
   (user, person_id, id) = (User.of_staff(officer), seen.value.person_id, seen.value.request_id)
   request = access.request_to_decide(db, user, tx, person_id, id)
-  effect = Effect(request.change, records.ledger_of(db, user, person_id))
-
-  // This comes first, since its refusal says more than that something has changed.
-  make_change(edit db, user, person_id, request.change)
+  effect = make_change(edit db, user, person_id, request.change)
   seen.check_unchanged(Proposal { person_id, request_id: id, effect })
   db.requests.remove((person_id, id))
   add_to_history(edit db, edit tx, person_id, request, :approved, "")
@@ -67,13 +65,37 @@ export mutation decline(
   add_to_history(edit db, edit tx, person_id, request, :declined, reason)
 }
 
-fn make_change(edit db: State, user: User, person_id: Str, change: Change) {
+// Puts a record right without being asked, as when someone has left or a confirmation was a
+// mistake.
+export mutation correct(
+  officer: Staff,
+  edit db: State,
+  edit tx: Tx,
+  person_id: Text,
+  change: Change,
+  seen: Seen<Effect>,
+  reason: Reason,
+) {
+  access.check_may_decide(tx, person_id)
+  if change is :add_stay(_) | :add_visit(_) | :add_break(_) {
+    fail calls.forbidden("A new stay or break has to come from the person themselves.")
+  }
+
+  check_not_far_ahead(change, tx.now)
+  seen.check_unchanged(make_change(edit db, User.of_staff(officer), person_id, change))
+  unasked = Request { change, note: "", sent: tx.now }
+  add_to_history(edit db, edit tx, person_id, unasked, :corrected, reason)
+}
+
+// Returns what the change did. A mutation that then fails saves none of it.
+fn make_change(edit db: State, user: User, person_id: Str, change: Change) -> Effect {
   ledger = records.ledger_of(db, user, person_id)
   changed = change.applied_to(ledger) catch obstacle {
     fail calls.invalid(obstacle.explained(ledger))
   }
 
   db.records.put(person_id, Private(person_id, changed.record))
+  Effect(change, ledger)
 }
 
 fn add_to_history(

@@ -145,3 +145,28 @@ test "an approval is saved once, even if the server crashes or its disk fails" {
     expect file.record.stays.size == 1 and file.history.size == 1 and file.waiting.is_empty()
   })
 }
+
+test "an officer corrects someone else's record, but can't add to it or touch their own" {
+  play(() => {
+    ((ann, ann_id), (olga, olga_id)) = (invited("ann"), invited("olga", :officer))
+    in_juba = stay(add_posts().0, "01-01")
+    for person in [copy ann, copy olga] { grant(person, :add_stay(in_juba)) }
+    (removal, effect) = (Change.remove_stay(in_juba), Seen.of(Effect { removed: [in_juba] }))
+
+    for (caller, person_id, change) in [
+      (copy ann, copy ann_id, copy removal),
+      (copy ann, copy olga_id, copy removal),
+      (copy olga, copy olga_id, copy removal),
+      (copy olga, copy ann_id, Change.add_break(span("03-08", "03-14"))),
+    ] {
+      expect caller.send(Server.decisions.correct(person_id, change, effect, "Why not")) fails e
+        and e.kind is :forbidden
+    }
+
+    unseen = Server.decisions.correct(ann_id, removal, Seen.of(Effect {}), "Wrong person")
+    expect olga.send(unseen) fails e and e.code == "changed_elsewhere"
+    expect record_of(ann).stays == [in_juba]
+    olga.send(Server.decisions.correct(ann_id, removal, effect, "Wrong person"))
+    expect record_of(ann).stays.is_empty()
+  })
+}

@@ -21,8 +21,14 @@ pub data Decided {
   made: Moment,
 }
 
-// `history` is newest first.
-pub data PersonFile { name: Text, record: Record, waiting: List<Waiting>, history: List<Decided> }
+// `history` is newest first. `may_correct` is whether the reader can change the record unasked.
+pub data PersonFile {
+  name: Text,
+  may_correct: Bool,
+  record: Record,
+  waiting: List<Waiting>,
+  history: List<Decided>,
+}
 
 export query mine(user: User, db: State) -> PersonFile { file_of(db, user, user.id) }
 
@@ -33,6 +39,7 @@ export query of(officer: Staff, db: State, person_id: Text) -> PersonFile {
 fn file_of(db: State, user: User, person_id: Str) -> PersonFile {
   PersonFile {
     name: access.name(db, user, person_id),
+    may_correct: access.may_decide(user.id, user.role, person_id),
     record: access.record(db, user, person_id),
     waiting: waiting_of(db, user, person_id),
     history: history_of(db, user, person_id),

@@ -2,35 +2,34 @@
 import time
 import ../../share/change { Change }
 import ../../share/days { date_of }
-import ../../share/ledger { Ledger }
 import ../../share/record { Span, Stay }
-import ./change_form { ChangeForm, Entry }
+import ./change_form { ChangeForm, Entry, Target }
 import ./stay_form { StayFields, stay_in }
 import ./wording { dates_of, title_of }
 
 pub type Amendment = correct(Stay) | remove(Stay) | cancel(Span)
 
-pub view AmendForm(amendment: Amendment, ledger: Ledger, on.close) {
+pub view AmendForm(amendment: Amendment, target: Target, on.close) {
   match amendment {
-    :correct(stay) => <Correction was={stay} ledger={ledger} on.close={on.close()}/>
-    :remove(stay) => <Undoing change={:remove_stay(stay)} ledger={ledger} on.close={on.close()}/>
-    :cancel(span) => <Undoing change={:cancel_break(span)} ledger={ledger} on.close={on.close()}/>
+    :correct(stay) => <Correction was={stay} target={target} on.close={on.close()}/>
+    :remove(stay) => <Undoing change={:remove_stay(stay)} target={target} on.close={on.close()}/>
+    :cancel(span) => <Undoing change={:cancel_break(span)} target={target} on.close={on.close()}/>
   }
 }
 
-view Correction(was: Stay, ledger: Ledger, on.close) {
+view Correction(was: Stay, target: Target, on.close) {
   var location_id = copy was.location_id
   var first: time.Date? = date_of(was.first)
   var last: time.Date? = was.last.map(day => date_of(day))
 
   <ChangeForm
-    title="Correct the stay in {ledger.place_of(was)}"
+    title="Correct the stay in {target.ledger.place_of(was)}"
     entry={corrected(was, @location_id, @first, @last)}
-    ledger={ledger}
+    target={target}
     on.close={on.close()}
   >
     <StayFields
-      locations={ledger.locations}
+      locations={target.ledger.locations}
       location_id={edit @location_id}
       first={edit @first}
       last={edit @last}
@@ -44,13 +43,13 @@ fn corrected(was: Stay, location_id: Str, first: time.Date?, last: time.Date?) -
   :ready(:correct_stay(was, now))
 }
 
-view Undoing(change: Change, ledger: Ledger, on.close) {
+view Undoing(change: Change, target: Target, on.close) {
   <ChangeForm
-    title={title_of(change, ledger)}
+    title={title_of(change, target.ledger)}
     entry={:ready(change)}
-    ledger={ledger}
+    target={target}
     on.close={on.close()}
   >
-    <p>{dates_of(change, ledger)}</p>
+    <p>{dates_of(change, target.ledger)}</p>
   </ChangeForm>
 }

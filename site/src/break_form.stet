@@ -4,18 +4,18 @@ import ../../share/days { date_of }
 import ../../share/forecast { next_due, usual_span }
 import ../../share/ledger { Ledger }
 import ../../share/record { Span }
-import ./change_form { ChangeForm, Entry, day_in, last_day_in }
+import ./change_form { ChangeForm, Entry, Target, day_in, last_day_in }
 import ./layout { Field }
 import ./today
 
-pub view BreakForm(ledger: Ledger, on.close) {
-  var first: time.Date? = date_of(suggestion(ledger).first)
-  var last: time.Date? = date_of(suggestion(ledger).last)
+pub view BreakForm(target: Target, on.close) {
+  var first: time.Date? = date_of(suggestion(target.ledger).first)
+  var last: time.Date? = date_of(suggestion(target.ledger).last)
 
   <ChangeForm
     title="Request a break"
     entry={new_break(@first, @last)}
-    ledger={ledger}
+    target={target}
     on.close={on.close()}
   >
     <div class="field-pair">

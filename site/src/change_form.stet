@@ -2,9 +2,12 @@
 import calls
 import time
 import widgets/toasts
-import ../../share/change { Change }
+import ../../share/change { Change, all_applied }
 import ../../share/days { Day }
+import ../../share/effect { Effect }
 import ../../share/ledger { Ledger }
+import ../../src/decisions
+import ../../src/records { Waiting }
 import ../../src/requests
 import ./consequences { Consequences }
 import ./layout { Field, FormButtons, FormDialog }
@@ -27,33 +30,76 @@ pub fn last_day_in(date: time.Date?, first: Day) -> Day {
   last
 }
 
+// A person asks for a change to their own record, and an officer makes one to someone else's.
+pub type Purpose = request(has_waiting: Bool) | correction(person_id: Text)
+
+// Whose record a form changes, and how. For a request, `ledger` allows for those that are waiting,
+// as the server does.
+pub data Target { ledger: Ledger, purpose: Purpose }
+
+pub fn own_target(confirmed: Ledger, waiting: [Waiting]) -> Target {
+  ledger = all_applied(waiting.map(request => request.change), confirmed)
+  Target { ledger, purpose: :request(not waiting.is_empty()) }
+}
+
 // `children` are the fields.
-pub view ChangeForm(title: Str, entry: Entry, ledger: Ledger, on.close, children: view()) {
-  live is_blocked = entry is :ready(change) and change.objection(ledger) is not none
-
-  fn send(note: requests.Note) {
-    change = match entry {
-      :ready(ready) => ready
-      :unfinished(field, problem) => fail calls.invalid(problem, field: field)
-    }
-
-    _ = await Server.requests.send(change, note)
-    toasts.show("Sent to the benefits officer.", kind: :success)
-  }
+pub view ChangeForm(title: Str, entry: Entry, target: Target, on.close, children: view()) {
+  live is_blocked = entry is :ready(change) and change.objection(target.ledger) is not none
+  live is_request = target.purpose is :request(_)
 
   <FormDialog title={title} on.close={on.close()}>
     <form
       on.submit={
-        await send(form)
+        await send(entry, target, form)
         on.close()
       }
     >
       children()
-      <div aria-live="polite" class="preview">
-        if entry is :ready(change) { <Consequences change={change} ledger={ledger}/> }
-      </div>
-      <Field label="Note for the officer (optional)" name="note" autocomplete="off"/>
-      <FormButtons submit="Send" is_disabled={@is_blocked} on.cancel={on.close()}/>
+      if entry is :ready(change) {
+        <div aria-live="polite">
+          <Consequences change={change} ledger={target.ledger}/>
+          if target.purpose is :request(true) {
+            <small class="muted hint">
+              "This assumes that your waiting requests are approved."
+            </small>
+          }
+        </div>
+      }
+      <Field
+        label={
+          if @is_request { "Note for the officer (optional)" } else { "Reason, which they'll see" }
+        }
+        name="note"
+        required={not @is_request}
+        autocomplete="off"
+      />
+      <FormButtons
+        submit={if @is_request { "Send" } else { "Change the record" }}
+        is_disabled={@is_blocked}
+        on.cancel={on.close()}
+      />
     </form>
   </FormDialog>
+}
+
+fn send(entry: Entry, target: Target, note: requests.Note) {
+  change = match entry {
+    :ready(ready) => ready
+    :unfinished(field, problem) => fail calls.invalid(problem, field: field)
+  }
+
+  match target.purpose {
+    :request(_) => {
+      _ = await Server.requests.send(change, note)
+      toasts.show("Sent to the benefits officer.", kind: :success)
+    }
+    :correction(person_id) => {
+      reason = decisions.Reason.of(note) else fail calls.invalid("Give a reason.", field: "note")
+
+      // allow(unchecked-edit): the effect follows the fields as the officer types.
+      seen = calls.Seen.of(Effect(change, target.ledger))
+      await Server.decisions.correct(person_id, change, seen, reason)
+      toasts.show("The record has been changed.", kind: :success)
+    }
+  }
 }

@@ -1,6 +1,5 @@
 // A person's own page.
 import icons { Icon }
-import ../../share/change { all_applied }
 import ../../share/days { full_text }
 import ../../share/forecast { next_break }
 import ../../share/ledger { Ledger }
@@ -8,6 +7,7 @@ import ../../src/locations
 import ../../src/records
 import ./amend_form { AmendForm, Amendment }
 import ./break_form { BreakForm }
+import ./change_form { own_target }
 import ./history_list { RecentDecisions }
 import ./layout { Shell }
 import ./outlook { Outlook }
@@ -25,10 +25,8 @@ view Home() at "/" in Shell {
   live file = await Server.records.mine()
   live locations = await Server.locations.all()
   live ledger = Ledger { record: @file.record, locations: Frozen.of(@locations) }
-
-  // A new request is checked against this, as it is on the server.
-  live if_approved = all_applied(@file.waiting.map(request => request.change), @ledger)
-  live is_new = @if_approved.record.stays.is_empty()
+  live target = own_target(@ledger, @file.waiting)
+  live is_new = @target.ledger.record.stays.is_empty()
   var open_form: Form? = none
 
   <header>
@@ -52,7 +50,7 @@ view Home() at "/" in Shell {
         <WaitingCard
           waiting={@file.waiting}
           ledger={@ledger}
-          next_break={next_break_text(next_break(@if_approved, today.day))}
+          next_break={next_break_text(next_break(@target.ledger, today.day))}
         />
       }
       <RecentDecisions history={@file.history} ledger={@ledger}/>
@@ -60,11 +58,11 @@ view Home() at "/" in Shell {
   </div>
   <RecordTabs ledger={@ledger} history={@file.history} on.amend={@open_form = :amend(value)}/>
   match @open_form {
-    some(:new_stay) => <NewStayForm ledger={@if_approved} on.close={@open_form = none}/>
-    some(:new_break) => <BreakForm ledger={@if_approved} on.close={@open_form = none}/>
+    some(:new_stay) => <NewStayForm target={@target} on.close={@open_form = none}/>
+    some(:new_break) => <BreakForm target={@target} on.close={@open_form = none}/>
     some(:amend(amendment)) => <AmendForm
       amendment={amendment}
-      ledger={@if_approved}
+      target={@target}
       on.close={@open_form = none}
     />
     none => {}

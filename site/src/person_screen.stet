@@ -3,6 +3,8 @@ import icons { Icon }
 import ../../share/ledger { Ledger }
 import ../../src/locations
 import ../../src/records
+import ./amend_form { AmendForm, Amendment }
+import ./change_form { Target }
 import ./layout { Shell }
 import ./outlook { Outlook }
 import ./progress_card { ProgressCard }
@@ -13,6 +15,7 @@ view PersonScreen(id: Text) at "/roster/{id}" in Shell {
   live file = await Server.records.of(id)
   live locations = await Server.locations.all()
   live ledger = Ledger { record: @file.record, locations: Frozen.of(@locations) }
+  var amending: Amendment? = none
 
   <title>{@file.name}</title>
   <header>
@@ -33,5 +36,17 @@ view PersonScreen(id: Text) at "/roster/{id}" in Shell {
       <ProgressCard ledger={@ledger}/>
     }
   </div>
-  <RecordTabs ledger={@ledger} history={@file.history} may_amend={false} on.amend={}/>
+  <RecordTabs
+    ledger={@ledger}
+    history={@file.history}
+    may_amend={@file.may_correct}
+    on.amend={@amending = value}
+  />
+  if @amending is some(amendment) {
+    <AmendForm
+      amendment={amendment}
+      target={Target { ledger: @ledger, purpose: :correction(id) }}
+      on.close={@amending = none}
+    />
+  }
 }

@@ -1,11 +1,11 @@
 // Trying out a transfer. Nothing is sent until the person reports it.
 import time
-import ../../share/change { all_applied }
 import ../../share/days { Day, date_of, latest_day }
 import ../../share/ledger { Ledger }
 import ../../share/transfer { transfer }
 import ../../src/locations
 import ../../src/records
+import ./change_form { own_target }
 import ./layout { Field, Shell }
 import ./plan_options { Options }
 import ./plan_result { Comparison }
@@ -52,7 +52,7 @@ view PlanScreen() at "/plan" in Shell {
   </div>
   if @is_reporting {
     <NewStayForm
-      ledger={all_applied(@file.waiting.map(request => request.change), @ledger)}
+      target={own_target(@ledger, @file.waiting)}
       planned_location={@location_id}
       planned_arrival={@date}
       on.close={@is_reporting = false}

@@ -4,11 +4,11 @@ import time
 import ../../share/ledger { Ledger }
 import ../../share/location { Locations }
 import ../../share/record { Stay }
-import ./change_form { ChangeForm, Entry, day_in, last_day_in }
+import ./change_form { ChangeForm, Entry, Target, day_in, last_day_in }
 import ./layout { Field }
 
 pub view NewStayForm(
-  ledger: Ledger,
+  target: Target,
   planned_location: Str = "",
   planned_arrival: time.Date? = none,
   on.close,
@@ -18,12 +18,12 @@ pub view NewStayForm(
   var last: time.Date? = none
   var returns = true
 
-  live host = host_name(ledger, @location_id, @first, @last)
+  live host = host_name(target.ledger, @location_id, @first, @last)
   live entry = new_stay(@location_id, @first, @last, is_visit: @host is not none and @returns)
 
-  <ChangeForm title="Report a stay" entry={@entry} ledger={ledger} on.close={on.close()}>
+  <ChangeForm title="Report a stay" entry={@entry} target={target} on.close={on.close()}>
     <StayFields
-      locations={ledger.locations}
+      locations={target.ledger.locations}
       location_id={edit @location_id}
       first={edit @first}
       last={edit @last}

@@ -56,3 +56,30 @@ test "an officer opens someone's file, and a colleague can't" {
     }
   })
 }
+
+test "an officer ends someone's stay, and they're told why" {
+  play(() => {
+    cast = midway()
+    tab = signed_in("admin").open_tab("/roster/{cast.ann_id}")
+    tab.click("Change the stay of 14 Feb 2027 onward")
+    tab.click("Correct or end it")
+    tab.type("Last day", "2027-02-27")
+    tab.type("Reason, which they'll see", " ")
+    tab.click("Change the record")
+    expect tab.count(css(".field-error")) == 1
+    tab.type("Reason, which they'll see", "Contract ended")
+    tab.click("Change the record")
+    expect headline(tab).contains("No stay is confirmed after 27 Feb 2027.")
+    expect cast.ann.open_tab("/").texts(css(".recent .signed"))
+      == ["Admin, 1 Mar 2027: Contract ended"]
+  })
+}
+
+test "an officer's own file has nothing to change it with" {
+  play(() => {
+    (cast, (olga, olga_id)) = (midway(), invited("olga", :officer))
+    grant(olga, :add_stay(stay(cast.juba, "01-01")))
+    tab = olga.open_tab("/roster/{olga_id}")
+    expect tab.count(css(".stays li")) == 1 and tab.count(css(".stays button")) == 0
+  })
+}
