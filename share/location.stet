@@ -40,3 +40,16 @@ pub fn Location.cycle_on(self, day: Int) -> Cycle? {
 
   @settings.last_where(setting => setting.from <= day)?.cycle
 }
+
+// The setting takes the place of any other that starts on the same day.
+pub fn Location.with_setting(self, setting: CycleSetting) -> Location {
+  earlier = @settings.filter(other => other.from < setting.from)
+  later = @settings.filter(other => other.from > setting.from)
+  Location { place: @place, settings: earlier + [setting] + later }
+}
+
+// The first setting can be replaced, but never removed.
+pub fn Location.without_setting(self, from: Day) -> Location {
+  kept = @settings.filter(setting => setting.from != from or setting.from == earliest_day)
+  Location { place: @place, settings: kept }
+}

@@ -17,6 +17,7 @@ test "each route keeps users apart" with scenarios {
     :shared("/_calls/account/join"),
     :shared("/_calls/reset/*"),
     :shared("/_calls/locations/all"),
+    :shared("/_calls/locations/one"),
   ])
 }
 
@@ -65,8 +66,9 @@ fn set_up_users(name: Str) -> Customer {
     people: [user],
     staff: [copy admin, copy clerk],  // They may see every user's data.
     staff_only: [
-      "/_calls/people/*", "/_calls/decisions/*", "/_calls/locations/add", "/_calls/records/of",
-      "/_calls/roster/*",
+      "/_calls/people/*", "/_calls/decisions/*", "/_calls/locations/add",
+      "/_calls/locations/rename", "/_calls/locations/set_cycle", "/_calls/locations/remove_cycle",
+      "/_calls/records/of", "/_calls/roster/*",
     ],
     refused: [(signed_out, "/_calls/account/me"), (clerk, only_for_admins)],
     leavers: [(leaver, admin.new_call(Server.people.set_disabled(leaver_id, true)))],

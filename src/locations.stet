@@ -1,8 +1,9 @@
 // The locations and their cycles. Everyone may read them, and officers enter them.
-import calls
+import calls { Edit, Seen }
 import unicode
 import server/backend { Staff, Tx, User }
-import ../share/location { Cycle, Location, Locations, Place }
+import ../share/days { Day }
+import ../share/location { Cycle, CycleSetting, Location, Locations, Place }
 import ./account
 import ./state { State }
 
@@ -20,6 +21,53 @@ export mutation add(
   check_unique(db, id, place)
   db.locations.insert(id, Location(place, cycle, account.name_of(db, officer.id)))
   id
+}
+
+export query one(_: User, db: State, id: Text) -> Location { find(db, id) }
+
+export mutation rename(_: Staff, edit db: State, id: Text, change: Edit<Place>) -> Place {
+  location = find(db, id)
+  place = change.over(location.place)
+  check_unique(db, id, place)
+  db.locations.put(id, Location { ..location, place })
+  place
+}
+
+// Sets the cycle from one day until the next setting. This moves the dates of everyone who was
+// there, so `seen` has the settings that the officer was looking at.
+export mutation set_cycle(
+  officer: Staff,
+  edit db: State,
+  id: Text,
+  seen: Seen<List<CycleSetting>>,
+  from: Day,
+  cycle: Cycle?,
+) {
+  location = find(db, id)
+  seen.check_unchanged(location.settings)
+  setting = CycleSetting { from, cycle, set_by: account.name_of(db, officer.id) }
+  db.locations.put(id, location.with_setting(setting))
+}
+
+export mutation remove_cycle(
+  _: Staff,
+  edit db: State,
+  id: Text,
+  seen: Seen<List<CycleSetting>>,
+  from: Day,
+) {
+  location = find(db, id)
+  seen.check_unchanged(location.settings)
+  changed = location.without_setting(from)
+  if changed == location {
+    fail calls.invalid("There's no change of cycle to remove on that day.")
+  }
+
+  db.locations.put(id, changed)
+}
+
+fn find(db: State, id: Str) -> Location {
+  db.locations.get(id) else fail calls.not_found("That location isn't listed.")
 }
 
 fn check_unique(db: State, id: Str, place: Place) {

@@ -5,6 +5,7 @@ import ./layout { Entrance }
 import ./account_screen
 import ./approvals_screen
 import ./home_screen
+import ./location_screen
 import ./locations_screen
 import ./people_screen
 import ./person_screen

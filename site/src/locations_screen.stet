@@ -2,19 +2,28 @@
 import fields
 import icons { Icon }
 import extra/data_table { DataTable }
+import ../../share/days { day_text, days_text }
 import ../../share/location { Cycle, Location }
 import ../../src/account
 import ../../src/locations
 import ./layout { Field, FormButtons, FormDialog, Shell }
 import ./today
 
-data LocationRow { id: Text, name: Text, country: Text, cycle: Cycle? }
+data LocationRow { id: Text, name: Text, country: Text, cycle: Cycle?, coming: Text }
 
 LocationRow is fields.Fields
 
 fn LocationRow.new(id: Str, location: Location, day: Int) -> LocationRow {
   place = location.place
-  LocationRow { id, name: place.name, country: place.country, cycle: location.cycle_on(day) }
+  next = location.settings.first_where(setting => setting.from > day)
+  coming = next.map(setting => "{cycle_text(setting.cycle)} from {day_text(setting.from)}")
+  LocationRow {
+    id,
+    name: place.name,
+    country: place.country,
+    cycle: location.cycle_on(day),
+    coming: coming else "",
+  }
 }
 
 view LocationsScreen() at "/locations" in Shell {
@@ -24,7 +33,8 @@ view LocationsScreen() at "/locations" in Shell {
   live columns = [
     data_table.column("name", "Location"),
     data_table.column("country", "Country"),
-    data_table.column("cycle", "Cycle"),
+    data_table.column("cycle", "Cycle today"),
+    data_table.column("coming", "Coming change", sortable: false),
   ]
   live table = data_table.table(@rows, row => row.id, @columns, default_sort: "name")
   var is_adding = false
@@ -46,7 +56,7 @@ view LocationsScreen() at "/locations" in Shell {
   <DataTable table={@table} label="Locations" empty="No locations have been entered yet.">
     view cell(row, field) {
       match field {
-        "name" => <span class="place">{row.name}</span>
+        "name" => <a class="row-link place" href="/locations/{row.id}">{row.name}</a>
         "cycle" => <CycleBadge cycle={row.cycle}/>
         else => "{@table.cell_text(row, field)}"
       }
@@ -55,18 +65,19 @@ view LocationsScreen() at "/locations" in Shell {
   if @is_adding { <NewLocation on.close={@is_adding = false}/> }
 }
 
-pub view CycleBadge(cycle: Cycle?) {
-  if cycle is some(days) {
-    <span class="cycle badge primary">"Every {days.with_noun("day", "days")}"</span>
-  } else {
-    <span class="cycle badge">"No rest breaks"</span>
-  }
+fn cycle_text(cycle: Cycle?) -> Text {
+  cycle.map(days => "Every {days_text(days)}") else "No rest breaks"
 }
 
-pub view CycleField() {
+pub view CycleBadge(cycle: Cycle?) {
+  <span class="cycle badge" class.primary={cycle is not none}>{cycle_text(cycle)}</span>
+}
+
+pub view CycleField(cycle: Cycle? = none) {
   <Field
     label="Days that earn a break"
     name="cycle"
+    value={cycle.map(days => "{days}") else ""}
     inputmode="numeric"
     hint="Six weeks is 42. Leave it blank if days here earn nothing."
   />

@@ -1,0 +1,74 @@
+import calls { Edit, Seen }
+import test_tabs { css }
+import server/scenarios { becomes_true }
+import /share/days { earliest_day }
+import /share/location { Place }
+import /share/samples { day }
+import ../account { signed_in }
+import ../locations
+import ../main { play }
+import ./cast { midway, newcomer }
+import ./outlook { headline }
+
+with scenarios, test_tabs
+
+test "a new cycle moves people's dates from its day on, and can be corrected or removed" {
+  play(() => {
+    cast = midway()
+    (hers, tab) = (cast.ann.open_tab("/"), signed_in("admin").open_tab("/locations/{cast.juba}"))
+    tab.click("Change the cycle")
+    tab.type("Days that earn a break", "28")
+    tab.type("From", "2027-03-08")
+    tab.click("Save")
+    expect tab.texts(css(".period, .cycle"))
+      == ["From 8 Mar 2027", "Every 28 days", "Until 7 Mar 2027", "Every 42 days"]
+    expect becomes_true(5s, () => headline(hers).contains("13 Mar 2027"))
+    expect cast.ann.open_tab("/locations").is_visible("Every 28 days from 8 Mar 2027")
+
+    tab.click("Correct: Until 7 Mar 2027")
+    expect tab.value("Days that earn a break") == "42"
+    tab.type("Days that earn a break", "56")
+    tab.click("Save")
+    tab.click("Remove: From 8 Mar 2027")
+    tab.click(css("dialog button", text: "Remove"))
+    expect tab.texts(css(".period, .cycle")) == ["Always", "Every 56 days"]
+
+    // 9/28 came from Kabul, and the other 19/28 takes 38 days from 14 February.
+    expect becomes_true(5s, () => headline(hers).contains("24 Mar 2027"))
+  })
+}
+
+test "a location can be renamed, but not to another's name" {
+  play(() => {
+    tab = signed_in("admin").open_tab("/locations/{newcomer().juba}")
+    tab.click("Rename")
+    tab.type("Name", "Kabul")
+    tab.type("Country", "Afghanistan")
+    tab.click("Save")
+    expect tab.has_text(css("dialog"), "Kabul, Afghanistan is already listed.")
+    tab.type("Name", "Herat")
+    tab.click("Save")
+    expect tab.texts(css("h1")) == ["Herat"]
+  })
+}
+
+test "a cycle isn't set by staff or from a stale screen, and the first is never removed" {
+  play(() => {
+    (cast, admin) = (newcomer(), signed_in("admin"))
+    juba = admin.send(Server.locations.one(cast.juba))
+    seen = Seen.of(juba.settings)
+    setting = Server.locations.set_cycle(cast.juba, seen, day("03-01"), 7)
+    removing = Server.locations.remove_cycle(cast.juba, seen, earliest_day)
+    renaming =
+      Server.locations.rename(cast.juba, Edit.of(juba.place, Place { name: "A", country: "B" }))
+
+    expect cast.ann.open_tab("/locations/{cast.juba}").count(css("main button")) == 0
+    expect cast.ann.send(setting) fails e and e.kind is :forbidden
+    expect cast.ann.send(removing) fails e and e.kind is :forbidden
+    expect cast.ann.send(renaming) fails e and e.kind is :forbidden
+
+    expect admin.send(removing) fails e and e.kind is :invalid
+    admin.send(setting)
+    expect admin.send(setting) fails e and e.code == "changed_elsewhere"
+  })
+}
