@@ -1,76 +1,136 @@
-// The staff's list of accounts. For anyone else the query is refused, and they get the error page.
+// The officers' list of accounts. For anyone else the query is refused, and they get the error
+// page.
+import avatar { Avatar }
+import fields
+import icons { Icon }
+import extra/data_table { DataTable }
+import widgets/menus
+import widgets/toasts
 import ../../src/account
 import ../../src/people { Person }
 import ../../src/roles { Role }
-import ./layout { Field, Shell }
+import ./layout { Field, FormButtons, FormDialog, Shell }
+
+table role_label(role: Role) -> Str {
+  :staff   => "Staff"
+  :officer => "Benefits officer"
+  :admin   => "Admin"
+}
+
+data AccountRow { name: Text, email: Text, role: Text, status: Text, id: Text }
+
+AccountRow is fields.Fields
+
+fn AccountRow.new(person: Person) -> AccountRow {
+  status = if person.is_disabled {
+    "Disabled"
+  } else if person.is_invited {
+    "Invited"
+  } else {
+    "Active"
+  }
+
+  AccountRow {
+    name: person.name,
+    email: person.email,
+    role: role_label(person.role),
+    status,
+    id: person.id,
+  }
+}
 
 view PeopleScreen() at "/people" in Shell {
   live everyone = await Server.people.list()
   live me = await Server.account.me()
+  live rows = @everyone.map(person => AccountRow(person))
+  live columns = [
+    data_table.column("name", "Name"),
+    data_table.column("email", "Email"),
+    data_table.column("role", "Role", filter: true),
+    data_table.column("status", "Status", filter: true),
+    data_table.actions_column("Actions"),
+  ]
+  live table = data_table.table(@rows, row => row.id, @columns, default_sort: "name")
+  var is_inviting = false
 
   <title>"People"</title>
-  <h1>"People"</h1>
-  <ul class="list">
-    for person in @everyone { <PersonRow person={person} is_admin={@me.is_admin}/> }
-  </ul>
-  <h2>"Invite someone"</h2>
-  <form
-    class="card"
-    on.submit={
-      await Server.people.invite(form)
-      form.reset()
-    }
-  >
-    <Field label="Their name" name="name" required autocomplete="off"/>
-    <Field label="Their email" name="email" type="email" required autocomplete="off"/>
-    <label>
-      "Their role"
-      <select name="role">
-        for role in Role.all.filter(it => @me.is_admin or it is :staff) key role {
-          <option value={role}>{role.name}</option>
+  <header>
+    <hgroup><h1>"People"</h1><p>"Who can sign in, and what they may do."</p></hgroup>
+    <button class="primary" on.click={@is_inviting = true}>
+      <Icon name={icons.plus}/>"Invite someone"
+    </button>
+  </header>
+  if @everyone.count(it => it.role is not :staff and not it.is_disabled) < 2 {
+    <p class="alert">
+      "Nobody can decide on their own stays or breaks, so yours will need a second officer."
+    </p>
+  }
+  <DataTable table={@table} label="People">
+    view cell(row, field) {
+      match field {
+        "name" => <a class="person" href="/roster/{row.id}"><Avatar name={row.name}/>{row.name}</a>
+        "status" => <span class="status" class.success={row.status == "Active"}>{row.status}</span>
+        "actions" => {
+          person = @everyone.first_where(it => it.id == row.id) else return
+          <Actions person={person} is_admin={@me.is_admin}/>
         }
-      </select>
-    </label>
-    if @me.is_admin {
-      <p class="muted">"An admin can demote or disable any other admin, including you."</p>
+        else => "{@table.cell_text(row, field)}"
+      }
     }
-    <button class="primary">"Invite"</button>
-  </form>
+  </DataTable>
+  if @is_inviting {
+    <Invitation is_admin={@me.is_admin} on.close={@is_inviting = false}/>
+  }
 }
 
-view PersonRow(person: Person, is_admin: Bool) {
-  <li tabindex="-1">
-    <div>
-      "{person.name} ({person.email})"
-      <small>
-        {person.role.name}
-        if person.is_invited { ", invited" }
-      </small>
-    </div>
-    if person.may_change {
+view Actions(person: Person, is_admin: Bool) {
+  if person.may_change {
+    <menus.Menu aria-label="Change {person.email}" class="ghost icon small">
+      view label() { <Icon name={icons.ellipsis}/> }
       for role in Role.all.filter(it => is_admin and it != person.role) key role {
-        <button
-          aria-label="Make {person.email} {role.name}"
-          on.click={await Server.people.set_role(person.id, role)}
-        >
-          "Make {role.name}"
-        </button>
+        <menus.MenuItem on.click={await Server.people.set_role(person.id, role)}>
+          "Make {role_label(role).lower_ascii()}"
+        </menus.MenuItem>
       }
-      verb = if person.is_disabled { "Enable" } else { "Disable" }
-      <button
-        aria-label="{verb} {person.email}"
+      <menus.MenuItem
         on.click={await Server.people.set_disabled(person.id, not person.is_disabled)}
       >
-        {verb}
-      </button>
+        if person.is_disabled { "Enable" } else { "Disable" }
+      </menus.MenuItem>
       if person.is_invited {
-        <button
-          aria-label="Delete {person.email}"
-          on.click={await Server.people.withdraw(person.id)}
-        >
-          "Delete"
-        </button>
+        <menus.MenuItem on.click={await Server.people.withdraw(person.id)}>
+          "Withdraw the invitation"
+        </menus.MenuItem>
       }
-    }
-  </li>
+    </menus.Menu>
+  }
+}
+
+view Invitation(is_admin: Bool, on.close) {
+  <FormDialog title="Invite someone" on.close={on.close()}>
+    <form
+      on.submit={
+        await Server.people.invite(form)
+        toasts.show("They'll get an email with a link to choose a password.", kind: :success)
+        on.close()
+      }
+    >
+      <Field label="Their name" name="name" required autocomplete="off" autofocus/>
+      <Field label="Their email" name="email" type="email" required autocomplete="off"/>
+      <label>
+        "Their role"
+        <select name="role">
+          for role in Role.all.filter(it => is_admin or it is :staff) key role {
+            <option value={role}>{role_label(role)}</option>
+          }
+        </select>
+      </label>
+      if is_admin {
+        <p class="muted">
+          "Officers and admins see everyone's stays. An admin can also demote or disable any other admin, including you."
+        </p>
+      }
+      <FormButtons submit="Invite" on.cancel={on.close()}/>
+    </form>
+  </FormDialog>
 }
