@@ -1,16 +1,18 @@
+import calls { Seen }
 import server/access_test { Customer }
-import server/scenarios { anonymous }
+import server/scenarios { Reply, TestClient, anonymous }
 import server/two_worlds
-import ../share/samples { span, stay }
+import ../share/effect { Effect }
+import ../share/samples { day, span, stay }
 import ./account { joined, signed_in }
-import ./decisions { grant }
+import ./decisions { add_posts, grant }
 import ./locations { add_location }
 import ./main { play }
 import ./people { invited }
 import ./requests { ask }
 
-// This fails if a user can see or change what's another's, or use what's only for staff. It finds
-// each export by itself, so only what is meant to be shared is listed.
+// This fails if a user can see or change what's another's, or use what's only for officers. It
+// finds each export by itself, so only what is meant to be shared is listed.
 test "each route keeps users apart" with scenarios {
   set_time_limit(5m)
   access_test.run(play_with_juba, set_up_users, [
@@ -21,21 +23,55 @@ test "each route keeps users apart" with scenarios {
   ])
 }
 
-// The test above lets a `:shared` route send anything. This one plays a scene twice, changing only
-// a secret, and fails if any route then sends an outsider something different. Copy it for each
-// thing that your app hides, such as a private title or a bid.
+// These play a scene twice, changing only a secret, and fail if any route then sends an outsider
+// something different.
+test "a colleague can't tell where someone is, or what they've asked for" with scenarios {
+  set_time_limit(5m)
+  two_worlds.run(play, worlds => {
+    ((ann, ann_id), bo, (juba, kabul)) = (invited("ann"), joined("bo"), add_posts())
+    grant(bo, :add_stay(stay(juba, "01-01")))
+    _ = worlds.secretly_either(
+      owner: ann,
+      outsiders: [copy bo, anonymous()],
+      () => go_to(ann, juba, "03-08"),
+      () => go_to(ann, kabul, "03-09"),
+    )
+
+    try_writes(bo, ann_id, juba)
+  })
+}
+
+fn go_to(person: TestClient, location_id: Str, break_day: Str) -> Reply {
+  grant(person, :add_stay(stay(location_id, "01-01")))
+  person.post_call(Server.requests.send(:add_break(span(break_day, "03-14")), "To see family"))
+}
+
 test "only officers can tell what someone's email address is" with scenarios {
   set_time_limit(5m)
   two_worlds.run(play, worlds => {
-    (admin, (bo, _)) = (signed_in("admin"), invited("bo"))
-    _ = ask(bo, :add_stay(stay(add_location(admin, "Juba", "South Sudan", 42), "01-01")))
+    (admin, (bo, bo_id), (juba, _)) = (signed_in("admin"), invited("bo"), add_posts())
     _ = worlds.secretly_either(
       owner: admin,
-      outsiders: [bo, anonymous()],
+      outsiders: [copy bo, anonymous()],
       () => admin.post_call(Server.people.invite("Ann", "ann@example.com", :staff)),
       () => admin.post_call(Server.people.invite("Ann", "amy@example.com", :staff)),
     )
+
+    try_writes(bo, bo_id, juba)
   })
+}
+
+// The writes whose arguments have to agree with each other, which two_worlds can't make up.
+fn try_writes(outsider: TestClient, person_id: Str, juba: Str) {
+  _ = outsider.post_call(Server.requests.send(:add_stay(stay(juba, "02-01")), ""))
+  in_juba = stay(juba, "01-01")
+  effect = Seen.of(Effect { removed: [in_juba] })
+  _ = outsider.post_call(
+    Server.decisions.correct(person_id, :remove_stay(in_juba), effect, "Why not")
+  )
+  settings = Seen.of(outsider.send(Server.locations.one(juba)).settings)
+  _ = outsider.post_call(Server.locations.set_cycle(juba, settings, day("03-01"), 7))
+  _ = outsider.post_call(Server.locations.remove_cycle(juba, settings, day("03-01")))
 }
 
 fn play_with_juba(scene: fn()) {
