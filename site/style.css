@@ -24,6 +24,13 @@
 .sign-in-again::backdrop { background: var(--background) }
 fieldset[name=code] { display: contents }
 
+/* The frame */
+.account { min-width: 0; max-width: 100%; height: auto; padding: 0.25rem }
+.account > .wide-only { overflow: hidden; text-overflow: ellipsis; white-space: nowrap }
+@media (width >= 48rem) { nav .count { background: var(--dawn); color: #33210a; font-weight: 650 } }
+.stats { margin-bottom: 1.5rem }
+.options { padding-top: 0.75rem }
+
 /* Forms */
 .form-card { max-width: 28rem }
 .form-dialog { width: 32rem }

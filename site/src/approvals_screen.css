@@ -1,5 +1,7 @@
 .applicant h2 { font-size: 1.05rem }
-.applicant hgroup { gap: 0 }
+.applicant h2 a { color: inherit; text-decoration: none }
+.applicant h2 a:hover { text-decoration: underline }
+.applicant hgroup p { margin: 0 }
 .applicant > .list { margin-top: 0.5rem }
 .request { flex-wrap: wrap; row-gap: 0.75rem }
 .request q { display: block; font-style: italic }

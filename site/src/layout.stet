@@ -24,8 +24,9 @@ pub view Layout(children: view()) {
   if Server.session_ended { <title>"Sign in again"</title> }
 }
 
-// Goes around the screens that need no account.
-pub view Entrance(children: view()) in Layout {
+// Goes around what needs no account. It isn't a layout, since the error page can only be drawn in
+// the layouts of the screen that it replaces.
+pub view Entrance(children: view()) {
   <div class="entrance">
     <aside>
       <Icon name={icons.sunrise}/>
@@ -49,12 +50,12 @@ pub view Shell(children: view()) in Layout {
       <a class="brand" href="/"><Icon name={icons.sunrise}/>"My Next Rest Break"</a>
       <nav aria-label="Main">
         <NavLink to="/" icon={icons.calendar_heart}>"My break"</NavLink>
-        <NavLink to="/plan" icon={icons.route}>"Plan a move"</NavLink>
+        <NavLink to="/plan" icon={icons.route}>"Planner"</NavLink>
         <NavLink to="/locations" icon={icons.map_pin}>"Locations"</NavLink>
         if @me.is_officer {
           <NavLink to="/approvals" icon={icons.inbox}>
             "Approvals"
-            if @me.to_decide > 0 { <span class="badge primary count">"{@me.to_decide}"</span> }
+            if @me.to_decide > 0 { <span class="badge count">"{@me.to_decide}"</span> }
           </NavLink>
           <NavLink to="/roster" icon={icons.users}>"Roster"</NavLink>
           <NavLink to="/people" icon={icons.user_cog}>"People"</NavLink>

@@ -22,7 +22,7 @@ pub view Options(ledger: Ledger, arrival: Day, on.choose: Text) {
     data_table.column("moving", "Next break"),
     data_table.column("shift", "Difference", has_data: false),
   ]
-  live table = data_table.table(@rows, row => row.id, @columns, default_sort: "moving,name")
+  live table = data_table.table(@rows, row => row.id, @columns, default_sort: "moving")
 
   <div class="stack options">
     <h2>"Every location, arriving on {day_text(arrival)}"</h2>

@@ -17,7 +17,7 @@ pub view Comparison(ledger: Ledger, change: Change, children: view()) {
   if change.objection(ledger) is some(objection) {
     <p class="alert warning">{objection}</p>
   } else {
-    <section class="card stack" aria-label="What the move would do">
+    <section id="comparison" tabindex="-1" class="card stack" aria-label="What the move would do">
       <div class="row"><h2>"What the move would do"</h2><div class="end">children()</div></div>
       for span in Effect(change, ledger).unearned key span.first {
         <p class="alert warning">

@@ -22,6 +22,12 @@ view PlanScreen() at "/plan" in Shell {
 
   live arrival = Day.of(@date?.day_number() else 0)
 
+  // The table may be a long way below the result.
+  fn choose(id: Str) {
+    @location_id = id
+    Window.focus("comparison")
+  }
+
   <title>"Plan a transfer"</title>
   <header>
     <hgroup>
@@ -45,7 +51,7 @@ view PlanScreen() at "/plan" in Shell {
           <button class="primary" on.click={@is_reporting = true}>"Report this transfer"</button>
         </Comparison>
       }
-      <Options ledger={@ledger} arrival={day} on.choose={@location_id = value}/>
+      <Options ledger={@ledger} arrival={day} on.choose={choose(value)}/>
     } else {
       <p class="empty">"Enter the day that you'd arrive."</p>
     }

@@ -59,7 +59,7 @@ view RosterScreen() at "/roster" in Shell {
     data_table.column("day", "Next break", searchable: false),
     data_table.column("percent", "In hand", searchable: false),
   ]
-  live table = data_table.table(@rows, row => row.id, @columns, default_sort: "day,name")
+  live table = data_table.table(@rows, row => row.id, @columns, default_sort: "day")
 
   <title>"Roster"</title>
   <header>

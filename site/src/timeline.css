@@ -1,8 +1,9 @@
 .timeline { padding-top: 0.9rem; direction: ltr; print-color-adjust: exact }
 .lane { position: relative; height: 3.25rem; border-radius: 0.4rem; background: var(--muted) }
 .bar { position: absolute; overflow: hidden; border-radius: 0.3rem }
-.stay { top: 0; height: 1.85rem; background: var(--tone); box-shadow: inset -1px 0 var(--background); color: white }
-.stay > span { display: block; padding-inline: 0.45rem; font-size: 0.85rem; font-weight: 550; line-height: 1.85rem; white-space: nowrap }
+.stay { container-type: inline-size; top: 0; height: 1.85rem; background: var(--tone); box-shadow: inset -1px 0 var(--background); color: white }
+.stay > span { display: block; padding-inline: 0.45rem; font-size: 0.85rem; font-weight: 550; line-height: 1.85rem; white-space: nowrap; overflow: hidden; text-overflow: ellipsis }
+@container (width < 2.9rem) { .stay > span { color: transparent } }
 .bar.approved, .bar.expected { top: 2.1rem; height: 0.9rem; min-width: 3px }
 .approved { background: var(--dawn) }
 .expected { border: 1px solid #c98a22; background: repeating-linear-gradient(135deg, var(--dawn) 0 2px, transparent 2px 5px) }

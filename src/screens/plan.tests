@@ -25,6 +25,7 @@ test "the planner compares every location, and then one in detail" {
     ]
 
     tab.click(css("button", text: "Kabul, Afghanistan"))
+    expect tab.is_focused(css("#comparison"))
     expect tab.texts(css(".shifts .when")) == ["13 Mar 2027", "17 Apr 2027", "22 May 2027"]
     expect tab.texts(css(".shifts .was"))
       == ["was 15 Mar 2027", "was 3 May 2027", "was 21 Jun 2027"]
