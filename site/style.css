@@ -36,6 +36,7 @@ fieldset[name=code] { display: contents }
 .form-dialog { width: 32rem }
 .form-dialog > h2 { margin-bottom: 1rem }
 .field-pair { display: grid; grid-template-columns: repeat(auto-fit, minmax(9rem, 1fr)); gap: 1rem }
+@media (width < 30rem) { .card.field-pair { grid-template-columns: 1fr } }
 .hint { display: block; margin-top: 0.35rem }
 
 /* The colors of places and breaks, which a swatch, a meter or a timeline reads from --tone */
@@ -65,7 +66,7 @@ fieldset[name=code] { display: contents }
 .consequences:empty { display: none }
 
 /* Tables of people */
-.person { display: inline-flex; align-items: center; gap: 0.6rem; font-weight: 550 }
+.person { display: inline-flex; align-items: center; gap: 0.6rem; color: inherit; font-weight: 550; text-decoration: none }
 .in-hand { display: inline-grid; grid-template-columns: 5rem 3rem; align-items: center; gap: 0.4rem }
 .in-hand .meter { height: 0.45rem }
 .in-hand .meter > span { box-shadow: none }

@@ -68,6 +68,7 @@ view RequestRow(applicant: Applicant, request: Waiting, ledger: Ledger) {
 
   live summary = "{applicant.name}: {summary_of(@change, ledger)}"
   live verb = if @change is :add_break(_) | :cancel_break(_) { "Approve" } else { "Confirm" }
+  live is_blocked = @change.objection(ledger) is not none
   var is_declining = false
 
   <li class="request">
@@ -75,14 +76,21 @@ view RequestRow(applicant: Applicant, request: Waiting, ledger: Ledger) {
       if not request.note.is_blank() { <q>{request.note}</q> }
       <small>"Sent " <RelativeTime at={request.sent} is_past={true}/></small>
     </ChangeSummary>
-    <div class="outcome"><Consequences change={@change} ledger={ledger}/></div>
+    <div class="outcome">
+      <Consequences change={@change} ledger={ledger}/>
+      if @is_blocked and applicant.waiting.first()?.id != request.id {
+        <small class="muted hint">
+          "It may depend on a request above, so decide on that first."
+        </small>
+      }
+    </div>
     if applicant.may_decide {
       <div class="row verdict">
         <button aria-label="Decline {@summary}" on.click={@is_declining = true}>"Decline"</button>
         <button
           class="primary"
           aria-label="{@verb} {@summary}"
-          disabled={@change.objection(ledger) is not none}
+          disabled={@is_blocked}
           on.click={
             await Server.decisions.approve(@decision.seen)
             toasts.show("{applicant.name}'s record has been updated.", kind: :success)

@@ -1,7 +1,7 @@
 // Requesting a break.
 import time
 import ../../share/days { date_of }
-import ../../share/forecast { next_due, usual_span }
+import ../../share/forecast { next_due, usual_break, usual_span }
 import ../../share/ledger { Ledger }
 import ../../share/record { Span }
 import ./change_form { ChangeForm, Entry, Target, day_in, last_day_in }
@@ -11,6 +11,16 @@ import ./today
 pub view BreakForm(target: Target, on.close) {
   var first: time.Date? = date_of(suggestion(target.ledger).first)
   var last: time.Date? = date_of(suggestion(target.ledger).last)
+  var length = usual_break
+
+  // Moving the first day moves the whole break.
+  fn move_break() {
+    if @first is some(start) { @last = start.plus_days(@length - 1) }
+  }
+
+  fn note_length() {
+    if new_break(@first, @last) is :ready(:add_break(span)) { @length = span.length() }
+  }
 
   <ChangeForm
     title="Request a break"
@@ -19,8 +29,14 @@ pub view BreakForm(target: Target, on.close) {
     on.close={on.close()}
   >
     <div class="field-pair">
-      <Field label="First day" name="first" type="date" value={edit @first}/>
-      <Field label="Last day" name="last" type="date" value={edit @last}/>
+      <Field
+        label="First day"
+        name="first"
+        type="date"
+        value={edit @first}
+        on.change={move_break()}
+      />
+      <Field label="Last day" name="last" type="date" value={edit @last} on.change={note_length()}/>
     </div>
   </ChangeForm>
 }

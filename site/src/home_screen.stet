@@ -8,6 +8,7 @@ import ../../src/records
 import ./amend_form { AmendForm, Amendment }
 import ./break_form { BreakForm }
 import ./change_form { own_target }
+import ./getting_started { GettingStarted }
 import ./history_list { RecentDecisions }
 import ./layout { Shell }
 import ./outlook { Outlook }
@@ -43,9 +44,10 @@ view Home() at "/" in Shell {
         <Icon name={icons.map_pin}/>"Report a stay"
       </button>
     </Outlook>
-    if not @file.record.stays.is_empty() { <TimelineCard ledger={@ledger}/> }
+    if @is_new {
+      <GettingStarted has_locations={not @locations.is_empty()}/>
+    }
     <div class="columns cards">
-      if not @file.record.stays.is_empty() { <ProgressCard ledger={@ledger}/> }
       if not @file.waiting.is_empty() {
         <WaitingCard
           waiting={@file.waiting}
@@ -54,7 +56,9 @@ view Home() at "/" in Shell {
         />
       }
       <RecentDecisions history={@file.history} ledger={@ledger}/>
+      if not @file.record.stays.is_empty() { <ProgressCard ledger={@ledger}/> }
     </div>
+    if not @file.record.stays.is_empty() { <TimelineCard ledger={@ledger}/> }
   </div>
   <RecordTabs ledger={@ledger} history={@file.history} on.amend={@open_form = :amend(value)}/>
   match @open_form {

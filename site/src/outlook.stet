@@ -2,6 +2,7 @@
 import ../../share/days { Day, day_text, full_text, relative_text }
 import ../../share/forecast { NextBreak, next_break }
 import ../../share/ledger { Ledger }
+import ../../share/record { Span }
 import ./today
 
 // `children` are its buttons.
@@ -31,12 +32,12 @@ fn headline(next: NextBreak, ledger: Ledger, day: Day) -> Headline {
     :under_way(span) => Headline {
       lead_in: "On a rest break until",
       answer: full_text(span.last),
-      detail: "Days on a break earn nothing.",
+      detail: "Days on a break earn nothing. {what_follows(ledger, span)}",
     }
     :approved(span) => Headline {
       lead_in: "The next break is approved for",
       answer: span.dates(),
-      detail: "It starts {relative_text(span.first, day)}.",
+      detail: "It starts {relative_text(span.first, day)}. {what_follows(ledger, span)}",
     }
     :earned(since) => Headline {
       lead_in: "The next break is earned, and can start",
@@ -53,6 +54,15 @@ fn headline(next: NextBreak, ledger: Ledger, day: Day) -> Headline {
       answer: "No date yet",
       detail: why_none(ledger),
     }
+  }
+}
+
+fn what_follows(ledger: Ledger, current: Span) -> Text {
+  match next_break(ledger, Day.of(current.last + 1) else return "") {
+    :under_way(span) | :approved(span) => "The one after is approved for {span.dates()}."
+    :earned(_) => "The one after is earned too."
+    :due(start) => "The one after can start on {day_text(start)}."
+    :not_in_sight => "The one after has no date yet."
   }
 }
 

@@ -21,7 +21,10 @@ pub view TimelineCard(ledger: Ledger) {
 // `days_back` is how much of the strip is in the past.
 pub view Timeline(ledger: Ledger, days_back: Int = 60) {
   live start = today.day - days_back
-  live months = List.filled_by(days_shown, i => @start + i).filter(day => date_of(day).day == 1)
+
+  // A month that begins at the very end has no room for its name.
+  live months =
+    List.filled_by(days_shown - 15, i => @start + i).filter(day => date_of(day).day == 1)
 
   <div class="timeline">
     <div class="lane">

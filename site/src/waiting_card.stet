@@ -14,7 +14,7 @@ pub view WaitingCard(waiting: List<Waiting>, ledger: Ledger, next_break: Str) {
     <ul class="list">
       for request in waiting { <WaitingRow request={request} ledger={ledger}/> }
     </ul>
-    <p class="muted if-approved">"Once approved, the next break: " <strong>{next_break}</strong></p>
+    <p class="muted if-approved">"Next break if approved: " <strong>{next_break}</strong></p>
   </section>
 }
 

@@ -23,6 +23,7 @@ test "an officer confirms a stay, and can then approve the break that it earns" 
     expect tab.texts(css("nav .count")) == ["2"] and tab.texts(css("q")) == ["Flight UN 412"]
     expect tab.is_disabled("Approve {anns_break}")
     expect tab.is_visible("Only 0% of a break is earned by that day.")
+    expect tab.has_text(css(".applicant"), "decide on that first")
 
     tab.click("Confirm ann: Stay in Juba, 1 Feb 2027 onward")
     expect tab.is_visible("In Juba · 66% of a break in hand")

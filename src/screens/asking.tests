@@ -97,7 +97,10 @@ test "a break is suggested for its first possible day, and can't be sent for soo
 
     tab.type("First day", "2027-03-14")
     expect tab.is_visible("Only 98% of a break is earned by that day.") and tab.is_disabled("Send")
+    tab.type("First day", "2027-04-01")
+    expect tab.value("Last day") == "2027-04-07"
     tab.type("First day", "2027-03-16")
+    tab.type("Last day", "2027-03-21")
     tab.click("Send")
     expect waiting(tab) == ["Rest break", "16–21 Mar 2027 (6 days)"]
 

@@ -1,7 +1,7 @@
 import test_tabs { BrowserTab, css, open_blank_tab }
 import server/scenarios { wait }
 import /share/samples { span, stay }
-import ../account { sign_in_by_form }
+import ../account { sign_in_by_form, signed_in }
 import ../decisions { grant }
 import ../main { play }
 import ./cast { midway, newcomer }
@@ -53,11 +53,13 @@ test "the banner follows a break from earned to approved to under way" {
     expect headline(tab).contains("Today | It's been available since 12 Feb 2027.")
     grant(cast.ann, :add_break(span("03-02", "03-08")))
     wait(3s)
-    expect headline(tab).ends_with("approved for | 2–8 Mar 2027 | It starts tomorrow.")
+    expect headline(tab)
+      .ends_with("2–8 Mar 2027 | It starts tomorrow. The one after can start on 2 Apr 2027.")
     grant(cast.ann, :cancel_break(span("03-02", "03-08")))
     grant(cast.ann, :add_break(span("03-01", "03-05")))
     wait(3s)
     expect headline(tab).starts_with("On a rest break until | Friday 5 Mar 2027")
+    expect headline(tab).ends_with("The one after can start on 31 Mar 2027.")
   })
 }
 
@@ -83,5 +85,14 @@ test "an approved break that a transfer leaves unearned is pointed out" {
     grant(cast.ann, :add_stay(stay(cast.geneva, "03-10")))
     expect cast.ann.open_tab("/")
       .has_text(css(".alert"), "15–21 Mar 2027 is no longer fully earned")
+  })
+}
+
+test "a newcomer is shown how it works, and an officer how to begin" {
+  play(() => {
+    expect signed_in("admin").open_tab("/").is_visible("Enter the first location")
+    tab = newcomer().ann.open_tab("/")
+    expect tab.count(css(".steps li")) == 3 and not tab.is_visible("Enter the first location")
+    expect not tab.is_visible("Request a break")
   })
 }
