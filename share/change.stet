@@ -1,7 +1,6 @@
 // The ways in which a record can change, and what can stand in their way. The server goes by this,
 // and the page uses it to show what a change would do before it's sent.
 import json { Json }
-import ./credit { Credit, one_break }
 import ./ledger { Ledger }
 import ./record { Record, Span, Stay }
 
@@ -35,9 +34,18 @@ pub type Obstacle =
 pub fn Change.applied_to(self, ledger: Ledger) -> Ledger {
   // A break is only added if it's earned by its first day, and so is each one after it.
   claim if succeeds and self is :add_break(added) {
-    every i, span in result.record.breaks {
-      span.first < added.first or result.earned_until(span.first) >= (i + 1) * one_break()
-    }
+    every i, span in result.record.breaks { span.first < added.first or result.is_earned(i, span) }
+  }
+
+  claim if succeeds and self is :add_break(added) {
+    result.record.breaks.has(added)
+      and result.record.breaks.size == ledger.record.breaks.size + 1
+      and result.record.stays == ledger.record.stays
+  }
+
+  // Reporting a stay can't slip a break in, or make one disappear.
+  claim if succeeds and self is not :add_break(_) | :cancel_break(_) {
+    result.record.breaks == ledger.record.breaks
   }
 
   match self {
@@ -124,7 +132,8 @@ fn with_break(ledger: Ledger, added: Span) -> Ledger {
   }
 
   changed = with_breaks(ledger, (copy ledger.record.breaks + [added]).sorted_by(span => span.first))
-  unearned = changed.first_unearned(added.first) else return changed
+  unearned =
+    changed.unearned_breaks().first_where(span => span.first >= added.first) else return changed
   if unearned != added { fail Obstacle.takes_from(unearned) }
   fail Obstacle.not_earned(ledger.balance_on(added.first).percent())
 }

@@ -71,13 +71,14 @@ fn first_after<T>(day: Day, items: [T], day_of: fn(T) -> Int) -> Int {
   next
 }
 
-// All that's earned on the days before this one, with nothing taken off for breaks.
-pub fn Ledger.earned_before(self, until: Day) -> Credit {
-  claim result.value() == @earned_until(until)
+// All that's earned from the first day up to the second, with nothing taken off for breaks.
+fn Ledger.earned_between(self, from: Day, until: Day) -> Credit {
+  require from <= until
+  claim result.value() == @earned_until(until) - @earned_until(from)
 
-  var day = earliest_day, total = Credit.breaks(0)
+  var day: Int = from, total = Credit.breaks(0)
   while day < until {
-    invariant earliest_day <= day <= until and total.value() == @earned_until(day)
+    invariant from <= day <= until and total.value() == @earned_until(day) - @earned_until(from)
 
     end = min(@next_change(day), until)
     proof stretch_adds_up(self, day, end)
@@ -86,6 +87,12 @@ pub fn Ledger.earned_before(self, until: Day) -> Credit {
   }
 
   total
+}
+
+pub fn Ledger.earned_before(self, day: Day) -> Credit {
+  claim result.value() == @earned_until(day)
+
+  @earned_between(earliest_day, day)
 }
 
 // The first day by whose morning this many breaks have been earned, if that ever comes.
@@ -121,32 +128,32 @@ pub fn Ledger.day_earned(self, breaks: Size) -> Day? {
   none
 }
 
-// Whether the break at this position, and all those before it, are earned by its first day.
-pub fn Ledger.is_earned(self, position: Size) -> Bool {
-  require position < @record.breaks.size
-  claim result == (@earned_until(@record.breaks[position].first) >= (position + 1) * one_break())
-
-  @earned_before(@record.breaks[position].first).covers(Credit.breaks(position + 1))
-}
-
-// The first break that starts on or after this day and isn't earned in time.
-pub fn Ledger.first_unearned(self, from: Day) -> Span? {
-  claim (result is none) == (every i, span in @record.breaks {
-    span.first < from or @earned_until(span.first) >= (i + 1) * one_break()
-  })
-
-  for position, span in @record.breaks {
-    if span.first >= from and not @is_earned(position) { return span }
-  }
-
-  none
+// Whether the break at this position, and as many as come before it, are earned by its first day.
+pub spec fn Ledger.is_earned(self, position: Int, span: Span) -> Bool {
+  @earned_until(span.first) >= (position + 1) * one_break()
 }
 
 // The approved breaks that aren't fully earned, as after a correction or a transfer.
 pub fn Ledger.unearned_breaks(self) -> List<Span> {
-  var unearned = List<Span>()
+  claim every i, span in @record.breaks { @is_earned(i, span) or result.has(span) }
+  claim every found in result {
+    any i, span in @record.breaks { span == found and not @is_earned(i, span) }
+  }
+
+  var unearned = List<Span>(), earned = Credit.breaks(0), day: Day = earliest_day
   for position, span in @record.breaks {
-    if not @is_earned(position) { unearned.push(span) }
+    invariant earned.value() == @earned_until(day)
+    invariant every i in 0..position {
+      @is_earned(i, @record.breaks[i]) or unearned.has(@record.breaks[i])
+    }
+
+    invariant every found in unearned {
+      any i, other in @record.breaks { other == found and not @is_earned(i, other) }
+    }
+
+    earned = earned.plus(@earned_between(day, span.first))
+    day = span.first
+    if not earned.covers(Credit.breaks(position + 1)) { unearned.push(span) }
   }
 
   unearned
@@ -158,6 +165,28 @@ pub fn Ledger.balance_on(self, day: Day) -> Credit {
     == @earned_until(day) - @record.breaks.count(span => span.first <= day) * one_break()
 
   @earned_before(day).minus(Credit.breaks(@record.breaks.count(span => span.first <= day)))
+}
+
+// The harm that must never happen, in terms of the totals that the code is proved to return.
+pub proof fn no_day_is_miscounted(ledger: Ledger, day: Day) {
+  spec gained = ledger.earned_until(day + 1) - ledger.earned_until(day)
+  spec is_resting = any span in ledger.record.breaks { span.first <= day <= span.last }
+
+  // Nothing is ever taken back, and nothing is earned on a break or outside a stay.
+  claim gained >= 0
+  claim if is_resting { gained == 0 }
+  claim if gained > 0 {
+    any stay in ledger.record.stays { stay.first <= day <= (stay.last else day) }
+  }
+
+  // Whichever stay has a working day, that day earns what it does there, and nothing besides.
+  claim every stay in ledger.record.stays {
+    if stay.first <= day <= (stay.last else day)
+        and not is_resting
+        and ledger.locations.get(stay.location_id) is some(location) {
+      gained == if location.cycle_on(day) is some(cycle) { one_day(cycle) } else { 0 }
+    }
+  }
 }
 
 proof fn stretch_adds_up(ledger: Ledger, start: Int, end: Int) {

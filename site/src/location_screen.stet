@@ -82,6 +82,7 @@ view LocationScreen(id: Text) at "/locations/{id}" in Shell {
     some(:rename) => <Rename id={id} place={@location.place} on.close={@open_form = none}/>
     some(:change_cycle) => {
       <FormDialog title="Change the cycle" on.close={@open_form = none}>
+        // allow(unchecked-edit): it's sent with the settings that were seen.
         <form on.submit={await change_cycle(form)}>
           <CycleField cycle={@location.cycle_on(today.day)}/>
           <Field label="From" name="date" type="date" value="{date_of(today.day)}" required/>
@@ -92,6 +93,7 @@ view LocationScreen(id: Text) at "/locations/{id}" in Shell {
     }
     some(:correct_cycle(from)) => {
       <FormDialog title="Correct this cycle" on.close={@open_form = none}>
+        // allow(unchecked-edit): it's sent with the settings that were seen.
         <form on.submit={await set_cycle(from, form)}>
           <CycleField cycle={@location.cycle_on(from)}/>
           <p class="muted">
