@@ -1,5 +1,6 @@
-import ./record
-import ./samples { Step, day, generated_ledger, ledger_of, span, stay }
+import ./record { Stay }
+import ./statement
+import ./samples { Gap, Post, Step, day, generated_ledger, ledger_of, span, stay }
 
 const in_juba = stay("Juba", "01-01")
 
@@ -30,7 +31,7 @@ test "a break waits for days that earn nothing, if a later break needs the other
 }
 
 test "no break is in sight if the stays end before one is earned" {
-  stays = each(List<record.Stay>(), [stay("Juba", "01-01", "02-10")], [stay("Geneva", "01-01")])
+  stays = each(List<Stay>(), [stay("Juba", "01-01", "02-10")], [stay("Geneva", "01-01")])
   expect next_break(ledger_of(stays), day("02-01")) == :not_in_sight
   expect expected_breaks(ledger_of(stays), day("02-01"), 3).is_empty()
 }
@@ -62,4 +63,30 @@ test "a break that's due can be approved for that day, and for no day sooner" (
   }
 
   expect expected_breaks(ledger, today, 3).size <= 3
+}
+
+// A change to try, with dates from anywhere in the calendar.
+type Attempt = transfer(Post, Day) | visit(Post, Day, Gap) | rest(Day, Gap) | drop_first_stay
+
+test "no run of changes, at any dates, leaves a record that can't be worked out" (
+  tries: [Attempt],
+  today: Day,
+) {
+  var ledger = ledger_of([])
+  for attempt in tries[..min(tries.size, 6)] {
+    change: Change = match attempt {
+      :transfer(post, first) => :add_stay(Stay { location_id: post.id, first, last: none })
+      :visit(post, first, extra) => {
+        :add_visit(Stay { location_id: post.id, first, last: min(first + extra, latest_day) })
+      }
+      :rest(first, extra) => :add_break(Span { first, last: min(first + extra, latest_day) })
+      :drop_first_stay => :remove_stay(ledger.record.stays.first() else continue)
+    }
+
+    ledger = change.applied_to(ledger) catch _ { continue }
+  }
+
+  expect expected_breaks(ledger, today, 3).all(it => it.first >= today)
+  if next_break(ledger, today) is :due(start) { expect start > today }
+  expect statement.lines(ledger, today).all(line => line.span.first <= today)
 }
