@@ -9,6 +9,7 @@ import ../locations
 import ../main { play }
 import ./cast { midway, newcomer }
 import ./outlook { headline }
+import ./plan { table_rows }
 
 with scenarios, test_tabs
 
@@ -24,6 +25,8 @@ test "a new cycle moves people's dates from its day on, and can be corrected or 
       == ["From 8 Mar 2027", "Every 28 days", "Until 7 Mar 2027", "Every 42 days"]
     expect becomes_true(5s, () => headline(hers).contains("13 Mar 2027"))
     expect cast.ann.open_tab("/locations").is_visible("Every 28 days from 8 Mar 2027")
+    expect table_rows(cast.ann.open_tab("/plan"), 4)
+      .has("Juba, South Sudan | Every 28 days | 13 Mar 2027 | No change")
 
     tab.click("Correct: Until 7 Mar 2027")
     expect tab.value("Days that earn a break") == "42"
@@ -69,6 +72,7 @@ test "a cycle isn't set by staff or from a stale screen, and the first is never 
 
     expect admin.send(removing) fails e and e.kind is :invalid
     admin.send(setting)
+    expect table_rows(admin.open_tab("/locations"), 4)[1] == "Juba | South Sudan | Every 7 days | "
     expect admin.send(setting) fails e and e.code == "changed_elsewhere"
   })
 }

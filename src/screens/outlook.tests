@@ -96,3 +96,17 @@ test "a newcomer is shown how it works, and an officer how to begin" {
     expect not tab.is_visible("Request a break")
   })
 }
+
+test "a shortfall is carried forward, and is paid off before the bar fills" {
+  play(() => {
+    cast = midway()
+    was = stay(cast.kabul, "01-01", "02-13")
+    grant(cast.ann, :correct_stay(was, stay(cast.kabul, "01-11", "02-13")))
+    tab = cast.ann.open_tab("/")
+    expect tab.texts(css(".parts .number")) == ["−1/4", "6/28", "15/42", "9/28"]
+    expect tab.is_visible("Owed from the last break") and headline(tab).contains("30 Mar 2027")
+    for i, width in [" 0%", " 0%", " 32.1%"] {
+      expect (tab.attribute(css(".meter span:nth-child({i + 1})"), "style") else "").contains(width)
+    }
+  })
+}

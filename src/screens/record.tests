@@ -109,3 +109,12 @@ test "each tab says so when it's empty" {
     expect tab.is_visible("Nothing has been decided yet.")
   })
 }
+
+test "a break is still under way on its last day" {
+  play(() => {
+    cast = newcomer()
+    grant(cast.ann, :add_stay(stay(cast.juba, "01-01")))
+    grant(cast.ann, :add_break(span("02-23", "03-01")))
+    expect listed(cast.ann.open_tab("/"), "breaks") == ["23 Feb – 1 Mar 2027", "7 days", "Now"]
+  })
+}

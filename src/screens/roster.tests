@@ -6,6 +6,7 @@ import ../decisions { grant }
 import ../main { play }
 import ../people { invited }
 import ../records
+import ../requests { ask }
 import ./cast { midway }
 import ./outlook { headline }
 import ./plan { table_rows }
@@ -45,9 +46,11 @@ test "the roster has everyone who hasn't left, with the soonest break first" {
 test "an officer opens someone's file, and a colleague can't" {
   play(() => {
     cast = midway()
+    _ = ask(cast.ann, :add_break(span("03-15", "03-21")))
     tab = signed_in("admin").open_tab("/roster")
     tab.click(css(".person", showing: "ann"))
     expect tab.texts(css("h1")) == ["ann"] and headline(tab).contains("Monday 15 Mar 2027")
+    expect tab.is_visible("1 request is waiting")
 
     bo = joined("bo")
     expect bo.send(Server.records.of(cast.ann_id)) fails e and e.kind is :forbidden
