@@ -9,6 +9,7 @@ Each has the answer that the app goes by today.
 4. **What if a correction or a transfer leaves an approved break unearned?** The break stands, both people are warned, and the shortfall is carried forward like any other fraction. An officer can cancel the break.
 5. **How long is a break?** The person asks for 1 to 30 days, and the officer judges it. The form suggests 7. Any break uses up exactly one whole.
 6. **Who confirms an officer's own stays?** Another officer or an admin, so an agency needs at least two such people.
+7. **May an officer change the cycle where they're posted themselves?** Yes, since it applies to everyone there. Each setting shows who made it.
 
 ## Rules that must always hold
 1. Each day earns toward a break at one location only. Nobody has two confirmed stays on the same day.
@@ -35,10 +36,16 @@ Each has the answer that the app goes by today.
 - Forecasts assume that a stay with no last day goes on. A stay that's confirmed for the future counts in them too.
 - A stay that begins during an earlier one is a transfer, and ends that one the day before. If it's a visit, the earlier stay resumes afterward.
 - A stay with no last day ends when your next confirmed stay begins. Any other overlap is refused.
-- A change of cycle applies from a date, and the days before it keep the old cycle. A cycle is 1 to 365 days, and a location may have none.
+- Removing or shortening a stay doesn't lengthen the one before it. That takes a correction of its own.
+- A break is paid for on its first day, so one that's approved for later is still part of what's in hand today. Percentages are rounded down.
+- Dates for breaks that aren't requested yet assume that each lasts a week, and is taken as soon as it can be.
+- The planner goes by the confirmed record, and sends nothing until the transfer is reported.
+- An officer can correct or remove someone else's stay, or cancel their break, without being asked. A new stay or break has to come from the person.
+- Disabling someone takes them off the roster and keeps their record. It doesn't end their stay.
+- A change of cycle applies from a date, and the days before it keep the old cycle. A cycle is 1 to 365 days, and a location may have none. The date may be in the past, and everyone's figures then follow it.
 - A break may be requested for dates that have passed, so that one that was already taken can be recorded. The officer is told so.
 - A new request is checked as if your waiting ones had been approved. A decision is checked against the confirmed record alone.
-- Declining a request, or correcting someone's record unasked, takes a reason, which they see.
-- A person can have 20 requests waiting. A withdrawn request leaves no trace.
+- Declining a request, or correcting someone's record unasked, takes a reason, which they see on their first screen for two weeks, and in their history for good.
+- A person can have 20 requests waiting. A withdrawn request doesn't go in the history.
 - Dates run from 2000 to 2099, and a new stay or break can't begin more than two years from now.
 - "Today" is the date on the reader's device. It moves countdowns and progress, but never the day on which a break is earned.
