@@ -100,15 +100,11 @@ test "an approval is refused if it would now do more than the officer was shown"
 
 test "when an approval, a refusal and a withdrawal race, just one of them happens" {
   play(() => {
+    ((ann, ann_id), (olga, _)) = (invited("ann"), invited("olga", :officer))
+    id = ask(ann, :add_stay(stay(add_posts().0, "01-01")))
+    racers = [signed_in("admin"), olga, copy ann]
+    sent = [approval(id), Server.decisions.decline(ann_id, id, "No"), Server.requests.withdraw(id)]
     simulate(only: [], () => {
-      ((ann, ann_id), (olga, _)) = (invited("ann"), invited("olga", :officer))
-      id = ask(ann, :add_stay(stay(add_posts().0, "01-01")))
-      racers = [signed_in("admin"), olga, copy ann]
-      sent = [
-        approval(id),
-        Server.decisions.decline(ann_id, id, "No"),
-        Server.requests.withdraw(id),
-      ]
       statuses = tasks.map_index(3, i => racers[i].post_call(sent[i]).status())
       expect statuses.count(status => status == 404) == 2
       expect record_of(ann).stays.is_empty() == (statuses[0] == 404)
@@ -118,16 +114,16 @@ test "when an approval, a refusal and a withdrawal race, just one of them happen
 
 test "two officers at once can't spend one earned break twice" {
   play(() => {
+    (ann, (olga, _), (juba, kabul)) = (joined("ann"), invited("olga", :officer), add_posts())
+    grant(ann, :add_stay(stay(juba, "01-01")))
+
+    // Both breaks would be earned in Kabul, but Ann then withdraws that report.
+    transfer = ask(ann, :add_stay(stay(kabul, "01-02")))
+    ids = [span("03-08", "03-09"), span("03-15", "03-16")].map(it => ask(ann, :add_break(it)))
+    ann.send(Server.requests.withdraw(transfer))
+
+    (officers, sent) = ([signed_in("admin"), olga], ids.map(id => approval(id)))
     simulate(only: [], () => {
-      (ann, (olga, _), (juba, kabul)) = (joined("ann"), invited("olga", :officer), add_posts())
-      grant(ann, :add_stay(stay(juba, "01-01")))
-
-      // Both breaks would be earned in Kabul, but Ann then withdraws that report.
-      transfer = ask(ann, :add_stay(stay(kabul, "01-02")))
-      ids = [span("03-08", "03-09"), span("03-15", "03-16")].map(it => ask(ann, :add_break(it)))
-      ann.send(Server.requests.withdraw(transfer))
-
-      (officers, sent) = ([signed_in("admin"), olga], ids.map(id => approval(id)))
       _ = tasks.map_index(2, i => officers[i].post_call(sent[i]))
       expect record_of(ann).breaks.size == 1
     })
