@@ -36,6 +36,7 @@ Each has the answer that the app goes by today.
 - Forecasts assume that a stay with no last day goes on. A stay that's confirmed for the future counts in them too.
 - A stay that begins during an earlier one is a transfer, and ends that one the day before. If it's a visit, the earlier stay resumes afterward.
 - A stay with no last day ends when your next confirmed stay begins. Any other overlap is refused.
+- A correction that would leave the record just as it is, is refused.
 - Removing or shortening a stay doesn't lengthen the one before it. That takes a correction of its own.
 - A break is paid for on its first day, so one that's approved for later is still part of what's in hand today. Percentages are rounded down.
 - Dates for breaks that aren't requested yet assume that each lasts a week, and is taken as soon as it can be.

@@ -1,8 +1,13 @@
 // The ways in which a record can change, and what can stand in their way. The server goes by this,
 // and the page uses it to show what a change would do before it's sent.
 import json { Json }
+import ./days { Day }
 import ./ledger { Ledger }
-import ./record { Record, Span, Stay }
+import ./record { Record, Span, Stay, are_in_turn }
+import ./change_rules {
+  covers, has_host, has_no_arrival, has_room, is_allowed, place_after, is_saved_as,
+  place_after_removal, place_after_stay, place_after_visit, place_on,
+}
 
 pub const longest_break = 30
 
@@ -43,6 +48,19 @@ pub fn Change.applied_to(self, ledger: Ledger) -> Ledger {
       and result.record.stays == ledger.record.stays
   }
 
+  // A change to the stays is accepted just when it should be, and moves just the days it should.
+  claim if self is not :add_break(_) | :cancel_break(_) { succeeds == is_allowed(self, ledger) }
+  claim if succeeds {
+    every day: Day {
+      place_on(result.record, day) == place_after(self, ledger.record, day)
+    }
+  }
+
+  // Whatever is accepted does something, and leaves the locations alone.
+  claim if succeeds {
+    result.record != ledger.record and identical(result.locations, ledger.locations)
+  }
+
   // Reporting a stay can't slip a break in, or make one disappear.
   claim if succeeds and self is not :add_break(_) | :cancel_break(_) {
     result.record.breaks == ledger.record.breaks
@@ -50,9 +68,8 @@ pub fn Change.applied_to(self, ledger: Ledger) -> Ledger {
 
   match self {
     :add_stay(stay) => with_stay(ledger, stay)
-    :add_visit(stay) => with_stay(ledger, stay, returns: true)
-    :correct_stay(was, now) if was == now => fail Obstacle.nothing_changed
-    :correct_stay(was, now) => with_stay(without_stay(ledger, was), now)
+    :add_visit(stay) => with_stay(ledger, stay, is_visit: true)
+    :correct_stay(was, now) => with_correction(ledger, was, now)
     :remove_stay(stay) => without_stay(ledger, stay)
     :add_break(span) => with_break(ledger, span)
     :cancel_break(span) => without_break(ledger, span)
@@ -83,23 +100,95 @@ pub fn Change.first_day(self) -> Int? {
 
 // ## Stays
 
-fn with_stay(ledger: Ledger, added: Stay, returns: Bool = false) -> Ledger {
+fn with_stay(ledger: Ledger, added: Stay, is_visit: Bool = false) -> Ledger {
+  claim never panics
+  claim succeeds
+    == (ledger.locations.has(added.location_id)
+      and if is_visit {
+        has_host(ledger.record, added)
+      } else {
+        has_room(ledger.record, added, none)
+      })
+
+  claim if succeeds {
+    result.record.breaks == ledger.record.breaks and identical(result.locations, ledger.locations)
+  }
+
+  claim if succeeds {
+    every day: Day {
+      place_on(result.record, day)
+        == if is_visit {
+          place_after_visit(ledger.record, added, day)
+        } else {
+          place_after_stay(ledger.record, added, none, day)
+        }
+    }
+  }
+
+  claim if succeeds {
+    any saved in result.record.stays { is_saved_as(ledger.record, added, none, saved) }
+  }
+
   if not ledger.locations.has(added.location_id) { fail Obstacle.unknown_location }
   var stays = ledger.record.stays.filter(stay => stay.first < added.first)
   var later = ledger.record.stays.filter(stay => stay.first >= added.first)
+  prove are_in_turn(stays)
+  prove are_in_turn(later)
 
-  if returns {
+  if is_visit {
     host = ledger.record.host_of(added) else fail Obstacle.nowhere_to_return
     later.insert(0, Stay { ..host, first: added.end() })
   }
+
+  prove are_in_turn(later)
 
   // A travel day counts at the place where it ends.
   if stays.last() is some(previous) and previous.has(added.first) {
     stays[stays.size - 1].last = added.first - 1
   }
 
+  prove are_in_turn(stays)
+  prove every stay in stays { stay.end() <= added.first }
   stays.push(if later.first() is some(next) { ending_before(added, next) } else { added })
-  with_stays(ledger, stays + later)
+  prove are_in_turn(stays)
+  spec entered = stays[stays.size - 1]
+  prove every day: Day {
+    covers(entered, day)
+      == (covers(added, day) and has_no_arrival(ledger.record, added.first, day, none))
+  }
+
+  changed = with_stays(ledger, stays + later)
+  prove changed.record.stays.has(entered) and is_saved_as(ledger.record, added, none, entered)
+
+  // The other stays are still there, cut as they should be, and nothing else is.
+  prove every stay in ledger.record.stays {
+    changed.record.stays.has(
+      if stay.first < added.first < stay.end() {
+        Stay { ..stay, last: added.first - 1 }
+      } else {
+        stay
+      }
+    )
+  }
+
+  prove every stay in ledger.record.stays {
+    if is_visit and stay.first < added.first < stay.end() {
+      added.end() < stay.end() and changed.record.stays.has(Stay { ..stay, first: added.end() })
+    }
+  }
+
+  prove every now in changed.record.stays {
+    now == entered or any was in ledger.record.stays {
+      was.location_id == now.location_id
+        and was.first <= now.first
+        and now.end() <= was.end()
+        and (now.end() <= added.first
+          or was.first >= entered.end()
+          or (is_visit and now.first >= entered.end()))
+    }
+  }
+
+  changed
 }
 
 fn ending_before(added: Stay, next: Stay) -> Stay {
@@ -111,12 +200,40 @@ fn ending_before(added: Stay, next: Stay) -> Stay {
   added
 }
 
+fn with_correction(ledger: Ledger, was: Stay, now: Stay) -> Ledger {
+  claim never panics
+  claim succeeds == is_allowed(:correct_stay(was, now), ledger)
+  claim if succeeds {
+    every day: Day {
+      place_on(result.record, day) == place_after_stay(ledger.record, now, was, day)
+    }
+  }
+
+  changed = with_stay(without_stay(ledger, was), now)
+  if changed.record.stays.has(was) { fail Obstacle.nothing_changed }
+  changed
+}
+
 fn without_stay(ledger: Ledger, removed: Stay) -> Ledger {
+  claim never panics
+  claim succeeds == ledger.record.stays.has(removed)
+  claim if succeeds {
+    result.record.breaks == ledger.record.breaks and identical(result.locations, ledger.locations)
+  }
+
+  claim if succeeds {
+    every day: Day {
+      place_on(result.record, day) == place_after_removal(ledger.record, removed, day)
+    }
+  }
+
   if not ledger.record.stays.has(removed) { fail Obstacle.no_such_stay }
   with_stays(ledger, ledger.record.stays.filter(stay => stay != removed))
 }
 
 fn with_stays(ledger: Ledger, take stays: List<Stay>) -> Ledger {
+  proved require are_in_turn(stays)
+
   Ledger {
     record: Record { stays, breaks: copy ledger.record.breaks },
     locations: ledger.locations,

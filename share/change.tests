@@ -53,6 +53,15 @@ test "a correction needs the stay to be as it was seen" {
   expect stays_after([], :add_stay(stay("Atlantis", "01-01"))) fails Obstacle.unknown_location
 }
 
+test "a correction that would leave the record as it is, is refused" {
+  // With no last day, the stay in Juba would still end when the one in Kabul begins.
+  ended = stay("Juba", "01-01", "01-31")
+  reopening = Change.correct_stay(ended, in_juba)
+  expect stays_after([ended, stay("Kabul", "02-01")], reopening) fails Obstacle.nothing_changed
+  expect stays_after([ended, stay("Kabul", "02-02")], reopening)
+    == [stay("Juba", "01-01", "02-01"), stay("Kabul", "02-02")]
+}
+
 test "a break can start on the day that it's earned by, and no sooner" {
   ledger = ledger_of([in_juba])
   expect ledger.obstacle_to(:add_break(span("02-12", "02-18"))) is none

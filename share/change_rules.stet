@@ -1,0 +1,122 @@
+// What each change has to do, said one day at a time. change.stet is proved to agree with this, and
+// none of it is ever run.
+import ./change { Change }
+import ./days { Day, latest_day }
+import ./ledger { Ledger }
+import ./record { Record, Stay }
+
+pub spec fn is_allowed(change: Change, ledger: Ledger) -> Bool {
+  Ledger { record, locations } = ledger
+  match change {
+    :add_stay(stay) => locations.has(stay.location_id) and has_room(record, stay, none)
+    :add_visit(stay) => locations.has(stay.location_id) and has_host(record, stay)
+    :correct_stay(was, now) => record.stays.has(was)
+      and locations.has(now.location_id)
+      and has_room(record, now, was)
+      and not is_saved_as(record, now, was, was)
+    :remove_stay(stay) => record.stays.has(stay)
+    :add_break(_) | :cancel_break(_) => true
+  }
+}
+
+// Where a day counts once the change is made.
+pub spec fn place_after(change: Change, record: Record, day: Int) -> Text? {
+  match change {
+    :add_stay(stay) => place_after_stay(record, stay, none, day)
+    :add_visit(stay) => place_after_visit(record, stay, day)
+    :correct_stay(was, now) => place_after_stay(record, now, was, day)
+    :remove_stay(stay) => place_after_removal(record, stay, day)
+    :add_break(_) | :cancel_break(_) => place_on(record, day)
+  }
+}
+
+// ## Stays
+//
+// `replaced` is the stay that a correction takes out.
+
+pub spec fn covers(stay: Stay, day: Int) -> Bool {
+  stay.first <= day <= (stay.last else latest_day)
+}
+
+// The id of the location where a day counts, or none if it's in no stay.
+pub spec fn place_on(record: Record, day: Int) -> Text? { record.stay_on(day)?.location_id }
+
+// No other stay begins from one day through another.
+pub spec fn has_no_arrival(record: Record, from: Int, through: Int, replaced: Stay?) -> Bool {
+  every other in record.stays {
+    other == replaced or other.first < from or other.first > through
+  }
+}
+
+// A stay with no last day only needs room for its first, since it ends when the next one begins.
+pub spec fn has_room(record: Record, added: Stay, replaced: Stay?) -> Bool {
+  has_no_arrival(record, added.first, added.last else added.first, replaced)
+}
+
+// One stay has both the day before the visit and the day after it.
+pub spec fn has_host(record: Record, visit: Stay) -> Bool {
+  visit.last is some(last)
+    and any host in record.stays { covers(host, visit.first - 1) and covers(host, last + 1) }
+}
+
+// A stay decides every day from its first until the next arrival. So if it cuts another short and
+// then ends, the rest of that one is left in no stay.
+pub spec fn place_after_stay(record: Record, added: Stay, replaced: Stay?, day: Int) -> Text? {
+  if added.first <= day and has_no_arrival(record, added.first, day, replaced) {
+    if covers(added, day) { added.location_id } else { none }
+  } else if replaced is some(removed) {
+    place_after_removal(record, removed, day)
+  } else {
+    place_on(record, day)
+  }
+}
+
+pub spec fn place_after_visit(record: Record, visit: Stay, day: Int) -> Text? {
+  if covers(visit, day) { visit.location_id } else { place_on(record, day) }
+}
+
+pub spec fn place_after_removal(record: Record, removed: Stay, day: Int) -> Text? {
+  if covers(removed, day) { none } else { place_on(record, day) }
+}
+
+// A stay is saved as it was entered, except that one with no last day ends when the next begins.
+pub spec fn is_saved_as(record: Record, added: Stay, replaced: Stay?, saved: Stay) -> Bool {
+  if added.last is not none { return saved == added }
+  Stay { ..saved, last: none } == added
+    and has_no_arrival(record, saved.first, saved.last else latest_day, replaced)
+    and (saved.last is none
+      or any next in record.stays { next != replaced and next.first == saved.end() })
+}
+
+// ## Harm
+
+// No change takes a day from someone, or gives them one, that it has nothing to do with.
+pub proof fn no_day_is_moved_unasked(change: Change, before: Ledger, after: Ledger, day: Day) {
+  require change.applied_to(before) returns changed and identical(changed, after)
+
+  spec was = place_on(before.record, day)
+  spec now = place_on(after.record, day)
+  spec is_given_up = change is :correct_stay(stay, _) | :remove_stay(stay) and covers(stay, day)
+
+  // A day only ever moves to the location that was entered, and only on the dates that were.
+  claim if now != was and now is some(location_id) {
+    change.new_stay() is some(entered)
+      and entered.location_id == location_id
+      and covers(entered, day)
+  }
+
+  // A day only ends up in no stay if its own stay was taken out, or was left for one that has
+  // ended.
+  claim if now != was and now is none and not is_given_up {
+    change is :add_stay(entered) | :correct_stay(_, entered)
+      and entered.last is some(last)
+      and last < day
+      and any left in before.record.stays { covers(left, entered.first) and covers(left, day) }
+  }
+
+  // A stay that's entered with both of its dates gets every one of those days.
+  claim if change.new_stay() is some(entered)
+      and entered.first <= day <= (entered.last else entered.first) {
+    now == entered.location_id
+  }
+}
