@@ -2,10 +2,10 @@
 // and the page uses it to show what a change would do before it's sent.
 import json { Json }
 import ./days { Day }
-import ./ledger { Ledger }
-import ./record { Record, Span, Stay, are_in_turn }
+import ./ledger { Ledger, a_break_forgoes_its_days }
+import ./record { Record, Span, Stay, are_apart, are_in_turn }
 import ./change_rules {
-  covers, has_host, has_no_arrival, has_room, is_allowed, place_after, is_saved_as,
+  covers, has_host, has_no_arrival, has_room, is_allowed, may_take, place_after, is_saved_as,
   place_after_removal, place_after_stay, place_after_visit, place_on,
 }
 
@@ -37,33 +37,38 @@ pub type Obstacle =
 
 // The ledger as it would be after the change. It fails with an Obstacle.
 pub fn Change.applied_to(self, ledger: Ledger) -> Ledger {
-  // A break is only added if it's earned by its first day, and so is each one after it.
-  claim if succeeds and self is :add_break(added) {
-    every i, span in result.record.breaks { span.first < added.first or result.is_earned(i, span) }
-  }
-
-  claim if succeeds and self is :add_break(added) {
-    result.record.breaks.has(added)
-      and result.record.breaks.size == ledger.record.breaks.size + 1
-      and result.record.stays == ledger.record.stays
-  }
-
-  // A change to the stays is accepted just when it should be, and moves just the days it should.
-  claim if self is not :add_break(_) | :cancel_break(_) { succeeds == is_allowed(self, ledger) }
-  claim if succeeds {
-    every day: Day {
-      place_on(result.record, day) == place_after(self, ledger.record, day)
-    }
-  }
+  claim succeeds == is_allowed(self, ledger)
 
   // Whatever is accepted does something, and leaves the locations alone.
   claim if succeeds {
     result.record != ledger.record and identical(result.locations, ledger.locations)
   }
 
+  claim if succeeds {
+    every day: Day {
+      place_on(result.record, day) == place_after(self, ledger.record, day)
+    }
+  }
+
   // Reporting a stay can't slip a break in, or make one disappear.
   claim if succeeds and self is not :add_break(_) | :cancel_break(_) {
     result.record.breaks == ledger.record.breaks
+  }
+
+  // A break comes or goes by itself, and the stays and the other breaks are as they were.
+  claim if succeeds and self is :add_break(added) {
+    is_permutation(result.record.breaks, ledger.record.breaks + [added])
+      and result.record.stays == ledger.record.stays
+  }
+
+  claim if succeeds and self is :cancel_break(canceled) {
+    is_permutation(ledger.record.breaks, result.record.breaks + [canceled])
+      and result.record.stays == ledger.record.stays
+  }
+
+  // A break is only added if it's earned by its first day, and so is each one after it.
+  claim if succeeds and self is :add_break(added) {
+    every i, span in result.record.breaks { span.first < added.first or result.is_earned(i, span) }
   }
 
   match self {
@@ -243,12 +248,45 @@ fn with_stays(ledger: Ledger, take stays: List<Stay>) -> Ledger {
 // ## Breaks
 
 fn with_break(ledger: Ledger, added: Span) -> Ledger {
+  claim succeeds == may_take(ledger, added)
+  claim if succeeds {
+    is_permutation(result.record.breaks, ledger.record.breaks + [added])
+      and result.record.stays == ledger.record.stays
+      and identical(result.locations, ledger.locations)
+      and every i, span in result.record.breaks {
+        span.first < added.first or result.is_earned(i, span)
+      }
+  }
+
   if added.length() > longest_break { fail Obstacle.too_long }
   if ledger.record.breaks.first_where(span => span.overlaps(added)) is some(other) {
     fail Obstacle.overlaps_break(other)
   }
 
-  changed = with_breaks(ledger, (copy ledger.record.breaks + [added]).sorted_by(span => span.first))
+  position = ledger.record.breaks_begun_by(added.first)
+  var breaks = copy ledger.record.breaks
+  breaks.insert(position, added)
+  changed = with_breaks(ledger, breaks)
+  proof a_break_forgoes_its_days(ledger, changed, added, added.first)
+  prove every span in ledger.record.breaks {
+    span.first < added.first
+      or changed.earned_until(span.first)
+        == ledger.earned_until(span.first)
+          - ledger.earned_until(added.last + 1)
+          + ledger.earned_until(added.first)
+  } by {
+    a_break_forgoes_its_days(ledger, changed, added, span.first)
+  }
+
+  prove changed.record.breaks[position] == added
+  prove every i in position..ledger.record.breaks.size {
+    changed.record.breaks[i + 1] == ledger.record.breaks[i]
+  }
+
+  prove may_take(ledger, added) == every i, span in changed.record.breaks {
+    span.first < added.first or changed.is_earned(i, span)
+  }
+
   unearned =
     changed.unearned_breaks().first_where(span => span.first >= added.first) else return changed
   if unearned != added { fail Obstacle.takes_from(unearned) }
@@ -256,11 +294,22 @@ fn with_break(ledger: Ledger, added: Span) -> Ledger {
 }
 
 fn without_break(ledger: Ledger, canceled: Span) -> Ledger {
-  if not ledger.record.breaks.has(canceled) { fail Obstacle.no_such_break }
-  with_breaks(ledger, ledger.record.breaks.filter(span => span != canceled))
+  claim never panics
+  claim succeeds == ledger.record.breaks.has(canceled)
+  claim if succeeds {
+    is_permutation(ledger.record.breaks, result.record.breaks + [canceled])
+      and result.record.stays == ledger.record.stays
+      and identical(result.locations, ledger.locations)
+  }
+
+  var breaks = copy ledger.record.breaks
+  _ = breaks.remove(breaks.find(canceled) else fail Obstacle.no_such_break)
+  with_breaks(ledger, breaks)
 }
 
 fn with_breaks(ledger: Ledger, take breaks: List<Span>) -> Ledger {
+  proved require are_apart(breaks)
+
   Ledger { record: Record { stays: copy ledger.record.stays, breaks }, locations: ledger.locations }
 }
 

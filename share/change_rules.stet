@@ -1,9 +1,10 @@
 // What each change has to do, said one day at a time. change.stet is proved to agree with this, and
 // none of it is ever run.
 import ./change { Change }
+import ./credit { one_break }
 import ./days { Day, latest_day }
-import ./ledger { Ledger }
-import ./record { Record, Stay }
+import ./ledger { Ledger, a_break_forgoes_its_days, earnings_only_grow }
+import ./record { Record, Span, Stay }
 
 pub spec fn is_allowed(change: Change, ledger: Ledger) -> Bool {
   Ledger { record, locations } = ledger
@@ -15,7 +16,8 @@ pub spec fn is_allowed(change: Change, ledger: Ledger) -> Bool {
       and has_room(record, now, was)
       and not is_saved_as(record, now, was, was)
     :remove_stay(stay) => record.stays.has(stay)
-    :add_break(_) | :cancel_break(_) => true
+    :add_break(span) => may_take(ledger, span)
+    :cancel_break(span) => record.breaks.has(span)
   }
 }
 
@@ -88,6 +90,23 @@ pub spec fn is_saved_as(record: Record, added: Stay, replaced: Stay?, saved: Sta
       or any next in record.stays { next != replaced and next.first == saved.end() })
 }
 
+// ## Breaks
+
+// A break has to be clear of the others, and earned by its first day along with those before it.
+// Each later one then has one more to come before it, and loses what these days would have earned.
+pub spec fn may_take(ledger: Ledger, added: Span) -> Bool {
+  breaks = ledger.record.breaks
+  forgone = ledger.earned_until(added.last + 1) - ledger.earned_until(added.first)
+  added.last - added.first < 30
+    and (every other in breaks { other.last < added.first or added.last < other.first })
+    and ledger.earned_until(added.first)
+      >= (breaks.count(other => other.first <= added.first) + 1) * one_break()
+    and every i, later in breaks {
+      later.first < added.first
+        or ledger.earned_until(later.first) - forgone >= (i + 2) * one_break()
+    }
+}
+
 // ## Harm
 
 // No change takes a day from someone, or gives them one, that it has nothing to do with.
@@ -119,4 +138,33 @@ pub proof fn no_day_is_moved_unasked(change: Change, before: Ledger, after: Ledg
       and entered.first <= day <= (entered.last else entered.first) {
     now == entered.location_id
   }
+}
+
+// Adding a break or canceling one never puts anyone in debt on a day when they weren't.
+pub proof fn no_break_leaves_a_debt(change: Change, before: Ledger, after: Ledger, day: Day) {
+  require change is :add_break(_) | :cancel_break(_)
+  require change.applied_to(before) returns changed and identical(changed, after)
+  claim if in_hand(before, day) >= 0 { in_hand(after, day) >= 0 }
+
+  match change {
+    :add_break(added) => {
+      a_break_forgoes_its_days(before, after, added, day)
+      spec begun = after.record.breaks_begun_by(day)
+      if added.first <= day {
+        spec latest = after.record.breaks[begun - 1]
+        prove after.is_earned(begun - 1, latest)
+        earnings_only_grow(after, latest.first, day)
+      }
+    }
+    :cancel_break(canceled) => {
+      a_break_forgoes_its_days(after, before, canceled, day)
+      earnings_only_grow(after, min(day, canceled.first), min(day, canceled.last + 1))
+    }
+    else => {}
+  }
+}
+
+// What `Ledger.balance_on` is proved to return.
+spec fn in_hand(ledger: Ledger, day: Int) -> Int {
+  ledger.earned_until(day) - ledger.record.breaks.count(span => span.first <= day) * one_break()
 }

@@ -189,6 +189,27 @@ pub proof fn no_day_is_miscounted(ledger: Ledger, day: Day) {
   }
 }
 
+// A break costs just what its own days would have earned.
+pub proof fn a_break_forgoes_its_days(before: Ledger, after: Ledger, added: Span, day: Int) {
+  require after.record.stays == before.record.stays and identical(after.locations, before.locations)
+  require is_permutation(after.record.breaks, before.record.breaks + [added])
+  claim after.earned_until(day)
+    == before.earned_until(day)
+      - before.earned_until(min(day, added.last + 1))
+      + before.earned_until(min(day, added.first))
+
+  if day > earliest_day {
+    prove after.earned_on(day - 1)
+      == if added.first <= day - 1 <= added.last { 0 } else { before.earned_on(day - 1) }
+    a_break_forgoes_its_days(before, after, added, day - 1)
+  }
+}
+
+pub proof fn earnings_only_grow(ledger: Ledger, from: Int, until: Int) {
+  require from <= until
+  claim 0 <= ledger.earned_until(from) <= ledger.earned_until(until)
+}
+
 proof fn stretch_adds_up(ledger: Ledger, start: Int, end: Int) {
   require earliest_day <= start <= end
   require every day in start..end { ledger.earned_on(day) == ledger.earned_on(start) }

@@ -54,6 +54,27 @@ pub fn Record.stay_on(self, day: Int) -> Stay? {
 
 pub fn Record.break_on(self, day: Int) -> Span? { @breaks.first_where(span => span.has(day)) }
 
+// How many breaks begin on or before this day. They're the first so many in the list.
+pub fn Record.breaks_begun_by(self, day: Int) -> Size {
+  claim result <= @breaks.size
+  claim every i, span in @breaks { (i < result) == (span.first <= day) }
+
+  proof begun_breaks_come_first(@breaks, day)
+  @breaks.count(span => span.first <= day)
+}
+
+proof fn begun_breaks_come_first(breaks: [Span], day: Int) {
+  require every j in 0..breaks.size {
+    every i in 0..j { breaks[i].first < breaks[j].first }
+  }
+
+  claim every i, span in breaks {
+    (i < breaks.count(other => other.first <= day)) == (span.first <= day)
+  }
+
+  if breaks.size > 0 { begun_breaks_come_first(breaks[..breaks.size - 1], day) }
+}
+
 // The stay that's under way before this one, and would still be after it.
 pub fn Record.host_of(self, visit: Stay) -> Stay? {
   @stays.first_where(stay => stay.first < visit.first and visit.end() < stay.end())
