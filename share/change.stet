@@ -317,6 +317,8 @@ fn with_breaks(ledger: Ledger, take breaks: List<Span>) -> Ledger {
 
 // Why the change can't be made, or none if it can.
 pub fn Change.objection(self, ledger: Ledger) -> Text? {
+  claim (result is none) == is_allowed(self, ledger)
+
   _ = @applied_to(ledger) catch obstacle { return obstacle.explained(ledger) }
   none
 }

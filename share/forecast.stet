@@ -1,7 +1,9 @@
 // When a person's coming breaks fall.
 import ./change { Change }
+import ./change_rules { may_take }
+import ./credit { one_break }
 import ./days { Day, latest_day }
-import ./ledger { Ledger }
+import ./ledger { Ledger, earnings_only_grow }
 import ./record { Span }
 
 // How long a break is assumed to be until it's requested.
@@ -11,16 +13,46 @@ pub fn usual_span(first: Day) -> Span {
   Span { first, last: min(first + usual_break - 1, latest_day) }
 }
 
+// Whether a break of a week, or of what's left of the calendar, would be approved for this day.
+pub spec fn could_start(ledger: Ledger, day: Day) -> Bool {
+  may_take(ledger, Span { first: day, last: min(day + 6, latest_day) })
+}
+
+pub spec fn none_could_start(ledger: Ledger, from: Day, until: Int) -> Bool {
+  every day: Day { not (from <= day < until and could_start(ledger, day)) }
+}
+
+// Whether that's the first day, from today on, on which one could start. None is never.
+pub spec fn is_soonest(ledger: Ledger, today: Day, start: Day?) -> Bool {
+  day = start else return none_could_start(ledger, today, latest_day + 1)
+  today <= day and could_start(ledger, day) and none_could_start(ledger, today, day)
+}
+
+// Whether a break that starts then, and those before it, are first fully earned on that morning.
+pub spec fn is_earned_by(ledger: Ledger, start: Day, earned_by: Day) -> Bool {
+  needed = (ledger.record.breaks.count(span => span.first <= start) + 1) * one_break()
+  earned_by <= start
+    and ledger.earned_until(earned_by - 1) < needed <= ledger.earned_until(earned_by)
+}
+
 // `earned_by` is before `start` if the break has been put off, or has to wait for another to end.
 pub data Due { start: Day, earned_by: Day }
 
 // The first day, from today on, on which a new break could be approved to start. That may be before
 // one that was approved far ahead, so it tries each gap between the approved breaks in turn.
 pub fn next_due(ledger: Ledger, today: Day) -> Due? {
+  claim is_soonest(ledger, today, result?.start)
+  claim if result is some(due) { is_earned_by(ledger, due.start, due.earned_by) }
+
   breaks = ledger.record.breaks
-  for taken in breaks.count(span => span.first <= today)..=breaks.size {
+  for taken in ledger.record.breaks_begun_by(today)..=breaks.size {
+    invariant taken <= breaks.size
+    invariant if taken > 0 { none_could_start(ledger, today, breaks[taken - 1].first) }
+
+    proof what_a_start_takes(ledger, today, taken)
     earned_by = try ledger.day_earned(taken + 1)
     free_from = if taken > 0 { breaks[taken - 1].last + 1 } else { today }
+    prove none_could_start(ledger, today, max(earned_by, free_from))
     start = try Day.of(max(today, max(earned_by, free_from)))
     if taken == breaks.size { return Due { start, earned_by } }
 
@@ -28,13 +60,40 @@ pub fn next_due(ledger: Ledger, today: Day) -> Due? {
     gap_end = breaks[taken].first
     if (try ledger.day_earned(taken + 2)) > gap_end { continue }
     for day in start..gap_end {
+      invariant none_could_start(ledger, today, day)
+
       if Change.add_break(usual_span(day)).objection(ledger) is none {
+        prove ledger.record.breaks_begun_by(day) == taken
         return Due { start: day, earned_by }
       }
     }
   }
 
   none
+}
+
+proof fn what_a_start_takes(ledger: Ledger, today: Day, taken: Size) {
+  spec breaks = ledger.record.breaks
+
+  require taken <= breaks.size
+
+  claim every from: Int {
+    every until: Int {
+      from > until or ledger.earned_until(from) <= ledger.earned_until(until)
+    }
+  }
+
+  claim every day: Day {
+    if could_start(ledger, day) and (taken == 0 or breaks[taken - 1].first <= day) {
+      ledger.earned_until(day) >= (taken + 1) * one_break()
+        and (taken == 0 or breaks[taken - 1].last < day)
+        and (taken == breaks.size
+          or ledger.earned_until(max(day, breaks[taken].first)) >= (taken + 2) * one_break())
+    }
+  } by {
+    prove ledger.record.breaks_begun_by(day) >= 0
+    earnings_only_grow(ledger, day, min(day + 6, latest_day) + 1)
+  }
 }
 
 // The next few breaks besides the approved ones, if each is taken as soon as it can be.
@@ -61,6 +120,20 @@ pub type NextBreak =
   | not_in_sight
 
 pub fn next_break(ledger: Ledger, today: Day) -> NextBreak {
+  spec breaks = ledger.record.breaks
+  claim (result is :under_way(_)) == any span in breaks { span.first <= today <= span.last }
+  claim match result {
+    :under_way(span) => breaks.has(span) and span.first <= today <= span.last
+    :approved(span) => breaks.has(span)
+      and today < span.first
+      and is_unbooked(ledger, today, span.first)
+      and none_could_start(ledger, today, span.first)
+    :earned(since) => could_start(ledger, today) and is_earned_by(ledger, today, since)
+    :due(start) =>
+      today < start and is_soonest(ledger, today, start) and is_unbooked(ledger, today, start)
+    :not_in_sight => is_soonest(ledger, today, none) and is_unbooked(ledger, today, latest_day + 1)
+  }
+
   if ledger.record.break_on(today) is some(span) { return :under_way(span) }
   approved = ledger.record.breaks.first_where(span => span.first > today)
   match (approved, next_due(ledger, today)) {
@@ -69,4 +142,9 @@ pub fn next_break(ledger: Ledger, today: Day) -> NextBreak {
     (_, some(due)) => if due.start == today { :earned(due.earned_by) } else { :due(due.start) }
     (none, none) => :not_in_sight
   }
+}
+
+// No approved break has any of these days.
+pub spec fn is_unbooked(ledger: Ledger, from: Day, until: Int) -> Bool {
+  every span in ledger.record.breaks { span.last < from or until <= span.first }
 }
