@@ -1,6 +1,6 @@
 // When a person's coming breaks fall.
 import ./change { Change }
-import ./change_rules { may_take }
+import ./change_rules { is_allowed, may_take }
 import ./credit { one_break }
 import ./days { Day, latest_day }
 import ./ledger { Ledger, earnings_only_grow }
@@ -96,16 +96,53 @@ proof fn what_a_start_takes(ledger: Ledger, today: Day, taken: Size) {
   }
 }
 
+// Whether that would be the soonest start, if the planned breaks were approved too.
+pub spec fn is_soonest_after(ledger: Ledger, planned: [Span], today: Day, start: Day?) -> Bool {
+  any imagined: Ledger {
+    is_with(ledger, planned, imagined) and is_soonest(imagined, today, start)
+  }
+}
+
+pub spec fn is_with(ledger: Ledger, planned: [Span], imagined: Ledger) -> Bool {
+  imagined.record.stays == ledger.record.stays
+    and identical(imagined.locations, ledger.locations)
+    and is_permutation(imagined.record.breaks, ledger.record.breaks + planned)
+}
+
+// Each break lasts a week, and starts as soon as it could after those before it in the list. The
+// list is only short if no more could start.
+pub spec fn is_forecast(ledger: Ledger, today: Day, count: Size, spans: [Span]) -> Bool {
+  spans.size <= count
+    and (spans.size == count or is_soonest_after(ledger, spans, today, none))
+    and every i, span in spans {
+      span.last == min(span.first + 6, latest_day)
+        and is_soonest_after(ledger, spans[..i], today, span.first)
+    }
+}
+
 // The next few breaks besides the approved ones, if each is taken as soon as it can be.
 pub fn expected_breaks(ledger: Ledger, today: Day, count: Size) -> List<Span> {
+  claim is_forecast(ledger, today, count, result)
+
   var imagined = copy ledger, expected = List<Span>()
-  for _ in 0..count {
-    span = usual_span(next_due(imagined, today)?.start else break)
+  for found in 0..count {
+    invariant expected.size == found and is_with(ledger, expected, imagined)
+    invariant every i, span in expected {
+      span.last == min(span.first + 6, latest_day)
+        and is_soonest_after(ledger, expected[..i], today, span.first)
+    }
+
+    start = next_due(imagined, today)?.start
+    prove is_soonest_after(ledger, expected, today, start)
+    span = usual_span(start else break)
+    prove is_allowed(:add_break(span), imagined)  // So it never panics below.
     imagined = Change.add_break(span).applied_to(imagined) catch _ {
       panic("a break that's due can be approved")
     }
 
+    spec earlier = expected
     expected.push(span)
+    prove every i in 0..=found { identical(expected[..i], earlier[..i]) }
   }
 
   expected
