@@ -91,6 +91,11 @@ pub fn all_applied(changes: [Change], ledger: Ledger) -> Ledger {
   changed
 }
 
+// Whether it only puts right what's already in the record.
+pub fn Change.is_correction(self) -> Bool {
+  self is :correct_stay(_, _) | :remove_stay(_) | :cancel_break(_)
+}
+
 pub fn Change.new_stay(self) -> Stay? {
   match self {
     :add_stay(stay) | :add_visit(stay) | :correct_stay(_, stay) => stay

@@ -5,13 +5,14 @@ import server/backend { Tx, User }
 import server/private_rows { Private }
 import ../share/record { Record }
 import ./roles { Role }
-import ./state { Decision, Request, State }
+import ./state { Decision, Request, State, held }
 
 pub fn is_officer(user: User) -> Bool { user.role >= Role.officer.rank() }
 
 // The only way into a private row.
 pub fn open<T: Copy>(user: User, stored: Private<T>) -> T {
   claim if succeeds { stored.owner == user.id or user.role >= Role.officer.rank() }
+  claim if succeeds { identical(held(some(stored)), some(result)) }
 
   check_may_see(user, stored.owner)
   copy (stored.read(private_rows.read_as(stored.owner)) else panic("it's read as its owner"))
@@ -29,6 +30,10 @@ pub fn name(db: State, user: User, person_id: Str) -> Text {
 
 // A record is empty until its first stay is confirmed.
 pub fn record(db: State, user: User, person_id: Str) -> Record {
+  claim if succeeds {
+    identical(result, held(db.records.row(person_id)) else Record {})
+  }
+
   check_may_see(user, person_id)
   open(user, db.records.get(person_id) else return Record {})
 }
@@ -58,6 +63,10 @@ pub fn check_may_decide(tx: Tx, person_id: Str) {
 }
 
 pub fn request_to_decide(db: State, user: User, tx: Tx, person_id: Str, id: Str) -> Request {
+  claim if succeeds {
+    identical(held(db.requests.row((person_id, id))), some(result))
+  }
+
   check_may_decide(tx, person_id)
   stored = db.requests.get((person_id, id))
     else fail calls.not_found("That request has already been decided or withdrawn.")

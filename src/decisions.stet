@@ -8,7 +8,7 @@ import ../share/record { Record }
 import ./access
 import ./records { Waiting }
 import ./requests { check_not_far_ahead }
-import ./state { Decision, Note, Request, State, Verdict }
+import ./state { Decision, Note, Request, State, Verdict, held, leads_to }
 
 pub type Reason = Text
   where not it.is_blank() and it.char_count() <= 500, "Give a reason, in up to 500 characters."
@@ -89,6 +89,15 @@ export mutation correct(
 
 // Returns what the change did. A mutation that then fails saves none of it.
 fn make_change(edit db: State, user: User, person_id: Str, change: Change) -> Effect {
+  claim if succeeds {
+    held(db.records.row(person_id)) is some(record)
+      and leads_to(
+        change,
+        db.ledger_for(held(old db.records.row(person_id)) else Record {}),
+        record,
+      )
+  }
+
   ledger = records.ledger_of(db, user, person_id)
   changed = change.applied_to(ledger) catch obstacle {
     fail calls.invalid(obstacle.explained(ledger))

@@ -10,16 +10,10 @@ import ./state { State }
 export query all(_: User, db: State) -> Locations { db.locations.all().to_map() }
 
 // Returns the new location's id.
-export mutation add(
-  officer: Staff,
-  edit db: State,
-  edit tx: Tx,
-  place: Place,
-  cycle: Cycle?,
-) -> Text {
+export mutation add(_: Staff, edit db: State, edit tx: Tx, place: Place, cycle: Cycle?) -> Text {
   id = tx.new_id()
   check_unique(db, id, place)
-  db.locations.insert(id, Location(place, cycle, account.name_of(db, officer.id)))
+  db.locations.insert(id, Location(place, cycle, account.name_of(db, tx.user_id)))
   id
 }
 
@@ -36,8 +30,9 @@ export mutation rename(_: Staff, edit db: State, id: Text, change: Edit<Place>) 
 // Sets the cycle from one day until the next setting. This moves the dates of everyone who was
 // there, so `seen` has the settings that the officer was looking at.
 export mutation set_cycle(
-  officer: Staff,
+  _: Staff,
   edit db: State,
+  edit tx: Tx,
   id: Text,
   seen: Seen<List<CycleSetting>>,
   from: Day,
@@ -45,7 +40,7 @@ export mutation set_cycle(
 ) {
   location = find(db, id)
   seen.check_unchanged(location.settings)
-  setting = CycleSetting { from, cycle, set_by: account.name_of(db, officer.id) }
+  setting = CycleSetting { from, cycle, set_by: account.name_of(db, tx.user_id) }
   db.locations.put(id, location.with_setting(setting))
 }
 

@@ -45,7 +45,7 @@ pub type State {
 pub State is store.Tables
 
 pub fn State.ledger_for(self, take record: Record) -> Ledger {
-  Ledger { record, locations: Frozen.of(@locations.all().to_map()) }
+  Ledger { record, locations: Frozen.of(Map.of(@locations.all().to_list(), row => row)) }
 }
 
 pub const database = saved_state.Database<State>.new()
@@ -72,7 +72,9 @@ pub State is saved_state.Stored {
     is_officer = tx.role >= Role.officer.rank()
 
     only_own_name = names.all_changes(before.names, (member_id, _, _) => member_id == tx.user_id)
-    tx.guard_rule("only an officer sets someone else's name", only_own_name or is_officer)
+    kept_names =
+      tx.keeps_rule("only an officer sets someone else's name", only_own_name or is_officer)
+    proved require kept_names
 
     by_officer = locations.all_changes(before.locations, (_, _, location) => {
       is_officer and location is not none
@@ -81,6 +83,18 @@ pub State is saved_state.Stored {
     kept_locations =
       tx.keeps_rule("only an officer sets a location, and none is removed", by_officer)
     proved require kept_locations
+
+    names_its_maker = locations.all_changes(before.locations, (_, old_location, new_location) => {
+      location = new_location else return true
+      location.settings.all(
+        setting => setting.set_by == (names.get(tx.user_id) else "")
+          or (old_location is some(earlier) and earlier.settings.has(setting))
+      )
+    })
+
+    kept_names_its_maker =
+      tx.keeps_rule("a cycle's setting names the officer who made it", names_its_maker)
+    proved require kept_names_its_maker
 
     by_another_officer = records.all_changes(before.records, (person_id, _, _) => {
       is_officer and person_id != tx.user_id
@@ -113,24 +127,57 @@ pub State is saved_state.Stored {
       inside(line)?.officer_id == tx.user_id
     })
 
-    tx.guard_rule("a decision is saved in the name of whoever made it", is_signed)
+    kept_is_signed = tx.keeps_rule("a decision is saved in the name of whoever made it", is_signed)
+    proved require kept_is_signed
+
+    // This lets the next rules pair each line with one request, and with one change to a record.
+    one_line_each = history.all_changes(before.history, (key, _, _) => {
+      history.count_under(key.0) == before.history.count_under(key.0) + 1
+    })
+
+    kept_one_line_each = tx.keeps_rule("a person gets one line of history at a time", one_line_each)
+    proved require kept_one_line_each
+
+    was_asked_for = history.all_changes(before.history, (key, _, line) => {
+      decision = inside(line) else return false
+      gone = before.requests.count_under(key.0) - requests.count_under(key.0)
+      if decision.verdict == :corrected { return decision.change.is_correction() and gone == 0 }
+      gone == 1 and answers_one(decision, key.0, before.requests, requests)
+    })
+
+    kept_asking = tx.keeps_rule(
+      "a decision answers one request that was waiting, and a correction none",
+      was_asked_for,
+    )
+    proved require kept_asking
+
+    is_answered = requests.all_changes(before.requests, (key, _, _) => {
+      key.0 == tx.user_id or history.count_under(key.0) > before.history.count_under(key.0)
+    })
+
+    kept_answering =
+      tx.keeps_rule("only its sender removes a request without a decision on it", is_answered)
+    proved require kept_answering
 
     // A record can only take a step that share/change.stet allows, so this is also what stops a
     // break that isn't earned.
-    is_accounted_for = records.all_changes(before.records, (person_id, old_record, new_record) => {
-      if history.count_under(person_id) == before.history.count_under(person_id) { return false }
-      newest = history.all().under(person_id).reversed().limit(1).values()
-      decision = inside(newest.first()) else return false
-      changed = decision.change.applied_to(
-        after.ledger_for(inside(old_record) else Record {})
-      ) catch _ {
-        return false
-      }
-
-      decision.verdict != :declined and inside(new_record) == changed.record
+    is_carried_out = history.all_changes(before.history, (key, _, line) => {
+      decision = inside(line) else return false
+      old_record = inside(before.records.get(key.0)) else Record {}
+      new_record = inside(records.get(key.0)) else Record {}
+      if decision.verdict == :declined { return new_record == old_record }
+      leads_to(decision.change, after.ledger_for(old_record), new_record)
     })
 
-    tx.guard_rule("a record changes just as its history says", is_accounted_for)
+    is_accounted_for = records.all_changes(before.records, (person_id, _, _) => {
+      history.count_under(person_id) > before.history.count_under(person_id)
+    })
+
+    kept_accounts = tx.keeps_rule(
+      "a record changes just as its history says",
+      is_carried_out and is_accounted_for,
+    )
+    proved require kept_accounts
   }
 
   fn invariants(before: State, after: State, edit checks: saved_state.Checks) {
@@ -147,8 +194,36 @@ pub State is saved_state.Stored {
   }
 }
 
+type Requests = store.Table<(Text, Text), Private<Request>>
+
+// Whether this decision is on a request of theirs that was waiting, and no longer is.
+fn answers_one(decision: Decision, person_id: Str, before: Requests, after: Requests) -> Bool {
+  claim every key: (Text, Text) {
+    if key.0 == person_id
+        and after.row(key) is none
+        and held(before.row(key)) is some(request)
+        and request.change == decision.change
+        and request.note == decision.note {
+      result
+    }
+  }
+
+  before.all().under(person_id).keys().any(key => {
+    request = inside(before.get(key)) else return false
+    not after.has(key) and request.change == decision.change and request.note == decision.note
+  })
+}
+
+pub fn leads_to(change: Change, ledger: Ledger, record: Record) -> Bool {
+  changed = change.applied_to(ledger) catch _ { return false }
+  changed.record == record
+}
+
 // Only the rules may call this, as a claim in main.stet checks.
 fn inside<T: Copy>(stored: Private<T>?) -> T? {
   row = try stored
   copy try row.read(private_rows.read_as(row.owner))
 }
+
+// What's in a private row, for claims. No code can call it.
+pub spec fn held<T: Copy>(stored: Private<T>?) -> T? { inside(stored) }

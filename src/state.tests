@@ -1,23 +1,35 @@
 // These tests break each rule in `State.rules` on purpose. The mutations never do, so nothing else
 // would notice if a rule were weakened or removed.
-import ../share/location { Place }
+import ../share/location { CycleSetting, Place }
 import ../share/record { Span }
-import ../share/samples { span, stay }
+import ../share/samples { day, span, stay }
 
 const juba = Location(Place { name: "Juba", country: "South Sudan" }, 42, "Olga")
 
-fn request_by(person_id: Str, note: Note = "") -> Private<Request> {
-  change = Change.add_stay(stay("juba", "01-01"))
+const arriving = Change.add_stay(stay("juba", "01-01"))
+const leaving = Change.remove_stay(stay("juba", "01-01"))
+
+fn request_by(person_id: Str, note: Note = "", change: Change = arriving) -> Private<Request> {
   Private(person_id, Request { change, note, sent: Moment.epoch() })
 }
 
-// Ann has reported a stay, and Cy has had one confirmed.
+// Ann has reported a stay. Cy has had one confirmed, and has asked for a break that's earned and
+// for one that's a day too soon.
 fn sample_state() -> State {
   var sample = State {}
+  sample.names.insert("olga", "Olga")
+  sample.names.insert("omar", "Omar")
   sample.locations.insert("juba", juba)
   sample.requests.insert(("ann", "1"), request_by("ann"))
   put_record(edit sample, "cy")
   put_decision(edit sample, "cy", "omar", id: "1")
+  for first in ["02-12", "02-11"] {
+    sample.requests.insert(
+      ("cy", first),
+      request_by("cy", change: :add_break(span(first, "02-18"))),
+    )
+  }
+
   sample
 }
 
@@ -42,6 +54,19 @@ test "only an officer sets a location, and none is removed" {
   expect broken_rule("olga", :admin, db => db.locations.remove("juba")).contains("location")
 }
 
+test "a cycle's setting names the officer who made it" {
+  (name, is_his) = each(("Omar", true), ("Olga", false), ("", false))
+  setting = CycleSetting { from: each(day("03-01"), juba.settings[0].from), cycle: 7, set_by: name }
+  rule = broken_rule("omar", :officer, db => db.locations.put("juba", juba.with_setting(setting)))
+  expect if is_his { rule == "" } else { rule.contains("names the officer") }
+
+  // Olga's setting stays hers when he renames the location, but he can't make her a new one.
+  renamed = Location { ..juba, place: Place { name: "Bor", country: "South Sudan" } }
+  expect broken_rule("omar", :officer, db => db.locations.put("juba", renamed)) == ""
+  expect broken_rule("omar", :officer, db => db.locations.put("new", renamed))
+    .contains("names the officer")
+}
+
 fn put_record(edit db: State, person_id: Str, breaks: List<Span> = []) {
   db.records.put(person_id, Private(person_id, Record { stays: [stay("juba", "01-01")], breaks }))
 }
@@ -50,7 +75,7 @@ fn put_decision(
   edit db: State,
   person_id: Str,
   officer_id: Str,
-  change: Change = :add_stay(stay("juba", "01-01")),
+  change: Change = arriving,
   verdict: Verdict = :approved,
   id: Str = "2",
 ) {
@@ -59,6 +84,7 @@ fn put_decision(
 }
 
 fn confirm_stay(edit db: State, person_id: Str, officer_id: Str) {
+  db.requests.remove((person_id, "1"))
   put_record(edit db, person_id)
   put_decision(edit db, person_id, officer_id)
 }
@@ -83,28 +109,132 @@ test "only another officer adds to a history, in their own name, and nobody rewr
     .contains("rewrites")
 }
 
-test "a record changes just as its history says" {
-  expect broken_rule("olga", :officer, db => put_record(edit db, "ann")).contains("history says")
-  mismatch = broken_rule("olga", :officer, db => {
+// The rule that stops this edit if Olga, an officer, makes it.
+fn stops_olga(make_edit: fn(edit State)) -> Text { broken_rule("olga", :officer, make_edit) }
+
+test "a decision answers a request that was waiting" {
+  // Bo never asked for anything.
+  expect stops_olga(db => confirm_stay(edit db, "bo", "olga")).contains("was waiting")
+  expect stops_olga(db => put_decision(edit db, "bo", "olga", verdict: :declined))
+    .contains("was waiting")
+
+  // Ann's request is left waiting, to be approved again.
+  expect stops_olga(db => {
     put_record(edit db, "ann")
-    if each(true, false) {
-      put_decision(edit db, "ann", "olga", verdict: :declined)
-    } else {
-      put_decision(edit db, "ann", "olga", change: :add_stay(stay("juba", "01-02")))
+    put_decision(edit db, "ann", "olga")
+  }).contains("was waiting")
+
+  // Cy's other request goes in place of the one that's declined, or along with it.
+  (removed, is_right) =
+    each((["02-11"][..], true), (["02-12"][..], false), (["02-11", "02-12"][..], false))
+  rule = stops_olga(db => {
+    for id in removed { db.requests.remove(("cy", id)) }
+    put_decision(
+      edit db,
+      "cy",
+      "olga",
+      change: :add_break(span("02-11", "02-18")),
+      verdict: :declined,
+    )
+  })
+
+  expect if is_right { rule == "" } else { rule.contains("was waiting") }
+}
+
+test "a decision can't alter what was asked for, or the note that came with it" {
+  (change, note) = each((Change.add_stay(stay("juba", "01-02")), ""), (arriving, "I resign"))
+  rule = stops_olga(db => {
+    db.requests.remove(("ann", "1"))
+    decision = Decision {
+      change,
+      note,
+      verdict: :declined,
+      reason: "No",
+      officer_id: "olga",
+      made: Moment.epoch(),
+    }
+
+    db.history.put(("ann", "2"), Private("ann", decision))
+  })
+
+  expect rule.contains("was waiting")
+}
+
+test "one request isn't decided twice" {
+  rule = stops_olga(db => {
+    confirm_stay(edit db, "ann", "olga")
+    put_decision(edit db, "ann", "olga", id: "3")
+  })
+
+  expect rule.contains("one line")
+}
+
+fn remove_cys_stay(edit db: State) {
+  db.records.put("cy", Private("cy", Record {}))
+  put_decision(edit db, "cy", "olga", change: leaving, verdict: :corrected)
+}
+
+test "a correction brings in no new stay or break, and takes no request with it" {
+  expect stops_olga(db => remove_cys_stay(edit db)) == ""
+  unasked = each(
+    Change.add_stay(stay("juba", "03-01")),
+    Change.add_visit(stay("juba", "03-01", "03-02")),
+    Change.add_break(span("03-01", "03-07")),
+  )
+  expect stops_olga(db => {
+    changed = unasked.applied_to(db.ledger_for(Record { stays: [stay("juba", "01-01")] })) catch _ {
+      panic("each of these could be asked for")
+    }
+
+    db.records.put("cy", Private("cy", changed.record))
+    put_decision(edit db, "cy", "olga", change: unasked, verdict: :corrected)
+  }).contains("a correction")
+
+  expect stops_olga(db => {
+    remove_cys_stay(edit db)
+    db.requests.remove(("cy", "02-12"))
+  }).contains("a correction")
+}
+
+test "only its sender removes a request without a decision on it" {
+  expect stops_olga(db => db.requests.remove(("ann", "1"))).contains("without a decision")
+
+  // A line in someone else's history doesn't count.
+  expect stops_olga(db => {
+    remove_cys_stay(edit db)
+    db.requests.remove(("ann", "1"))
+  }).contains("without a decision")
+}
+
+test "a record changes just as its history says" {
+  expect stops_olga(db => put_record(edit db, "ann")).contains("history says")
+  expect stops_olga(db => db.records.remove("cy")).contains("history says")
+
+  // The record changes though the request is declined, or not at all, or in some other way.
+  (verdict, first) =
+    each<(Verdict, Text?)>((:declined, "01-01"), (:approved, none), (:approved, "01-02"))
+  mismatch = stops_olga(db => {
+    db.requests.remove(("ann", "1"))
+    put_decision(edit db, "ann", "olga", verdict: verdict)
+    if first is some(date) {
+      db.records.put("ann", Private("ann", Record { stays: [stay("juba", date)] }))
     }
   })
 
   expect mismatch.contains("history says")
+  expect stops_olga(db => put_decision(edit db, "cy", "olga", change: leaving, verdict: :corrected))
+    .contains("history says")
 }
 
 test "no change can save a break that isn't earned" {
   (first, is_earned) = each(("02-12", true), ("02-11", false))
-  rule = broken_rule("olga", :officer, db => {
+  rule = stops_olga(db => {
+    db.requests.remove(("cy", first))
     put_record(edit db, "cy", breaks: [span(first, "02-18")])
     put_decision(edit db, "cy", "olga", change: :add_break(span(first, "02-18")))
   })
 
-  expect (rule == "") == is_earned
+  expect if is_earned { rule == "" } else { rule.contains("history says") }
 }
 
 test "a request is made in one's own name, and never altered" {
