@@ -41,6 +41,21 @@ test "a colleague can't tell where someone is, or what they've asked for" with s
   })
 }
 
+test "a colleague can't tell whether someone has any stays, requests or history" with scenarios {
+  set_time_limit(5m)
+  two_worlds.run(play, worlds => {
+    ((ann, ann_id), bo, (juba, _)) = (invited("ann"), joined("bo"), add_posts())
+    grant(bo, :add_stay(stay(juba, "01-01")))
+    _ = worlds.secretly(owner: ann, outsiders: [copy bo, anonymous()], () => {
+      declined = ask(ann, :add_stay(stay(juba, "02-01")))
+      signed_in("admin").send(Server.decisions.decline(ann_id, declined, "Wrong date"))
+      go_to(ann, juba, "03-08")
+    })
+
+    try_writes(bo, ann_id, juba)
+  })
+}
+
 fn go_to(person: TestClient, location_id: Str, break_day: Str) -> Reply {
   grant(person, :add_stay(stay(location_id, "01-01")))
   person.post_call(Server.requests.send(:add_break(span(break_day, "03-14")), "To see family"))
