@@ -2,14 +2,16 @@ import calls { Seen }
 import server/access_test { Customer }
 import server/scenarios { Reply, TestClient, anonymous }
 import server/two_worlds
+import ../share/change { Change }
 import ../share/effect { Effect }
 import ../share/samples { day, span, stay }
 import ./account { joined, signed_in }
-import ./decisions { add_posts, grant }
+import ./decisions { add_posts, approval, grant }
 import ./locations { add_location }
 import ./main { play }
 import ./people { invited }
-import ./requests { ask }
+import ./requests { Note, ask }
+import ./records
 
 // This fails if a user can see or change what's another's, or use what's only for officers. It
 // finds each export by itself, so only what is meant to be shared is listed.
@@ -19,8 +21,44 @@ test "each route keeps users apart" with scenarios {
     :shared("/_calls/account/join"),
     :shared("/_calls/reset/*"),
     :shared("/_calls/locations/all"),
-    :shared("/_calls/locations/one"),
+    // Not `:shared`, which would let a leaver use it too.
+    :shared_input("/_calls/locations/one", "id"),
+    :shared_reply("/_calls/locations/one"),
   ])
+}
+
+test "an officer who is disabled or demoted can't use the ids that they had" with scenarios {
+  play(() => {
+    ((ann, ann_id), (olga, olga_id), (juba, _)) =
+      (invited("ann"), invited("olga", :officer), add_posts())
+    in_juba = stay(juba, "01-01")
+    grant(ann, :add_stay(in_juba))
+    id = ask(ann, :add_break(span("03-08", "03-14")))
+    (approving, own_id) = (approval(id), ask(olga, :add_stay(in_juba)))
+    before = olga.send(Server.records.of(ann_id))
+
+    is_disabled = each(true, false)
+    signed_in("admin").send(
+      if is_disabled {
+        Server.people.set_disabled(olga_id, true)
+      } else {
+        Server.people.set_role(olga_id, :staff)
+      }
+    )
+
+    effect = Seen.of(Effect { removed: [in_juba] })
+    for reply in [
+      olga.post_call(Server.records.of(ann_id)),
+      olga.post_call(approving),
+      olga.post_call(Server.decisions.decline(ann_id, id, "No")),
+      olga.post_call(Server.decisions.correct(ann_id, :remove_stay(in_juba), effect, "Why not")),
+    ] {
+      expect reply.status() == if is_disabled { 401 } else { 403 }
+    }
+
+    expect (olga.post_call(Server.requests.withdraw(own_id)).status() == 401) == is_disabled
+    expect signed_in("admin").send(Server.records.of(ann_id)) == before
+  })
 }
 
 // These play a scene twice, changing only a secret, and fail if any route then sends an outsider
@@ -102,6 +140,9 @@ const only_for_admins = """
   /_calls/people/set_disabled
   """
 
+const needs_an_account =
+  "/_calls/* except /_calls/account/join /_calls/account/sign_in /_calls/reset/*"
+
 // This is called for each of two users, on one server. If the test can't make an export work, it
 // prints a line to add here, and a release waits for that.
 fn set_up_users(name: Str) -> Customer {
@@ -110,9 +151,15 @@ fn set_up_users(name: Str) -> Customer {
   ((clerk, _), (leaver, leaver_id)) =
     (invited("clerk-{name}", :officer), invited("left-{name}", :officer))
   juba = copy admin.send(Server.locations.all()).keys()[0]
+  (gone, gone_id) = invited("gone-{name}", :admin)
+  admin.send(Server.people.set_disabled(gone_id, true))
+
+  // The leaver has an id that works, which mustn't once they've left.
+  _ = leaver.send(Server.locations.one(add_location(leaver, "Camp {name}", "Chad", 28)))
+
   grant(user, :add_stay(stay(juba, "01-01")))
-  _ = ask(user, :add_break(span("03-08", "03-14")), note: "Sent by {name}")
   _ = ask(leaver, :add_stay(stay(juba, "01-01")))
+  fill_queue(user, juba, "Sent by {name}")
   Customer {
     people: [user],
     staff: [copy admin, copy clerk],  // They may see every user's data.
@@ -121,7 +168,29 @@ fn set_up_users(name: Str) -> Customer {
       "/_calls/locations/rename", "/_calls/locations/set_cycle", "/_calls/locations/remove_cycle",
       "/_calls/records/of", "/_calls/roster/*",
     ],
-    refused: [(signed_out, "/_calls/account/me"), (clerk, only_for_admins)],
+    refused: [
+      (signed_out, "/_calls/account/me"),
+      (clerk, only_for_admins),
+      (gone, needs_an_account),
+    ],
     leavers: [(leaver, admin.new_call(Server.people.set_disabled(leaver_id, true)))],
+  }
+}
+
+// Sends every kind of request, and then as many more as may wait. No request can be sent twice, and
+// only a full queue lets the test see that, and try `send` as a route that works once.
+fn fill_queue(user: TestClient, juba: Str, note: Note) {
+  (rest, visit) = (span("03-08", "03-14"), stay(juba, "01-10", "01-12"))
+  changes: List<Change> = [
+    :add_break(rest),
+    :cancel_break(rest),
+    :add_visit(visit),
+    :correct_stay(visit, stay(juba, "01-10", "01-11")),
+    :remove_stay(stay(juba, "01-01", "01-09")),
+  ]
+
+  for change in changes { _ = ask(user, change, note: note) }
+  for date in 1..=15 {
+    _ = ask(user, :add_stay(stay(juba, "07-{date.zero_pad(2)}")), note: note)
   }
 }
