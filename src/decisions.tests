@@ -12,10 +12,11 @@ import ./requests { ask }
 with scenarios
 
 // The call that Approve would send, from a queue that's loaded now.
-pub fn approval(request_id: Str) -> ExportCall<()> {
-  admin = signed_in("admin")
-  locations = Frozen.of(admin.send(Server.locations.all()))
-  for person in admin.send(Server.decisions.queue()) {
+pub fn approval(request_id: Str) -> ExportCall<()> { approval_by(signed_in("admin"), request_id) }
+
+pub fn approval_by(officer: TestClient, request_id: Str) -> ExportCall<()> {
+  locations = Frozen.of(officer.send(Server.locations.all()))
+  for person in officer.send(Server.decisions.queue()) {
     request = person.waiting.first_where(it => it.id == request_id) else continue
     effect = Effect(request.change, Ledger { record: person.record, locations })
     return Server.decisions.approve(Seen.of(Proposal { person_id: person.id, request_id, effect }))

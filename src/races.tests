@@ -1,0 +1,138 @@
+// Starting the server takes most of a simulation's budget, so those in decisions.tests only get
+// through about ten orders. These rerun each race on one server, with every mix of head starts.
+import calls { ExportCall, Seen }
+import tasks
+import server/scenarios { Reply, TestClient, set_disk_fault, wait }
+import ../share/change { Change }
+import ../share/days { earliest_day }
+import ../share/location { CycleSetting }
+import ../share/record { Record, Stay }
+import ../share/samples { day, span, stay }
+import ./account { joined, signed_in }
+import ./decisions { add_posts, approval_by, grant }
+import ./locations
+import ./main { play }
+import ./people { invited }
+import ./records
+import ./requests { ask }
+
+with scenarios
+
+// A save takes 20 ms in a race, so a call may come with another, while it's being saved, or after.
+const head_starts: [Duration] = [0ms, 1ms, 10ms, 25ms, 100ms]
+
+// Every way to give that many callers a delay each.
+fn timings(callers: Size) -> List<List<Duration>> {
+  if callers == 0 { return [[]] }
+  timings(callers - 1).flat_map(others => head_starts.map(delay => others + [delay]))
+}
+
+// Returns who won. Each of the others has to be refused, with a reply that has this text.
+fn winner_of(delays: [Duration], refusal: Str, send: fn(Int) -> Reply) -> Int {
+  set_disk_fault(:slow(20ms))
+  replies = tasks.map_index(delays.size, i => {
+    wait(delays[i])
+    send(i)
+  })
+
+  set_disk_fault(:ok)
+  expect replies.count(reply => reply.contains(refusal)) == delays.size - 1
+  replies.find_where(reply => reply.status() == 200) else panic("nobody won")
+}
+
+fn record_of(person: TestClient) -> Record { copy person.send(Server.records.mine()).record }
+
+test "whenever an approval, a refusal and a withdrawal come, just one of them happens" {
+  set_time_limit(2m)
+  play(() => {
+    ((ann, ann_id), (olga, _), (juba, _)) = (invited("ann"), invited("olga", :officer), add_posts())
+    racers = [signed_in("admin"), olga, copy ann]
+    var verdicts = List<Text>(), winners = Set<Int>()
+    for round, delays in timings(3) {
+      reported = Stay { location_id: juba, first: day("01-01") + round, last: day("01-01") + round }
+      id = ask(ann, :add_stay(reported))
+      sent = [
+        approval_by(racers[0], id),
+        Server.decisions.decline(ann_id, id, "No"),
+        Server.requests.withdraw(id),
+      ]
+      winner = winner_of(delays, "already been decided", i => racers[i].post_call(sent[i]))
+      winners.add(winner)
+      if winner < 2 {
+        verdicts.insert(0, ["approved by Admin", "declined by olga"][winner])
+      }
+
+      file = ann.send(Server.records.mine())
+      expect file.waiting.is_empty() and file.record.stays.has(reported) == (winner == 0)
+      expect file.history.map(it => "{it.verdict.name} by {it.officer}") == verdicts
+    }
+
+    expect winners.size == 3
+  })
+}
+
+test "whenever two officers approve, one earned break isn't spent twice" {
+  set_time_limit(2m)
+  play(() => {
+    (ann, (olga, _), (juba, kabul)) = (joined("ann"), invited("olga", :officer), add_posts())
+    (officers, breaks) =
+      ([signed_in("admin"), olga], [span("03-08", "03-09"), span("03-15", "03-16")])
+    grant(ann, :add_stay(stay(juba, "01-01")))
+    var winners = Set<Int>()
+    for delays in timings(2) {
+      // Both breaks would be earned in Kabul, but Ann then withdraws that report.
+      transfer = ask(ann, :add_stay(stay(kabul, "01-02")))
+      ids = breaks.map(it => ask(ann, :add_break(it)))
+      ann.send(Server.requests.withdraw(transfer))
+
+      sent = ids.map(id => approval_by(officers[0], id))
+      winner = winner_of(delays, "earned", i => officers[i].post_call(sent[i]))
+      winners.add(winner)
+      expect record_of(ann).breaks == [breaks[winner]]
+
+      ann.send(Server.requests.withdraw(ids[1 - winner]))
+      officers[0].send(approval_by(officers[0], ask(ann, :cancel_break(breaks[winner]))))
+    }
+
+    expect winners.size == 2
+  })
+}
+
+test "whenever two officers set a cycle from the same screen, neither is silently undone" {
+  set_time_limit(2m)
+  play(() => {
+    ((olga, _), (juba, _)) = (invited("olga", :officer), add_posts())
+    officers = [signed_in("admin"), olga]
+    var winners = Set<Int>()
+    for round, delays in timings(2) {
+      seen = Seen.of(officers[0].send(Server.locations.one(juba)).settings)
+      sent =
+        [0, 1].map(i => Server.locations.set_cycle(juba, seen, earliest_day, 100 + 2 * round + i))
+      winner = winner_of(delays, "changed_elsewhere", i => officers[i].post_call(sent[i]))
+      winners.add(winner)
+      expect officers[0].send(Server.locations.one(juba)).settings == [
+        CycleSetting {
+          from: earliest_day,
+          cycle: 100 + 2 * round + winner,
+          set_by: ["Admin", "olga"][winner],
+        },
+      ]
+    }
+
+    expect winners.size == 2
+  })
+}
+
+test "whenever someone reports a stay from two devices, it waits once" {
+  set_time_limit(2m)
+  play(() => {
+    (devices, (juba, _)) = ([joined("ann"), signed_in("ann")], add_posts())
+    for delays in timings(2) {
+      reporting = Server.requests.send(:add_stay(stay(juba, "01-01")), "")
+      _ = winner_of(delays, "clashes with a request", i => devices[i].post_call(reporting))
+      waiting = devices[0].send(Server.records.mine()).waiting
+      expect waiting.size == 1
+      devices[0].send(Server.requests.withdraw(waiting[0].id))
+    }
+  })
+}
