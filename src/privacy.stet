@@ -82,8 +82,9 @@ pub fn withdraw_keeps_secrets(
 
   if may_know(user, person_id) { return proof_only(true) }
 
-  // allow(lost-edit): only its outcome is compared.
   var other = copy db
+
+  // allow(lost-edit): only its outcome is compared.
   set_secret(edit other, person_id, secret)
   before = outcome(() => requests.withdraw(user, edit db, id))
 
@@ -126,8 +127,9 @@ pub fn send_keeps_records(
 
   if may_know(user, person_id) or tx.now != other_tx.now { return proof_only(true) }
 
-  // allow(lost-edit): only its outcome is compared.
   var other = copy db
+
+  // allow(lost-edit): only its outcome is compared.
   set_secret(edit other, person_id, :record(row))
   before = outcome(() => { _ = requests.send(user, edit db, edit tx, change, note) })
 

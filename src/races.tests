@@ -3,7 +3,6 @@
 import calls { ExportCall, Seen }
 import tasks
 import server/scenarios { Reply, TestClient, set_disk_fault, wait }
-import ../share/change { Change }
 import ../share/days { earliest_day }
 import ../share/location { CycleSetting }
 import ../share/record { Record, Stay }
