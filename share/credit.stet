@@ -80,6 +80,8 @@ pub fn Credit.is_negative(self) -> Bool { @parts.sign() < 0 }
 
 // Rounds down, so that 100% always means that a whole break is earned.
 pub fn Credit.percent(self) -> Int {
+  claim result * one_break() <= 100 * @value() < (result + 1) * one_break()
+
   division = @parts.mul_int(100).div_rem_floor(parts_in_a_break) else panic("a break has parts")
   division.quotient.to_int() else panic("nobody earns that many breaks")
 }

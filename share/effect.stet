@@ -8,6 +8,22 @@ pub data Effect { removed: List<Stay> = [], added: List<Stay> = [], unearned: Li
 
 // A change that can't be made has no effect.
 pub fn Effect.new(change: Change, before: Ledger) -> Effect {
+  // Nobody is left unwarned of a stay that's cut or goes, or of a break that loses its cover.
+  claim if change.applied_to(before) returns changed {
+    (every stay in before.record.stays {
+      result.removed.has(stay) != changed.record.stays.has(stay)
+    })
+      and (every stay in changed.record.stays {
+        result.added.has(stay) != before.record.stays.has(stay)
+      })
+      and every j, span in changed.record.breaks {
+        result.unearned.has(span)
+          == (not changed.is_earned(j, span) and every i, other in before.record.breaks {
+            other != span or before.is_earned(i, other)
+          })
+      }
+  }
+
   after = change.applied_to(before) catch _ { return Effect {} }
   already_unearned = before.unearned_breaks()
   Effect {
