@@ -283,11 +283,6 @@ fn with_break(ledger: Ledger, added: Span) -> Ledger {
     a_break_forgoes_its_days(ledger, changed, added, span.first)
   }
 
-  prove changed.record.breaks[position] == added
-  prove every i in position..ledger.record.breaks.size {
-    changed.record.breaks[i + 1] == ledger.record.breaks[i]
-  }
-
   prove may_take(ledger, added) == every i, span in changed.record.breaks {
     span.first < added.first or changed.is_earned(i, span)
   }

@@ -157,7 +157,6 @@ pub proof fn no_break_leaves_a_debt(change: Change, before: Ledger, after: Ledge
       }
     }
     :cancel_break(canceled) => {
-      a_break_forgoes_its_days(after, before, canceled, day)
       earnings_only_grow(after, min(day, canceled.first), min(day, canceled.last + 1))
     }
     else => {}

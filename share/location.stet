@@ -57,7 +57,6 @@ pub fn Location.with_setting(self, setting: CycleSetting) -> Location {
   proof settings_are_in_order(self)
   earlier = @settings.filter(other => other.from < setting.from)
   later = @settings.filter(other => other.from > setting.from)
-  prove if setting.from > earliest_day { earlier.size > 0 and earlier[0] == @settings[0] }
   prove every i in 1..earlier.size { earlier[i - 1].from < earlier[i].from }
   prove every i in 1..later.size { later[i - 1].from < later[i].from }
   changed = Location { place: @place, settings: earlier + [setting] + later }
@@ -120,10 +119,5 @@ proof fn one_setting_holds(location: Location, day: Day) {
   claim any setting in location.settings { location.is_in_period(setting.from, day) }
   claim every setting in location.settings {
     if location.is_in_period(setting.from, day) { location.cycle_on(day) == setting.cycle }
-  }
-
-  settings_are_in_order(location)
-  if location.settings.last_where(setting => setting.from <= day) is some(found) {
-    prove location.is_in_period(found.from, day)
   }
 }
