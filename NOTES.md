@@ -10,6 +10,7 @@ Each has the answer that the app goes by today.
 5. **How long is a break?** The person asks for 1 to 30 days, and the officer judges it. The form suggests 7. Any break uses up exactly one whole.
 6. **Who confirms an officer's own stays?** Another officer or an admin, so an agency needs at least two such people.
 7. **May an officer change the cycle where they're posted themselves?** Yes, since it applies to everyone there. Each setting shows who made it.
+8. **Should replacing or removing a cycle's setting leave a trace?** It doesn't. The old setting is gone, and nobody is named for a removal, though either can move people's dates.
 
 ## Rules that must always hold
 1. Each day earns toward a break at one location only. Nobody has two confirmed stays on the same day.
@@ -19,9 +20,9 @@ Each has the answer that the app goes by today.
 5. A break is only approved if it's fully earned by its first day, without taking from a break that's already approved.
 6. Staff see only their own stays, breaks and requests.
 7. Nobody confirms their own stay or approves their own break. Only an officer changes someone's record, and never their own.
-8. Nobody makes a request in someone else's name, and a request can't be altered once it's sent.
-9. Every change to a record goes in its history with who made it, and the history is never rewritten.
-10. Only an officer enters or changes a location, and a location is never removed.
+8. Nobody makes a request in someone else's name, and a request can't be altered once it's sent. It only goes when its sender withdraws it, or by one decision that's in their history.
+9. Every change to a record goes in its history with who made it, and the history is never rewritten. Each approval there was asked for, and each approval or correction changed the record as it says.
+10. Only an officer enters or changes a location, and a location is never removed. Each setting of a cycle names the officer who made it.
 
 | Who | May see | May do |
 |-|-|-|
@@ -34,7 +35,8 @@ Each has the answer that the app goes by today.
 - Nobody joins by themselves, since where an agency works can be sensitive. An officer invites them.
 - The date of your next break is the first day that it could start, which is the day after you finish earning it.
 - Forecasts assume that a stay with no last day goes on. A stay that's confirmed for the future counts in them too.
-- A stay that begins during an earlier one is a transfer, and ends that one the day before. If it's a visit, the earlier stay resumes afterward.
+- A stay that begins during an earlier one is a transfer, and ends that one the day before. If it's a visit, the earlier stay resumes afterward. Otherwise it doesn't, so the days after a transfer's last day are in no stay.
+- A visit has to have a last day, and one stay has to have both the day before it and the day after.
 - A stay with no last day ends when your next confirmed stay begins. Any other overlap is refused.
 - A correction that would leave the record just as it is, is refused.
 - Removing or shortening a stay doesn't lengthen the one before it. That takes a correction of its own.

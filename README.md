@@ -16,33 +16,52 @@ Open http://127.0.0.1:8081, sign in, add a location, and invite people under Peo
 
 ## What's proved, and what's only tested
 **Proved, for every record**
-- A balance is the sum of what each day earned, less one for each break that has begun. Nothing is rounded.
+- A balance is the sum of what each day earned, less one for each break that has begun. Nothing is rounded, except that a percentage is rounded down.
 - A day earns nothing on a break or outside a stay. Otherwise it earns one day of its own location's cycle, as that stood on the day, and nothing from anywhere else.
-- The day on which a number of breaks is said to be earned is the first on which they are. Choosing a start date from that, around the breaks that are already approved, is only tested.
-- The function that adds a break only does so if that break, and each later one, is earned by its first day. That it accepts every such break is only tested.
+- The date of the next break is the first day, from today on, on which a week's break would be approved, unless an approved one is under way or comes first. There's no date only if there's no such day. A shorter break may fit sooner.
+- Each date in the planner's comparison and on the timeline is the first such day once the breaks before it are taken.
+- No stay, visit, correction or break puts a day in two stays, or in two breaks.
+- A stay takes the days from its first through its last, or until the next stay if it has no last day. A visit takes only its own days. No other day moves to another location. A day is only left in no stay if its stay was removed or corrected, or was cut short by a stay that has since ended.
+- A stay, a visit or a correction is accepted just when NOTES.md's rules for it allow, and touches no break.
+- A break is accepted just when it's at most 30 days long, is clear of the others, and it and each later one would be earned by their first days. Adding or canceling one leaves the stays and the other breaks as they were, and puts nobody in debt on a day when they weren't.
+- Whatever is accepted changes the record. Its preview has just the stays that would go or come, and the breaks that would become unearned.
+- A new cycle holds from its day until the next setting, and no other day changes. Removing one gives its days to the cycle before it.
+
+These proofs are about the functions in share/. That the page and the roster pass them the right record and date, and show what they return, is only tested.
 
 **Proved, for every mutation**
 - Only an officer changes a record, and never their own. So nobody confirms their own stay or approves their own break.
-- Nobody makes a request in someone else's name, or alters one.
-- Only another officer adds to someone's history, and nobody rewrites it.
-- Only an officer sets a location, and none is removed.
+- Nobody makes a request in someone else's name, or alters one. Only its sender can remove one without a decision going in their history.
+- An approval or a refusal answers exactly one request that the person had waiting, with the same change and note, and that request goes. Unasked, an officer can only correct or remove a stay, or cancel a break.
+- A record changes when, and only when, an approval or a correction is added to its history, and then just as that line says, by the rules above.
+- Only another officer adds to someone's history, the line names them, and nobody rewrites it.
+- Only an officer sets a location, and none is removed. A new or altered cycle has the name of the officer who set it.
+- Only an officer sets someone else's name.
 
-It's also proved that the one function through which queries can open a saved record, request or decision opens it only for its owner or an officer. That no reply gives one away by some other means is only tested.
+These are checked on every save too. They cover this build's changes, and not rows from a backup or an earlier release, and they trust Stet's store and its sign-in. They say what can't be saved, so that a valid request or decision goes through is only tested.
+
+**Proved, about what staff can learn**
+- The one function through which queries can open a saved record, request or decision opens it only for its owner or an officer.
+- A colleague's stays and breaks make no difference to your own file, your account's summary or the locations, or to whether and why sending or withdrawing a request is refused.
+- Nor do a colleague's requests and history, except that for your own file and for sending a request that's only tested.
+
+That covers the exports that src/privacy.stet lists, and not how long a reply takes. That staff are refused the officers' routes, and that no other route gives anything away, is only tested.
 
 **Checked on every call**
-- No record has a day in two stays, or in two breaks.
-- A record changes just as a new line of its history says, by the functions above, and that line names the officer who made it.
 - A cycle divides a break exactly. That's also tested for all 365 cycles.
 
 **Only tested**
-- How a transfer, a visit or a correction cuts the stays around it, the statement, the planner, the roster, and all that the page shows. The sums are compared with a day-by-day model on generated records, and the screens with figures worked out by hand.
-- Races between officers, lost replies, stale screens, crashes and restarts.
+- The statement, the roster, the reason that's given for a refusal, the limits on requests, and all that the page shows. The sums are compared with a day-by-day model on generated records, and the screens with figures worked out by hand.
+- That the server accepts what it should, by comparing it with a plain model on generated runs of requests and decisions.
+- Roles, invitations, and that someone who is disabled or demoted loses their access.
+- Lost replies, stale screens, crashes and restarts.
+- Races. Four are each run with every mix of five head starts, and two of those also in about ten shuffled orders of the server's tasks.
 
-**What no rule stops.** An admin can invite a second address of their own as an officer. An officer can change the cycle where they're posted, though the setting then shows their name. Any admin can demote or disable another.
+**What no rule stops.** An admin can invite a second address of their own as an officer. An officer can change the cycle where they're posted. The setting then shows their name, which another account may share, but removing a setting leaves no name in the app. Any admin can demote or disable another.
 
 ## Finding your way
-- share/ has the arithmetic and the rules for changing a record, which the server and the page both use. Start at ledger.stet.
-- src/ is the server. state.stet has what's saved and its rules, and access.stet says who may see and do what. src/screens/ has the tests that use the page.
+- share/ has the arithmetic and the rules for changing a record, which the server and the page both use. Start at ledger.stet. change_rules.stet says what each change has to do.
+- src/ is the server. state.stet has what's saved and its rules, access.stet says who may see and do what, and privacy.stet proves what staff can't learn. src/screens/ has the tests that use the page.
 - site/ is the page, which starts in site/src/app.stet.
 
 The page uses Stet's look, data tables, dialogs, menus, tabs, toasts, tooltips and icons. It leaves out the combobox, since a plain select suits a few dozen locations and opens a phone's own picker. The timeline isn't a zoomable, since it always shows the same 200 days and has to keep its labels readable.
