@@ -62,6 +62,13 @@ test "a correction that would leave the record as it is, is refused" {
     == [stay("Juba", "01-01", "02-01"), stay("Kabul", "02-02")]
 }
 
+test "a visit that's put off by a week doesn't end the stay around it" {
+  (planned, put_off) = (stay("Kabul", "04-10", "04-11"), stay("Kabul", "04-17", "04-18"))
+  stays = [stay("Juba", "01-01", "04-09"), planned, stay("Juba", "04-12")]
+  expect stays_after(stays, :correct_stay(planned, put_off))
+    == [stays[0], stay("Juba", "04-12", "04-16"), put_off, stay("Juba", "04-19")]
+}
+
 test "a break can start on the day that it's earned by, and no sooner" {
   ledger = ledger_of([in_juba])
   expect ledger.obstacle_to(:add_break(span("02-12", "02-18"))) is none
