@@ -124,10 +124,10 @@ pub proof fn no_day_is_moved_unasked(change: Change, before: Ledger, after: Ledg
       and covers(entered, day)
   }
 
-  // A day only ends up in no stay if its own stay was taken out, or was left for one that has
-  // ended.
+  // A day only ends up in no stay if its own stay was taken out, or if the person reported leaving
+  // it for one that has ended. Correcting one stay never does that to another's days.
   claim if now != was and now is none and not is_given_up {
-    change is :add_stay(entered) | :correct_stay(_, entered)
+    change is :add_stay(entered)
       and entered.last is some(last)
       and last < day
       and any left in before.record.stays { covers(left, entered.first) and covers(left, day) }
