@@ -38,6 +38,7 @@ Each has the answer that the app goes by today.
 - A stay that begins during an earlier one is a transfer, and ends that one the day before. If it's a visit, the earlier stay resumes afterward. Otherwise it doesn't, so the days after a transfer's last day are in no stay.
 - A visit has to have a last day, and one stay has to have both the day before it and the day after.
 - A stay with no last day ends when your next confirmed stay begins. Any other overlap is refused.
+- If a correction moves a stay into the middle of another, the other resumes afterward, as it does after a visit.
 - A correction that would leave the record just as it is, is refused.
 - Removing or shortening a stay doesn't lengthen the one before it. That takes a correction of its own.
 - A break is paid for on its first day, so one that's approved for later is still part of what's in hand today. Percentages are rounded down.

@@ -21,7 +21,7 @@ Open http://127.0.0.1:8081, sign in, add a location, and invite people under Peo
 - The date of the next break is the first day, from today on, on which a week's break would be approved, unless an approved one is under way or comes first. There's no date only if there's no such day. A shorter break may fit sooner.
 - Each date in the planner's comparison and on the timeline is the first such day once the breaks before it are taken.
 - No stay, visit, correction or break puts a day in two stays, or in two breaks.
-- A stay takes the days from its first through its last, or until the next stay if it has no last day. A visit takes only its own days. No other day moves to another location. A day is only left in no stay if its stay was removed or corrected, or was cut short by a stay that has since ended.
+- A stay takes the days from its first through its last, or until the next stay if it has no last day. A visit or a corrected stay takes only its own days. No other day moves to another location. A day is only left in no stay if its stay was removed or corrected, or was cut short by a transfer that the person reported with a last day.
 - A stay, a visit or a correction is accepted just when NOTES.md's rules for it allow, and touches no break.
 - A break is accepted just when it's at most 30 days long, is clear of the others, and it and each later one would be earned by their first days. Adding or canceling one leaves the stays and the other breaks as they were, and puts nobody in debt on a day when they weren't.
 - Whatever is accepted changes the record. Its preview has just the stays that would go or come, and the breaks that would become unearned.

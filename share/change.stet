@@ -6,7 +6,7 @@ import ./ledger { Ledger, a_break_forgoes_its_days }
 import ./record { Record, Span, Stay, are_apart, are_in_turn }
 import ./change_rules {
   covers, has_host, has_no_arrival, has_room, is_allowed, may_take, place_after, is_saved_as,
-  place_after_removal, place_after_stay, place_after_visit, place_on,
+  place_after_correction, place_after_removal, place_after_stay, place_after_visit, place_on,
 }
 
 pub const longest_break = 30
@@ -130,7 +130,7 @@ fn with_stay(ledger: Ledger, added: Stay, is_visit: Bool = false) -> Ledger {
         == if is_visit {
           place_after_visit(ledger.record, added, day)
         } else {
-          place_after_stay(ledger.record, added, none, day)
+          place_after_stay(ledger.record, added, day)
         }
     }
   }
@@ -215,11 +215,13 @@ fn with_correction(ledger: Ledger, was: Stay, now: Stay) -> Ledger {
   claim succeeds == is_allowed(:correct_stay(was, now), ledger)
   claim if succeeds {
     every day: Day {
-      place_on(result.record, day) == place_after_stay(ledger.record, now, was, day)
+      place_on(result.record, day) == place_after_correction(ledger.record, was, now, day)
     }
   }
 
-  changed = with_stay(without_stay(ledger, was), now)
+  // A stay that's moved into the middle of another only interrupts it.
+  others = without_stay(ledger, was)
+  changed = with_stay(others, now, is_visit: others.record.host_of(now) is not none)
   if changed.record.stays.has(was) { fail Obstacle.nothing_changed }
   changed
 }

@@ -24,9 +24,9 @@ pub spec fn is_allowed(change: Change, ledger: Ledger) -> Bool {
 // Where a day counts once the change is made.
 pub spec fn place_after(change: Change, record: Record, day: Int) -> Text? {
   match change {
-    :add_stay(stay) => place_after_stay(record, stay, none, day)
+    :add_stay(stay) => place_after_stay(record, stay, day)
     :add_visit(stay) => place_after_visit(record, stay, day)
-    :correct_stay(was, now) => place_after_stay(record, now, was, day)
+    :correct_stay(was, now) => place_after_correction(record, was, now, day)
     :remove_stay(stay) => place_after_removal(record, stay, day)
     :add_break(_) | :cancel_break(_) => place_on(record, day)
   }
@@ -63,13 +63,20 @@ pub spec fn has_host(record: Record, visit: Stay) -> Bool {
 
 // A stay decides every day from its first until the next arrival. So if it cuts another short and
 // then ends, the rest of that one is left in no stay.
-pub spec fn place_after_stay(record: Record, added: Stay, replaced: Stay?, day: Int) -> Text? {
-  if added.first <= day and has_no_arrival(record, added.first, day, replaced) {
+pub spec fn place_after_stay(record: Record, added: Stay, day: Int) -> Text? {
+  if added.first <= day and has_no_arrival(record, added.first, day, none) {
     if covers(added, day) { added.location_id } else { none }
-  } else if replaced is some(removed) {
-    place_after_removal(record, removed, day)
   } else {
     place_on(record, day)
+  }
+}
+
+// A corrected stay gives up its old days, and takes only its new ones.
+pub spec fn place_after_correction(record: Record, was: Stay, now: Stay, day: Int) -> Text? {
+  if covers(now, day) and has_no_arrival(record, now.first, day, was) {
+    now.location_id
+  } else {
+    place_after_removal(record, was, day)
   }
 }
 

@@ -30,15 +30,16 @@ fn sentences(change: Change, before: Ledger) -> List<Text> {
   after = change.applied_to(before) catch _ { return [] }
   if change is :add_break(span) { return [leftover_text(span, after)] }
 
-  var found = Effect(change, before).added.filter_map(stay => side_effect(change, stay, before))
+  added = Effect(change, before).added
+  var found = added.filter_map(stay => side_effect(change, stay, added, before))
   (was, now) = (next_break(before, today.day), next_break(after, today.day))
   (old_text, new_text) = (next_break_text(was), next_break_text(now))
   if old_text != new_text { found.push("Next break: {old_text} → {new_text}") }
   found
 }
 
-// Describes a stay that the change leaves in the record, unless it's just the one that was entered.
-fn side_effect(change: Change, stay: Stay, ledger: Ledger) -> Text? {
+// Describes one of the stays that the change adds, unless it's just the one that was entered.
+fn side_effect(change: Change, stay: Stay, added: [Stay], ledger: Ledger) -> Text? {
   entered = try change.new_stay()
   if stay == entered { return none }
   place = ledger.place_of(stay)
@@ -47,7 +48,8 @@ fn side_effect(change: Change, stay: Stay, ledger: Ledger) -> Text? {
   }
 
   last_day = day_text(stay.end() - 1)
-  if change is :add_visit(_) { return "The stay in {place} pauses after {last_day}." }
+  resumes = added.any(other => other.first > entered.first)
+  if resumes { return "The stay in {place} pauses after {last_day}." }
 
   ending = "The stay in {place} ends on {last_day}"
   if stay.first == entered.first { return "{ending}, since another begins the next day." }

@@ -51,6 +51,20 @@ test "a correction waits for an officer, and the stay counts as it was until the
   })
 }
 
+test "moving a visit says that the stay around it goes on" {
+  play(() => {
+    cast = midway()
+    grant(cast.ann, :add_visit(stay(cast.kabul, "04-10", "04-11")))
+    tab = cast.ann.open_tab("/")
+    tab.click("Change the stay of 10–11 Apr 2027")
+    tab.click("Correct or end it")
+    tab.type("First day", "2027-04-17")
+    tab.type("Last day", "2027-04-18")
+    expect consequences(tab)
+      == ["The stay in Juba pauses after 16 Apr 2027.", "The stay in Juba resumes on 19 Apr 2027."]
+  })
+}
+
 test "a person asks to remove a stay and to cancel a break" {
   play(() => {
     tab = midway().ann.open_tab("/")
