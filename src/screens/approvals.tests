@@ -95,3 +95,14 @@ test "the slower of two officers is told that the request has been decided" {
     expect ann.send(Server.records.mine()).history[0].officer == "Admin"
   })
 }
+
+test "an officer is warned of days that would be left in no stay" {
+  play(() => {
+    cast = midway()
+    _ = ask(cast.ann, :correct_stay(stay(cast.juba, "02-14"), stay(cast.juba, "02-21")))
+    expect consequences(signed_in("admin").open_tab("/approvals")) == [
+      "Next break: 15 Mar 2027 → 22 Mar 2027",
+      "14–20 Feb 2027 would be in no stay, and earn nothing.",
+    ]
+  })
+}
