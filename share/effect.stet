@@ -1,10 +1,17 @@
 // What a change does besides what it says, which is shown to whoever asks for it or decides on it.
 import ./change { Change }
+import ./days { Day }
 import ./ledger { Ledger }
 import ./record { Span, Stay }
 
 // The stays that go and those that take their place, and the approved breaks that lose their cover.
-pub data Effect { removed: List<Stay> = [], added: List<Stay> = [], unearned: List<Span> = [] }
+// `vacated` is the parts of the removed stays that nothing takes the place of.
+pub data Effect {
+  removed: List<Stay> = [],
+  added: List<Stay> = [],
+  vacated: List<Stay> = [],
+  unearned: List<Span> = [],
+}
 
 // A change that can't be made has no effect.
 pub fn Effect.new(change: Change, before: Ledger) -> Effect {
@@ -22,6 +29,14 @@ pub fn Effect.new(change: Change, before: Ledger) -> Effect {
             other != span or before.is_earned(i, other)
           })
       }
+  }
+
+  // Nor of a day that drops out of every stay.
+  claim if change.applied_to(before) returns changed {
+    every day: Day {
+      (any part in result.vacated { part.has(day) })
+        == (before.record.stay_on(day) is not none and changed.record.stay_on(day) is none)
+    }
   }
 
   after = change.applied_to(before) catch _ { return Effect {} }
