@@ -11,6 +11,7 @@ Each has the answer that the app goes by today.
 6. **Who confirms an officer's own stays?** Another officer or an admin, so an agency needs at least two such people.
 7. **May an officer change the cycle where they're posted themselves?** Yes, since it applies to everyone there. Each setting shows who made it.
 8. **Should replacing or removing a cycle's setting leave a trace?** It doesn't. The old setting is gone, and nobody is named for a removal, though either can move people's dates.
+9. **If a transfer is put off, or a visit is moved or removed, should its days go back to the stay before it?** They don't. They're in no stay and earn nothing until that stay is corrected too, and the preview warns of that.
 
 ## Rules that must always hold
 1. Each day earns toward a break at one location only. Nobody has two confirmed stays on the same day.
@@ -40,7 +41,6 @@ Each has the answer that the app goes by today.
 - A stay with no last day ends when your next confirmed stay begins. Any other overlap is refused.
 - If a correction moves a stay into the middle of another, the other resumes afterward, as it does after a visit.
 - A correction that would leave the record just as it is, is refused.
-- Removing or shortening a stay doesn't lengthen the one before it. That takes a correction of its own.
 - A break is paid for on its first day, so one that's approved for later is still part of what's in hand today. Percentages are rounded down.
 - Dates for breaks that aren't requested yet assume that each lasts a week, and is taken as soon as it can be.
 - The planner goes by the confirmed record, and sends nothing until the transfer is reported.

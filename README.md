@@ -24,7 +24,7 @@ Open http://127.0.0.1:8081, sign in, add a location, and invite people under Peo
 - A stay takes the days from its first through its last, or until the next stay if it has no last day. A visit or a corrected stay takes only its own days. No other day moves to another location. A day is only left in no stay if its stay was removed or corrected, or was cut short by a transfer that the person reported with a last day.
 - A stay, a visit or a correction is accepted just when NOTES.md's rules for it allow, and touches no break.
 - A break is accepted just when it's at most 30 days long, is clear of the others, and it and each later one would be earned by their first days. Adding or canceling one leaves the stays and the other breaks as they were, and puts nobody in debt on a day when they weren't.
-- Whatever is accepted changes the record. Its preview has just the stays that would go or come, and the breaks that would become unearned.
+- Whatever is accepted changes the record. Its preview has just the stays that would go or come, the days that would drop out of every stay, and the breaks that would become unearned.
 - A new cycle holds from its day until the next setting, and no other day changes. Removing one gives its days to the cycle before it.
 
 These proofs are about the functions in share/. That the page and the roster pass them the right record and date, and show what they return, is only tested.

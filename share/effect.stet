@@ -41,9 +41,11 @@ pub fn Effect.new(change: Change, before: Ledger) -> Effect {
 
   after = change.applied_to(before) catch _ { return Effect {} }
   already_unearned = before.unearned_breaks()
+  removed = before.record.stays.filter(stay => not after.record.stays.has(stay))
   Effect {
-    removed: before.record.stays.filter(stay => not after.record.stays.has(stay)),
+    removed,
     added: after.record.stays.filter(stay => not before.record.stays.has(stay)),
+    vacated: removed.flat_map(stay => after.record.gaps_in(stay)),
     unearned: after.unearned_breaks().filter(span => not already_unearned.has(span)),
   }
 }

@@ -80,6 +80,32 @@ pub fn Record.host_of(self, visit: Stay) -> Stay? {
   @stays.first_where(stay => stay.first < visit.first and visit.end() < stay.end())
 }
 
+// The parts of this stay that none of the record's stays has.
+pub fn Record.gaps_in(self, stay: Stay) -> List<Stay> {
+  claim every day: Day {
+    (any gap in result { gap.has(day) }) == (stay.has(day) and @stay_on(day) is none)
+  }
+
+  var gaps = List<Stay>(), from: Int = stay.first
+  for i, other in @stays {
+    invariant from == stay.first or (i > 0 and stay.first < from <= @stays[i - 1].end())
+    invariant every j in 0..i { @stays[j].end() <= from or stay.end() <= @stays[j].first }
+    invariant every day: Day {
+      (any gap in gaps { gap.has(day) }) == (day < from and stay.has(day) and @stay_on(day) is none)
+    }
+
+    if not other.overlaps(stay) { continue }
+    if from < other.first {
+      gaps.push(Stay { ..stay, first: from, last: other.first - 1 })
+    }
+
+    from = other.end()
+  }
+
+  if from < stay.end() { gaps.push(Stay { ..stay, first: from }) }
+  gaps
+}
+
 pub fn Span.dates(self) -> Text { range_text(@first, @last) }
 
 pub fn Stay.dates(self) -> Text {

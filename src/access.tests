@@ -46,7 +46,7 @@ test "an officer who is disabled or demoted can't use the ids that they had" wit
       }
     )
 
-    effect = Seen.of(Effect { removed: [in_juba] })
+    effect = Seen.of(Effect { removed: [in_juba], vacated: [in_juba] })
     for reply in [
       olga.post_call(Server.records.of(ann_id)),
       olga.post_call(approving),
@@ -118,7 +118,7 @@ test "only officers can tell what someone's email address is" with scenarios {
 fn try_writes(outsider: TestClient, person_id: Str, juba: Str) {
   _ = outsider.post_call(Server.requests.send(:add_stay(stay(juba, "02-01")), ""))
   in_juba = stay(juba, "01-01")
-  effect = Seen.of(Effect { removed: [in_juba] })
+  effect = Seen.of(Effect { removed: [in_juba], vacated: [in_juba] })
   _ = outsider.post_call(
     Server.decisions.correct(person_id, :remove_stay(in_juba), effect, "Why not")
   )

@@ -148,7 +148,8 @@ test "an officer corrects someone else's record, but can't add to it or touch th
     ((ann, ann_id), (olga, olga_id)) = (invited("ann"), invited("olga", :officer))
     in_juba = stay(add_posts().0, "01-01")
     for person in [copy ann, copy olga] { grant(person, :add_stay(in_juba)) }
-    (removal, effect) = (Change.remove_stay(in_juba), Seen.of(Effect { removed: [in_juba] }))
+    (removal, effect) =
+      (Change.remove_stay(in_juba), Seen.of(Effect { removed: [in_juba], vacated: [in_juba] }))
 
     for (caller, person_id, change) in [
       (copy ann, copy ann_id, copy removal),

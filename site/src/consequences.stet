@@ -12,9 +12,13 @@ pub view Consequences(change: Change, ledger: Ledger) {
   if change.objection(ledger) is some(objection) {
     <p class="alert warning objection">{objection}</p>
   } else {
+    effect = Effect(change, ledger)
     <ul class="consequences">
       for i, sentence in sentences(change, ledger) key i { <li>{sentence}</li> }
-      for span in Effect(change, ledger).unearned key span.first {
+      for part in effect.vacated key part.first {
+        <li class="warning">"{part.dates()} would be in no stay, and earn nothing."</li>
+      }
+      for span in effect.unearned key span.first {
         <li class="warning">"The break of {span.dates()} would no longer be fully earned."</li>
       }
       if change is :add_break(span) and span.first < today.day {

@@ -51,7 +51,12 @@ test "a visit shows what it does to the stay around it, and to the next break" {
     ]
 
     tab.click("I go back to Juba afterward")
-    expect consequences(tab).last() == "Next break: 15 Mar 2027 → no date"
+    expect consequences(tab) == [
+      "The stay in Juba ends on 1 Mar 2027.",
+      "Next break: 15 Mar 2027 → no date",
+      "6 Mar 2027 onward would be in no stay, and earn nothing.",
+    ]
+
     tab.click("I go back to Juba afterward")
     tab.click("Send")
     expect waiting(tab) == ["Visit to Kabul", "2–5 Mar 2027"]

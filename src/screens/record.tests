@@ -60,8 +60,11 @@ test "moving a visit says that the stay around it goes on" {
     tab.click("Correct or end it")
     tab.type("First day", "2027-04-17")
     tab.type("Last day", "2027-04-18")
-    expect consequences(tab)
-      == ["The stay in Juba pauses after 16 Apr 2027.", "The stay in Juba resumes on 19 Apr 2027."]
+    expect consequences(tab) == [
+      "The stay in Juba pauses after 16 Apr 2027.",
+      "The stay in Juba resumes on 19 Apr 2027.",
+      "10–11 Apr 2027 would be in no stay, and earn nothing.",
+    ]
   })
 }
 
