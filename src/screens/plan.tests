@@ -1,6 +1,6 @@
 import test_tabs { BrowserTab, css }
 import server/scenarios
-import /share/samples { span }
+import /share/samples { span, stay }
 import ../decisions { grant }
 import ../main { play }
 import ../records
@@ -69,5 +69,15 @@ test "someone with no stays can plan their first posting" {
   play(() => {
     tab = newcomer().ann.open_tab("/plan")
     expect table_rows(tab, 4)[0] == "Kabul, Afghanistan | Every 28 days | 5 Apr 2027 | Now earned"
+  })
+}
+
+test "the planner says when a stay that's confirmed for later would end the move" {
+  play(() => {
+    cast = midway()
+    grant(cast.ann, :add_visit(stay(cast.kabul, "03-10", "03-11")))
+    expect cast.ann.open_tab("/plan").texts(css(".cut-short")) == [
+      "These dates assume that the move ends on 9 Mar 2027, since you have a stay confirmed in Kabul from the next day. To stay longer, ask to remove your later stays.",
+    ]
   })
 }
