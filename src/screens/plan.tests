@@ -1,6 +1,8 @@
 import test_tabs { BrowserTab, css }
 import server/scenarios
-import /share/samples { span, stay }
+import /share/days { date_of, day_text }
+import /share/record { Stay }
+import /share/samples { Gap, day, span, stay }
 import ../decisions { grant }
 import ../main { play }
 import ../records
@@ -79,5 +81,31 @@ test "the planner says when a stay that's confirmed for later would end the move
     expect cast.ann.open_tab("/plan").texts(css(".cut-short")) == [
       "These dates assume that the move ends on 9 Mar 2027, since you have a stay confirmed in Kabul from the next day. To stay longer, ask to remove your later stays.",
     ]
+  })
+}
+
+test "the planner names a move's last day just when it would be saved with one" (
+  until_move: Gap,
+  until_other: Gap,
+  is_visit: Bool,
+) {
+  set_time_limit(2m)
+  if until_move == until_other or until_move == until_other + 1 { return }  // It may be refused.
+  play(() => {
+    (cast, arrival, first) = (midway(), day("03-01") + until_move, day("03-01") + until_other)
+    other = Stay { location_id: cast.kabul, first, last: none }
+    grant(
+      cast.ann,
+      if is_visit { :add_visit(Stay { ..other, last: first }) } else { :add_stay(other) },
+    )
+    tab = cast.ann.open_tab("/plan")
+    tab.type("Arriving on", "{date_of(arrival)}")
+    said = tab.texts(css(".cut-short")).join("")
+
+    grant(cast.ann, :add_stay(Stay { location_id: cast.geneva, first: arrival, last: none }))
+    match cast.ann.send(Server.records.mine()).record.stay_on(arrival)?.last {
+      some(last) => { expect said.contains("the move ends on {day_text(last)},") }
+      none => { expect said == "" }
+    }
   })
 }
