@@ -43,7 +43,7 @@ Each has the answer that the app goes by today.
 - A correction that would leave the record just as it is, is refused.
 - A break is paid for on its first day, so one that's approved for later is still part of what's in hand today. Percentages are rounded down.
 - Dates for breaks that aren't requested yet assume that each lasts a week, and is taken as soon as it can be.
-- The planner goes by the confirmed record, and sends nothing until the transfer is reported.
+- The planner goes by the confirmed record, and sends nothing until the transfer is reported. If a stay is confirmed for later, even a short visit, the move ends there, and the planner says so.
 - An officer can correct or remove someone else's stay, or cancel their break, without being asked. A new stay or break has to come from the person.
 - Disabling someone takes them off the roster and keeps their record. It doesn't end their stay.
 - A change of cycle applies from a date, and the days before it keep the old cycle. A cycle is 1 to 365 days, and a location may have none. The date may be in the past, and everyone's figures then follow it.

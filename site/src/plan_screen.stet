@@ -1,6 +1,6 @@
 // Trying out a transfer. Nothing is sent until the person reports it.
 import time
-import ../../share/days { Day, date_of, latest_day }
+import ../../share/days { Day, date_of, day_text, latest_day }
 import ../../share/ledger { Ledger }
 import ../../share/transfer { transfer }
 import ../../src/locations
@@ -46,6 +46,7 @@ view PlanScreen() at "/plan" in Shell {
       </p>
     }
     if @arrival is some(day) {
+      <CutShort ledger={@ledger} arrival={day}/>
       if not @location_id.is_empty() {
         <Comparison ledger={@ledger} change={transfer(@location_id, day)}>
           <button class="primary" on.click={@is_reporting = true}>"Report this transfer"</button>
@@ -63,5 +64,14 @@ view PlanScreen() at "/plan" in Shell {
       planned_arrival={@date}
       on.close={@is_reporting = false}
     />
+  }
+}
+
+// A move only lasts until the next confirmed stay. One on the very day of arrival refuses it.
+view CutShort(ledger: Ledger, arrival: Day) {
+  if ledger.record.stays.first_where(stay => stay.first >= arrival) is some(next) and next.first > arrival {
+    <p class="alert warning cut-short">
+      "These dates assume that the move ends on {day_text(next.first - 1)}, since you have a stay confirmed in {ledger.place_of(next)} from the next day. To stay longer, ask to remove your later stays."
+    </p>
   }
 }
