@@ -106,3 +106,16 @@ test "an officer is warned of days that would be left in no stay" {
     ]
   })
 }
+
+test "an officer is warned that a break has gone by while its cancellation waited" {
+  play(() => {
+    ann = midway().ann
+    grant(ann, :add_break(span("03-15", "03-21")))
+    _ = ask(ann, :cancel_break(span("03-15", "03-21")))
+    wait(22 * 24h)
+    expect consequences(signed_in("admin").open_tab("/approvals")) == [
+      "Next break: 3 May 2027 → today",
+      "That break was due to start 8 days ago. Canceling it gives back a whole break and counts its days as worked, so only do that if it wasn't taken.",
+    ]
+  })
+}
