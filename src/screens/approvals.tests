@@ -1,6 +1,7 @@
 import test_tabs { css }
 import server/scenarios { becomes_true, wait }
-import /share/samples { span, stay }
+import /share/record { Span }
+import /share/samples { day, span, stay }
 import ../account { signed_in }
 import ../decisions { approval, grant }
 import ../main { play }
@@ -117,5 +118,24 @@ test "an officer is warned that a break has gone by while its cancellation waite
       "Next break: 3 May 2027 → today",
       "That break was due to start 8 days ago. Canceling it gives back a whole break and counts its days as worked, so only do that if it wasn't taken.",
     ]
+  })
+}
+
+test "each way to cancel a break has a warning, just when the break has been paid for" {
+  play(() => {
+    (cast, admin) = (newcomer(), signed_in("admin"))
+    first = day("03-01") + each(-7, -6, -1, 0, 1)
+    rest = Span { first, last: first + 6 }
+    grant(cast.ann, :add_stay(stay(cast.juba, "01-01")))
+    grant(cast.ann, :add_break(rest))
+    warnings = if first <= day("03-01") { 1 } else { 0 }
+    for tab in [cast.ann.open_tab("/"), admin.open_tab("/roster/{cast.ann_id}")] {
+      tab.click("Change the break of {rest.dates()}")
+      tab.click("Cancel it")
+      expect tab.count(css(".consequences .warning")) == warnings
+    }
+
+    _ = ask(cast.ann, :cancel_break(rest))
+    expect admin.open_tab("/approvals").count(css(".consequences .warning")) == warnings
   })
 }
