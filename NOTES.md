@@ -48,6 +48,7 @@ Each has the answer that the app goes by today.
 - Disabling someone takes them off the roster and keeps their record. It doesn't end their stay.
 - A change of cycle applies from a date, and the days before it keep the old cycle. A cycle is 1 to 365 days, and a location may have none. The date may be in the past, and everyone's figures then follow it.
 - A break may be requested for dates that have passed, so that one that was already taken can be recorded. The officer is told so.
+- A break can be canceled even after its first day, which gives it back and counts its days as worked. Both people are warned of that.
 - A new request is checked as if your waiting ones had been approved. A decision is checked against the confirmed record alone.
 - Declining a request, or correcting someone's record unasked, takes a reason, which they see on their first screen for two weeks, and in their history for good.
 - A person can have 20 requests waiting. A withdrawn request doesn't go in the history.

@@ -1,6 +1,6 @@
 // What a change would do, as it's shown both to whoever asks for it and to whoever decides.
 import ../../share/change { Change }
-import ../../share/days { day_text }
+import ../../share/days { day_text, relative_text }
 import ../../share/effect { Effect }
 import ../../share/forecast { next_break }
 import ../../share/ledger { Ledger }
@@ -24,6 +24,11 @@ pub view Consequences(change: Change, ledger: Ledger) {
       if change is :add_break(span) and span.first < today.day {
         <li class="warning">
           "That date has passed, so this records a break that was already taken."
+        </li>
+      }
+      if change is :cancel_break(span) and span.first <= today.day {
+        <li class="warning">
+          "That break was due to start {relative_text(span.first, today.day)}. Canceling it gives back a whole break and counts its days as worked, so only do that if it wasn't taken."
         </li>
       }
     </ul>

@@ -73,7 +73,10 @@ test "a person asks to remove a stay and to cancel a break" {
     tab = midway().ann.open_tab("/")
     tab.click("Change the break of 1–7 Feb 2027")
     tab.click("Cancel it")
-    expect consequences(tab) == ["Next break: 15 Mar 2027 → today"]
+    expect consequences(tab) == [
+      "Next break: 15 Mar 2027 → today",
+      "That break was due to start 28 days ago. Canceling it gives back a whole break and counts its days as worked, so only do that if it wasn't taken.",
+    ]
     tab.click("Send")
     tab.click("Change the stay of 1 Jan – 13 Feb 2027")
     tab.click("Remove it")
