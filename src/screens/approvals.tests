@@ -4,6 +4,7 @@ import /share/record { Span }
 import /share/samples { day, span, stay }
 import ../account { signed_in }
 import ../decisions { approval, grant }
+import ../locations { add_location }
 import ../main { play }
 import ../people { invited }
 import ../records
@@ -137,5 +138,19 @@ test "each way to cancel a break has a warning, just when the break has been pai
 
     _ = ask(cast.ann, :cancel_break(rest))
     expect admin.open_tab("/approvals").count(css(".consequences .warning")) == warnings
+  })
+}
+
+test "an officer can tell which Tripoli a stay is in" {
+  play(() => {
+    (ann, admin) = (newcomer().ann, signed_in("admin"))
+    in_lebanon = stay(add_location(admin, "Tripoli", "Lebanon", 84), "02-20")
+    in_libya = stay(add_location(admin, "Tripoli", "Libya", 28), "02-20")
+    grant(ann, :add_stay(in_lebanon))
+    _ = ask(ann, :correct_stay(in_lebanon, in_libya))
+    expect admin.open_tab("/approvals").has_text(
+      css(".change"),
+      "Correct the stay in Tripoli (Lebanon) 20 Feb 2027 onward becomes Tripoli (Libya), 20 Feb 2027 onward",
+    )
   })
 }
