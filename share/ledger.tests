@@ -1,3 +1,5 @@
+import unicode
+import ./location { Location, Place }
 import ./record
 import ./samples { Step, day, generated_ledger, ledger_of, model_earned_before, span, stay }
 
@@ -61,4 +63,26 @@ test "the ledger agrees with counting day by day" (
   } else {
     expect model_earned_before(ledger.record, day("01-01") + 1_500) < 1_680
   }
+}
+
+// The first three read alike, and so do the last two, whose accents are typed in different ways.
+const spellings: [Str] = [
+  "Tripoli",
+  "TRIPOLI",
+  " Tripoli ",
+  "Juba",
+  "Ab\u{e9}ch\u{e9}",
+  "Abe\u{301}che\u{301}",
+]
+
+test "no two locations are shown by the same name" (choices: [u8]) {
+  var locations = Map<Text, Location>()
+  for i, choice in choices[..min(choices.size, 8)] {
+    place = Place { name: spellings[choice % spellings.size], country: "Country {i}" }
+    locations["{i}"] = Location(place, 42, "Olga")
+  }
+
+  ledger = Ledger { record: Record {}, locations: Frozen.of(locations) }
+  shown = locations.map((id, _) => unicode.name_key(ledger.name_of(id)))
+  expect Set.of(shown).size == locations.size
 }
