@@ -46,6 +46,7 @@ Each has the answer that the app goes by today.
 - The planner goes by the confirmed record, and sends nothing until the transfer is reported. If a stay is confirmed for later, even a short visit, the move ends there, and the planner says so.
 - An officer can correct or remove someone else's stay, or cancel their break, without being asked. A new stay or break has to come from the person.
 - Disabling someone takes them off the roster and keeps their record. It doesn't end their stay.
+- Two locations may have one name if they're in different countries. Each is then shown with its country.
 - A change of cycle applies from a date, and the days before it keep the old cycle. A cycle is 1 to 365 days, and a location may have none. The date may be in the past, and everyone's figures then follow it.
 - A break may be requested for dates that have passed, so that one that was already taken can be recorded. The officer is told so.
 - A break can be canceled even after its first day, which gives it back and counts its days as worked. Both people are warned of that.

@@ -2,6 +2,7 @@
 //
 // The spec functions say what's earned one day at a time. The code takes a whole stretch of like
 // days at once, and is proved to agree with them.
+import unicode
 import ./credit { Credit, one_break, one_day }
 import ./days { Day, earliest_day, horizon }
 import ./location { Cycle, Locations }
@@ -12,8 +13,12 @@ pub data Ledger { record: Record, locations: Frozen<Locations> }
 
 pub fn Ledger.place_of(self, stay: Stay) -> Text { @name_of(stay.location_id) }
 
+// This adds the country where two locations have one name, as the two Tripolis do.
 pub fn Ledger.name_of(self, location_id: Str) -> Text {
-  @locations.get(location_id)?.place.name else "an unknown location"
+  place = @locations.get(location_id)?.place else return "an unknown location"
+  name = unicode.name_key(place.name)
+  namesakes = @locations.count((_, other) => unicode.name_key(other.place.name) == name)
+  if namesakes > 1 { "{place.name} ({place.country})" } else { place.name }
 }
 
 // What a day earns: nothing on a break or outside a stay, and otherwise one day of the cycle that

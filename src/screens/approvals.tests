@@ -148,9 +148,9 @@ test "an officer can tell which Tripoli a stay is in" {
     in_libya = stay(add_location(admin, "Tripoli", "Libya", 28), "02-20")
     grant(ann, :add_stay(in_lebanon))
     _ = ask(ann, :correct_stay(in_lebanon, in_libya))
-    expect admin.open_tab("/approvals").has_text(
-      css(".change"),
-      "Correct the stay in Tripoli (Lebanon) 20 Feb 2027 onward becomes Tripoli (Libya), 20 Feb 2027 onward",
-    )
+    expect admin.open_tab("/approvals").texts(css(".change strong, .change .dates")) == [
+      "Correct the stay in Tripoli (Lebanon)",
+      "20 Feb 2027 onward becomes Tripoli (Libya), 20 Feb 2027 onward",
+    ]
   })
 }
