@@ -1,5 +1,5 @@
 import test_tabs { open_tab }
-import server/scenarios { TestClient, anonymous, checkpoint }
+import server/scenarios { TestClient, anonymous, checkpoint, start }
 import ./account { mailed_code, signed_in }
 import ./main { play }
 import ./people
@@ -59,5 +59,24 @@ test "an admin can disable another, even the first, but not themselves" with sce
     ann.send(Server.people.set_disabled(id_of(ann, "admin"), true))
     expect first.send(Server.people.list()) fails e and e.kind is :signed_out
     expect ann.send(Server.people.set_disabled(ann_id, true)) fails e and e.kind is :forbidden
+  })
+}
+
+test "an admin can't invite a second address of their own under an officer's name" with scenarios {
+  play(() => {
+    _ = invited("olga", :officer)
+    inviting = Server.people.invite(each("olga", "Olga "), "admin2@example.com", :officer)
+    expect signed_in("admin").send(inviting) fails e and e.kind is :invalid
+  })
+}
+
+test "each admin that the settings add has a name of their own" with scenarios {
+  play(() => {
+    for name in ["second", "third"] {
+      start(["ADMIN_EMAIL={name}@example.com", "ADMIN_PASSWORD=a-password"])
+    }
+
+    expect signed_in("third").send(Server.people.list()).map(it => it.name)
+      == ["Admin", "Admin 2", "Admin 3"]
   })
 }
