@@ -1,5 +1,6 @@
 // What the server saves, and the rules that it follows. Rows are held in memory, and each change is
 // synced to a log on disk before the reply is sent.
+import unicode
 import server/members
 import server/private_rows { Private }
 import server/saved_state
@@ -48,6 +49,12 @@ pub fn State.ledger_for(self, take record: Record) -> Ledger {
   Ledger { record, locations: Frozen.of(Map.of(@locations.all().to_list(), row => row)) }
 }
 
+// Whether someone else goes by this name, or by one that differs only in case or outer spaces.
+pub fn State.is_name_taken(self, member_id: Str, name: Str) -> Bool {
+  key = unicode.name_key(name)
+  @names.all().to_list().any(((id, other)) => id != member_id and unicode.name_key(other) == key)
+}
+
 pub const database = saved_state.Database<State>.new()
 
 // Users sign in with an email address that they've shown is theirs. Their session is in a cookie.
@@ -75,6 +82,14 @@ pub State is saved_state.Stored {
     kept_names =
       tx.keeps_rule("only an officer sets someone else's name", only_own_name or is_officer)
     proved require kept_names
+
+    // The queue, the roster and the history show nothing else of who someone is.
+    are_distinct = names.all_changes(before.names, (member_id, _, new_name) => {
+      name = new_name else return true
+      not after.is_name_taken(member_id, name)
+    })
+
+    tx.guard_rule("nobody is given a name that's taken", are_distinct)
 
     by_officer = locations.all_changes(before.locations, (_, _, location) => {
       is_officer and location is not none

@@ -48,6 +48,14 @@ test "only an officer sets someone else's name" {
   expect broken_rule("bo", :staff, db => db.names.put("ann", "Ann")).contains("name")
 }
 
+test "nobody is given a name that's taken" {
+  expect stops_olga(db => db.names.put("ann", each("Omar", " OMAR"))).contains("taken")
+  expect stops_olga(db => db.names.put("omar", "OMAR")) == ""
+  expect stops_olga(db => {
+    for id in ["ann", "bo"] { db.names.put(id, "Ann") }
+  }).contains("taken")
+}
+
 test "only an officer sets a location, and none is removed" {
   expect broken_rule("olga", :officer, db => db.locations.put("new", juba)) == ""
   expect broken_rule("ann", :staff, db => db.locations.put("new", juba)).contains("location")
