@@ -34,6 +34,7 @@ Each has the answer that the app goes by today.
 
 ## Other rules that you'd notice
 - Nobody joins by themselves, since where an agency works can be sensitive. An officer invites them.
+- Nobody can be invited under a name that someone has, even someone who has left, so a namesake needs a middle name or a job title. The admins that the settings add are "Admin", "Admin 2" and so on.
 - The date of your next break is the first day that it could start, which is the day after you finish earning it.
 - Forecasts assume that a stay with no last day goes on. A stay that's confirmed for the future counts in them too.
 - A stay that begins during an earlier one is a transfer, and ends that one the day before. If it's a visit, the earlier stay resumes afterward. Otherwise it doesn't, so the days after a transfer's last day are in no stay.

@@ -49,6 +49,7 @@ That covers the exports that src/privacy.stet lists, and not how long a reply ta
 
 **Checked on every call**
 - A cycle divides a break exactly. That's also tested for all 365 cycles.
+- Nobody is given a name that another account has. Names that were saved by an earlier release aren't checked, and nor are letters that only look alike.
 
 **Only tested**
 - The statement, the roster, the reason that's given for a refusal, the limits on requests, and all that the page shows. The sums are compared with a day-by-day model on generated records, and the screens with figures worked out by hand.
@@ -57,7 +58,7 @@ That covers the exports that src/privacy.stet lists, and not how long a reply ta
 - Lost replies, stale screens, crashes and restarts.
 - Races. Four are each run with every mix of five head starts, and two of those also in about ten shuffled orders of the server's tasks.
 
-**What no rule stops.** An admin can invite a second address of their own as an officer. An officer can change the cycle where they're posted. The setting then shows their name, which another account may share, but removing a setting leaves no name in the app. Any admin can demote or disable another.
+**What no rule stops.** An admin can invite a second address of their own as an officer. An officer can change the cycle where they're posted. The setting then shows their name, but removing a setting leaves no name in the app. Any admin can demote or disable another.
 
 ## Finding your way
 - share/ has the arithmetic and the rules for changing a record, which the server and the page both use. Start at ledger.stet. change_rules.stet says what each change has to do.

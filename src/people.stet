@@ -22,8 +22,20 @@ pub fn add_first_admin() {
     "ADMIN_PASSWORD",
     database,
     Role.admin.rank(),
-    (draft, admin) => { draft.state.names.insert(admin.id, "Admin") },
+    (draft, admin) => {
+      draft.state.names.insert(admin.id, admin_name(draft.state, admin.id))
+    },
   )
+}
+
+fn admin_name(db: State, id: Str) -> UserName {
+  var name = "Admin", number = 1
+  while db.is_name_taken(id, name) {
+    number += 1
+    name = "Admin {number}"
+  }
+
+  name
 }
 
 pub data Person {

@@ -66,7 +66,9 @@ test "an admin can't invite a second address of their own under an officer's nam
   play(() => {
     _ = invited("olga", :officer)
     inviting = Server.people.invite(each("olga", "Olga "), "admin2@example.com", :officer)
-    expect signed_in("admin").send(inviting) fails e and e.kind is :invalid
+    expect signed_in("admin").send(inviting) fails e
+      and e.kind is :invalid
+      and e.message.starts_with("Someone already has that name.")
   })
 }
 

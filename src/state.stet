@@ -89,7 +89,11 @@ pub State is saved_state.Stored {
       not after.is_name_taken(member_id, name)
     })
 
-    tx.guard_rule("nobody is given a name that's taken", are_distinct)
+    tx.guard_rule(
+      "nobody is given a name that's taken",
+      are_distinct,
+      message: "Someone already has that name. Add a middle name or a job title.",
+    )
 
     by_officer = locations.all_changes(before.locations, (_, _, location) => {
       is_officer and location is not none

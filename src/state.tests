@@ -49,11 +49,11 @@ test "only an officer sets someone else's name" {
 }
 
 test "nobody is given a name that's taken" {
-  expect stops_olga(db => db.names.put("ann", each("Omar", " OMAR"))).contains("taken")
+  expect stops_olga(db => db.names.put("ann", each("Omar", " OMAR"))).contains("already has")
   expect stops_olga(db => db.names.put("omar", "OMAR")) == ""
   expect stops_olga(db => {
     for id in ["ann", "bo"] { db.names.put(id, "Ann") }
-  }).contains("taken")
+  }).contains("already has")
 }
 
 test "only an officer sets a location, and none is removed" {

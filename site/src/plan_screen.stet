@@ -69,7 +69,8 @@ view PlanScreen() at "/plan" in Shell {
 
 // A move only lasts until the next confirmed stay. One on the very day of arrival refuses it.
 view CutShort(ledger: Ledger, arrival: Day) {
-  if ledger.record.stays.first_where(stay => stay.first >= arrival) is some(next) and next.first > arrival {
+  if ledger.record.stays.first_where(stay => stay.first >= arrival) is some(next)
+      and next.first > arrival {
     <p class="alert warning cut-short">
       "These dates assume that the move ends on {day_text(next.first - 1)}, since you have a stay confirmed in {ledger.place_of(next)} from the next day. To stay longer, ask to remove your later stays."
     </p>
