@@ -7,6 +7,7 @@ import /share/samples { day }
 import ../account { signed_in }
 import ../locations
 import ../main { play }
+import ../people { invited }
 import ./cast { midway, newcomer }
 import ./outlook { headline }
 import ./plan { table_rows }
@@ -74,5 +75,22 @@ test "a cycle isn't set by staff or from a stale screen, and the first is never 
     admin.send(setting)
     expect table_rows(admin.open_tab("/locations"), 4)[1] == "Juba | South Sudan | Every 7 days | "
     expect admin.send(setting) fails e and e.code == "changed_elsewhere"
+  })
+}
+
+test "an officer who removes a change of cycle is named for it" {
+  play(() => {
+    (juba, admin, (olga, _)) = (newcomer().juba, signed_in("admin"), invited("olga", :officer))
+    seen = Seen.of(admin.send(Server.locations.one(juba)).settings)
+    admin.send(Server.locations.set_cycle(juba, seen, day("01-10"), none))
+    hers = olga.open_tab("/locations/{juba}")
+    hers.click("Remove: From 10 Jan 2027")
+    hers.click(css("dialog button", text: "Remove"))
+    expect admin.open_tab("/locations/{juba}").texts(css(".revisions li > div > *")) == [
+      "Removed the change of 10 Jan 2027: No rest breaks",
+      "olga, 1 Mar 2027",
+      "Changed the cycle from 10 Jan 2027: Every 42 days → No rest breaks",
+      "Admin, 1 Mar 2027",
+    ]
   })
 }
