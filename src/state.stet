@@ -33,11 +33,15 @@ pub data Decision {
   made: Moment,
 }
 
+// One change to a location's name or its cycles.
+pub data Revision { was: Location, now: Location, officer_id: Text, made: Moment }
+
 // A private row's owner is the person whom it's about, whose id also begins its key.
 pub type State {
   // By user id. Show these to others, and not email addresses.
   pub names: store.Table<Text, UserName> = store.Table(),
-  pub locations: store.Table<Text, Location> = store.Table(),  // by id
+  pub locations: store.Table<Text, Location> = store.Table(),          // by id
+  pub revisions: store.Table<(Text, Text), Revision> = store.Table(),  // under the location's id
   pub records: store.Table<Text, Private<Record>> = store.Table(),
   pub requests: store.Table<(Text, Text), Private<Request>> = store.Table(),
   pub history: store.Table<(Text, Text), Private<Decision>> = store.Table(),
@@ -75,7 +79,7 @@ pub State is saved_state.Stored {
   // This runs after every change, whichever mutation, job or sign-up made it. If a rule is broken,
   // nothing is saved. state.tests breaks each one on purpose.
   fn rules(before: State, after: State, edit tx: saved_state.Tx) {
-    State { names, locations, records, requests, history } = after
+    State { names, locations, revisions, records, requests, history } = after
     is_officer = tx.role >= Role.officer.rank()
 
     only_own_name = names.all_changes(before.names, (member_id, _, _) => member_id == tx.user_id)
@@ -114,6 +118,27 @@ pub State is saved_state.Stored {
     kept_names_its_maker =
       tx.keeps_rule("a cycle's setting names the officer who made it", names_its_maker)
     proved require kept_names_its_maker
+
+    is_traced = locations.all_changes(before.locations, (id, old_location, new_location) => {
+      old_location is none
+        or new_location == old_location
+        or revisions.count_under(id) > before.revisions.count_under(id)
+    })
+
+    is_truthful = revisions.all_changes(before.revisions, (key, old_revision, new_revision) => {
+      revision = new_revision else return false
+      old_revision is none
+        and before.locations.get(key.0) == revision.was
+        and locations.get(key.0) == revision.now
+        and revision.officer_id == tx.user_id
+        and revision.made == tx.now
+    })
+
+    kept_revisions = tx.keeps_rule(
+      "each change to a location is kept for good, with who made it and when",
+      is_traced and is_truthful,
+    )
+    proved require kept_revisions
 
     by_another_officer = records.all_changes(before.records, (person_id, _, _) => {
       is_officer and person_id != tx.user_id
