@@ -9,9 +9,8 @@ Each has the answer that the app goes by today.
 4. **What if a correction or a transfer leaves an approved break unearned?** The break stands, both people are warned, and the shortfall is carried forward like any other fraction. An officer can cancel the break.
 5. **How long is a break?** The person asks for 1 to 30 days, and the officer judges it. The form suggests 7. Any break uses up exactly one whole.
 6. **Who confirms an officer's own stays?** Another officer or an admin, so an agency needs at least two such people.
-7. **May an officer change the cycle where they're posted themselves?** Yes, since it applies to everyone there. Each setting shows who made it.
-8. **Should replacing or removing a cycle's setting leave a trace?** It doesn't. The old setting is gone, and nobody is named for a removal, though either can move people's dates.
-9. **If a transfer is put off, or a visit is moved or removed, should its days go back to the stay before it?** They don't. They're in no stay and earn nothing until that stay is corrected too, and the preview warns of that.
+7. **May an officer change the cycle where they're posted themselves?** Yes, since it applies to everyone there. Each setting shows who made it, and officers can see every change to a location, even one that was undone.
+8. **If a transfer is put off, or a visit is moved or removed, should its days go back to the stay before it?** They don't. They're in no stay and earn nothing until that stay is corrected too, and the preview warns of that.
 
 ## Rules that must always hold
 1. Each day earns toward a break at one location only. Nobody has two confirmed stays on the same day.
@@ -23,7 +22,7 @@ Each has the answer that the app goes by today.
 7. Nobody confirms their own stay or approves their own break. Only an officer changes someone's record, and never their own.
 8. Nobody makes a request in someone else's name, and a request can't be altered once it's sent. It only goes when its sender withdraws it, or by one decision that's in their history.
 9. Every change to a record goes in its history with who made it, and the history is never rewritten. Each approval there was asked for, and each approval or correction changed the record as it says.
-10. Only an officer enters or changes a location, and a location is never removed. Each setting of a cycle names the officer who made it.
+10. Only an officer enters or changes a location, and a location is never removed. Each setting of a cycle names the officer who made it, and each later change to a location is kept for good.
 
 | Who | May see | May do |
 |-|-|-|

@@ -36,6 +36,7 @@ These proofs are about the functions in share/. That the page and the roster pas
 - A record changes when, and only when, an approval or a correction is added to its history, and then just as that line says, by the rules above.
 - Only another officer adds to someone's history, the line names them, and nobody rewrites it.
 - Only an officer sets a location, and none is removed. A new or altered cycle has the name of the officer who set it.
+- Each later change to a location is kept, with what it was before, who made it and when, and nobody rewrites that.
 - Only an officer sets someone else's name.
 
 These are checked on every save too. They cover this build's changes, and not rows from a backup or an earlier release, and they trust Stet's store and its sign-in. They say what can't be saved, so that a valid request or decision goes through is only tested.
@@ -58,7 +59,7 @@ That covers the exports that src/privacy.stet lists, and not how long a reply ta
 - Lost replies, stale screens, crashes and restarts.
 - Races. Four are each run with every mix of five head starts, and two of those also in about ten shuffled orders of the server's tasks.
 
-**What no rule stops.** An admin can invite a second address of their own as an officer. An officer can change the cycle where they're posted. The setting then shows their name, but removing a setting leaves no name in the app. Any admin can demote or disable another.
+**What no rule stops.** An admin can invite a second address of their own as an officer. An officer can change the cycle where they're posted, though the other officers can see that they did. Any admin can demote or disable another.
 
 ## Finding your way
 - share/ has the arithmetic and the rules for changing a record, which the server and the page both use. Start at ledger.stet. change_rules.stet says what each change has to do.

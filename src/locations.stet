@@ -5,7 +5,7 @@ import server/backend { Staff, Tx, User }
 import ../share/days { Day }
 import ../share/location { Cycle, CycleSetting, Location, Locations, Place }
 import ./account
-import ./state { State }
+import ./state { Revision, State }
 
 export query all(_: User, db: State) -> Locations { db.locations.all().to_map() }
 
@@ -19,11 +19,17 @@ export mutation add(_: Staff, edit db: State, edit tx: Tx, place: Place, cycle: 
 
 export query one(_: User, db: State, id: Text) -> Location { find(db, id) }
 
-export mutation rename(_: Staff, edit db: State, id: Text, change: Edit<Place>) -> Place {
+export mutation rename(
+  _: Staff,
+  edit db: State,
+  edit tx: Tx,
+  id: Text,
+  change: Edit<Place>,
+) -> Place {
   location = find(db, id)
   place = change.over(location.place)
   check_unique(db, id, place)
-  db.locations.put(id, Location { ..location, place })
+  revise(edit db, edit tx, id, Location { ..location, place })
   place
 }
 
@@ -41,12 +47,13 @@ export mutation set_cycle(
   location = find(db, id)
   seen.check_unchanged(location.settings)
   setting = CycleSetting { from, cycle, set_by: account.name_of(db, tx.user_id) }
-  db.locations.put(id, location.with_setting(setting))
+  revise(edit db, edit tx, id, location.with_setting(setting))
 }
 
 export mutation remove_cycle(
   _: Staff,
   edit db: State,
+  edit tx: Tx,
   id: Text,
   seen: Seen<List<CycleSetting>>,
   from: Day,
@@ -58,7 +65,32 @@ export mutation remove_cycle(
     fail calls.invalid("There's no change of cycle to remove on that day.")
   }
 
-  db.locations.put(id, changed)
+  revise(edit db, edit tx, id, changed)
+}
+
+pub data Revised { key id: Text, was: Location, now: Location, officer: Text, made: Moment }
+
+// Every change to a location since it was added, newest first.
+export query revisions(_: Staff, db: State, id: Text) -> List<Revised> {
+  db.revisions.all().under(id).reversed().to_list().map(((key, revision)) => Revised {
+    id: key.1,
+    was: revision.was,
+    now: revision.now,
+    officer: account.name_of(db, revision.officer_id),
+    made: revision.made,
+  })
+}
+
+fn revise(edit db: State, edit tx: Tx, id: Str, now: Location) {
+  was = find(db, id)
+  if now == was { return }
+  db.locations.put(id, now)
+  db.revisions.insert((id, tx.new_id()), Revision {
+    was,
+    now,
+    officer_id: tx.user_id,
+    made: tx.now,
+  })
 }
 
 fn find(db: State, id: Str) -> Location {

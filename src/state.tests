@@ -20,6 +20,7 @@ fn sample_state() -> State {
   sample.names.insert("olga", "Olga")
   sample.names.insert("omar", "Omar")
   sample.locations.insert("juba", juba)
+  sample.revisions.insert(("juba", "1"), omars_revision(juba))
   sample.requests.insert(("ann", "1"), request_by("ann"))
   put_record(edit sample, "cy")
   put_decision(edit sample, "cy", "omar", id: "1")
@@ -65,14 +66,48 @@ test "only an officer sets a location, and none is removed" {
 test "a cycle's setting names the officer who made it" {
   (name, is_his) = each(("Omar", true), ("Olga", false), ("", false))
   setting = CycleSetting { from: each(day("03-01"), juba.settings[0].from), cycle: 7, set_by: name }
-  rule = broken_rule("omar", :officer, db => db.locations.put("juba", juba.with_setting(setting)))
+  rule = broken_rule("omar", :officer, db => revise_juba(edit db, juba.with_setting(setting)))
   expect if is_his { rule == "" } else { rule.contains("names the officer") }
 
   // Olga's setting stays hers when he renames the location, but he can't make her a new one.
   renamed = Location { ..juba, place: Place { name: "Bor", country: "South Sudan" } }
-  expect broken_rule("omar", :officer, db => db.locations.put("juba", renamed)) == ""
+  expect broken_rule("omar", :officer, db => revise_juba(edit db, renamed)) == ""
   expect broken_rule("omar", :officer, db => db.locations.put("new", renamed))
     .contains("names the officer")
+}
+
+fn omars_revision(now: Location) -> Revision {
+  Revision { was: juba, now, officer_id: "omar", made: Moment.epoch() }
+}
+
+fn revise_juba(edit db: State, now: Location) {
+  db.locations.put("juba", now)
+  db.revisions.put(("juba", "2"), omars_revision(now))
+}
+
+test "each change to a location is kept for good, with who made it and when" {
+  weekly = juba.with_setting(CycleSetting { from: day("03-01"), cycle: 7, set_by: "Omar" })
+  right = omars_revision(weekly)
+  (id, saved) = each<(Text, Revision?)>(
+    ("2", none),
+    ("2", Revision { ..right, was: weekly }),
+    ("2", Revision { ..right, now: juba }),
+    ("2", Revision { ..right, officer_id: "olga" }),
+    ("2", Revision { ..right, made: Moment.epoch() + 1s }),
+    ("1", none),
+    ("1", right),
+  )
+
+  rule = broken_rule("omar", :officer, db => {
+    revise_juba(edit db, weekly)
+    if saved is some(revision) {
+      db.revisions.put(("juba", id), revision)
+    } else {
+      db.revisions.remove(("juba", id))
+    }
+  })
+
+  expect rule.contains("kept for good")
 }
 
 fn put_record(edit db: State, person_id: Str, breaks: List<Span> = []) {

@@ -10,6 +10,7 @@ import ../../src/account
 import ../../src/locations
 import ./layout { Field, FormButtons, FormDialog, Shell }
 import ./locations_screen { CycleBadge, CycleField }
+import ./revision_list { RevisionList }
 import ./today
 
 type Form = rename | change_cycle | correct_cycle(from: Day)
@@ -78,6 +79,7 @@ view LocationScreen(id: Text) at "/locations/{id}" in Shell {
       }
     </ul>
   </section>
+  if @me.is_officer { <RevisionList location_id={id}/> }
   match @open_form {
     some(:rename) => <Rename id={id} place={@location.place} on.close={@open_form = none}/>
     some(:change_cycle) => {

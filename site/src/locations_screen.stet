@@ -65,7 +65,7 @@ view LocationsScreen() at "/locations" in Shell {
   if @is_adding { <NewLocation on.close={@is_adding = false}/> }
 }
 
-fn cycle_text(cycle: Cycle?) -> Text {
+pub fn cycle_text(cycle: Cycle?) -> Text {
   cycle.map(days => "Every {days_text(days)}") else "No rest breaks"
 }
 

@@ -36,6 +36,7 @@ test "a new cycle moves people's dates from its day on, and can be corrected or 
     tab.click("Remove: From 8 Mar 2027")
     tab.click(css("dialog button", text: "Remove"))
     expect tab.texts(css(".period, .cycle")) == ["Always", "Every 56 days"]
+    expect tab.is_visible("Changed the cycle from the start: Every 42 days → Every 56 days")
 
     // 9/28 came from Kabul, and the other 19/28 takes 38 days from 14 February.
     expect becomes_true(5s, () => headline(hers).contains("24 Mar 2027"))
@@ -53,6 +54,8 @@ test "a location can be renamed, but not to another's name" {
     tab.type("Name", "Herat")
     tab.click("Save")
     expect tab.texts(css("h1")) == ["Herat"]
+    expect tab.texts(css(".revisions span"))
+      == ["Renamed it: Juba, South Sudan → Herat, Afghanistan"]
   })
 }
 
