@@ -90,3 +90,25 @@ test "no run of changes, at any dates, leaves a record that can't be worked out"
   if next_break(ledger, today) is :due(start) { expect start > today }
   expect statement.lines(ledger, today).all(line => line.span.first <= today)
 }
+
+// ## At the size of a long career
+
+// 200 rounds of 42 days in Juba and a week's break, which end with nothing in hand on 1 March.
+fn veteran(later_stays: [Stay], later_breaks: [Span]) -> Ledger {
+  starts = List.filled_by(200, round => day("03-01") - (200 - round) * 49)
+  ledger_of(
+    starts.map(first => Stay { location_id: "Juba", first, last: first + 48 }) + later_stays,
+    starts.map(first => usual_span(first + 42)) + later_breaks,
+  )
+}
+
+test "the planner's forecasts are quick for a veteran who has booked all that they'll earn" {
+  set_time_limit(30s)
+  ledger = veteran(
+    [stay("Juba", "03-01", "05-31"), stay("Geneva", "06-01")],
+    [span("12-18", "12-24"), span("12-25", "12-31")],
+  )
+
+  // That's 60 locations, for each of ten dates that are tried.
+  for _ in 0..600 { expect next_due(ledger, day("03-01")) is none }
+}
