@@ -112,3 +112,18 @@ test "the planner's forecasts are quick for a veteran who has booked all that th
   // That's 60 locations, for each of ten dates that are tried.
   for _ in 0..600 { expect next_due(ledger, day("03-01")) is none }
 }
+
+// With `spare` days to spare by the last of the booked breaks, a week's break fits in before them
+// just when that's at least a week.
+test "a veteran's forecast is quick and right, however much is booked and however tightly" {
+  set_time_limit(1m)
+  for count in [1, 2, 6, 12] {
+    for spare in [-1, 0, 6, 7] {
+      first = day("03-01") + 42 * (count + 1) + spare
+      ledger =
+        veteran([stay("Juba", "03-01")], List.filled_by(count, i => usual_span(first + 7 * i)))
+      expected = if spare >= 7 { day("04-12") } else { first + 7 * count + max(-spare, 0) }
+      for _ in 0..100 { expect next_due(ledger, day("03-01"))?.start == expected }
+    }
+  }
+}
