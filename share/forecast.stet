@@ -1,7 +1,7 @@
 // When a person's coming breaks fall.
 import ./change { Change }
 import ./change_rules { is_allowed, may_take }
-import ./credit { one_break }
+import ./credit { Credit, one_break }
 import ./days { Day, latest_day }
 import ./ledger { Ledger, earnings_only_grow }
 import ./record { Span }
@@ -45,27 +45,30 @@ pub fn next_due(ledger: Ledger, today: Day) -> Due? {
   claim if result is some(due) { is_earned_by(ledger, due.start, due.earned_by) }
 
   breaks = ledger.record.breaks
-  for taken in ledger.record.breaks_begun_by(today)..=breaks.size {
+  begun = ledger.record.breaks_begun_by(today)
+  leftovers = ledger.leftovers(begun)
+  for taken in begun..=breaks.size {
     invariant taken <= breaks.size
     invariant if taken > 0 { none_could_start(ledger, today, breaks[taken - 1].first) }
 
     proof what_a_start_takes(ledger, today, taken)
+
+    // Unless each later break has a whole one to spare, no day in this gap is worth trying.
+    later = leftovers[taken - begun..]
+    if not later.all(left => left.covers(Credit.breaks(1))) { continue }
+
     earned_by = try ledger.day_earned(taken + 1)
     free_from = if taken > 0 { breaks[taken - 1].last + 1 } else { today }
     prove none_could_start(ledger, today, max(earned_by, free_from))
     start = try Day.of(max(today, max(earned_by, free_from)))
     if taken == breaks.size { return Due { start, earned_by } }
 
-    // Unless there's a break to spare by the end of this gap, no day in it is worth trying.
-    gap_end = breaks[taken].first
-    if (try ledger.day_earned(taken + 2)) > gap_end { continue }
-    for day in start..gap_end {
+    for day in start..=breaks[taken].first - usual_break {
       invariant none_could_start(ledger, today, day)
 
-      if Change.add_break(usual_span(day)).objection(ledger) is none {
-        prove ledger.record.breaks_begun_by(day) == taken
-        return Due { start: day, earned_by }
-      }
+      prove ledger.record.breaks_begun_by(day) == taken
+      cost = Credit.breaks(1).plus(ledger.earned_between(day, day + usual_break))
+      if later.all(left => left.covers(cost)) { return Due { start: day, earned_by } }
     }
   }
 
@@ -73,7 +76,7 @@ pub fn next_due(ledger: Ledger, today: Day) -> Due? {
 }
 
 // Why `next_due` can skip days: a start after `taken` breaks needs one more than that to be earned,
-// and two more by the time that the next approved break begins.
+// and a whole one to spare when each later break begins.
 proof fn what_a_start_takes(ledger: Ledger, today: Day, taken: Size) {
   spec breaks = ledger.record.breaks
 
@@ -89,8 +92,9 @@ proof fn what_a_start_takes(ledger: Ledger, today: Day, taken: Size) {
     if could_start(ledger, day) and (taken == 0 or breaks[taken - 1].first <= day) {
       ledger.earned_until(day) >= (taken + 1) * one_break()
         and (taken == 0 or breaks[taken - 1].last < day)
-        and (taken == breaks.size
-          or ledger.earned_until(max(day, breaks[taken].first)) >= (taken + 2) * one_break())
+        and every i in taken..breaks.size {
+          breaks[i].first < day or ledger.earned_until(breaks[i].first) >= (i + 2) * one_break()
+        }
     }
   } by {
     prove ledger.record.breaks_begun_by(day) >= 0  // This brings in what that count means.

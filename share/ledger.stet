@@ -77,7 +77,7 @@ fn first_after<T>(day: Day, items: [T], day_of: fn(T) -> Int) -> Int {
 }
 
 // All that's earned from the first day up to the second, with nothing taken off for breaks.
-fn Ledger.earned_between(self, from: Day, until: Day) -> Credit {
+pub fn Ledger.earned_between(self, from: Day, until: Day) -> Credit {
   require from <= until
   claim result.value() == @earned_until(until) - @earned_until(from)
 
@@ -145,9 +145,8 @@ pub fn Ledger.unearned_breaks(self) -> List<Span> {
     any i, span in @record.breaks { span == found and not @is_earned(i, span) }
   }
 
-  var unearned = List<Span>(), earned = Credit.breaks(0), day: Day = earliest_day
-  for position, span in @record.breaks {
-    invariant earned.value() == @earned_until(day)
+  var unearned = List<Span>()
+  for position, left in @leftovers(0) {
     invariant every i in 0..position {
       @is_earned(i, @record.breaks[i]) or unearned.has(@record.breaks[i])
     }
@@ -156,12 +155,34 @@ pub fn Ledger.unearned_breaks(self) -> List<Span> {
       any i, other in @record.breaks { other == found and not @is_earned(i, other) }
     }
 
-    earned = earned.plus(@earned_between(day, span.first))
-    day = span.first
-    if not earned.covers(Credit.breaks(position + 1)) { unearned.push(span) }
+    if not left.covers(Credit.breaks(0)) { unearned.push(@record.breaks[position]) }
   }
 
   unearned
+}
+
+// What's left once each break is paid for, beginning with the break at this position.
+pub fn Ledger.leftovers(self, from: Size) -> List<Credit> {
+  require from <= @record.breaks.size
+  claim result.size == @record.breaks.size - from
+  claim every i in from..@record.breaks.size {
+    result[i - from].value() == @earned_until(@record.breaks[i].first) - (i + 1) * one_break()
+  }
+
+  var found = List<Credit>(), earned = Credit.breaks(0), day: Day = earliest_day
+  for position in from..@record.breaks.size {
+    invariant earned.value() == @earned_until(day) and found.size == position - from
+    invariant every i in from..position {
+      found[i - from].value() == @earned_until(@record.breaks[i].first) - (i + 1) * one_break()
+    }
+
+    first = @record.breaks[position].first
+    earned = earned.plus(@earned_between(day, first))
+    day = first
+    found.push(earned.minus(Credit.breaks(position + 1)))
+  }
+
+  found
 }
 
 // What's in hand on the morning of this day. A break is paid for on its first day.
