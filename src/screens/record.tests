@@ -138,3 +138,16 @@ test "a break is still under way on its last day" {
     expect listed(cast.ann.open_tab("/"), "breaks") == ["23 Feb – 1 Mar 2027", "7 days", "Now"]
   })
 }
+
+test "a stay that a waiting transfer would end isn't said to have been changed" {
+  play(() => {
+    cast = midway()
+    _ = ask(cast.ann, :add_stay(stay(cast.kabul, "04-10")))
+    tab = cast.ann.open_tab("/")
+    tab.click("Change the stay of 14 Feb 2027 onward")
+    tab.click("Correct or end it")
+    tab.type("First day", "2027-02-15")
+    expect tab.texts(css(".objection"))
+      == ["That clashes with a request that you have waiting. Withdraw it, or wait for a decision."]
+  })
+}
