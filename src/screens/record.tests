@@ -1,5 +1,6 @@
 import test_tabs { BrowserTab, css }
 import server/scenarios { wait }
+import /share/change { Change }
 import /share/samples { span, stay }
 import ../account { signed_in }
 import ../decisions { grant }
@@ -149,5 +150,39 @@ test "a stay that a waiting transfer would end isn't said to have been changed" 
     tab.type("First day", "2027-02-15")
     expect tab.texts(css(".objection"))
       == ["That clashes with a request that you have waiting. Withdraw it, or wait for a decision."]
+  })
+}
+
+test "whatever is waiting, a form refuses just what the server would, and in its words" {
+  play(() => {
+    cast = midway()
+    (in_juba, rest) = (stay(cast.juba, "02-14"), span("02-01", "02-07"))
+    _ = ask(
+      cast.ann,
+      each<Change>(
+        :add_stay(stay(cast.kabul, "04-10")),
+        :add_visit(stay(cast.kabul, "04-10", "04-11")),
+        :correct_stay(in_juba, stay(cast.juba, "02-15")),
+        :remove_stay(in_juba),
+        :add_break(span("03-15", "03-21")),
+        :cancel_break(rest),
+      ),
+    )
+
+    for (menu, item, change) in [
+      ("Change the stay of 14 Feb 2027 onward", "Remove it", Change.remove_stay(in_juba)),
+      ("Change the break of 1–7 Feb 2027", "Cancel it", Change.cancel_break(rest)),
+    ] {
+      tab = cast.ann.open_tab("/")
+      tab.click(menu)
+      tab.click(item)
+      (shown, is_blocked) = (tab.texts(css(".objection")), tab.is_disabled("Send"))
+      _ = ask(cast.ann, change) catch e {
+        expect is_blocked and shown == [e.message]
+        continue
+      }
+
+      expect not is_blocked and shown.is_empty()
+    }
   })
 }
