@@ -325,6 +325,24 @@ pub fn Change.objection(self, ledger: Ledger) -> Text? {
   none
 }
 
+// Why it can't be asked for, or none if it can. `hoped_for` has the waiting requests applied.
+pub fn Change.objection_to_asking(self, confirmed: Ledger, hoped_for: Ledger) -> Text? {
+  claim (result is none) == is_allowed(self, hoped_for)
+
+  _ = @applied_to(hoped_for) catch obstacle {
+    why = obstacle.explained(hoped_for)
+    if @objection(confirmed) is not none { return why }
+    clash = "That clashes with a request that you have waiting."
+    if obstacle is :no_such_stay | :no_such_break {
+      return "{clash} Withdraw it, or wait for a decision."
+    }
+
+    return "{clash} {why}"
+  }
+
+  none
+}
+
 pub fn Obstacle.explained(self, ledger: Ledger) -> Text {
   match self {
     :unknown_location => "That location isn't listed."

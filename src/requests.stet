@@ -24,9 +24,8 @@ export mutation send(user: User, edit db: State, edit tx: Tx, change: Change, no
 
   check_not_far_ahead(change, tx.now)
   confirmed = records.ledger_of(db, user, user.id)
-  if change.objection(all_applied(waiting, confirmed)) is some(objection) {
-    if change.objection(confirmed) is not none { fail calls.invalid(objection) }
-    fail calls.invalid("That clashes with a request that you have waiting. {objection}")
+  if change.objection_to_asking(confirmed, all_applied(waiting, confirmed)) is some(objection) {
+    fail calls.invalid(objection)
   }
 
   id = tx.new_id()

@@ -68,7 +68,8 @@ view RequestRow(applicant: Applicant, request: Waiting, ledger: Ledger) {
 
   live summary = "{applicant.name}: {summary_of(@change, ledger)}"
   live verb = if @change is :add_break(_) | :cancel_break(_) { "Approve" } else { "Confirm" }
-  live is_blocked = @change.objection(ledger) is not none
+  live objection = @change.objection(ledger)
+  live is_blocked = @objection is not none
   var is_declining = false
 
   <li class="request">
@@ -77,7 +78,7 @@ view RequestRow(applicant: Applicant, request: Waiting, ledger: Ledger) {
       <small>"Sent " <RelativeTime at={request.sent} is_past={true}/></small>
     </ChangeSummary>
     <div class="outcome">
-      <Consequences change={@change} ledger={ledger}/>
+      <Consequences change={@change} ledger={ledger} objection={@objection}/>
       if @is_blocked and applicant.waiting.first()?.id != request.id {
         <small class="muted hint">
           "It may depend on a request above, so decide on that first."

@@ -31,7 +31,7 @@ pub fn last_day_in(date: time.Date?, first: Day) -> Day {
 }
 
 // A person asks for a change to their own record, and an officer makes one to someone else's.
-pub type Purpose = request(has_waiting: Bool) | correction(person_id: Text)
+pub type Purpose = request(confirmed: Ledger, has_waiting: Bool) | correction(person_id: Text)
 
 // Whose record a form changes, and how. For a request, `ledger` allows for those that are waiting,
 // as the server does.
@@ -39,13 +39,21 @@ pub data Target { ledger: Ledger, purpose: Purpose }
 
 pub fn own_target(confirmed: Ledger, waiting: [Waiting]) -> Target {
   ledger = all_applied(waiting.map(request => request.change), confirmed)
-  Target { ledger, purpose: :request(not waiting.is_empty()) }
+  Target { ledger, purpose: :request(confirmed, not waiting.is_empty()) }
+}
+
+fn Target.objection_to(self, entry: Entry) -> Text? {
+  :ready(change) = entry else return none
+  match @purpose {
+    :request(confirmed, _) => change.objection_to_asking(confirmed, @ledger)
+    :correction(_) => change.objection(@ledger)
+  }
 }
 
 // `children` are the fields.
 pub view ChangeForm(title: Str, entry: Entry, target: Target, on.close, children: view()) {
-  live is_blocked = entry is :ready(change) and change.objection(target.ledger) is not none
-  live is_request = target.purpose is :request(_)
+  live objection = target.objection_to(entry)
+  live is_request = target.purpose is :request(_, _)
 
   <FormDialog title={title} on.close={on.close()}>
     <form
@@ -57,8 +65,8 @@ pub view ChangeForm(title: Str, entry: Entry, target: Target, on.close, children
       children()
       if entry is :ready(change) {
         <div aria-live="polite">
-          <Consequences change={change} ledger={target.ledger}/>
-          if target.purpose is :request(true) {
+          <Consequences change={change} ledger={target.ledger} objection={@objection}/>
+          if target.purpose is :request(_, true) {
             <small class="muted hint">
               "This assumes that your waiting requests are approved."
             </small>
@@ -75,7 +83,7 @@ pub view ChangeForm(title: Str, entry: Entry, target: Target, on.close, children
       />
       <FormButtons
         submit={if @is_request { "Send" } else { "Change the record" }}
-        is_disabled={@is_blocked}
+        is_disabled={@objection is not none}
         on.cancel={on.close()}
       />
     </form>
@@ -89,7 +97,7 @@ fn send(entry: Entry, target: Target, note: requests.Note) {
   }
 
   match target.purpose {
-    :request(_) => {
+    :request(_, _) => {
       _ = await Server.requests.send(change, note)
       toasts.show("Sent to the benefits officer.", kind: :success)
     }

@@ -8,9 +8,9 @@ import ../../share/record { Span, Stay }
 import ./today
 import ./wording { next_break_text }
 
-pub view Consequences(change: Change, ledger: Ledger) {
-  if change.objection(ledger) is some(objection) {
-    <p class="alert warning objection">{objection}</p>
+pub view Consequences(change: Change, ledger: Ledger, objection: Text?) {
+  if objection is some(why) {
+    <p class="alert warning objection">{why}</p>
   } else {
     effect = Effect(change, ledger)
     <ul class="consequences">
