@@ -1,8 +1,10 @@
+import calls { Seen }
 import test_tabs { BrowserTab, css, open_blank_tab }
 import server/scenarios { wait }
-import /share/samples { span, stay }
+import /share/samples { day, span, stay }
 import ../account { sign_in_by_form, signed_in }
 import ../decisions { grant }
+import ../locations
 import ../main { play }
 import ./cast { midway, newcomer }
 
@@ -108,5 +110,24 @@ test "a shortfall is carried forward, and is paid off before the bar fills" {
     for i, width in [" 0%", " 0%", " 32.1%"] {
       expect (tab.attribute(css(".meter span:nth-child({i + 1})"), "style") else "").contains(width)
     }
+  })
+}
+
+test "a break that will only be earned later isn't said to be earned" {
+  play(() => {
+    cast = newcomer()
+    grant(cast.ann, :add_stay(stay(cast.kabul, "03-01")))
+    grant(cast.ann, :add_break(span("04-26", "05-02")))
+    expect headline(cast.ann.open_tab("/")).ends_with("The one after can start on 3 May 2027.")
+  })
+}
+
+test "a location that will stop earning isn't said to have stopped" {
+  play(() => {
+    (cast, admin) = (midway(), signed_in("admin"))
+    seen = Seen.of(admin.send(Server.locations.one(cast.juba)).settings)
+    admin.send(Server.locations.set_cycle(cast.juba, seen, day("03-10"), none))
+    expect headline(cast.ann.open_tab("/"))
+      .ends_with("Days in Juba won't earn rest breaks from 10 Mar 2027.")
   })
 }
