@@ -52,24 +52,34 @@ fn headline(next: NextBreak, ledger: Ledger, day: Day) -> Headline {
     :not_in_sight => Headline {
       lead_in: "The next break has",
       answer: "No date yet",
-      detail: why_none(ledger),
+      detail: why_none(ledger, day),
     }
   }
 }
 
 fn what_follows(ledger: Ledger, current: Span) -> Text {
-  match next_break(ledger, Day.of(current.last + 1) else return "") {
+  day_after = Day.of(current.last + 1) else return ""
+  match next_break(ledger, day_after) {
     :under_way(span) | :approved(span) => "The one after is approved for {span.dates()}."
-    :earned(_) => "The one after is earned too."
+    :earned(_) => "The one after can start on {day_text(day_after)}."
     :due(start) => "The one after can start on {day_text(start)}."
     :not_in_sight => "The one after has no date yet."
   }
 }
 
-fn why_none(ledger: Ledger) -> Text {
+fn why_none(ledger: Ledger, day: Day) -> Text {
   final = ledger.record.stays.last() else return "Days start to count once a stay is confirmed."
-  last = final.last else return "Days in {ledger.place_of(final)} don't earn rest breaks."
-  "No stay is confirmed after {day_text(last)}. What's been earned is kept."
+  if final.last is some(last) {
+    return "No stay is confirmed after {day_text(last)}. What's been earned is kept."
+  }
+
+  place = ledger.place_of(final)
+  if ledger.locations.get(final.location_id)?.settings.last() is some(ending)
+      and ending.from > day {
+    return "Days in {place} won't earn rest breaks from {day_text(ending.from)}."
+  }
+
+  "Days in {place} don't earn rest breaks."
 }
 
 view Dial(percent: Int) {
