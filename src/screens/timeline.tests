@@ -24,3 +24,21 @@ test "the timeline puts each stay and break at its dates" {
     expect tab.texts(css(".months small")) == ["Jan", "Feb", "Mar", "Apr", "May", "Jun", "Jul"]
   })
 }
+
+fn tab_reaches(tab: BrowserTab, selector: Str) -> Bool {
+  for _ in 0..50 {
+    tab.press("tab")
+    if tab.is_focused(css(selector)) { return true }
+  }
+
+  false
+}
+
+test "the keyboard can get at a possible break's dates" {
+  play(() => {
+    tab = midway().ann.open_tab("/")
+    expect tab_reaches(tab, ".bar[aria-label='Possible break, 3–9 May 2027']")
+    scenarios.wait(1s)
+    expect tab.texts(css("[role=tooltip]")) == ["Possible break, 3–9 May 2027"]
+  })
+}
