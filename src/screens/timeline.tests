@@ -1,5 +1,6 @@
 import test_tabs { BrowserTab, css }
 import server/scenarios
+import ../account { signed_in }
 import ../main { play }
 import ./cast { midway }
 
@@ -40,5 +41,21 @@ test "the keyboard can get at a possible break's dates" {
     expect tab_reaches(tab, ".bar[aria-label='Possible break, 3–9 May 2027']")
     scenarios.wait(1s)
     expect tab.texts(css("[role=tooltip]")) == ["Possible break, 3–9 May 2027"]
+  })
+}
+
+test "whatever has a tooltip can take the focus" {
+  play(() => {
+    cast = midway()
+    plan = cast.ann.open_tab("/plan")
+    plan.type("Moving to", "Kabul, Afghanistan")
+    for tab in [
+      cast.ann.open_tab("/"),
+      plan,
+      signed_in("admin").open_tab("/roster/{cast.ann_id}"),
+    ] {
+      expect tab.count(css("[data-tip]")) > 0
+      expect tab.count(css("[data-tip]:not(a, button, [tabindex='0'])")) == 0
+    }
   })
 }
