@@ -75,6 +75,7 @@ view Bar(start: Int, first: Int, end: Int, about: Str, children: view(), ...span
   if @left < @right {
     <span
       role="img"
+      tabindex="0"
       aria-label={about}
       data-tip={about}
       class="bar"
