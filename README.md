@@ -34,7 +34,7 @@ These proofs are about the functions in share/. That the page and the roster pas
 - Nobody makes a request in someone else's name, or alters one. Only its sender can remove one without a decision going in their history.
 - An approval or a refusal answers exactly one request that the person had waiting, with the same change and note, and that request goes. Unasked, an officer can only correct or remove a stay, or cancel a break.
 - A record changes when, and only when, an approval or a correction is added to its history, and then just as that line says, by the rules above.
-- Only another officer adds to someone's history, the line names them, and nobody rewrites it.
+- Only another officer adds to someone's history, the line has their name and the time, and nobody rewrites it.
 - Only an officer sets a location, and none is removed. A new or altered cycle has the name of the officer who set it.
 - Each later change to a location is kept, with what it was before, who made it and when, and nobody rewrites that.
 - Only an officer sets someone else's name.

@@ -168,10 +168,13 @@ pub State is saved_state.Stored {
     proved require kept_history
 
     is_signed = history.all_changes(before.history, (_, _, line) => {
-      inside(line)?.officer_id == tx.user_id
+      inside(line) is some(decision)
+        and decision.officer_id == tx.user_id
+        and decision.made == tx.now
     })
 
-    kept_is_signed = tx.keeps_rule("a decision is saved in the name of whoever made it", is_signed)
+    kept_is_signed =
+      tx.keeps_rule("a decision is saved in the name of whoever made it, with its time", is_signed)
     proved require kept_is_signed
 
     // This lets the next rules pair each line with one request, and with one change to a record.

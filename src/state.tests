@@ -121,8 +121,9 @@ fn put_decision(
   change: Change = arriving,
   verdict: Verdict = :approved,
   id: Str = "2",
+  made: Moment = Moment.epoch(),
 ) {
-  decision = Decision { change, note: "", verdict, reason: "", officer_id, made: Moment.epoch() }
+  decision = Decision { change, note: "", verdict, reason: "", officer_id, made }
   db.history.put((person_id, id), Private(person_id, decision))
 }
 
@@ -154,6 +155,15 @@ test "only another officer adds to a history, in their own name, and nobody rewr
 
 // The rule that stops this edit if Olga, an officer, makes it.
 fn stops_olga(make_edit: fn(edit State)) -> Text { broken_rule("olga", :officer, make_edit) }
+
+test "a decision can't be given another time" {
+  rule = stops_olga(db => {
+    confirm_stay(edit db, "ann", "olga")
+    put_decision(edit db, "ann", "olga", made: Moment.epoch() - 15 * 24h)
+  })
+
+  expect rule.contains("with its time")
+}
 
 test "a decision answers a request that was waiting" {
   // Bo never asked for anything.
