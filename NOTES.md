@@ -11,6 +11,10 @@ Each has the answer that the app goes by today.
 6. **Who confirms an officer's own stays?** Another officer or an admin, so an agency needs at least two such people.
 7. **May an officer change the cycle where they're posted themselves?** Yes, since it applies to everyone there. Each setting shows who made it, and officers can see every change to a location, even one that was undone.
 8. **If a transfer is put off, or a visit is moved or removed, should its days go back to the stay before it?** They don't. They're in no stay and earn nothing until that stay is corrected too, and the preview warns of that.
+9. **Should it take two people to make someone an officer?** It takes one admin. So an admin can invite a second address of their own as an officer, and use it to confirm their own stays and approve their own breaks. Please settle this before a release. The alternatives are to have a second admin agree, or to give admins no record of their own.
+10. **How far may an officer correct a stay unasked?** To any location and any dates, which comes to entering a new one. The person sees it with a reason, and doesn't have to agree.
+11. **Should a transfer carry on after a visit that's already confirmed?** It doesn't. It ends when the visit begins, and the person is then back at their old posting until that stay is corrected or removed.
+12. **How far back may a stay begin?** In 2000. Nothing points out a mistyped year in the past, which can be worth over a hundred breaks once it's confirmed.
 
 ## Rules that must always hold
 1. Each day earns toward a break at one location only. Nobody has two confirmed stays on the same day.
@@ -28,7 +32,7 @@ Each has the answer that the app goes by today.
 |-|-|-|
 | A visitor | The sign-in form | Sign in, or ask for a link to reset their password |
 | Staff | Their own record, and every location's cycle | Report a stay, request a break, ask to correct or remove either, withdraw a request that's waiting, and plan a transfer |
-| A benefits officer | Everyone's records, and the list of accounts | All that staff may. Enter locations and cycles. Decide other people's requests, and correct their records. Invite and disable staff |
+| A benefits officer | Everyone's records, the list of accounts, and who changed a location | All that staff may. Enter locations and cycles. Decide other people's requests, and correct their records. Invite and disable staff |
 | An admin | The same as an officer | All that an officer may, and give out roles |
 
 ## Other rules that you'd notice
@@ -42,7 +46,7 @@ Each has the answer that the app goes by today.
 - If a correction moves a stay into the middle of another, the other resumes afterward, as it does after a visit.
 - A correction that would leave the record just as it is, is refused.
 - A break is paid for on its first day, so one that's approved for later is still part of what's in hand today. Percentages are rounded down.
-- Dates for breaks that aren't requested yet assume that each lasts a week, and is taken as soon as it can be.
+- Dates for breaks that aren't requested yet assume that each lasts a week, and is taken as soon as it can be. The timeline shows at most eight of them.
 - The planner goes by the confirmed record, and sends nothing until the transfer is reported. If a stay is confirmed for later, even a short visit, the move ends there, and the planner says so.
 - An officer can correct or remove someone else's stay, or cancel their break, without being asked. A new stay or break has to come from the person.
 - Disabling someone takes them off the roster and keeps their record. It doesn't end their stay.

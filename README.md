@@ -21,7 +21,7 @@ Open http://127.0.0.1:8081, sign in, add a location, and invite people under Peo
 - The date of the next break is the first day, from today on, on which a week's break would be approved, unless an approved one is under way or comes first. There's no date only if there's no such day. A shorter break may fit sooner.
 - Each date in the planner's comparison and on the timeline is the first such day once the breaks before it are taken.
 - No stay, visit, correction or break puts a day in two stays, or in two breaks.
-- A stay takes the days from its first through its last, or until the next stay if it has no last day. A visit or a corrected stay takes only its own days. No other day moves to another location. A day is only left in no stay if its stay was removed or corrected, or was cut short by a transfer that the person reported with a last day.
+- A new stay takes the days from its first through its last, or until the next stay if it has no last day. A visit or a corrected stay takes only its own days. No other day moves to another location. A day is only left in no stay if its stay was removed or corrected, or was cut short by a transfer that the person reported with a last day.
 - A stay, a visit or a correction is accepted just when NOTES.md's rules for it allow, and touches no break.
 - A break is accepted just when it's at most 30 days long, is clear of the others, and it and each later one would be earned by their first days. Adding or canceling one leaves the stays and the other breaks as they were, and puts nobody in debt on a day when they weren't.
 - Whatever is accepted changes the record. Its preview has just the stays that would go or come, the days that would drop out of every stay, and the breaks that would become unearned.
@@ -30,9 +30,9 @@ Open http://127.0.0.1:8081, sign in, add a location, and invite people under Peo
 These proofs are about the functions in share/. That the page and the roster pass them the right record and date, and show what they return, is only tested.
 
 **Proved, for every mutation**
-- Only an officer changes a record, and never their own. So nobody confirms their own stay or approves their own break.
+- Only an officer changes a record, and never their own. So no account confirms its own stay or approves its own break. Nothing shows that two accounts are two people.
 - Nobody makes a request in someone else's name, or alters one. Only its sender can remove one without a decision going in their history.
-- An approval or a refusal answers exactly one request that the person had waiting, with the same change and note, and that request goes. Unasked, an officer can only correct or remove a stay, or cancel a break.
+- An approval or a refusal answers exactly one request that the person had waiting, with the same change and note, and that request goes. Unasked, an officer can only correct or remove a stay, or cancel a break. A correction may give the stay any location and dates.
 - A record changes when, and only when, an approval or a correction is added to its history, and then just as that line says, by the rules above.
 - Only another officer adds to someone's history, the line has their name and the time, and nobody rewrites it.
 - Only an officer sets a location, and none is removed. A new or altered cycle has the name of the officer who set it.
@@ -59,7 +59,7 @@ That covers the exports that src/privacy.stet lists, and not how long a reply ta
 - Lost replies, stale screens, crashes and restarts.
 - Races. Four are each run with every mix of five head starts, and two of those also in about ten shuffled orders of the server's tasks.
 
-**What no rule stops.** An admin can invite a second address of their own as an officer. An officer can change the cycle where they're posted, though the other officers can see that they did. Any admin can demote or disable another.
+**What no rule stops.** An admin can invite a second address of their own as an officer, and decide their own requests with it. An officer can change the cycle where they're posted, though the other officers can see that they did. Any admin can demote or disable another.
 
 ## Finding your way
 - share/ has the arithmetic and the rules for changing a record, which the server and the page both use. Start at ledger.stet. change_rules.stet says what each change has to do.
