@@ -8,13 +8,32 @@ import ./roles { Role }
 
 // Returns someone whom the admin has invited, and their account's id.
 pub fn invited(name: Str, role: Role = :staff) -> (TestClient, Text) {
-  (admin, since) = (signed_in("admin"), checkpoint())
-  admin.send(Server.people.invite(name, "{name}@example.com", role))
-  anonymous().send(Server.reset.set_password(mailed_code(name, since), "a-password"))
-  (signed_in(name), id_of(admin, name))
+  invited_by(signed_in("admin"), name, role)
 }
 
-fn id_of(staff: TestClient, name: Str) -> Text {
+pub fn invited_by(officer: TestClient, name: Str, role: Role) -> (TestClient, Text) {
+  accept(send_invitation(officer, name, role))
+  (signed_in(name), id_of(officer, name))
+}
+
+// Returns the code that's mailed to them.
+pub fn send_invitation(officer: TestClient, name: Str, role: Role) -> Text {
+  since = checkpoint()
+  officer.send(Server.people.invite(name, "{name}@example.com", role))
+  mailed_code(name, since)
+}
+
+pub fn accept(code: Str) {
+  anonymous().send(Server.reset.set_password(code, "a-password"))
+}
+
+// Restarts the server with settings that add this admin.
+pub fn added_by_settings(name: Str) -> TestClient {
+  start(["ADMIN_EMAIL={name}@example.com", "ADMIN_PASSWORD=a-password"])
+  signed_in(name)
+}
+
+pub fn id_of(staff: TestClient, name: Str) -> Text {
   everyone = staff.send(Server.people.list())
   copy (everyone.first_where(it => it.email == "{name}@example.com") else panic("not listed")).id
 }
