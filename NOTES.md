@@ -11,7 +11,7 @@ Each has the answer that the app goes by today.
 6. **Who confirms an officer's own stays?** Another officer or an admin, so an agency needs at least two such people.
 7. **May an officer change the cycle where they're posted themselves?** Yes, since it applies to everyone there. Each setting shows who made it, and officers can see every change to a location, even one that was undone.
 8. **If a transfer is put off, or a visit is moved or removed, should its days go back to the stay before it?** They don't. They're in no stay and earn nothing until that stay is corrected too, and the preview warns of that.
-9. **Should it take two people to make someone an officer?** It takes one admin. So an admin can invite a second address of their own as an officer, and use it to confirm their own stays and approve their own breaks. Please settle this before a release. The alternatives are to have a second admin agree, or to give admins no record of their own.
+9. **Should it take two people to make someone an officer?** It takes one admin, who becomes their sponsor.
 10. **How far may an officer correct a stay unasked?** To any location and any dates, which comes to entering a new one. The person sees it with a reason, and doesn't have to agree.
 11. **Should a transfer carry on after a visit that's already confirmed?** It doesn't. It ends when the visit begins, and the person is then back at their old posting until that stay is corrected or removed.
 12. **How far back may a stay begin?** In 2000. Nothing points out a mistyped year in the past, which can be worth over a hundred breaks once it's confirmed.
@@ -27,16 +27,21 @@ Each has the answer that the app goes by today.
 8. Nobody makes a request in someone else's name, and a request can't be altered once it's sent. It only goes when its sender withdraws it, or by one decision that's in their history.
 9. Every change to a record goes in its history with who made it, and the history is never rewritten. Each approval there was asked for, and each approval or correction changed the record as it says.
 10. Only an officer enters or changes a location, and a location is never removed. Each setting of a cycle names the officer who made it, and each later change to a location is kept for good.
+11. Nobody decides on or changes the record of someone to whom they owe their role, directly or through others, and no change of roles undoes that.
 
 | Who | May see | May do |
 |-|-|-|
 | A visitor | The sign-in form | Sign in, or ask for a link to reset their password |
 | Staff | Their own record, and every location's cycle | Report a stay, request a break, ask to correct or remove either, withdraw a request that's waiting, and plan a transfer |
-| A benefits officer | Everyone's records, the list of accounts, and who changed a location | All that staff may. Enter locations and cycles. Decide other people's requests, and correct their records. Invite and disable staff |
+| A benefits officer | Everyone's records, the list of accounts, and who changed a location | All that staff may. Enter locations and cycles. Decide the requests and correct the records of anyone but themselves and their sponsors. Invite and disable staff |
 | An admin | The same as an officer | All that an officer may, and give out roles |
 
 ## Other rules that you'd notice
 - Nobody joins by themselves, since where an agency works can be sensitive. An officer invites them.
+- Whoever invites someone as an officer or an admin, or raises their role, becomes their *sponsor*. So do all the sponsors that the giver has at that moment.
+- Sponsors are for good, whatever later happens to anyone's role or account. Lowering a role adds none, and nor does inviting someone as staff or enabling an account.
+- Nobody approves, declines or corrects anything in a sponsor's record, and the Approvals count leaves those requests out. A sponsor may still decide for those they sponsored.
+- An admin whom the settings add starts with no sponsors, and so does every account in older data. Past decisions stand.
 - Nobody can be invited under a name that someone has, even someone who has left, so a namesake needs a middle name or a job title. The admins that the settings add are "Admin", "Admin 2" and so on.
 - The date of your next break is the first day that it could start, which is the day after you finish earning it.
 - Forecasts assume that a stay with no last day goes on. A stay that's confirmed for the future counts in them too.

@@ -10,7 +10,9 @@ An aid agency's staff portal, which works out when someone who moves between pos
 ## Starting it
     ADMIN_EMAIL=you@example.com ADMIN_PASSWORD=choose-a-long-one stet run --watch
 
-Open http://127.0.0.1:8081, sign in, add a location, and invite people under People. `stet run` prints each invitation's link in the terminal, and so does a built server with SMTP=log. Make at least one of them a benefits officer, since nobody decides on their own requests. It also starts with no settings, but then nobody can sign in.
+Open http://127.0.0.1:8081, sign in, add a location, and invite people under People. `stet run` prints each invitation's link in the terminal, and so does a built server with SMTP=log. It also starts with no settings, but then nobody can sign in.
+
+**The first admin needs a second one to decide their requests.** Nobody decides for themselves or for a *sponsor*, which is anyone to whom they owe their role, and everyone whom the first admin appoints owes it to them. So restart the server with another person's address in ADMIN_EMAIL, and a password for them in ADMIN_PASSWORD, which they then change. That adds an admin who has no sponsors, and keeps the first. The address mustn't have an account yet. The new admin can decide the first one's requests, and so can an officer whom the new admin invites.
 
 `stet test` runs the tests, and `stet prove` the proofs. The tests and `stet run --watch` need Node 22.15 or later.
 
@@ -31,6 +33,8 @@ These proofs are about the functions in share/. That the page and the roster pas
 
 **Proved, for every mutation**
 - Only an officer changes a record, and never their own. So no account confirms its own stay or approves its own break. Nothing shows that two accounts are two people.
+- Nobody approves, declines or corrects anything in the record of one of their sponsors.
+- No sponsor is ever removed. When someone gains sponsors, they gain just the giver and all that the giver then has.
 - Nobody makes a request in someone else's name, or alters one. Only its sender can remove one without a decision going in their history.
 - An approval or a refusal answers exactly one request that the person had waiting, with the same change and note, and that request goes. Unasked, an officer can only correct or remove a stay, or cancel a break. A correction may give the stay any location and dates.
 - A record changes when, and only when, an approval or a correction is added to its history, and then just as that line says, by the rules above.
@@ -40,6 +44,8 @@ These proofs are about the functions in share/. That the page and the roster pas
 - Only an officer sets someone else's name.
 
 These are checked on every save too. They cover this build's changes, and not rows from a backup or an earlier release, and they trust Stet's store and its sign-in. They say what can't be saved, so that a valid request or decision goes through is only tested.
+
+One function sets every role, apart from that of an admin whom the settings add. It's proved to add those sponsors just when the role is above the old one that it's given. That invitations and promotions give it the right old role is only tested.
 
 **Proved, about what staff can learn**
 - The one function through which queries can open a saved record, request or decision opens it only for its owner or an officer.
@@ -55,11 +61,18 @@ That covers the exports that src/privacy.stet lists, and not how long a reply ta
 **Only tested**
 - The statement, the roster, the reason that's given for a refusal, the limits on requests, and all that the page shows. The sums are compared with a day-by-day model on generated records, and the screens with figures worked out by hand.
 - That the server accepts what it should, by comparing it with a plain model on generated runs of requests and decisions.
+- Who may decide for whom, and the Approvals count, by comparing them with a model on generated runs of invitations and changes of role.
 - Roles, invitations, and that someone who is disabled or demoted loses their access.
 - Lost replies, stale screens, crashes and restarts.
 - Races. Four are each run with every mix of five head starts, and two of those also in about ten shuffled orders of the server's tasks.
 
-**What no rule stops.** An admin can invite a second address of their own as an officer, and decide their own requests with it. An officer can change the cycle where they're posted, though the other officers can see that they did. Any admin can demote or disable another.
+**What no rule stops.** The app can't know who holds an address, and the rule about sponsors only goes by who gave each role.
+- An officer can invite a staff account that's secretly their own, and decide its requests. If an admin who doesn't owe them a role then promotes that account, it can decide theirs.
+- Whoever controls the server's settings can add a second admin that's their own.
+- Two people who don't owe each other a role can do each other favors, such as appointing each other's second addresses.
+- Accounts in older data start with no sponsors, so an officer who was appointed back then can still decide for the admin who appointed them.
+- An officer can change the cycle where they're posted, though the other officers can see that they did.
+- Any admin can demote or disable another. By demoting someone and raising them again, an admin becomes their sponsor for good.
 
 ## Finding your way
 - share/ has the arithmetic and the rules for changing a record, which the server and the page both use. Start at ledger.stet. change_rules.stet says what each change has to do.

@@ -4,6 +4,7 @@ import calls
 import server/backend { Tx, User }
 import server/private_rows { Private }
 import ../share/record { Record }
+import ../share/sponsors { role_is_owed }
 import ./roles { Role }
 import ./state { Decision, Request, State, held }
 
@@ -51,13 +52,18 @@ pub fn history(db: State, user: User, person_id: Str) -> List<(Text, Decision)> 
   newest_first.to_list().map(((key, stored)) => (key.1, open(user, stored)))
 }
 
-pub fn may_decide(user_id: Str, rank: Int, person_id: Str) -> Bool {
-  rank >= Role.officer.rank() and person_id != user_id
+pub fn may_decide(db: State, user_id: Str, rank: Int, person_id: Str) -> Bool {
+  rank >= Role.officer.rank() and person_id != user_id and not owes_role(db, user_id, person_id)
+}
+
+pub fn owes_role(db: State, user_id: Str, person_id: Str) -> Bool {
+  person_id != user_id and db.sponsors_of(user_id).has(person_id)
 }
 
 // This goes by `tx`, as State's rules do, so that they can be proved.
-pub fn check_may_decide(tx: Tx, person_id: Str) {
-  if not may_decide(tx.user_id, tx.role, person_id) {
+pub fn check_may_decide(db: State, tx: Tx, person_id: Str) {
+  if owes_role(db, tx.user_id, person_id) { fail calls.forbidden(role_is_owed) }
+  if not may_decide(db, tx.user_id, tx.role, person_id) {
     fail calls.forbidden("Another officer has to decide on your own stays and breaks.")
   }
 }
@@ -67,12 +73,17 @@ pub fn request_to_decide(db: State, user: User, tx: Tx, person_id: Str, id: Str)
     identical(held(db.requests.row((person_id, id))), some(result))
   }
 
-  check_may_decide(tx, person_id)
+  check_may_decide(db, tx, person_id)
   stored = db.requests.get((person_id, id))
     else fail calls.not_found("That request has already been decided or withdrawn.")
   open(user, stored)
 }
 
 pub fn count_to_decide(db: State, user: User) -> Int {
-  if is_officer(user) { db.requests.size() - db.requests.count_under(user.id) } else { 0 }
+  if not is_officer(user) { return 0 }
+  var barred = db.sponsors_of(user.id)
+  barred.add(user.id)
+  var count: Int = db.requests.size()
+  for id in barred { count -= db.requests.count_under(id) }
+  count
 }

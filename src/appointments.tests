@@ -3,8 +3,7 @@
 import calls { Seen }
 import server/scenarios { kill, start }
 import ../share/effect { Effect }
-import ../share/record { Stay }
-import ../share/samples { day }
+import ../share/samples { stay }
 import ./account { signed_in }
 import ./decisions { add_posts, approval_by }
 import ./main { play }
@@ -112,8 +111,8 @@ fn Agency.may_decide(self, officer: Account, person: Account) -> Bool {
 // Has the officer confirm one day's stay and then remove it, and decline another.
 fn try_each_decision(officer: Account, person: Account, juba: Str, is_allowed: Bool) {
   (decider, asker) = (signed_in(officer.name), signed_in(person.name))
-  stays = [day("01-01"), day("01-02")].map(first => Stay { location_id: juba, first, last: first })
-  ids = stays.map(stay => ask(asker, :add_stay(stay)))
+  stays = [stay(juba, "01-01", "01-01"), stay(juba, "01-02", "01-02")]
+  ids = stays.map(it => ask(asker, :add_stay(it)))
   effect = Seen.of(Effect { removed: [stays[0]], vacated: [stays[0]] })
   for deciding in [
     approval_by(decider, ids[0]),
@@ -133,10 +132,21 @@ fn compare_with_model(steps: [Step]) {
   first = Account { name: "admin", id: id_of(signed_in("admin"), "admin"), role: :admin }
   var agency = Agency { accounts: [first] }
   for step in steps { agency.take_step(step) }
-  for officer in agency.active().filter(it => it.role is not :staff) {
-    for person in agency.active() {
+  everyone = agency.active()
+  for officer in everyone.filter(it => it.role is not :staff) {
+    for person in everyone {
       try_each_decision(officer, person, juba, agency.may_decide(officer, person))
     }
+  }
+
+  for person in everyone {
+    _ = ask(signed_in(person.name), :add_stay(stay(juba, "02-01")))
+  }
+
+  for person in everyone {
+    client = signed_in(person.name)
+    expect client.send(Server.account.me()).to_decide
+      == everyone.count(other => agency.may_decide(person, other))
   }
 }
 

@@ -36,7 +36,7 @@ export query queue(officer: Staff, db: State) -> List<Applicant> {
       name: access.name(db, user, id),
       record: access.record(db, user, id),
       waiting: records.waiting_of(db, user, id),
-      may_decide: access.may_decide(user.id, user.role, id),
+      may_decide: access.may_decide(db, user.id, user.role, id),
     })
   }
 
@@ -76,7 +76,7 @@ export mutation correct(
   seen: Seen<Effect>,
   reason: Reason,
 ) {
-  access.check_may_decide(tx, person_id)
+  access.check_may_decide(db, tx, person_id)
   if change is :add_stay(_) | :add_visit(_) | :add_break(_) {
     fail calls.forbidden("A new stay or break has to come from the person themselves.")
   }

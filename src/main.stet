@@ -10,6 +10,7 @@ import server/compression
 import server/config
 import server/earlier_pages
 import server/http
+import server/members
 import server/private_rows
 import server/saved_state
 import ./access
@@ -21,6 +22,9 @@ import ./state { database }
 // Nothing else can look inside a saved record, request or decision. This doesn't cover a copy of
 // one.
 claim never uses private_rows.read_as except [access.open, state.State.rules]
+
+// So no route can raise a role without recording who it's owed to.
+claim never uses members.set_role except [people.give_role]
 
 fn main() {
   system.private_file_modes()  // so that this machine's other users can't read what it saves

@@ -4,6 +4,7 @@
 //
 // Nothing here sets a password or an address, since whoever can do that can sign in as anyone, and
 // read what's private to them. People choose their own passwords, by a link that's mailed to them.
+import calls
 import server/backend { After, Staff, Tx }
 import server/members
 import server/password_reset
@@ -77,7 +78,9 @@ Invitation is backend.Change {
   fn save(self, officer: Staff, edit db: State, edit tx: Tx) {
     if @role is not :staff { roles.check_at_least(officer.role, :admin) }
     member = password_reset.invite(edit tx, @email, members.as_staff(officer), database)
-    members.set_role(edit tx, member.id, @role.rank(), members.as_staff(officer), database)
+
+    // Inviting someone again as an officer counts too, whatever they were invited as before.
+    give_role(officer, edit db, edit tx, member.id, @role, Role.staff.rank())
     db.names.put(member.id, @name)
   }
 }
@@ -88,9 +91,31 @@ export mutation withdraw(officer: Staff, edit db: State, edit tx: Tx, id: Text) 
   db.names.remove(id)
 }
 
-export mutation set_role(officer: Staff, edit _db: State, edit tx: Tx, id: Text, role: Role) {
+export mutation set_role(officer: Staff, edit db: State, edit tx: Tx, id: Text, role: Role) {
   roles.check_at_least(officer.role, :admin)
+  member = tx.members.get(id) else fail calls.not_found()
+  give_role(officer, edit db, edit tx, id, role, member.role)
+}
+
+// Nothing else sets a role, as a claim in main.stet checks.
+pub fn give_role(officer: Staff, edit db: State, edit tx: Tx, id: Str, role: Role, old_rank: Int) {
+  claim if succeeds and role.rank() > old_rank {
+    db.sponsors.differs_only_at(old db.sponsors, id) and every other: Text {
+      db.sponsors_of(id).has(other)
+        == (other == tx.user_id
+          or (old db).sponsors_of(id).has(other)
+          or (old db).sponsors_of(tx.user_id).has(other))
+    }
+  }
+
+  claim if role.rank() <= old_rank { identical(db.sponsors, old db.sponsors) }
+
   members.set_role(edit tx, id, role.rank(), members.as_staff(officer), database)
+  if role.rank() <= old_rank { return }
+  var sponsors = db.sponsors_of(id)
+  sponsors.add(tx.user_id)
+  for sponsor in db.sponsors_of(tx.user_id) { sponsors.add(sponsor) }
+  db.sponsors.put(id, sponsors)
 }
 
 // For someone who has left. They're signed out and can't sign in, and their rows stay.

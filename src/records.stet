@@ -39,7 +39,7 @@ export query of(officer: Staff, db: State, person_id: Text) -> PersonFile {
 fn file_of(db: State, user: User, person_id: Str) -> PersonFile {
   PersonFile {
     name: access.name(db, user, person_id),
-    may_correct: access.may_decide(user.id, user.role, person_id),
+    may_correct: access.may_decide(db, user.id, user.role, person_id),
     record: access.record(db, user, person_id),
     waiting: waiting_of(db, user, person_id),
     history: history_of(db, user, person_id),

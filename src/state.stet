@@ -45,6 +45,9 @@ pub type State {
   pub records: store.Table<Text, Private<Record>> = store.Table(),
   pub requests: store.Table<(Text, Text), Private<Request>> = store.Table(),
   pub history: store.Table<(Text, Text), Private<Decision>> = store.Table(),
+
+  // By user id, the ids of those to whom they owe a role, whether or not they still have it.
+  pub sponsors: store.Table<Text, Set<Text>> = store.Table(),
 }
 
 pub State is store.Tables
@@ -52,6 +55,9 @@ pub State is store.Tables
 pub fn State.ledger_for(self, take record: Record) -> Ledger {
   Ledger { record, locations: Frozen.of(Map.of(@locations.all().to_list(), row => row)) }
 }
+
+// This has the person too, if someone whom they sponsored has since raised their role.
+pub fn State.sponsors_of(self, person_id: Str) -> Set<Text> { @sponsors.get(person_id) else Set() }
 
 // Whether someone else goes by this name, or by one that differs only in case or outer spaces.
 pub fn State.is_name_taken(self, member_id: Str, name: Str) -> Bool {
@@ -79,7 +85,7 @@ pub State is saved_state.Stored {
   // This runs after every change, whichever mutation, job or sign-up made it. If a rule is broken,
   // nothing is saved. state.tests breaks each one on purpose.
   fn rules(before: State, after: State, edit tx: saved_state.Tx) {
-    State { names, locations, revisions, records, requests, history } = after
+    State { names, locations, revisions, records, requests, history, sponsors } = after
     is_officer = tx.role >= Role.officer.rank()
 
     only_own_name = names.all_changes(before.names, (member_id, _, _) => member_id == tx.user_id)
@@ -166,6 +172,30 @@ pub State is saved_state.Stored {
       is_only_added_to,
     )
     proved require kept_history
+
+    are_kept = sponsors.all_changes(before.sponsors, (id, _, _) => {
+      before.sponsors_of(id).all(sponsor => after.sponsors_of(id).has(sponsor))
+    })
+
+    kept_sponsors = tx.keeps_rule("a sponsor is for good", are_kept)
+    proved require kept_sponsors
+
+    own_sponsors = before.sponsors_of(tx.user_id)
+    are_passed_on = sponsors.all_changes(before.sponsors, (id, _, _) => {
+      (was, now) = (before.sponsors_of(id), after.sponsors_of(id))
+      now.has(tx.user_id)
+        and own_sponsors.all(sponsor => now.has(sponsor))
+        and now.all(it => was.has(it) or it == tx.user_id or own_sponsors.has(it))
+    })
+
+    kept_passing_on =
+      tx.keeps_rule("someone's new sponsors are the giver and all of the giver's", are_passed_on)
+    proved require kept_passing_on
+
+    owes_nothing = records.all_changes(before.records, (id, _, _) => not own_sponsors.has(id))
+      and history.all_changes(before.history, (key, _, _) => not own_sponsors.has(key.0))
+    kept_apart = tx.keeps_rule("nobody decides on or changes a sponsor's record", owes_nothing)
+    proved require kept_apart
 
     is_signed = history.all_changes(before.history, (_, _, line) => {
       inside(line) is some(decision)

@@ -14,7 +14,7 @@ fn request_by(person_id: Str, note: Note = "", change: Change = arriving) -> Pri
 }
 
 // Ann has reported a stay. Cy has had one confirmed, and has asked for a break that's earned and
-// for one that's a day too soon.
+// for one that's a day too soon. Pat owes her role to both of them, and Quin owes his to Olga.
 fn sample_state() -> State {
   var sample = State {}
   sample.names.insert("olga", "Olga")
@@ -22,6 +22,8 @@ fn sample_state() -> State {
   sample.locations.insert("juba", juba)
   sample.revisions.insert(("juba", "1"), omars_revision(juba))
   sample.requests.insert(("ann", "1"), request_by("ann"))
+  sample.sponsors.insert("pat", Set.of<Text>(["ann", "cy"]))
+  sample.sponsors.insert("quin", Set.of<Text>(["olga"]))
   put_record(edit sample, "cy")
   put_decision(edit sample, "cy", "omar", id: "1")
   for first in ["02-12", "02-11"] {
@@ -288,6 +290,41 @@ test "no change can save a break that isn't earned" {
   })
 
   expect if is_earned { rule == "" } else { rule.contains("history says") }
+}
+
+test "nobody decides on or changes a sponsor's record" {
+  (officer, is_stopped) = each(("pat", true), ("quin", false))
+  verdict = each(Verdict.all)
+  rule = broken_rule(officer, :admin, db => match verdict {
+    :approved => confirm_stay(edit db, "ann", officer)
+    :declined => {
+      db.requests.remove(("ann", "1"))
+      put_decision(edit db, "ann", officer, verdict: :declined)
+    }
+    :corrected => {
+      db.records.put("cy", Private("cy", Record {}))
+      put_decision(edit db, "cy", officer, change: leaving, verdict: :corrected)
+    }
+  })
+
+  expect if is_stopped { rule.contains("a sponsor's record") } else { rule == "" }
+}
+
+// The rule that stops Pat from leaving Quin with these sponsors.
+fn stops_pat(sponsors: [Text]) -> Text {
+  broken_rule("pat", :admin, db => db.sponsors.put("quin", Set.of(sponsors)))
+}
+
+test "a sponsor is for good" {
+  expect stops_pat(["olga", "pat", "ann", "cy"]) == ""
+  expect stops_pat(["pat", "ann", "cy"]).contains("for good")
+  expect broken_rule("olga", :admin, db => db.sponsors.remove("quin")).contains("for good")
+}
+
+test "someone's new sponsors are the giver and all of the giver's" {
+  expect stops_pat(["olga", "ann", "cy"]).contains("the giver")
+  expect stops_pat(["olga", "pat", "ann"]).contains("the giver")
+  expect stops_pat(["olga", "pat", "ann", "cy", "omar"]).contains("the giver")
 }
 
 test "a request is made in one's own name, and never altered" {
