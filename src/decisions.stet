@@ -13,13 +13,14 @@ import ./state { Decision, Note, Request, State, Verdict, held, leads_to }
 pub type Reason = Text
   where not it.is_blank() and it.char_count() <= 500, "Give a reason, in up to 500 characters."
 
-// Someone who has requests waiting.
+// Someone who has requests waiting. `is_sponsor` is whether the reader owes them their role.
 pub data Applicant {
   key id: Text,
   name: Text,
   record: Record,
   waiting: List<Waiting>,
   may_decide: Bool,
+  is_sponsor: Bool,
 }
 
 // A request, and what the officer was shown that it would do. A request can't be altered, but its
@@ -37,6 +38,7 @@ export query queue(officer: Staff, db: State) -> List<Applicant> {
       record: access.record(db, user, id),
       waiting: records.waiting_of(db, user, id),
       may_decide: access.may_decide(db, user.id, user.role, id),
+      is_sponsor: access.owes_role(db, user.id, id),
     })
   }
 

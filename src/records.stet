@@ -21,10 +21,12 @@ pub data Decided {
   made: Moment,
 }
 
-// `history` is newest first. `may_correct` is whether the reader can change the record unasked.
+// `history` is newest first. `may_correct` is whether the reader can change the record unasked,
+// and `is_sponsor` is whether they owe this person their role.
 pub data PersonFile {
   name: Text,
   may_correct: Bool,
+  is_sponsor: Bool,
   record: Record,
   waiting: List<Waiting>,
   history: List<Decided>,
@@ -40,6 +42,7 @@ fn file_of(db: State, user: User, person_id: Str) -> PersonFile {
   PersonFile {
     name: access.name(db, user, person_id),
     may_correct: access.may_decide(db, user.id, user.role, person_id),
+    is_sponsor: access.owes_role(db, user.id, person_id),
     record: access.record(db, user, person_id),
     waiting: waiting_of(db, user, person_id),
     history: history_of(db, user, person_id),

@@ -7,6 +7,7 @@ import widgets/toasts
 import ../../share/effect { Effect }
 import ../../share/ledger { Ledger }
 import ../../share/location { Locations }
+import ../../share/sponsors { role_is_owed }
 import ../../src/decisions { Applicant, Proposal }
 import ../../src/locations
 import ../../src/records { Waiting }
@@ -100,6 +101,8 @@ view RequestRow(applicant: Applicant, request: Waiting, ledger: Ledger) {
           {@verb}
         </button>
       </div>
+    } else if applicant.is_sponsor {
+      <p class="muted verdict">{role_is_owed}</p>
     } else {
       <p class="muted verdict">"Another officer has to decide on this one."</p>
     }

@@ -1,6 +1,7 @@
 // One person's file, as an officer sees it.
 import icons { Icon }
 import ../../share/ledger { Ledger }
+import ../../share/sponsors { role_is_owed }
 import ../../src/locations
 import ../../src/records
 import ./amend_form { AmendForm, Amendment }
@@ -24,6 +25,7 @@ view PersonScreen(id: Text) at "/roster/{id}" in Shell {
   </header>
   <div class="stack dashboard">
     <Outlook ledger={@ledger}></Outlook>
+    if @file.is_sponsor { <p class="alert">{role_is_owed}</p> }
     if not @file.waiting.is_empty() {
       <p class="alert">
         <a href="/approvals">
