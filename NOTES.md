@@ -41,6 +41,7 @@ Each has the answer that the app goes by today.
 - Whoever invites someone as an officer or an admin, or raises their role, becomes their *sponsor*. So do all the sponsors that the giver has at that moment.
 - Sponsors are for good, whatever later happens to anyone's role or account. Lowering a role adds none, and nor does inviting someone as staff or enabling an account.
 - Nobody approves, declines or corrects anything in a sponsor's record. They still see it, in Approvals and in that person's file, without the buttons and with the reason: "You owe your role to this person, so another officer has to decide." The Approvals count leaves those requests out. A sponsor may still decide for those they sponsored.
+- Someone whose requests no active officer or admin may decide can still send them. Beside those that are waiting, on their own page and in Approvals, they read "Nobody can decide your requests yet." The People screen tells them what it would take. An account that's disabled, or only invited, isn't active.
 - An admin whom the settings add starts with no sponsors, and so does every account in older data. Past decisions stand.
 - Nobody can be invited under a name that someone has, even someone who has left, so a namesake needs a middle name or a job title. The admins that the settings add are "Admin", "Admin 2" and so on.
 - The date of your next break is the first day that it could start, which is the day after you finish earning it.

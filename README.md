@@ -61,7 +61,7 @@ That covers the exports that src/privacy.stet lists, and not how long a reply ta
 **Only tested**
 - The statement, the roster, the reason that's given for a refusal, the limits on requests, and all that the page shows. The sums are compared with a day-by-day model on generated records, and the screens with figures worked out by hand.
 - That the server accepts what it should, by comparing it with a plain model on generated runs of requests and decisions.
-- Who may decide for whom, and the Approvals count, by comparing them with a model on generated runs of invitations and changes of role.
+- Who may decide for whom, the Approvals count, and whether anyone can decide your requests, by comparing them with a model on generated runs of invitations and changes of role.
 - Roles, invitations, and that someone who is disabled or demoted loses their access.
 - Lost replies, stale screens, crashes and restarts.
 - Races. Four are each run with every mix of five head starts, and two of those also in about ten shuffled orders of the server's tasks.

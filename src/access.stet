@@ -2,6 +2,7 @@
 // don't test the user themselves.
 import calls
 import server/backend { Tx, User }
+import server/members { Member }
 import server/private_rows { Private }
 import ../share/record { Record }
 import ../share/sponsors { role_is_owed }
@@ -58,6 +59,13 @@ pub fn may_decide(db: State, user_id: Str, rank: Int, person_id: Str) -> Bool {
 
 pub fn owes_role(db: State, user_id: Str, person_id: Str) -> Bool {
   person_id != user_id and db.sponsors_of(user_id).has(person_id)
+}
+
+// Whether any active account may decide this person's requests.
+pub fn has_decider(db: State, accounts: [Member], person_id: Str) -> Bool {
+  accounts.any(
+    it => not it.disabled and not it.invited and may_decide(db, it.id, it.role, person_id)
+  )
 }
 
 // This goes by `tx`, as State's rules do, so that they can be proved.

@@ -147,6 +147,8 @@ fn compare_with_model(steps: [Step]) {
     client = signed_in(person.name)
     expect client.send(Server.account.me()).to_decide
       == everyone.count(other => agency.may_decide(person, other))
+    expect client.send(Server.requests.has_decider())
+      == everyone.any(other => agency.may_decide(other, person))
   }
 }
 

@@ -3,9 +3,11 @@
 //
 // Add one for each new export that reads State and doesn't take `Staff`.
 import server/backend { Tx, User }
+import server/members { Member }
 import server/private_rows { Private }
 import ../share/change { Change }
 import ../share/record { Record }
+import ./access
 import ./account
 import ./locations
 import ./records
@@ -69,6 +71,21 @@ pub fn locations_keep_secrets(
   set_secret(edit db, person_id, secret)
   after = (outcome(() => locations.all(user, db)), outcome(() => locations.one(user, db, id)))
   proof_only(identical(before, after))
+}
+
+// requests.has_decider reads the store for itself, so this is about the function that it calls.
+pub fn has_decider_keeps_secrets(
+  edit db: State,
+  accounts: [Member],
+  user: User,
+  person_id: Str,
+  secret: Secret,
+) -> ProofOnly<Bool> fails nothing {
+  claim result
+
+  before = access.has_decider(db, accounts, user.id)
+  set_secret(edit db, person_id, secret)
+  proof_only(before == access.has_decider(db, accounts, user.id))
 }
 
 pub fn withdraw_keeps_secrets(

@@ -5,8 +5,9 @@ import time
 import server/backend { Tx, User }
 import server/private_rows { Private }
 import ../share/change { Change, all_applied }
+import ./access
 import ./records
-import ./state { Request, State }
+import ./state { database, Request, State }
 
 pub type Note = state.Note
 
@@ -39,6 +40,11 @@ export mutation withdraw(user: User, edit db: State, id: Text) {
   }
 
   db.requests.remove((user.id, id))
+}
+
+// Whether anyone could decide the caller's requests. Only a query with no `db` can read accounts.
+export query has_decider(user: User) -> Bool {
+  access.has_decider(database.state(), database.members().list().items, user.id)
 }
 
 pub fn check_not_far_ahead(change: Change, now: Moment) {

@@ -14,7 +14,7 @@ import ../../src/records { Waiting }
 import ./consequences { Consequences }
 import ./layout { Field, FormButtons, FormDialog, Shell }
 import ./today
-import ./waiting_card { ChangeSummary }
+import ./waiting_card { ChangeSummary, NoDecider }
 import ./wording { summary_of }
 
 view ApprovalsScreen() at "/approvals" in Shell {
@@ -51,6 +51,8 @@ view ApplicantCard(applicant: Applicant, locations: Locations) {
         <p>"{@place else "No current stay"} · {@percent}% of a break in hand"</p>
       </hgroup>
     </div>
+    // If neither is true, these are the officer's own requests.
+    if not applicant.may_decide and not applicant.is_sponsor { <NoDecider/> }
     <ul class="list">
       for request in applicant.waiting {
         <RequestRow applicant={applicant} request={request} ledger={@ledger}/>

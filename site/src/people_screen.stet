@@ -8,6 +8,7 @@ import widgets/menus
 import widgets/toasts
 import ../../src/account
 import ../../src/people { Person }
+import ../../src/requests
 import ../../src/roles { Role }
 import ./layout { Field, FormButtons, FormDialog, Shell }
 
@@ -42,6 +43,7 @@ fn AccountRow.new(person: Person) -> AccountRow {
 view PeopleScreen() at "/people" in Shell {
   live everyone = await Server.people.list()
   live me = await Server.account.me()
+  live has_decider = await Server.requests.has_decider()
   live rows = @everyone.map(person => AccountRow(person))
   live columns = [
     data_table.column("name", "Name"),
@@ -60,9 +62,9 @@ view PeopleScreen() at "/people" in Shell {
       <Icon name={icons.plus}/>"Invite someone"
     </button>
   </header>
-  if @everyone.count(it => it.role is not :staff and not it.is_disabled) < 2 {
+  if not @has_decider {
     <p class="alert">
-      "Nobody can decide on their own stays or breaks, so yours will need a second officer."
+      "Nobody can decide on your stays or breaks yet. That takes another active officer or admin who doesn't owe their role to you, so it can't be someone you appoint. Whoever runs the server can add an admin in its settings."
     </p>
   }
   <DataTable table={@table} label="People">

@@ -11,11 +11,21 @@ import ./wording { dates_of, icon_of, summary_of, title_of }
 pub view WaitingCard(waiting: List<Waiting>, ledger: Ledger, next_break: Str) {
   <section class="card stack waiting" aria-label="Waiting for an officer">
     <h2>"Waiting for an officer"</h2>
+    <NoDecider/>
     <ul class="list">
       for request in waiting { <WaitingRow request={request} ledger={ledger}/> }
     </ul>
     <p class="muted if-approved">"Next break if approved: " <strong>{next_break}</strong></p>
   </section>
+}
+
+// Goes beside the reader's own waiting requests.
+pub view NoDecider() {
+  live has_decider = Server.requests.has_decider()
+
+  if @has_decider == false {
+    <p class="alert warning">"Nobody can decide your requests yet."</p>
+  }
 }
 
 view WaitingRow(request: Waiting, ledger: Ledger) {

@@ -1,10 +1,10 @@
 import test_tabs { css }
-import server/scenarios
+import server/scenarios { becomes_true }
 import /share/samples { span, stay }
 import ../account { signed_in }
 import ../decisions { approval_by }
 import ../main { play }
-import ../people { added_by_settings, id_of, invited }
+import ../people { accept, added_by_settings, id_of, invited, send_invitation }
 import ../requests { ask }
 import ../sponsors { owed }
 import ./cast { newcomer }
@@ -56,5 +56,49 @@ test "two admins who owe each other their roles are each told so, and only of th
     expect bo.open_tab("/approvals").texts(css("p.verdict")) == [owed, own]
     expect not admin.open_tab("/roster/{admin_id}").is_visible(owed)
     expect admin.open_tab("/roster/{bo_id}").is_visible(owed)
+  })
+}
+
+const notice = "Nobody can decide your requests yet."
+
+test "the first admin is told that nobody can decide, until the settings add a second" {
+  play(() => {
+    (cast, admin, (olga, _)) = (newcomer(), signed_in("admin"), invited("olga", :officer))
+    tab = admin.open_tab(each("/", "/approvals"))
+    _ = ask(cast.ann, :add_stay(stay(cast.juba, "02-01")))
+    tab.reload()
+    expect not tab.is_visible(notice)  // None of their own is waiting.
+
+    id = ask(admin, :add_stay(stay(cast.juba, "02-01")))
+    expect becomes_true(5s, () => tab.is_visible(notice))
+    for other in [cast.ann.open_tab("/"), olga.open_tab("/approvals")] {
+      expect not other.is_visible(notice)
+    }
+
+    second = added_by_settings("second")
+    expect becomes_true(1m, () => not tab.is_visible(notice))
+    expect tab.has_text(css("main"), "Stay in Juba")
+    second.send(approval_by(second, id))
+  })
+}
+
+test "the notice and the People screen's advice only count accounts that are active" {
+  play(() => {
+    (cast, admin, _) = (newcomer(), signed_in("admin"), invited("olga", :officer))
+    _ = ask(admin, :add_stay(stay(cast.juba, "02-01")))
+    advice = "Nobody can decide on your stays or breaks yet. That takes another active officer or admin who doesn't owe their role to you, so it can't be someone you appoint. Whoever runs the server can add an admin in its settings."
+    (address, said) = each(("/", notice), ("/people", advice))
+    tab = admin.open_tab(address)
+    expect tab.is_visible(said)
+
+    second = added_by_settings("second")
+    code = send_invitation(second, "pat", :officer)
+    expect becomes_true(1m, () => not tab.is_visible(said))
+    admin.send(Server.people.set_disabled(id_of(admin, "second"), true))
+    expect becomes_true(5s, () => tab.is_visible(said))
+    accept(code)
+    expect becomes_true(5s, () => not tab.is_visible(said))
+    admin.send(Server.people.set_role(id_of(admin, "pat"), :staff))
+    expect becomes_true(5s, () => tab.is_visible(said))
   })
 }
