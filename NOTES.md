@@ -40,6 +40,7 @@ Each has the answer that the app goes by today.
 - Nobody joins by themselves, since where an agency works can be sensitive. An officer invites them.
 - Whoever invites someone as an officer or an admin, or raises their role, becomes their *sponsor*. So do all the sponsors that the giver has at that moment.
 - Sponsors are for good, whatever later happens to anyone's role or account. Lowering a role adds none, and nor does inviting someone as staff or enabling an account.
+- Inviting someone again as an officer or an admin counts as inviting them, even if they were first invited to a higher role. Withdrawing an invitation removes the account, so a later one for that address starts afresh.
 - Nobody approves, declines or corrects anything in a sponsor's record. They still see it, in Approvals and in that person's file, without the buttons and with the reason: "You owe your role to this person, so another officer has to decide." The Approvals count leaves those requests out. A sponsor may still decide for those they sponsored.
 - Someone whose requests no active officer or admin may decide can still send them. Beside those that are waiting, on their own page and in Approvals, they read "Nobody can decide your requests yet." The People screen tells them what it would take. An account that's disabled, or only invited, isn't active.
 - An admin whom the settings add starts with no sponsors, and so does every account in older data. Past decisions stand.

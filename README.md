@@ -64,7 +64,7 @@ That covers the exports that src/privacy.stet lists, and not how long a reply ta
 - Who may decide for whom, the Approvals count, and whether anyone can decide your requests, by comparing them with a model on generated runs of invitations and changes of role.
 - Roles, invitations, and that someone who is disabled or demoted loses their access.
 - Lost replies, stale screens, crashes and restarts.
-- Races. Four are each run with every mix of five head starts, and two of those also in about ten shuffled orders of the server's tasks.
+- Races. Five are each run with every mix of five head starts, and two of those also in about ten shuffled orders of the server's tasks.
 
 **What no rule stops.** The app can't know who holds an address, and the rule about sponsors only goes by who gave each role.
 - An officer can invite a staff account that's secretly their own, and decide its requests. If an admin who doesn't owe them a role then promotes that account, it can decide theirs.

@@ -11,7 +11,7 @@ import ./account { joined, signed_in }
 import ./decisions { add_posts, approval_by, grant }
 import ./locations
 import ./main { play }
-import ./people { invited }
+import ./people { added_by_settings, id_of, invited }
 import ./records
 import ./requests { ask }
 
@@ -133,5 +133,33 @@ test "whenever someone reports a stay from two devices, it waits once" {
       expect waiting.size == 1
       devices[0].send(Server.requests.withdraw(waiting[0].id))
     }
+  })
+}
+
+test "whenever two admins give one person a role, each who raised it is a sponsor" {
+  set_time_limit(2m)
+  play(() => {
+    admins = [signed_in("admin"), added_by_settings("second")]
+    admin_ids = ["admin", "second"].map(name => id_of(admins[0], name))
+    var outcomes = Set<Bool>()
+    for round, delays in timings(2) {
+      (person, id) = invited("person{round}")
+      sent = [Server.people.set_role(id, :officer), Server.people.set_role(id, :admin)]
+      set_disk_fault(:slow(20ms))
+      _ = tasks.map_index(2, i => {
+        wait(delays[i])
+        admins[i].post_call(sent[i])
+      })
+
+      set_disk_fault(:ok)
+
+      // If they've ended up as an officer, the first admin came last, and only lowered their role.
+      is_admin = person.send(Server.account.me()).is_admin
+      outcomes.add(is_admin)
+      expect admin_ids.map(it => person.send(Server.records.of(it)).may_correct)
+        == [not is_admin, false]
+    }
+
+    expect outcomes.size == 2
   })
 }

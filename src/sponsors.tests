@@ -1,6 +1,6 @@
 // Nobody decides for someone to whom they owe their role.
 import calls { Seen }
-import server/scenarios { TestClient, kill, start }
+import server/scenarios { TestClient, kill, start, wait }
 import ../share/effect { Effect }
 import ../share/record { Stay }
 import ../share/samples { day, stay }
@@ -106,5 +106,28 @@ test "raising a role makes a sponsor, but lowering one or inviting staff doesn't
     bo.send(Server.people.set_role(olga_id, :staff))
     admin.send(Server.people.set_role(olga_id, :officer))
     expect can_confirm(olga, bo, juba)
+  })
+}
+
+test "disabling or enabling either account changes nobody's sponsors" {
+  play(() => {
+    (admin, (_, olga_id), (juba, _)) = (signed_in("admin"), invited("olga", :officer), add_posts())
+    second = added_by_settings("second")
+    for id in [olga_id, id_of(admin, "admin")] {
+      for is_disabled in [true, false] { second.send(Server.people.set_disabled(id, is_disabled)) }
+    }
+
+    expect not can_confirm(signed_in("olga"), signed_in("admin"), juba)
+    expect can_confirm(signed_in("olga"), second, juba)
+  })
+}
+
+test "an invitation that's withdrawn leaves nothing on a new account for that address" {
+  play(() => {
+    (admin, second, (juba, _)) = (signed_in("admin"), added_by_settings("second"), add_posts())
+    admin.send(Server.people.invite("olga", "olga@example.com", :officer))
+    admin.send(Server.people.withdraw(id_of(admin, "olga")))
+    wait(1m)  // so that the first mail has gone
+    expect can_confirm(invited_by(second, "olga", :officer).0, admin, juba)
   })
 }
