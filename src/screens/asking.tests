@@ -14,7 +14,7 @@ with scenarios, test_tabs
 pub fn consequences(tab: BrowserTab) -> List<Text> { tab.texts(css(".consequences li")) }
 pub fn waiting(tab: BrowserTab) -> List<Text> { tab.texts(css(".waiting .change > *")) }
 
-fn enter_stay(tab: BrowserTab, place: Str, first: Str, last: Str = "") {
+pub fn enter_stay(tab: BrowserTab, place: Str, first: Str, last: Str = "") {
   tab.click("Report a stay")
   tab.type("Location", place)
   tab.type("First day", first)
