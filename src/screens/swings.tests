@@ -1,11 +1,17 @@
 // The warning of a change that moves what's in hand by several breaks, as a mistyped year does.
 import test_tabs { BrowserTab, css }
 import server/scenarios
+import /share/change { Change }
+import /share/record { Stay }
+import /share/samples { day, span, stay }
 import ../account { signed_in }
+import ../decisions { approval, grant }
+import ../locations { add_location }
 import ../main { play }
 import ../records
+import ../requests { ask }
 import ./asking { enter_stay }
-import ./cast { newcomer }
+import ./cast { Cast, newcomer }
 
 with scenarios, test_tabs
 
@@ -52,5 +58,111 @@ test "a stay from 2000 is warned of but can be confirmed, and so can its correct
     office.click("Change the record")
     expect cast.ann.send(Server.records.mine()).record.stays.map(it => it.dates())
       == ["1 Jan 2027 onward"]
+  })
+}
+
+// ## Every kind of change, against a count of the days
+
+// What's been earned by this morning, in 84ths of a break. No change to a stay moves a break.
+fn earned_by_today(cast: Cast) -> Int {
+  record = copy cast.ann.send(Server.records.mine()).record
+  var total = 0
+  for on_day in day("03-01") - 1000..day("03-01") {
+    if record.breaks.any(it => it.first <= on_day <= it.last) { continue }
+    for here in record.stays.filter(it => it.first <= on_day <= (it.last else on_day)) {
+      if here.location_id == cast.kabul { total += 3 }
+      if here.location_id == cast.juba { total += 2 }
+    }
+  }
+
+  total
+}
+
+fn swing_warnings(tab: BrowserTab) -> List<Text> {
+  warnings(tab).filter(it => it.contains("in hand today"))
+}
+
+// Compares what the officer is warned of with what approving it then does.
+fn check_warning(cast: Cast, change: Change) {
+  id = ask(cast.ann, change)
+  (said, before) =
+    (swing_warnings(signed_in("admin").open_tab("/approvals")), earned_by_today(cast))
+  signed_in("admin").send(approval(id))
+  gain = earned_by_today(cast) - before
+  if gain >= 3 * 84 {
+    expect said == ["This adds {gain / 84} whole breaks to what's in hand today. Check the dates."]
+  } else if gain <= -3 * 84 {
+    expect said
+      == ["This takes {-gain / 84} whole breaks from what's in hand today. Check the dates."]
+  } else {
+    expect said.is_empty()
+  }
+}
+
+// Ann has been in Juba for 600 days, and took a break in February.
+fn settle_in_juba(cast: Cast) -> Stay {
+  in_juba = Stay { location_id: cast.juba, first: day("03-01") - 600, last: none }
+  grant(cast.ann, :add_stay(in_juba))
+  grant(cast.ann, :add_break(span("02-01", "02-07")))
+  in_juba
+}
+
+type Kind = new_stay | visit | correction | removal
+
+fn Kind.change(self, settled: Stay, entered: Stay) -> Change {
+  match self {
+    :new_stay => :add_stay(entered)
+    :visit => :add_visit(entered)
+    :correction => :correct_stay(settled, entered)
+    :removal => :remove_stay(settled)
+  }
+}
+
+type Weeks = Int where 0 <= it <= 90
+
+test "any change to a stay says how many whole breaks it moves, just when that's three or more" (
+  kind: Kind,
+  is_hard: Bool,
+  weeks_in: Weeks,
+  weeks_short: Weeks,
+) {
+  set_time_limit(2m)
+  play(() => {
+    cast = newcomer()
+    settled = settle_in_juba(cast)
+    first = settled.first + 1 + 7 * weeks_in
+    location_id = if is_hard { copy cast.kabul } else { copy cast.geneva }
+    entered = Stay { location_id, first, last: first + 7 * (90 - weeks_short) }
+    check_warning(cast, kind.change(settled, entered))
+  })
+}
+
+// Three breaks are 126 days in Juba, or 252 in Kabul in place of Juba.
+test "a gain or a loss is measured exactly, and its size is rounded down" {
+  set_time_limit(2m)
+  play(() => {
+    cast = newcomer()
+    settled = settle_in_juba(cast)
+    (location_id, days) = each((copy cast.geneva, 126), (copy cast.kabul, 252))
+    first = settled.first + 1
+    check_warning(cast, :add_visit(Stay {
+      location_id,
+      first,
+      last: first + days + each(-2, -1, 0),
+    }))
+  })
+}
+
+test "taking or canceling a break has no such warning, whatever its days would earn" {
+  play(() => {
+    (cast, admin) = (newcomer(), signed_in("admin"))
+    camp = add_location(admin, "Camp", "Chad", 1)
+    grant(cast.ann, :add_stay(stay(camp, "01-01")))
+    _ = ask(cast.ann, :add_break(span("02-01", "02-07")))
+    _ = ask(cast.ann, :cancel_break(span("02-01", "02-07")))
+    tab = admin.open_tab("/approvals")
+    expect swing_warnings(tab).is_empty()
+    tab.click("Approve ann: Rest break, 1–7 Feb 2027 (7 days)")
+    expect warnings(tab).size == 1 and swing_warnings(tab).is_empty()
   })
 }
