@@ -14,7 +14,7 @@ Each has the answer that the app goes by today.
 9. **Should it take two people to make someone an officer?** It takes one admin, who becomes their sponsor.
 10. **How far may an officer correct a stay unasked?** To any location and any dates, which comes to entering a new one. The person sees it with a reason, and doesn't have to agree.
 11. **Should a transfer carry on after a visit that's already confirmed?** It doesn't. It ends when the visit begins, and the person is then back at their old posting until that stay is corrected or removed.
-12. **How far back may a stay begin?** In 2000. Nothing points out a mistyped year in the past, which can be worth over a hundred breaks once it's confirmed.
+12. **How far back may a stay begin?** In 2000, with a warning if that moves three whole breaks or more.
 
 ## Rules that must always hold
 1. Each day earns toward a break at one location only. Nobody has two confirmed stays on the same day.
@@ -59,6 +59,7 @@ Each has the answer that the app goes by today.
 - Disabling someone takes them off the roster and keeps their record. It doesn't end their stay.
 - Two locations may have one name if they're in different countries. Each is then shown with its country.
 - A change of cycle applies from a date, and the days before it keep the old cycle. A cycle is 1 to 365 days, and a location may have none. The date may be in the past, and everyone's figures then follow it.
+- When a new stay, a visit, a correction or the removal of a stay would move what's in hand today by three whole breaks or more, its preview warns "This adds N whole breaks to what's in hand today. Check the dates." For a loss, it's "This takes N whole breaks from what's in hand today. Check the dates." N is the size of the exact difference, rounded down. It shows on the person's form, in Approvals, and when an officer corrects unasked. Nothing is refused for it.
 - A break may be requested for dates that have passed, so that one that was already taken can be recorded. The officer is told so.
 - A break can be canceled even after its first day, which gives it back and counts its days as worked. Both people are warned of that.
 - A new request is checked as if your waiting ones had been approved. A decision is checked against the confirmed record alone.

@@ -86,6 +86,17 @@ pub fn Credit.percent(self) -> Int {
   division.quotient.to_int() else panic("nobody earns that many breaks")
 }
 
+// How many whole breaks it comes to, rounded toward zero.
+pub fn Credit.wholes(self) -> Int {
+  claim if @value() >= 0 {
+    result * one_break() <= @value() < (result + 1) * one_break()
+  } else {
+    (result - 1) * one_break() < @value() <= result * one_break()
+  }
+
+  if @is_negative() { -(Credit.breaks(0).minus(self).percent() / 100) } else { @percent() / 100 }
+}
+
 // Only for drawing, since it's not exact.
 pub fn Credit.to_float(self) -> F64 {
   @parts.divide_to_float(parts_in_a_break) else panic("nobody earns that many breaks")

@@ -30,3 +30,9 @@ test "an amount is shown in its lowest terms" {
   expect Credit.for_days(7, 42).minus(Credit.breaks(1)).fraction() == "−5/6"
   expect Credit.for_days(41, 42).percent() == 97
 }
+
+test "whole breaks are counted toward zero" {
+  (days, wholes) = each((0, 0), (83, 2), (84, 3), (85, 3))
+  expect Credit.for_days(days, 28).wholes() == wholes
+  expect Credit.for_days(-days, 28).wholes() == -wholes
+}

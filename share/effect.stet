@@ -1,5 +1,6 @@
 // What a change does besides what it says, which is shown to whoever asks for it or decides on it.
 import ./change { Change }
+import ./credit { one_break }
 import ./days { Day }
 import ./ledger { Ledger }
 import ./record { Span, Stay }
@@ -48,4 +49,28 @@ pub fn Effect.new(change: Change, before: Ledger) -> Effect {
     vacated: removed.flat_map(stay => after.record.gaps_in(stay)),
     unearned: after.unearned_breaks().filter(span => not already_unearned.has(span)),
   }
+}
+
+// A change to a stay that moves this many whole breaks may have a mistyped year.
+const suspect_swing = 3
+
+// The whole breaks that a change to a stay adds to what's in hand today, if they're enough to warn
+// of. It's negative for a loss. This isn't part of an Effect, since only the reader has a today.
+pub fn large_swing(change: Change, before: Ledger, today: Day) -> Int? {
+  claim if change is :add_break(_) | :cancel_break(_) { result is none }
+  claim if change is not :add_break(_) | :cancel_break(_)
+      and change.applied_to(before) returns changed {
+    gain = changed.earned_until(today) - before.earned_until(today)
+    if result is some(count) {
+      (count >= 3 and count * one_break() <= gain < (count + 1) * one_break())
+        or (count <= -3 and (count - 1) * one_break() < gain <= count * one_break())
+    } else {
+      -3 * one_break() < gain < 3 * one_break()
+    }
+  }
+
+  if change is :add_break(_) | :cancel_break(_) { return none }
+  after = change.applied_to(before) catch _ { return none }
+  wholes = after.balance_on(today).minus(before.balance_on(today)).wholes()
+  if wholes.abs() >= suspect_swing { wholes } else { none }
 }

@@ -1,7 +1,7 @@
 // What a change would do, as it's shown both to whoever asks for it and to whoever decides.
 import ../../share/change { Change }
 import ../../share/days { day_text, relative_text }
-import ../../share/effect { Effect }
+import ../../share/effect { Effect, large_swing }
 import ../../share/forecast { next_break }
 import ../../share/ledger { Ledger }
 import ../../share/record { Span, Stay }
@@ -15,6 +15,9 @@ pub view Consequences(change: Change, ledger: Ledger, objection: Text?) {
     effect = Effect(change, ledger)
     <ul class="consequences">
       for i, sentence in sentences(change, ledger) key i { <li>{sentence}</li> }
+      if large_swing(change, ledger, today.day) is some(wholes) {
+        <li class="warning">"{swing_text(wholes)} what's in hand today. Check the dates."</li>
+      }
       for part in effect.vacated key part.first {
         <li class="warning">"{part.dates()} would be in no stay, and earn nothing."</li>
       }
@@ -64,6 +67,14 @@ fn side_effect(change: Change, stay: Stay, added: [Stay], ledger: Ledger) -> Tex
   if stay.first == entered.first { return "{ending}, since another begins the next day." }
   was_until = ledger.record.stay_on(stay.first)?.last
   if was_until is some(last) { "{ending}, and not on {day_text(last)}." } else { "{ending}." }
+}
+
+fn swing_text(wholes: Int) -> Text {
+  if wholes > 0 {
+    "This adds {wholes} whole breaks to"
+  } else {
+    "This takes {-wholes} whole breaks from"
+  }
 }
 
 fn leftover_text(span: Span, after: Ledger) -> Text {

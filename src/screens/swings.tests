@@ -61,6 +61,24 @@ test "a stay from 2000 is warned of but can be confirmed, and so can its correct
   })
 }
 
+test "asking to remove a long stay is warned of, allowing for the requests that are waiting" {
+  play(() => {
+    cast = newcomer()
+    grant(cast.ann, :add_stay(Stay {
+      location_id: cast.kabul,
+      first: day("03-01") - 140,
+      last: none,
+    }))
+
+    _ = ask(cast.ann, :add_break(span("02-01", "02-07")))  // This leaves 133 days that earn.
+    tab = cast.ann.open_tab("/")
+    tab.click("Change the stay of 12 Oct 2026 onward")
+    tab.click("Remove it")
+    expect swing_warnings(tab)
+      == ["This takes 4 whole breaks from what's in hand today. Check the dates."]
+  })
+}
+
 // ## Every kind of change, against a count of the days
 
 // What's been earned by this morning, in 84ths of a break. No change to a stay moves a break.
