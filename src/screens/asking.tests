@@ -12,6 +12,7 @@ import ./outlook { headline }
 with scenarios, test_tabs
 
 pub fn consequences(tab: BrowserTab) -> List<Text> { tab.texts(css(".consequences li")) }
+pub fn warnings(tab: BrowserTab) -> List<Text> { tab.texts(css(".consequences .warning")) }
 pub fn waiting(tab: BrowserTab) -> List<Text> { tab.texts(css(".waiting .change > *")) }
 
 pub fn enter_stay(tab: BrowserTab, place: Str, first: Str, last: Str = "") {

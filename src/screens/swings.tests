@@ -10,12 +10,10 @@ import ../locations { add_location }
 import ../main { play }
 import ../records
 import ../requests { ask }
-import ./asking { enter_stay }
+import ./asking { enter_stay, warnings }
 import ./cast { Cast, newcomer }
 
 with scenarios, test_tabs
-
-pub fn warnings(tab: BrowserTab) -> List<Text> { tab.texts(css(".consequences .warning")) }
 
 test "a stay that adds three whole breaks is warned of, and one that's a day shorter isn't" {
   play(() => {
