@@ -13,7 +13,7 @@ Each has the answer that the app goes by today.
 8. **If a transfer is put off, or a visit is moved or removed, should its days go back to the stay before it?** They don't. They're in no stay and earn nothing until that stay is corrected too, and the preview warns of that.
 9. **Should it take two people to make someone an officer?** It takes one admin, who becomes their sponsor.
 10. **How far may an officer correct a stay unasked?** To any location and any dates, which comes to entering a new one. The person sees it with a reason, and doesn't have to agree.
-11. **Should a transfer carry on after a visit that's already confirmed?** It doesn't. It ends when the visit begins, and the person is then back at their old posting until that stay is corrected or removed.
+11. **Should a transfer carry on after a visit that's already confirmed?** It doesn't. It ends when the visit begins, and the person is then back at their old posting until that stay is corrected or removed. The preview warns of that.
 12. **How far back may a stay begin?** In 2000, with a warning if that moves three whole breaks or more.
 
 ## Rules that must always hold
@@ -50,6 +50,7 @@ Each has the answer that the app goes by today.
 - A stay that begins during an earlier one is a transfer, and ends that one the day before. If it's a visit, the earlier stay resumes afterward. Otherwise it doesn't, so the days after a transfer's last day are in no stay.
 - A visit has to have a last day, and one stay has to have both the day before it and the day after.
 - A stay with no last day ends when your next confirmed stay begins. Any other overlap is refused.
+- When a new stay with no last day cuts short a stay at another location, and a later confirmed stay is at that same old location, the person's form and Approvals warn "From DATE the record goes back to PLACE. Correct that stay if the move carries on." DATE is the first day of the earliest such stay.
 - If a correction moves a stay into the middle of another, the other resumes afterward, as it does after a visit.
 - A correction that would leave the record just as it is, is refused.
 - A break is paid for on its first day, so one that's approved for later is still part of what's in hand today. Percentages are rounded down.

@@ -27,6 +27,7 @@ Open http://127.0.0.1:8081, sign in, add a location, and invite people under Peo
 - A stay, a visit or a correction is accepted just when NOTES.md's rules for it allow, and touches no break.
 - A break is accepted just when it's at most 30 days long, is clear of the others, and it and each later one would be earned by their first days. Adding or canceling one leaves the stays and the other breaks as they were, and puts nobody in debt on a day when they weren't.
 - Whatever is accepted changes the record. Its preview has just the stays that would go or come, the days that would drop out of every stay, and the breaks that would become unearned.
+- The preview of a move with no last day has the first later day on which the record would be back at the location that was left, if there is one. No other preview has such a day.
 - A change to a stay is picked out for a warning just when it would move what's in hand today by three whole breaks or more, either way. The count is that of the exact difference's whole breaks.
 - A new cycle holds from its day until the next setting, and no other day changes. Removing one gives its days to the cycle before it.
 

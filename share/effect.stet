@@ -1,17 +1,20 @@
 // What a change does besides what it says, which is shown to whoever asks for it or decides on it.
 import ./change { Change }
+import ./change_rules { place_on }
 import ./credit { one_break }
 import ./days { Day }
 import ./ledger { Ledger }
-import ./record { Span, Stay }
+import ./record { Record, Span, Stay }
 
 // The stays that go and those that take their place, and the approved breaks that lose their cover.
-// `vacated` is the parts of the removed stays that nothing takes the place of.
+// `vacated` is the parts of the removed stays that nothing takes the place of. `going_back` is the
+// later stay that puts someone who has moved back where they were.
 pub data Effect {
   removed: List<Stay> = [],
   added: List<Stay> = [],
   vacated: List<Stay> = [],
   unearned: List<Span> = [],
+  going_back: Stay? = none,
 }
 
 // A change that can't be made has no effect.
@@ -40,6 +43,24 @@ pub fn Effect.new(change: Change, before: Ledger) -> Effect {
     }
   }
 
+  // Nor of the first day on which a move with no last day leaves them back where they were.
+  claim if change.applied_to(before) returns changed
+      and change is :add_stay(moved)
+      and moved.last is none
+      and place_on(before.record, moved.first) is some(left)
+      and left != moved.location_id {
+    if result.going_back is some(back) {
+      back.first > moved.first
+        and back.location_id == left
+        and place_on(changed.record, back.first) == left
+        and every day in moved.first..back.first { place_on(changed.record, day) != left }
+    } else {
+      every day: Day { day < moved.first or place_on(changed.record, day) != left }
+    }
+  } else {
+    result.going_back is none
+  }
+
   after = change.applied_to(before) catch _ { return Effect {} }
   already_unearned = before.unearned_breaks()
   removed = before.record.stays.filter(stay => not after.record.stays.has(stay))
@@ -48,7 +69,17 @@ pub fn Effect.new(change: Change, before: Ledger) -> Effect {
     added: after.record.stays.filter(stay => not before.record.stays.has(stay)),
     vacated: removed.flat_map(stay => after.record.gaps_in(stay)),
     unearned: after.unearned_breaks().filter(span => not already_unearned.has(span)),
+    going_back: stay_back_at_old_post(change, before.record),
   }
+}
+
+fn stay_back_at_old_post(change: Change, before: Record) -> Stay? {
+  :add_stay(moved) = change else return none
+  left = try before.stay_on(moved.first)
+  if moved.last is not none or left.location_id == moved.location_id { return none }
+  before.stays.first_where(
+    stay => stay.first > moved.first and stay.location_id == left.location_id
+  )
 }
 
 // A change to a stay that moves this many whole breaks may have a mistyped year.

@@ -99,6 +99,19 @@ test "an approval is refused if it would now do more than the officer was shown"
   })
 }
 
+test "a transfer isn't approved unwarned if a return to the old posting has since been confirmed" {
+  play(() => {
+    (ann, admin, (juba, kabul)) = (joined("ann"), signed_in("admin"), add_posts())
+    grant(ann, :add_stay(stay(juba, "01-01")))
+    grant(ann, :add_stay(stay(kabul, "04-01")))
+    id = ask(ann, :add_stay(stay(kabul, "03-08")))
+    stale = approval(id)
+    grant(ann, :add_stay(stay(juba, "05-01")))
+    expect admin.send(stale) fails e and e.code == "changed_elsewhere"
+    admin.send(approval(id))
+  })
+}
+
 test "when an approval, a refusal and a withdrawal race, just one of them happens" {
   play(() => {
     ((ann, ann_id), (olga, _)) = (invited("ann"), invited("olga", :officer))

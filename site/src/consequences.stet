@@ -18,6 +18,11 @@ pub view Consequences(change: Change, ledger: Ledger, objection: Text?) {
       if large_swing(change, ledger, today.day) is some(wholes) {
         <li class="warning">"{swing_text(wholes)} what's in hand today. Check the dates."</li>
       }
+      if effect.going_back is some(stay) {
+        <li class="warning">
+          "From {day_text(stay.first)} the record goes back to {ledger.place_of(stay)}. Correct that stay if the move carries on."
+        </li>
+      }
       for part in effect.vacated key part.first {
         <li class="warning">"{part.dates()} would be in no stay, and earn nothing."</li>
       }
