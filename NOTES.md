@@ -1,20 +1,7 @@
 # Notes
 
 ## Open questions for the owner
-Each has the answer that the app goes by today.
-
-1. **Where does a travel day count?** At the place where you arrive.
-2. **Does what you've earned ever lapse, or stop at a limit?** No. Someone who puts a break off keeps earning, and what they have also lasts through a gap between postings.
-3. **May a break be taken before it's earned?** No. It may be approved ahead of time, if it will have been earned by its first day.
-4. **What if a correction or a transfer leaves an approved break unearned?** The break stands, both people are warned, and the shortfall is carried forward like any other fraction. An officer can cancel the break.
-5. **How long is a break?** The person asks for 1 to 30 days, and the officer judges it. The form suggests 7. Any break uses up exactly one whole.
-6. **Who confirms an officer's own stays?** Another officer or an admin, so an agency needs at least two such people.
-7. **May an officer change the cycle where they're posted themselves?** Yes, since it applies to everyone there. Each setting shows who made it, and officers can see every change to a location, even one that was undone.
-8. **If a transfer is put off, or a visit is moved or removed, should its days go back to the stay before it?** They don't. They're in no stay and earn nothing until that stay is corrected too, and the preview warns of that.
-9. **Should it take two people to make someone an officer?** It takes one admin, who becomes their sponsor.
-10. **How far may an officer correct a stay unasked?** To any location and any dates, which comes to entering a new one. The person sees it with a reason, and doesn't have to agree.
-11. **Should a transfer carry on after a visit that's already confirmed?** It doesn't. It ends when the visit begins, and the person is then back at their old posting until that stay is corrected or removed. The preview warns of that.
-12. **How far back may a stay begin?** In 2000, with a warning if that moves three whole breaks or more.
+- **Should the warning of going back cover more than the owner's rule 11 says?** It doesn't today. A move that begins during a visit cuts short only the visit, so the posting around it resumes with no such warning. Nor is there one when a correction, and not a new stay, makes the move.
 
 ## Rules that must always hold
 1. Each day earns toward a break at one location only. Nobody has two confirmed stays on the same day.
@@ -36,21 +23,34 @@ Each has the answer that the app goes by today.
 | A benefits officer | Everyone's records, the list of accounts, and who changed a location | All that staff may. Enter locations and cycles. Decide the requests and correct the records of anyone but themselves and their sponsors. Invite and disable staff |
 | An admin | The same as an officer | All that an officer may, and give out roles |
 
+## Rules that the owner has settled
+1. A travel day counts at the place where you arrive.
+2. What you've earned never lapses, and has no limit. Someone who puts a break off keeps earning, and what they have also lasts through a gap between postings.
+3. A break can't be taken before it's earned. It may be approved ahead of time, if it will have been earned by its first day.
+4. If a correction or a transfer leaves an approved break unearned, the break stands, both people are warned, and the shortfall is carried forward like any other fraction. An officer can cancel the break.
+5. The person asks for a break of 1 to 30 days, and the officer judges it. The form suggests 7. Any break uses up exactly one whole.
+6. An officer's own stays are confirmed by another officer or an admin who doesn't owe them their role, so an agency needs at least two such people.
+7. An officer may change the cycle where they're posted, since it applies to everyone there. Each setting shows who made it, and officers can see every change to a location, even one that was undone.
+8. If a transfer is put off, or a visit is moved or removed, its days don't go back to the stay before it. They're in no stay and earn nothing until that stay is corrected too, and the preview warns of that.
+9. One admin can make someone an officer, but nobody decides for someone to whom they owe their role.
+   - Whoever invites someone as an officer or an admin, or raises their role, becomes their *sponsor*. So do all the sponsors that the giver has at that moment.
+   - Sponsors are for good, whatever later happens to anyone's role or account. Lowering a role adds none, and nor does inviting someone as staff or enabling an account.
+   - Inviting someone again as an officer or an admin counts as inviting them, even if they were first invited to a higher role. Withdrawing an invitation removes the account, so a later one for that address starts afresh.
+   - Nobody approves, declines or corrects anything in a sponsor's record. They still see it, in Approvals and in that person's file, without the buttons and with the reason: "You owe your role to this person, so another officer has to decide." The Approvals count leaves those requests out. A sponsor may still decide for those they sponsored. Two people who sponsor each other can't decide for each other.
+   - Someone whose requests no active officer or admin may decide can still send them. Beside those that are waiting, on their own page and in Approvals, they read "Nobody can decide your requests yet." The People screen tells them what it would take. An account that's disabled, or only invited, isn't active.
+   - An admin whom the settings add starts with no sponsors, and so does every account in older data. Past decisions stand.
+10. Unasked, an officer may correct a stay to any location and any dates, which comes to entering a new one. The person sees it with a reason, and doesn't have to agree.
+11. A transfer doesn't carry on after a visit that's already confirmed. It ends when the visit begins, and the person is then back at their old posting until that stay is corrected or removed. When a new stay with no last day cuts short a stay at another location, and a later confirmed stay is at that same old location, the person's form and Approvals warn "From DATE the record goes back to PLACE. Correct that stay if the move carries on." DATE is the first day of the earliest such stay.
+12. A stay may begin as far back as 2000. When a new stay, a visit, a correction or the removal of a stay would move what's in hand today by three whole breaks or more, its preview warns "This adds N whole breaks to what's in hand today. Check the dates." For a loss, it's "This takes N whole breaks from what's in hand today. Check the dates." N is the size of the exact difference, rounded down. It shows on the person's form, in Approvals, and when an officer corrects unasked. Nothing is refused for it.
+
 ## Other rules that you'd notice
 - Nobody joins by themselves, since where an agency works can be sensitive. An officer invites them.
-- Whoever invites someone as an officer or an admin, or raises their role, becomes their *sponsor*. So do all the sponsors that the giver has at that moment.
-- Sponsors are for good, whatever later happens to anyone's role or account. Lowering a role adds none, and nor does inviting someone as staff or enabling an account.
-- Inviting someone again as an officer or an admin counts as inviting them, even if they were first invited to a higher role. Withdrawing an invitation removes the account, so a later one for that address starts afresh.
-- Nobody approves, declines or corrects anything in a sponsor's record. They still see it, in Approvals and in that person's file, without the buttons and with the reason: "You owe your role to this person, so another officer has to decide." The Approvals count leaves those requests out. A sponsor may still decide for those they sponsored.
-- Someone whose requests no active officer or admin may decide can still send them. Beside those that are waiting, on their own page and in Approvals, they read "Nobody can decide your requests yet." The People screen tells them what it would take. An account that's disabled, or only invited, isn't active.
-- An admin whom the settings add starts with no sponsors, and so does every account in older data. Past decisions stand.
 - Nobody can be invited under a name that someone has, even someone who has left, so a namesake needs a middle name or a job title. The admins that the settings add are "Admin", "Admin 2" and so on.
 - The date of your next break is the first day that it could start, which is the day after you finish earning it.
 - Forecasts assume that a stay with no last day goes on. A stay that's confirmed for the future counts in them too.
 - A stay that begins during an earlier one is a transfer, and ends that one the day before. If it's a visit, the earlier stay resumes afterward. Otherwise it doesn't, so the days after a transfer's last day are in no stay.
 - A visit has to have a last day, and one stay has to have both the day before it and the day after.
 - A stay with no last day ends when your next confirmed stay begins. Any other overlap is refused.
-- When a new stay with no last day cuts short a stay at another location, and a later confirmed stay is at that same old location, the person's form and Approvals warn "From DATE the record goes back to PLACE. Correct that stay if the move carries on." DATE is the first day of the earliest such stay.
 - If a correction moves a stay into the middle of another, the other resumes afterward, as it does after a visit.
 - A correction that would leave the record just as it is, is refused.
 - A break is paid for on its first day, so one that's approved for later is still part of what's in hand today. Percentages are rounded down.
@@ -60,10 +60,9 @@ Each has the answer that the app goes by today.
 - Disabling someone takes them off the roster and keeps their record. It doesn't end their stay.
 - Two locations may have one name if they're in different countries. Each is then shown with its country.
 - A change of cycle applies from a date, and the days before it keep the old cycle. A cycle is 1 to 365 days, and a location may have none. The date may be in the past, and everyone's figures then follow it.
-- When a new stay, a visit, a correction or the removal of a stay would move what's in hand today by three whole breaks or more, its preview warns "This adds N whole breaks to what's in hand today. Check the dates." For a loss, it's "This takes N whole breaks from what's in hand today. Check the dates." N is the size of the exact difference, rounded down. It shows on the person's form, in Approvals, and when an officer corrects unasked. Nothing is refused for it.
 - A break may be requested for dates that have passed, so that one that was already taken can be recorded. The officer is told so.
 - A break can be canceled even after its first day, which gives it back and counts its days as worked. Both people are warned of that.
-- A new request is checked as if your waiting ones had been approved. A decision is checked against the confirmed record alone.
+- A new request is checked as if your waiting ones had been approved, and the form's warnings assume the same. A decision is checked against the confirmed record alone, and so are the warnings in Approvals.
 - Declining a request, or correcting someone's record unasked, takes a reason, which they see on their first screen for two weeks, and in their history for good.
 - A person can have 20 requests waiting. A withdrawn request doesn't go in the history.
 - Dates run from 2000 to 2099, and a new stay or break can't begin more than two years from now.
