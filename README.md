@@ -28,7 +28,7 @@ Open http://127.0.0.1:8081, sign in, add a location, and invite people under Peo
 - A break is accepted just when it's at most 30 days long, is clear of the others, and it and each later one would be earned by their first days. Adding or canceling one leaves the stays and the other breaks as they were, and puts nobody in debt on a day when they weren't.
 - Whatever is accepted changes the record. Its preview has just the stays that would go or come, the days that would drop out of every stay, and the breaks that would become unearned.
 - The preview of a move with no last day has the first later day on which the record would be back at the location that was left, if there is one. No other preview has such a day.
-- A change to a stay is picked out for a warning just when it would move what's in hand today by three whole breaks or more, either way. The count is that of the exact difference's whole breaks.
+- A change to a stay is picked out for a warning just when it would move what's in hand today by three whole breaks or more, either way. The warning's number is the size of the exact difference, rounded down.
 - A new cycle holds from its day until the next setting, and no other day changes. Removing one gives its days to the cycle before it.
 
 These proofs are about the functions in share/. That the page and the roster pass them the right record and date, and show what they return, is only tested.
@@ -51,7 +51,7 @@ One function sets every role, apart from that of an admin whom the settings add.
 
 **Proved, about what staff can learn**
 - The one function through which queries can open a saved record, request or decision opens it only for its owner or an officer.
-- A colleague's stays and breaks make no difference to your own file, your account's summary or the locations, or to whether and why sending or withdrawing a request is refused.
+- A colleague's stays and breaks make no difference to your own file, your account's summary, the locations or whether anyone can decide for you, or to whether and why sending or withdrawing a request is refused.
 - Nor do a colleague's requests and history, except that for your own file and for sending a request that's only tested.
 
 That covers the exports that src/privacy.stet lists, and not how long a reply takes. That staff are refused the officers' routes, and that no other route gives anything away, is only tested.
@@ -90,5 +90,5 @@ For a hosting service, run `stet release --verify --target x86_64-linux-gnu` and
 - HOST=0.0.0.0 serves other machines, and PORT is 8080 by default. HOSTS lists the names that people call it by, separated by commas, such as notes.example.com or a router's nas.lan or nas.fritz.box. The server refuses any other, apart from an address or a local name such as localhost.
 - STET_BEHIND_PROXY=https says that a proxy in front of it handles TLS. With no proxy, as on a local network, set it to `none`. Passwords and cookies then travel unencrypted.
 - DATA is the folder that it saves in, which has to be on a disk that lasts. After the first start, set DATA_THERE=1, so that it won't start empty if that disk is missing. Back it up with `out/backup --from FOLDER --to NEW_FOLDER`, and never with cp.
-- ADMIN_EMAIL and ADMIN_PASSWORD add an admin. Use an address that's yours, since its mail can reset the password. If no admin can sign in, a new address adds another.
+- ADMIN_EMAIL and ADMIN_PASSWORD add an admin. Use an address that's yours, since its mail can reset the password. A new address adds another, who has no sponsors. That's also the way back in if no admin can sign in.
 - SMTP is the mail relay's HOST:PORT, and SMTP_LOGIN is user:password@HOST if it needs a login. MAIL_FROM is the sender's address, and SITE_URL is where a mail's links lead.
