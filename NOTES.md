@@ -1,25 +1,27 @@
 # Notes
 
 ## Open questions for the owner
-- **Should the warning of going back cover more than the owner's rule 11 says?** It doesn't today. A move that begins during a visit cuts short only the visit, so the posting around it resumes with no such warning. Nor is there one when a correction, and not a new stay, makes the move.
+None.
 
 ## Rules that must always hold
-1. Each day earns toward a break at one location only. Nobody has two confirmed stays on the same day.
-2. Days on a break earn nothing, and nobody has two breaks on the same day.
+1. Each day earns toward a break at one location at most: its visit's if it has one, and otherwise its stay's. Nobody has two confirmed stays on the same day, or two visits.
+2. Days on a break or on leave earn nothing. Nobody has two breaks on the same day, two spells of leave, or one of each.
 3. A day at a location with a cycle of N days earns exactly 1/N of a break. Nothing is rounded, so leftover fractions carry forward exactly.
-4. Only confirmed stays earn, and only approved breaks use up what's earned.
+4. Stays, visits and leave count only once they're confirmed, and only approved breaks use up what's earned.
 5. A break is only approved if it's fully earned by its first day, without taking from a break that's already approved.
-6. Staff see only their own stays, breaks and requests.
-7. Nobody confirms their own stay or approves their own break. Only an officer changes someone's record, and never their own.
+6. Staff see only their own stays, visits, leave, breaks and requests.
+7. Nobody confirms their own stay, visit or leave, or approves their own break. Only an officer changes someone's record, and never their own.
 8. Nobody makes a request in someone else's name, and a request can't be altered once it's sent. It only goes when its sender withdraws it, or by one decision that's in their history.
 9. Every change to a record goes in its history with who made it, and the history is never rewritten. Each approval there was asked for, and each approval or correction changed the record as it says.
 10. Only an officer enters or changes a location, and a location is never removed. Each setting of a cycle names the officer who made it, and each later change to a location is kept for good.
 11. Nobody decides on or changes the record of someone to whom they owe their role, directly or through others, and no change of roles undoes that.
+12. Adding, correcting or removing a visit or leave changes no other entry, so adding one and then removing it restores every balance and date exactly.
+13. Saved data opens with every balance and date as it was.
 
 | Who | May see | May do |
 |-|-|-|
-| A visitor | The sign-in form | Sign in, or ask for a link to reset their password |
-| Staff | Their own record, and every location's cycle | Report a stay, request a break, ask to correct or remove either, withdraw a request that's waiting, and plan a transfer |
+| Someone who isn't signed in | The sign-in form | Sign in, or ask for a link to reset their password |
+| Staff | Their own record, and every location's cycle | Report a stay, a visit or leave, request a break, ask to correct or remove any of those, withdraw a request that's waiting, and plan a transfer |
 | A benefits officer | Everyone's records, the list of accounts, and who changed a location | All that staff may. Enter locations and cycles. Decide the requests and correct the records of anyone but themselves and their sponsors. Invite and disable staff |
 | An admin | The same as an officer | All that an officer may, and give out roles |
 
@@ -27,11 +29,11 @@
 1. A travel day counts at the place where you arrive.
 2. What you've earned never lapses, and has no limit. Someone who puts a break off keeps earning, and what they have also lasts through a gap between postings.
 3. A break can't be taken before it's earned. It may be approved ahead of time, if it will have been earned by its first day.
-4. If a correction or a transfer leaves an approved break unearned, the break stands, both people are warned, and the shortfall is carried forward like any other fraction. An officer can cancel the break.
+4. If a correction, a transfer, a visit or leave leaves an approved break unearned, the break stands, both people are warned, and the shortfall is carried forward like any other fraction. An officer can cancel the break.
 5. The person asks for a break of 1 to 30 days, and the officer judges it. The form suggests 7. Any break uses up exactly one whole.
 6. An officer's own stays are confirmed by another officer or an admin who doesn't owe them their role, so an agency needs at least two such people.
 7. An officer may change the cycle where they're posted, since it applies to everyone there. Each setting shows who made it, and officers can see every change to a location, even one that was undone.
-8. If a transfer is put off, or a visit is moved or removed, its days don't go back to the stay before it. They're in no stay and earn nothing until that stay is corrected too, and the preview warns of that.
+8. If a transfer is put off, its days don't go back to the stay before it. They're in no stay until that stay is corrected too, and the preview warns that they earn nothing, leaving out any that a visit has.
 9. One admin can make someone an officer, but nobody decides for someone to whom they owe their role.
    - Whoever invites someone as an officer or an admin, or raises their role, becomes their *sponsor*. So do all the sponsors that the giver has at that moment.
    - Sponsors are for good, whatever later happens to anyone's role or account. Lowering a role adds none, and nor does inviting someone as staff or enabling an account.
@@ -40,23 +42,36 @@
    - Someone whose requests no active officer or admin may decide can still send them. Beside those that are waiting, on their own page and in Approvals, they read "Nobody can decide your requests yet." The People screen tells them what it would take. An account that's disabled, or only invited, isn't active.
    - An admin whom the settings add starts with no sponsors, and so does every account in older data. Past decisions stand.
 10. Unasked, an officer may correct a stay to any location and any dates, which comes to entering a new one. The person sees it with a reason, and doesn't have to agree.
-11. A transfer doesn't carry on after a visit that's already confirmed. It ends when the visit begins, and the person is then back at their old posting until that stay is corrected or removed. When a new stay with no last day cuts short a stay at another location, and a later confirmed stay is at that same old location, the person's form and Approvals warn "From DATE the record goes back to PLACE. Correct that stay if the move carries on." DATE is the first day of the earliest such stay.
-12. A stay may begin as far back as 2000. When a new stay, a visit, a correction or the removal of a stay would move what's in hand today by three whole breaks or more, its preview warns "This adds N whole breaks to what's in hand today. Check the dates." For a loss, it's "This takes N whole breaks from what's in hand today. Check the dates." N is the size of the exact difference, rounded down. It shows on the person's form, in Approvals, and when an officer corrects unasked. Nothing is refused for it.
+11. A transfer ends when a later confirmed stay begins. When a new stay with no last day cuts short a stay at another location, and a later confirmed stay is at that same old location, the person's form and Approvals warn "From DATE the record goes back to PLACE. Correct that stay if the move carries on." DATE is the first day of the earliest such stay. The warning goes by stays alone, and doesn't cover corrections.
+12. A stay may begin as far back as 2000. When adding, correcting or removing a stay, a visit or leave would move what's in hand today by three whole breaks or more, its preview warns "This adds N whole breaks to what's in hand today. Check the dates." For a loss, it's "This takes N whole breaks from what's in hand today. Check the dates." N is the size of the exact difference, rounded down. It shows on the person's form, in Approvals, and when an officer corrects unasked. Nothing is refused for it.
+13. A visit and a spell of leave are entries of their own, and the posting goes on beneath them.
+    - Each day of a visit earns at the visited location's cycle, and nothing at the posting's. Leave has no location and no kind. Its days earn nothing, it uses up no break, and what's in hand is kept.
+    - Each has a first and a last day, and lasts 1 to 365 days. Neither needs a stay beneath it, and either may span a transfer.
+    - An overlap that rule 1 or 2 at the top forbids is refused, whichever entry comes second, and the refusal names what's in the way. Back to back is fine. A break or leave may fall within a visit, and those days earn nothing.
+    - Stays follow their rules as if no visit or leave were there. So a transfer can begin before or during either, and carries on afterward, in the planner too.
+    - When one is moved, shortened or removed, the days that it gives up earn as they would have without it.
+    - They're sent, withdrawn, confirmed, declined, corrected, removed and kept in the history as stays are. A correction can't turn one kind of entry into another.
+    - Their previews show how the next break moves, and have the warnings of rules 4 and 12. No warning says that a day earns nothing when a visit has it earning.
+    - The record lists them, and the timeline tells them apart from stays and breaks. The statement marks a visit's lines, and gives leave a line that adds nothing. "Earned so far" counts a visit's days under its location.
+    - The roster shows a visitor at the place visited, and marks who is visiting or on leave today.
+    - A visit that was confirmed before visits were entries of their own remains an ordinary stay. One that was still waiting is decided by these rules.
 
 ## Other rules that you'd notice
 - Nobody joins by themselves, since where an agency works can be sensitive. An officer invites them.
 - Nobody can be invited under a name that someone has, even someone who has left, so a namesake needs a middle name or a job title. The admins that the settings add are "Admin", "Admin 2" and so on.
-- The date of your next break is the first day that it could start, which is the day after you finish earning it.
+- The date of your next break is the first day that it could start, which is the day after you finish earning it, or later if a week from then would run into confirmed leave.
 - Forecasts assume that a stay with no last day goes on. A stay that's confirmed for the future counts in them too.
-- A stay that begins during an earlier one is a transfer, and ends that one the day before. If it's a visit, the earlier stay resumes afterward. Otherwise it doesn't, so the days after a transfer's last day are in no stay.
-- A visit has to have a last day, and one stay has to have both the day before it and the day after.
+- A stay that begins during an earlier one is a transfer, and ends that one the day before. The earlier stay doesn't resume, so the days after a transfer's last day are in no stay.
+- "Report a stay" offers "I go back to PLACE afterward" when one stay has both the day before and the day after. Ticking it sends a visit, so an absence of over 365 days has to be reported as two transfers.
+- Moving or removing a visit has no warning of days in no stay, even if there's no stay beneath it.
+- Someone who is on leave during a visit has both marks on the roster, and is shown at the place visited.
 - A stay with no last day ends when your next confirmed stay begins. Any other overlap is refused.
-- If a correction moves a stay into the middle of another, the other resumes afterward, as it does after a visit.
+- If a correction moves a stay into the middle of another, the other resumes afterward.
 - A correction that would leave the record just as it is, is refused.
 - A break is paid for on its first day, so one that's approved for later is still part of what's in hand today. Percentages are rounded down.
 - Dates for breaks that aren't requested yet assume that each lasts a week, and is taken as soon as it can be. The timeline shows at most eight of them.
-- The planner goes by the confirmed record, and sends nothing until the transfer is reported. If a stay is confirmed for later, even a short visit, the move ends there, and the planner says so.
-- An officer can correct or remove someone else's stay, or cancel their break, without being asked. A new stay or break has to come from the person.
+- The planner goes by the confirmed record, and sends nothing until the transfer is reported. If a stay is confirmed for later, even a short one, the move ends there, and the planner says so.
+- An officer can correct or remove someone else's stay, visit or leave, or cancel their break, without being asked. A new entry of any kind has to come from the person.
 - Disabling someone takes them off the roster and keeps their record. It doesn't end their stay.
 - Two locations may have one name if they're in different countries. Each is then shown with its country.
 - A change of cycle applies from a date, and the days before it keep the old cycle. A cycle is 1 to 365 days, and a location may have none. The date may be in the past, and everyone's figures then follow it.
@@ -65,5 +80,5 @@
 - A new request is checked as if your waiting ones had been approved, and the form's warnings assume the same. A decision is checked against the confirmed record alone, and so are the warnings in Approvals.
 - Declining a request, or correcting someone's record unasked, takes a reason, which they see on their first screen for two weeks, and in their history for good.
 - A person can have 20 requests waiting. A withdrawn request doesn't go in the history.
-- Dates run from 2000 to 2099, and a new stay or break can't begin more than two years from now.
+- Dates run from 2000 to 2099, and a new or corrected entry can't begin more than two years from now.
 - "Today" is the date on the reader's device. It moves countdowns and progress, but never the day on which a break is earned.
