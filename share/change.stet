@@ -246,10 +246,7 @@ fn without_stay(ledger: Ledger, removed: Stay) -> Ledger {
 fn with_stays(ledger: Ledger, take stays: List<Stay>) -> Ledger {
   proved require are_in_turn(stays)
 
-  Ledger {
-    record: Record { stays, breaks: copy ledger.record.breaks },
-    locations: ledger.locations,
-  }
+  Ledger { record: Record { ..copy ledger.record, stays }, locations: ledger.locations }
 }
 
 // ## Breaks
@@ -312,7 +309,7 @@ fn without_break(ledger: Ledger, canceled: Span) -> Ledger {
 fn with_breaks(ledger: Ledger, take breaks: List<Span>) -> Ledger {
   proved require are_apart(breaks)
 
-  Ledger { record: Record { stays: copy ledger.record.stays, breaks }, locations: ledger.locations }
+  Ledger { record: Record { ..copy ledger.record, breaks }, locations: ledger.locations }
 }
 
 // ## In words

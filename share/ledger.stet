@@ -21,13 +21,13 @@ pub fn Ledger.name_of(self, location_id: Str) -> Text {
   if namesakes > 1 { "{place.name} ({place.country})" } else { place.name }
 }
 
-// What a day earns: nothing on a break or outside a stay, and otherwise one day of the cycle that
-// the stay's location has on that day.
+// What a day earns: nothing on a break, and otherwise one day of the cycle that its location has on
+// that day. That's its visit's location, or else its stay's, and with neither it earns nothing.
 pub spec fn Ledger.earned_on(self, day: Int) -> Int {
   claim result >= 0
 
   if any span in @record.breaks { span.first <= day <= span.last } { return 0 }
-  stay = @record.stay_on(day) else return 0
+  stay = @record.whereabouts_on(day) else return 0
   location = @locations.get(stay.location_id) else return 0
   cycle = location.cycle_on(day) else return 0
   one_day(cycle)
@@ -42,25 +42,31 @@ pub fn Ledger.cycle_on(self, day: Int) -> Cycle? {
   claim @earned_on(day) == if result is some(cycle) { one_day(cycle) } else { 0 }
 
   if @record.break_on(day) is not none { return none }
-  stay = try @record.stay_on(day)
+  stay = try @record.whereabouts_on(day)
   (try @locations.get(stay.location_id)).cycle_on(day)
 }
 
-// The first later day on which a stay, a break or a cycle begins or ends.
+// The first later day on which an entry in the record, or a cycle, begins or ends.
 pub fn Ledger.next_change(self, day: Day) -> Int {
   claim day < result <= horizon
   claim every other in day..result { @earned_on(other) == @earned_on(day) }
 
-  stays = @record.stays
-  breaks = @record.breaks
   next = min(
-    min(first_after(day, stays, it => it.first), first_after(day, stays, it => it.end())),
-    min(first_after(day, breaks, it => it.first), first_after(day, breaks, it => it.last + 1)),
+    min(next_stay_edge(day, @record.stays), next_stay_edge(day, @record.visits)),
+    next_span_edge(day, @record.breaks),
   )
 
-  stay = @record.stay_on(day) else return next
+  stay = @record.whereabouts_on(day) else return next
   location = @locations.get(stay.location_id) else return next
   min(next, first_after(day, location.settings, it => it.from))
+}
+
+fn next_stay_edge(day: Day, stays: [Stay]) -> Int {
+  min(first_after(day, stays, it => it.first), first_after(day, stays, it => it.end()))
+}
+
+fn next_span_edge(day: Day, spans: [Span]) -> Int {
+  min(first_after(day, spans, it => it.first), first_after(day, spans, it => it.last + 1))
 }
 
 // The earliest of the items' days that's after this one, or else the horizon.
@@ -197,18 +203,31 @@ pub fn Ledger.balance_on(self, day: Day) -> Credit {
 pub proof fn no_day_is_miscounted(ledger: Ledger, day: Day) {
   spec gained = ledger.earned_until(day + 1) - ledger.earned_until(day)
   spec is_resting = any span in ledger.record.breaks { span.first <= day <= span.last }
+  spec is_visiting = any visit in ledger.record.visits {
+    visit.first <= day <= (visit.last else day)
+  }
 
-  // Nothing is ever taken back, and nothing is earned on a break or outside a stay.
+  // Nothing is ever taken back, and nothing is earned on a break or with no stay or visit.
   claim gained >= 0
   claim if is_resting { gained == 0 }
   claim if gained > 0 {
-    any stay in ledger.record.stays { stay.first <= day <= (stay.last else day) }
+    is_visiting or any stay in ledger.record.stays { stay.first <= day <= (stay.last else day) }
   }
 
-  // Whichever stay has a working day, that day earns what it does there, and nothing besides.
+  // Whichever visit has a working day, that day earns what it does there, and nothing besides.
+  claim every visit in ledger.record.visits {
+    if visit.first <= day <= (visit.last else day)
+        and not is_resting
+        and ledger.locations.get(visit.location_id) is some(location) {
+      gained == if location.cycle_on(day) is some(cycle) { one_day(cycle) } else { 0 }
+    }
+  }
+
+  // The same goes for a stay, on a day that no visit has.
   claim every stay in ledger.record.stays {
     if stay.first <= day <= (stay.last else day)
         and not is_resting
+        and not is_visiting
         and ledger.locations.get(stay.location_id) is some(location) {
       gained == if location.cycle_on(day) is some(cycle) { one_day(cycle) } else { 0 }
     }
@@ -218,6 +237,7 @@ pub proof fn no_day_is_miscounted(ledger: Ledger, day: Day) {
 // A break costs just what its own days would have earned.
 pub proof fn a_break_forgoes_its_days(before: Ledger, after: Ledger, added: Span, day: Int) {
   require after.record.stays == before.record.stays and identical(after.locations, before.locations)
+  require after.record.visits == before.record.visits
   require is_permutation(after.record.breaks, before.record.breaks + [added])
   claim after.earned_until(day)
     == before.earned_until(day)

@@ -28,6 +28,15 @@ test "days on a break, between stays or at a location with no cycle earn nothing
   expect ledger.balance_on(day("01-10")).fraction() == "−11/14"
 }
 
+test "a visit's days earn at its own location, with or without a stay beneath" {
+  visits = [stay("Kabul", "01-01", "01-07"), stay("Geneva", "02-01", "02-10")]
+  ledger = ledger_of([stay("Juba", "01-05")], visits: visits)
+
+  // That's 7/28, and then 24 days of January and 11 of February in Juba.
+  expect ledger.balance_on(day("01-08")).fraction() == "1/4"
+  expect ledger.balance_on(day("02-22")).fraction() == "1 1/12"
+}
+
 test "a change of cycle leaves the days before it as they were" {
   ledger = ledger_of([stay("Goma", "02-01")])
   expect ledger.balance_on(day("03-01")).fraction() == "1/2"
@@ -51,8 +60,9 @@ test "the ledger agrees with counting day by day" (
   breaks: [Step],
   is_ongoing: Bool,
   days_in: u8,
+  visits: [Step],
 ) {
-  ledger = generated_ledger(stays, breaks, is_ongoing)
+  ledger = generated_ledger(stays, breaks, is_ongoing, visits: visits)
   until = day("01-01") + days_in
   counted = model_earned_before(ledger.record, until)
   expect (ledger.earned_before(until).to_float() * 840.0).round() == F64(counted)

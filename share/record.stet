@@ -1,4 +1,4 @@
-// What's been confirmed about one person: where they've stayed, and their approved breaks.
+// What's been confirmed about one person: their stays, visits and breaks.
 import json { Json }
 import ./days { Day, day_text, horizon, range_text }
 
@@ -10,10 +10,10 @@ pub data Span { first: Day, last: Day }
 pub data Stay { location_id: Text, first: Day, last: Day? }
   where first <= (last else first), "The last day can't be before the first."
 
-// Both lists are in order of date, and nothing in either overlaps. No code can build a record in
-// which a day is spent at two locations, or on two breaks.
-pub data Record { stays: List<Stay> = [], breaks: List<Span> = [] }
-  where are_in_turn(stays) and are_apart(breaks)
+// Each list is in order of date, and no code can build a record in which a day is in two entries of
+// one list. A visit lies over the stays, which go on beneath it.
+pub data Record { stays: List<Stay> = [], breaks: List<Span> = [], visits: List<Stay> = [] }
+  where are_in_turn(stays) and are_apart(breaks) and are_in_turn(visits)
 
 pub Record is Json  // Whoever may see a record may see all of it.
 
@@ -50,6 +50,22 @@ pub fn Record.stay_on(self, day: Int) -> Stay? {
   claim if result is some(found) { @stays.has(found) and found.has(day) }
 
   @stays.first_where(stay => stay.has(day))
+}
+
+pub fn Record.visit_on(self, day: Int) -> Stay? {
+  // No other visit has that day.
+  claim every visit in @visits {
+    if visit.has(day) { result == visit }
+  }
+
+  claim if result is some(found) { @visits.has(found) and found.has(day) }
+
+  @visits.first_where(visit => visit.has(day))
+}
+
+// The visit that has this day, or else the stay.
+pub fn Record.whereabouts_on(self, day: Int) -> Stay? {
+  if @visit_on(day) is some(visit) { visit } else { @stay_on(day) }
 }
 
 pub fn Record.break_on(self, day: Int) -> Span? { @breaks.first_where(span => span.has(day)) }

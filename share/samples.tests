@@ -33,8 +33,8 @@ pub fn sample_locations() -> Locations {
   all
 }
 
-pub fn ledger_of(stays: List<Stay>, breaks: List<Span> = []) -> Ledger {
-  Ledger { record: Record { stays, breaks }, locations: Frozen.of(sample_locations()) }
+pub fn ledger_of(stays: List<Stay>, breaks: List<Span> = [], visits: List<Stay> = []) -> Ledger {
+  Ledger { record: Record { stays, breaks, visits }, locations: Frozen.of(sample_locations()) }
 }
 
 // ## Generated records, and a slow model to check them by
@@ -48,15 +48,28 @@ pub table Post | id: Str {
 
 pub type Gap = Int where 0 <= it <= 60
 
-// A stay or a break, which begins `gap` days after the one before it ends.
+// An entry, which begins `gap` days after the one before it ends.
 pub data Step { post: Post, gap: Gap, extra_days: Gap }
 
-pub fn generated_ledger(stay_steps: [Step], break_steps: [Step], is_ongoing: Bool) -> Ledger {
-  var stays = List<Stay>(), breaks = List<Span>(), next = day("01-01")
-  for i, step in stay_steps[..min(stay_steps.size, 6)] {
+pub fn generated_ledger(
+  stay_steps: [Step],
+  break_steps: [Step],
+  is_ongoing: Bool,
+  visits: [Step] = [],
+) -> Ledger {
+  ledger_of(
+    generated_stays(stay_steps, is_ongoing),
+    generated_spans(break_steps),
+    visits: generated_stays(visits, false),
+  )
+}
+
+fn generated_stays(steps: [Step], is_ongoing: Bool) -> List<Stay> {
+  var stays = List<Stay>(), next = day("01-01")
+  for i, step in steps[..min(steps.size, 6)] {
     first = next + step.gap % 3 * step.gap
     next = first + step.extra_days + 1
-    is_open = is_ongoing and i + 1 == min(stay_steps.size, 6)
+    is_open = is_ongoing and i + 1 == min(steps.size, 6)
     stays.push(Stay {
       location_id: step.post.id,
       first,
@@ -64,20 +77,26 @@ pub fn generated_ledger(stay_steps: [Step], break_steps: [Step], is_ongoing: Boo
     })
   }
 
-  next = day("01-01")
-  for step in break_steps[..min(break_steps.size, 6)] {
+  stays
+}
+
+fn generated_spans(steps: [Step]) -> List<Span> {
+  var spans = List<Span>(), next = day("01-01")
+  for step in steps[..min(steps.size, 6)] {
     first = next + step.gap
     next = first + step.extra_days % 10 + 1
-    breaks.push(Span { first, last: next - 1 })
+    spans.push(Span { first, last: next - 1 })
   }
 
-  ledger_of(stays, breaks)
+  spans
 }
 
 // What a day earns, in 840ths of a break. It shares no code with the ledger.
 pub fn model_earns(record: Record, on_day: Int) -> Int {
   if record.breaks.any(it => it.first <= on_day and on_day <= it.last) { return 0 }
-  here = record.stays.filter(it => it.first <= on_day and on_day <= (it.last else on_day))
+  visited = record.visits.filter(it => it.first <= on_day and on_day <= (it.last else on_day))
+  posted = record.stays.filter(it => it.first <= on_day and on_day <= (it.last else on_day))
+  here = if visited.is_empty() { posted } else { visited }
   here.sum(it => match it.location_id {
     "Kabul" => 30
     "Juba" => 20

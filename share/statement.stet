@@ -5,7 +5,11 @@ import ./ledger { Ledger }
 import ./location { Cycle }
 import ./record { Span }
 
-pub type Activity = at(location_id: Text, cycle: Cycle?) | on_break(Span) | between_stays
+pub type Activity =
+  | at(location_id: Text, cycle: Cycle?)
+  | visiting(location_id: Text, cycle: Cycle?)
+  | on_break(Span)
+  | between_stays
 
 // `amount` is what the line adds to the balance, which for a break is minus one.
 pub data Line { span: Span, activity: Activity, amount: Credit, balance: Credit }
@@ -15,7 +19,7 @@ pub fn lines(ledger: Ledger, today: Day) -> List<Line> {
   var found = List<Line>(), balance = Credit.breaks(0)
   for (span, activity) in stretches(ledger, today) {
     amount = match activity {
-      :at(_, some(cycle)) => Credit.for_days(span.length(), cycle)
+      :at(_, some(cycle)) | :visiting(_, some(cycle)) => Credit.for_days(span.length(), cycle)
       :on_break(_) => Credit.breaks(-1)
       else => Credit.breaks(0)
     }
@@ -32,6 +36,7 @@ fn stretches(ledger: Ledger, today: Day) -> List<(Span, Activity)> {
   record = ledger.record
   var found = List<(Span, Activity)>()
   var day = min(record.stays.first()?.first else today, record.breaks.first()?.first else today)
+  day = min(day, record.visits.first()?.first else today)
   while day <= today {
     if record.break_on(day) is some(span) {
       found.push((span, :on_break(span)))
@@ -54,6 +59,10 @@ fn stretches(ledger: Ledger, today: Day) -> List<(Span, Activity)> {
 }
 
 fn activity_on(ledger: Ledger, day: Day) -> Activity {
+  if ledger.record.visit_on(day) is some(visit) {
+    return :visiting(visit.location_id, ledger.cycle_on(day))
+  }
+
   stay = ledger.record.stay_on(day) else return :between_stays
   :at(stay.location_id, ledger.cycle_on(day))
 }
@@ -74,7 +83,7 @@ pub fn progress(ledger: Ledger, today: Day) -> Progress {
         carried = line.balance
         days = Map()
       }
-      :at(location_id, some(cycle)) =>
+      :at(location_id, some(cycle)) | :visiting(location_id, some(cycle)) =>
         days.get_or_insert((location_id, cycle), 0) += line.span.length()
       else => {}
     }

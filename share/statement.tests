@@ -16,13 +16,30 @@ test "a statement has a line for each stay, gap, break and change of cycle" {
   expect now.shares.map(it => (it.days, it.cycle)) == [(14, 56), (7, 35)]
 }
 
+test "a visit has lines of its own, and its days count under its location" {
+  visits = [stay("Kabul", "01-01", "01-02"), stay("Juba", "01-08", "01-09")]
+  ledger = ledger_of([stay("Juba", "01-05")], visits: visits)
+  expect lines(ledger, day("01-12")).map(it => (it.span, it.activity)) == [
+    (span("01-01", "01-02"), :visiting("Kabul", 28)),
+    (span("01-03", "01-04"), :between_stays),
+    (span("01-05", "01-07"), :at("Juba", 42)),
+    (span("01-08", "01-09"), :visiting("Juba", 42)),
+    (span("01-10", "01-11"), :at("Juba", 42)),
+  ]
+
+  expect progress(ledger, day("01-12")).shares.map(it => "{it.location_id} {it.days}")
+    == ["Kabul 2", "Juba 7"]
+}
+
 test "the lines, and the shares since the last break, add up to the balance" (
   stays: [Step],
   breaks: [Step],
   is_ongoing: Bool,
   days_in: u8,
+  visits: [Step],
 ) {
-  (ledger, today) = (generated_ledger(stays, breaks, is_ongoing), day("01-01") + days_in)
+  ledger = generated_ledger(stays, breaks, is_ongoing, visits: visits)
+  today = day("01-01") + days_in
   found = lines(ledger, today)
   expect (found.last()?.balance else Credit.breaks(0)) == ledger.balance_on(today)
   for i in 1..found.size { expect found[i].span.first == found[i - 1].span.last + 1 }

@@ -36,6 +36,9 @@ fn row_for(line: Line, ledger: Ledger) -> StatementRow {
   (activity, amount) = match line.activity {
     :at(id, some(cycle)) => ("{ledger.name_of(id)}, {cycle}-day cycle", "+{days}/{cycle}")
     :at(id, none) => ("{ledger.name_of(id)}, no rest breaks", "0")
+    :visiting(id, some(cycle)) =>
+      ("Visit to {ledger.name_of(id)}, {cycle}-day cycle", "+{days}/{cycle}")
+    :visiting(id, none) => ("Visit to {ledger.name_of(id)}, no rest breaks", "0")
     :on_break(_) => ("Rest break", line.amount.fraction())
     :between_stays => ("No confirmed stay", "0")
   }
