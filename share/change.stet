@@ -3,7 +3,7 @@
 import json { Json }
 import ./days { Day }
 import ./ledger { Ledger, a_break_forgoes_its_days }
-import ./record { Record, Span, Stay, are_apart, are_in_turn }
+import ./record { Record, Span, Stay, are_apart, are_in_turn, share_no_day }
 import ./change_rules {
   covers, has_host, has_no_arrival, has_room, is_allowed, may_take, place_after, is_saved_as,
   place_after_correction, place_after_removal, place_after_stay, place_after_visit, place_on,
@@ -31,6 +31,7 @@ pub type Obstacle =
   | nothing_changed
   | too_long
   | overlaps_break(Span)
+  | overlaps_leave(Span)
   | not_earned(percent: Int)
   | takes_from(Span)
   | no_such_break
@@ -267,6 +268,8 @@ fn with_break(ledger: Ledger, added: Span) -> Ledger {
     fail Obstacle.overlaps_break(other)
   }
 
+  if ledger.record.leave_during(added) is some(spell) { fail Obstacle.overlaps_leave(spell) }
+
   position = ledger.record.breaks_begun_by(added.first)
   var breaks = copy ledger.record.breaks
   breaks.insert(position, added)
@@ -307,7 +310,7 @@ fn without_break(ledger: Ledger, canceled: Span) -> Ledger {
 }
 
 fn with_breaks(ledger: Ledger, take breaks: List<Span>) -> Ledger {
-  proved require are_apart(breaks)
+  proved require are_apart(breaks) and share_no_day(ledger.record.leave, breaks)
 
   Ledger { record: Record { ..copy ledger.record, breaks }, locations: ledger.locations }
 }
@@ -351,6 +354,7 @@ pub fn Obstacle.explained(self, ledger: Ledger) -> Text {
     :nothing_changed => "Nothing has been changed."
     :too_long => "A break can't be longer than {longest_break} days."
     :overlaps_break(span) => "That overlaps the break of {span.dates()}."
+    :overlaps_leave(spell) => "That overlaps the leave of {spell.dates()}."
     :not_earned(percent) => "Only {max(percent, 0)}% of a break is earned by that day."
     :takes_from(span) => "That would leave the break of {span.dates()} unearned."
     :no_such_break => "That break has since been canceled."

@@ -120,16 +120,20 @@ test "a new stay gets its own days, and leaves earlier days and later stays alon
   }
 }
 
-test "a break is accepted just when it's clear of the others, and they're all still earned" (
+test "a break is accepted just when it's clear of the others and of leave, and all are earned" (
   stays: [Step],
   breaks: [Step],
   days_in: u8,
+  visits: [Step],
+  leave: [Step],
 ) {
-  ledger = generated_ledger(stays, breaks[..min(breaks.size, 2)], true)
+  ledger =
+    generated_ledger(stays, breaks[..min(breaks.size, 2)], true, visits: visits, leave: leave)
   added = Span { first: day("01-01") + days_in, last: day("01-03") + days_in }
   all = (ledger.record.breaks + [added]).sorted_by(it => it.first)
-  is_fair = record.are_apart(all) and all.all(it => {
-    earned = model_earned_before(Record { stays: ledger.record.stays, breaks: all }, it.first)
+  is_clear = record.are_apart((all + ledger.record.leave).sorted_by(it => it.first))
+  is_fair = is_clear and all.all(it => {
+    earned = model_earned_before(Record { ..ledger.record, breaks: all }, it.first)
     it.first < added.first or earned >= 840 * all.count(other => other.first <= it.first)
   })
 

@@ -99,13 +99,22 @@ pub spec fn is_saved_as(record: Record, added: Stay, replaced: Stay?, saved: Sta
 
 // ## Breaks
 
-// A break has to be clear of the others, and earned by its first day along with those before it.
-// Each later one then has one more to come before it, and loses what these days would have earned.
+// None of these has a day of `added`. `replaced` is the one that a correction takes out.
+pub spec fn is_clear_of(spans: [Span], added: Span, replaced: Span?) -> Bool {
+  every other in spans {
+    other == replaced or other.last < added.first or added.last < other.first
+  }
+}
+
+// A break has to be clear of the others and of leave, and earned by its first day along with those
+// before it. Each later one then has one more to come before it, and loses what these days would
+// have earned.
 pub spec fn may_take(ledger: Ledger, added: Span) -> Bool {
   breaks = ledger.record.breaks
   forgone = ledger.earned_until(added.last + 1) - ledger.earned_until(added.first)
   added.last - added.first < 30
-    and (every other in breaks { other.last < added.first or added.last < other.first })
+    and is_clear_of(breaks, added, none)
+    and is_clear_of(ledger.record.leave, added, none)
     and ledger.earned_until(added.first)
       >= (breaks.count(other => other.first <= added.first) + 1) * one_break()
     and every i, later in breaks {

@@ -4,7 +4,7 @@ import ./change_rules { is_allowed, may_take }
 import ./credit { Credit, one_break }
 import ./days { Day, latest_day }
 import ./ledger { Ledger, earnings_only_grow }
-import ./record { Span }
+import ./record { Record, Span }
 
 // How long a break is assumed to be until it's requested.
 pub const usual_break = 7
@@ -35,7 +35,8 @@ pub spec fn is_earned_by(ledger: Ledger, start: Day, earned_by: Day) -> Bool {
     and ledger.earned_until(earned_by - 1) < needed <= ledger.earned_until(earned_by)
 }
 
-// `earned_by` is before `start` if the break has been put off, or has to wait for another to end.
+// `earned_by` is before `start` if the break has been put off, or has to wait for another, or for
+// leave, to end.
 pub data Due { start: Day, earned_by: Day }
 
 // The first day, from today on, on which a new break could be approved to start. That may be before
@@ -61,11 +62,14 @@ pub fn next_due(ledger: Ledger, today: Day) -> Due? {
     free_from = if taken > 0 { breaks[taken - 1].last + 1 } else { today }
     prove none_could_start(ledger, today, max(earned_by, free_from))
     start = try Day.of(max(today, max(earned_by, free_from)))
-    if taken == breaks.size { return Due { start, earned_by } }
+    if taken == breaks.size {
+      return Due { start: try first_clear_of_leave(ledger.record, start), earned_by }
+    }
 
     for day in start..=breaks[taken].first - usual_break {
       invariant none_could_start(ledger, today, day)
 
+      if ledger.record.leave_during(usual_span(day)) is not none { continue }
       prove ledger.record.breaks_begun_by(day) == taken
       cost = Credit.breaks(1).plus(ledger.earned_between(day, day + usual_break))
       if later.all(left => left.covers(cost)) { return Due { start: day, earned_by } }
@@ -73,6 +77,16 @@ pub fn next_due(ledger: Ledger, today: Day) -> Due? {
   }
 
   none
+}
+
+// The first day, from this one on, on which a week's break wouldn't run into leave.
+fn first_clear_of_leave(record: Record, from: Day) -> Day? {
+  var start = from
+  for spell in record.leave {
+    if spell.overlaps(usual_span(start)) { start = try Day.of(spell.last + 1) }
+  }
+
+  start
 }
 
 // Why `next_due` can skip days: a start after `taken` breaks needs one more than that to be earned,
@@ -110,6 +124,8 @@ pub spec fn is_soonest_after(ledger: Ledger, planned: [Span], today: Day, start:
 
 pub spec fn is_with(ledger: Ledger, planned: [Span], imagined: Ledger) -> Bool {
   imagined.record.stays == ledger.record.stays
+    and imagined.record.visits == ledger.record.visits
+    and imagined.record.leave == ledger.record.leave
     and identical(imagined.locations, ledger.locations)
     and is_permutation(imagined.record.breaks, ledger.record.breaks + planned)
 }

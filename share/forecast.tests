@@ -30,6 +30,24 @@ test "a break waits for days that earn nothing, if a later break needs the other
   expect next_break(ledger, day("01-15")) == :due(day("02-26"))
 }
 
+test "a break steps past leave, and past any gap in it that's under a week" {
+  (leave, expected) = each<(List<Span>, Str)>(
+    ([span("02-19", "02-20")], "02-12"),
+    ([span("02-18", "02-20")], "02-21"),
+    ([span("02-18", "02-20"), span("02-27", "02-27")], "02-28"),
+    ([span("02-18", "02-20"), span("02-28", "02-28")], "02-21"),
+  )
+
+  // A break that's booked for later makes no difference.
+  ledger = ledger_of([in_juba], each(List<Span>(), [span("12-20", "12-26")]), leave: leave)
+  expect next_break(ledger, day("02-01")) == :due(day(expected))
+}
+
+test "leave that runs to the end of the calendar leaves no break in sight" {
+  ledger = ledger_of([in_juba], leave: [Span { first: latest_day - 3, last: latest_day }])
+  expect next_break(ledger, latest_day - 9) == :not_in_sight
+}
+
 test "no break is in sight if the stays end before one is earned" {
   stays = each(List<Stay>(), [stay("Juba", "01-01", "02-10")], [stay("Geneva", "01-01")])
   expect next_break(ledger_of(stays), day("02-01")) == :not_in_sight
@@ -50,8 +68,11 @@ test "a break that's due can be approved for that day, and for no day sooner" (
   breaks: [Step],
   is_ongoing: Bool,
   days_in: u8,
+  visits: [Step],
+  leave: [Step],
 ) {
-  ledger = generated_ledger(stays, breaks[..min(breaks.size, 3)], is_ongoing)
+  ledger =
+    generated_ledger(stays, breaks[..min(breaks.size, 3)], is_ongoing, visits: visits, leave: leave)
   today = day("01-01") + days_in
   start = next_due(ledger, today)?.start
   if start is some(first) {

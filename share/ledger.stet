@@ -21,12 +21,13 @@ pub fn Ledger.name_of(self, location_id: Str) -> Text {
   if namesakes > 1 { "{place.name} ({place.country})" } else { place.name }
 }
 
-// What a day earns: nothing on a break, and otherwise one day of the cycle that its location has on
-// that day. That's its visit's location, or else its stay's, and with neither it earns nothing.
+// What a day earns: nothing on a break or on leave, and otherwise one day of the cycle that its
+// location has on that day. That's its visit's location, or else its stay's, if it has either.
 pub spec fn Ledger.earned_on(self, day: Int) -> Int {
   claim result >= 0
 
   if any span in @record.breaks { span.first <= day <= span.last } { return 0 }
+  if any spell in @record.leave { spell.first <= day <= spell.last } { return 0 }
   stay = @record.whereabouts_on(day) else return 0
   location = @locations.get(stay.location_id) else return 0
   cycle = location.cycle_on(day) else return 0
@@ -41,7 +42,7 @@ pub spec fn Ledger.earned_until(self, day: Int) -> Int {
 pub fn Ledger.cycle_on(self, day: Int) -> Cycle? {
   claim @earned_on(day) == if result is some(cycle) { one_day(cycle) } else { 0 }
 
-  if @record.break_on(day) is not none { return none }
+  if @record.break_on(day) is not none or @record.is_on_leave(day) { return none }
   stay = try @record.whereabouts_on(day)
   (try @locations.get(stay.location_id)).cycle_on(day)
 }
@@ -53,7 +54,7 @@ pub fn Ledger.next_change(self, day: Day) -> Int {
 
   next = min(
     min(next_stay_edge(day, @record.stays), next_stay_edge(day, @record.visits)),
-    next_span_edge(day, @record.breaks),
+    min(next_span_edge(day, @record.breaks), next_span_edge(day, @record.leave)),
   )
 
   stay = @record.whereabouts_on(day) else return next
@@ -202,12 +203,17 @@ pub fn Ledger.balance_on(self, day: Day) -> Credit {
 // The harm that must never happen, in terms of the totals that the code is proved to return.
 pub proof fn no_day_is_miscounted(ledger: Ledger, day: Day) {
   spec gained = ledger.earned_until(day + 1) - ledger.earned_until(day)
-  spec is_resting = any span in ledger.record.breaks { span.first <= day <= span.last }
+  spec is_on_break = any span in ledger.record.breaks { span.first <= day <= span.last }
+  spec is_on_leave = any spell in ledger.record.leave { spell.first <= day <= spell.last }
+  spec is_resting = is_on_break or is_on_leave
   spec is_visiting = any visit in ledger.record.visits {
     visit.first <= day <= (visit.last else day)
   }
 
-  // Nothing is ever taken back, and nothing is earned on a break or with no stay or visit.
+  // Nobody pays a break for a day that they had off anyway.
+  claim not (is_on_break and is_on_leave)
+
+  // Nothing is ever taken back, and nothing is earned on a day off or with no stay or visit.
   claim gained >= 0
   claim if is_resting { gained == 0 }
   claim if gained > 0 {
@@ -237,7 +243,7 @@ pub proof fn no_day_is_miscounted(ledger: Ledger, day: Day) {
 // A break costs just what its own days would have earned.
 pub proof fn a_break_forgoes_its_days(before: Ledger, after: Ledger, added: Span, day: Int) {
   require after.record.stays == before.record.stays and identical(after.locations, before.locations)
-  require after.record.visits == before.record.visits
+  require after.record.visits == before.record.visits and after.record.leave == before.record.leave
   require is_permutation(after.record.breaks, before.record.breaks + [added])
   claim after.earned_until(day)
     == before.earned_until(day)

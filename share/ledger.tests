@@ -37,6 +37,16 @@ test "a visit's days earn at its own location, with or without a stay beneath" {
   expect ledger.balance_on(day("02-22")).fraction() == "1 1/12"
 }
 
+test "leave earns nothing, even during a visit, and keeps what's in hand" {
+  ledger = ledger_of([stay("Juba", "01-01")], visits: [stay("Kabul", "01-22", "01-31")], leave: [
+    span("01-25", "02-07"),
+  ])
+
+  for morning in ["01-25", "02-01", "02-08"] {
+    expect ledger.balance_on(day(morning)).fraction() == "17/28"  // 21/42 + 3/28
+  }
+}
+
 test "a change of cycle leaves the days before it as they were" {
   ledger = ledger_of([stay("Goma", "02-01")])
   expect ledger.balance_on(day("03-01")).fraction() == "1/2"
@@ -49,10 +59,11 @@ test "an empty record earns nothing, and a forecast stops at the end of the cale
   expect ledger_of([stay("Juba", "01-01")]).day_earned(1_000) is none
 }
 
-test "no record can have a day in two stays, or in two breaks" {
+test "no record can have a day in two stays, in two breaks, or in leave and a break" {
   expect not record.are_in_turn([stay("Juba", "01-01", "01-20"), stay("Kabul", "01-20")])
   expect not record.are_in_turn([stay("Juba", "01-01"), stay("Kabul", "12-01")])
   expect not record.are_apart([span("01-01", "01-07"), span("01-07", "01-09")])
+  expect not record.share_no_day([span("01-01", "01-07")], [span("01-07", "01-09")])
 }
 
 test "the ledger agrees with counting day by day" (
@@ -61,8 +72,9 @@ test "the ledger agrees with counting day by day" (
   is_ongoing: Bool,
   days_in: u8,
   visits: [Step],
+  leave: [Step],
 ) {
-  ledger = generated_ledger(stays, breaks, is_ongoing, visits: visits)
+  ledger = generated_ledger(stays, breaks, is_ongoing, visits: visits, leave: leave)
   until = day("01-01") + days_in
   counted = model_earned_before(ledger.record, until)
   expect (ledger.earned_before(until).to_float() * 840.0).round() == F64(counted)

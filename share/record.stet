@@ -1,4 +1,4 @@
-// What's been confirmed about one person: their stays, visits and breaks.
+// What's been confirmed about one person: their stays, visits, leave and breaks.
 import json { Json }
 import ./days { Day, day_text, horizon, range_text }
 
@@ -11,9 +11,18 @@ pub data Stay { location_id: Text, first: Day, last: Day? }
   where first <= (last else first), "The last day can't be before the first."
 
 // Each list is in order of date, and no code can build a record in which a day is in two entries of
-// one list. A visit lies over the stays, which go on beneath it.
-pub data Record { stays: List<Stay> = [], breaks: List<Span> = [], visits: List<Stay> = [] }
-  where are_in_turn(stays) and are_apart(breaks) and are_in_turn(visits)
+// one list, or is both leave and a break. Visits and leave lie over the stays, which go on beneath.
+pub data Record {
+  stays: List<Stay> = [],
+  breaks: List<Span> = [],
+  visits: List<Stay> = [],
+  leave: List<Span> = [],
+}
+  where are_in_turn(stays)
+    and are_apart(breaks)
+    and are_in_turn(visits)
+    and are_apart(leave)
+    and share_no_day(leave, breaks)
 
 pub Record is Json  // Whoever may see a record may see all of it.
 
@@ -27,6 +36,12 @@ pub fn are_apart(breaks: [Span]) -> Bool {
   every j in 0..breaks.size {
     every i in 0..j { breaks[i].last < breaks[j].first }
   }
+}
+
+pub fn share_no_day(leave: [Span], breaks: [Span]) -> Bool {
+  leave.all(spell => {
+    breaks.all(span => spell.last < span.first or span.last < spell.first)
+  })
 }
 
 pub fn Span.has(self, day: Int) -> Bool { @first <= day <= @last }
@@ -69,6 +84,12 @@ pub fn Record.whereabouts_on(self, day: Int) -> Stay? {
 }
 
 pub fn Record.break_on(self, day: Int) -> Span? { @breaks.first_where(span => span.has(day)) }
+pub fn Record.is_on_leave(self, day: Int) -> Bool { @leave.any(spell => spell.has(day)) }
+
+// The first spell of leave that has any of these days.
+pub fn Record.leave_during(self, span: Span) -> Span? {
+  @leave.first_where(spell => spell.overlaps(span))
+}
 
 // How many breaks begin on or before this day. They're the first so many in the list.
 pub fn Record.breaks_begun_by(self, day: Int) -> Size {

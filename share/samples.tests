@@ -33,8 +33,16 @@ pub fn sample_locations() -> Locations {
   all
 }
 
-pub fn ledger_of(stays: List<Stay>, breaks: List<Span> = [], visits: List<Stay> = []) -> Ledger {
-  Ledger { record: Record { stays, breaks, visits }, locations: Frozen.of(sample_locations()) }
+pub fn ledger_of(
+  stays: List<Stay>,
+  breaks: List<Span> = [],
+  visits: List<Stay> = [],
+  leave: List<Span> = [],
+) -> Ledger {
+  Ledger {
+    record: Record { stays, breaks, visits, leave },
+    locations: Frozen.of(sample_locations()),
+  }
 }
 
 // ## Generated records, and a slow model to check them by
@@ -56,11 +64,14 @@ pub fn generated_ledger(
   break_steps: [Step],
   is_ongoing: Bool,
   visits: [Step] = [],
+  leave: [Step] = [],
 ) -> Ledger {
+  breaks = generated_spans(break_steps)
   ledger_of(
     generated_stays(stay_steps, is_ongoing),
-    generated_spans(break_steps),
+    breaks,
     visits: generated_stays(visits, false),
+    leave: generated_spans(leave).filter(spell => not breaks.any(it => it.overlaps(spell))),
   )
 }
 
@@ -94,6 +105,7 @@ fn generated_spans(steps: [Step]) -> List<Span> {
 // What a day earns, in 840ths of a break. It shares no code with the ledger.
 pub fn model_earns(record: Record, on_day: Int) -> Int {
   if record.breaks.any(it => it.first <= on_day and on_day <= it.last) { return 0 }
+  if record.leave.any(it => it.first <= on_day and on_day <= it.last) { return 0 }
   visited = record.visits.filter(it => it.first <= on_day and on_day <= (it.last else on_day))
   posted = record.stays.filter(it => it.first <= on_day and on_day <= (it.last else on_day))
   here = if visited.is_empty() { posted } else { visited }

@@ -9,6 +9,7 @@ pub type Activity =
   | at(location_id: Text, cycle: Cycle?)
   | visiting(location_id: Text, cycle: Cycle?)
   | on_break(Span)
+  | on_leave
   | between_stays
 
 // `amount` is what the line adds to the balance, which for a break is minus one.
@@ -36,7 +37,10 @@ fn stretches(ledger: Ledger, today: Day) -> List<(Span, Activity)> {
   record = ledger.record
   var found = List<(Span, Activity)>()
   var day = min(record.stays.first()?.first else today, record.breaks.first()?.first else today)
-  day = min(day, record.visits.first()?.first else today)
+  day = min(
+    day,
+    min(record.visits.first()?.first else today, record.leave.first()?.first else today),
+  )
   while day <= today {
     if record.break_on(day) is some(span) {
       found.push((span, :on_break(span)))
@@ -59,6 +63,7 @@ fn stretches(ledger: Ledger, today: Day) -> List<(Span, Activity)> {
 }
 
 fn activity_on(ledger: Ledger, day: Day) -> Activity {
+  if ledger.record.is_on_leave(day) { return :on_leave }
   if ledger.record.visit_on(day) is some(visit) {
     return :visiting(visit.location_id, ledger.cycle_on(day))
   }

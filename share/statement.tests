@@ -31,14 +31,25 @@ test "a visit has lines of its own, and its days count under its location" {
     == ["Kabul 2", "Juba 7"]
 }
 
+test "leave has a line that adds nothing, even before any stay, and stops at yesterday" {
+  ledger =
+    ledger_of([stay("Juba", "01-05")], leave: [span("01-02", "01-05"), span("01-13", "01-20")])
+  expect lines(ledger, day("01-15")).map(it => (it.span, it.activity, it.balance.fraction())) == [
+    (span("01-02", "01-05"), :on_leave, "0"),
+    (span("01-06", "01-12"), :at("Juba", 42), "1/6"),
+    (span("01-13", "01-14"), :on_leave, "1/6"),
+  ]
+}
+
 test "the lines, and the shares since the last break, add up to the balance" (
   stays: [Step],
   breaks: [Step],
   is_ongoing: Bool,
   days_in: u8,
   visits: [Step],
+  leave: [Step],
 ) {
-  ledger = generated_ledger(stays, breaks, is_ongoing, visits: visits)
+  ledger = generated_ledger(stays, breaks, is_ongoing, visits: visits, leave: leave)
   today = day("01-01") + days_in
   found = lines(ledger, today)
   expect (found.last()?.balance else Credit.breaks(0)) == ledger.balance_on(today)

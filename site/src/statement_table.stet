@@ -40,6 +40,7 @@ fn row_for(line: Line, ledger: Ledger) -> StatementRow {
       ("Visit to {ledger.name_of(id)}, {cycle}-day cycle", "+{days}/{cycle}")
     :visiting(id, none) => ("Visit to {ledger.name_of(id)}, no rest breaks", "0")
     :on_break(_) => ("Rest break", line.amount.fraction())
+    :on_leave => ("Leave", "0")
     :between_stays => ("No confirmed stay", "0")
   }
 
