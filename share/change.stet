@@ -5,19 +5,23 @@ import ./days { Day }
 import ./ledger { Ledger, a_break_forgoes_its_days }
 import ./record { Record, Span, Stay, are_apart, are_in_turn, share_no_day }
 import ./change_rules {
-  covers, has_host, has_no_arrival, has_room, is_allowed, may_take, place_after, is_saved_as,
-  place_after_correction, place_after_removal, place_after_stay, place_after_visit, place_on,
+  covers, has_host, has_no_arrival, has_room, is_allowed, may_take, may_visit, place_after,
+  is_saved_as, place_after_correction, place_after_removal, place_after_stay,
+  place_after_interruption, place_on,
 }
 
 pub const longest_break = 30
+pub const longest_absence = 365  // of a visit or a spell of leave
 
-// A change names a confirmed stay or break by all of its details, so it can't be applied to one
+// A change names a confirmed entry by all of its details, so it can't be applied to one
 // that has been corrected since.
 pub type Change =
   | add_stay(Stay)
-  | add_visit(Stay)  // a stay after which the person goes back to where they were
   | correct_stay(was: Stay, now: Stay)
   | remove_stay(Stay)
+  | add_visit(Stay)
+  | correct_visit(was: Stay, now: Stay)
+  | remove_visit(Stay)
   | add_break(Span)
   | cancel_break(Span)
 
@@ -26,9 +30,11 @@ pub Change is Json
 pub type Obstacle =
   | unknown_location
   | overlaps_stay(Stay)
-  | nowhere_to_return
   | no_such_stay
   | nothing_changed
+  | visit_too_long
+  | overlaps_visit(Stay)
+  | no_such_visit
   | too_long
   | overlaps_break(Span)
   | overlaps_leave(Span)
@@ -56,15 +62,34 @@ pub fn Change.applied_to(self, ledger: Ledger) -> Ledger {
     result.record.breaks == ledger.record.breaks
   }
 
-  // A break comes or goes by itself, and the stays and the other breaks are as they were.
+  // Nor does any other kind of entry change, unless the change is to one of that kind.
+  claim if succeeds and self is not :add_stay(_) | :correct_stay(_, _) | :remove_stay(_) {
+    result.record.stays == ledger.record.stays
+  }
+
+  claim if succeeds and self is not :add_visit(_) | :correct_visit(_, _) | :remove_visit(_) {
+    result.record.visits == ledger.record.visits
+  }
+
+  // A visit or a break comes or goes by itself, and the others are as they were.
+  claim if succeeds and self is :add_visit(added) {
+    is_permutation(result.record.visits, ledger.record.visits + [added])
+  }
+
+  claim if succeeds and self is :correct_visit(was, now) {
+    is_permutation(result.record.visits + [was], ledger.record.visits + [now])
+  }
+
+  claim if succeeds and self is :remove_visit(removed) {
+    is_permutation(ledger.record.visits, result.record.visits + [removed])
+  }
+
   claim if succeeds and self is :add_break(added) {
     is_permutation(result.record.breaks, ledger.record.breaks + [added])
-      and result.record.stays == ledger.record.stays
   }
 
   claim if succeeds and self is :cancel_break(canceled) {
     is_permutation(ledger.record.breaks, result.record.breaks + [canceled])
-      and result.record.stays == ledger.record.stays
   }
 
   // A break is only added if it's earned by its first day, and so is each one after it.
@@ -74,9 +99,11 @@ pub fn Change.applied_to(self, ledger: Ledger) -> Ledger {
 
   match self {
     :add_stay(stay) => with_stay(ledger, stay)
-    :add_visit(stay) => with_stay(ledger, stay, is_visit: true)
     :correct_stay(was, now) => with_correction(ledger, was, now)
     :remove_stay(stay) => without_stay(ledger, stay)
+    :add_visit(visit) => with_visit(ledger, visit)
+    :correct_visit(was, now) => with_visit_corrected(ledger, was, now)
+    :remove_visit(visit) => without_visit(ledger, visit)
     :add_break(span) => with_break(ledger, span)
     :cancel_break(span) => without_break(ledger, span)
   }
@@ -94,32 +121,35 @@ pub fn all_applied(changes: [Change], ledger: Ledger) -> Ledger {
 
 // Whether it only puts right what's already in the record.
 pub fn Change.is_correction(self) -> Bool {
-  self is :correct_stay(_, _) | :remove_stay(_) | :cancel_break(_)
+  self is :correct_stay(_, _)
+    | :remove_stay(_)
+    | :correct_visit(_, _)
+    | :remove_visit(_)
+    | :cancel_break(_)
 }
 
 pub fn Change.new_stay(self) -> Stay? {
-  match self {
-    :add_stay(stay) | :add_visit(stay) | :correct_stay(_, stay) => stay
-    :remove_stay(_) | :add_break(_) | :cancel_break(_) => none
-  }
+  if self is :add_stay(stay) | :correct_stay(_, stay) { stay } else { none }
 }
 
-// The first day of the stay or the break that this brings in, if it brings one in.
+// The first day of the entry that this brings in, if it brings one in.
 pub fn Change.first_day(self) -> Int? {
-  if self is :add_break(span) { span.first } else { @new_stay()?.first }
+  match self {
+    :add_stay(stay) | :correct_stay(_, stay) => stay.first
+    :add_visit(visit) | :correct_visit(_, visit) => visit.first
+    :add_break(span) => span.first
+    :remove_stay(_) | :remove_visit(_) | :cancel_break(_) => none
+  }
 }
 
 // ## Stays
 
-fn with_stay(ledger: Ledger, added: Stay, is_visit: Bool = false) -> Ledger {
+// With `may_interrupt`, a stay that has the days on both sides of this one resumes after it.
+fn with_stay(ledger: Ledger, added: Stay, may_interrupt: Bool = false) -> Ledger {
+  spec interrupts = may_interrupt and has_host(ledger.record, added)
   claim never panics
   claim succeeds
-    == (ledger.locations.has(added.location_id)
-      and if is_visit {
-        has_host(ledger.record, added)
-      } else {
-        has_room(ledger.record, added, none)
-      })
+    == (ledger.locations.has(added.location_id) and has_room(ledger.record, added, none))
 
   claim if succeeds {
     result.record.breaks == ledger.record.breaks and identical(result.locations, ledger.locations)
@@ -128,8 +158,8 @@ fn with_stay(ledger: Ledger, added: Stay, is_visit: Bool = false) -> Ledger {
   claim if succeeds {
     every day: Day {
       place_on(result.record, day)
-        == if is_visit {
-          place_after_visit(ledger.record, added, day)
+        == if interrupts {
+          place_after_interruption(ledger.record, added, day)
         } else {
           place_after_stay(ledger.record, added, day)
         }
@@ -146,8 +176,7 @@ fn with_stay(ledger: Ledger, added: Stay, is_visit: Bool = false) -> Ledger {
   prove are_in_turn(stays)
   prove are_in_turn(later)
 
-  if is_visit {
-    host = ledger.record.host_of(added) else fail Obstacle.nowhere_to_return
+  if may_interrupt and ledger.record.host_of(added) is some(host) {
     later.insert(0, Stay { ..host, first: added.end() })
   }
 
@@ -183,7 +212,7 @@ fn with_stay(ledger: Ledger, added: Stay, is_visit: Bool = false) -> Ledger {
   }
 
   prove every stay in ledger.record.stays {
-    if is_visit and stay.first < added.first < stay.end() {
+    if interrupts and stay.first < added.first < stay.end() {
       added.end() < stay.end() and changed.record.stays.has(Stay { ..stay, first: added.end() })
     }
   }
@@ -195,7 +224,7 @@ fn with_stay(ledger: Ledger, added: Stay, is_visit: Bool = false) -> Ledger {
         and now.end() <= was.end()
         and (now.end() <= added.first
           or was.first >= entered.end()
-          or (is_visit and now.first >= entered.end()))
+          or (interrupts and now.first >= entered.end()))
     }
   }
 
@@ -221,8 +250,7 @@ fn with_correction(ledger: Ledger, was: Stay, now: Stay) -> Ledger {
   }
 
   // A stay that's moved into the middle of another only interrupts it.
-  others = without_stay(ledger, was)
-  changed = with_stay(others, now, is_visit: others.record.host_of(now) is not none)
+  changed = with_stay(without_stay(ledger, was), now, may_interrupt: true)
   if changed.record.stays.has(was) { fail Obstacle.nothing_changed }
   changed
 }
@@ -248,6 +276,47 @@ fn with_stays(ledger: Ledger, take stays: List<Stay>) -> Ledger {
   proved require are_in_turn(stays)
 
   Ledger { record: Record { ..copy ledger.record, stays }, locations: ledger.locations }
+}
+
+// ## Visits
+
+fn with_visit(ledger: Ledger, added: Stay) -> Ledger {
+  claim never panics
+  claim succeeds == may_visit(ledger, added, none)
+
+  if not ledger.locations.has(added.location_id) { fail Obstacle.unknown_location }
+  if added.last is none or added.end() - added.first > longest_absence {
+    fail Obstacle.visit_too_long
+  }
+
+  var visits = copy ledger.record.visits
+  if visits.first_where(visit => visit.overlaps(added)) is some(other) {
+    fail Obstacle.overlaps_visit(other)
+  }
+
+  visits.insert(visits.find_where(visit => visit.first > added.first) else visits.size, added)
+  with_visits(ledger, visits)
+}
+
+fn with_visit_corrected(ledger: Ledger, was: Stay, now: Stay) -> Ledger {
+  others = without_visit(ledger, was)
+  if now == was { fail Obstacle.nothing_changed }
+  with_visit(others, now)
+}
+
+fn without_visit(ledger: Ledger, removed: Stay) -> Ledger {
+  claim never panics
+  claim succeeds == ledger.record.visits.has(removed)
+
+  var visits = copy ledger.record.visits
+  _ = visits.remove(visits.find(removed) else fail Obstacle.no_such_visit)
+  with_visits(ledger, visits)
+}
+
+fn with_visits(ledger: Ledger, take visits: List<Stay>) -> Ledger {
+  proved require are_in_turn(visits)
+
+  Ledger { record: Record { ..copy ledger.record, visits }, locations: ledger.locations }
 }
 
 // ## Breaks
@@ -333,7 +402,7 @@ pub fn Change.objection_to_asking(self, confirmed: Ledger, hoped_for: Ledger) ->
     why = obstacle.explained(hoped_for)
     if @objection(confirmed) is not none { return why }
     clash = "That clashes with a request that you have waiting."
-    if obstacle is :no_such_stay | :no_such_break {
+    if obstacle is :no_such_stay | :no_such_visit | :no_such_break {
       return "{clash} Withdraw it, or wait for a decision."
     }
 
@@ -349,9 +418,13 @@ pub fn Obstacle.explained(self, ledger: Ledger) -> Text {
     :overlaps_stay(stay) => {
       "That overlaps the stay in {ledger.place_of(stay)}, {stay.dates()}. A day counts at one location only."
     }
-    :nowhere_to_return => "There's no stay to go back to after that visit."
     :no_such_stay => "That stay has since been changed or removed."
     :nothing_changed => "Nothing has been changed."
+    :visit_too_long => "A visit can't be longer than {longest_absence} days."
+    :overlaps_visit(visit) => {
+      "That overlaps the visit to {ledger.place_of(visit)}, {visit.dates()}. A day counts at one location only."
+    }
+    :no_such_visit => "That visit has since been changed or removed."
     :too_long => "A break can't be longer than {longest_break} days."
     :overlaps_break(span) => "That overlaps the break of {span.dates()}."
     :overlaps_leave(spell) => "That overlaps the leave of {spell.dates()}."

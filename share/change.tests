@@ -1,3 +1,4 @@
+import ./days
 import ./record
 import ./samples { Post, Step, day, generated_ledger, ledger_of, model_earned_before, span, stay }
 
@@ -18,17 +19,6 @@ test "a transfer ends the earlier stay the day before" {
 test "a travel day that's in both stays counts where it ends" {
   expect stays_after([stay("Juba", "01-01", "01-21")], :add_stay(stay("Kabul", "01-21")))
     == [stay("Juba", "01-01", "01-20"), stay("Kabul", "01-21")]
-}
-
-test "after a visit, the earlier stay resumes" {
-  visit = stay("Kabul", "01-10", "01-14")
-  expect stays_after([in_juba], :add_visit(visit))
-    == [stay("Juba", "01-01", "01-09"), visit, stay("Juba", "01-15")]
-  expect stays_after([], :add_visit(visit)) fails Obstacle.nowhere_to_return
-  expect stays_after(
-    [stay("Juba", "01-01", "01-14")],
-    :add_visit(visit),
-  ) fails Obstacle.nowhere_to_return
 }
 
 test "two transfers come to the same thing in either order" {
@@ -62,7 +52,7 @@ test "a correction that would leave the record as it is, is refused" {
     == [stay("Juba", "01-01", "02-01"), stay("Kabul", "02-02")]
 }
 
-test "a visit that's put off by a week doesn't end the stay around it" {
+test "a short stay that's put off by a week doesn't end the stay around it" {
   (planned, put_off) = (stay("Kabul", "04-10", "04-11"), stay("Kabul", "04-17", "04-18"))
   stays = [stay("Juba", "01-01", "04-09"), planned, stay("Juba", "04-12")]
   expect stays_after(stays, :correct_stay(planned, put_off))
@@ -100,19 +90,22 @@ test "a new stay gets its own days, and leaves earlier days and later stays alon
   post: Post,
   days_in: u8,
   extra_days: u8?,
-  is_visit: Bool,
+  visits: [Step],
+  leave: [Step],
 ) {
   before = generated_ledger(steps, [], is_ongoing)
+  with_absences = generated_ledger(steps, [], is_ongoing, visits: visits, leave: leave)
   first = day("01-01") + days_in
   added = Stay { location_id: post.id, first, last: extra_days.map(days => first + days % 40) }
-  after = before.after(if is_visit { :add_visit(added) } else { :add_stay(added) }) catch _ {
-    return
-  }
+  expect with_absences.obstacle_to(:add_stay(added)) == before.obstacle_to(:add_stay(added))
+  after = before.after(:add_stay(added)) catch _ { return }
+  expect with_absences.after(:add_stay(added)).record
+    == Record { ..with_absences.record, stays: after.record.stays }
 
   for on_day in day("01-01")..day("12-31") {
     (was, now) = (before.record.stay_on(on_day), after.record.stay_on(on_day))
     is_later_stay = was is some(other) and other.first > first
-    if on_day < first or is_later_stay or (is_visit and not added.has(on_day)) {
+    if on_day < first or is_later_stay {
       expect now?.location_id == was?.location_id
     } else if on_day <= (added.last else first) {
       expect now?.location_id == post.id
@@ -138,4 +131,75 @@ test "a break is accepted just when it's clear of the others and of leave, and a
   })
 
   expect (ledger.obstacle_to(:add_break(added)) is none) == is_fair
+}
+
+// ## Visits
+
+test "a visit leaves the stays as they are, and needs none beneath it" {
+  stays = each(List<Stay>(), [in_juba], [stay("Juba", "01-01", "01-11"), stay("Goma", "01-12")])
+  visit = stay("Kabul", "01-10", "01-14")
+  expect ledger_of(stays).after(:add_visit(visit)).record == Record { stays, visits: [visit] }
+}
+
+test "a visit lasts 1 to 365 days, at a location that's listed" {
+  (ledger, one_day) = (ledger_of([in_juba]), stay("Kabul", "01-01", "01-01"))
+  expect ledger.obstacle_to(:add_visit(each(one_day, stay("Kabul", "01-01", "12-31")))) is none
+  for too_long in [
+    Stay { ..one_day, last: day("12-31") + 1 },
+    Stay { location_id: "Kabul", first: days.latest_day, last: none },
+  ] {
+    expect ledger.obstacle_to(:add_visit(too_long)) == "A visit can't be longer than 365 days."
+  }
+
+  expect ledger.after(
+    :add_visit(stay("Atlantis", "01-01", "01-02"))
+  ) fails Obstacle.unknown_location
+}
+
+test "two visits can be back to back, but can't share a day" {
+  ledger = ledger_of([], visits: [stay("Kabul", "02-01", "02-28")])
+  clear = each(stay("Juba", "01-30", "01-31"), stay("Kabul", "03-01", "03-01"))
+  expect ledger.obstacle_to(:add_visit(clear)) is none
+  for added in [
+    stay("Juba", "01-30", "02-01"), stay("Juba", "02-28", "03-01"), stay("Juba", "01-01", "12-31"),
+  ] {
+    expect ledger.obstacle_to(:add_visit(added))
+      == "That overlaps the visit to Kabul, 1–28 Feb 2027. A day counts at one location only."
+  }
+}
+
+test "a visit can be moved over its own days or past another, but can't become a stay" {
+  (first, second) = (stay("Kabul", "02-01", "02-05"), stay("Goma", "03-01", "03-05"))
+  ledger = ledger_of([in_juba], visits: [first, second])
+  (longer, later) = (stay("Geneva", "02-03", "02-28"), stay("Kabul", "04-01", "04-05"))
+  expect ledger.after(:correct_visit(first, longer)).record.visits == [longer, second]
+  expect ledger.after(:correct_visit(first, later)).record.visits == [second, later]
+  expect ledger.after(:correct_visit(first, second)) fails Obstacle.overlaps_visit(_)
+  expect ledger.after(:correct_visit(first, first)) fails Obstacle.nothing_changed
+  expect ledger.after(:correct_visit(in_juba, later)) fails Obstacle.no_such_visit
+  expect ledger.after(:correct_stay(first, later)) fails Obstacle.no_such_stay
+  expect ledger.after(:remove_visit(later)) fails Obstacle.no_such_visit
+}
+
+test "a visit is accepted just when no other has its days, and removing it restores the record" (
+  stays: [Step],
+  breaks: [Step],
+  visits: [Step],
+  leave: [Step],
+  step: Step,
+  days_in: u8,
+) {
+  before = generated_ledger(stays, breaks, true, visits: visits, leave: leave)
+  (first, last) = (day("01-01") + days_in, day("01-01") + days_in + step.extra_days)
+  added = Stay { location_id: step.post.id, first, last }
+  is_free =
+    List.filled_by(last - first + 1, i => before.record.visit_on(first + i)).all(it => it is none)
+  expect (before.obstacle_to(:add_visit(added)) is none) == is_free
+  after = before.after(:add_visit(added)) catch _ { return }
+  expect after.record == Record {
+    ..before.record,
+    visits: (before.record.visits + [added]).sorted_by(it => it.first),
+  }
+
+  expect after.after(:remove_visit(added)).record == before.record
 }

@@ -10,37 +10,39 @@ pub spec fn is_allowed(change: Change, ledger: Ledger) -> Bool {
   Ledger { record, locations } = ledger
   match change {
     :add_stay(stay) => locations.has(stay.location_id) and has_room(record, stay, none)
-    :add_visit(stay) => locations.has(stay.location_id) and has_host(record, stay)
     :correct_stay(was, now) => record.stays.has(was)
       and locations.has(now.location_id)
       and has_room(record, now, was)
       and not is_saved_as(record, now, was, was)
     :remove_stay(stay) => record.stays.has(stay)
+    :add_visit(visit) => may_visit(ledger, visit, none)
+    :correct_visit(was, now) =>
+      record.visits.has(was) and now != was and may_visit(ledger, now, was)
+    :remove_visit(visit) => record.visits.has(visit)
     :add_break(span) => may_take(ledger, span)
     :cancel_break(span) => record.breaks.has(span)
   }
 }
 
-// Where a day counts once the change is made.
+// Where the person is posted on a day, once the change is made.
 pub spec fn place_after(change: Change, record: Record, day: Int) -> Text? {
   match change {
     :add_stay(stay) => place_after_stay(record, stay, day)
-    :add_visit(stay) => place_after_visit(record, stay, day)
     :correct_stay(was, now) => place_after_correction(record, was, now, day)
     :remove_stay(stay) => place_after_removal(record, stay, day)
-    :add_break(_) | :cancel_break(_) => place_on(record, day)
+    else => place_on(record, day)
   }
 }
 
 // ## Stays
 //
-// `replaced` is the stay that a correction takes out.
+// `replaced` is the stay that a correction takes out. Nothing here looks at visits or leave.
 
 pub spec fn covers(stay: Stay, day: Int) -> Bool {
   stay.first <= day <= (stay.last else latest_day)
 }
 
-// The id of the location where a day counts, or none if it's in no stay.
+// The id of the location where the person is posted on a day, or none if it's in no stay.
 pub spec fn place_on(record: Record, day: Int) -> Text? { record.stay_on(day)?.location_id }
 
 // No other stay begins from one day through another.
@@ -55,10 +57,10 @@ pub spec fn has_room(record: Record, added: Stay, replaced: Stay?) -> Bool {
   has_no_arrival(record, added.first, added.last else added.first, replaced)
 }
 
-// One stay has both the day before the visit and the day after it.
-pub spec fn has_host(record: Record, visit: Stay) -> Bool {
-  visit.last is some(last)
-    and any host in record.stays { covers(host, visit.first - 1) and covers(host, last + 1) }
+// One stay has both the day before this one and the day after it.
+pub spec fn has_host(record: Record, added: Stay) -> Bool {
+  added.last is some(last)
+    and any host in record.stays { covers(host, added.first - 1) and covers(host, last + 1) }
 }
 
 // A stay decides every day from its first until the next arrival. So if it cuts another short and
@@ -80,8 +82,8 @@ pub spec fn place_after_correction(record: Record, was: Stay, now: Stay, day: In
   }
 }
 
-pub spec fn place_after_visit(record: Record, visit: Stay, day: Int) -> Text? {
-  if covers(visit, day) { visit.location_id } else { place_on(record, day) }
+pub spec fn place_after_interruption(record: Record, added: Stay, day: Int) -> Text? {
+  if covers(added, day) { added.location_id } else { place_on(record, day) }
 }
 
 pub spec fn place_after_removal(record: Record, removed: Stay, day: Int) -> Text? {
@@ -95,6 +97,18 @@ pub spec fn is_saved_as(record: Record, added: Stay, replaced: Stay?, saved: Sta
     and has_no_arrival(record, saved.first, saved.last else latest_day, replaced)
     and (saved.last is none
       or any next in record.stays { next != replaced and next.first == saved.end() })
+}
+
+// ## Visits
+
+// A visit lasts up to 365 days, and only another visit can be in its way.
+pub spec fn may_visit(ledger: Ledger, added: Stay, replaced: Stay?) -> Bool {
+  last = added.last else return false
+  ledger.locations.has(added.location_id)
+    and last - added.first < 365
+    and every other in ledger.record.visits {
+      other == replaced or (other.last else latest_day) < added.first or last < other.first
+    }
 }
 
 // ## Breaks

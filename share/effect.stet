@@ -4,10 +4,10 @@ import ./change_rules { place_on }
 import ./credit { one_break }
 import ./days { Day }
 import ./ledger { Ledger }
-import ./record { Record, Span, Stay }
+import ./record { Record, Span, Stay, gaps_in }
 
 // The stays that go and those that take their place, and the approved breaks that lose their cover.
-// `vacated` is the parts of the removed stays that nothing takes the place of. `going_back` is the
+// `vacated` is the parts of the removed stays that no stay or visit has. `going_back` is the
 // later stay that puts someone who has moved back where they were.
 pub data Effect {
   removed: List<Stay> = [],
@@ -35,11 +35,13 @@ pub fn Effect.new(change: Change, before: Ledger) -> Effect {
       }
   }
 
-  // Nor of a day that drops out of every stay.
+  // Nor of a day that drops out of every stay, unless a visit has it.
   claim if change.applied_to(before) returns changed {
     every day: Day {
       (any part in result.vacated { part.has(day) })
-        == (before.record.stay_on(day) is not none and changed.record.stay_on(day) is none)
+        == (before.record.stay_on(day) is not none
+          and changed.record.stay_on(day) is none
+          and changed.record.visit_on(day) is none)
     }
   }
 
@@ -64,10 +66,11 @@ pub fn Effect.new(change: Change, before: Ledger) -> Effect {
   after = change.applied_to(before) catch _ { return Effect {} }
   already_unearned = before.unearned_breaks()
   removed = before.record.stays.filter(stay => not after.record.stays.has(stay))
+  in_no_stay = removed.flat_map(stay => gaps_in(stay, after.record.stays))
   Effect {
     removed,
     added: after.record.stays.filter(stay => not before.record.stays.has(stay)),
-    vacated: removed.flat_map(stay => after.record.gaps_in(stay)),
+    vacated: in_no_stay.flat_map(part => gaps_in(part, after.record.visits)),
     unearned: after.unearned_breaks().filter(span => not already_unearned.has(span)),
     going_back: stay_back_at_old_post(change, before.record),
   }
@@ -82,11 +85,12 @@ fn stay_back_at_old_post(change: Change, before: Record) -> Stay? {
   )
 }
 
-// A change to a stay that moves this many whole breaks may have a mistyped year.
+// A change that moves this many whole breaks may have a mistyped year.
 const suspect_swing = 3
 
-// The whole breaks that a change to a stay adds to what's in hand today, if they're enough to warn
-// of. It's negative for a loss. This isn't part of an Effect, since only the reader has a today.
+// The whole breaks that a change to anything but a break adds to what's in hand today, if they're
+// enough to warn of. It's negative for a loss. This isn't part of an Effect, since only the reader
+// has a today.
 pub fn large_swing(change: Change, before: Ledger, today: Day) -> Int? {
   claim if change is :add_break(_) | :cancel_break(_) { result is none }
   claim if change is not :add_break(_) | :cancel_break(_)

@@ -6,7 +6,8 @@ import ./days { Day, day_text, horizon, range_text }
 pub data Span { first: Day, last: Day }
   where first <= last, "The last day can't be before the first."
 
-// A stay that has no last day goes on until further notice.
+// A stay that has no last day goes on until further notice. A visit has the same details, and is
+// only accepted with a last day.
 pub data Stay { location_id: Text, first: Day, last: Day? }
   where first <= (last else first), "The last day can't be before the first."
 
@@ -113,22 +114,25 @@ proof fn begun_breaks_come_first(breaks: [Span], day: Int) {
 }
 
 // The stay that's under way before this one, and would still be after it.
-pub fn Record.host_of(self, visit: Stay) -> Stay? {
-  @stays.first_where(stay => stay.first < visit.first and visit.end() < stay.end())
+pub fn Record.host_of(self, inner: Stay) -> Stay? {
+  @stays.first_where(stay => stay.first < inner.first and inner.end() < stay.end())
 }
 
-// The parts of this stay that none of the record's stays has.
-pub fn Record.gaps_in(self, stay: Stay) -> List<Stay> {
+// The parts of this stay that none of the others has.
+pub fn gaps_in(stay: Stay, others: [Stay]) -> List<Stay> {
+  proved require are_in_turn(others)
   claim every day: Day {
-    (any gap in result { gap.has(day) }) == (stay.has(day) and @stay_on(day) is none)
+    (any gap in result { gap.has(day) })
+      == (stay.has(day) and every other in others { not other.has(day) })
   }
 
   var gaps = List<Stay>(), from: Int = stay.first
-  for i, other in @stays {
-    invariant from == stay.first or (i > 0 and stay.first < from <= @stays[i - 1].end())
-    invariant every j in 0..i { @stays[j].end() <= from or stay.end() <= @stays[j].first }
+  for i, other in others {
+    invariant from == stay.first or (i > 0 and stay.first < from <= others[i - 1].end())
+    invariant every j in 0..i { others[j].end() <= from or stay.end() <= others[j].first }
     invariant every day: Day {
-      (any gap in gaps { gap.has(day) }) == (day < from and stay.has(day) and @stay_on(day) is none)
+      (any gap in gaps { gap.has(day) })
+        == (day < from and stay.has(day) and every it in others { not it.has(day) })
     }
 
     if not other.overlaps(stay) { continue }

@@ -181,16 +181,19 @@ fn set_up_users(name: Str) -> Customer {
 // only a full queue lets the test see that, and try `send` as a route that works once.
 fn fill_queue(user: TestClient, juba: Str, note: Note) {
   (rest, visit) = (span("03-08", "03-14"), stay(juba, "01-10", "01-12"))
+  shorter = stay(juba, "01-10", "01-11")
   changes: List<Change> = [
     :add_break(rest),
     :cancel_break(rest),
     :add_visit(visit),
-    :correct_stay(visit, stay(juba, "01-10", "01-11")),
+    :correct_visit(visit, shorter),
+    :remove_visit(shorter),
+    :correct_stay(stay(juba, "01-01"), stay(juba, "01-01", "01-09")),
     :remove_stay(stay(juba, "01-01", "01-09")),
   ]
 
   for change in changes { _ = ask(user, change, note: note) }
-  for date in 1..=15 {
+  for date in 1..=20 - changes.size {
     _ = ask(user, :add_stay(stay(juba, "07-{date.zero_pad(2)}")), note: note)
   }
 }

@@ -20,10 +20,12 @@ with scenarios
 
 type Week = Int where 0 <= it <= 20
 
-// A wish to correct or remove something is about the newest stay or break.
+// A wish to correct or remove something is about the newest entry of its kind.
 type Wish =
   | transfer(Week, to_kabul: Bool)
   | visit(Week)
+  | move_visit(Week)
+  | remove_visit
   | end_stay(Week)
   | remove_stay
   | rest(Week)
@@ -48,6 +50,12 @@ fn Wish.change(self, record: Record, juba: Str, kabul: Str) -> Change? {
     })
     :visit(week) =>
       :add_visit(Stay { location_id: kabul, first: start_of(week), last: start_of(week) + 2 })
+    :move_visit(week) => :correct_visit(try record.visits.last(), Stay {
+      location_id: juba,
+      first: start_of(week),
+      last: start_of(week) + 8,
+    })
+    :remove_visit => :remove_visit(try record.visits.last())
     :end_stay(week) => {
       was = try record.stays.last()
       :correct_stay(was, Stay { ..was, last: was.first + 7 * week })
@@ -141,13 +149,15 @@ test "the server agrees with a plain model" (actions: Actions) {
 
 test "every kind of request can be approved, and every kind of correction made" {
   wishes: List<Wish> = [
-    :transfer(0, false), :visit(2), :rest(8), :rest(16), :cancel_break, :end_stay(20), :remove_stay,
+    :transfer(0, false), :visit(2), :rest(8), :rest(16), :cancel_break, :transfer(17, true),
+    :end_stay(20), :remove_stay, :visit(4), :move_visit(5), :remove_visit,
   ]
   corrections: List<Action> = [
     :correct(:cancel_break), :correct(:end_stay(1)), :correct(:remove_stay),
+    :correct(:move_visit(3)), :correct(:remove_visit),
   ]
   actions = wishes.flat_map(wish => [Action.ask(wish), :approve(true)]) + corrections
-  play(() => { expect compare_with_model(actions) == 17 })
+  play(() => { expect compare_with_model(actions) == 27 })
 }
 
 test "a request that can no longer be granted is refused, and can still be declined" {

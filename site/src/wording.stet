@@ -9,9 +9,11 @@ import ../../share/record { Stay }
 pub fn title_of(change: Change, ledger: Ledger) -> Text {
   match change {
     :add_stay(stay) => "Stay in {ledger.place_of(stay)}"
-    :add_visit(stay) => "Visit to {ledger.place_of(stay)}"
     :correct_stay(was, _) => "Correct the stay in {ledger.place_of(was)}"
     :remove_stay(stay) => "Remove the stay in {ledger.place_of(stay)}"
+    :add_visit(visit) => "Visit to {ledger.place_of(visit)}"
+    :correct_visit(was, _) => "Correct the visit to {ledger.place_of(was)}"
+    :remove_visit(visit) => "Remove the visit to {ledger.place_of(visit)}"
     :add_break(_) => "Rest break"
     :cancel_break(_) => "Cancel the rest break"
   }
@@ -19,8 +21,9 @@ pub fn title_of(change: Change, ledger: Ledger) -> Text {
 
 pub fn dates_of(change: Change, ledger: Ledger) -> Text {
   match change {
-    :add_stay(stay) | :add_visit(stay) | :remove_stay(stay) => stay.dates()
-    :correct_stay(was, now) => "{was.dates()} becomes {stay_text(now, ledger)}"
+    :add_stay(stay) | :add_visit(stay) | :remove_stay(stay) | :remove_visit(stay) => stay.dates()
+    :correct_stay(was, now) | :correct_visit(was, now) =>
+      "{was.dates()} becomes {stay_text(now, ledger)}"
     :add_break(span) | :cancel_break(span) => "{span.dates()} ({days_text(span.length())})"
   }
 }
@@ -31,10 +34,11 @@ pub fn summary_of(change: Change, ledger: Ledger) -> Text {
 
 pub fn icon_of(change: Change) -> icons.Drawing {
   match change {
-    :add_stay(_) | :add_visit(_) => icons.map_pin
+    :add_stay(_) => icons.map_pin
+    :add_visit(_) => icons.plane
     :add_break(_) => icons.sun
-    :correct_stay(_, _) => icons.pencil
-    :remove_stay(_) | :cancel_break(_) => icons.undo_2
+    :correct_stay(_, _) | :correct_visit(_, _) => icons.pencil
+    :remove_stay(_) | :remove_visit(_) | :cancel_break(_) => icons.undo_2
   }
 }
 

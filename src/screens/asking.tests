@@ -41,13 +41,11 @@ test "a first stay waits for an officer, and counts as soon as it's confirmed" {
   })
 }
 
-test "a visit shows what it does to the stay around it, and to the next break" {
+test "a stay is sent as a visit if the person goes back afterward, and otherwise ends the posting" {
   play(() => {
     tab = midway().ann.open_tab("/")
     enter_stay(tab, "Kabul, Afghanistan", "2027-03-02", "2027-03-05")
     expect consequences(tab) == [
-      "The stay in Juba pauses after 1 Mar 2027.",
-      "The stay in Juba resumes on 6 Mar 2027.",
       "Next break: 15 Mar 2027 → 13 Mar 2027",  // Four days in Kabul earn as much as six in Juba.
     ]
 

@@ -1,10 +1,12 @@
 // The people and places that the page's tests share. Every scene starts on Monday 1 March 2027.
 import server/scenarios { TestClient }
+import /share/record { Stay }
 import /share/samples { span, stay }
 import ../account { signed_in }
 import ../decisions { add_posts, grant }
 import ../locations { add_location }
 import ../people { invited }
+import ../records
 
 pub data Cast { ann: TestClient, ann_id: Text, juba: Text, kabul: Text, geneva: Text }
 
@@ -29,3 +31,12 @@ pub fn midway() -> Cast {
   grant(cast.ann, :add_stay(stay(cast.juba, "02-14")))
   cast
 }
+
+// Splits the stay that has its days, as confirming a visit did in earlier releases.
+pub fn interrupt(person: TestClient, short: Stay) {
+  posting = person.send(Server.records.mine()).record.host_of(short) else fail NoPosting {}
+  grant(person, :add_stay(short))
+  grant(person, :add_stay(Stay { ..posting, first: short.end() }))
+}
+
+pub data NoPosting {}

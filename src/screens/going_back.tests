@@ -1,7 +1,6 @@
 // The warning that a transfer ends with someone back at their old posting.
 import test_tabs
 import server/scenarios
-import /share/change { Change }
 import /share/days { day_text }
 import /share/record { Stay }
 import /share/samples { day, stay }
@@ -11,14 +10,14 @@ import ../main { play }
 import ../records
 import ../requests { ask }
 import ./asking { enter_stay, warnings }
-import ./cast { Cast, newcomer }
+import ./cast { Cast, NoPosting, interrupt, newcomer }
 
 with scenarios, test_tabs
 
-// Ann is in Juba, has this confirmed for later, and moves to Kabul on 8 March.
-fn check_move_to_kabul(cast: Cast, later: Change, expected: [Text]) {
+// Ann is in Juba, has a stay confirmed from 22 March, and moves to Kabul on 8 March.
+fn check_move_to_kabul(cast: Cast, expected: [Text], confirm_later: fn()) {
   grant(cast.ann, :add_stay(stay(cast.juba, "02-14")))
-  grant(cast.ann, later)
+  confirm_later()
   tab = cast.ann.open_tab("/")
   enter_stay(tab, "Kabul, Afghanistan", "2027-03-08")
   expect warnings(tab) == expected
@@ -30,19 +29,23 @@ fn check_move_to_kabul(cast: Cast, later: Change, expected: [Text]) {
   expect cast.ann.send(Server.records.mine()).record.stays[1] == stay(cast.kabul, "03-08", "03-21")
 }
 
-test "a transfer before a confirmed visit says when the old posting resumes" {
+test "a transfer before a short stay and a return says when the old posting resumes" {
   play(() => {
     cast = newcomer()
-    check_move_to_kabul(cast, :add_visit(stay(cast.geneva, "03-22", "03-24")), [
-      "From 25 Mar 2027 the record goes back to Juba. Correct that stay if the move carries on.",
-    ])
+    warning =
+      "From 25 Mar 2027 the record goes back to Juba. Correct that stay if the move carries on."
+    check_move_to_kabul(
+      cast,
+      [warning],
+      () => interrupt(cast.ann, stay(cast.geneva, "03-22", "03-24")),
+    )
   })
 }
 
 test "a transfer before another transfer has no warning of going back" {
   play(() => {
     cast = newcomer()
-    check_move_to_kabul(cast, :add_stay(stay(cast.geneva, "03-22")), [])
+    check_move_to_kabul(cast, [], () => grant(cast.ann, :add_stay(stay(cast.geneva, "03-22"))))
   })
 }
 
@@ -59,7 +62,7 @@ fn Post.id(self, cast: Cast) -> Text {
 }
 
 // What's confirmed for each week after the first, in which Ann is in Juba.
-type Plan = transfer(Post) | visit(Post) | short_stay(Post)
+type Plan = transfer(Post) | visit(Post) | there_and_back(Post) | short_stay(Post)
 type Plans = List<Plan> where it.size <= 4
 
 fn check_against_days(plans: [Plan], post: Post, days_in: Int, has_last_day: Bool) {
@@ -67,13 +70,14 @@ fn check_against_days(plans: [Plan], post: Post, days_in: Int, has_last_day: Boo
   grant(cast.ann, :add_stay(stay(cast.juba, "03-01")))
   for week, plan in plans {
     first = day("03-08") + 7 * week
-    change: Change = match plan {
-      :transfer(to) => :add_stay(Stay { location_id: to.id(cast), first, last: none })
-      :visit(to) => :add_visit(Stay { location_id: to.id(cast), first, last: first + 1 })
-      :short_stay(at) => :add_stay(Stay { location_id: at.id(cast), first, last: first + 1 })
+    :transfer(to) | :visit(to) | :there_and_back(to) | :short_stay(to) = plan
+    short = Stay { location_id: to.id(cast), first, last: first + 1 }
+    match plan {
+      :transfer(_) => grant(cast.ann, :add_stay(Stay { ..short, last: none }))
+      :visit(_) => grant(cast.ann, :add_visit(short))
+      :there_and_back(_) => interrupt(cast.ann, short) catch NoPosting(_) { continue }
+      :short_stay(_) => grant(cast.ann, :add_stay(short))
     }
-
-    grant(cast.ann, change) catch _ { continue }  // A visit needs a stay around it.
   }
 
   (before, arrival) = (copy cast.ann.send(Server.records.mine()).record, day("03-01") + days_in)
@@ -111,12 +115,13 @@ test "a move is warned of the first day that it leaves someone back where they w
   play(() => check_against_days(plans, post, days_in, has_last_day))
 }
 
-test "that holds before, during and after two visits, wherever the move is to" {
+test "that holds before, during and after two trips, wherever the move is to" {
   set_time_limit(2m)
   (post, days_in) = (each(Post.all), each(-1, 6, 8, 10, 20))
-  play(() => check_against_days([:visit(:geneva), :visit(:geneva)], post, days_in, false))
+  trip = each(Plan.there_and_back(:geneva), Plan.visit(:geneva))
+  play(() => check_against_days([trip, trip], post, days_in, false))
 }
 
 test "a stay that has a last day isn't warned of going back" {
-  play(() => check_against_days([:visit(:geneva)], :kabul, 3, true))
+  play(() => check_against_days([:there_and_back(:geneva)], :kabul, 3, true))
 }

@@ -7,7 +7,7 @@ import ../decisions { grant }
 import ../main { play }
 import ../records
 import ./asking { waiting }
-import ./cast { midway, newcomer }
+import ./cast { interrupt, midway, newcomer }
 
 with scenarios, test_tabs
 
@@ -77,27 +77,31 @@ test "someone with no stays can plan their first posting" {
 test "the planner says when a stay that's confirmed for later would end the move" {
   play(() => {
     cast = midway()
-    grant(cast.ann, :add_visit(stay(cast.kabul, "03-10", "03-11")))
+    interrupt(cast.ann, stay(cast.kabul, "03-10", "03-11"))
     expect cast.ann.open_tab("/plan").texts(css(".cut-short")) == [
       "These dates assume that the move ends on 9 Mar 2027, since you have a stay confirmed in Kabul from the next day. To stay longer, ask to remove your later stays.",
     ]
   })
 }
 
+type Later = transfer | short_stay | visit
+
 test "the planner names a move's last day just when it would be saved with one" (
   until_move: Gap,
   until_other: Gap,
-  is_visit: Bool,
+  later: Later,
 ) {
   set_time_limit(2m)
   if until_move == until_other or until_move == until_other + 1 { return }  // It may be refused.
   play(() => {
     (cast, arrival, first) = (midway(), day("03-01") + until_move, day("03-01") + until_other)
     other = Stay { location_id: cast.kabul, first, last: none }
-    grant(
-      cast.ann,
-      if is_visit { :add_visit(Stay { ..other, last: first }) } else { :add_stay(other) },
-    )
+    match later {
+      :transfer => grant(cast.ann, :add_stay(other))
+      :short_stay => interrupt(cast.ann, Stay { ..other, last: first })
+      :visit => grant(cast.ann, :add_visit(Stay { ..other, last: first }))
+    }
+
     tab = cast.ann.open_tab("/plan")
     tab.type("Arriving on", "{date_of(arrival)}")
     said = tab.texts(css(".cut-short")).join("")

@@ -7,7 +7,7 @@ import ../decisions { grant }
 import ../main { play }
 import ../requests { ask }
 import ./asking { consequences, waiting }
-import ./cast { midway, newcomer }
+import ./cast { interrupt, midway, newcomer }
 
 with scenarios, test_tabs
 
@@ -52,10 +52,10 @@ test "a correction waits for an officer, and the stay counts as it was until the
   })
 }
 
-test "moving a visit says that the stay around it goes on" {
+test "moving a short stay says that the stay around it goes on" {
   play(() => {
     cast = midway()
-    grant(cast.ann, :add_visit(stay(cast.kabul, "04-10", "04-11")))
+    interrupt(cast.ann, stay(cast.kabul, "04-10", "04-11"))
     tab = cast.ann.open_tab("/")
     tab.click("Change the stay of 10–11 Apr 2027")
     tab.click("Correct or end it")

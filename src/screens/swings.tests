@@ -79,13 +79,15 @@ test "asking to remove a long stay is warned of, allowing for the requests that 
 
 // ## Every kind of change, against a count of the days
 
-// What's been earned by this morning, in 84ths of a break. No change to a stay moves a break.
+// What's been earned by this morning, in 84ths of a break. None of these changes moves a break.
 fn earned_by_today(cast: Cast) -> Int {
   record = copy cast.ann.send(Server.records.mine()).record
   var total = 0
   for on_day in day("03-01") - 1000..day("03-01") {
     if record.breaks.any(it => it.first <= on_day <= it.last) { continue }
-    for here in record.stays.filter(it => it.first <= on_day <= (it.last else on_day)) {
+    visited = record.visits.filter(it => it.first <= on_day <= (it.last else on_day))
+    posted = record.stays.filter(it => it.first <= on_day <= (it.last else on_day))
+    for here in (if visited.is_empty() { posted } else { visited }) {
       if here.location_id == cast.kabul { total += 3 }
       if here.location_id == cast.juba { total += 2 }
     }
@@ -136,7 +138,7 @@ fn Kind.change(self, settled: Stay, entered: Stay) -> Change {
 
 type Weeks = Int where 0 <= it <= 90
 
-test "any change to a stay says how many whole breaks it moves, just when that's three or more" (
+test "any change but a break says how many whole breaks it moves, just when that's three or more" (
   kind: Kind,
   is_hard: Bool,
   weeks_in: Weeks,
@@ -149,7 +151,12 @@ test "any change to a stay says how many whole breaks it moves, just when that's
     first = settled.first + 1 + 7 * weeks_in
     location_id = if is_hard { copy cast.kabul } else { copy cast.geneva }
     entered = Stay { location_id, first, last: first + 7 * (90 - weeks_short) }
-    check_warning(cast, kind.change(settled, entered))
+    change = kind.change(settled, entered)
+    if kind == :visit and entered.end() - first > 365 {
+      expect ask(cast.ann, change) fails e and e.message.ends_with("longer than 365 days.")
+    } else {
+      check_warning(cast, change)
+    }
   })
 }
 
