@@ -5,8 +5,8 @@ import ./days { Day }
 import ./ledger { Ledger, a_break_forgoes_its_days }
 import ./record { Record, Span, Stay, are_apart, are_in_turn, share_no_day }
 import ./change_rules {
-  covers, has_host, has_no_arrival, has_room, is_allowed, may_take, may_visit, place_after,
-  is_saved_as, place_after_correction, place_after_removal, place_after_stay,
+  covers, has_host, has_no_arrival, has_room, is_allowed, may_take, may_take_leave, may_visit,
+  place_after, is_saved_as, place_after_correction, place_after_removal, place_after_stay,
   place_after_interruption, place_on,
 }
 
@@ -22,6 +22,9 @@ pub type Change =
   | add_visit(Stay)
   | correct_visit(was: Stay, now: Stay)
   | remove_visit(Stay)
+  | add_leave(Span)
+  | correct_leave(was: Span, now: Span)
+  | remove_leave(Span)
   | add_break(Span)
   | cancel_break(Span)
 
@@ -35,9 +38,11 @@ pub type Obstacle =
   | visit_too_long
   | overlaps_visit(Stay)
   | no_such_visit
+  | leave_too_long
+  | overlaps_leave(Span)
+  | no_such_leave
   | too_long
   | overlaps_break(Span)
-  | overlaps_leave(Span)
   | not_earned(percent: Int)
   | takes_from(Span)
   | no_such_break
@@ -71,7 +76,11 @@ pub fn Change.applied_to(self, ledger: Ledger) -> Ledger {
     result.record.visits == ledger.record.visits
   }
 
-  // A visit or a break comes or goes by itself, and the others are as they were.
+  claim if succeeds and self is not :add_leave(_) | :correct_leave(_, _) | :remove_leave(_) {
+    result.record.leave == ledger.record.leave
+  }
+
+  // A visit, a spell of leave or a break comes or goes by itself, and the others are as they were.
   claim if succeeds and self is :add_visit(added) {
     is_permutation(result.record.visits, ledger.record.visits + [added])
   }
@@ -82,6 +91,18 @@ pub fn Change.applied_to(self, ledger: Ledger) -> Ledger {
 
   claim if succeeds and self is :remove_visit(removed) {
     is_permutation(ledger.record.visits, result.record.visits + [removed])
+  }
+
+  claim if succeeds and self is :add_leave(added) {
+    is_permutation(result.record.leave, ledger.record.leave + [added])
+  }
+
+  claim if succeeds and self is :correct_leave(was, now) {
+    is_permutation(result.record.leave + [was], ledger.record.leave + [now])
+  }
+
+  claim if succeeds and self is :remove_leave(removed) {
+    is_permutation(ledger.record.leave, result.record.leave + [removed])
   }
 
   claim if succeeds and self is :add_break(added) {
@@ -104,6 +125,9 @@ pub fn Change.applied_to(self, ledger: Ledger) -> Ledger {
     :add_visit(visit) => with_visit(ledger, visit)
     :correct_visit(was, now) => with_visit_corrected(ledger, was, now)
     :remove_visit(visit) => without_visit(ledger, visit)
+    :add_leave(spell) => with_leave(ledger, spell)
+    :correct_leave(was, now) => with_leave_corrected(ledger, was, now)
+    :remove_leave(spell) => without_leave(ledger, spell)
     :add_break(span) => with_break(ledger, span)
     :cancel_break(span) => without_break(ledger, span)
   }
@@ -121,11 +145,11 @@ pub fn all_applied(changes: [Change], ledger: Ledger) -> Ledger {
 
 // Whether it only puts right what's already in the record.
 pub fn Change.is_correction(self) -> Bool {
-  self is :correct_stay(_, _)
-    | :remove_stay(_)
-    | :correct_visit(_, _)
-    | :remove_visit(_)
-    | :cancel_break(_)
+  match self {
+    :add_stay(_) | :add_visit(_) | :add_leave(_) | :add_break(_) => false
+    :correct_stay(_, _) | :correct_visit(_, _) | :correct_leave(_, _) => true
+    :remove_stay(_) | :remove_visit(_) | :remove_leave(_) | :cancel_break(_) => true
+  }
 }
 
 pub fn Change.new_stay(self) -> Stay? {
@@ -137,8 +161,8 @@ pub fn Change.first_day(self) -> Int? {
   match self {
     :add_stay(stay) | :correct_stay(_, stay) => stay.first
     :add_visit(visit) | :correct_visit(_, visit) => visit.first
-    :add_break(span) => span.first
-    :remove_stay(_) | :remove_visit(_) | :cancel_break(_) => none
+    :add_leave(span) | :correct_leave(_, span) | :add_break(span) => span.first
+    :remove_stay(_) | :remove_visit(_) | :remove_leave(_) | :cancel_break(_) => none
   }
 }
 
@@ -319,6 +343,44 @@ fn with_visits(ledger: Ledger, take visits: List<Stay>) -> Ledger {
   Ledger { record: Record { ..copy ledger.record, visits }, locations: ledger.locations }
 }
 
+// ## Leave
+
+fn with_leave(ledger: Ledger, added: Span) -> Ledger {
+  claim never panics
+  claim succeeds == may_take_leave(ledger.record, added, none)
+
+  if added.length() > longest_absence { fail Obstacle.leave_too_long }
+  if ledger.record.leave_during(added) is some(other) { fail Obstacle.overlaps_leave(other) }
+  if ledger.record.breaks.first_where(span => span.overlaps(added)) is some(span) {
+    fail Obstacle.overlaps_break(span)
+  }
+
+  var leave = copy ledger.record.leave
+  leave.insert(leave.find_where(spell => spell.first > added.first) else leave.size, added)
+  with_spells(ledger, leave)
+}
+
+fn with_leave_corrected(ledger: Ledger, was: Span, now: Span) -> Ledger {
+  others = without_leave(ledger, was)
+  if now == was { fail Obstacle.nothing_changed }
+  with_leave(others, now)
+}
+
+fn without_leave(ledger: Ledger, removed: Span) -> Ledger {
+  claim never panics
+  claim succeeds == ledger.record.leave.has(removed)
+
+  var leave = copy ledger.record.leave
+  _ = leave.remove(leave.find(removed) else fail Obstacle.no_such_leave)
+  with_spells(ledger, leave)
+}
+
+fn with_spells(ledger: Ledger, take leave: List<Span>) -> Ledger {
+  proved require are_apart(leave) and share_no_day(leave, ledger.record.breaks)
+
+  Ledger { record: Record { ..copy ledger.record, leave }, locations: ledger.locations }
+}
+
 // ## Breaks
 
 fn with_break(ledger: Ledger, added: Span) -> Ledger {
@@ -402,7 +464,7 @@ pub fn Change.objection_to_asking(self, confirmed: Ledger, hoped_for: Ledger) ->
     why = obstacle.explained(hoped_for)
     if @objection(confirmed) is not none { return why }
     clash = "That clashes with a request that you have waiting."
-    if obstacle is :no_such_stay | :no_such_visit | :no_such_break {
+    if obstacle is :no_such_stay | :no_such_visit | :no_such_leave | :no_such_break {
       return "{clash} Withdraw it, or wait for a decision."
     }
 
@@ -425,9 +487,11 @@ pub fn Obstacle.explained(self, ledger: Ledger) -> Text {
       "That overlaps the visit to {ledger.place_of(visit)}, {visit.dates()}. A day counts at one location only."
     }
     :no_such_visit => "That visit has since been changed or removed."
+    :leave_too_long => "Leave can't be longer than {longest_absence} days."
+    :overlaps_leave(spell) => "That overlaps the leave of {spell.dates()}."
+    :no_such_leave => "That leave has since been changed or removed."
     :too_long => "A break can't be longer than {longest_break} days."
     :overlaps_break(span) => "That overlaps the break of {span.dates()}."
-    :overlaps_leave(spell) => "That overlaps the leave of {spell.dates()}."
     :not_earned(percent) => "Only {max(percent, 0)}% of a break is earned by that day."
     :takes_from(span) => "That would leave the break of {span.dates()} unearned."
     :no_such_break => "That break has since been canceled."

@@ -203,3 +203,61 @@ test "a visit is accepted just when no other has its days, and removing it resto
 
   expect after.after(:remove_visit(added)).record == before.record
 }
+
+// ## Leave
+
+test "leave lasts 1 to 365 days, and needs no stay beneath it" {
+  spell = each(span("01-01", "01-01"), span("01-01", "12-31"))
+  expect ledger_of([]).after(:add_leave(spell)).record == Record { leave: [spell] }
+  expect ledger_of([]).obstacle_to(:add_leave(Span { ..spell, last: day("12-31") + 1 }))
+    == "Leave can't be longer than 365 days."
+}
+
+test "leave can't share a day with other leave or a break, whichever comes second" {
+  ledger = ledger_of([in_juba], [span("03-01", "03-07")], leave: [span("06-10", "06-12")])
+  for touching in [span("06-08", "06-10"), span("06-12", "06-14"), span("06-09", "06-13")] {
+    expect ledger.obstacle_to(each(Change.add_leave(touching), Change.add_break(touching)))
+      == "That overlaps the leave of 10–12 Jun 2027."
+  }
+
+  for change in [
+    Change.add_leave(span("02-27", "03-01")),
+    :correct_leave(span("06-10", "06-12"), span("03-07", "03-09")),
+  ] {
+    expect ledger.obstacle_to(change) == "That overlaps the break of 1–7 Mar 2027."
+  }
+
+  expect ledger.obstacle_to(:add_leave(span("03-08", "06-09"))) is none
+  expect ledger.obstacle_to(:add_break(span("06-13", "06-19"))) is none
+}
+
+test "leave can be moved over its own days or past other leave, but can't become a break" {
+  (first, second, rest) = (span("02-01", "02-05"), span("03-01", "03-05"), span("06-01", "06-07"))
+  ledger = ledger_of([in_juba], [rest], leave: [first, second])
+  (longer, later) = (span("02-03", "02-28"), span("04-01", "04-05"))
+  expect ledger.after(:correct_leave(first, longer)).record.leave == [longer, second]
+  expect ledger.after(:correct_leave(first, later)).record.leave == [second, later]
+  expect ledger.after(:correct_leave(first, second)) fails Obstacle.overlaps_leave(_)
+  expect ledger.after(:correct_leave(first, first)) fails Obstacle.nothing_changed
+  expect ledger.after(:correct_leave(rest, later)) fails Obstacle.no_such_leave
+  expect ledger.after(:remove_leave(rest)) fails Obstacle.no_such_leave
+  expect ledger.after(:cancel_break(first)) fails Obstacle.no_such_break
+}
+
+test "leave is accepted just when none of its days is off, and removing it restores the record" (
+  stays: [Step],
+  breaks: [Step],
+  visits: [Step],
+  leave: [Step],
+  step: Step,
+  days_in: u8,
+) {
+  before = generated_ledger(stays, breaks, true, visits: visits, leave: leave)
+  added = Span { first: day("01-01") + days_in, last: day("01-01") + days_in + step.extra_days }
+  days_off = (before.record.leave + before.record.breaks + [added]).sorted_by(it => it.first)
+  expect (before.obstacle_to(:add_leave(added)) is none) == record.are_apart(days_off)
+  after = before.after(:add_leave(added)) catch _ { return }
+  expect after.record
+    == Record { ..before.record, leave: (before.record.leave + [added]).sorted_by(it => it.first) }
+  expect after.after(:remove_leave(added)).record == before.record
+}

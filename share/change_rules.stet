@@ -19,6 +19,10 @@ pub spec fn is_allowed(change: Change, ledger: Ledger) -> Bool {
     :correct_visit(was, now) =>
       record.visits.has(was) and now != was and may_visit(ledger, now, was)
     :remove_visit(visit) => record.visits.has(visit)
+    :add_leave(spell) => may_take_leave(record, spell, none)
+    :correct_leave(was, now) =>
+      record.leave.has(was) and now != was and may_take_leave(record, now, was)
+    :remove_leave(spell) => record.leave.has(spell)
     :add_break(span) => may_take(ledger, span)
     :cancel_break(span) => record.breaks.has(span)
   }
@@ -99,7 +103,7 @@ pub spec fn is_saved_as(record: Record, added: Stay, replaced: Stay?, saved: Sta
       or any next in record.stays { next != replaced and next.first == saved.end() })
 }
 
-// ## Visits
+// ## Visits and leave
 
 // A visit lasts up to 365 days, and only another visit can be in its way.
 pub spec fn may_visit(ledger: Ledger, added: Stay, replaced: Stay?) -> Bool {
@@ -111,7 +115,12 @@ pub spec fn may_visit(ledger: Ledger, added: Stay, replaced: Stay?) -> Bool {
     }
 }
 
-// ## Breaks
+// So does leave, which has to be clear of other leave and of every break.
+pub spec fn may_take_leave(record: Record, added: Span, replaced: Span?) -> Bool {
+  added.last - added.first < 365
+    and is_clear_of(record.leave, added, replaced)
+    and is_clear_of(record.breaks, added, none)
+}
 
 // None of these has a day of `added`. `replaced` is the one that a correction takes out.
 pub spec fn is_clear_of(spans: [Span], added: Span, replaced: Span?) -> Bool {
@@ -119,6 +128,8 @@ pub spec fn is_clear_of(spans: [Span], added: Span, replaced: Span?) -> Bool {
     other == replaced or other.last < added.first or added.last < other.first
   }
 }
+
+// ## Breaks
 
 // A break has to be clear of the others and of leave, and earned by its first day along with those
 // before it. Each later one then has one more to come before it, and loses what these days would

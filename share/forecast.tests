@@ -87,7 +87,12 @@ test "a break that's due can be approved for that day, and for no day sooner" (
 }
 
 // A change to try, with dates from anywhere in the calendar.
-type Attempt = transfer(Post, Day) | visit(Post, Day, Gap) | rest(Day, Gap) | drop_first_stay
+type Attempt =
+  | transfer(Post, Day)
+  | visit(Post, Day, Gap)
+  | leave(Day, Gap)
+  | rest(Day, Gap)
+  | drop_first_stay
 
 test "no run of changes, at any dates, leaves a record that can't be worked out" (
   tries: [Attempt],
@@ -100,6 +105,7 @@ test "no run of changes, at any dates, leaves a record that can't be worked out"
       :visit(post, first, extra) => {
         :add_visit(Stay { location_id: post.id, first, last: min(first + extra, latest_day) })
       }
+      :leave(first, extra) => :add_leave(Span { first, last: min(first + extra, latest_day) })
       :rest(first, extra) => :add_break(Span { first, last: min(first + extra, latest_day) })
       :drop_first_stay => :remove_stay(ledger.record.stays.first() else continue)
     }

@@ -4,6 +4,7 @@ import server/scenarios { Reply, TestClient, anonymous }
 import server/two_worlds
 import ../share/change { Change }
 import ../share/effect { Effect }
+import ../share/record { Span }
 import ../share/samples { day, span, stay }
 import ./account { joined, signed_in }
 import ./decisions { add_posts, approval, grant }
@@ -96,6 +97,8 @@ test "a colleague can't tell whether someone has any stays, requests or history"
 
 fn go_to(person: TestClient, location_id: Str, break_day: Str) -> Reply {
   grant(person, :add_stay(stay(location_id, "01-01")))
+  grant(person, :add_visit(stay(location_id, "04-01", "04-03")))
+  grant(person, :add_leave(Span { first: day(break_day) + 30, last: day("04-20") }))
   person.post_call(Server.requests.send(:add_break(span(break_day, "03-14")), "To see family"))
 }
 
@@ -188,6 +191,9 @@ fn fill_queue(user: TestClient, juba: Str, note: Note) {
     :add_visit(visit),
     :correct_visit(visit, shorter),
     :remove_visit(shorter),
+    :add_leave(span("01-20", "01-22")),
+    :correct_leave(span("01-20", "01-22"), span("01-20", "01-21")),
+    :remove_leave(span("01-20", "01-21")),
     :correct_stay(stay(juba, "01-01"), stay(juba, "01-01", "01-09")),
     :remove_stay(stay(juba, "01-01", "01-09")),
   ]

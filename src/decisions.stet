@@ -79,8 +79,10 @@ export mutation correct(
   reason: Reason,
 ) {
   access.check_may_decide(db, tx, person_id)
-  if change is :add_stay(_) | :add_visit(_) | :add_break(_) {
-    fail calls.forbidden("A new stay or break has to come from the person themselves.")
+  if change is :add_stay(_) | :add_visit(_) | :add_leave(_) | :add_break(_) {
+    fail calls.forbidden(
+      "A new stay, visit, leave or break has to come from the person themselves."
+    )
   }
 
   check_not_far_ahead(change, tx.now)

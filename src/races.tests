@@ -3,6 +3,7 @@
 import calls { ExportCall, Seen }
 import tasks
 import server/scenarios { Reply, TestClient, set_disk_fault, wait }
+import ../share/change { Change }
 import ../share/days { earliest_day }
 import ../share/location { CycleSetting }
 import ../share/record { Record, Stay }
@@ -91,6 +92,32 @@ test "whenever two officers approve, one earned break isn't spent twice" {
 
       ann.send(Server.requests.withdraw(ids[1 - winner]))
       officers[0].send(approval_by(officers[0], ask(ann, :cancel_break(breaks[winner]))))
+    }
+
+    expect winners.size == 2
+  })
+}
+
+test "whenever two officers approve, leave and a break don't get the same day" {
+  set_time_limit(2m)
+  play(() => {
+    (ann, (olga, _), (juba, _)) = (joined("ann"), invited("olga", :officer), add_posts())
+    (officers, days) = ([signed_in("admin"), olga], span("03-08", "03-09"))
+    grant(ann, :add_stay(stay(juba, "01-01")))
+    var winners = Set<Int>()
+    for delays in timings(2) {
+      // Both can wait at once, since Ann asks in between to take the first back.
+      ids = [Change.add_leave(days), :remove_leave(days), :add_break(days)].map(it => ask(ann, it))
+      ann.send(Server.requests.withdraw(ids[1]))
+
+      sent = [ids[0][..], ids[2][..]].map(id => approval_by(officers[0], id))
+      winner = winner_of(delays, "That overlaps the", i => officers[i].post_call(sent[i]))
+      winners.add(winner)
+      expect (record_of(ann).leave.size, record_of(ann).breaks.size) == (1 - winner, winner)
+
+      ann.send(Server.requests.withdraw(ids[2 - 2 * winner]))
+      undoing: Change = if winner == 0 { :remove_leave(days) } else { :cancel_break(days) }
+      officers[0].send(approval_by(officers[0], ask(ann, undoing)))
     }
 
     expect winners.size == 2

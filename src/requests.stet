@@ -1,5 +1,5 @@
-// What people ask for: a stay to be confirmed, a break to be approved, or either to be put right.
-// Nothing here changes a record.
+// What people ask for: a stay, a visit or leave to be confirmed, a break to be approved, or any of
+// those to be put right. Nothing here changes a record.
 import calls
 import time
 import server/backend { Tx, User }

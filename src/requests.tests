@@ -1,5 +1,5 @@
 import server/scenarios { TestClient, anonymous, kill, start }
-import ../share/record { Stay }
+import ../share/record { Span, Stay }
 import ../share/samples { day, span, stay }
 import ./account { joined, signed_in }
 import ./locations { add_location }
@@ -58,6 +58,30 @@ test "a mistyped year, an unknown location and a flood of requests are refused" 
     }
 
     expect ask(ann, :add_stay(stay(juba, "02-01"))) fails e and e.message.contains("20 requests")
+  })
+}
+
+test "a visit or leave can't begin more than two years ahead, even by a correction" {
+  play(() => {
+    (ann, juba) = (joined("ann"), add_juba())
+    (visit, spell) = (stay(juba, "01-01", "01-02"), span("01-01", "01-02"))
+    for change in [Change.add_visit(visit), :add_leave(spell)] { _ = ask(ann, change) }
+    for first in [day("03-01") + 732, day("03-01") + 731] {
+      for change in [
+        Change.correct_visit(visit, Stay { ..visit, first, last: first }),
+        :correct_leave(spell, Span { first, last: first }),
+        :add_visit(Stay { ..visit, first, last: first }),
+        :add_leave(Span { first, last: first }),
+      ] {
+        id = ask(ann, change) catch e {
+          expect first == day("03-01") + 732 and e.message.contains("Check the year")
+          continue
+        }
+
+        expect first == day("03-01") + 731
+        ann.send(Server.requests.withdraw(id))
+      }
+    }
   })
 }
 

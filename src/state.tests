@@ -229,11 +229,12 @@ fn remove_cys_stay(edit db: State) {
   put_decision(edit db, "cy", "olga", change: leaving, verdict: :corrected)
 }
 
-test "a correction brings in no new stay or break, and takes no request with it" {
+test "a correction brings in no new entry, and takes no request with it" {
   expect stops_olga(db => remove_cys_stay(edit db)) == ""
   unasked = each(
     Change.add_stay(stay("juba", "03-01")),
     Change.add_visit(stay("juba", "03-01", "03-02")),
+    Change.add_leave(span("03-01", "03-02")),
     Change.add_break(span("03-01", "03-07")),
   )
   expect stops_olga(db => {

@@ -26,6 +26,9 @@ type Wish =
   | visit(Week)
   | move_visit(Week)
   | remove_visit
+  | leave(Week)
+  | move_leave(Week)
+  | remove_leave
   | end_stay(Week)
   | remove_stay
   | rest(Week)
@@ -56,6 +59,12 @@ fn Wish.change(self, record: Record, juba: Str, kabul: Str) -> Change? {
       last: start_of(week) + 8,
     })
     :remove_visit => :remove_visit(try record.visits.last())
+    :leave(week) => :add_leave(Span { first: start_of(week), last: start_of(week) + 2 })
+    :move_leave(week) => :correct_leave(try record.leave.last(), Span {
+      first: start_of(week),
+      last: start_of(week) + 8,
+    })
+    :remove_leave => :remove_leave(try record.leave.last())
     :end_stay(week) => {
       was = try record.stays.last()
       :correct_stay(was, Stay { ..was, last: was.first + 7 * week })
@@ -92,7 +101,7 @@ fn compare_with_model(actions: [Action]) -> Int {
       }
       :correct(wish) => {
         change = wish.change(ledger.record, juba, kabul) else continue
-        is_new = wish is :transfer(_, _) | :visit(_) | :rest(_)
+        is_new = wish is :transfer(_, _) | :visit(_) | :leave(_) | :rest(_)
         admin.send(
           Server.decisions.correct(ann_id, change, Seen.of(Effect(change, ledger)), "Why")
         ) catch e {
@@ -150,14 +159,16 @@ test "the server agrees with a plain model" (actions: Actions) {
 test "every kind of request can be approved, and every kind of correction made" {
   wishes: List<Wish> = [
     :transfer(0, false), :visit(2), :rest(8), :rest(16), :cancel_break, :transfer(17, true),
-    :end_stay(20), :remove_stay, :visit(4), :move_visit(5), :remove_visit,
+    :end_stay(20), :remove_stay, :visit(4), :move_visit(5), :remove_visit, :leave(2), :leave(4),
+    :move_leave(5), :remove_leave,
   ]
   corrections: List<Action> = [
     :correct(:cancel_break), :correct(:end_stay(1)), :correct(:remove_stay),
-    :correct(:move_visit(3)), :correct(:remove_visit),
+    :correct(:move_visit(3)), :correct(:remove_visit), :correct(:move_leave(3)),
+    :correct(:remove_leave),
   ]
   actions = wishes.flat_map(wish => [Action.ask(wish), :approve(true)]) + corrections
-  play(() => { expect compare_with_model(actions) == 27 })
+  play(() => { expect compare_with_model(actions) == 37 })
 }
 
 test "a request that can no longer be granted is refused, and can still be declined" {

@@ -14,6 +14,9 @@ pub fn title_of(change: Change, ledger: Ledger) -> Text {
     :add_visit(visit) => "Visit to {ledger.place_of(visit)}"
     :correct_visit(was, _) => "Correct the visit to {ledger.place_of(was)}"
     :remove_visit(visit) => "Remove the visit to {ledger.place_of(visit)}"
+    :add_leave(_) => "Leave"
+    :correct_leave(_, _) => "Correct the leave"
+    :remove_leave(_) => "Remove the leave"
     :add_break(_) => "Rest break"
     :cancel_break(_) => "Cancel the rest break"
   }
@@ -24,7 +27,9 @@ pub fn dates_of(change: Change, ledger: Ledger) -> Text {
     :add_stay(stay) | :add_visit(stay) | :remove_stay(stay) | :remove_visit(stay) => stay.dates()
     :correct_stay(was, now) | :correct_visit(was, now) =>
       "{was.dates()} becomes {stay_text(now, ledger)}"
-    :add_break(span) | :cancel_break(span) => "{span.dates()} ({days_text(span.length())})"
+    :correct_leave(was, now) => "{was.dates()} becomes {now.dates()}"
+    :add_leave(span) | :remove_leave(span) | :add_break(span) | :cancel_break(span) =>
+      "{span.dates()} ({days_text(span.length())})"
   }
 }
 
@@ -36,9 +41,10 @@ pub fn icon_of(change: Change) -> icons.Drawing {
   match change {
     :add_stay(_) => icons.map_pin
     :add_visit(_) => icons.plane
+    :add_leave(_) => icons.calendar_off
     :add_break(_) => icons.sun
-    :correct_stay(_, _) | :correct_visit(_, _) => icons.pencil
-    :remove_stay(_) | :remove_visit(_) | :cancel_break(_) => icons.undo_2
+    :correct_stay(_, _) | :correct_visit(_, _) | :correct_leave(_, _) => icons.pencil
+    :remove_stay(_) | :remove_visit(_) | :remove_leave(_) | :cancel_break(_) => icons.undo_2
   }
 }
 

@@ -2,7 +2,7 @@
 import test_tabs { BrowserTab, css }
 import server/scenarios
 import /share/change { Change }
-import /share/record { Stay }
+import /share/record { Span, Stay }
 import /share/samples { day, span, stay }
 import ../account { signed_in }
 import ../decisions { approval, grant }
@@ -84,7 +84,7 @@ fn earned_by_today(cast: Cast) -> Int {
   record = copy cast.ann.send(Server.records.mine()).record
   var total = 0
   for on_day in day("03-01") - 1000..day("03-01") {
-    if record.breaks.any(it => it.first <= on_day <= it.last) { continue }
+    if (record.breaks + record.leave).any(it => it.first <= on_day <= it.last) { continue }
     visited = record.visits.filter(it => it.first <= on_day <= (it.last else on_day))
     posted = record.stays.filter(it => it.first <= on_day <= (it.last else on_day))
     for here in (if visited.is_empty() { posted } else { visited }) {
@@ -125,12 +125,13 @@ fn settle_in_juba(cast: Cast) -> Stay {
   in_juba
 }
 
-type Kind = new_stay | visit | correction | removal
+type Kind = new_stay | visit | leave | correction | removal
 
 fn Kind.change(self, settled: Stay, entered: Stay) -> Change {
   match self {
     :new_stay => :add_stay(entered)
     :visit => :add_visit(entered)
+    :leave => :add_leave(Span { first: entered.first, last: entered.end() - 1 })
     :correction => :correct_stay(settled, entered)
     :removal => :remove_stay(settled)
   }
@@ -152,8 +153,10 @@ test "any change but a break says how many whole breaks it moves, just when that
     location_id = if is_hard { copy cast.kabul } else { copy cast.geneva }
     entered = Stay { location_id, first, last: first + 7 * (90 - weeks_short) }
     change = kind.change(settled, entered)
-    if kind == :visit and entered.end() - first > 365 {
+    if kind is :visit | :leave and entered.end() - first > 365 {
       expect ask(cast.ann, change) fails e and e.message.ends_with("longer than 365 days.")
+    } else if change is :add_leave(spell) and spell.overlaps(span("02-01", "02-07")) {
+      expect ask(cast.ann, change) fails e and e.message.ends_with("the break of 1–7 Feb 2027.")
     } else {
       check_warning(cast, change)
     }
