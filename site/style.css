@@ -39,13 +39,14 @@ fieldset[name=code] { display: contents }
 @media (width < 30rem) { .card.field-pair { grid-template-columns: 1fr } }
 .hint { display: block; margin-top: 0.35rem }
 
-/* The colors of places and breaks, which a swatch, a meter or a timeline reads from --tone */
+/* The colors of places, breaks and leave, which a swatch, a meter or a timeline reads from --tone */
 .place-1 { --tone: #17789f }
 .place-2 { --tone: #3f7f4f }
 .place-3 { --tone: #7a5bb5 }
 .place-4 { --tone: #b5506b }
 .place-5 { --tone: #52687a }
 .carried, .rest { --tone: var(--dawn) }
+.on-leave { --tone: var(--foreground) }
 .list > li { align-items: center }
 .swatch { flex: none; width: 0.7rem; height: 0.7rem; border-radius: 0.2rem; background: var(--tone) }
 .meter { display: flex; height: 0.8rem; overflow: hidden; border-radius: 1rem; background: var(--muted) }

@@ -1,19 +1,21 @@
-// Putting right a stay or a break that's already in the record.
+// Putting right an entry that's already in the record.
 import time
 import ../../share/change { Change }
 import ../../share/days { date_of }
 import ../../share/record { Span, Stay }
-import ./change_form { ChangeForm, Entry, Target }
+import ./absence_forms { LeaveForm, VisitForm }
+import ./change_form { ChangeForm, Entry, Target, unchanged }
 import ./stay_form { StayFields, stay_in }
 import ./wording { dates_of, title_of }
 
-pub type Amendment = correct(Stay) | remove(Stay) | cancel(Span)
+pub type Amendment = correct_stay(Stay) | correct_visit(Stay) | correct_leave(Span) | undo(Change)
 
 pub view AmendForm(amendment: Amendment, target: Target, on.close) {
   match amendment {
-    :correct(stay) => <Correction was={stay} target={target} on.close={on.close()}/>
-    :remove(stay) => <Undoing change={:remove_stay(stay)} target={target} on.close={on.close()}/>
-    :cancel(span) => <Undoing change={:cancel_break(span)} target={target} on.close={on.close()}/>
+    :correct_stay(stay) => <Correction was={stay} target={target} on.close={on.close()}/>
+    :correct_visit(visit) => <VisitForm was={visit} target={target} on.close={on.close()}/>
+    :correct_leave(spell) => <LeaveForm was={spell} target={target} on.close={on.close()}/>
+    :undo(change) => <Undoing change={change} target={target} on.close={on.close()}/>
   }
 }
 
@@ -39,7 +41,7 @@ view Correction(was: Stay, target: Target, on.close) {
 
 fn corrected(was: Stay, location_id: Str, first: time.Date?, last: time.Date?) -> Entry {
   now = stay_in(location_id, first, last) catch entry { return entry }
-  if now == was { return :unfinished("last", "Nothing has been changed yet.") }
+  if now == was { return unchanged }
   :ready(:correct_stay(was, now))
 }
 

@@ -25,7 +25,9 @@ view ApprovalsScreen() at "/approvals" in Shell {
   <header>
     <hgroup>
       <h1>"Approvals"</h1>
-      <p>"Stays to confirm and breaks to approve. Whoever has waited longest is first."</p>
+      <p>
+        "Stays, visits and leave to confirm, and breaks to approve. Whoever has waited longest is first."
+      </p>
     </hgroup>
   </header>
   if @queue.is_empty() {

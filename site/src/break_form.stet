@@ -4,7 +4,7 @@ import ../../share/days { date_of }
 import ../../share/forecast { next_due, usual_break, usual_span }
 import ../../share/ledger { Ledger }
 import ../../share/record { Span }
-import ./change_form { ChangeForm, Entry, Target, day_in, last_day_in }
+import ./change_form { ChangeForm, Entry, Target, span_in }
 import ./layout { Field }
 import ./today
 
@@ -46,10 +46,5 @@ fn suggestion(ledger: Ledger) -> Span {
 }
 
 fn new_break(first: time.Date?, last: time.Date?) -> Entry {
-  {
-    first_day = day_in("first", first)
-    Entry.ready(:add_break(Span { first: first_day, last: last_day_in(last, first_day) }))
-  } catch entry {
-    entry
-  }
+  :ready(:add_break(span_in(first, last) catch entry { return entry }))
 }

@@ -6,6 +6,7 @@ import ../../share/change { Change, all_applied }
 import ../../share/days { Day }
 import ../../share/effect { Effect }
 import ../../share/ledger { Ledger }
+import ../../share/record { Span }
 import ../../src/decisions
 import ../../src/records { Waiting }
 import ../../src/requests
@@ -14,6 +15,8 @@ import ./layout { Field, FormButtons, FormDialog }
 
 // What the fields come to so far.
 pub type Entry = ready(Change) | unfinished(field: Text, problem: Text)
+
+pub const unchanged = Entry.unfinished("last", "Nothing has been changed yet.")
 
 // Reads a date field. It fails with the Entry that says what's wrong.
 pub fn day_in(field: Str, date: time.Date?) -> Day {
@@ -28,6 +31,11 @@ pub fn last_day_in(date: time.Date?, first: Day) -> Day {
   }
 
   last
+}
+
+pub fn span_in(first: time.Date?, last: time.Date?) -> Span {
+  first_day = day_in("first", first)
+  Span { first: first_day, last: last_day_in(last, first_day) }
 }
 
 // A person asks for a change to their own record, and an officer makes one to someone else's.

@@ -5,6 +5,7 @@ import ../../share/forecast { next_break }
 import ../../share/ledger { Ledger }
 import ../../src/locations
 import ../../src/records
+import ./absence_forms { LeaveForm, VisitForm }
 import ./amend_form { AmendForm, Amendment }
 import ./break_form { BreakForm }
 import ./change_form { own_target }
@@ -20,7 +21,7 @@ import ./today
 import ./waiting_card { WaitingCard }
 import ./wording { next_break_text }
 
-type Form = new_stay | new_break | amend(Amendment)
+type Form = new_stay | new_visit | new_leave | new_break | amend(Amendment)
 
 view Home() at "/" in Shell {
   live file = await Server.records.mine()
@@ -43,6 +44,10 @@ view Home() at "/" in Shell {
       <button class.primary={@is_new} on.click={@open_form = :new_stay}>
         <Icon name={icons.map_pin}/>"Report a stay"
       </button>
+      <button on.click={@open_form = :new_visit}><Icon name={icons.plane}/>"Report a visit"</button>
+      <button on.click={@open_form = :new_leave}>
+        <Icon name={icons.calendar_off}/>"Report leave"
+      </button>
     </Outlook>
     if @is_new {
       <GettingStarted has_locations={not @locations.is_empty()}/>
@@ -63,6 +68,8 @@ view Home() at "/" in Shell {
   <RecordTabs ledger={@ledger} history={@file.history} on.amend={@open_form = :amend(value)}/>
   match @open_form {
     some(:new_stay) => <NewStayForm target={@target} on.close={@open_form = none}/>
+    some(:new_visit) => <VisitForm target={@target} on.close={@open_form = none}/>
+    some(:new_leave) => <LeaveForm target={@target} on.close={@open_form = none}/>
     some(:new_break) => <BreakForm target={@target} on.close={@open_form = none}/>
     some(:amend(amendment)) => <AmendForm
       amendment={amendment}

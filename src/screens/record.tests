@@ -15,6 +15,11 @@ pub fn listed(tab: BrowserTab, list: Str) -> List<Text> {
   tab.texts(css(".{list} li > div > *, .{list} .badge"))
 }
 
+pub fn statement_rows(tab: BrowserTab) -> List<Text> {
+  tab.click("Statement")
+  tab.texts(css(".statement td")).chunks(5).map(row => row.join(" | "))
+}
+
 test "stays and breaks are listed newest first" {
   play(() => {
     cast = midway()
@@ -91,8 +96,7 @@ test "a person asks to remove a stay and to cancel a break" {
 test "the statement has every day up to yesterday, with a running balance" {
   play(() => {
     tab = midway().ann.open_tab("/")
-    tab.click("Statement")
-    expect tab.texts(css(".statement td")).chunks(5).map(row => row.join(" | ")) == [
+    expect statement_rows(tab) == [
       "14–28 Feb 2027 | Juba, 42-day cycle | 15 | +15/42 | 19/28",
       "8–13 Feb 2027 | Kabul, 28-day cycle | 6 | +6/28 | 9/28",
       "1–7 Feb 2027 | Rest break | 7 | −1 | 3/28",
