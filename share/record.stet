@@ -84,6 +84,11 @@ pub fn Record.whereabouts_on(self, day: Int) -> Stay? {
   if @visit_on(day) is some(visit) { visit } else { @stay_on(day) }
 }
 
+pub fn Record.has_whereabouts(self) -> Bool { not @stays.is_empty() or not @visits.is_empty() }
+
+// Whether there's nothing to add up or to draw, apart from any breaks.
+pub fn Record.is_blank(self) -> Bool { not @has_whereabouts() and @leave.is_empty() }
+
 pub fn Record.break_on(self, day: Int) -> Span? { @breaks.first_where(span => span.has(day)) }
 pub fn Record.is_on_leave(self, day: Int) -> Bool { @leave.any(spell => spell.has(day)) }
 

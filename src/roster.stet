@@ -6,8 +6,16 @@ import ../share/ledger { Ledger }
 import ./access
 import ./state { State }
 
-// `place` is empty for someone who has no stay that day.
-pub data Standing { id: Text, name: Text, place: Text, percent: Int, next: NextBreak }
+// `place` is empty for someone who has no visit or stay that day.
+pub data Standing {
+  id: Text,
+  name: Text,
+  place: Text,
+  is_visiting: Bool,
+  is_on_leave: Bool,
+  percent: Int,
+  next: NextBreak,
+}
 
 // `today` is the date where the officer is.
 export query all(officer: Staff, db: State, today: Day) -> List<Standing> {
@@ -17,7 +25,9 @@ export query all(officer: Staff, db: State, today: Day) -> List<Standing> {
     Standing {
       id,
       name,
-      place: ledger.record.stay_on(today).map(stay => ledger.place_of(stay)) else "",
+      place: ledger.record.whereabouts_on(today).map(stay => ledger.place_of(stay)) else "",
+      is_visiting: ledger.record.visit_on(today) is not none,
+      is_on_leave: ledger.record.is_on_leave(today),
       percent: ledger.balance_on(today).percent(),
       next: next_break(ledger, today),
     }

@@ -42,7 +42,6 @@ view ApprovalsScreen() at "/approvals" in Shell {
 
 view ApplicantCard(applicant: Applicant, locations: Locations) {
   live ledger = Ledger { record: applicant.record, locations: Frozen.of(locations) }
-  live place = @ledger.record.stay_on(today.day).map(stay => "In {@ledger.place_of(stay)}")
   live percent = @ledger.balance_on(today.day).percent()
 
   <section class="card applicant" aria-label={applicant.name}>
@@ -50,7 +49,7 @@ view ApplicantCard(applicant: Applicant, locations: Locations) {
       <Avatar name={applicant.name}/>
       <hgroup>
         <h2><a href="/roster/{applicant.id}">{applicant.name}</a></h2>
-        <p>"{@place else "No current stay"} · {@percent}% of a break in hand"</p>
+        <p>"{whereabouts_text(@ledger, today.day)} · {@percent}% of a break in hand"</p>
       </hgroup>
     </div>
     // If neither is true, these are the officer's own requests.
@@ -61,6 +60,12 @@ view ApplicantCard(applicant: Applicant, locations: Locations) {
       }
     </ul>
   </section>
+}
+
+fn whereabouts_text(ledger: Ledger, day: Int) -> Text {
+  if ledger.record.is_on_leave(day) { return "On leave" }
+  if ledger.record.visit_on(day) is some(visit) { return "Visiting {ledger.place_of(visit)}" }
+  ledger.record.stay_on(day).map(stay => "In {ledger.place_of(stay)}") else "No current stay"
 }
 
 view RequestRow(applicant: Applicant, request: Waiting, ledger: Ledger) {

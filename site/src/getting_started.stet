@@ -1,4 +1,4 @@
-// What someone sees before they've reported a stay.
+// What someone sees before they've reported a stay or a visit.
 import ../../src/account
 
 pub view GettingStarted(has_locations: Bool) {

@@ -28,7 +28,7 @@ view Home() at "/" in Shell {
   live locations = await Server.locations.all()
   live ledger = Ledger { record: @file.record, locations: Frozen.of(@locations) }
   live target = own_target(@ledger, @file.waiting)
-  live is_new = @target.ledger.record.stays.is_empty()
+  live is_new = not @target.ledger.record.has_whereabouts()
   var open_form: Form? = none
 
   <header>
@@ -61,9 +61,9 @@ view Home() at "/" in Shell {
         />
       }
       <RecentDecisions history={@file.history} ledger={@ledger}/>
-      if not @file.record.stays.is_empty() { <ProgressCard ledger={@ledger}/> }
+      if not @file.record.is_blank() { <ProgressCard ledger={@ledger}/> }
     </div>
-    if not @file.record.stays.is_empty() { <TimelineCard ledger={@ledger}/> }
+    if not @file.record.is_blank() { <TimelineCard ledger={@ledger}/> }
   </div>
   <RecordTabs ledger={@ledger} history={@file.history} on.amend={@open_form = :amend(value)}/>
   match @open_form {

@@ -68,7 +68,9 @@ fn what_follows(ledger: Ledger, current: Span) -> Text {
 }
 
 fn why_none(ledger: Ledger, day: Day) -> Text {
-  final = ledger.record.stays.last() else return "Days start to count once a stay is confirmed."
+  if not ledger.record.has_whereabouts() { return "Days start to count once a stay is confirmed." }
+  final =
+    ledger.record.stays.last() else return "Only visits are confirmed. What they earn is kept."
   if final.last is some(last) {
     return "No stay is confirmed after {day_text(last)}. What's been earned is kept."
   }

@@ -33,7 +33,7 @@ view PersonScreen(id: Text) at "/roster/{id}" in Shell {
         </a>
       </p>
     }
-    if not @file.record.stays.is_empty() {
+    if not @file.record.is_blank() {
       <TimelineCard ledger={@ledger}/>
       <ProgressCard ledger={@ledger}/>
     }

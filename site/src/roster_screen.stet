@@ -22,6 +22,8 @@ data RosterRow {
   id: Text,
   name: Text,
   place: Text,
+  is_visiting: Bool,
+  is_on_leave: Bool,
   percent: Int,
   status: Status,
   day: Day?,
@@ -31,9 +33,9 @@ data RosterRow {
 RosterRow is fields.Fields
 
 fn RosterRow.new(person: Standing) -> RosterRow {
-  Standing { id, name, place, percent, next } = person
+  Standing { id, name, place, is_visiting, is_on_leave, percent, next } = person
   (status, day, dates) = outline(next)
-  RosterRow { id, name, place, percent, status, day, dates }
+  RosterRow { id, name, place, is_visiting, is_on_leave, percent, status, day, dates }
 }
 
 fn outline(next: NextBreak) -> (Status, Day?, Text) {
@@ -75,7 +77,7 @@ view RosterScreen() at "/roster" in Shell {
         "status" => <span class="badge {row.status.tone}">{row.status.label}</span>
         "day" => "{row.dates}"
         "percent" => <InHand percent={row.percent}/>
-        else => "{row.place}"
+        else => <Whereabouts row={row}/>
       }
     }
   </DataTable>
@@ -94,6 +96,14 @@ view Totals(rows: List<RosterRow>) {
     }
     <div><dt>"Due within 14 days"</dt><dd>"{@soon}"</dd></div>
   </dl>
+}
+
+view Whereabouts(row: RosterRow) {
+  <span>
+    {row.place}
+    if row.is_visiting { " " <span class="badge">"Visiting"</span> }
+    if row.is_on_leave { " " <span class="badge">"On leave"</span> }
+  </span>
 }
 
 view InHand(percent: Int) {

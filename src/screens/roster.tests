@@ -1,12 +1,13 @@
 import test_tabs { css }
 import server/scenarios { TestClient }
-import /share/samples { span, stay }
+import /share/samples { day, span, stay }
 import ../account { joined, signed_in }
 import ../decisions { grant }
 import ../main { play }
 import ../people { invited }
 import ../records
 import ../requests { ask }
+import ../roster
 import ./cast { midway }
 import ./outlook { headline }
 import ./plan { table_rows }
@@ -40,6 +41,49 @@ test "the roster has everyone who hasn't left, with the soonest break first" {
     ]
 
     expect tab.texts(css(".stats dd")) == ["1", "1", "1", "1"]
+  })
+}
+
+test "the roster and Approvals mark who is visiting or on leave, and still give the next break" {
+  play(() => {
+    (cast, admin) = (midway(), signed_in("admin"))
+    grant(cast.ann, :add_visit(stay(cast.kabul, "03-01", "03-07")))
+    (bo, cy) = (posted("bo", cast.juba, "02-01"), posted("cy", cast.geneva, "01-01"))
+    grant(bo, :add_leave(span("02-25", "03-01")))
+    grant(cy, :add_visit(stay(cast.kabul, "02-22", "04-30")))
+    grant(cy, :add_leave(span("03-01", "03-02")))
+
+    tab = admin.open_tab("/roster")
+    expect table_rows(tab, 5)[..3].map(row => Text(row.cut('|').1?.trim() else "")) == [
+      "Kabul Visiting | Earning | 11 Mar 2027 | 67%",
+      "Juba On leave | Earning | 20 Mar 2027 | 57%",
+      "Kabul Visiting On leave | Earning | 24 Mar 2027 | 25%",
+    ]
+
+    for person in [copy cast.ann, bo] { _ = ask(person, :add_leave(span("06-01", "06-02"))) }
+    tab.visit("/approvals")
+    expect tab.texts(css(".applicant hgroup p"))
+      == ["Visiting Kabul · 67% of a break in hand", "On leave · 57% of a break in hand"]
+  })
+}
+
+test "the roster follows someone through leave, a transfer and a visit" {
+  play(() => {
+    (cast, admin) = (midway(), signed_in("admin"))
+    grant(cast.ann, :add_leave(span("02-20", "02-24")))
+    grant(cast.ann, :add_visit(stay(cast.geneva, "03-22", "03-24")))
+    grant(cast.ann, :add_stay(stay(cast.kabul, "03-08")))
+    shown = ["02-19", "02-22", "02-25", "03-21", "03-23", "03-25"].flat_map(date => {
+      everyone = admin.send(Server.roster.all(day(date)))
+      everyone
+        .filter(it => it.name == "ann")
+        .map(it => "{it.place} {it.is_visiting} {it.is_on_leave}")
+    })
+
+    expect shown == [
+      "Juba false false", "Juba false true", "Juba false false",
+      "Kabul false false", "Geneva true false", "Kabul false false",
+    ]
   })
 }
 

@@ -186,3 +186,22 @@ test "an officer corrects a visit unasked, and is warned of a break that it leav
     expect cast.ann.open_tab("/").texts(css(".recent .signed")) == ["Admin, 1 Mar 2027: Never left"]
   })
 }
+
+test "someone who has only visits sees what they earn, and can request a break" {
+  play(() => {
+    cast = newcomer()
+    grant(cast.ann, :add_visit(stay(cast.kabul, "02-01", "02-14")))
+    (tab, office) = (cast.ann.open_tab("/"), signed_in("admin").open_tab("/roster/{cast.ann_id}"))
+    for reader in [copy tab, office] {
+      expect headline(reader).ends_with("Only visits are confirmed. What they earn is kept.")
+      expect reader.texts(css(".parts .number")) == ["14/28", "1/2"]
+    }
+
+    grant(cast.ann, :add_visit(stay(cast.juba, "02-15", "03-07")))
+    tab.reload()
+    expect tab.count(css(".visits .place-1")) == 1 and tab.count(css(".visits .place-2")) == 1
+    tab.click("Request a break")
+    tab.click("Send")
+    expect waiting(tab) == ["Rest break", "8–14 Mar 2027 (7 days)"]
+  })
+}
