@@ -46,7 +46,7 @@ fieldset[name=code] { display: contents }
 .place-4 { --tone: #b5506b }
 .place-5 { --tone: #52687a }
 .carried, .rest { --tone: var(--dawn) }
-.on-leave { --tone: var(--foreground) }
+.on-leave { --tone: var(--muted-foreground) }
 .list > li { align-items: center }
 .swatch { flex: none; width: 0.7rem; height: 0.7rem; border-radius: 0.2rem; background: var(--tone) }
 .meter { display: flex; height: 0.8rem; overflow: hidden; border-radius: 1rem; background: var(--muted) }
@@ -58,6 +58,7 @@ fieldset[name=code] { display: contents }
 .dashboard > *, .cards > * { margin: 0 }
 .cards { --column-width: 22rem }
 .cards:empty { display: none }
+.absences { margin-top: 2rem }
 .change-icon { display: grid; flex: none; place-items: center; width: 2.25rem; height: 2.25rem; border-radius: 50%; background: var(--muted); color: var(--primary-text) }
 .change { flex: 1 1 12rem; min-width: 0; overflow-wrap: anywhere }
 .change > strong { font-weight: 550 }

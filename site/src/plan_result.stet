@@ -45,7 +45,7 @@ pub view Comparison(ledger: Ledger, change: Change, children: view()) {
       </dl>
       <div class="staying"><h3>"If you stay"</h3><Timeline ledger={ledger} days_back={40}/></div>
       <div class="moving"><h3>"If you move"</h3><Timeline ledger={@moving} days_back={40}/></div>
-      <Legend/>
+      <Legend record={ledger.record}/>
     </section>
   }
 }

@@ -36,7 +36,7 @@ pub view RecordLists(ledger: Ledger, may_amend: Bool, on.amend: Amendment) {
       </ul>
     </section>
   </div>
-  <div class="columns">
+  <div class="columns absences">
     <section class="visits">
       <h2>"Confirmed visits"</h2>
       if ledger.record.visits.is_empty() { <p class="empty">"No visits are confirmed yet."</p> }

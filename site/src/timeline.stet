@@ -1,8 +1,9 @@
-// A strip of 200 days around today, with a person's stays and their breaks.
+// A strip of 200 days around today, with a row for a person's stays, one for any visits, and one for
+// their days off.
 import ../../share/days { date_of, month_text }
 import ../../share/forecast { expected_breaks }
 import ../../share/ledger { Ledger }
-import ../../share/record { Span }
+import ../../share/record { Record, Span }
 import ./colors { place_class }
 import ./today
 import ./wording { stay_text }
@@ -14,7 +15,7 @@ pub view TimelineCard(ledger: Ledger) {
   <section class="card stack" aria-label="The months ahead">
     <h2>"The months ahead"</h2>
     <Timeline ledger={ledger}/>
-    <Legend/>
+    <Legend record={ledger.record}/>
   </section>
 }
 
@@ -27,7 +28,7 @@ pub view Timeline(ledger: Ledger, days_back: Int = 60) {
     List.filled_by(days_shown - 15, i => @start + i).filter(day => date_of(day).day == 1)
 
   <div class="timeline">
-    <div class="lane">
+    <div class="lane" class.with-visits={not ledger.record.visits.is_empty()}>
       for stay in ledger.record.stays key stay.first {
         <Bar
           start={@start}
@@ -38,6 +39,26 @@ pub view Timeline(ledger: Ledger, days_back: Int = 60) {
         >
           {ledger.place_of(stay)}
         </Bar>
+      }
+      for visit in ledger.record.visits key visit.first {
+        <Bar
+          start={@start}
+          first={visit.first}
+          end={visit.end()}
+          class="visit {place_class(ledger, visit.location_id)}"
+          about="Visit to {stay_text(visit, ledger)}"
+        >
+          {ledger.place_of(visit)}
+        </Bar>
+      }
+      for spell in ledger.record.leave key spell.first {
+        <Bar
+          start={@start}
+          first={spell.first}
+          end={spell.last + 1}
+          class="on-leave"
+          about="Leave, {spell.dates()}"
+        ></Bar>
       }
       for span in ledger.record.breaks key span.first {
         <BreakBar start={@start} span={span} is_approved={true}/>
@@ -88,8 +109,10 @@ view Bar(start: Int, first: Int, end: Int, about: Str, children: view(), ...span
   }
 }
 
-pub view Legend() {
+pub view Legend(record: Record) {
   <p class="row muted legend">
+    if not record.visits.is_empty() { <span><i class="visit"></i>"Visit, below the stays"</span> }
+    if not record.leave.is_empty() { <span><i class="on-leave"></i>"Leave"</span> }
     <span><i class="approved"></i>"Approved break"</span>
     <span>
       <i class="expected"></i>"Possible break, if each lasts a week and is taken once it's earned"

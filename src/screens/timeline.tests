@@ -1,6 +1,8 @@
 import test_tabs { BrowserTab, css }
 import server/scenarios
+import /share/samples { span, stay }
 import ../account { signed_in }
+import ../decisions { grant }
 import ../main { play }
 import ./cast { midway }
 
@@ -23,6 +25,22 @@ test "the timeline puts each stay and break at its dates" {
     expect tab.count(css(".bar.expected")) == 3
     expect (tab.attribute(css(".today"), "style") else "").contains("30%")
     expect tab.texts(css(".months small")) == ["Jan", "Feb", "Mar", "Apr", "May", "Jun", "Jul"]
+  })
+}
+
+test "visits and leave have bars of their own, and the stay beneath is drawn whole" {
+  play(() => {
+    cast = midway()
+    expect cast.ann.open_tab("/").count(css(".legend i")) == 2
+    grant(cast.ann, :add_visit(stay(cast.geneva, "03-22", "03-24")))
+    grant(cast.ann, :add_leave(span("02-20", "02-24")))
+    tab = cast.ann.open_tab("/")
+    expect place_of(tab, "Juba, 14 Feb 2027 onward") == ["22.5%", "77.5%"]
+    expect place_of(tab, "Visit to Geneva, 22–24 Mar 2027") == ["40.5%", "1.5%"]
+    expect place_of(tab, "Leave, 20–24 Feb 2027") == ["25.5%", "2.5%"]
+    expect ["stay", "visit", "on-leave", "approved"].map(kind => tab.count(css(".bar.{kind}")))
+      == [2, 1, 1, 1]
+    expect tab.texts(css(".legend span"))[..2] == ["Visit, below the stays", "Leave"]
   })
 }
 
