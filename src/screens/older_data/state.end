@@ -1,0 +1,2 @@
+
+836625791 37957 63 2 5091
