@@ -181,6 +181,38 @@ pub proof fn no_day_is_moved_unasked(change: Change, before: Ledger, after: Ledg
   }
 }
 
+// A visit or leave can always be taken back, and then nothing is left of it.
+pub proof fn removing_restores(adding: Change, removing: Change, before: Ledger, during: Ledger) {
+  require (adding is :add_visit(visit) and removing == :remove_visit(visit))
+    or (adding is :add_leave(spell) and removing == :remove_leave(spell))
+  require adding.applied_to(before) returns changed and identical(changed, during)
+  claim removing.applied_to(during) returns restored
+    and restored.record == before.record
+    and identical(restored.locations, before.locations)
+}
+
+// A change to a visit or to leave makes no difference to what any other day earns.
+pub proof fn other_days_earn_the_same(change: Change, before: Ledger, after: Ledger, day: Day) {
+  require change.applied_to(before) returns changed and identical(changed, after)
+  require match change {
+    :add_visit(visit) | :remove_visit(visit) => not covers(visit, day)
+    :correct_visit(was, now) => not covers(was, day) and not covers(now, day)
+    :add_leave(spell) | :remove_leave(spell) => not spell.has(day)
+    :correct_leave(was, now) => not was.has(day) and not now.has(day)
+    else => false
+  }
+
+  claim after.earned_on(day) == before.earned_on(day)
+}
+
+// No visit or leave stands in the way of a stay, or cuts one short.
+pub proof fn stays_go_by_stays_alone(change: Change, one: Ledger, other: Ledger, day: Day) {
+  require change is :add_stay(_) | :correct_stay(_, _) | :remove_stay(_)
+  require one.record.stays == other.record.stays and identical(one.locations, other.locations)
+  claim is_allowed(change, one) == is_allowed(change, other)
+  claim place_after(change, one.record, day) == place_after(change, other.record, day)
+}
+
 // Adding a break or canceling one never puts anyone in debt on a day when they weren't.
 pub proof fn no_break_leaves_a_debt(change: Change, before: Ledger, after: Ledger, day: Day) {
   require change is :add_break(_) | :cancel_break(_)

@@ -1,10 +1,10 @@
 // What a change does besides what it says, which is shown to whoever asks for it or decides on it.
 import ./change { Change }
-import ./change_rules { place_on }
+import ./change_rules { has_room, place_after_stay, place_on }
 import ./credit { one_break }
 import ./days { Day }
 import ./ledger { Ledger }
-import ./record { Record, Span, Stay, gaps_in }
+import ./record { Record, Span, Stay, are_in_turn, gaps_in }
 
 // The stays that go and those that take their place, and the approved breaks that lose their cover.
 // `vacated` is the parts of the removed stays that no stay or visit has. `going_back` is the
@@ -64,19 +64,56 @@ pub fn Effect.new(change: Change, before: Ledger) -> Effect {
   }
 
   after = change.applied_to(before) catch _ { return Effect {} }
+  prove if change is :add_stay(moved) {
+    has_room(before.record, moved, none) and every day: Day {
+      place_on(after.record, day) == place_after_stay(before.record, moved, day)
+    }
+  }
+
   already_unearned = before.unearned_breaks()
   removed = before.record.stays.filter(stay => not after.record.stays.has(stay))
-  in_no_stay = removed.flat_map(stay => gaps_in(stay, after.record.stays))
   Effect {
     removed,
     added: after.record.stays.filter(stay => not before.record.stays.has(stay)),
-    vacated: in_no_stay.flat_map(part => gaps_in(part, after.record.visits)),
+    vacated: uncovered(uncovered(removed, after.record.stays), after.record.visits),
     unearned: after.unearned_breaks().filter(span => not already_unearned.has(span)),
     going_back: stay_back_at_old_post(change, before.record),
   }
 }
 
+// The parts of these stays that none of the others has.
+fn uncovered(stays: [Stay], others: [Stay]) -> List<Stay> {
+  proved require are_in_turn(others)
+  claim every day: Day {
+    (any part in result { part.has(day) })
+      == ((any stay in stays { stay.has(day) }) and every other in others { not other.has(day) })
+  }
+
+  stays.flat_map(stay => gaps_in(stay, others))
+}
+
 fn stay_back_at_old_post(change: Change, before: Record) -> Stay? {
+  claim if change is :add_stay(entered)
+      and entered.last is none
+      and has_room(before, entered, none)
+      and place_on(before, entered.first) is some(old_post)
+      and old_post != entered.location_id {
+    every day: Day {
+      if entered.first <= day and place_after_stay(before, entered, day) == old_post {
+        result is some(back) and back.first <= day
+      }
+    }
+  }
+
+  claim if result is some(back) {
+    change is :add_stay(entered)
+      and entered.last is none
+      and entered.first < back.first
+      and entered.location_id != back.location_id
+      and place_on(before, entered.first) == back.location_id
+      and place_after_stay(before, entered, back.first) == back.location_id
+  }
+
   :add_stay(moved) = change else return none
   left = try before.stay_on(moved.first)
   if moved.last is not none or left.location_id == moved.location_id { return none }

@@ -1,6 +1,6 @@
 // When a person's coming breaks fall.
 import ./change { Change }
-import ./change_rules { is_allowed, may_take }
+import ./change_rules { is_allowed, is_clear_of, may_take }
 import ./credit { Credit, one_break }
 import ./days { Day, latest_day }
 import ./ledger { Ledger, earnings_only_grow }
@@ -63,7 +63,11 @@ pub fn next_due(ledger: Ledger, today: Day) -> Due? {
     prove none_could_start(ledger, today, max(earned_by, free_from))
     start = try Day.of(max(today, max(earned_by, free_from)))
     if taken == breaks.size {
-      return Due { start: try first_clear_of_leave(ledger.record, start), earned_by }
+      clear = try first_clear_of_leave(ledger.record, start)
+      proof earnings_only_grow(ledger, earned_by, clear)
+      prove ledger.record.breaks_begun_by(clear) == taken
+      prove could_start(ledger, clear)
+      return Due { start: clear, earned_by }
     }
 
     for day in start..=breaks[taken].first - usual_break {
@@ -71,8 +75,16 @@ pub fn next_due(ledger: Ledger, today: Day) -> Due? {
 
       if ledger.record.leave_during(usual_span(day)) is not none { continue }
       prove ledger.record.breaks_begun_by(day) == taken
+      proof earnings_only_grow(ledger, earned_by, day)
       cost = Credit.breaks(1).plus(ledger.earned_between(day, day + usual_break))
-      if later.all(left => left.covers(cost)) { return Due { start: day, earned_by } }
+      if not later.all(left => left.covers(cost)) { continue }
+      prove is_week_clear(ledger.record.leave, day) and is_week_clear(breaks, day)
+      prove every i in taken..breaks.size {
+        ledger.earned_until(breaks[i].first) - cost.value() >= (i + 1) * one_break()
+      }
+
+      prove could_start(ledger, day)
+      return Due { start: day, earned_by }
     }
   }
 
@@ -81,12 +93,28 @@ pub fn next_due(ledger: Ledger, today: Day) -> Due? {
 
 // The first day, from this one on, on which a week's break wouldn't run into leave.
 fn first_clear_of_leave(record: Record, from: Day) -> Day? {
+  claim if result is some(found) { from <= found and is_week_clear(record.leave, found) }
+  claim every day: Day {
+    not (from <= day < (result else latest_day + 1) and is_week_clear(record.leave, day))
+  }
+
   var start = from
-  for spell in record.leave {
+  for i, spell in record.leave {
+    invariant from <= start
+    invariant start == from or (i > 0 and start <= record.leave[i - 1].last + 1)
+    invariant every j in 0..i { not record.leave[j].overlaps(usual_span(start)) }
+    invariant every day: Day {
+      not (from <= day < start and is_week_clear(record.leave, day))
+    }
+
     if spell.overlaps(usual_span(start)) { start = try Day.of(spell.last + 1) }
   }
 
   start
+}
+
+spec fn is_week_clear(spans: [Span], day: Day) -> Bool {
+  is_clear_of(spans, Span { first: day, last: min(day + 6, latest_day) }, none)
 }
 
 // Why `next_due` can skip days: a start after `taken` breaks needs one more than that to be earned,

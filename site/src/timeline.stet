@@ -1,5 +1,5 @@
-// A strip of 200 days around today, with a row for a person's stays, one for any visits, and one for
-// their days off.
+// A strip of 200 days around today, with a row for a person's stays, one for any visits, and one
+// for their days off.
 import ../../share/days { date_of, month_text }
 import ../../share/forecast { expected_breaks }
 import ../../share/ledger { Ledger }
