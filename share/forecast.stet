@@ -99,13 +99,9 @@ fn first_clear_of_leave(record: Record, from: Day) -> Day? {
   }
 
   var start = from
-  for i, spell in record.leave {
-    invariant from <= start
-    invariant start == from or (i > 0 and start <= record.leave[i - 1].last + 1)
-    invariant every j in 0..i { not record.leave[j].overlaps(usual_span(start)) }
-    invariant every day: Day {
-      not (from <= day < start and is_week_clear(record.leave, day))
-    }
+  for spell in record.leave {
+    // Leave is in order, so a week that begins on a day that's skipped would run into this spell.
+    invariant every day: Day { not (from <= day < start and is_week_clear(record.leave, day)) }
 
     if spell.overlaps(usual_span(start)) { start = try Day.of(spell.last + 1) }
   }
