@@ -4,7 +4,7 @@ import server/scenarios
 import /share/record { Span, Stay }
 import /share/samples { day }
 import ../account { joined, signed_in }
-import ../decisions { grant }
+import ../decisions { add_posts, grant }
 import ../locations { add_location }
 import ../main { play }
 import ./outlook { headline }
@@ -42,5 +42,25 @@ test "twelve years of moves and breaks still add up to the day" {
     tab.click("Planner")
     tab.type("Moving to", "Post 0, Somewhere")
     expect tab.texts(css(".shifts .when"))[0] == "11 Apr 2027"
+  })
+}
+
+// Each round is 21 days in Juba, a visit of 14 to Kabul, 6 days of leave and a week's break.
+test "twelve years of visits and leave over one posting still add up to the day" {
+  set_time_limit(3m)
+  play(() => {
+    (ann, (juba, kabul), rounds) = (joined("ann"), add_posts(), 90)
+    grant(ann, :add_stay(Stay { location_id: juba, first: day("03-01") - rounds * 48, last: none }))
+    for round in 0..rounds {
+      first = day("03-01") - (rounds - round) * 48
+      grant(ann, :add_visit(Stay { location_id: kabul, first: first + 21, last: first + 34 }))
+      grant(ann, :add_leave(Span { first: first + 35, last: first + 40 }))
+      grant(ann, :add_break(Span { first: first + 41, last: first + 47 }))
+    }
+
+    tab = ann.open_tab("/")
+    expect headline(tab).contains("Monday 12 Apr 2027")
+      and tab.texts(css(".parts .number")) == ["0"]
+    expect ["stays", "visits", "spells"].map(list => tab.count(css(".{list} li"))) == [1, 90, 90]
   })
 }
