@@ -2,7 +2,7 @@
 
 An aid agency's staff portal, which works out when someone who moves between postings has earned a rest break.
 
-- **Staff** see the date of their next break, and the fraction that each place has added toward it. They report stays, request breaks, and try out a transfer to see how it would move their dates.
+- **Staff** see the date of their next break, and the fraction that each place has added toward it. They report stays, visits and leave, request breaks, and try out a transfer to see how it would move their dates.
 - **Benefits officers** enter each location's cycle, decide on requests with their effects in view, and have a roster of whose break is next.
 
 [NOTES.md](NOTES.md) has the rules, who may do what, and the open questions.
@@ -14,31 +14,35 @@ Open http://127.0.0.1:8081, sign in, add a location, and invite people under Peo
 
 **The first admin needs a second one to decide their requests.** Nobody decides for themselves or for a *sponsor*, which is anyone to whom they owe their role, and everyone whom the first admin appoints owes it to them. So restart the server with another person's address in ADMIN_EMAIL, and a password for them in ADMIN_PASSWORD, which they then change. That adds an admin who has no sponsors, and keeps the first. The address mustn't have an account yet. The new admin can decide the first one's requests, and so can an officer whom the new admin invites.
 
+**Visits that were confirmed before this app kept visits as entries of their own remain ordinary stays.** Each still splits its posting in two, so every balance and date is as it was, and a transfer still stops at it. To turn one into a visit, remove it and the stay after it, correct the stay before it to run on, and report the visit again. A visit that was still waiting is decided by the new rules, so one of over 365 days can only be declined or withdrawn. Back up before upgrading, since an earlier build refuses a record that this one has saved.
+
 `stet test` runs the tests, and `stet prove` the proofs. The tests and `stet run --watch` need Node 22.15 or later.
 
 ## What's proved, and what's only tested
 **Proved, for every record**
 - A balance is the sum of what each day earned, less one for each break that has begun. Nothing is rounded, except that a percentage is rounded down.
-- A day earns nothing on a break or outside a stay. Otherwise it earns one day of its own location's cycle, as that stood on the day, and nothing from anywhere else.
+- A day earns nothing on a break, on leave, or with neither a visit nor a stay. Otherwise it earns one day of the cycle at its visit's location, or at its stay's if it has no visit, as that stood on the day, and nothing from anywhere else.
 - The date of the next break is the first day, from today on, on which a week's break would be approved, unless an approved one is under way or comes first. There's no date only if there's no such day. A shorter break may fit sooner.
 - Each date in the planner's comparison and on the timeline is the first such day once the breaks before it are taken.
-- No stay, visit, correction or break puts a day in two stays, or in two breaks.
-- A new stay takes the days from its first through its last, or until the next stay if it has no last day. A visit or a corrected stay takes only its own days. No other day moves to another location. A day is only left in no stay if its stay was removed or corrected, or was cut short by a transfer that the person reported with a last day.
-- A stay, a visit or a correction is accepted just when NOTES.md's rules for it allow, and touches no break.
-- A break is accepted just when it's at most 30 days long, is clear of the others, and it and each later one would be earned by their first days. Adding or canceling one leaves the stays and the other breaks as they were, and puts nobody in debt on a day when they weren't.
-- Whatever is accepted changes the record. Its preview has just the stays that would go or come, the days that would drop out of every stay, and the breaks that would become unearned.
-- The preview of a move with no last day has the first later day on which the record would be back at the location that was left, if there is one. No other preview has such a day.
-- A change to a stay is picked out for a warning just when it would move what's in hand today by three whole breaks or more, either way. The warning's number is the size of the exact difference, rounded down.
+- No change puts a day in two stays, two visits, two spells of leave or two breaks, or in both leave and a break.
+- A new stay takes the days from its first through its last, or until the next stay if it has no last day. A corrected stay takes only its own days. No other day moves to another posting. A day is only left in no stay if its stay was removed or corrected, or was cut short by a transfer that the person reported with a last day.
+- A stay or its correction is accepted just when NOTES.md's rules for it allow. It touches no visit, leave or break, and no visit or leave makes a difference to it.
+- A visit is accepted just when it's at a listed location, lasts 1 to 365 days and is clear of the other visits. Leave is accepted just when it lasts 1 to 365 days and is clear of other leave and of every break. The same goes for correcting either, which also has to change something.
+- Adding, correcting or removing a visit or leave changes no other entry, nor what any day outside it earns. One that has just been added can always be removed, which gives back exactly the record that there was.
+- A break is accepted just when it's at most 30 days long, is clear of the others and of leave, and it and each later one would be earned by their first days. Adding or canceling one leaves every other entry as it was, and puts nobody in debt on a day when they weren't.
+- Whatever is accepted changes the record. Its preview has just the stays that would go or come, the days that would drop out of every stay and that no visit has, and the breaks that would become unearned.
+- The preview of a move with no last day has the first later day on which the stays would be back at the location that was left, if there is one. No other preview has such a day.
+- A change to a stay, a visit or leave is picked out for a warning just when it would move what's in hand today by three whole breaks or more, either way. The warning's number is the size of the exact difference, rounded down.
 - A new cycle holds from its day until the next setting, and no other day changes. Removing one gives its days to the cycle before it.
 
 These proofs are about the functions in share/. That the page and the roster pass them the right record and date, and show what they return, is only tested.
 
 **Proved, for every mutation**
-- Only an officer changes a record, and never their own. So no account confirms its own stay or approves its own break. Nothing shows that two accounts are two people.
+- Only an officer changes a record, and never their own. So no account confirms its own stay, visit or leave, or approves its own break. Nothing shows that two accounts are two people.
 - Nobody approves, declines or corrects anything in the record of one of their sponsors.
 - No sponsor is ever removed. When someone gains sponsors, they gain just the giver and all that the giver then has.
 - Nobody makes a request in someone else's name, or alters one. Only its sender can remove one without a decision going in their history.
-- An approval or a refusal answers exactly one request that the person had waiting, with the same change and note, and that request goes. Unasked, an officer can only correct or remove a stay, or cancel a break. A correction may give the stay any location and dates.
+- An approval or a refusal answers exactly one request that the person had waiting, with the same change and note, and that request goes. Unasked, an officer can only correct or remove a stay, a visit or leave, or cancel a break. A correction may give the entry any location and dates that its kind allows.
 - A record changes when, and only when, an approval or a correction is added to its history, and then just as that line says, by the rules above.
 - Only another officer adds to someone's history, the line has their name and the time, and nobody rewrites it.
 - Only an officer sets a location, and none is removed. A new or altered cycle has the name of the officer who set it.
@@ -51,7 +55,7 @@ One function sets every role, apart from that of an admin whom the settings add.
 
 **Proved, about what staff can learn**
 - The one function through which queries can open a saved record, request or decision opens it only for its owner or an officer.
-- A colleague's stays and breaks make no difference to your own file, your account's summary, the locations or whether anyone can decide for you, or to whether and why sending or withdrawing a request is refused.
+- A colleague's stays, visits, leave and breaks make no difference to your own file, your account's summary, the locations or whether anyone can decide for you, or to whether and why sending or withdrawing a request is refused.
 - Nor do a colleague's requests and history, except that for your own file and for sending a request that's only tested.
 
 That covers the exports that src/privacy.stet lists, and not how long a reply takes. That staff are refused the officers' routes, and that no other route gives anything away, is only tested.
@@ -65,8 +69,9 @@ That covers the exports that src/privacy.stet lists, and not how long a reply ta
 - That the server accepts what it should, by comparing it with a plain model on generated runs of requests and decisions.
 - Who may decide for whom, the Approvals count, and whether anyone can decide your requests, by comparing them with a model on generated runs of invitations and changes of role.
 - Roles, invitations, and that someone who is disabled or demoted loses their access.
+- That older data opens as it was. The tests start the server on a store that the last release to split stays for visits wrote.
 - Lost replies, stale screens, crashes and restarts.
-- Races. Five are each run with every mix of five head starts, and two of those also in about ten shuffled orders of the server's tasks.
+- Races. Six are each run with every mix of five head starts, and two of those also in about ten shuffled orders of the server's tasks.
 
 **What no rule stops.** The app can't know who holds an address, and the rule about sponsors only goes by who gave each role.
 - An officer can invite a staff account that's secretly their own, and decide its requests. If an admin who doesn't owe them a role then promotes that account, it can decide theirs.

@@ -30,7 +30,7 @@ pub fn name(db: State, user: User, person_id: Str) -> Text {
   db.names.get(person_id) else fail calls.not_found()
 }
 
-// A record is empty until its first stay is confirmed.
+// A record is empty until its first entry is confirmed.
 pub fn record(db: State, user: User, person_id: Str) -> Record {
   claim if succeeds {
     identical(result, held(db.records.row(person_id)) else Record {})

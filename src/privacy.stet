@@ -109,7 +109,7 @@ pub fn withdraw_keeps_secrets(
   proof_only(identical(before, after))
 }
 
-// ## A colleague's confirmed stays and breaks
+// ## A colleague's confirmed record
 //
 // These two exports walk the caller's own requests, and a proof can't tell that a walk finds the
 // same rows once its table has changed. So access.tests covers a colleague's requests and history.
