@@ -14,7 +14,7 @@ Open http://127.0.0.1:8081, sign in, add a location, and invite people under Peo
 
 **The first admin needs a second one to decide their requests.** Nobody decides for themselves or for a *sponsor*, which is anyone to whom they owe their role, and everyone whom the first admin appoints owes it to them. So restart the server with another person's address in ADMIN_EMAIL, and a password for them in ADMIN_PASSWORD, which they then change. That adds an admin who has no sponsors, and keeps the first. The address mustn't have an account yet. The new admin can decide the first one's requests, and so can an officer whom the new admin invites.
 
-**Visits that were confirmed before this app kept visits as entries of their own remain ordinary stays.** Each still splits its posting in two, so every balance and date is as it was, and a transfer still stops at it. To turn one into a visit, remove it and the stay after it, correct the stay before it to run on, and report the visit again. A visit that was still waiting is decided by the new rules, so one of over 365 days can only be declined or withdrawn. Back up before upgrading, since an earlier build refuses a record that this one has saved.
+**Visits that were confirmed before this app kept visits as entries of their own remain ordinary stays.** Each still splits its posting in two, so every balance and date is as it was, and a transfer still stops at it. To turn one into a visit, remove it and the stay after it, correct the stay before it to run on, and report the visit again. A visit that was still waiting is decided by the new rules, so one of over 365 days can only be declined or withdrawn. Back up before upgrading, since an earlier build refuses data that has the new entries.
 
 `stet test` runs the tests, and `stet prove` the proofs. The tests and `stet run --watch` need Node 22.15 or later.
 

@@ -101,7 +101,9 @@ fn first_clear_of_leave(record: Record, from: Day) -> Day? {
   var start = from
   for spell in record.leave {
     // Leave is in order, so a week that begins on a day that's skipped would run into this spell.
-    invariant every day: Day { not (from <= day < start and is_week_clear(record.leave, day)) }
+    invariant every day: Day {
+      not (from <= day < start and is_week_clear(record.leave, day))
+    }
 
     if spell.overlaps(usual_span(start)) { start = try Day.of(spell.last + 1) }
   }
