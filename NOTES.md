@@ -1,7 +1,7 @@
 # Notes
 
 ## Open questions for the owner
-None.
+1. Should staff be told anything of who else is away? The ticket asks for the list wherever a new break is previewed, but on a staff member's own form it would break rule 6 below, and even "Nobody else is away" would tell them about their colleagues' records. So only officers and admins see it, and for staff a clash first shows in Approvals. Showing staff names, or just a count, needs you to relax rule 6.
 
 ## Rules that must always hold
 1. Each day earns toward a break at one location at most: its visit's if it has one, and otherwise its stay's. Nobody has two confirmed stays on the same day, or two visits.
@@ -17,6 +17,8 @@ None.
 11. Nobody decides on or changes the record of someone to whom they owe their role, directly or through others, and no change of roles undoes that.
 12. Adding, correcting or removing a visit or leave changes no other entry, so adding one and then removing it restores every balance and date exactly.
 13. Saved data opens with every balance and date as it was.
+14. The list of who else is away has only entries that count, each once.
+15. Who else is away never changes a balance or a date, or whether a break is accepted.
 
 | Who | May see | May do |
 |-|-|-|
@@ -55,6 +57,13 @@ None.
     - The record lists them, and the timeline tells them apart from stays and breaks. The statement marks a visit's lines, and gives leave a line that adds nothing. "Earned so far" counts a visit's days under its location.
     - The roster shows a visitor at the place visited, and marks who is visiting or on leave today.
     - A visit that was confirmed before visits were entries of their own remains an ordinary stay. One that was still waiting is decided by these rules.
+14. The preview of a new break tells an officer or an admin who else is away, in Approvals and on their own form. Staff are told nothing of it (open question 1).
+    - The place is where the person would be on the break's first day: at their visit, or else at their stay. It goes by the same record as the rest of the preview. With no place, or for a break that would be refused, nothing is added.
+    - A colleague's approved break or confirmed leave counts if it shares a day with the new break on which they'd otherwise be at that place, by the same rule.
+    - Their confirmed visit to somewhere else counts if it shares a day with the new break on which their stay is at that place.
+    - Waiting requests, disabled accounts and the person's own entries don't count.
+    - Under "Also away from Juba", each entry has one line with its whole dates, such as "Bo: break, 9–15 Mar 2027", "Cy: leave, 21–25 Mar 2027" or "Di: visit to Kabul, 9–30 Mar 2027". They're sorted by first day, then name, then last day. If none counts, it says "Nobody else is away from Juba on those days."
+    - It follows the dates as they're typed, and each decision. It's only advice, so a change in it doesn't hold up an approval.
 
 ## Other rules that you'd notice
 - Nobody joins by themselves, since where an agency works can be sensitive. An officer invites them.
@@ -78,6 +87,7 @@ None.
 - A break may be requested for dates that have passed, so that one that was already taken can be recorded. The officer is told so.
 - A break can be canceled even after its first day, which gives it back and counts its days as worked. Both people are warned of that.
 - A new request is checked as if your waiting ones had been approved, and the form's warnings assume the same. A decision is checked against the confirmed record alone, and so are the warnings in Approvals.
+- In the list of who else is away, names sort without regard to case or accents. The form leaves the list out whenever sending would be refused, even if that's for being over two years ahead or for having 20 requests waiting.
 - Declining a request, or correcting someone's record unasked, takes a reason, which they see on their first screen for two weeks, and in their history for good.
 - A person can have 20 requests waiting. A withdrawn request doesn't go in the history.
 - Dates run from 2000 to 2099, and a new or corrected entry can't begin more than two years from now.
