@@ -8,7 +8,7 @@ import ./record_lists { RecordLists }
 import ./statement_table { StatementTable }
 
 table Section | label: Str {
-  record      | "Stays and breaks"
+  record      | "Record"
   statement   | "Statement"
   history     | "History"
 }

@@ -51,7 +51,7 @@ test "leave earns nothing once it's confirmed, and its days come back when it's 
       "14–19 Feb 2027 | Juba, 42-day cycle | 6 | +6/42 | 13/28",
     ]
 
-    tab.click("Stays and breaks")
+    tab.click("Record")
     tab.click("Change the leave of 20–24 Feb 2027")
     tab.click("Correct it")
     tab.click("Send")
