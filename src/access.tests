@@ -169,7 +169,7 @@ fn set_up_users(name: Str) -> Customer {
     staff_only: [
       "/_calls/people/*", "/_calls/decisions/*", "/_calls/locations/add",
       "/_calls/locations/rename", "/_calls/locations/set_cycle", "/_calls/locations/remove_cycle",
-      "/_calls/locations/revisions", "/_calls/records/of", "/_calls/roster/*",
+      "/_calls/locations/revisions", "/_calls/records/of", "/_calls/roster/*", "/_calls/away/*",
     ],
     refused: [
       (signed_out, "/_calls/account/me"),

@@ -19,7 +19,7 @@ pub fn invited_by(officer: TestClient, name: Str, role: Role) -> (TestClient, Te
 // Returns the code that's mailed to them.
 pub fn send_invitation(officer: TestClient, name: Str, role: Role) -> Text {
   since = checkpoint()
-  officer.send(Server.people.invite(name, "{name}@example.com", role))
+  officer.send(Server.people.invite(name, "{name.lower_ascii()}@example.com", role))
   mailed_code(name, since)
 }
 
@@ -35,7 +35,7 @@ pub fn added_by_settings(name: Str) -> TestClient {
 
 pub fn id_of(staff: TestClient, name: Str) -> Text {
   everyone = staff.send(Server.people.list())
-  copy (everyone.first_where(it => it.email == "{name}@example.com") else panic("not listed")).id
+  copy (everyone.first_where(it => it.email == "{name.lower_ascii()}@example.com") else panic("not listed")).id
 }
 
 test "an admin invites someone as an officer, demotes them, and disables them"

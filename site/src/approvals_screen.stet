@@ -8,9 +8,12 @@ import ../../share/effect { Effect }
 import ../../share/ledger { Ledger }
 import ../../share/location { Locations }
 import ../../share/sponsors { role_is_owed }
+import ../../src/absences { AlsoAway }
+import ../../src/away
 import ../../src/decisions { Applicant, Proposal }
 import ../../src/locations
 import ../../src/records { Waiting }
+import ./away_list { AwayList }
 import ./consequences { Consequences }
 import ./layout { Field, FormButtons, FormDialog, Shell }
 import ./today
@@ -20,6 +23,7 @@ import ./wording { summary_of }
 view ApprovalsScreen() at "/approvals" in Shell {
   live queue = await Server.decisions.queue()
   live locations = await Server.locations.all()
+  live away_lists = Server.away.for_queue()  // It's only advice, so the screen doesn't wait for it.
 
   <title>"Approvals"</title>
   <header>
@@ -35,12 +39,12 @@ view ApprovalsScreen() at "/approvals" in Shell {
   }
   <div class="stack">
     for applicant in @queue {
-      <ApplicantCard applicant={applicant} locations={@locations}/>
+      <ApplicantCard applicant={applicant} locations={@locations} away_lists={@away_lists}/>
     }
   </div>
 }
 
-view ApplicantCard(applicant: Applicant, locations: Locations) {
+view ApplicantCard(applicant: Applicant, locations: Locations, away_lists: Map<Text, AlsoAway>?) {
   live ledger = Ledger { record: applicant.record, locations: Frozen.of(locations) }
   live percent = @ledger.balance_on(today.day).percent()
 
@@ -56,7 +60,7 @@ view ApplicantCard(applicant: Applicant, locations: Locations) {
     if not applicant.may_decide and not applicant.is_sponsor { <NoDecider/> }
     <ul class="list">
       for request in applicant.waiting {
-        <RequestRow applicant={applicant} request={request} ledger={@ledger}/>
+        <RequestRow applicant={applicant} request={request} ledger={@ledger} also_away={away_lists?.get(request.id)}/>
       }
     </ul>
   </section>
@@ -68,7 +72,7 @@ fn whereabouts_text(ledger: Ledger, day: Int) -> Text {
   ledger.record.stay_on(day).map(stay => "In {ledger.place_of(stay)}") else "No current stay"
 }
 
-view RequestRow(applicant: Applicant, request: Waiting, ledger: Ledger) {
+view RequestRow(applicant: Applicant, request: Waiting, ledger: Ledger, also_away: AlsoAway?) {
   live change = request.change
   live decision = calls.deciding_on(Proposal {
     person_id: applicant.id,
@@ -89,6 +93,7 @@ view RequestRow(applicant: Applicant, request: Waiting, ledger: Ledger) {
     </ChangeSummary>
     <div class="outcome">
       <Consequences change={@change} ledger={ledger} objection={@objection}/>
+      if not @is_blocked and also_away is some(list) { <AwayList away={list} ledger={ledger}/> }
       if @is_blocked and applicant.waiting.first()?.id != request.id {
         <small class="muted hint">
           "It may depend on a request above, so decide on that first."

@@ -1,0 +1,157 @@
+// Who else is away on a new break's days.
+import test_tabs { BrowserTab, css }
+import server/scenarios { TestClient, becomes_true, wait }
+import /share/samples { span, stay }
+import ../account { signed_in }
+import ../decisions { approval, grant }
+import ../main { play }
+import ../people { invited }
+import ../records
+import ../requests { ask }
+import ../roles { Role }
+import ./cast { midway }
+
+with scenarios, test_tabs
+
+const nobody = "Nobody else is away from Juba on those days."
+const from_juba = "Also away from Juba"
+const approve_ann = "Approve ann: Rest break, 15–21 Mar 2027 (7 days)"
+
+data Office {
+  ann: TestClient,
+  bo: TestClient,
+  cy: TestClient,
+  di: TestClient,
+  bo_id: Text,
+  juba: Text,
+  kabul: Text,
+}
+
+// Bo, Cy and Di have been in Juba since 1 January, and Ann since 14 February.
+fn juba_office() -> Office {
+  cast = midway()
+  ((bo, bo_id), (cy, _), (di, _)) =
+    (posted("Bo", cast.juba), posted("Cy", cast.juba), posted("Di", cast.juba))
+  Office { ann: cast.ann, bo, cy, di, bo_id, juba: cast.juba, kabul: cast.kabul }
+}
+
+fn posted(name: Str, location_id: Str, role: Role = :staff) -> (TestClient, Text) {
+  (person, id) = invited(name, role)
+  grant(person, :add_stay(stay(location_id, "01-01")))
+  (person, id)
+}
+
+// Ann asks for 15–21 March, and an officer opens Approvals.
+fn review_anns_break(office: Office) -> BrowserTab {
+  _ = ask(office.ann, :add_break(span("03-15", "03-21")))
+  signed_in("admin").open_tab("/approvals")
+}
+
+// What this person's requests say of who is away.
+fn away_for(tab: BrowserTab, name: Str) -> List<Text> {
+  tab.texts(css("[aria-label={name}] .also-away :is(p, h3, li)"))
+}
+
+test "nobody is away if their entries only come next to the break, or are still waiting" {
+  play(() => {
+    office = juba_office()
+    grant(office.bo, :add_break(span("03-08", "03-14")))
+    grant(office.cy, :add_leave(span("03-22", "03-25")))
+    _ = ask(office.di, :add_leave(span("03-15", "03-21")))
+    grant(office.ann, :add_visit(stay(office.kabul, "03-20", "03-21")))
+    tab = review_anns_break(office)
+    expect away_for(tab, "ann") == [nobody]
+    expect tab.count(css("[aria-label=Di] .request")) == 1 and away_for(tab, "Di").is_empty()
+  })
+}
+
+test "a break, a visit and leave are listed in order, until the account is disabled" {
+  play(() => {
+    office = juba_office()
+    grant(office.bo, :add_break(span("03-09", "03-15")))
+    grant(office.cy, :add_leave(span("03-21", "03-25")))
+    grant(office.di, :add_visit(stay(office.kabul, "03-09", "03-30")))
+    tab = review_anns_break(office)
+    (di, cy) = ("Di: visit to Kabul, 9–30 Mar 2027", "Cy: leave, 21–25 Mar 2027")
+    expect away_for(tab, "ann") == [from_juba, "Bo: break, 9–15 Mar 2027", di, cy]
+
+    if each(false, true) {
+      signed_in("admin").send(Server.people.set_disabled(office.bo_id, true))
+      expect becomes_true(3s, () => away_for(tab, "ann") == [from_juba, di, cy])
+      wait(1s)
+    }
+
+    tab.click(approve_ann)
+    expect office.ann.send(Server.records.mine()).record.breaks.has(span("03-15", "03-21"))
+  })
+}
+
+test "approving one break lists it under the next, which one click still approves" {
+  play(() => {
+    office = juba_office()
+    _ = ask(office.bo, :add_break(span("03-18", "03-24")))
+    tab = review_anns_break(office)
+    expect away_for(tab, "ann") == [nobody] and away_for(tab, "Bo") == [nobody]
+
+    tab.click("Approve Bo: Rest break, 18–24 Mar 2027 (7 days)")
+    expect away_for(tab, "ann") == [from_juba, "Bo: break, 18–24 Mar 2027"]
+    tab.click(approve_ann)
+    expect tab.is_visible("Nothing is waiting.")
+    expect office.ann.send(Server.records.mine()).record.breaks.has(span("03-15", "03-21"))
+  })
+}
+
+test "leave only counts if a shared day of it comes before a transfer" {
+  play(() => {
+    office = juba_office()
+    grant(office.bo, :add_stay(stay(office.kabul, "03-18")))
+    grant(office.cy, :add_stay(stay(office.kabul, "03-18")))
+    grant(office.bo, :add_leave(span("03-18", "03-20")))
+    grant(office.cy, :add_leave(span("03-17", "03-20")))
+    expect away_for(review_anns_break(office), "ann") == [from_juba, "Cy: leave, 17–20 Mar 2027"]
+  })
+}
+
+test "a break during a visit counts at the place visited, and a confirmed visit moves the list" {
+  play(() => {
+    office = juba_office()
+    grant(office.di, :add_visit(stay(office.kabul, "03-09", "03-30")))
+    grant(office.di, :add_break(span("03-16", "03-22")))
+    grant(office.cy, :add_leave(span("03-15", "03-16")))
+    _ = ask(office.ann, :add_visit(stay(office.kabul, "03-10", "03-31")))
+    tab = review_anns_break(office)
+    expect away_for(tab, "ann")
+      == [from_juba, "Di: visit to Kabul, 9–30 Mar 2027", "Cy: leave, 15–16 Mar 2027"]
+
+    tab.click("Confirm ann: Visit to Kabul, 10–31 Mar 2027")
+    expect away_for(tab, "ann") == ["Also away from Kabul", "Di: break, 16–22 Mar 2027"]
+  })
+}
+
+test "an approval goes through although the list changed after it was read" {
+  play(() => {
+    office = juba_office()
+    tab = review_anns_break(office)
+    tab.set_network(:late_request(1s))
+    tab.click(approve_ann)
+    grant(office.bo, :add_break(span("03-15", "03-21")))
+    expect becomes_true(5s, () => tab.is_visible("Nothing is waiting."))
+    expect office.ann.send(Server.records.mine()).record.breaks.has(span("03-15", "03-21"))
+  })
+}
+
+test "Approvals has no list for a cancellation, a break from no place, or one that's refused" {
+  play(() => {
+    office = juba_office()
+    grant(office.bo, :add_break(span("03-15", "03-21")))
+    _ = ask(office.bo, :cancel_break(span("03-15", "03-21")))
+    grant(office.cy, :correct_stay(stay(office.juba, "01-01"), stay(office.juba, "01-01", "03-14")))
+    _ = ask(office.cy, :add_break(span("03-15", "03-21")))
+    tab = review_anns_break(office)
+    expect away_for(tab, "ann") == [from_juba, "Bo: break, 15–21 Mar 2027"]
+
+    grant(office.ann, :remove_stay(stay(office.kabul, "01-01", "02-13")))
+    expect becomes_true(3s, () => tab.is_disabled(approve_ann))
+    expect tab.count(css(".request")) == 3 and tab.count(css(".also-away")) == 0
+  })
+}
