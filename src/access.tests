@@ -13,6 +13,7 @@ import ./main { play }
 import ./people { invited }
 import ./requests { Note, ask }
 import ./records
+import ./away
 
 // This fails if a user can see or change what's another's, or use what's only for officers. It
 // finds each export by itself, so only what is meant to be shared is listed.
@@ -50,6 +51,8 @@ test "an officer who is disabled or demoted can't use the ids that they had" wit
     effect = Seen.of(Effect { removed: [in_juba], vacated: [in_juba] })
     for reply in [
       olga.post_call(Server.records.of(ann_id)),
+      olga.post_call(Server.away.for_queue()),
+      olga.post_call(Server.away.for_own_break(span("03-08", "03-14"))),
       olga.post_call(approving),
       olga.post_call(Server.decisions.decline(ann_id, id, "No")),
       olga.post_call(Server.decisions.correct(ann_id, :remove_stay(in_juba), effect, "Why not")),

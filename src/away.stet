@@ -2,12 +2,14 @@
 // of a colleague's record.
 //
 // They need to know which accounts are disabled, and only a query with no `db` can read those.
-import server/backend { Staff, User }
+import server/backend { Now, Staff, User }
 import server/members { Member }
 import ../share/ledger { Ledger }
+import ../share/record { Span }
 import ./absences { AlsoAway, Colleague, Colleagues, also_away }
 import ./access
 import ./account
+import ./requests
 import ./state { database, State }
 
 // By request id, for each waiting break that has a list. Like a decision, it goes by the confirmed
@@ -26,6 +28,13 @@ export query for_queue(officer: Staff) -> Map<Text, AlsoAway> {
   }
 
   lists
+}
+
+// For a break that the officer is about to request. It's none if that would be refused.
+export query for_own_break(officer: Staff, now: Now, span: Span) -> AlsoAway? {
+  (user, db) = (User.of_staff(officer), database.state())
+  ledger = requests.ledger_if_may_ask(db, user, :add_break(span), now) catch _ { return none }
+  also_away(user.id, ledger, span, not_disabled(db, user, database.members().list().items))
 }
 
 fn not_disabled(db: State, user: User, accounts: [Member]) -> Colleagues {

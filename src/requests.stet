@@ -5,6 +5,7 @@ import time
 import server/backend { Tx, User }
 import server/private_rows { Private }
 import ../share/change { Change, all_applied }
+import ../share/ledger { Ledger }
 import ./access
 import ./records
 import ./state { database, Request, State }
@@ -16,6 +17,15 @@ const furthest_ahead = 731  // Two years, which catches a mistyped year.
 
 // Returns the request's id.
 export mutation send(user: User, edit db: State, edit tx: Tx, change: Change, note: Note) -> Text {
+  _ = ledger_if_may_ask(db, user, change, tx.now)
+  id = tx.new_id()
+  db.requests.insert((user.id, id), Private(user.id, Request { change, note, sent: tx.now }))
+  id
+}
+
+// Fails if this can't be sent. Otherwise it returns the ledger that it was checked against, in
+// which the caller's waiting requests are approved.
+pub fn ledger_if_may_ask(db: State, user: User, change: Change, now: Moment) -> Ledger {
   waiting = records.waiting_of(db, user, user.id).map(request => request.change)
   if waiting.size >= most_waiting {
     fail calls.invalid(
@@ -23,15 +33,14 @@ export mutation send(user: User, edit db: State, edit tx: Tx, change: Change, no
     )
   }
 
-  check_not_far_ahead(change, tx.now)
+  check_not_far_ahead(change, now)
   confirmed = records.ledger_of(db, user, user.id)
-  if change.objection_to_asking(confirmed, all_applied(waiting, confirmed)) is some(objection) {
+  hoped_for = all_applied(waiting, confirmed)
+  if change.objection_to_asking(confirmed, hoped_for) is some(objection) {
     fail calls.invalid(objection)
   }
 
-  id = tx.new_id()
-  db.requests.insert((user.id, id), Private(user.id, Request { change, note, sent: tx.now }))
-  id
+  hoped_for
 }
 
 export mutation withdraw(user: User, edit db: State, id: Text) {

@@ -93,7 +93,7 @@ view RequestRow(applicant: Applicant, request: Waiting, ledger: Ledger, also_awa
     </ChangeSummary>
     <div class="outcome">
       <Consequences change={@change} ledger={ledger} objection={@objection}/>
-      if not @is_blocked and also_away is some(list) { <AwayList away={list} ledger={ledger}/> }
+      if not @is_blocked and also_away is some(list) { <AwayList list={list} ledger={ledger}/> }
       if @is_blocked and applicant.waiting.first()?.id != request.id {
         <small class="muted hint">
           "It may depend on a request above, so decide on that first."

@@ -10,6 +10,7 @@ import ../../share/record { Span }
 import ../../src/decisions
 import ../../src/records { Waiting }
 import ../../src/requests
+import ./away_list { OwnAwayList }
 import ./consequences { Consequences }
 import ./layout { Field, FormButtons, FormDialog }
 
@@ -74,6 +75,9 @@ pub view ChangeForm(title: Str, entry: Entry, target: Target, on.close, children
       if entry is :ready(change) {
         <div aria-live="polite">
           <Consequences change={change} ledger={target.ledger} objection={@objection}/>
+          if @objection is none and change is :add_break(span) {
+            <OwnAwayList span={span} ledger={target.ledger}/>
+          }
           if target.purpose is :request(_, true) {
             <small class="muted hint">
               "This assumes that your waiting requests are approved."

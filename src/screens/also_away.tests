@@ -3,12 +3,14 @@ import test_tabs { BrowserTab, css }
 import server/scenarios { TestClient, becomes_true, wait }
 import /share/samples { span, stay }
 import ../account { signed_in }
+import ../away
 import ../decisions { approval, grant }
 import ../main { play }
 import ../people { invited }
 import ../records
 import ../requests { ask }
 import ../roles { Role }
+import ./asking { consequences, waiting }
 import ./cast { midway }
 
 with scenarios, test_tabs
@@ -153,5 +155,96 @@ test "Approvals has no list for a cancellation, a break from no place, or one th
     grant(office.ann, :remove_stay(stay(office.kabul, "01-01", "02-13")))
     expect becomes_true(3s, () => tab.is_disabled(approve_ann))
     expect tab.count(css(".request")) == 3 and tab.count(css(".also-away")) == 0
+  })
+}
+
+// ## The form
+
+fn away_on_form(tab: BrowserTab) -> List<Text> {
+  tab.texts(css("dialog .also-away :is(p, h3, li)"))
+}
+
+fn open_break_form(person: TestClient, first: Str) -> BrowserTab {
+  tab = person.open_tab("/")
+  tab.click("Request a break")
+  tab.type("First day", first)
+  tab
+}
+
+test "an officer's own form follows the dates, and has no list for a break that's refused" {
+  play(() => {
+    office = juba_office()
+    (olga, _) = posted("Olga", office.juba, :officer)
+    grant(office.bo, :add_break(span("03-12", "03-18")))
+    tab = open_break_form(olga, "2027-03-05")
+    expect tab.value("Last day") == "2027-03-11" and away_on_form(tab) == [nobody]
+    tab.type("First day", "2027-03-06")
+    expect away_on_form(tab) == [from_juba, "Bo: break, 12–18 Mar 2027"]
+    tab.type("Last day", "2027-03-11")
+    expect away_on_form(tab) == [nobody]
+
+    tab.type("First day", "2027-02-01")
+    tab.type("Last day", "2027-02-07")
+    expect tab.texts(css("dialog [aria-live=polite] > *"))
+      == ["Only 73% of a break is earned by that day."]
+    tab.type("First day", "2072-03-06")
+    expect away_on_form(tab).is_empty()
+
+    tab.type("First day", "2027-03-06")
+    tab.click("Send")
+    expect waiting(tab) == ["Rest break", "6–12 Mar 2027 (7 days)"]
+  })
+}
+
+test "the form's place allows for waiting requests, and the list follows others' decisions" {
+  play(() => {
+    office = juba_office()
+    (olga, _) = posted("Olga", office.juba, :officer)
+    grant(olga, :add_visit(stay(office.juba, "03-20", "03-22")))
+    _ = ask(olga, :add_stay(stay(office.kabul, "03-10")))
+    grant(office.bo, :add_stay(stay(office.kabul, "03-01")))
+    bos_leave = ask(office.bo, :add_leave(span("03-21", "04-02")))
+    tab = open_break_form(olga, "2027-03-15")
+    expect away_on_form(tab) == ["Nobody else is away from Kabul on those days."]
+
+    signed_in("admin").send(approval(bos_leave))
+    listed: List<Text> = ["Also away from Kabul", "Bo: leave, 21 Mar – 2 Apr 2027"]
+    expect becomes_true(3s, () => away_on_form(tab) == listed)
+  })
+}
+
+test "an officer's other forms have no list, even for canceling a break" {
+  play(() => {
+    office = juba_office()
+    (olga, _) = posted("Olga", office.juba, :officer)
+    grant(olga, :add_break(span("03-15", "03-21")))
+    tab = olga.open_tab("/")
+    if each(true, false) {
+      tab.click("Change the break of 15–21 Mar 2027")
+      tab.click("Cancel it")
+    } else {
+      tab.click("Report leave")
+      tab.type("First day", "2027-01-01")
+      tab.type("Last day", "2027-02-28")
+    }
+
+    expect not consequences(tab).is_empty() and away_on_form(tab).is_empty()
+  })
+}
+
+test "staff are told nothing of who is away, not even that nobody is" {
+  play(() => {
+    office = juba_office()
+    grant(office.bo, :add_break(span("03-12", "03-18")))
+    tab = open_break_form(office.ann, each("2027-03-15", "2027-04-15"))
+    wait(3s)
+    expect consequences(tab).size == 1
+    expect not tab.screen().contains("away") and not tab.screen().contains("Bo")
+    expect office.ann.send(Server.away.for_own_break(span("03-15", "03-21"))) fails e
+      and e.kind is :forbidden
+    expect office.ann.send(Server.away.for_queue()) fails e and e.kind is :forbidden
+
+    tab.click("Send")
+    expect waiting(tab)[0] == "Rest break"
   })
 }
