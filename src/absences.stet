@@ -45,12 +45,22 @@ fn Entry.bounds(self) -> (Int, Int) {
 }
 
 fn entries_away(record: Record, location_id: Str, span: Span) -> List<Entry> {
+  // Most colleagues are elsewhere throughout, and this saves going through their days.
+  if not has_any_at(record.stays, location_id, span)
+      and not has_any_at(record.visits, location_id, span) {
+    return []
+  }
+
   breaks = record.breaks.filter(off => is_off_from(record, off, location_id, span))
   leave = record.leave.filter(off => is_off_from(record, off, location_id, span))
   visits = record.visits.filter(visit => is_visit_from(record, visit, location_id, span))
   breaks.map(it => Entry.rest(it))
     + leave.map(it => Entry.leave(it))
     + visits.map(it => Entry.visit(it))
+}
+
+fn has_any_at(stays: [Stay], location_id: Str, span: Span) -> Bool {
+  stays.any(it => it.first <= span.last and span.first < it.end() and it.location_id == location_id)
 }
 
 // Whether a break or leave shares a day with `span` on which they'd otherwise be at this location.

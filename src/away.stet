@@ -1,5 +1,5 @@
-// Who else is away on a new break's days. These are only for officers, since staff may learn nothing
-// of a colleague's record.
+// Who else is away on a new break's days. These are only for officers, since staff may learn
+// nothing of a colleague's record.
 //
 // They need to know which accounts are disabled, and only a query with no `db` can read those.
 import server/backend { Now, Staff, User }

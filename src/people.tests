@@ -35,7 +35,8 @@ pub fn added_by_settings(name: Str) -> TestClient {
 
 pub fn id_of(staff: TestClient, name: Str) -> Text {
   everyone = staff.send(Server.people.list())
-  copy (everyone.first_where(it => it.email == "{name.lower_ascii()}@example.com") else panic("not listed")).id
+  email = "{name.lower_ascii()}@example.com"
+  copy (everyone.first_where(it => it.email == email) else panic("not listed")).id
 }
 
 test "an admin invites someone as an officer, demotes them, and disables them"

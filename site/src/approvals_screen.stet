@@ -60,7 +60,12 @@ view ApplicantCard(applicant: Applicant, locations: Locations, away_lists: Map<T
     if not applicant.may_decide and not applicant.is_sponsor { <NoDecider/> }
     <ul class="list">
       for request in applicant.waiting {
-        <RequestRow applicant={applicant} request={request} ledger={@ledger} also_away={away_lists?.get(request.id)}/>
+        <RequestRow
+          applicant={applicant}
+          request={request}
+          ledger={@ledger}
+          also_away={away_lists?.get(request.id)}
+        />
       }
     </ul>
   </section>
@@ -72,7 +77,7 @@ fn whereabouts_text(ledger: Ledger, day: Int) -> Text {
   ledger.record.stay_on(day).map(stay => "In {ledger.place_of(stay)}") else "No current stay"
 }
 
-view RequestRow(applicant: Applicant, request: Waiting, ledger: Ledger, also_away: AlsoAway?) {
+view RequestRow(applicant: Applicant, request: Waiting, ledger: Ledger, also_away: read AlsoAway?) {
   live change = request.change
   live decision = calls.deciding_on(Proposal {
     person_id: applicant.id,

@@ -67,6 +67,7 @@ pub view ChangeForm(title: Str, entry: Entry, target: Target, on.close, children
   <FormDialog title={title} on.close={on.close()}>
     <form
       on.submit={
+        // allow(unchecked-edit): `form` only gives the note, which starts blank.
         await send(entry, target, form)
         on.close()
       }

@@ -137,6 +137,7 @@ test "an approval goes through although the list changed after it was read" {
     tab.set_network(:late_request(1s))
     tab.click(approve_ann)
     grant(office.bo, :add_break(span("03-15", "03-21")))
+    expect office.ann.send(Server.records.mine()).waiting.size == 1
     expect becomes_true(5s, () => tab.is_visible("Nothing is waiting."))
     expect office.ann.send(Server.records.mine()).record.breaks.has(span("03-15", "03-21"))
   })
@@ -246,5 +247,25 @@ test "staff are told nothing of who is away, not even that nobody is" {
 
     tab.click("Send")
     expect waiting(tab)[0] == "Rest break"
+  })
+}
+
+test "a list that's slow to come holds up neither a request nor an approval" {
+  play(() => {
+    office = juba_office()
+    (olga, _) = posted("Olga", office.juba, :officer)
+    tab = olga.open_tab("/")
+    tab.set_network(:late_reply(20s), only: "/_calls/away/")
+    tab.click("Request a break")
+    expect away_on_form(tab).is_empty()
+    tab.click("Send")
+    expect waiting(tab) == ["Rest break", "1–7 Mar 2027 (7 days)"]
+
+    desk = signed_in("admin").open_tab("/")
+    desk.set_network(:late_reply(20s), only: "/_calls/away/")
+    desk.click(css("nav a[href='/approvals']"))
+    expect away_for(desk, "Olga").is_empty()
+    desk.click("Approve Olga: Rest break, 1–7 Mar 2027 (7 days)")
+    expect olga.send(Server.records.mine()).record.breaks == [span("03-01", "03-07")]
   })
 }
