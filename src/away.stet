@@ -5,12 +5,12 @@
 import server/backend { Now, Staff, User }
 import server/members { Member }
 import ../share/ledger { Ledger }
-import ../share/record { Span }
+import ../share/record { Record, Span }
 import ./absences { AlsoAway, Colleague, Colleagues, also_away }
 import ./access
 import ./account
 import ./requests
-import ./state { database, State }
+import ./state { database, State, held }
 
 // By request id, for each waiting break that has a list. Like a decision, it goes by the confirmed
 // record alone.
@@ -38,6 +38,18 @@ export query for_own_break(officer: Staff, now: Now, span: Span) -> AlsoAway? {
 }
 
 fn not_disabled(db: State, user: User, accounts: [Member]) -> Colleagues {
+  claim if succeeds {
+    every id: Text {
+      result.has(id) == any member in accounts { member.id == id and not member.disabled }
+    }
+  }
+
+  claim if succeeds {
+    every id, colleague in result {
+      identical(colleague.record, held(db.records.row(id)) else Record {})
+    }
+  }
+
   var colleagues = Map<Text, Colleague>()
   for member in accounts {
     if member.disabled { continue }

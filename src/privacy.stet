@@ -2,13 +2,16 @@
 // refusal. Each function calls an export, changes a secret, and calls it again. Nothing runs them.
 //
 // Add one for each new export that reads State and doesn't take `Staff`.
-import server/backend { Tx, User }
+import calls { Seen }
+import server/backend { Staff, Tx, User }
 import server/members { Member }
 import server/private_rows { Private }
 import ../share/change { Change }
 import ../share/record { Record }
 import ./access
 import ./account
+import ./decisions
+import ./decisions { Proposal }
 import ./locations
 import ./records
 import ./requests
@@ -129,7 +132,8 @@ pub fn mine_keeps_records(
   proof_only(identical(before, after))
 }
 
-// This compares whether and why it's refused, and not the new request's id.
+// This compares whether and why it's refused, and not the new request's id. It holds for officers
+// too, so whether a break can be requested doesn't depend on who else is away.
 pub fn send_keeps_records(
   edit db: State,
   user: User,
@@ -142,7 +146,7 @@ pub fn send_keeps_records(
 ) -> ProofOnly<Bool> fails nothing {
   claim result
 
-  if may_know(user, person_id) or tx.now != other_tx.now { return proof_only(true) }
+  if user.id == person_id or tx.now != other_tx.now { return proof_only(true) }
 
   var other = copy db
 
@@ -154,5 +158,34 @@ pub fn send_keeps_records(
     _ = requests.send(user, edit other, edit other_tx, change, note)
   })
 
+  proof_only(identical(before, after))
+}
+
+// ## Who else is away is only advice
+
+// Whether and why an approval is refused doesn't depend on any record but the applicant's.
+pub fn approve_ignores_colleagues(
+  edit db: State,
+  officer: Staff,
+  edit tx: Tx,
+  edit other_tx: Tx,
+  person_id: Str,
+  row: Private<Record>?,
+  seen: Seen<Proposal>,
+) -> ProofOnly<Bool> fails nothing {
+  claim result
+
+  if seen.value.person_id == person_id
+      or (tx.user_id, tx.role) != (other_tx.user_id, other_tx.role) {
+    return proof_only(true)
+  }
+
+  var other = copy db
+
+  // allow(lost-edit): only its outcome is compared.
+  set_secret(edit other, person_id, :record(row))
+  before = outcome(() => decisions.approve(officer, edit db, edit tx, seen))
+
+  after = outcome(() => decisions.approve(officer, edit other, edit other_tx, seen))
   proof_only(identical(before, after))
 }
