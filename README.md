@@ -3,7 +3,7 @@
 An aid agency's staff portal, which works out when someone who moves between postings has earned a rest break.
 
 - **Staff** see the date of their next break, and the fraction that each place has added toward it. They report stays, visits and leave, request breaks, and try out a transfer to see how it would move their dates.
-- **Benefits officers** enter each location's cycle, decide on requests with their effects in view, and have a roster of whose break is next.
+- **Benefits officers** enter each location's cycle, decide on requests with their effects in view, and have a roster of whose break is next. The preview of a new break tells them who else is away from that place. Staff don't get that list, since they may see only their own records.
 
 [NOTES.md](NOTES.md) has the rules, who may do what, and the open questions.
 
@@ -37,6 +37,13 @@ Open http://127.0.0.1:8081, sign in, add a location, and invite people under Peo
 
 These proofs are about the functions in share/. That the page and the roster pass them the right record and date, and show what they return, is only tested.
 
+**Proved, about who else is away**
+- There's a list just when the record allows the break and has a place for its first day, and it's for that place: the visit's, or else the stay's.
+- It has every colleague's entry that counts by NOTES.md's rules, each once, and nothing else. The colleagues are everyone else whose account isn't disabled, with their confirmed records.
+- Nobody else's record makes a difference to whether and why sending a request, or approving one, is refused.
+
+The order of the lines is only tested. So is that the two queries pass in the right person, record and accounts, and that the page shows their answers.
+
 **Proved, for every mutation**
 - Only an officer changes a record, and never their own. So no account confirms its own stay, visit or leave, or approves its own break. Nothing shows that two accounts are two people.
 - Nobody approves, declines or corrects anything in the record of one of their sponsors.
@@ -65,7 +72,7 @@ That covers the exports that src/privacy.stet lists, and not how long a reply ta
 - Nobody is given a name that another account has. Names that were saved by an earlier release aren't checked, and nor are letters that only look alike.
 
 **Only tested**
-- The statement, the roster, the reason that's given for a refusal, the limits on requests, and all that the page shows. The sums are compared with a day-by-day model on generated records, and the screens with figures worked out by hand.
+- The statement, the roster, the reason that's given for a refusal, the limits on requests, and all that the page shows. The sums and who else is away are compared with day-by-day models on generated records, and the screens with figures worked out by hand.
 - That the server accepts what it should, by comparing it with a plain model on generated runs of requests and decisions.
 - Who may decide for whom, the Approvals count, and whether anyone can decide your requests, by comparing them with a model on generated runs of invitations and changes of role.
 - Roles, invitations, and that someone who is disabled or demoted loses their access.
@@ -83,7 +90,7 @@ That covers the exports that src/privacy.stet lists, and not how long a reply ta
 
 ## Finding your way
 - share/ has the arithmetic and the rules for changing a record, which the server and the page both use. Start at ledger.stet. change_rules.stet says what each change has to do.
-- src/ is the server. state.stet has what's saved and its rules, access.stet says who may see and do what, and privacy.stet proves what staff can't learn. src/screens/ has the tests that use the page.
+- src/ is the server. state.stet has what's saved and its rules, access.stet says who may see and do what, and privacy.stet proves what staff can't learn. absences.stet works out who else is away, and away.stet serves that to officers. src/screens/ has the tests that use the page.
 - site/ is the page, which starts in site/src/app.stet.
 
 The page uses Stet's look, data tables, dialogs, menus, tabs, toasts, tooltips and icons. It leaves out the combobox, since a plain select suits a few dozen locations and opens a phone's own picker. The timeline isn't a zoomable, since it always shows the same 200 days and has to keep its labels readable.
