@@ -23,28 +23,31 @@ Open http://127.0.0.1:8081, sign in, add a location, and invite people under Peo
 - A balance is the sum of what each day earned, less one for each break that has begun. Nothing is rounded, except that a percentage is rounded down.
 - A day earns nothing on a break, on leave, or with neither a visit nor a stay. Otherwise it earns one day of the cycle at its visit's location, or at its stay's if it has no visit, as that stood on the day, and nothing from anywhere else.
 - The date of the next break is the first day, from today on, on which a week's break would be approved, unless an approved one is under way or comes first. There's no date only if there's no such day. A shorter break may fit sooner.
-- Each date in the planner's comparison and on the timeline is the first such day once the breaks before it are taken.
+- Each possible break in the planner's comparison and on the timeline starts on the first such day, once the breaks before it are taken.
 - No change puts a day in two stays, two visits, two spells of leave or two breaks, or in both leave and a break.
 - A new stay takes the days from its first through its last, or until the next stay if it has no last day. A corrected stay takes only its own days. No other day moves to another posting. A day is only left in no stay if its stay was removed or corrected, or was cut short by a transfer that the person reported with a last day.
 - A stay or its correction is accepted just when NOTES.md's rules for it allow. It touches no visit, leave or break, and no visit or leave makes a difference to it.
 - A visit is accepted just when it's at a listed location, lasts 1 to 365 days and is clear of the other visits. Leave is accepted just when it lasts 1 to 365 days and is clear of other leave and of every break. The same goes for correcting either, which also has to change something.
 - Adding, correcting or removing a visit or leave changes no other entry, nor what any day outside it earns. One that has just been added can always be removed, which gives back exactly the record that there was.
 - A break is accepted just when it's at most 30 days long, is clear of the others and of leave, and it and each later one would be earned by their first days. Adding or canceling one leaves every other entry as it was, and puts nobody in debt on a day when they weren't.
-- Whatever is accepted changes the record. Its preview has just the stays that would go or come, the days that would drop out of every stay and that no visit has, and the breaks that would become unearned.
-- The preview of a move with no last day has the first later day on which the stays would be back at the location that was left, if there is one. No other preview has such a day.
-- A change to a stay, a visit or leave is picked out for a warning just when it would move what's in hand today by three whole breaks or more, either way. The warning's number is the size of the exact difference, rounded down.
+- Whatever is accepted changes the record.
+- A preview misses no stay that would go or come, and no break that would become unearned. It finds exactly the days that would lose their stay and have no visit.
+- If a move has no last day, and a later stay would put the person back where they were, the preview finds the first day of that. It gives that warning for nothing else.
+- A change to a stay, a visit or leave gets the warning to check its dates just when it would move what's in hand today by three whole breaks or more, either way. The warning's number is the size of the exact difference, rounded down.
 - A new cycle holds from its day until the next setting, and no other day changes. Removing one gives its days to the cycle before it.
 
-These proofs are about the functions in share/. That the page and the roster pass them the right record and date, and show what they return, is only tested.
+Here "accepted" means that the record allows it. The server also refuses an entry that begins over two years ahead, a 21st waiting request, and a request that clashes with a waiting one. Those limits are only tested.
+
+These proofs are about the functions in share/. That the server and the page give them the right record, cycles and date, and show their answers, is only tested. [REVIEWS.md](REVIEWS.md) has cases where the page cuts text off.
 
 **Proved, about who else is away**
-- There's a list just when the record allows the break and has a place for its first day, and it's for that place: the visit's, or else the stay's.
+- A list is worked out just when the record allows the break, and the person has a visit or a stay on its first day. It's for the visit's place, or else the stay's.
 - It has every colleague's entry that counts by NOTES.md's rules, each once, and nothing else. The colleagues are everyone else whose account isn't disabled, with their confirmed records.
 - Nobody else's record makes a difference to whether and why sending a request, or approving one, is refused.
 
-The order of the lines is only tested. So is that the two queries pass in the right person, record and accounts, and that the page shows their answers.
+The order of the lines, and the name on each, are only tested. So is that the server starts from the right person, record and accounts, and that the page shows its answer to officers.
 
-**Proved, for every mutation**
+**Proved, for every change that the server saves**
 - Only an officer changes a record, and never their own. So no account confirms its own stay, visit or leave, or approves its own break. Nothing shows that two accounts are two people.
 - Nobody approves, declines or corrects anything in the record of one of their sponsors.
 - No sponsor is ever removed. When someone gains sponsors, they gain just the giver and all that the giver then has.
@@ -56,20 +59,20 @@ The order of the lines is only tested. So is that the two queries pass in the ri
 - Each later change to a location is kept, with what it was before, who made it and when, and nobody rewrites that.
 - Only an officer sets someone else's name.
 
-These are checked on every save too. They cover this build's changes, and not rows from a backup or an earlier release, and they trust Stet's store and its sign-in. They say what can't be saved, so that a valid request or decision goes through is only tested.
+These are checked on every save too. They cover this build's changes, and not rows from a backup or an earlier release, and they trust Stet's store and its sign-in. They only say what can't be saved. That a valid request or decision goes through is only tested.
 
-One function sets every role, apart from that of an admin whom the settings add. It's proved to add those sponsors just when the role is above the old one that it's given. That invitations and promotions give it the right old role is only tested.
+Raising someone's role is proved to record their sponsors, and lowering it to record none. Finding the role that they had before is only tested. An admin whom the settings add gets no sponsors.
 
 **Proved, about what staff can learn**
 - The one function through which queries can open a saved record, request or decision opens it only for its owner or an officer.
 - A colleague's stays, visits, leave and breaks make no difference to your own file, your account's summary, the locations or whether anyone can decide for you, or to whether and why sending or withdrawing a request is refused.
-- Nor do a colleague's requests and history, except that for your own file and for sending a request that's only tested.
+- A colleague's requests and history make no difference to your account's summary, the locations, whether anyone can decide for you, or withdrawing a request. That they make none to your own file, or to sending a request, is only tested.
 
 That covers the exports that src/privacy.stet lists, and not how long a reply takes. That staff are refused the officers' routes, and that no other route gives anything away, is only tested.
 
 **Checked on every call**
 - A cycle divides a break exactly. That's also tested for all 365 cycles.
-- Nobody is given a name that another account has. Names that were saved by an earlier release aren't checked, and nor are letters that only look alike.
+- Nobody is given a name that another account has. The check ignores case and outer spaces, but misses names that only look alike, as with a doubled space or a letter from another alphabet. Names that were saved by an earlier release aren't checked.
 
 **Only tested**
 - The statement, the roster, the reason that's given for a refusal, the limits on requests, and all that the page shows. The sums and who else is away are compared with day-by-day models on generated records, and the screens with figures worked out by hand.
