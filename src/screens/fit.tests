@@ -1,0 +1,172 @@
+// Fills every screen and form with the longest things that it may have to show, and measures all
+// that's in it, from a small phone to a wide monitor. Add any new screen or form here.
+import test_tabs { BrowserTab, css }
+import server/scenarios { TestClient, checkpoint, wait }
+import /share/change { Change }
+import /share/record { Span, Stay }
+import /share/samples { day, span, stay }
+import ../account { mailed_code, signed_in }
+import ../decisions { grant }
+import ../locations { add_location }
+import ../main { play }
+import ../people { accept, id_of }
+import ../requests { ask }
+import ./cast { change_cycle, midway }
+
+with scenarios, test_tabs
+
+// These are closer together where a list gains a column, or a table stops being cards.
+const widths: [Int] = [
+  360, 390, 412, 480, 560, 640, 700, 768, 800, 900, 960, 1024, 1100, 1280, 1920,
+]
+
+// A timeline's bar is as long as its stay, so it may shorten the name of a place.
+const holders_of_text = """
+  html, dialog, .months, div:has(> table),
+  :is(main, dialog) :is(section, li, li div, td, dd, p, h1, h2, h3, span, small, strong):not(.lane *, .sr-only, :empty)
+  """
+
+// The widths at which something spills out of its box, is hidden, or has to be scrolled to.
+fn cut_at(tab: BrowserTab) -> List<Int> {
+  widths.filter(width => {
+    tab.resize(width, 900)
+    tab.overflows_horizontally(css(holders_of_text))
+  })
+}
+
+// Text can also fit by breaking at every letter, so each entry needs room for "28 Dec 2027 –".
+fn squeezed_at(tab: BrowserTab) -> List<Int> {
+  widths.filter(width => {
+    tab.resize(width, 900)
+    tab.bounding_boxes(css(".list > li > div:first-of-type")).any(box => box.width < 100.0)
+  })
+}
+
+const long_place = "Kutupalong-Balukhali Expansion Site, Camp 20 Extension, East"
+const long_name = "Ann Wolfeschlegelsteinhausen-Andrianampoinimerina, Deputy Head of Logistics"
+
+data Crowd { ann: TestClient, ann_id: Text, camp: Text }
+
+// Ann has each kind of entry, with dates that span two years, and each kind of request both waiting
+// and declined. A longer cycle has left her coming breaks unearned.
+fn crowded() -> Crowd {
+  (admin, since) = (signed_in("admin"), checkpoint())
+  admin.send(Server.people.invite(long_name, "ann@example.com", :staff))
+  accept(mailed_code("ann", since))
+  (ann, ann_id) = (signed_in("ann"), id_of(admin, "ann"))
+  camp = add_location(admin, long_place, "Bangladesh", 28)
+  (first, last) = (day("12-28"), day("12-28") + 23)
+  posting = Stay { location_id: camp, first: first - 400, last: last + 300 }
+  visit = Stay { location_id: camp, first: first - 365, last: day("03-20") }
+  (spell, rest) = (Span { first: first - 365, last: last - 365 }, Span { first, last })
+  entries: [Change] = [:add_stay(posting), :add_visit(visit), :add_leave(spell), :add_break(rest)]
+  for entry in entries { grant(ann, entry) }
+  for days in [span("02-20", "03-10"), span("09-01", "09-07")] { grant(ann, :add_break(days)) }
+
+  changes: [Change] = [
+    :add_break(span("04-26", "05-20")),
+    :add_stay(stay(camp, "06-01", "11-30")),
+    :add_visit(stay(camp, "06-20", "07-20")),
+    :add_leave(span("07-21", "08-20")),
+  ]
+
+  corrections: [Change] = [
+    :correct_stay(posting, Stay { ..posting, last: last + 200 }),
+    :correct_visit(visit, Stay { ..visit, last: day("03-30") }),
+    :correct_leave(spell, Span { ..spell, last: day("01-30") }),
+    :cancel_break(rest),
+  ]
+
+  removals: [Change] = [:remove_stay(posting), :remove_visit(visit), :remove_leave(spell)]
+  (solid, wordy) = ("W".repeat(500), "Bo is away".repeat(50))
+  for change in corrections + changes + removals {
+    admin.send(Server.decisions.decline(ann_id, ask(ann, change, note: wordy), solid))
+  }
+
+  for change in corrections + changes { _ = ask(ann, change, note: solid) }
+  change_cycle(camp, "01-01", 365)
+  change_cycle(camp, "11-20", 364)
+  Crowd { ann, ann_id, camp }
+}
+
+test "nothing is cut off on a person's own page" {
+  set_time_limit(3m)
+  play(() => {
+    tab = crowded().ann.open_tab("/")
+    expect tab.is_visible("Not fully earned")
+    for section in ["Record", "Statement", "History"] {
+      tab.click(section)
+      expect cut_at(tab) == []
+      expect squeezed_at(tab) == []
+    }
+  })
+}
+
+test "nothing is cut off in the planner" {
+  set_time_limit(3m)
+  play(() => {
+    tab = crowded().ann.open_tab("/plan")
+    tab.type("Moving to", "{long_place}, Bangladesh")
+    expect cut_at(tab) == []
+  })
+}
+
+test "nothing is cut off in an officer's lists" {
+  set_time_limit(3m)
+  play(() => {
+    (crowd, tab) = (crowded(), signed_in("admin").open_tab("/"))
+    for address in ["/approvals", "/roster/{crowd.ann_id}", "/locations/{crowd.camp}"] {
+      tab.visit(address)
+      expect cut_at(tab) == []
+      expect squeezed_at(tab) == []
+    }
+  })
+}
+
+test "nothing is cut off in the roster or the locations" {
+  set_time_limit(3m)
+  play(() => {
+    _ = crowded()
+    for address in ["/roster", "/locations"] {
+      expect cut_at(signed_in("admin").open_tab(address)) == []
+    }
+  })
+}
+
+test "nothing is cut off in a form" {
+  set_time_limit(3m)
+  play(() => {
+    tab = crowded().ann.open_tab("/")
+    for button in ["Report a stay", "Report a visit", "Report leave", "Request a break"] {
+      tab.click(button)
+      if tab.count(css("dialog select")) > 0 { tab.type("Location", "{long_place}, Bangladesh") }
+      tab.type("First day", "2027-09-28")
+      tab.type("Last day", "2027-10-20")
+      expect cut_at(tab) == []
+      tab.click("Cancel")
+    }
+
+    tab.click(css(".waiting li:first-child button"))
+    expect cut_at(tab) == []
+    office = signed_in("admin").open_tab("/approvals")
+    office.click(css(".request:first-child button", text: "Decline"))
+    expect cut_at(office) == []
+  })
+}
+
+test "the timeline's last month has room for its name, whatever the day" {
+  set_time_limit(3m)
+  play(() => {
+    _ = midway()
+    for _ in 0..31 {
+      tab = signed_in("ann").open_tab("/")
+      for width in [360, 768] {
+        tab.resize(width, 900)
+        expect not tab.overflows_horizontally(css(".months"))
+      }
+
+      tab.close()
+      wait(24h)
+    }
+  })
+}
