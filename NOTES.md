@@ -19,6 +19,7 @@
 13. Saved data opens with every balance and date as it was.
 14. The list of who else is away has only entries that count, each once.
 15. Who else is away never changes a balance or a date, or whether a break is accepted.
+16. No date, reason or note is cut off, at any width from 360 to 1920 pixels.
 
 | Who | May see | May do |
 |-|-|-|

@@ -16,7 +16,7 @@ Open http://127.0.0.1:8081, sign in, add a location, and invite people under Peo
 
 **Visits that were confirmed before this app kept visits as entries of their own remain ordinary stays.** Each still splits its posting in two, so every balance and date is as it was, and a transfer still stops at it. To turn one into a visit, remove it and the stay after it, correct the stay before it to run on, and report the visit again. A visit that was still waiting is decided by the new rules, so one of over 365 days can only be declined or withdrawn. Back up before upgrading, since an earlier build refuses data that has the new entries.
 
-`stet test` runs the tests, and `stet prove` the proofs. The tests and `stet run --watch` need Node 22.15 or later.
+`stet test` runs the tests, and `stet prove` the proofs. The tests and `stet run --watch` need Node 22.15 or later, and the tests of layout need Chromium.
 
 ## What's proved, and what's only tested
 **Proved, for every record**
@@ -38,7 +38,7 @@ Open http://127.0.0.1:8081, sign in, add a location, and invite people under Peo
 
 Here "accepted" means that the record allows it. The server also refuses an entry that begins over two years ahead, a 21st waiting request, and a request that clashes with a waiting one. Those limits are only tested.
 
-These proofs are about the functions in share/. That the server and the page give them the right record, cycles and date, and show their answers, is only tested. [REVIEWS.md](REVIEWS.md) has cases where the page cuts text off.
+These proofs are about the functions in share/. That the server and the page give them the right record, cycles and date, and show their answers, is only tested.
 
 **Proved, about who else is away**
 - A list is worked out just when the record allows the break, and the person has a visit or a stay on its first day. It's for the visit's place, or else the stay's.
@@ -80,6 +80,7 @@ That covers the exports that src/privacy.stet lists, and not how long a reply ta
 - Who may decide for whom, the Approvals count, and whether anyone can decide your requests, by comparing them with a model on generated runs of invitations and changes of role.
 - Roles, invitations, and that someone who is disabled or demoted loses their access.
 - That older data opens as it was. The tests start the server on a store that the last release to split stays for visits wrote.
+- That no date, reason or note is cut off. The tests fill the screens that have them with long ones, and measure them in Chromium at 15 widths from 360 to 1920 pixels.
 - Lost replies, stale screens, crashes and restarts.
 - Races. Six are each run with every mix of five head starts, and two of those also in about ten shuffled orders of the server's tasks.
 

@@ -31,6 +31,10 @@ fieldset[name=code] { display: contents }
 .stats { margin-bottom: 1.5rem }
 .options { padding-top: 0.75rem }
 
+/* Stet's lists and tables keep text to one line and hide the rest, which here may be a date or a reason */
+.list > li > div > small { white-space: normal }
+.in-pane td.wrap { min-width: 7rem; overflow-wrap: anywhere }
+
 /* Forms */
 .form-card { max-width: 28rem }
 .form-dialog { width: 32rem }
@@ -58,8 +62,11 @@ fieldset[name=code] { display: contents }
 .dashboard > *, .cards > * { margin: 0 }
 .cards { --column-width: 22rem }
 .cards:empty { display: none }
+.entries { --column-width: 21rem }
+.entries .marks { display: grid; flex: none; justify-items: end; gap: 0.25rem }
 .absences { margin-top: 2rem }
 .change-icon { display: grid; flex: none; place-items: center; width: 2.25rem; height: 2.25rem; border-radius: 50%; background: var(--muted); color: var(--primary-text) }
+.list > li:has(> .change) { flex-wrap: wrap; justify-content: end }
 .change { flex: 1 1 12rem; min-width: 0; overflow-wrap: anywhere }
 .change > strong { font-weight: 550 }
 .change > small { display: block; color: var(--muted-foreground) }

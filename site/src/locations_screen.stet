@@ -31,10 +31,10 @@ view LocationsScreen() at "/locations" in Shell {
   live locations = await Server.locations.all()
   live rows = @locations.map((id, location) => LocationRow(id, location, today.day))
   live columns = [
-    data_table.column("name", "Location"),
-    data_table.column("country", "Country"),
+    data_table.column("name", "Location", cell_class: "wrap"),
+    data_table.column("country", "Country", cell_class: "wrap"),
     data_table.column("cycle", "Cycle today"),
-    data_table.column("coming", "Coming change", sortable: false),
+    data_table.column("coming", "Coming change", sortable: false, cell_class: "wrap"),
   ]
   live table = data_table.table(@rows, row => row.id, @columns, default_sort: "name")
   var is_adding = false
@@ -53,7 +53,12 @@ view LocationsScreen() at "/locations" in Shell {
       </button>
     }
   </header>
-  <DataTable table={@table} label="Locations" empty="No locations have been entered yet.">
+  <DataTable
+    table={@table}
+    label="Locations"
+    class="in-pane"
+    empty="No locations have been entered yet."
+  >
     view cell(row, field) {
       match field {
         "name" => <a class="row-link place" href="/locations/{row.id}">{row.name}</a>

@@ -11,7 +11,7 @@ import ./today
 pub view RecordLists(ledger: Ledger, may_amend: Bool, on.amend: Amendment) {
   live unearned = ledger.unearned_breaks()
 
-  <div class="columns">
+  <div class="columns entries">
     <section class="stays">
       <h2>"Confirmed stays"</h2>
       if ledger.record.stays.is_empty() { <p class="empty">"No stays are confirmed yet."</p> }
@@ -36,7 +36,7 @@ pub view RecordLists(ledger: Ledger, may_amend: Bool, on.amend: Amendment) {
       </ul>
     </section>
   </div>
-  <div class="columns absences">
+  <div class="columns entries absences">
     <section class="visits">
       <h2>"Confirmed visits"</h2>
       if ledger.record.visits.is_empty() { <p class="empty">"No visits are confirmed yet."</p> }
@@ -110,8 +110,10 @@ view BreakRow(span: Span, is_earned: Bool, may_amend: Bool, on.amend: Amendment)
   <li>
     <span class="swatch rest"></span>
     <div><span>{span.dates()}</span><small>{days_text(span.length())}</small></div>
-    if not is_earned { <span class="badge warning">"Not fully earned"</span> }
-    <When first={span.first} end={span.last + 1}/>
+    <span class="marks">
+      if not is_earned { <span class="badge warning">"Not fully earned"</span> }
+      <When first={span.first} end={span.last + 1}/>
+    </span>
     if may_amend {
       <RowMenu about="the break of {span.dates()}">
         <menus.MenuItem on.click={on.amend(:undo(:cancel_break(span)))}>"Cancel it"</menus.MenuItem>

@@ -55,10 +55,10 @@ view RosterScreen() at "/roster" in Shell {
   live rows =
     @everyone.map(all => all.filter(it => not @leavers.has(it.id)).map(it => RosterRow(it)))
   live columns = [
-    data_table.column("name", "Name"),
-    data_table.column("place", "Location", filter: true),
+    data_table.column("name", "Name", cell_class: "wrap"),
+    data_table.column("place", "Location", filter: true, cell_class: "wrap"),
     data_table.column("status", "Status", options: status_options()),
-    data_table.column("day", "Next break", searchable: false),
+    data_table.column("day", "Next break", cell_class: "wrap", searchable: false),
     data_table.column("percent", "In hand", searchable: false),
   ]
   live table = data_table.table(@rows, row => row.id, @columns, default_sort: "day")
@@ -68,7 +68,7 @@ view RosterScreen() at "/roster" in Shell {
     <hgroup><h1>"Roster"</h1><p>"Where everyone is, and whose break is next."</p></hgroup>
   </header>
   if @rows is some(rows) { <Totals rows={rows}/> }
-  <DataTable table={@table} label="Roster">
+  <DataTable table={@table} label="Roster" class="in-pane">
     view cell(row, field) {
       match field {
         "name" => <a class="row-link person" href="/roster/{row.id}">

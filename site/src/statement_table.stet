@@ -14,8 +14,8 @@ pub view StatementTable(ledger: Ledger) {
 
   // A running balance only makes sense in order of date, so nothing here sorts.
   live columns = [
-    data_table.column("dates", "Dates", sortable: false),
-    data_table.column("activity", "Where", sortable: false),
+    data_table.column("dates", "Dates", sortable: false, cell_class: "wrap"),
+    data_table.column("activity", "Where", sortable: false, cell_class: "wrap"),
     data_table.column("days", "Days", sortable: false),
     data_table.column("amount", "Earned", sortable: false, numeric: true),
     data_table.column("balance", "In hand", sortable: false, numeric: true),
@@ -26,7 +26,12 @@ pub view StatementTable(ledger: Ledger) {
     <p class="muted">
       "Every day up to yesterday, newest first. Amounts are exact fractions of a break."
     </p>
-    <data_table.Table table={@table} label="Statement" empty="Nothing has been earned yet."/>
+    <data_table.Table
+      table={@table}
+      label="Statement"
+      class="in-pane"
+      empty="Nothing has been earned yet."
+    />
     if @table.page_count > 1 { <data_table.Footer table={@table}/> }
   </div>
 }

@@ -23,7 +23,8 @@ pub view TimelineCard(ledger: Ledger) {
 pub view Timeline(ledger: Ledger, days_back: Int = 60) {
   live start = today.day - days_back
 
-  // A month that begins at the very end has no room for its name.
+  // A month that begins at the very end has no room for its name, and on a phone it needs more
+  // days.
   live months =
     List.filled_by(days_shown - 15, i => @start + i).filter(day => date_of(day).day == 1)
 
@@ -70,7 +71,12 @@ pub view Timeline(ledger: Ledger, days_back: Int = 60) {
     </div>
     <div class="months" aria-hidden="true">
       for day in @months key day {
-        <small style.left="{percent(day - @start)}%">{month_text(day)}</small>
+        <small
+          class.wide-only={day - @start >= days_shown - 24}
+          style.left="{percent(day - @start)}%"
+        >
+          {month_text(day)}
+        </small>
       }
     </div>
   </div>
