@@ -1,7 +1,7 @@
 # Notes
 
 ## Open questions for the owner
-1. Should staff be told anything of who else is away? The ticket asks for the list wherever a new break is previewed, but on a staff member's own form it would break rule 6 below, and even "Nobody else is away" would tell them about their colleagues' records. So only officers and admins see it, and for staff a clash first shows in Approvals. Showing staff names, or just a count, needs you to relax rule 6.
+None.
 
 ## Rules that must always hold
 1. Each day earns toward a break at one location at most: its visit's if it has one, and otherwise its stay's. Nobody has two confirmed stays on the same day, or two visits.
@@ -58,7 +58,7 @@
     - The record lists them, and the timeline tells them apart from stays and breaks. The statement marks a visit's lines, and gives leave a line that adds nothing. "Earned so far" counts a visit's days under its location.
     - The roster shows a visitor at the place visited, and marks who is visiting or on leave today.
     - A visit that was confirmed before visits were entries of their own remains an ordinary stay. One that was still waiting is decided by these rules.
-14. The preview of a new break tells an officer or an admin who else is away, in Approvals and on their own form. Staff are told nothing of it (open question 1).
+14. The preview of a new break tells an officer or an admin who else is away, in Approvals and on their own form. Staff are told nothing of it, neither names nor a count.
     - The place is where the person would be on the break's first day: at their visit, or else at their stay. It goes by the same record as the rest of the preview. With no place, or for a break that would be refused, nothing is added.
     - A colleague's approved break or confirmed leave counts if it shares a day with the new break on which they'd otherwise be at that place, by the same rule.
     - Their confirmed visit to somewhere else counts if it shares a day with the new break on which their stay is at that place.
