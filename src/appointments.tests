@@ -1,5 +1,6 @@
-// Runs generated invitations and changes of role on the server, and then has every officer try to
-// decide for everyone. The model keeps no sponsors. It traces each role back through who gave it.
+// Runs generated invitations and changes of role on the server, and compares its accounts after
+// each. Then every officer tries to decide for everyone. The model keeps no sponsors. It traces
+// each role back through who gave it.
 import calls { Seen }
 import server/scenarios { kill, start }
 import ../share/effect { Effect }
@@ -16,9 +17,10 @@ with scenarios
 // It's taken modulo the number of people to choose from.
 type Pick = Int where 0 <= it <= 5
 
-// An admin takes each step. Inviting someone who hasn't accepted invites them again.
+// An admin takes each step. If someone hasn't accepted, `invite` invites them again.
 type Step =
   | invite(by: Pick, Role, is_accepted: Bool)
+  | invite_another(by: Pick, Role)
   | set_role(by: Pick, whom: Pick, Role)
   | set_disabled(by: Pick, whom: Pick, Bool)
   | add_by_settings
@@ -37,7 +39,7 @@ data Account {
 data Appointment { giver: Text, taker: Text }
 
 // The appointments are oldest first.
-data Agency { accounts: List<Account>, appointments: List<Appointment> = [] }
+data Agency { accounts: List<Account>, appointments: List<Appointment> = [], withdrawn: Int = 0 }
 
 fn owes(name: Str, benefactor: Str, appointments: [Appointment]) -> Bool {
   for i, made in appointments {
@@ -63,9 +65,10 @@ fn Agency.other(self, admin: Str, pick: Pick) -> Int? {
   if @accounts[position].name == admin { none } else { position }
 }
 
-fn Agency.invite(edit self, giver: Str, role: Role, is_accepted: Bool) {
-  again = @accounts.find_where(it => it.is_invited and not it.is_disabled)
-  name = again.map(position => copy @accounts[position].name) else "person{@accounts.size}"
+fn Agency.new_name(self) -> Text { "person{@accounts.size + @withdrawn}" }
+
+fn Agency.invite(edit self, giver: Str, role: Role, is_accepted: Bool, again: Int?) {
+  name = again.map(position => copy @accounts[position].name) else @new_name()
   admin = signed_in(giver)
   code = send_invitation(admin, name, role)
   if is_accepted { accept(code) }
@@ -74,25 +77,40 @@ fn Agency.invite(edit self, giver: Str, role: Role, is_accepted: Bool) {
   if role is not :staff { @appointments.push(Appointment { giver, taker: name }) }
 }
 
+fn Agency.oust(edit self, admin: Str) {
+  kept = @accounts.filter(
+    it => not it.is_invited or it.role is :staff or not owes(it.name, admin, @appointments)
+  )
+  @withdrawn += @accounts.size - kept.size
+  @accounts = kept
+}
+
 fn Agency.take_step(edit self, step: Step) {
   match step {
-    :invite(by, role, is_accepted) => @invite(@admin(by), role, is_accepted)
+    :invite(by, role, is_accepted) => {
+      again = @accounts.find_where(it => it.is_invited and not it.is_disabled)
+      @invite(@admin(by), role, is_accepted, again)
+    }
+    :invite_another(by, role) => @invite(@admin(by), role, false, none)
     :set_role(by, whom, role) => {
       giver = @admin(by)
       edit taker = @accounts[@other(giver, whom) else return]
       signed_in(giver).send(Server.people.set_role(taker.id, role))
       is_raised = Int(role) > Int(taker.role)
+      is_ousted = taker.role is :admin and role is not :admin
       taker.role = role
       if is_raised { @appointments.push(Appointment { giver, taker: taker.name }) }
+      if is_ousted { @oust(copy taker.name) }
     }
     :set_disabled(by, whom, is_disabled) => {
       admin = @admin(by)
       edit account = @accounts[@other(admin, whom) else return]
       signed_in(admin).send(Server.people.set_disabled(account.id, is_disabled))
       account.is_disabled = is_disabled
+      if is_disabled and account.role is :admin { @oust(copy account.name) }
     }
     :add_by_settings => {
-      name = "person{@accounts.size}"
+      name = @new_name()
       @accounts.push(Account { name, id: id_of(added_by_settings(name), name), role: :admin })
     }
     :crash => {
@@ -127,11 +145,21 @@ fn try_each_decision(officer: Account, person: Account, juba: Str, is_allowed: B
   }
 }
 
-fn compare_with_model(steps: [Step]) {
-  juba = add_posts().0
+fn agency_after(steps: [Step]) -> Agency {
   first = Account { name: "admin", id: id_of(signed_in("admin"), "admin"), role: :admin }
   var agency = Agency { accounts: [first] }
-  for step in steps { agency.take_step(step) }
+  for step in steps {
+    agency.take_step(step)
+    listed = signed_in(agency.admin(0)).send(Server.people.list())
+    expect listed.map(it => (it.id, it.role, it.is_invited, it.is_disabled))
+      == agency.accounts.map(it => (it.id, it.role, it.is_invited, it.is_disabled))
+  }
+
+  agency
+}
+
+fn compare_with_model(steps: [Step]) {
+  (juba, agency) = (add_posts().0, agency_after(steps))
   everyone = agency.active()
   for officer in everyone.filter(it => it.role is not :staff) {
     for person in everyone {
@@ -169,4 +197,34 @@ test "the first admin invites someone, and the third then gives them each role i
   )
 
   play(() => compare_with_model(three_admins + steps))
+}
+
+// Each of the three admins has unused invitations. One of the third's is disabled, and the second
+// has raised one that the first sent as staff.
+const with_invitations: List<Step> = [
+  :invite_another(2, :admin), :invite_another(0, :staff), :invite_another(2, :staff),
+  :invite_another(0, :admin), :invite_another(1, :officer), :invite_another(2, :officer),
+  :set_disabled(0, 3, true), :set_role(1, 4, :officer),
+]
+
+test "an invitation only goes when an admin who sponsored its role is disabled or demoted" (
+  steps: Steps,
+) {
+  set_time_limit(3m)
+  play(() => { _ = agency_after(three_admins + with_invitations + steps) })
+}
+
+test "each admin in turn is disabled, enabled, or given each role, with invitations unused" {
+  set_time_limit(3m)
+  whom: Pick = each(0..3)
+  by: Pick = (whom + 1) % 3
+  step = each<Step>(
+    :set_disabled(by, whom, true),
+    :set_disabled(by, whom, false),
+    :set_role(by, whom, :staff),
+    :set_role(by, whom, :officer),
+    :set_role(by, whom, :admin),
+  )
+
+  play(() => { _ = agency_after(three_admins + with_invitations + [step]) })
 }

@@ -10,6 +10,7 @@ import ../share/record { Record, Stay }
 import ../share/samples { day, span, stay }
 import ./account { joined, signed_in }
 import ./decisions { add_posts, approval_by, grant }
+import ./invitations { Ousting, oust }
 import ./locations
 import ./main { play }
 import ./people { added_by_settings, id_of, invited }
@@ -185,6 +186,36 @@ test "whenever two admins give one person a role, each who raised it is a sponso
       outcomes.add(is_admin)
       expect admin_ids.map(it => person.send(Server.records.of(it)).may_correct)
         == [not is_admin, false]
+    }
+
+    expect outcomes.size == 2
+  })
+}
+
+test "whenever an admin sends an invitation as they're disabled or demoted, it doesn't last" {
+  set_time_limit(2m)
+  play(() => {
+    (admin, (_, dan_id), how) = (signed_in("admin"), invited("dan", :admin), each(Ousting.all))
+    var outcomes = Set<Bool>()
+    for delays in timings(2) {
+      dan = signed_in("dan")
+      set_disk_fault(:slow(20ms))
+      were_done = tasks.map_index(2, i => {
+        wait(delays[i])
+        if i == 1 {
+          return dan.post_call(Server.people.invite("eve", "eve@example.com", :admin)).status()
+            == 200
+        }
+
+        oust(admin, dan_id, how)
+        true
+      })
+
+      set_disk_fault(:ok)
+      outcomes.add(were_done[1])
+      expect admin.send(Server.people.list()).map(it => it.name) == ["Admin", "dan"]
+      admin.send(Server.people.set_disabled(dan_id, false))
+      admin.send(Server.people.set_role(dan_id, :admin))
     }
 
     expect outcomes.size == 2
