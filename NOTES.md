@@ -20,6 +20,7 @@ None.
 14. The list of who else is away has only entries that count, each once.
 15. Who else is away never changes a balance or a date, or whether a break is accepted.
 16. No date, reason or note is cut off, at any width from 360 to 1920 pixels.
+17. Disabling or demoting an admin leaves no unused invitation, as an officer or admin, that has them as a sponsor.
 
 | Who | May see | May do |
 |-|-|-|
@@ -65,10 +66,12 @@ None.
     - Waiting requests, disabled accounts and the person's own entries don't count.
     - Under "Also away from Juba", each entry has one line with its whole dates, such as "Bo: break, 9–15 Mar 2027", "Cy: leave, 21–25 Mar 2027" or "Di: visit to Kabul, 9–30 Mar 2027". They're sorted by first day, then name, then last day. If none counts, it says "Nobody else is away from Juba on those days."
     - It follows the dates as they're typed, and each decision. It's only advice, so a change in it doesn't hold up an approval.
+15. Disabling or demoting an admin withdraws the invitations that rule 17 at the top names, and tells whoever did it whose those were. Enabling or promoting them brings none back, but another admin can invite those people again. Invitations as staff and accounts already in use stay.
 
 ## Other rules that you'd notice
 - Nobody joins by themselves, since where an agency works can be sensitive. An officer invites them.
 - Nobody can be invited under a name that someone has, even someone who has left, so a namesake needs a middle name or a job title. The admins that the settings add are "Admin", "Admin 2" and so on.
+- An unused invitation goes by the role that it has now, even if it has expired or been disabled. Demoting an admin who is already disabled withdraws invitations too, but disabling or demoting an officer withdraws none, even one who was once an admin.
 - The date of your next break is the first day that it could start, which is the day after you finish earning it, or later if a week from then would run into confirmed leave.
 - Forecasts assume that a stay with no last day goes on. A stay that's confirmed for the future counts in them too.
 - A stay that begins during an earlier one is a transfer, and ends that one the day before. The earlier stay doesn't resume, so the days after a transfer's last day are in no stay.

@@ -78,14 +78,16 @@ That covers the exports that src/privacy.stet lists, and not how long a reply ta
 - The statement, the roster, the reason that's given for a refusal, the limits on requests, and all that the page shows. The sums and who else is away are compared with day-by-day models on generated records, and the screens with figures worked out by hand.
 - That the server accepts what it should, by comparing it with a plain model on generated runs of requests and decisions.
 - Who may decide for whom, the Approvals count, and whether anyone can decide your requests, by comparing them with a model on generated runs of invitations and changes of role.
+- Which invitations are withdrawn when an admin is disabled or demoted, and whose names are given, by comparing them with the same model.
 - Roles, invitations, and that someone who is disabled or demoted loses their access.
 - That older data opens as it was. The tests start the server on a store that the last release to split stays for visits wrote.
 - That no date, reason or note is cut off. The tests fill the screens that have them with long ones, and measure them in Chromium at 15 widths from 360 to 1920 pixels.
 - Lost replies, stale screens, crashes and restarts.
-- Races. Six are each run with every mix of five head starts, and two of those also in about ten shuffled orders of the server's tasks.
+- Races. Seven are each run with every mix of five head starts, and two of those also in about ten shuffled orders of the server's tasks.
 
 **What no rule stops.** The app can't know who holds an address, and the rule about sponsors only goes by who gave each role.
 - An officer can invite a staff account that's secretly their own, and decide its requests. If an admin who doesn't owe them a role then promotes that account, it can decide theirs.
+- Disabling or demoting an admin withdraws the unused invitations, as an officer or admin, that have them as a sponsor. Invitations as staff and accounts already in use stay, so a second address of theirs that has joined keeps its role. So does an invitation from an admin who was disabled or demoted under an earlier release, or from before sponsors were kept. Check People when an admin leaves.
 - Whoever controls the server's settings can add a second admin that's their own.
 - Two people who don't owe each other a role can do each other favors, such as appointing each other's second addresses.
 - Accounts in older data start with no sponsors, so an officer who was appointed back then can still decide for the admin who appointed them.

@@ -40,7 +40,7 @@ test "an officer who is disabled or demoted can't use the ids that they had" wit
     before = olga.send(Server.records.of(ann_id))
 
     is_disabled = each(true, false)
-    signed_in("admin").send(
+    _ = signed_in("admin").send(
       if is_disabled {
         Server.people.set_disabled(olga_id, true)
       } else {
@@ -158,7 +158,7 @@ fn set_up_users(name: Str) -> Customer {
     (invited("clerk-{name}", :officer), invited("left-{name}", :officer))
   juba = copy admin.send(Server.locations.all()).keys()[0]
   (gone, gone_id) = invited("gone-{name}", :admin)
-  admin.send(Server.people.set_disabled(gone_id, true))
+  _ = admin.send(Server.people.set_disabled(gone_id, true))
 
   // The leaver has an id that works, which mustn't once they've left.
   _ = leaver.send(Server.locations.one(add_location(leaver, "Camp {name}", "Chad", 28)))
@@ -205,4 +205,17 @@ fn fill_queue(user: TestClient, juba: Str, note: Note) {
   for date in 1..=20 - changes.size {
     _ = ask(user, :add_stay(stay(juba, "07-{date.zero_pad(2)}")), note: note)
   }
+}
+
+// Older data can have such an invitation, from an admin who was then disabled.
+test "an officer who is only invited doesn't count as someone who can decide" {
+  is_invited = each(true, false)
+  pat = Member {
+    id: "pat",
+    name: "pat@example.com",
+    role: Role.officer.rank(),
+    invited: is_invited,
+  }
+
+  expect has_decider(State {}, [pat], "ann") != is_invited
 }

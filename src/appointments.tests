@@ -77,12 +77,14 @@ fn Agency.invite(edit self, giver: Str, role: Role, is_accepted: Bool, again: In
   if role is not :staff { @appointments.push(Appointment { giver, taker: name }) }
 }
 
-fn Agency.oust(edit self, admin: Str) {
-  kept = @accounts.filter(
-    it => not it.is_invited or it.role is :staff or not owes(it.name, admin, @appointments)
+// Returns whose invitations go.
+fn Agency.oust(edit self, admin: Str) -> List<Text> {
+  gone = @accounts.filter(
+    it => it.is_invited and it.role is not :staff and owes(it.name, admin, @appointments)
   )
-  @withdrawn += @accounts.size - kept.size
-  @accounts = kept
+  @withdrawn += gone.size
+  @accounts.retain(it => not gone.has(it))
+  gone.map(it => copy it.name)
 }
 
 fn Agency.take_step(edit self, step: Step) {
@@ -95,19 +97,22 @@ fn Agency.take_step(edit self, step: Step) {
     :set_role(by, whom, role) => {
       giver = @admin(by)
       edit taker = @accounts[@other(giver, whom) else return]
-      signed_in(giver).send(Server.people.set_role(taker.id, role))
+      told = signed_in(giver).send(Server.people.set_role(taker.id, role))
       is_raised = Int(role) > Int(taker.role)
       is_ousted = taker.role is :admin and role is not :admin
       taker.role = role
       if is_raised { @appointments.push(Appointment { giver, taker: taker.name }) }
-      if is_ousted { @oust(copy taker.name) }
+      gone: List<Text> = if is_ousted { @oust(copy taker.name) } else { [] }
+      expect told == gone
     }
     :set_disabled(by, whom, is_disabled) => {
       admin = @admin(by)
       edit account = @accounts[@other(admin, whom) else return]
-      signed_in(admin).send(Server.people.set_disabled(account.id, is_disabled))
+      told = signed_in(admin).send(Server.people.set_disabled(account.id, is_disabled))
       account.is_disabled = is_disabled
-      if is_disabled and account.role is :admin { @oust(copy account.name) }
+      is_ousted = is_disabled and account.role is :admin
+      gone: List<Text> = if is_ousted { @oust(copy account.name) } else { [] }
+      expect told == gone
     }
     :add_by_settings => {
       name = @new_name()

@@ -23,8 +23,10 @@ import ./state { database }
 // one.
 claim never uses private_rows.read_as except [access.open, state.State.rules]
 
-// So no route can raise a role without recording who it's owed to.
+// So no route can raise a role without recording who it's owed to, or demote or disable an admin
+// without withdrawing their invitations.
 claim never uses members.set_role except [people.give_role]
+claim never uses members.disable except [people.set_disabled]
 
 fn main() {
   system.private_file_modes()  // so that this machine's other users can't read what it saves

@@ -80,7 +80,7 @@ Invitation is backend.Change {
     member = password_reset.invite(edit tx, @email, members.as_staff(officer), database)
 
     // Inviting someone again as an officer counts too, whatever they were invited as before.
-    give_role(officer, edit db, edit tx, member.id, @role, Role.staff.rank())
+    _ = give_role(officer, edit db, edit tx, member.id, @role, Role.staff.rank())
     db.names.put(member.id, @name)
   }
 }
@@ -91,14 +91,28 @@ export mutation withdraw(officer: Staff, edit db: State, edit tx: Tx, id: Text) 
   db.names.remove(id)
 }
 
-export mutation set_role(officer: Staff, edit db: State, edit tx: Tx, id: Text, role: Role) {
+// Returns the names of those whose invitations this withdrew.
+export mutation set_role(
+  officer: Staff,
+  edit db: State,
+  edit tx: Tx,
+  id: Text,
+  role: Role,
+) -> List<Text> {
   roles.check_at_least(officer.role, :admin)
   member = tx.members.get(id) else fail calls.not_found()
   give_role(officer, edit db, edit tx, id, role, member.role)
 }
 
 // Nothing else sets a role, as a claim in main.stet checks.
-pub fn give_role(officer: Staff, edit db: State, edit tx: Tx, id: Str, role: Role, old_rank: Int) {
+pub fn give_role(
+  officer: Staff,
+  edit db: State,
+  edit tx: Tx,
+  id: Str,
+  role: Role,
+  old_rank: Int,
+) -> List<Text> {
   claim if succeeds and role.rank() > old_rank {
     db.sponsors.differs_only_at(old db.sponsors, id) and every other: Text {
       db.sponsors_of(id).has(other)
@@ -111,24 +125,44 @@ pub fn give_role(officer: Staff, edit db: State, edit tx: Tx, id: Str, role: Rol
   claim if role.rank() <= old_rank { identical(db.sponsors, old db.sponsors) }
 
   members.set_role(edit tx, id, role.rank(), members.as_staff(officer), database)
-  if role.rank() <= old_rank { return }
+  if role is not :admin and old_rank >= Role.admin.rank() {
+    return withdraw_sponsored(officer, edit db, edit tx, id)
+  }
+
+  if role.rank() <= old_rank { return [] }
   var sponsors = db.sponsors_of(id)
   sponsors.add(tx.user_id)
   for sponsor in db.sponsors_of(tx.user_id) { sponsors.add(sponsor) }
   db.sponsors.put(id, sponsors)
+  []
 }
 
-// For someone who has left. They're signed out and can't sign in, and their rows stay.
+// For someone who has left. They're signed out and can't sign in, and their rows stay. Returns
+// the names of those whose invitations this withdrew.
 export mutation set_disabled(
   officer: Staff,
-  edit _db: State,
+  edit db: State,
   edit tx: Tx,
   id: Text,
   is_disabled: Bool,
-) {
-  if is_disabled {
-    members.disable(edit tx, id, members.as_staff(officer), database)
-  } else {
+) -> List<Text> {
+  if not is_disabled {
     members.enable(edit tx, id, members.as_staff(officer), database)
+    return []
   }
+
+  members.disable(edit tx, id, members.as_staff(officer), database)
+  is_admin = tx.members.get(id) is some(member) and member.role >= Role.admin.rank()
+  if is_admin { withdraw_sponsored(officer, edit db, edit tx, id) } else { [] }
+}
+
+// For an admin who is disabled or demoted. Any unused invitation to a role that they sponsored may
+// be to an address of their own. Returns the names that those were for.
+fn withdraw_sponsored(officer: Staff, edit db: State, edit tx: Tx, admin_id: Str) -> List<Text> {
+  unused = tx.members.list().items.filter(
+    it => it.invited and it.role >= Role.officer.rank() and db.sponsors_of(it.id).has(admin_id)
+  )
+  names = unused.map(member => account.name_of(db, member.id))
+  for member in unused { withdraw(officer, edit db, edit tx, member.id) }
+  names
 }

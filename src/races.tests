@@ -207,15 +207,15 @@ test "whenever an admin sends an invitation as they're disabled or demoted, it d
             == 200
         }
 
-        oust(admin, dan_id, how)
+        _ = oust(admin, dan_id, how)
         true
       })
 
       set_disk_fault(:ok)
       outcomes.add(were_done[1])
       expect admin.send(Server.people.list()).map(it => it.name) == ["Admin", "dan"]
-      admin.send(Server.people.set_disabled(dan_id, false))
-      admin.send(Server.people.set_role(dan_id, :admin))
+      _ = admin.send(Server.people.set_disabled(dan_id, false))
+      _ = admin.send(Server.people.set_role(dan_id, :admin))
     }
 
     expect outcomes.size == 2

@@ -49,7 +49,7 @@ test "a role is owed through others too, and still is after a demotion and a res
   play(() => {
     (admin, (bo, _), (juba, _)) = (signed_in("admin"), invited("bo", :admin), add_posts())
     (cy, _) = invited_by(bo, "cy", :officer)
-    bo.send(Server.people.set_role(id_of(bo, "admin"), :staff))
+    _ = bo.send(Server.people.set_role(id_of(bo, "admin"), :staff))
     kill()
     start([])
     expect not can_confirm(bo, admin, juba)
@@ -84,8 +84,8 @@ test "getting a role again from someone else doesn't open a sponsor's record" {
     for _ in 0..2 {
       expect olga.send(correcting) fails e and e.message == owed
       expect olga.send(removing) fails e and e.message == owed
-      second.send(Server.people.set_role(olga_id, :staff))
-      second.send(Server.people.set_role(olga_id, :officer))
+      _ = second.send(Server.people.set_role(olga_id, :staff))
+      _ = second.send(Server.people.set_role(olga_id, :officer))
     }
 
     invited_by(second, "pat", :officer).0.send(correcting)
@@ -98,13 +98,13 @@ test "raising a role makes a sponsor, but lowering one or inviting staff doesn't
     (admin, (juba, _)) = (signed_in("admin"), add_posts())
     ((olga, olga_id), (bo, _)) = (invited("olga", :officer), invited("bo", :admin))
     (tam, tam_id) = invited_by(olga, "tam", :staff)
-    bo.send(Server.people.set_role(tam_id, :officer))
+    _ = bo.send(Server.people.set_role(tam_id, :officer))
     expect can_confirm(tam, olga, juba)
     expect not can_confirm(tam, bo, juba) and not can_confirm(tam, admin, juba)
 
     expect can_confirm(olga, bo, juba)
-    bo.send(Server.people.set_role(olga_id, :staff))
-    admin.send(Server.people.set_role(olga_id, :officer))
+    _ = bo.send(Server.people.set_role(olga_id, :staff))
+    _ = admin.send(Server.people.set_role(olga_id, :officer))
     expect can_confirm(olga, bo, juba)
   })
 }
@@ -114,7 +114,9 @@ test "disabling or enabling either account changes nobody's sponsors" {
     (admin, (_, olga_id), (juba, _)) = (signed_in("admin"), invited("olga", :officer), add_posts())
     second = added_by_settings("second")
     for id in [olga_id, id_of(admin, "admin")] {
-      for is_disabled in [true, false] { second.send(Server.people.set_disabled(id, is_disabled)) }
+      for is_disabled in [true, false] {
+        _ = second.send(Server.people.set_disabled(id, is_disabled))
+      }
     }
 
     expect not can_confirm(signed_in("olga"), signed_in("admin"), juba)

@@ -90,12 +90,14 @@ view Actions(person: Person, is_admin: Bool) {
     <menus.Menu aria-label="Change {person.email}" class="ghost icon small">
       view label() { <Icon name={icons.ellipsis}/> }
       for role in Role.all.filter(it => is_admin and it != person.role) key role {
-        <menus.MenuItem on.click={await Server.people.set_role(person.id, role)}>
+        <menus.MenuItem on.click={tell_withdrawn(await Server.people.set_role(person.id, role))}>
           "Make {role_label(role).lower_ascii()}"
         </menus.MenuItem>
       }
       <menus.MenuItem
-        on.click={await Server.people.set_disabled(person.id, not person.is_disabled)}
+        on.click={tell_withdrawn(
+          await Server.people.set_disabled(person.id, not person.is_disabled)
+        )}
       >
         if person.is_disabled { "Enable" } else { "Disable" }
       </menus.MenuItem>
@@ -106,6 +108,13 @@ view Actions(person: Person, is_admin: Bool) {
       }
     </menus.Menu>
   }
+}
+
+// It stays until it's dismissed, since those names are no longer listed anywhere.
+fn tell_withdrawn(names: [Text]) {
+  if names.is_empty() { return }
+  count = names.size.with_noun("unused invitation was", "unused invitations were")
+  toasts.show("{count} withdrawn: {names.join(", ")}.", kind: :warning, duration: 0s)
 }
 
 view Invitation(is_admin: Bool, on.close) {

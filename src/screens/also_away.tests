@@ -78,7 +78,7 @@ test "a break, a visit and leave are listed in order, until the account is disab
     expect away_for(tab, "ann") == [from_juba, "Bo: break, 9–15 Mar 2027", di, cy]
 
     if each(false, true) {
-      signed_in("admin").send(Server.people.set_disabled(office.bo_id, true))
+      _ = signed_in("admin").send(Server.people.set_disabled(office.bo_id, true))
       expect becomes_true(3s, () => away_for(tab, "ann") == [from_juba, di, cy])
       wait(1s)
     }

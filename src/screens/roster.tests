@@ -27,7 +27,7 @@ test "the roster has everyone who hasn't left, with the soonest break first" {
     grant(posted("cy", cast.kabul, "01-01"), :add_break(span("02-26", "03-04")))
     grant(posted("di", cast.kabul, "02-15"), :add_break(span("03-20", "03-26")))
     _ = posted("ed", cast.juba, "02-02")
-    admin.send(Server.people.set_disabled(invited("left").1, true))
+    _ = admin.send(Server.people.set_disabled(invited("left").1, true))
 
     tab = admin.open_tab("/roster")
     expect tab.texts(css(".person > span:last-child")) == ["bo", "cy", "ann", "ed", "di", "Admin"]

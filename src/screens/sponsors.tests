@@ -4,7 +4,7 @@ import /share/samples { span, stay }
 import ../account { signed_in }
 import ../decisions { approval_by }
 import ../main { play }
-import ../people { accept, added_by_settings, id_of, invited, send_invitation }
+import ../people { added_by_settings, id_of, invited, invited_by }
 import ../requests { ask }
 import ../sponsors { owed }
 import ./cast { newcomer }
@@ -45,8 +45,8 @@ test "two admins who owe each other their roles are each told so, and only of th
   play(() => {
     (cast, admin, (bo, bo_id)) = (newcomer(), signed_in("admin"), invited("bo", :admin))
     admin_id = id_of(admin, "admin")
-    bo.send(Server.people.set_role(admin_id, :officer))
-    bo.send(Server.people.set_role(admin_id, :admin))
+    _ = bo.send(Server.people.set_role(admin_id, :officer))
+    _ = bo.send(Server.people.set_role(admin_id, :admin))
     for person in [copy admin, copy bo] { _ = ask(person, :add_stay(stay(cast.juba, "02-01"))) }
     _ = ask(cast.ann, :add_stay(stay(cast.juba, "02-01")))
 
@@ -92,13 +92,14 @@ test "the notice and the People screen's advice only count accounts that are act
     expect tab.is_visible(said)
 
     second = added_by_settings("second")
-    code = send_invitation(second, "pat", :officer)
+    pat_id = invited_by(second, "pat", :officer).1
+    _ = admin.send(Server.people.set_disabled(pat_id, true))
     expect becomes_true(1m, () => not tab.is_visible(said))
-    admin.send(Server.people.set_disabled(id_of(admin, "second"), true))
+    _ = admin.send(Server.people.set_disabled(id_of(admin, "second"), true))
     expect becomes_true(5s, () => tab.is_visible(said))
-    accept(code)
+    _ = admin.send(Server.people.set_disabled(pat_id, false))
     expect becomes_true(5s, () => not tab.is_visible(said))
-    admin.send(Server.people.set_role(id_of(admin, "pat"), :staff))
+    _ = admin.send(Server.people.set_role(pat_id, :staff))
     expect becomes_true(5s, () => tab.is_visible(said))
   })
 }
