@@ -18,10 +18,10 @@ import ./requests
 
 with scenarios
 
-type Week = Int where 0 <= it <= 20
+pub type Week = Int where 0 <= it <= 20
 
 // A wish to correct or remove something is about the newest entry of its kind.
-type Wish =
+pub type Wish =
   | transfer(Week, to_kabul: Bool)
   | visit(Week)
   | move_visit(Week)
@@ -44,7 +44,7 @@ type Action =
 
 type Actions = List<Action> where it.size <= 20
 
-fn Wish.change(self, record: Record, juba: Str, kabul: Str) -> Change? {
+pub fn Wish.change(self, record: Record, juba: Str, kabul: Str) -> Change? {
   match self {
     :transfer(week, to_kabul) => :add_stay(Stay {
       location_id: if to_kabul { kabul } else { juba },

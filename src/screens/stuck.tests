@@ -2,12 +2,16 @@
 import calls { Seen }
 import test_tabs { BrowserTab, css }
 import server/scenarios { becomes_true }
+import /share/ledger { Ledger }
+import /share/location { Cycle }
 import /share/samples { day, span, stay }
 import ../account { signed_in }
-import ../decisions { grant }
+import ../decisions { approval, grant }
 import ../locations
 import ../main { play }
+import ../records
 import ../requests { ask }
+import ../workflow { Wish }
 import ./asking { waiting }
 import ./cast { change_cycle, midway, newcomer }
 import ./outlook { headline }
@@ -73,4 +77,74 @@ test "a break that relied on a declined stay has a warning, and the forms leave 
     tab.click(css("dialog button", text: "Withdraw"))
     expect waiting(tab).is_empty()
   })
+}
+
+// Once they've all been sent, some are withdrawn, which may leave later ones with nothing to stand
+// on.
+data Sent { wish: Wish, is_withdrawn: Bool = false }
+
+type Sendings = List<Sent> where it.size <= 12
+
+// Reads Ann's page, and then has an officer try to approve each request in turn. The page has to
+// have foretold each refusal, and no other. Returns how many there were.
+fn compare_with_approving(sendings: [Sent], cycle: Cycle) -> Int {
+  (cast, admin) = (midway(), signed_in("admin"))
+  var hoped_for = Ledger {
+    record: cast.ann.send(Server.records.mine()).record,
+    locations: Frozen.of(admin.send(Server.locations.all())),
+  }
+
+  var kept = List<Text>(), withdrawn = List<Text>()
+  for sent in sendings {
+    change = sent.wish.change(hoped_for.record, cast.juba, cast.kabul) else continue
+    hoped_for = change.applied_to(hoped_for) catch _ { continue }
+    id = ask(cast.ann, change)
+    if sent.is_withdrawn { withdrawn.push(id) } else { kept.push(id) }
+  }
+
+  for id in withdrawn { cast.ann.send(Server.requests.withdraw(id)) }
+  change_cycle(cast.juba, "03-01", cycle)
+  tab = cast.ann.open_tab("/")
+  warned =
+    List.filled_by(kept.size, i => tab.texts(css(".waiting li:nth-child({i + 1}) .objection")))
+  has_date = not if_approved(tab).is_empty()
+  tab.close()
+
+  var refusals = 0
+  for i, id in kept {
+    admin.send(approval(id)) catch refusal {
+      expect warned[i] == ["{stuck} {refusal.message}"]
+      refusals += 1
+      continue
+    }
+
+    expect warned[i].is_empty()
+  }
+
+  expect has_date == (kept.size > 0 and refusals == 0)
+  refusals
+}
+
+test "a request has a warning just when approving them all in turn would refuse it" (
+  sendings: Sendings,
+  cycle: Cycle,
+) {
+  set_time_limit(3m)
+  play(() => {
+    _ = compare_with_approving([Sent { wish: :rest(11) }] + sendings, cycle)
+  })
+}
+
+test "a stay, a visit, leave or a break can be stuck, and then doesn't count toward the next" {
+  (lost, wishes, refusals) = each<(Wish, List<Wish>, Int)>(
+    (:remove_stay, [:transfer(6, true), :end_stay(3)], 1),
+    (:transfer(9, true), [:remove_stay, :leave(12)], 1),
+    (:visit(9), [:move_visit(10), :remove_visit, :visit(10)], 2),
+    (:leave(9), [:move_leave(10), :remove_leave, :leave(10)], 2),
+    (:rest(11), [:cancel_break, :rest(11)], 1),
+    (:cancel_break, [:leave(5), :rest(7), :rest(14)], 2),
+  )
+
+  sendings = [Sent { wish: lost, is_withdrawn: true }] + wishes.map(wish => Sent { wish })
+  play(() => { expect compare_with_approving(sendings, 42) == refusals })
 }
