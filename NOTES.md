@@ -67,6 +67,9 @@ None.
     - Under "Also away from Juba", each entry has one line with its whole dates, such as "Bo: break, 9–15 Mar 2027", "Cy: leave, 21–25 Mar 2027" or "Di: visit to Kabul, 9–30 Mar 2027". They're sorted by first day, then name, then last day. If none counts, it says "Nobody else is away from Juba on those days."
     - It follows the dates as they're typed, and each decision. It's only advice, so a change in it doesn't hold up an approval.
 15. Disabling or demoting an admin withdraws the invitations that rule 17 at the top names, and tells whoever did it whose those were. Enabling or promoting them brings none back, but another admin can invite those people again. Invitations as staff and accounts already in use stay.
+16. A person's waiting requests are judged in the order sent, as if the earlier ones that pass were approved.
+    - Under one that fails, their page says "This can't be approved as it stands." and why, in Approvals' words. It keeps waiting and can be withdrawn, and the warning comes and goes with no reload.
+    - While any fails, "Next break if approved" is left out, and the forms say "This leaves out waiting requests that can't be approved, and assumes that the rest are."
 
 ## Other rules that you'd notice
 - Nobody joins by themselves, since where an agency works can be sensitive. An officer invites them.
@@ -90,7 +93,7 @@ None.
 - A change of cycle applies from a date, and the days before it keep the old cycle. A cycle is 1 to 365 days, and a location may have none. The date may be in the past, and everyone's figures then follow it.
 - A break may be requested for dates that have passed, so that one that was already taken can be recorded. The officer is told so.
 - A break can be canceled even after its first day, which gives it back and counts its days as worked. Both people are warned of that.
-- A new request is checked as if your waiting ones had been approved, and the form's warnings assume the same. A decision is checked against the confirmed record alone, and so are the warnings in Approvals.
+- A new request is checked as if your waiting ones had been approved, apart from any that can't be, and the form's warnings assume the same. A decision is checked against the confirmed record alone, and so are the warnings in Approvals.
 - In the list of who else is away, names sort without regard to case or accents. The form leaves the list out whenever sending would be refused, even if that's for being over two years ahead or for having 20 requests waiting.
 - Declining a request, or correcting someone's record unasked, takes a reason, which they see on their first screen for two weeks, and in their history for good.
 - A person can have 20 requests waiting. A withdrawn request doesn't go in the history.

@@ -77,6 +77,7 @@ That covers the exports that src/privacy.stet lists, and not how long a reply ta
 **Only tested**
 - The statement, the roster, the reason that's given for a refusal, the limits on requests, and all that the page shows. The sums and who else is away are compared with day-by-day models on generated records, and the screens with figures worked out by hand.
 - That the server accepts what it should, by comparing it with a plain model on generated runs of requests and decisions.
+- That a waiting request has a warning just when it can't be approved, by reading the page and then really approving generated requests in turn.
 - Who may decide for whom, the Approvals count, and whether anyone can decide your requests, by comparing them with a model on generated runs of invitations and changes of role.
 - Which invitations are withdrawn when an admin is disabled or demoted, and whose names are given, by comparing them with the same model.
 - Roles, invitations, and that someone who is disabled or demoted loses their access.

@@ -134,13 +134,23 @@ pub fn Change.applied_to(self, ledger: Ledger) -> Ledger {
 }
 
 // The ledger as it would be if each of these that can be made were made, in turn.
-pub fn all_applied(changes: [Change], ledger: Ledger) -> Ledger {
-  var changed = copy ledger
+pub fn all_applied(changes: [Change], ledger: Ledger) -> Ledger { tried_in_turn(changes, ledger).0 }
+
+// Gives that ledger, and for each change why it couldn't be made, or none if it was.
+pub fn tried_in_turn(changes: [Change], ledger: Ledger) -> (Ledger, List<Text?>) {
+  claim result.1.size == changes.size
+
+  var changed = copy ledger, objections = List<Text?>()
   for change in changes {
-    changed = change.applied_to(changed) catch _ { continue }
+    changed = change.applied_to(changed) catch obstacle {
+      objections.push(obstacle.explained(changed))
+      continue
+    }
+
+    objections.push(none)
   }
 
-  changed
+  (changed, objections)
 }
 
 // Whether it only puts right what's already in the record.

@@ -70,6 +70,7 @@ fieldset[name=code] { display: contents }
 .change { flex: 1 1 12rem; min-width: 0; overflow-wrap: anywhere }
 .change > strong { font-weight: 550 }
 .change > small { display: block; color: var(--muted-foreground) }
+.waiting .objection { flex-basis: 100%; margin: 0 }
 .consequences { display: grid; gap: 0.25rem; margin: 0; padding: 0.7rem 0.9rem; border-radius: var(--radius); background: var(--muted); list-style: none }
 .consequences > li { margin: 0 }
 .consequences:empty { display: none }

@@ -2,7 +2,7 @@
 import calls
 import time
 import widgets/toasts
-import ../../share/change { Change, all_applied }
+import ../../share/change { Change, tried_in_turn }
 import ../../share/days { Day }
 import ../../share/effect { Effect }
 import ../../share/ledger { Ledger }
@@ -40,21 +40,21 @@ pub fn span_in(first: time.Date?, last: time.Date?) -> Span {
 }
 
 // A person asks for a change to their own record, and an officer makes one to someone else's.
-pub type Purpose = request(confirmed: Ledger, has_waiting: Bool) | correction(person_id: Text)
+pub type Purpose = request(confirmed: Ledger) | correction(person_id: Text)
 
 // Whose record a form changes, and how. For a request, `ledger` allows for those that are waiting,
-// as the server does.
-pub data Target { ledger: Ledger, purpose: Purpose }
+// as the server does, and `objections` says of each why it can't be approved, if it can't.
+pub data Target { ledger: Ledger, purpose: Purpose, objections: List<Text?> = [] }
 
 pub fn own_target(confirmed: Ledger, waiting: [Waiting]) -> Target {
-  ledger = all_applied(waiting.map(request => request.change), confirmed)
-  Target { ledger, purpose: :request(confirmed, not waiting.is_empty()) }
+  (ledger, objections) = tried_in_turn(waiting.map(request => request.change), confirmed)
+  Target { ledger, purpose: :request(confirmed), objections }
 }
 
 fn Target.objection_to(self, entry: Entry) -> Text? {
   :ready(change) = entry else return none
   match @purpose {
-    :request(confirmed, _) => change.objection_to_asking(confirmed, @ledger)
+    :request(confirmed) => change.objection_to_asking(confirmed, @ledger)
     :correction(_) => change.objection(@ledger)
   }
 }
@@ -62,7 +62,7 @@ fn Target.objection_to(self, entry: Entry) -> Text? {
 // `children` are the fields.
 pub view ChangeForm(title: Str, entry: Entry, target: Target, on.close, children: view()) {
   live objection = target.objection_to(entry)
-  live is_request = target.purpose is :request(_, _)
+  live is_request = target.purpose is :request(_)
 
   <FormDialog title={title} on.close={on.close()}>
     <form
@@ -79,7 +79,11 @@ pub view ChangeForm(title: Str, entry: Entry, target: Target, on.close, children
           if @objection is none and change is :add_break(span) {
             <OwnAwayList span={span} ledger={target.ledger}/>
           }
-          if target.purpose is :request(_, true) {
+          if target.objections.any(it => it is not none) {
+            <small class="muted hint">
+              "This leaves out waiting requests that can't be approved, and assumes that the rest are."
+            </small>
+          } else if not target.objections.is_empty() {
             <small class="muted hint">
               "This assumes that your waiting requests are approved."
             </small>
@@ -110,7 +114,7 @@ fn send(entry: Entry, target: Target, note: requests.Note) {
   }
 
   match target.purpose {
-    :request(_, _) => {
+    :request(_) => {
       _ = await Server.requests.send(change, note)
       toasts.show("Sent to the benefits officer.", kind: :success)
     }

@@ -56,6 +56,7 @@ view Home() at "/" in Shell {
       if not @file.waiting.is_empty() {
         <WaitingCard
           waiting={@file.waiting}
+          objections={@target.objections}
           ledger={@ledger}
           next_break={next_break_text(next_break(@target.ledger, today.day))}
         />

@@ -7,15 +7,25 @@ import ../../src/records { Waiting }
 import ../../src/requests
 import ./wording { dates_of, icon_of, summary_of, title_of }
 
-// `next_break` is when the next break would be if they were all approved.
-pub view WaitingCard(waiting: List<Waiting>, ledger: Ledger, next_break: Str) {
+// `objections` says of each request why it can't be approved, if it can't. `next_break` is when the
+// next break would be if they were all approved.
+pub view WaitingCard(
+  waiting: List<Waiting>,
+  objections: List<Text?>,
+  ledger: Ledger,
+  next_break: Str,
+) {
   <section class="card stack waiting" aria-label="Waiting for an officer">
     <h2>"Waiting for an officer"</h2>
     <NoDecider/>
     <ul class="list">
-      for request in waiting { <WaitingRow request={request} ledger={ledger}/> }
+      for i, request in waiting {
+        <WaitingRow request={request} objection={objections[i]} ledger={ledger}/>
+      }
     </ul>
-    <p class="muted if-approved">"Next break if approved: " <strong>{next_break}</strong></p>
+    if objections.all(it => it is none) {
+      <p class="muted if-approved">"Next break if approved: " <strong>{next_break}</strong></p>
+    }
   </section>
 }
 
@@ -28,7 +38,7 @@ pub view NoDecider() {
   }
 }
 
-view WaitingRow(request: Waiting, ledger: Ledger) {
+view WaitingRow(request: Waiting, objection: Text?, ledger: Ledger) {
   live summary = summary_of(request.change, ledger)
 
   <li>
@@ -44,6 +54,9 @@ view WaitingRow(request: Waiting, ledger: Ledger) {
     >
       "Withdraw"
     </button>
+    if objection is some(why) {
+      <p class="alert warning objection">"This can't be approved as it stands. {why}"</p>
+    }
   </li>
 }
 

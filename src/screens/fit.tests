@@ -93,7 +93,7 @@ test "nothing is cut off on a person's own page" {
   set_time_limit(3m)
   play(() => {
     tab = crowded().ann.open_tab("/")
-    expect tab.is_visible("Not fully earned")
+    expect tab.is_visible("Not fully earned") and tab.is_visible(css(".waiting .objection"))
     for section in ["Record", "Statement", "History"] {
       tab.click(section)
       expect cut_at(tab) == []
