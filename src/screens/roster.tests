@@ -2,7 +2,7 @@ import test_tabs { css }
 import server/scenarios { TestClient }
 import /share/samples { day, span, stay }
 import ../account { joined, signed_in }
-import ../decisions { grant }
+import ../decisions { add_posts, grant }
 import ../main { play }
 import ../people { invited }
 import ../records
@@ -128,5 +128,31 @@ test "an officer's own file has nothing to change it with" {
     grant(olga, :add_stay(stay(cast.juba, "01-01")))
     tab = olga.open_tab("/roster/{olga_id}")
     expect tab.count(css(".stays li")) == 1 and tab.count(css(".stays button")) == 0
+  })
+}
+
+test "someone with a whole break in hand is owed one, even if leave puts off its date" {
+  play(() => {
+    kabul = add_posts().1
+    for (name, since) in [("ann", "01-01"), ("bo", "02-01"), ("cy", "02-02")] {
+      grant(posted(name, kabul, since), :add_leave(span("03-05", "03-05")))
+    }
+
+    tab = signed_in("admin").open_tab("/roster")
+    expect table_rows(tab, 5)[..3].map(row => Text(row.cut('|').1?.trim() else "")) == [
+      "Kabul | Earned, not booked | 6 Mar 2027 | 210%",
+      "Kabul | Earned, not booked | 6 Mar 2027 | 100%",
+      "Kabul | Earning | 6 Mar 2027 | 96%",
+    ]
+
+    expect tab.texts(css(".stats dd")) == ["0", "2", "0", "1"]
+    tab.click(css("button:not(th *)", text: "Status"))
+    tab.click(css("[role^=menuitem], [role=option], label", showing: "Earned, not booked"))
+    expect tab.texts(css(".person > span:last-child")) == ["ann", "bo"]
+
+    grant(signed_in("ann"), :add_break(span("03-06", "03-12")))
+    tab.reload()
+    expect table_rows(tab, 5)[0].ends_with("Booked | 6–12 Mar 2027 | 210%")
+    expect tab.texts(css(".stats dd")) == ["0", "1", "1", "1"]
   })
 }
