@@ -70,6 +70,7 @@ None.
 16. A person's waiting requests are judged in the order sent, as if the earlier ones that pass were approved.
     - Under one that fails, their page says "This can't be approved as it stands." and why, in Approvals' words. It keeps waiting and can be withdrawn, and the warning comes and goes with no reload.
     - While any fails, "Next break if approved" is left out, and the forms say "This leaves out waiting requests that can't be approved, and assumes that the rest are."
+17. Nobody with a whole break in hand today is "Earning" on the roster. Even if it can't start today, they're "Earned, not booked", with the day that it can. The filter and the totals go by that, so they aren't in "Due within 14 days".
 
 ## Other rules that you'd notice
 - Nobody joins by themselves, since where an agency works can be sensitive. An officer invites them.

@@ -34,15 +34,17 @@ RosterRow is fields.Fields
 
 fn RosterRow.new(person: Standing) -> RosterRow {
   Standing { id, name, place, is_visiting, is_on_leave, percent, next } = person
-  (status, day, dates) = outline(next)
+  (status, day, dates) = outline(next, percent)
   RosterRow { id, name, place, is_visiting, is_on_leave, percent, status, day, dates }
 }
 
-fn outline(next: NextBreak) -> (Status, Day?, Text) {
+fn outline(next: NextBreak, percent: Int) -> (Status, Day?, Text) {
   match next {
     :under_way(span) => (:resting, span.first, span.dates())
     :approved(span) => (:booked, span.first, span.dates())
     :earned(since) => (:earned, since, "Since {day_text(since)}")
+    // It's earned, but something such as leave is in the way of starting it today.
+    :due(start) if percent >= 100 => (:earned, start, day_text(start))
     :due(start) => (:earning, start, day_text(start))
     :not_in_sight => (:idle, none, "")
   }
