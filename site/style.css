@@ -30,6 +30,7 @@ fieldset[name=code] { display: contents }
 @media (width >= 48rem) { nav .count { background: var(--dawn); color: #33210a; font-weight: 650 } }
 .stats { margin-bottom: 1.5rem }
 .options { padding-top: 0.75rem }
+.notices [data-kind] { align-items: safe center; max-height: 40dvh; overflow-y: auto }
 
 /* Stet's lists and tables keep text to one line and hide the rest, which here may be a date or a reason */
 .list > li > div > small { white-space: normal }

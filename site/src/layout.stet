@@ -17,7 +17,7 @@ pub view Layout(children: view()) {
   // An invisible screen keeps its typing and its scroll position.
   <div class.signed-out={Server.session_ended}>children()</div>
   <dialog.ConfirmDialog/>
-  <toasts.ToastList/>
+  <toasts.ToastList class="notices"/>
   <tooltips.Tooltips/>
 
   // The last title wins, and the screen's may be private.

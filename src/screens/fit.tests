@@ -9,7 +9,7 @@ import ../account { mailed_code, signed_in }
 import ../decisions { grant }
 import ../locations { add_location }
 import ../main { play }
-import ../people { accept, id_of }
+import ../people { accept, id_of, invited }
 import ../requests { ask }
 import ./cast { change_cycle, midway }
 
@@ -168,5 +168,25 @@ test "the timeline's last month has room for its name, whatever the day" {
       tab.close()
       wait(24h)
     }
+  })
+}
+
+test "a notice of many withdrawn invitations stays on a phone's screen, and can be dismissed" {
+  set_time_limit(3m)
+  play(() => {
+    (dan, _) = invited("dan", :admin)
+    for i in 0..20 {
+      dan.send(Server.people.invite("{long_name} {i}", "{i}@example.com", :officer))
+    }
+
+    tab = signed_in("admin").open_tab("/people")
+    tab.click("Change dan@example.com")
+    tab.click("Disable")
+    tab.resize(360, 640)
+    box = tab.bounding_box(css(".notices [data-kind]"))
+    expect box.y >= 0.0 and box.y + box.height <= 640.0
+    tab.click(css(".notices button"))
+    wait(2s)
+    expect tab.count(css(".notices [data-kind]")) == 0
   })
 }
