@@ -5,7 +5,7 @@ An aid agency's staff portal, which works out when someone who moves between pos
 - **Staff** see the date of their next break, and the fraction that each place has added toward it. They report stays, visits and leave, request breaks, and try out a transfer to see how it would move their dates.
 - **Benefits officers** enter each location's cycle, decide on requests with their effects in view, and have a roster of whose break is next. The preview of a new break tells them who else is away from that place. Staff don't get that list, since they may see only their own records.
 
-[NOTES.md](NOTES.md) has the rules, who may do what, and the open questions.
+[NOTES.md](NOTES.md) has the rules, who may do what, and any open questions.
 
 ## Starting it
     ADMIN_EMAIL=you@example.com ADMIN_PASSWORD=choose-a-long-one stet run --watch

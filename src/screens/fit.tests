@@ -1,5 +1,5 @@
-// Fills every screen and form with the longest things that it may have to show, and measures all
-// that's in it, from a small phone to a wide monitor. Add any new screen or form here.
+// Fills the screens and forms that have dates, reasons or notes with long ones, and measures all
+// their text, from a small phone to a wide monitor. Add any new screen or form here.
 import test_tabs { BrowserTab, css }
 import server/scenarios { TestClient, checkpoint, wait }
 import /share/change { Change }
