@@ -104,7 +104,8 @@ export mutation set_role(
   give_role(officer, edit db, edit tx, id, role, member.role)
 }
 
-// Nothing else sets a role, as a claim in main.stet checks.
+// Nothing else sets a role, as a claim in main.stet checks. Returns the names of those whose
+// invitations this withdrew.
 pub fn give_role(
   officer: Staff,
   edit db: State,
