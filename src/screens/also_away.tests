@@ -5,13 +5,13 @@ import /share/samples { span, stay }
 import ../account { signed_in }
 import ../away
 import ../decisions { approval, grant }
+import ../helpers/cast { midway }
+import ../helpers/screen { consequences, enter_days, enter_leave, waiting }
 import ../main { play }
 import ../people { invited }
 import ../records
 import ../requests { ask }
 import ../roles { Role }
-import ./asking { consequences, waiting }
-import ./cast { midway }
 
 with scenarios, test_tabs
 
@@ -184,8 +184,7 @@ test "an officer's own form follows the dates, and has no list for a break that'
     tab.type("Last day", "2027-03-11")
     expect away_on_form(tab) == [nobody]
 
-    tab.type("First day", "2027-02-01")
-    tab.type("Last day", "2027-02-07")
+    enter_days(tab, "2027-02-01", "2027-02-07")
     expect tab.texts(css("dialog [aria-live=polite] > *"))
       == ["Only 73% of a break is earned by that day."]
     tab.type("First day", "2072-03-06")
@@ -224,9 +223,7 @@ test "an officer's other forms have no list, even for canceling a break" {
       tab.click("Change the break of 15–21 Mar 2027")
       tab.click("Cancel it")
     } else {
-      tab.click("Report leave")
-      tab.type("First day", "2027-01-01")
-      tab.type("Last day", "2027-02-28")
+      enter_leave(tab, "2027-01-01", "2027-02-28")
     }
 
     expect not consequences(tab).is_empty() and away_on_form(tab).is_empty()

@@ -4,13 +4,13 @@ import /share/record { Span }
 import /share/samples { day, span, stay }
 import ../account { signed_in }
 import ../decisions { approval, grant }
+import ../helpers/cast { midway, newcomer }
+import ../helpers/screen { consequences }
 import ../locations { add_location }
 import ../main { play }
 import ../people { invited }
 import ../records
 import ../requests { ask }
-import ./asking { consequences }
-import ./cast { midway, newcomer }
 
 with scenarios, test_tabs
 

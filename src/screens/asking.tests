@@ -3,24 +3,13 @@ import server/scenarios { becomes_true, wait }
 import /share/samples { span, stay }
 import ../account { signed_in }
 import ../decisions { approval }
+import ../helpers/cast { midway, newcomer }
+import ../helpers/screen { consequences, enter_stay, headline, waiting }
 import ../main { play }
 import ../records
 import ../requests { ask }
-import ./cast { midway, newcomer }
-import ./outlook { headline }
 
 with scenarios, test_tabs
-
-pub fn consequences(tab: BrowserTab) -> List<Text> { tab.texts(css(".consequences li")) }
-pub fn warnings(tab: BrowserTab) -> List<Text> { tab.texts(css(".consequences .warning")) }
-pub fn waiting(tab: BrowserTab) -> List<Text> { tab.texts(css(".waiting .change > *")) }
-
-pub fn enter_stay(tab: BrowserTab, place: Str, first: Str, last: Str = "") {
-  tab.click("Report a stay")
-  tab.type("Location", place)
-  tab.type("First day", first)
-  tab.type("Last day", last)
-}
 
 test "a first stay waits for an officer, and counts as soon as it's confirmed" {
   play(() => {

@@ -5,12 +5,11 @@ import /share/days { earliest_day }
 import /share/location { Place }
 import /share/samples { day }
 import ../account { signed_in }
+import ../helpers/cast { midway, newcomer }
+import ../helpers/screen { headline, table_rows }
 import ../locations
 import ../main { play }
 import ../people { invited }
-import ./cast { midway, newcomer }
-import ./outlook { headline }
-import ./plan { table_rows }
 
 with scenarios, test_tabs
 

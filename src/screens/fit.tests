@@ -7,11 +7,12 @@ import /share/record { Span, Stay }
 import /share/samples { day, span, stay }
 import ../account { mailed_code, signed_in }
 import ../decisions { grant }
+import ../helpers/cast { change_cycle, midway }
+import ../helpers/screen { enter_days }
 import ../locations { add_location }
 import ../main { play }
 import ../people { accept, id_of, invited }
 import ../requests { ask }
-import ./cast { change_cycle, midway }
 
 with scenarios, test_tabs
 
@@ -140,8 +141,7 @@ test "nothing is cut off in a form" {
     for button in ["Report a stay", "Report a visit", "Report leave", "Request a break"] {
       tab.click(button)
       if tab.count(css("dialog select")) > 0 { tab.type("Location", "{long_place}, Bangladesh") }
-      tab.type("First day", "2027-09-28")
-      tab.type("Last day", "2027-10-20")
+      enter_days(tab, "2027-09-28", "2027-10-20")
       expect cut_at(tab) == []
       tab.click("Cancel")
     }

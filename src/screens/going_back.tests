@@ -6,11 +6,11 @@ import /share/record { Stay }
 import /share/samples { day, stay }
 import ../account { signed_in }
 import ../decisions { approval, grant }
+import ../helpers/cast { Cast, NoPosting, interrupt, newcomer }
+import ../helpers/screen { enter_stay, warnings }
 import ../main { play }
 import ../records
 import ../requests { ask }
-import ./asking { enter_stay, warnings }
-import ./cast { Cast, NoPosting, interrupt, newcomer }
 
 with scenarios, test_tabs
 

@@ -6,9 +6,9 @@ import /share/record { Stay }
 import /share/samples { day, span, stay }
 import ../account { signed_in }
 import ../decisions { approval, grant }
+import ../helpers/cast { change_cycle, midway, newcomer }
 import ../main { play }
 import ../requests { ask }
-import ./cast { change_cycle, midway, newcomer }
 
 with scenarios, test_tabs
 

@@ -5,28 +5,18 @@ import /share/samples { day, span }
 import /share/ledger { Ledger }
 import ../account { joined, signed_in }
 import ../decisions { approval, grant }
+import ../helpers/cast { midway, newcomer }
+import ../helpers/screen {
+  confirm, consequences, enter_days, enter_leave, enter_stay, headline, listed, statement_rows,
+  waiting, warnings,
+}
 import ../locations
 import ../main { play }
 import ../people { invited }
 import ../records
 import ../requests { ask }
-import ./asking { consequences, enter_stay, waiting, warnings }
-import ./cast { midway, newcomer }
-import ./outlook { headline }
-import ./record { listed, statement_rows }
-import ./visits { confirm }
 
 with scenarios, test_tabs
-
-fn enter_days(tab: BrowserTab, first: Str, last: Str) {
-  tab.type("First day", first)
-  tab.type("Last day", last)
-}
-
-fn enter_leave(tab: BrowserTab, first: Str, last: Str) {
-  tab.click("Report leave")
-  enter_days(tab, first, last)
-}
 
 fn refusal(tab: BrowserTab) -> Text {
   said = tab.texts(css(".objection")).join("")

@@ -5,11 +5,8 @@ import gzip
 import test_tabs { css }
 import server/scenarios { start, write_file }
 import ../account { signed_in }
+import ../helpers/screen { check_move_before_visit, consequences, enter_stay, headline, listed }
 import ../main { play }
-import ./asking { consequences, enter_stay }
-import ./outlook { headline }
-import ./record { listed }
-import ./visits { check_move_before_visit }
 
 with scenarios, test_tabs
 

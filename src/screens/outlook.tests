@@ -4,15 +4,12 @@ import server/scenarios { wait }
 import /share/samples { day, span, stay }
 import ../account { sign_in_by_form, signed_in }
 import ../decisions { grant }
+import ../helpers/cast { midway, newcomer }
+import ../helpers/screen { headline }
 import ../locations
 import ../main { play }
-import ./cast { midway, newcomer }
 
 with scenarios, test_tabs
-
-pub fn headline(tab: BrowserTab) -> Text {
-  tab.texts(css(".outlook > div:first-child > p")).join(" | ")
-}
 
 test "the banner has the date, and the fractions that lead to it" {
   play(() => {

@@ -4,16 +4,12 @@ import /share/days { date_of, day_text }
 import /share/record { Stay }
 import /share/samples { Gap, day, span, stay }
 import ../decisions { grant }
+import ../helpers/cast { interrupt, midway, newcomer }
+import ../helpers/screen { table_rows, waiting }
 import ../main { play }
 import ../records
-import ./asking { waiting }
-import ./cast { interrupt, midway, newcomer }
 
 with scenarios, test_tabs
-
-pub fn table_rows(tab: BrowserTab, width: Int) -> List<Text> {
-  tab.texts(css("tbody td")).chunks(width).map(row => row.join(" | "))
-}
 
 // By 8 March Ann has 71/84. The rest takes 6 1/2 days in Juba, or 4 1/3 in Kabul.
 test "the planner compares every location, and then one in detail" {

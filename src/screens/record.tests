@@ -4,21 +4,12 @@ import /share/change { Change }
 import /share/samples { span, stay }
 import ../account { signed_in }
 import ../decisions { grant }
+import ../helpers/cast { interrupt, midway, newcomer }
+import ../helpers/screen { consequences, enter_days, listed, statement_rows, waiting }
 import ../main { play }
 import ../requests { ask }
-import ./asking { consequences, waiting }
-import ./cast { interrupt, midway, newcomer }
 
 with scenarios, test_tabs
-
-pub fn listed(tab: BrowserTab, list: Str) -> List<Text> {
-  tab.texts(css(".{list} li > div > *, .{list} .badge"))
-}
-
-pub fn statement_rows(tab: BrowserTab) -> List<Text> {
-  tab.click("Statement")
-  tab.texts(css(".statement td")).chunks(5).map(row => row.join(" | "))
-}
 
 test "stays and breaks are listed newest first" {
   play(() => {
@@ -64,8 +55,7 @@ test "moving a short stay says that the stay around it goes on" {
     tab = cast.ann.open_tab("/")
     tab.click("Change the stay of 10–11 Apr 2027")
     tab.click("Correct or end it")
-    tab.type("First day", "2027-04-17")
-    tab.type("Last day", "2027-04-18")
+    enter_days(tab, "2027-04-17", "2027-04-18")
     expect consequences(tab) == [
       "The stay in Juba pauses after 16 Apr 2027.",
       "The stay in Juba resumes on 19 Apr 2027.",

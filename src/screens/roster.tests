@@ -3,14 +3,13 @@ import server/scenarios { TestClient }
 import /share/samples { day, span, stay }
 import ../account { joined, signed_in }
 import ../decisions { add_posts, grant }
+import ../helpers/cast { midway }
+import ../helpers/screen { headline, table_rows }
 import ../main { play }
 import ../people { invited }
 import ../records
 import ../requests { ask }
 import ../roster
-import ./cast { midway }
-import ./outlook { headline }
-import ./plan { table_rows }
 
 with scenarios, test_tabs
 

@@ -3,11 +3,11 @@ import server/scenarios { becomes_true }
 import /share/samples { span, stay }
 import ../account { signed_in }
 import ../decisions { approval_by }
+import ../helpers/cast { newcomer }
 import ../main { play }
 import ../people { added_by_settings, id_of, invited, invited_by }
 import ../requests { ask }
 import ../sponsors { owed }
-import ./cast { newcomer }
 
 with scenarios, test_tabs
 

@@ -7,14 +7,13 @@ import /share/location { Cycle }
 import /share/samples { day, span, stay }
 import ../account { signed_in }
 import ../decisions { approval, grant }
+import ../helpers/cast { change_cycle, midway, newcomer }
+import ../helpers/screen { headline, waiting }
 import ../locations
 import ../main { play }
 import ../records
 import ../requests { ask }
 import ../workflow { Wish }
-import ./asking { waiting }
-import ./cast { change_cycle, midway, newcomer }
-import ./outlook { headline }
 
 with scenarios, test_tabs
 

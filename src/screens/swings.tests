@@ -6,12 +6,12 @@ import /share/record { Span, Stay }
 import /share/samples { day, span, stay }
 import ../account { signed_in }
 import ../decisions { approval, grant }
+import ../helpers/cast { Cast, newcomer }
+import ../helpers/screen { enter_stay, warnings }
 import ../locations { add_location }
 import ../main { play }
 import ../records
 import ../requests { ask }
-import ./asking { enter_stay, warnings }
-import ./cast { Cast, newcomer }
 
 with scenarios, test_tabs
 

@@ -3,8 +3,8 @@ import server/scenarios
 import /share/samples { span, stay }
 import ../account { signed_in }
 import ../decisions { grant }
+import ../helpers/cast { midway }
 import ../main { play }
-import ./cast { midway }
 
 with scenarios, test_tabs
 

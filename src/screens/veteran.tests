@@ -5,9 +5,9 @@ import /share/record { Span, Stay }
 import /share/samples { day }
 import ../account { joined, signed_in }
 import ../decisions { add_posts, grant }
+import ../helpers/screen { enter_stay, headline }
 import ../locations { add_location }
 import ../main { play }
-import ./outlook { headline }
 
 with scenarios, test_tabs
 
@@ -34,9 +34,7 @@ test "twelve years of moves and breaks still add up to the day" {
     tab = ann.open_tab("/")
     expect headline(tab).contains("Monday 12 Apr 2027")
       and tab.texts(css(".parts .number")) == ["0"]
-    tab.click("Report a stay")
-    tab.type("Location", "Post 0, Somewhere")
-    tab.type("First day", "2027-03-01")
+    enter_stay(tab, "Post 0, Somewhere", "2027-03-01")
     expect tab.is_visible("Next break: 12 Apr 2027 → 10 Apr 2027")
     tab.click("Cancel")
     tab.click("Planner")

@@ -4,57 +4,14 @@ import server/scenarios
 import /share/samples { span, stay }
 import ../account { signed_in }
 import ../decisions { grant }
+import ../helpers/cast { Cast, midway, newcomer }
+import ../helpers/screen {
+  anns_stays, check_move_before_visit, confirm, consequences, enter_stay, enter_visit, headline,
+  listed, statement_rows, waiting, warnings,
+}
 import ../main { play }
-import ./asking { consequences, enter_stay, waiting, warnings }
-import ./cast { Cast, midway, newcomer }
-import ./outlook { headline }
-import ./record { listed, statement_rows }
 
 with scenarios, test_tabs
-
-fn enter_visit(tab: BrowserTab, place: Str, first: Str, last: Str) {
-  tab.click("Report a visit")
-  tab.type("Location", place)
-  tab.type("First day", first)
-  tab.type("Last day", last)
-}
-
-// The admin confirms the one request that's waiting, and the person reloads. Returns its preview.
-pub fn confirm(tab: BrowserTab) -> List<Text> {
-  office = signed_in("admin").open_tab("/approvals")
-  preview = consequences(office)
-  office.click(css(".verdict .primary", text: "Confirm"))
-  office.close()
-  tab.reload()
-  preview
-}
-
-const anns_stays: List<Text> = ["Juba", "14 Feb 2027 onward", "Now", "Kabul", "1 Jan – 13 Feb 2027"]
-
-// Ann's visit to Geneva on 22–24 March has been confirmed, and she now moves to Kabul on 8 March.
-pub fn check_move_before_visit(tab: BrowserTab) {
-  expect listed(tab, "stays") == anns_stays
-  expect listed(tab, "visits") == ["Geneva", "22–24 Mar 2027", "Ahead"]
-
-  tab.click("Planner")
-  tab.type("Moving to", "Kabul, Afghanistan")
-  tab.type("Arriving on", "2027-03-08")
-  expect tab.texts(css(".shifts .when")) == ["13 Mar 2027", "20 Apr 2027", "25 May 2027"]
-  expect tab.texts(css(".shifts .was")) == ["was 15 Mar 2027", "was 6 May 2027", "was 24 Jun 2027"]
-  expect tab.count(css(".alert")) == 0
-
-  preview: List<Text> = [
-    "The stay in Juba ends on 7 Mar 2027.",
-    "Next break: 15 Mar 2027 → 13 Mar 2027",
-  ]
-  tab.click("Report this transfer")
-  expect consequences(tab) == preview
-  tab.click("Send")
-  tab.click("My break")
-  expect confirm(tab) == preview
-  expect listed(tab, "stays")[..2] == ["Kabul", "8 Mar 2027 onward"]
-  expect listed(tab, "visits") == ["Geneva", "22–24 Mar 2027", "Ahead"]
-}
 
 test "a transfer carries on after a visit, however the visit was reported" {
   play(() => {
