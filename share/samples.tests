@@ -2,7 +2,7 @@
 import time
 import ./days { Day, earliest_day }
 import ./ledger { Ledger }
-import ./location { Cycle, CycleSetting, Location, Locations, Place }
+import ./location { CycleSetting, Location, Locations, Place }
 import ./record { Record, Span, Stay }
 
 // Takes a day of 2027, such as "03-01".

@@ -6,14 +6,16 @@ import ../share/change { Change }
 import ../share/effect { Effect }
 import ../share/record { Span }
 import ../share/samples { day, span, stay }
-import ./account { joined, signed_in }
-import ./decisions { add_posts, approval, grant }
-import ./locations { add_location }
-import ./main { play }
-import ./people { invited }
-import ./requests { Note, ask }
-import ./records
+import ./account { joined }
 import ./away
+import ./decisions
+import ./helpers/steps { add_location, add_posts, approval, ask, grant }
+import ./helpers/users { invited, signed_in }
+import ./locations
+import ./main { play }
+import ./people
+import ./records
+import ./requests { Note }
 
 // This fails if a user can see or change what's another's, or use what's only for officers. It
 // finds each export by itself, so only what is meant to be shared is listed.

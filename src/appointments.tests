@@ -5,11 +5,13 @@ import calls { Seen }
 import server/scenarios { kill, start }
 import ../share/effect { Effect }
 import ../share/samples { stay }
-import ./account { signed_in }
-import ./decisions { add_posts, approval_by }
+import ./account
+import ./decisions
+import ./helpers/steps { add_posts, approval_by, ask }
+import ./helpers/users { accept, added_by_settings, id_of, oust, send_invitation, signed_in }
 import ./main { play }
-import ./people { accept, added_by_settings, id_of, send_invitation }
-import ./requests { ask }
+import ./people
+import ./requests
 import ./roles { Role }
 
 with scenarios

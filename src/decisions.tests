@@ -1,42 +1,12 @@
-import calls { ExportCall }
 import tasks
-import server/scenarios { TestClient }
-import ../share/ledger { Ledger }
+import server/scenarios
 import ../share/samples { span, stay }
-import ./account { joined, signed_in }
-import ./locations { add_location }
+import ./account { joined }
+import ./helpers/steps { add_posts, approval, ask, grant, record_of }
+import ./helpers/users { invited, signed_in }
 import ./main { play }
-import ./people { invited }
-import ./requests { ask }
 
 with scenarios
-
-// The call that Approve would send, from a queue that's loaded now.
-pub fn approval(request_id: Str) -> ExportCall<()> { approval_by(signed_in("admin"), request_id) }
-
-pub fn approval_by(officer: TestClient, request_id: Str) -> ExportCall<()> {
-  locations = Frozen.of(officer.send(Server.locations.all()))
-  for person in officer.send(Server.decisions.queue()) {
-    request = person.waiting.first_where(it => it.id == request_id) else continue
-    effect = Effect(request.change, Ledger { record: person.record, locations })
-    return Server.decisions.approve(Seen.of(Proposal { person_id: person.id, request_id, effect }))
-  }
-
-  panic("that request isn't waiting")
-}
-
-// Has someone ask for a change, and the admin approve it.
-pub fn grant(person: TestClient, change: Change) {
-  signed_in("admin").send(approval(ask(person, change)))
-}
-
-fn record_of(person: TestClient) -> Record { copy person.send(Server.records.mine()).record }
-
-// Returns the ids of Juba and Kabul.
-pub fn add_posts() -> (Text, Text) {
-  admin = signed_in("admin")
-  (add_location(admin, "Juba", "South Sudan", 42), add_location(admin, "Kabul", "Afghanistan", 28))
-}
 
 test "an approval changes the record, a refusal doesn't, and both go in the history" {
   play(() => {

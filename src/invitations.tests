@@ -1,24 +1,14 @@
 // Disabling or demoting an admin withdraws the unused invitations to a role that they sponsored.
 import test_tabs { css }
-import server/scenarios { TestClient, anonymous, checkpoint, kill, start, wait }
-import ./account { signed_in }
+import server/scenarios { anonymous, checkpoint, kill, start, wait }
+import ./account
+import ./helpers/users { Ousting, accept, invited, invited_by, oust, send_invitation, signed_in }
 import ./main { play }
-import ./people { accept, invited, invited_by, send_invitation }
+import ./people
 import ./reset
 import ./roles { Role }
 
 with scenarios
-
-pub type Ousting = disabled | made_officer | made_staff
-
-// Returns whose invitations were withdrawn.
-pub fn oust(admin: TestClient, id: Str, how: Ousting) -> List<Text> {
-  admin.send(match how {
-    :disabled => Server.people.set_disabled(id, true)
-    :made_officer => Server.people.set_role(id, :officer)
-    :made_staff => Server.people.set_role(id, :staff)
-  })
-}
 
 fn role_of(name: Str) -> Role? {
   signed_in("admin").send(Server.people.list()).first_where(it => it.name == name)?.role

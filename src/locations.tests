@@ -1,13 +1,11 @@
 import test_tabs { css }
-import server/scenarios { TestClient, anonymous }
-import ./account { joined, signed_in }
+import server/scenarios { anonymous }
+import ./account { joined }
+import ./helpers/steps { add_location }
+import ./helpers/users { signed_in }
 import ./main { play }
 
 with scenarios
-
-pub fn add_location(officer: TestClient, name: Str, country: Str, cycle: Cycle?) -> Text {
-  officer.send(Server.locations.add(Place { name, country }, cycle))
-}
 
 test "an officer adds locations, which staff can read but not add to" with test_tabs {
   play(() => {

@@ -1,43 +1,9 @@
 import test_tabs { open_tab }
-import server/scenarios { TestClient, anonymous, checkpoint, start }
-import ./account { mailed_code, signed_in }
+import server/scenarios { anonymous, checkpoint, start }
+import ./helpers/users { id_of, invited, mailed_code, signed_in }
 import ./main { play }
 import ./people
 import ./reset
-import ./roles { Role }
-
-// Returns someone whom the admin has invited, and their account's id.
-pub fn invited(name: Str, role: Role = :staff) -> (TestClient, Text) {
-  invited_by(signed_in("admin"), name, role)
-}
-
-pub fn invited_by(officer: TestClient, name: Str, role: Role) -> (TestClient, Text) {
-  accept(send_invitation(officer, name, role))
-  (signed_in(name), id_of(officer, name))
-}
-
-// Returns the code that's mailed to them.
-pub fn send_invitation(officer: TestClient, name: Str, role: Role) -> Text {
-  since = checkpoint()
-  officer.send(Server.people.invite(name, "{name.lower_ascii()}@example.com", role))
-  mailed_code(name, since)
-}
-
-pub fn accept(code: Str) {
-  anonymous().send(Server.reset.set_password(code, "a-password"))
-}
-
-// Restarts the server with settings that add this admin.
-pub fn added_by_settings(name: Str) -> TestClient {
-  start(["ADMIN_EMAIL={name}@example.com", "ADMIN_PASSWORD=a-password"])
-  signed_in(name)
-}
-
-pub fn id_of(staff: TestClient, name: Str) -> Text {
-  everyone = staff.send(Server.people.list())
-  email = "{name.lower_ascii()}@example.com"
-  copy (everyone.first_where(it => it.email == email) else panic("not listed")).id
-}
 
 test "an admin invites someone as an officer, demotes them, and disables them"
     with scenarios, test_tabs {

@@ -1,21 +1,22 @@
 // Starting the server takes most of a simulation's budget, so those in decisions.tests only get
 // through about ten orders. These rerun each race on one server, with every mix of head starts.
-import calls { ExportCall, Seen }
+import calls { Seen }
 import tasks
-import server/scenarios { Reply, TestClient, set_disk_fault, wait }
+import server/scenarios { Reply, set_disk_fault, wait }
 import ../share/change { Change }
 import ../share/days { earliest_day }
 import ../share/location { CycleSetting }
-import ../share/record { Record, Stay }
+import ../share/record { Stay }
 import ../share/samples { day, span, stay }
-import ./account { joined, signed_in }
-import ./decisions { add_posts, approval_by, grant }
-import ./invitations { Ousting, oust }
+import ./account { joined }
+import ./decisions
+import ./helpers/steps { add_posts, approval_by, ask, grant, record_of }
+import ./helpers/users { Ousting, added_by_settings, id_of, invited, oust, signed_in }
 import ./locations
 import ./main { play }
-import ./people { added_by_settings, id_of, invited }
+import ./people
 import ./records
-import ./requests { ask }
+import ./requests
 
 with scenarios
 
@@ -40,8 +41,6 @@ fn winner_of(delays: [Duration], refusal: Str, send: fn(Int) -> Reply) -> Int {
   expect replies.count(reply => reply.contains(refusal)) == delays.size - 1
   replies.find_where(reply => reply.status() == 200) else panic("nobody won")
 }
-
-fn record_of(person: TestClient) -> Record { copy person.send(Server.records.mine()).record }
 
 test "whenever an approval, a refusal and a withdrawal come, just one of them happens" {
   set_time_limit(2m)

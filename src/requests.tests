@@ -1,16 +1,12 @@
-import server/scenarios { TestClient, anonymous, kill, start }
+import server/scenarios { anonymous, kill, start }
 import ../share/record { Span, Stay }
 import ../share/samples { day, span, stay }
-import ./account { joined, signed_in }
-import ./locations { add_location }
+import ./account { joined }
+import ./helpers/steps { add_location, ask }
+import ./helpers/users { signed_in }
 import ./main { play }
 
 with scenarios
-
-// Returns the request's id.
-pub fn ask(person: TestClient, change: Change, note: Note = "") -> Text {
-  person.send(Server.requests.send(change, note))
-}
 
 fn add_juba() -> Text { add_location(signed_in("admin"), "Juba", "South Sudan", 42) }
 

@@ -4,16 +4,15 @@ import server/scenarios { TestClient, kill, start, wait }
 import ../share/effect { Effect }
 import ../share/record { Stay }
 import ../share/samples { day, stay }
-import ./account { signed_in }
-import ./decisions { add_posts, approval_by }
+import ./decisions
+import ./helpers/steps { add_posts, approval_by, ask }
+import ./helpers/users { added_by_settings, id_of, invited, invited_by, owed, signed_in }
 import ./main { play }
-import ./people { added_by_settings, id_of, invited, invited_by }
+import ./people
 import ./records
-import ./requests { ask }
+import ./requests
 
 with scenarios
-
-pub const owed = "You owe your role to this person, so another officer has to decide."
 
 // Has the person report a day in Juba, and the officer try to confirm it.
 fn can_confirm(officer: TestClient, person: TestClient, juba: Str) -> Bool {

@@ -1,7 +1,7 @@
 // The next break from every location, for someone who has a choice of postings.
 import fields
 import extra/data_table
-import ../../share/days { Day, date_of, day_text }
+import ../../share/days { Day, day_text }
 import ../../share/forecast { next_due }
 import ../../share/ledger { Ledger }
 import ../../share/location { Cycle }

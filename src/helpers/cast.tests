@@ -1,14 +1,10 @@
 // The people and places that the page's tests share. Every scene starts on Monday 1 March 2027.
-import calls { Seen }
 import server/scenarios { TestClient }
-import /share/location { Cycle }
 import /share/record { Stay }
-import /share/samples { day, span, stay }
-import ../account { signed_in }
-import ../decisions { add_posts, grant }
-import ../locations { add_location }
-import ../people { invited }
+import /share/samples { span, stay }
 import ../records
+import ./steps { add_location, add_posts, grant }
+import ./users { invited, signed_in }
 
 pub data Cast { ann: TestClient, ann_id: Text, juba: Text, kabul: Text, geneva: Text }
 
@@ -32,12 +28,6 @@ pub fn midway() -> Cast {
   grant(cast.ann, :add_break(span("02-01", "02-07")))
   grant(cast.ann, :add_stay(stay(cast.juba, "02-14")))
   cast
-}
-
-pub fn change_cycle(location_id: Str, from: Str, cycle: Cycle) {
-  admin = signed_in("admin")
-  seen = Seen.of(admin.send(Server.locations.one(location_id)).settings)
-  admin.send(Server.locations.set_cycle(location_id, seen, day(from), cycle))
 }
 
 // Splits the stay that has its days, as confirming a visit did in earlier releases.

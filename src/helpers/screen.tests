@@ -1,6 +1,6 @@
 // Reading the page and filling in its forms, for scenes.
 import test_tabs { BrowserTab, css }
-import ../account { signed_in }
+import ./users { signed_in }
 
 // ## Reading
 

@@ -2,15 +2,14 @@
 import test_tabs { BrowserTab, css }
 import server/scenarios { TestClient, becomes_true, wait }
 import /share/samples { span, stay }
-import ../account { signed_in }
 import ../away
-import ../decisions { approval, grant }
 import ../helpers/cast { midway }
 import ../helpers/screen { consequences, enter_days, enter_leave, waiting }
+import ../helpers/steps { approval, ask, grant }
+import ../helpers/users { invited, signed_in }
 import ../main { play }
-import ../people { invited }
+import ../people
 import ../records
-import ../requests { ask }
 import ../roles { Role }
 
 with scenarios, test_tabs

@@ -2,15 +2,12 @@ import test_tabs { css }
 import server/scenarios { becomes_true, wait }
 import /share/record { Span }
 import /share/samples { day, span, stay }
-import ../account { signed_in }
-import ../decisions { approval, grant }
 import ../helpers/cast { midway, newcomer }
 import ../helpers/screen { consequences }
-import ../locations { add_location }
+import ../helpers/steps { add_location, approval, ask, grant }
+import ../helpers/users { invited, signed_in }
 import ../main { play }
-import ../people { invited }
 import ../records
-import ../requests { ask }
 
 with scenarios, test_tabs
 

@@ -1,13 +1,12 @@
-import test_tabs { BrowserTab, css }
+import test_tabs { css }
 import server/scenarios { becomes_true, wait }
 import /share/samples { span, stay }
-import ../account { signed_in }
-import ../decisions { approval }
 import ../helpers/cast { midway, newcomer }
 import ../helpers/screen { consequences, enter_stay, headline, waiting }
+import ../helpers/steps { approval, ask }
+import ../helpers/users { signed_in }
 import ../main { play }
 import ../records
-import ../requests { ask }
 
 with scenarios, test_tabs
 

@@ -4,12 +4,11 @@ import server/scenarios { becomes_true }
 import /share/days { earliest_day }
 import /share/location { Place }
 import /share/samples { day }
-import ../account { signed_in }
 import ../helpers/cast { midway, newcomer }
 import ../helpers/screen { headline, table_rows }
+import ../helpers/users { invited, signed_in }
 import ../locations
 import ../main { play }
-import ../people { invited }
 
 with scenarios, test_tabs
 

@@ -5,14 +5,13 @@ import server/scenarios { TestClient, checkpoint, wait }
 import /share/change { Change }
 import /share/record { Span, Stay }
 import /share/samples { day, span, stay }
-import ../account { mailed_code, signed_in }
-import ../decisions { grant }
-import ../helpers/cast { change_cycle, midway }
+import ../decisions
+import ../helpers/cast { midway }
 import ../helpers/screen { enter_days }
-import ../locations { add_location }
+import ../helpers/steps { add_location, ask, change_cycle, grant }
+import ../helpers/users { accept, id_of, invited, mailed_code, signed_in }
 import ../main { play }
-import ../people { accept, id_of, invited }
-import ../requests { ask }
+import ../people
 
 with scenarios, test_tabs
 

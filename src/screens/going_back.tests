@@ -4,13 +4,12 @@ import server/scenarios
 import /share/days { day_text }
 import /share/record { Stay }
 import /share/samples { day, stay }
-import ../account { signed_in }
-import ../decisions { approval, grant }
 import ../helpers/cast { Cast, NoPosting, interrupt, newcomer }
 import ../helpers/screen { enter_stay, warnings }
+import ../helpers/steps { approval, ask, grant }
+import ../helpers/users { signed_in }
 import ../main { play }
 import ../records
-import ../requests { ask }
 
 with scenarios, test_tabs
 

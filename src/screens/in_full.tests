@@ -4,11 +4,11 @@ import test_tabs { BrowserTab, css }
 import server/scenarios
 import /share/record { Stay }
 import /share/samples { day, span, stay }
-import ../account { signed_in }
-import ../decisions { approval, grant }
-import ../helpers/cast { change_cycle, midway, newcomer }
+import ../decisions
+import ../helpers/cast { midway, newcomer }
+import ../helpers/steps { approval, ask, change_cycle, grant }
+import ../helpers/users { signed_in }
 import ../main { play }
-import ../requests { ask }
 
 with scenarios, test_tabs
 

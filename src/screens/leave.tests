@@ -3,18 +3,17 @@ import test_tabs { BrowserTab, css }
 import server/scenarios
 import /share/samples { day, span }
 import /share/ledger { Ledger }
-import ../account { joined, signed_in }
-import ../decisions { approval, grant }
+import ../account { joined }
 import ../helpers/cast { midway, newcomer }
 import ../helpers/screen {
   confirm, consequences, enter_days, enter_leave, enter_stay, headline, listed, statement_rows,
   waiting, warnings,
 }
+import ../helpers/steps { approval, ask, grant }
+import ../helpers/users { invited, signed_in }
 import ../locations
 import ../main { play }
-import ../people { invited }
 import ../records
-import ../requests { ask }
 
 with scenarios, test_tabs
 

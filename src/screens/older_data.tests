@@ -4,8 +4,8 @@
 import gzip
 import test_tabs { css }
 import server/scenarios { start, write_file }
-import ../account { signed_in }
 import ../helpers/screen { check_move_before_visit, consequences, enter_stay, headline, listed }
+import ../helpers/users { signed_in }
 import ../main { play }
 
 with scenarios, test_tabs

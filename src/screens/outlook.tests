@@ -1,11 +1,11 @@
 import calls { Seen }
-import test_tabs { BrowserTab, css, open_blank_tab }
+import test_tabs { css, open_blank_tab }
 import server/scenarios { wait }
 import /share/samples { day, span, stay }
-import ../account { sign_in_by_form, signed_in }
-import ../decisions { grant }
 import ../helpers/cast { midway, newcomer }
 import ../helpers/screen { headline }
+import ../helpers/steps { grant }
+import ../helpers/users { sign_in_by_form, signed_in }
 import ../locations
 import ../main { play }
 

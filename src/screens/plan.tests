@@ -1,11 +1,11 @@
-import test_tabs { BrowserTab, css }
+import test_tabs { css }
 import server/scenarios
 import /share/days { date_of, day_text }
 import /share/record { Stay }
 import /share/samples { Gap, day, span, stay }
-import ../decisions { grant }
 import ../helpers/cast { interrupt, midway, newcomer }
 import ../helpers/screen { table_rows, waiting }
+import ../helpers/steps { grant }
 import ../main { play }
 import ../records
 

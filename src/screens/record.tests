@@ -1,13 +1,13 @@
-import test_tabs { BrowserTab, css }
+import test_tabs { css }
 import server/scenarios { wait }
 import /share/change { Change }
 import /share/samples { span, stay }
-import ../account { signed_in }
-import ../decisions { grant }
+import ../decisions
 import ../helpers/cast { interrupt, midway, newcomer }
 import ../helpers/screen { consequences, enter_days, listed, statement_rows, waiting }
+import ../helpers/steps { ask, grant }
+import ../helpers/users { signed_in }
 import ../main { play }
-import ../requests { ask }
 
 with scenarios, test_tabs
 

@@ -1,14 +1,14 @@
 import test_tabs { css }
 import server/scenarios { TestClient }
 import /share/samples { day, span, stay }
-import ../account { joined, signed_in }
-import ../decisions { add_posts, grant }
+import ../account { joined }
 import ../helpers/cast { midway }
 import ../helpers/screen { headline, table_rows }
+import ../helpers/steps { add_posts, ask, grant }
+import ../helpers/users { invited, signed_in }
 import ../main { play }
-import ../people { invited }
+import ../people
 import ../records
-import ../requests { ask }
 import ../roster
 
 with scenarios, test_tabs

@@ -1,13 +1,11 @@
 import test_tabs { css }
 import server/scenarios { becomes_true }
 import /share/samples { span, stay }
-import ../account { signed_in }
-import ../decisions { approval_by }
 import ../helpers/cast { newcomer }
+import ../helpers/steps { approval_by, ask }
+import ../helpers/users { added_by_settings, id_of, invited, invited_by, owed, signed_in }
 import ../main { play }
-import ../people { added_by_settings, id_of, invited, invited_by }
-import ../requests { ask }
-import ../sponsors { owed }
+import ../people
 
 with scenarios, test_tabs
 

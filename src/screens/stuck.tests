@@ -5,15 +5,16 @@ import server/scenarios { becomes_true }
 import /share/ledger { Ledger }
 import /share/location { Cycle }
 import /share/samples { day, span, stay }
-import ../account { signed_in }
-import ../decisions { approval, grant }
-import ../helpers/cast { change_cycle, midway, newcomer }
+import ../decisions
+import ../helpers/cast { midway, newcomer }
 import ../helpers/screen { headline, waiting }
+import ../helpers/steps { approval, ask, change_cycle, grant }
+import ../helpers/users { signed_in }
+import ../helpers/wishes { Wish }
 import ../locations
 import ../main { play }
 import ../records
-import ../requests { ask }
-import ../workflow { Wish }
+import ../requests
 
 with scenarios, test_tabs
 

@@ -4,14 +4,12 @@ import server/scenarios
 import /share/change { Change }
 import /share/record { Span, Stay }
 import /share/samples { day, span, stay }
-import ../account { signed_in }
-import ../decisions { approval, grant }
 import ../helpers/cast { Cast, newcomer }
 import ../helpers/screen { enter_stay, warnings }
-import ../locations { add_location }
+import ../helpers/steps { add_location, approval, ask, grant }
+import ../helpers/users { signed_in }
 import ../main { play }
 import ../records
-import ../requests { ask }
 
 with scenarios, test_tabs
 

@@ -1,9 +1,9 @@
 import test_tabs { BrowserTab, css }
 import server/scenarios
 import /share/samples { span, stay }
-import ../account { signed_in }
-import ../decisions { grant }
 import ../helpers/cast { midway }
+import ../helpers/steps { grant }
+import ../helpers/users { signed_in }
 import ../main { play }
 
 with scenarios, test_tabs

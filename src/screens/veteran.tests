@@ -3,10 +3,10 @@ import test_tabs { css }
 import server/scenarios
 import /share/record { Span, Stay }
 import /share/samples { day }
-import ../account { joined, signed_in }
-import ../decisions { add_posts, grant }
+import ../account { joined }
 import ../helpers/screen { enter_stay, headline }
-import ../locations { add_location }
+import ../helpers/steps { add_location, add_posts, grant }
+import ../helpers/users { signed_in }
 import ../main { play }
 
 with scenarios, test_tabs

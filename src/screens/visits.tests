@@ -1,14 +1,14 @@
 // Visits, from reporting one to removing it.
-import test_tabs { BrowserTab, css }
+import test_tabs { css }
 import server/scenarios
 import /share/samples { span, stay }
-import ../account { signed_in }
-import ../decisions { grant }
 import ../helpers/cast { Cast, midway, newcomer }
 import ../helpers/screen {
   anns_stays, check_move_before_visit, confirm, consequences, enter_stay, enter_visit, headline,
   listed, statement_rows, waiting, warnings,
 }
+import ../helpers/steps { grant }
+import ../helpers/users { signed_in }
 import ../main { play }
 
 with scenarios, test_tabs
