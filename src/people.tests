@@ -1,9 +1,8 @@
 import test_tabs { open_tab }
-import server/scenarios { anonymous, checkpoint, start }
-import ./helpers/users { id_of, invited, mailed_code, signed_in }
+import server/scenarios { checkpoint, start }
+import ./helpers/users { accept, id_of, invited, mailed_code, signed_in }
 import ./main { play }
 import ./people
-import ./reset
 
 test "an admin invites someone as an officer, demotes them, and disables them"
     with scenarios, test_tabs {
@@ -15,7 +14,7 @@ test "an admin invites someone as an officer, demotes them, and disables them"
     office.type("Their email", "ann@example.com")
     office.type("Their role", "Benefits officer")
     office.click("Invite")
-    anonymous().send(Server.reset.set_password(mailed_code("ann", since), "a-password"))
+    accept(mailed_code("ann", since))
 
     ann = signed_in("ann")
     expect ann.send(Server.people.list()).size == 2

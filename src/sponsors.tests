@@ -5,7 +5,7 @@ import ../share/effect { Effect }
 import ../share/record { Stay }
 import ../share/samples { day, stay }
 import ./decisions
-import ./helpers/steps { add_posts, approval_by, ask }
+import ./helpers/steps { add_posts, approval_by, ask, record_of }
 import ./helpers/users { added_by_settings, id_of, invited, invited_by, owed, signed_in }
 import ./main { play }
 import ./people
@@ -16,7 +16,7 @@ with scenarios
 
 // Has the person report a day in Juba, and the officer try to confirm it.
 fn can_confirm(officer: TestClient, person: TestClient, juba: Str) -> Bool {
-  first = day("01-01") + person.send(Server.records.mine()).record.stays.size
+  first = day("01-01") + record_of(person).stays.size
   id = ask(person, :add_stay(Stay { location_id: juba, first, last: first }))
   officer.send(approval_by(officer, id)) catch e {
     expect e.kind is :forbidden and e.message == owed
@@ -88,7 +88,7 @@ test "getting a role again from someone else doesn't open a sponsor's record" {
     }
 
     invited_by(second, "pat", :officer).0.send(correcting)
-    expect admin.send(Server.records.mine()).record.stays == [later]
+    expect record_of(admin).stays == [later]
   })
 }
 

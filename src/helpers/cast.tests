@@ -2,8 +2,8 @@
 import server/scenarios { TestClient }
 import /share/record { Stay }
 import /share/samples { span, stay }
-import ../records
-import ./steps { add_location, add_posts, grant }
+import ../roles { Role }
+import ./steps { add_location, add_posts, grant, record_of }
 import ./users { invited, signed_in }
 
 pub data Cast { ann: TestClient, ann_id: Text, juba: Text, kabul: Text, geneva: Text }
@@ -30,9 +30,31 @@ pub fn midway() -> Cast {
   cast
 }
 
+// Ann is posted to Geneva, and is visiting Kabul from February through April. She has had 9 days
+// there before three of leave, and 16 since.
+pub fn on_long_visit() -> Cast {
+  cast = newcomer()
+  grant(cast.ann, :add_stay(stay(cast.geneva, "01-01")))
+  grant(cast.ann, :add_visit(stay(cast.kabul, "02-01", "04-30")))
+  grant(cast.ann, :add_leave(span("02-10", "02-12")))
+  cast
+}
+
+// A new colleague, whose stay at that location is confirmed.
+pub fn posted(
+  name: Str,
+  location_id: Str,
+  since: Str = "01-01",
+  role: Role = :staff,
+) -> TestClient {
+  (person, _) = invited(name, role)
+  grant(person, :add_stay(stay(location_id, since)))
+  person
+}
+
 // Splits the stay that has its days, as confirming a visit did in earlier releases.
 pub fn interrupt(person: TestClient, short: Stay) {
-  posting = person.send(Server.records.mine()).record.host_of(short) else fail NoPosting {}
+  posting = record_of(person).host_of(short) else fail NoPosting {}
   grant(person, :add_stay(short))
   grant(person, :add_stay(Stay { ..posting, first: short.end() }))
 }

@@ -25,6 +25,7 @@ pub fn add_posts() -> (Text, Text) {
   (add_location(admin, "Juba", "South Sudan", 42), add_location(admin, "Kabul", "Afghanistan", 28))
 }
 
+// The admin sets the cycle from that day on.
 pub fn change_cycle(location_id: Str, from: Str, cycle: Cycle?) {
   admin = signed_in("admin")
   seen = Seen.of(admin.send(Server.locations.one(location_id)).settings)

@@ -3,14 +3,13 @@ import test_tabs { BrowserTab, css }
 import server/scenarios { TestClient, becomes_true, wait }
 import /share/samples { span, stay }
 import ../away
-import ../helpers/cast { midway }
+import ../helpers/cast { midway, posted }
 import ../helpers/screen { consequences, enter_days, enter_leave, waiting }
-import ../helpers/steps { approval, ask, grant }
-import ../helpers/users { invited, signed_in }
+import ../helpers/steps { approval, ask, grant, record_of }
+import ../helpers/users { id_of, signed_in }
 import ../main { play }
 import ../people
 import ../records
-import ../roles { Role }
 
 with scenarios, test_tabs
 
@@ -23,7 +22,6 @@ data Office {
   bo: TestClient,
   cy: TestClient,
   di: TestClient,
-  bo_id: Text,
   juba: Text,
   kabul: Text,
 }
@@ -31,15 +29,8 @@ data Office {
 // Bo, Cy and Di have been in Juba since 1 January, and Ann since 14 February.
 fn juba_office() -> Office {
   cast = midway()
-  ((bo, bo_id), (cy, _), (di, _)) =
-    (posted("Bo", cast.juba), posted("Cy", cast.juba), posted("Di", cast.juba))
-  Office { ann: cast.ann, bo, cy, di, bo_id, juba: cast.juba, kabul: cast.kabul }
-}
-
-fn posted(name: Str, location_id: Str, role: Role = :staff) -> (TestClient, Text) {
-  (person, id) = invited(name, role)
-  grant(person, :add_stay(stay(location_id, "01-01")))
-  (person, id)
+  (bo, cy, di) = (posted("Bo", cast.juba), posted("Cy", cast.juba), posted("Di", cast.juba))
+  Office { ann: cast.ann, bo, cy, di, juba: cast.juba, kabul: cast.kabul }
 }
 
 // Ann asks for 15–21 March, and an officer opens Approvals.
@@ -77,13 +68,14 @@ test "a break, a visit and leave are listed in order, until the account is disab
     expect away_for(tab, "ann") == [from_juba, "Bo: break, 9–15 Mar 2027", di, cy]
 
     if each(false, true) {
-      _ = signed_in("admin").send(Server.people.set_disabled(office.bo_id, true))
+      admin = signed_in("admin")
+      _ = admin.send(Server.people.set_disabled(id_of(admin, "Bo"), true))
       expect becomes_true(3s, () => away_for(tab, "ann") == [from_juba, di, cy])
       wait(1s)
     }
 
     tab.click(approve_ann)
-    expect office.ann.send(Server.records.mine()).record.breaks.has(span("03-15", "03-21"))
+    expect record_of(office.ann).breaks.has(span("03-15", "03-21"))
   })
 }
 
@@ -98,7 +90,7 @@ test "approving one break lists it under the next, which one click still approve
     expect away_for(tab, "ann") == [from_juba, "Bo: break, 18–24 Mar 2027"]
     tab.click(approve_ann)
     expect tab.is_visible("Nothing is waiting.")
-    expect office.ann.send(Server.records.mine()).record.breaks.has(span("03-15", "03-21"))
+    expect record_of(office.ann).breaks.has(span("03-15", "03-21"))
   })
 }
 
@@ -138,7 +130,7 @@ test "an approval goes through although the list changed after it was read" {
     grant(office.bo, :add_break(span("03-15", "03-21")))
     expect office.ann.send(Server.records.mine()).waiting.size == 1
     expect becomes_true(5s, () => tab.is_visible("Nothing is waiting."))
-    expect office.ann.send(Server.records.mine()).record.breaks.has(span("03-15", "03-21"))
+    expect record_of(office.ann).breaks.has(span("03-15", "03-21"))
   })
 }
 
@@ -174,7 +166,7 @@ fn open_break_form(person: TestClient, first: Str) -> BrowserTab {
 test "an officer's own form follows the dates, and has no list for a break that's refused" {
   play(() => {
     office = juba_office()
-    (olga, _) = posted("Olga", office.juba, :officer)
+    olga = posted("Olga", office.juba, role: :officer)
     grant(office.bo, :add_break(span("03-12", "03-18")))
     tab = open_break_form(olga, "2027-03-05")
     expect tab.value("Last day") == "2027-03-11" and away_on_form(tab) == [nobody]
@@ -198,7 +190,7 @@ test "an officer's own form follows the dates, and has no list for a break that'
 test "the form's place allows for waiting requests, and the list follows others' decisions" {
   play(() => {
     office = juba_office()
-    (olga, _) = posted("Olga", office.juba, :officer)
+    olga = posted("Olga", office.juba, role: :officer)
     grant(olga, :add_visit(stay(office.juba, "03-20", "03-22")))
     _ = ask(olga, :add_stay(stay(office.kabul, "03-10")))
     grant(office.bo, :add_stay(stay(office.kabul, "03-01")))
@@ -215,7 +207,7 @@ test "the form's place allows for waiting requests, and the list follows others'
 test "an officer's other forms have no list, even for canceling a break" {
   play(() => {
     office = juba_office()
-    (olga, _) = posted("Olga", office.juba, :officer)
+    olga = posted("Olga", office.juba, role: :officer)
     grant(olga, :add_break(span("03-15", "03-21")))
     tab = olga.open_tab("/")
     if each(true, false) {
@@ -249,7 +241,7 @@ test "staff are told nothing of who is away, not even that nobody is" {
 test "a list that's slow to come holds up neither a request nor an approval" {
   play(() => {
     office = juba_office()
-    (olga, _) = posted("Olga", office.juba, :officer)
+    olga = posted("Olga", office.juba, role: :officer)
     tab = olga.open_tab("/")
     tab.set_network(:late_reply(20s), only: "/_calls/away/")
     tab.click("Request a break")
@@ -262,6 +254,6 @@ test "a list that's slow to come holds up neither a request nor an approval" {
     desk.click(css("nav a[href='/approvals']"))
     expect away_for(desk, "Olga").is_empty()
     desk.click("Approve Olga: Rest break, 1–7 Mar 2027 (7 days)")
-    expect olga.send(Server.records.mine()).record.breaks == [span("03-01", "03-07")]
+    expect record_of(olga).breaks == [span("03-01", "03-07")]
   })
 }

@@ -4,7 +4,7 @@ import /share/record { Span }
 import /share/samples { day, span, stay }
 import ../helpers/cast { midway, newcomer }
 import ../helpers/screen { consequences }
-import ../helpers/steps { add_location, approval, ask, grant }
+import ../helpers/steps { add_location, approval, ask, grant, record_of }
 import ../helpers/users { invited, signed_in }
 import ../main { play }
 import ../records
@@ -30,7 +30,7 @@ test "an officer confirms a stay, and can then approve the break that it earns" 
     wait(1s)
     tab.click("Approve {anns_break}")
     expect tab.is_visible("Nothing is waiting.") and tab.count(css("nav .count")) == 0
-    expect cast.ann.send(Server.records.mine()).record.breaks == [span("03-15", "03-21")]
+    expect record_of(cast.ann).breaks == [span("03-15", "03-21")]
   })
 }
 

@@ -3,7 +3,7 @@ import server/scenarios { becomes_true, wait }
 import /share/samples { span, stay }
 import ../helpers/cast { midway, newcomer }
 import ../helpers/screen { consequences, enter_stay, headline, waiting }
-import ../helpers/steps { approval, ask }
+import ../helpers/steps { approval, ask, record_of }
 import ../helpers/users { signed_in }
 import ../main { play }
 import ../records
@@ -124,6 +124,6 @@ test "a withdrawal that comes too late says so, and undoes nothing" {
     tab.click(css("dialog button", text: "Withdraw"))
     signed_in("admin").send(approving)
     expect becomes_true(9s, () => tab.has_text(css("body"), "already been decided"))
-    expect ann.send(Server.records.mine()).record.breaks.size == 2
+    expect record_of(ann).breaks.size == 2
   })
 }

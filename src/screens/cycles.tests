@@ -6,6 +6,7 @@ import /share/location { Place }
 import /share/samples { day }
 import ../helpers/cast { midway, newcomer }
 import ../helpers/screen { headline, table_rows }
+import ../helpers/steps { change_cycle }
 import ../helpers/users { invited, signed_in }
 import ../locations
 import ../main { play }
@@ -82,8 +83,7 @@ test "a cycle isn't set by staff or from a stale screen, and the first is never 
 test "an officer who removes a change of cycle is named for it" {
   play(() => {
     (juba, admin, (olga, _)) = (newcomer().juba, signed_in("admin"), invited("olga", :officer))
-    seen = Seen.of(admin.send(Server.locations.one(juba)).settings)
-    admin.send(Server.locations.set_cycle(juba, seen, day("01-10"), none))
+    change_cycle(juba, "01-10", none)
     hers = olga.open_tab("/locations/{juba}")
     hers.click("Remove: From 10 Jan 2027")
     hers.click(css("dialog button", text: "Remove"))

@@ -6,10 +6,9 @@ import /share/record { Stay }
 import /share/samples { day, stay }
 import ../helpers/cast { Cast, NoPosting, interrupt, newcomer }
 import ../helpers/screen { enter_stay, warnings }
-import ../helpers/steps { approval, ask, grant }
+import ../helpers/steps { approval, ask, grant, record_of }
 import ../helpers/users { signed_in }
 import ../main { play }
-import ../records
 
 with scenarios, test_tabs
 
@@ -25,7 +24,7 @@ fn check_move_to_kabul(cast: Cast, expected: [Text], confirm_later: fn()) {
   office = signed_in("admin").open_tab("/approvals")
   expect warnings(office) == expected
   office.click("Confirm ann: Stay in Kabul, 8 Mar 2027 onward")
-  expect cast.ann.send(Server.records.mine()).record.stays[1] == stay(cast.kabul, "03-08", "03-21")
+  expect record_of(cast.ann).stays[1] == stay(cast.kabul, "03-08", "03-21")
 }
 
 test "a transfer before a short stay and a return says when the old posting resumes" {
@@ -79,14 +78,14 @@ fn check_against_days(plans: [Plan], post: Post, days_in: Int, has_last_day: Boo
     }
   }
 
-  (before, arrival) = (copy cast.ann.send(Server.records.mine()).record, day("03-01") + days_in)
+  (before, arrival) = (record_of(cast.ann), day("03-01") + days_in)
   if before.stays.any(it => it.first == arrival) { return }  // That's an overlap.
   last = if has_last_day { some(arrival) } else { none }
   id = ask(cast.ann, :add_stay(Stay { location_id: post.id(cast), first: arrival, last }))
   said = warnings(signed_in("admin").open_tab("/approvals")).filter(it => it.contains("goes back"))
   signed_in("admin").send(approval(id))
 
-  after = copy cast.ann.send(Server.records.mine()).record
+  after = record_of(cast.ann)
   left = Post.all.first_where(it => before.stay_on(arrival)?.location_id == it.id(cast))
   if left is some(old_post) and old_post != post and not has_last_day {
     for on_day in arrival..day("05-01") {

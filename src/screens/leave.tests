@@ -2,16 +2,14 @@
 import test_tabs { BrowserTab, css }
 import server/scenarios
 import /share/samples { day, span }
-import /share/ledger { Ledger }
 import ../account { joined }
 import ../helpers/cast { midway, newcomer }
 import ../helpers/screen {
   confirm, consequences, enter_days, enter_leave, enter_stay, headline, listed, statement_rows,
   waiting, warnings,
 }
-import ../helpers/steps { approval, ask, grant }
+import ../helpers/steps { approval, ask, confirmed_ledger, grant }
 import ../helpers/users { invited, signed_in }
-import ../locations
 import ../main { play }
 import ../records
 
@@ -106,12 +104,8 @@ test "leave keeps clear of a break, and may leave it unearned until an officer r
     tab.click("Send")
     expect confirm(tab) == [warning]
     expect listed(tab, "breaks")[..3] == ["15–21 Mar 2027", "7 days", "Not fully earned"]
-    ledger = Ledger {
-      record: cast.ann.send(Server.records.mine()).record,
-      locations: Frozen.of(cast.ann.send(Server.locations.all())),
-    }
-
-    expect ledger.balance_on(day("03-15")).fraction() == "−1/84"  // It's 83/84 earned.
+    in_hand = confirmed_ledger(cast.ann).balance_on(day("03-15"))
+    expect in_hand.fraction() == "−1/84"  // It's 83/84 earned.
 
     office = signed_in("admin").open_tab("/roster/{cast.ann_id}")
     office.click("Change the leave of 8 Mar 2027")

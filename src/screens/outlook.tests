@@ -1,12 +1,10 @@
-import calls { Seen }
 import test_tabs { css, open_blank_tab }
 import server/scenarios { wait }
 import /share/samples { day, span, stay }
 import ../helpers/cast { midway, newcomer }
 import ../helpers/screen { headline }
-import ../helpers/steps { grant }
+import ../helpers/steps { change_cycle, grant }
 import ../helpers/users { sign_in_by_form, signed_in }
-import ../locations
 import ../main { play }
 
 with scenarios, test_tabs
@@ -121,9 +119,8 @@ test "a break that will only be earned later isn't said to be earned" {
 
 test "a location that will stop earning isn't said to have stopped" {
   play(() => {
-    (cast, admin) = (midway(), signed_in("admin"))
-    seen = Seen.of(admin.send(Server.locations.one(cast.juba)).settings)
-    admin.send(Server.locations.set_cycle(cast.juba, seen, day("03-10"), none))
+    cast = midway()
+    change_cycle(cast.juba, "03-10", none)
     expect headline(cast.ann.open_tab("/"))
       .ends_with("Days in Juba won't earn rest breaks from 10 Mar 2027.")
   })

@@ -5,7 +5,7 @@ import /share/record { Stay }
 import /share/samples { Gap, day, span, stay }
 import ../helpers/cast { interrupt, midway, newcomer }
 import ../helpers/screen { table_rows, waiting }
-import ../helpers/steps { grant }
+import ../helpers/steps { grant, record_of }
 import ../main { play }
 import ../records
 
@@ -103,7 +103,7 @@ test "the planner names a move's last day just when it would be saved with one" 
     said = tab.texts(css(".cut-short")).join("")
 
     grant(cast.ann, :add_stay(Stay { location_id: cast.geneva, first: arrival, last: none }))
-    match cast.ann.send(Server.records.mine()).record.stay_on(arrival)?.last {
+    match record_of(cast.ann).stay_on(arrival)?.last {
       some(last) => { expect said.contains("the move ends on {day_text(last)},") }
       none => { expect said == "" }
     }

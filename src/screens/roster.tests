@@ -1,8 +1,8 @@
 import test_tabs { css }
-import server/scenarios { TestClient }
+import server/scenarios
 import /share/samples { day, span, stay }
 import ../account { joined }
-import ../helpers/cast { midway }
+import ../helpers/cast { midway, posted }
 import ../helpers/screen { headline, table_rows }
 import ../helpers/steps { add_posts, ask, grant }
 import ../helpers/users { invited, signed_in }
@@ -12,12 +12,6 @@ import ../records
 import ../roster
 
 with scenarios, test_tabs
-
-fn posted(name: Str, location_id: Str, since: Str) -> TestClient {
-  person = joined(name)
-  grant(person, :add_stay(stay(location_id, since)))
-  person
-}
 
 test "the roster has everyone who hasn't left, with the soonest break first" {
   play(() => {

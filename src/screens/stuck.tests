@@ -2,18 +2,16 @@
 import calls { Seen }
 import test_tabs { BrowserTab, css }
 import server/scenarios { becomes_true }
-import /share/ledger { Ledger }
 import /share/location { Cycle }
 import /share/samples { day, span, stay }
 import ../decisions
 import ../helpers/cast { midway, newcomer }
 import ../helpers/screen { headline, waiting }
-import ../helpers/steps { approval, ask, change_cycle, grant }
+import ../helpers/steps { approval, ask, change_cycle, confirmed_ledger, grant }
 import ../helpers/users { signed_in }
 import ../helpers/wishes { Wish }
 import ../locations
 import ../main { play }
-import ../records
 import ../requests
 
 with scenarios, test_tabs
@@ -89,11 +87,7 @@ type Sendings = List<Sent> where it.size <= 12
 // have foretold each refusal, and no other. Returns how many there were.
 fn compare_with_approving(sendings: [Sent], cycle: Cycle) -> Int {
   (cast, admin) = (midway(), signed_in("admin"))
-  var hoped_for = Ledger {
-    record: cast.ann.send(Server.records.mine()).record,
-    locations: Frozen.of(admin.send(Server.locations.all())),
-  }
-
+  var hoped_for = confirmed_ledger(cast.ann)
   var kept = List<Text>(), withdrawn = List<Text>()
   for sent in sendings {
     change = sent.wish.change(hoped_for.record, cast.juba, cast.kabul) else continue

@@ -6,10 +6,9 @@ import /share/record { Span, Stay }
 import /share/samples { day, span, stay }
 import ../helpers/cast { Cast, newcomer }
 import ../helpers/screen { enter_stay, warnings }
-import ../helpers/steps { add_location, approval, ask, grant }
+import ../helpers/steps { add_location, approval, ask, grant, record_of }
 import ../helpers/users { signed_in }
 import ../main { play }
-import ../records
 
 with scenarios, test_tabs
 
@@ -52,8 +51,7 @@ test "a stay from 2000 is warned of but can be confirmed, and so can its correct
 
     office.type("Reason, which they'll see", "Wrong year")
     office.click("Change the record")
-    expect cast.ann.send(Server.records.mine()).record.stays.map(it => it.dates())
-      == ["1 Jan 2027 onward"]
+    expect record_of(cast.ann).stays.map(it => it.dates()) == ["1 Jan 2027 onward"]
   })
 }
 
@@ -79,7 +77,7 @@ test "asking to remove a long stay is warned of, allowing for the requests that 
 
 // What's been earned by this morning, in 84ths of a break. None of these changes moves a break.
 fn earned_by_today(cast: Cast) -> Int {
-  record = copy cast.ann.send(Server.records.mine()).record
+  record = record_of(cast.ann)
   var total = 0
   for on_day in day("03-01") - 1000..day("03-01") {
     if (record.breaks + record.leave).any(it => it.first <= on_day <= it.last) { continue }

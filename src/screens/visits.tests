@@ -2,7 +2,7 @@
 import test_tabs { css }
 import server/scenarios
 import /share/samples { span, stay }
-import ../helpers/cast { Cast, midway, newcomer }
+import ../helpers/cast { midway, newcomer, on_long_visit }
 import ../helpers/screen {
   anns_stays, check_move_before_visit, confirm, consequences, enter_stay, enter_visit, headline,
   listed, statement_rows, waiting, warnings,
@@ -80,18 +80,9 @@ test "each mistake in a visit is explained" {
   })
 }
 
-// The ticket's Bo, who is posted to Geneva. He has 9 days in Kabul before his leave, and 16 after.
-pub fn deployed() -> Cast {
-  cast = newcomer()
-  grant(cast.ann, :add_stay(stay(cast.geneva, "01-01")))
-  grant(cast.ann, :add_visit(stay(cast.kabul, "02-01", "04-30")))
-  grant(cast.ann, :add_leave(span("02-10", "02-12")))
-  cast
-}
-
 test "a long visit can have leave, a break and a transfer within it, and needs no stay" {
   play(() => {
-    tab = deployed().ann.open_tab("/")
+    tab = on_long_visit().ann.open_tab("/")
     expect tab.texts(css(".parts li > div > span")) == ["Kabul", "In hand today"]
     expect tab.texts(css(".parts .number")) == ["25/28", "25/28"]
     tab.click("Request a break")
@@ -129,7 +120,7 @@ test "a long visit can have leave, a break and a transfer within it, and needs n
 
 test "an officer corrects a visit unasked, and is warned of a break that it leaves unearned" {
   play(() => {
-    cast = deployed()
+    cast = on_long_visit()
     grant(cast.ann, :add_break(span("03-04", "03-10")))
     office = signed_in("admin").open_tab("/roster/{cast.ann_id}")
     office.click("Change the visit of 1 Feb – 30 Apr 2027")
