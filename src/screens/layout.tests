@@ -1,14 +1,14 @@
-// Fills the screens and forms that have dates, reasons or notes with long ones, and measures all
-// their text, from a small phone to a wide monitor. Add any new screen or form here.
+// No date, reason or note is cut off, from a small phone to a wide monitor. A page may hold text
+// that it doesn't show, so these tests measure it, in Chromium.
 import test_tabs { BrowserTab, css }
 import server/scenarios { TestClient, checkpoint, wait }
 import /share/change { Change }
 import /share/record { Span, Stay }
 import /share/samples { day, span, stay }
 import ../decisions
-import ../helpers/cast { midway }
+import ../helpers/cast { midway, newcomer }
 import ../helpers/screen { enter_days }
-import ../helpers/steps { add_location, ask, change_cycle, grant }
+import ../helpers/steps { add_location, approval, ask, change_cycle, grant }
 import ../helpers/users { accept, id_of, invited, mailed_code, signed_in }
 import ../main { play }
 import ../people
@@ -20,6 +20,18 @@ const widths: [Int] = [
   360, 390, 412, 480, 560, 640, 700, 768, 800, 900, 960, 1024, 1100, 1280, 1920,
 ]
 
+fn widths_where(tab: BrowserTab, is_wrong: fn() -> Bool) -> List<Int> {
+  widths.filter(width => {
+    tab.resize(width, 900)
+    is_wrong()
+  })
+}
+
+// ## Whole screens
+//
+// These fill each screen and form with long text, and look for anything at all that doesn't fit.
+// Add any new screen or form here.
+
 // A timeline's bar is as long as its stay, so it may shorten the name of a place.
 const holders_of_text = """
   html, dialog, .months, div:has(> table),
@@ -28,18 +40,13 @@ const holders_of_text = """
 
 // The widths at which something spills out of its box, is hidden, or has to be scrolled to.
 fn cut_at(tab: BrowserTab) -> List<Int> {
-  widths.filter(width => {
-    tab.resize(width, 900)
-    tab.overflows_horizontally(css(holders_of_text))
-  })
+  widths_where(tab, () => tab.overflows_horizontally(css(holders_of_text)))
 }
 
 // Text can also fit by breaking at every letter, so each entry needs room for "28 Dec 2027 –".
 fn squeezed_at(tab: BrowserTab) -> List<Int> {
-  widths.filter(width => {
-    tab.resize(width, 900)
-    tab.bounding_boxes(css(".list > li > div:first-of-type")).any(box => box.width < 100.0)
-  })
+  entries = css(".list > li > div:first-of-type")
+  widths_where(tab, () => tab.bounding_boxes(entries).any(box => box.width < 100.0))
 }
 
 const long_place = "Kutupalong-Balukhali Expansion Site, Camp 20 Extension, East"
@@ -187,5 +194,95 @@ test "a notice of many withdrawn invitations stays on a phone's screen, and can 
     tab.click(css(".notices button"))
     wait(2s)
     expect tab.count(css(".notices [data-kind]")) == 0
+  })
+}
+
+// ## Particular texts
+//
+// A screen could also fit by leaving something out, so these name the text that has to be there.
+
+fn expect_shown(tab: BrowserTab, within: Str, texts: [Str]) {
+  expect widths_where(tab, () => not texts.all(text => is_shown(tab, within, text))) == []
+}
+
+fn is_shown(tab: BrowserTab, within: Str, text: Str) -> Bool {
+  tab.has_text(css(within), text)
+    and not tab.overflows_horizontally(css("html, {within} *", showing: text))
+}
+
+test "a correction shows its old and new dates in full, wherever it's listed" {
+  set_time_limit(2m)
+  play(() => {
+    (cast, admin) = (newcomer(), signed_in("admin"))
+    (posting, visit) = (stay(cast.juba, "01-01", "06-30"), stay(cast.kabul, "02-22", "03-05"))
+    spell = span("03-29", "04-02")
+    grant(cast.ann, :add_stay(posting))
+    grant(cast.ann, :add_visit(visit))
+    grant(cast.ann, :add_leave(spell))
+    ids = [
+      ask(cast.ann, :correct_stay(posting, Stay { ..posting, last: day("06-30") + 366 })),
+      ask(cast.ann, :correct_visit(visit, Stay { ..visit, last: day("03-26") })),
+      ask(cast.ann, :correct_leave(spell, span("03-29", "05-14"))),
+    ]
+
+    lines: [Str] = [
+      "1 Jan – 30 Jun 2027 becomes Juba, 1 Jan 2027 – 30 Jun 2028",
+      "22 Feb – 5 Mar 2027 becomes Kabul, 22 Feb – 26 Mar 2027",
+      "29 Mar – 2 Apr 2027 becomes 29 Mar – 14 May 2027",
+    ]
+
+    expect_shown(admin.open_tab("/approvals"), ".applicant", lines)
+    hers = cast.ann.open_tab("/")
+    expect_shown(hers, ".waiting", lines)
+    for id in ids { admin.send(approval(id)) }
+    hers.reload()
+    hers.click("History")
+    expect_shown(hers, ".history", lines)
+  })
+}
+
+const no_cover = "Bo and Cy are both away that week, so there is no cover. Please ask again for any week from 29 March, and book no flights until then."
+
+test "a reason and a note show in full, even 500 characters with no space" {
+  set_time_limit(2m)
+  play(() => {
+    (cast, admin) = (midway(), signed_in("admin"))
+    (reason, note) = (each(Text(no_cover), "W".repeat(500)), "Note:".repeat(100))
+    id = ask(cast.ann, :add_break(span("03-15", "03-21")), note: note)
+    expect_shown(admin.open_tab("/approvals"), ".applicant", [note])
+
+    admin.send(Server.decisions.decline(cast.ann_id, id, reason))
+    hers = cast.ann.open_tab("/")
+    expect_shown(hers, ".recent", [reason, note])
+    hers.click("History")
+    expect_shown(hers, "[role=tabpanel]", [reason, note])
+  })
+}
+
+test "Record shows each entry's dates in full, on a person's page and in their file" {
+  set_time_limit(2m)
+  play(() => {
+    cast = newcomer()
+    in_juba = Stay { location_id: cast.juba, first: day("10-01") - 365, last: day("03-31") }
+    grant(cast.ann, :add_stay(in_juba))
+    grant(cast.ann, :add_stay(stay(cast.kabul, "04-01")))
+    grant(cast.ann, :add_visit(stay(cast.kabul, "02-22", "03-05")))
+    for tab in [cast.ann.open_tab("/"), signed_in("admin").open_tab("/roster/{cast.ann_id}")] {
+      expect_shown(tab, ".stays", ["1 Oct 2026 – 31 Mar 2027", "1 Apr 2027 onward"])
+      expect_shown(tab, ".visits", ["22 Feb – 5 Mar 2027"])
+    }
+  })
+}
+
+test "an unearned break's dates stay on one line beside its badges" {
+  set_time_limit(2m)
+  play(() => {
+    cast = midway()
+    grant(cast.ann, :add_break(span("03-15", "03-21")))
+    change_cycle(cast.juba, "03-01", 56)
+    tab = cast.ann.open_tab("/")
+    dates = css(".breaks span", text: "15–21 Mar 2027")
+    expect widths_where(tab, () => tab.bounding_box(dates).height >= 30.0) == []
+    expect_shown(tab, ".breaks", ["15–21 Mar 2027", "Not fully earned"])
   })
 }
