@@ -1,7 +1,10 @@
-import test_tabs { BrowserTab, open_tab }
-import server/scenarios { Reply, TestClient, anonymous, as_user, checkpoint }
-import ./helpers/users { invited, mailed_code, sign_in_by_form }
+import test_tabs { BrowserTab, css, open_tab }
+import server/scenarios { Reply, TestClient, anonymous, as_user, becomes_true, checkpoint, wait }
+import ./helpers/cast { midway }
+import ./helpers/screen { enter_leave, entered_days, waiting }
+import ./helpers/users { invited, mailed_code, sign_in_by_form, signed_in }
 import ./main { play }
+import ./people
 
 pub fn joined(name: Str) -> TestClient {
   if not anyone_may_join { return invited(name).0 }
@@ -52,5 +55,39 @@ test "nobody joins without the code that was mailed to their address" with scena
     refusal = if anyone_may_join { "That code is wrong" } else { "You need an invitation" }
     expect post_join("bo", code).contains(refusal)
     expect anonymous().send(Server.account.sign_in("bo@example.com", "a-password")) fails _
+  })
+}
+
+test "nobody joins without an invitation, by the page or by a direct call"
+    with scenarios, test_tabs {
+  play(() => {
+    (tab, since) = (open_tab("/"), checkpoint())
+    expect tab.is_visible("New here? Ask your benefits officer for an invitation.")
+    expect tab.texts(css("button, a")) == ["Sign in", "Forgot your password?"]
+
+    code = each<Text?>(none, "", "12345678")
+    reply = anonymous().post_call(Server.account.join("Zed", "zed@example.com", "a-password", code))
+    expect reply.status() == 403 and reply.contains("You need an invitation to join.")
+    wait(1m)
+    expect since.outgoing_calls("MAIL zed@example.com").is_empty()
+    expect anonymous().send(Server.account.sign_in("zed@example.com", "a-password")) fails _
+  })
+}
+
+test "someone whose session ends under a form signs in there, and keeps what they typed"
+    with scenarios, test_tabs {
+  play(() => {
+    cast = midway()
+    tab = cast.ann.open_tab("/")
+    enter_leave(tab, "2027-04-19", "2027-04-23")
+    for is_disabled in [true, false] {
+      _ = signed_in("admin").send(Server.people.set_disabled(cast.ann_id, is_disabled))
+    }
+
+    expect becomes_true(1m, () => tab.is_visible("Your session has ended."))
+    sign_in_by_form(tab, "ann", "a-password")
+    expect entered_days(tab) == ("2027-04-19", "2027-04-23")
+    tab.click("Send")
+    expect waiting(tab) == ["Leave", "19–23 Apr 2027 (5 days)"]
   })
 }

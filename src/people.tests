@@ -1,6 +1,7 @@
-import test_tabs { open_tab }
-import server/scenarios { checkpoint, start }
-import ./helpers/users { accept, id_of, invited, mailed_code, signed_in }
+import test_tabs { css }
+import server/scenarios { anonymous, checkpoint, start }
+import ./helpers/screen { open_menu }
+import ./helpers/users { accept, id_of, invited, mailed_code, send_invitation, signed_in }
 import ./main { play }
 import ./people
 
@@ -24,6 +25,23 @@ test "an admin invites someone as an officer, demotes them, and disables them"
     office.click("Change ann@example.com")
     office.click("Disable")
     expect ann.send(Server.people.list()) fails e and e.kind is :signed_out
+  })
+}
+
+test "an officer withdraws an invitation to join as staff, which ends its link"
+    with scenarios, test_tabs {
+  play(() => {
+    (olga, _) = invited("olga", :officer)
+    code = send_invitation(olga, "Hal", :staff)
+    office = olga.open_tab("/people")
+    expect open_menu(office, "Change hal@example.com") == ["Disable", "Withdraw the invitation"]
+    office.click("Withdraw the invitation")
+    expect office.texts(css("td", showing: "@")) == ["admin@example.com", "olga@example.com"]
+
+    his = anonymous().open_tab("/reset#{code}")
+    his.type("Password", "a-password")
+    his.click("Set password")
+    expect his.is_visible("This link has been used or has expired.")
   })
 }
 

@@ -3,7 +3,7 @@ import server/scenarios { TestClient }
 import /share/record { Stay }
 import /share/samples { span, stay }
 import ../roles { Role }
-import ./steps { add_location, add_posts, grant, record_of }
+import ./steps { add_location, add_posts, ask, grant, record_of }
 import ./users { invited, signed_in }
 
 pub data Cast { ann: TestClient, ann_id: Text, juba: Text, kabul: Text, geneva: Text }
@@ -27,6 +27,21 @@ pub fn midway() -> Cast {
   grant(cast.ann, :add_stay(stay(cast.kabul, "01-01")))
   grant(cast.ann, :add_break(span("02-01", "02-07")))
   grant(cast.ann, :add_stay(stay(cast.juba, "02-14")))
+  cast
+}
+
+// Ann also has a coming break, a visit and leave. She has asked to change each, and then her stay.
+pub fn second_thoughts() -> Cast {
+  cast = midway()
+  (rest, visit, spell) =
+    (span("03-15", "03-21"), stay(cast.kabul, "04-05", "04-09"), span("04-19", "04-23"))
+  grant(cast.ann, :add_break(rest))
+  grant(cast.ann, :add_visit(visit))
+  grant(cast.ann, :add_leave(spell))
+  _ = ask(cast.ann, :correct_visit(visit, stay(cast.kabul, "04-05", "04-12")))
+  _ = ask(cast.ann, :correct_leave(spell, span("04-19", "04-26")))
+  _ = ask(cast.ann, :cancel_break(rest))
+  _ = ask(cast.ann, :correct_stay(stay(cast.juba, "02-14"), stay(cast.juba, "02-14", "12-31")))
   cast
 }
 

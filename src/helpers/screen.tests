@@ -17,6 +17,16 @@ pub fn listed(tab: BrowserTab, list: Str) -> List<Text> {
   tab.texts(css(".{list} li > div > *, .{list} .badge"))
 }
 
+// Opens a row's menu, and returns what it offers.
+pub fn open_menu(tab: BrowserTab, label: Str) -> List<Text> {
+  tab.click(label)
+  tab.texts(css("[role=menuitem]"))
+}
+
+pub fn entered_days(tab: BrowserTab) -> (Text, Text) {
+  (tab.value("First day"), tab.value("Last day"))
+}
+
 // Each row of the screen's table, which has that many columns.
 pub fn table_rows(tab: BrowserTab, columns: Int) -> List<Text> {
   tab.texts(css("tbody td")).chunks(columns).map(row => row.join(" | "))

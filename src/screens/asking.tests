@@ -2,7 +2,7 @@ import test_tabs { css }
 import server/scenarios { becomes_true, wait }
 import /share/samples { span, stay }
 import ../helpers/cast { midway, newcomer }
-import ../helpers/screen { consequences, enter_stay, headline, waiting }
+import ../helpers/screen { consequences, enter_stay, entered_days, headline, waiting }
 import ../helpers/steps { approval, ask, record_of }
 import ../helpers/users { signed_in }
 import ../main { play }
@@ -83,7 +83,7 @@ test "a break is suggested for its first possible day, and can't be sent for soo
   play(() => {
     tab = midway().ann.open_tab("/")
     tab.click("Request a break")
-    expect (tab.value("First day"), tab.value("Last day")) == ("2027-03-15", "2027-03-21")
+    expect entered_days(tab) == ("2027-03-15", "2027-03-21")
     expect consequences(tab)
       == ["It's earned by its first day, with 1/84 left over to carry forward."]
 
@@ -99,6 +99,19 @@ test "a break is suggested for its first possible day, and can't be sent for soo
     tab.click("Withdraw Rest break, 16–21 Mar 2027 (6 days)")
     tab.click(css("dialog button", text: "Withdraw"))
     expect waiting(tab).is_empty()
+  })
+}
+
+test "a break that's been shortened keeps its new length when its first day moves" {
+  play(() => {
+    tab = midway().ann.open_tab("/")
+    tab.click("Request a break")
+    expect entered_days(tab) == ("2027-03-15", "2027-03-21")
+    tab.type("Last day", "2027-03-17")
+    tab.type("First day", "2027-03-22")
+    expect entered_days(tab) == ("2027-03-22", "2027-03-24")
+    expect consequences(tab)
+      == ["It's earned by its first day, with 5/28 left over to carry forward."]
   })
 }
 

@@ -5,8 +5,8 @@ import /share/samples { day, span }
 import ../account { joined }
 import ../helpers/cast { midway, newcomer }
 import ../helpers/screen {
-  confirm, consequences, enter_days, enter_leave, enter_stay, headline, listed, statement_rows,
-  waiting, warnings,
+  confirm, consequences, enter_days, enter_leave, enter_stay, entered_days, headline, listed,
+  statement_rows, waiting, warnings,
 }
 import ../helpers/steps { approval, ask, confirmed_ledger, grant }
 import ../helpers/users { invited, signed_in }
@@ -77,7 +77,7 @@ test "the forecast steps past leave, and a break can come right before it or rig
     expect tab.count(css(".bar[aria-label='Possible break, 13–19 May 2027']")) == 1
 
     tab.click("Request a break")
-    expect (tab.value("First day"), tab.value("Last day")) == ("2027-03-28", "2027-04-03")
+    expect entered_days(tab) == ("2027-03-28", "2027-04-03")
     expect refusal(tab) == ""
     enter_days(tab, "2027-03-15", "2027-03-18")
     expect refusal(tab) == "That overlaps the leave of 18–27 Mar 2027."

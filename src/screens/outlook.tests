@@ -1,5 +1,6 @@
 import test_tabs { css, open_blank_tab }
 import server/scenarios { wait }
+import /share/change { Change }
 import /share/samples { day, span, stay }
 import ../helpers/cast { midway, newcomer }
 import ../helpers/screen { headline }
@@ -57,6 +58,21 @@ test "the banner follows a break from earned to approved to under way" {
     wait(3s)
     expect headline(tab).starts_with("On a rest break until | Friday 5 Mar 2027")
     expect headline(tab).ends_with("The one after can start on 31 Mar 2027.")
+  })
+}
+
+test "the banner says if the break after an approved one is approved too, or has no date" {
+  play(() => {
+    cast = midway()
+    grant(cast.ann, :add_break(span("03-15", "03-21")))
+    ending = Change.correct_stay(stay(cast.juba, "02-14"), stay(cast.juba, "02-14", "03-31"))
+    (change, said) = each(
+      (Change.add_break(span("05-03", "05-09")), "The one after is approved for 3–9 May 2027."),
+      (ending, "The one after has no date yet."),
+    )
+
+    grant(cast.ann, change)
+    expect headline(cast.ann.open_tab("/")).ends_with("| It starts in 14 days. {said}")
   })
 }
 

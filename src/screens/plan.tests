@@ -37,6 +37,22 @@ test "the planner compares every location, and then one in detail" {
   })
 }
 
+test "the planner leaves approved breaks where they are, and compares the ones after them" {
+  play(() => {
+    ann = midway().ann
+    for rest in [span("03-15", "03-21"), span("05-03", "05-09")] { grant(ann, :add_break(rest)) }
+    tab = ann.open_tab("/plan")
+    tab.type("Moving to", "Kabul, Afghanistan")
+    tab.type("Arriving on", "2027-03-08")
+    expect tab.is_visible(
+      "Approved breaks keep their dates, so these are the ones that aren't booked yet."
+    )
+    expect tab.texts(css(".shifts .when")) == ["22 May 2027", "26 Jun 2027", "31 Jul 2027"]
+    expect tab.texts(css(".shifts .shift"))
+      == ["30 days sooner", "44 days sooner", "58 days sooner"]
+  })
+}
+
 test "a plan can be reported as it stands" {
   play(() => {
     tab = midway().ann.open_tab("/plan")

@@ -1,12 +1,14 @@
-import test_tabs { css }
+import test_tabs { BrowserTab, css }
 import server/scenarios { wait }
 import /share/change { Change }
 import /share/samples { span, stay }
 import ../decisions
-import ../helpers/cast { interrupt, midway, newcomer }
-import ../helpers/screen { consequences, enter_days, listed, statement_rows, waiting }
-import ../helpers/steps { ask, grant }
-import ../helpers/users { signed_in }
+import ../helpers/cast { interrupt, midway, newcomer, second_thoughts }
+import ../helpers/screen {
+  consequences, enter_days, entered_days, headline, listed, open_menu, statement_rows, waiting,
+}
+import ../helpers/steps { add_posts, ask, grant }
+import ../helpers/users { invited, signed_in }
 import ../main { play }
 
 with scenarios, test_tabs
@@ -83,6 +85,39 @@ test "a person asks to remove a stay and to cancel a break" {
   })
 }
 
+fn hints(tab: BrowserTab) -> List<Text> { tab.texts(css("dialog .hint")) }
+
+test "in someone's file, each kind of entry has its own menu, and a form that opens as it stands" {
+  play(() => {
+    ann_id = second_thoughts().ann_id
+    tab = signed_in("admin").open_tab("/roster/{ann_id}")
+    expect open_menu(tab, "Change the stay of 14 Feb 2027 onward")
+      == ["Correct or end it", "Remove it"]
+    tab.click("Correct or end it")
+    expect tab.is_visible("Correct the stay in Juba") and entered_days(tab) == ("2027-02-14", "")
+    expect hints(tab) == ["The day of arrival.", "Blank if it's ongoing."]
+    tab.click("Cancel")
+
+    expect open_menu(tab, "Change the visit of 5–9 Apr 2027") == ["Correct it", "Remove it"]
+    tab.click("Correct it")
+    expect tab.is_visible("Correct the visit to Kabul")
+    expect entered_days(tab) == ("2027-04-05", "2027-04-09")
+    expect hints(tab) == ["The day of arrival.", "The day before arriving back."]
+    tab.type("Last day", "2027-04-10")
+    expect not tab.has_text(css("dialog"), "waiting") and tab.is_enabled("Change the record")
+    tab.click("Cancel")
+
+    expect open_menu(tab, "Change the leave of 19–23 Apr 2027") == ["Correct it", "Remove it"]
+    tab.click("Correct it")
+    expect tab.is_visible("Correct the leave") and entered_days(tab) == ("2027-04-19", "2027-04-23")
+    expect tab.count(css("dialog select")) == 0 and hints(tab).is_empty()
+    expect tab.is_visible("Days of leave earn nothing, and don't use up a rest break.")
+    tab.click("Cancel")
+
+    expect open_menu(tab, "Change the break of 15–21 Mar 2027") == ["Cancel it"]
+  })
+}
+
 test "the statement has every day up to yesterday, with a running balance" {
   play(() => {
     tab = midway().ann.open_tab("/")
@@ -92,6 +127,27 @@ test "the statement has every day up to yesterday, with a running balance" {
       "1–7 Feb 2027 | Rest break | 7 | −1 | 3/28",
       "1–31 Jan 2027 | Kabul, 28-day cycle | 31 | +31/28 | 1 3/28",
     ]
+  })
+}
+
+test "what's earned lasts through days in no stay, which have their own lines in the statement" {
+  play(() => {
+    ((bo, _), (juba, kabul)) = (invited("bo"), add_posts())
+    grant(bo, :add_stay(stay(kabul, "01-01", "01-14")))
+    grant(bo, :add_stay(stay(juba, "02-01", "02-21")))
+    _ = ask(bo, :add_break(span("03-08", "03-14")))
+    tab = bo.open_tab("/")
+    expect headline(tab).contains("It's been available since 22 Feb 2027.")
+    expect statement_rows(tab) == [
+      "22–28 Feb 2027 | No confirmed stay | 7 | 0 | 1",
+      "1–21 Feb 2027 | Juba, 42-day cycle | 21 | +21/42 | 1",
+      "15–31 Jan 2027 | No confirmed stay | 17 | 0 | 1/2",
+      "1–14 Jan 2027 | Kabul, 28-day cycle | 14 | +14/28 | 1/2",
+    ]
+
+    office = signed_in("admin").open_tab("/approvals")
+    expect office.is_visible("No current stay · 100% of a break in hand")
+    expect consequences(office) == ["It's exactly earned by its first day."]
   })
 }
 

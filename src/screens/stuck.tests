@@ -5,7 +5,7 @@ import server/scenarios { becomes_true }
 import /share/location { Cycle }
 import /share/samples { day, span, stay }
 import ../decisions
-import ../helpers/cast { midway, newcomer }
+import ../helpers/cast { midway, newcomer, second_thoughts }
 import ../helpers/screen { headline, waiting }
 import ../helpers/steps { approval, ask, change_cycle, confirmed_ledger, grant }
 import ../helpers/users { signed_in }
@@ -74,6 +74,48 @@ test "a break that relied on a declined stay has a warning, and the forms leave 
     tab.click("Withdraw Rest break, 19–25 Mar 2027 (7 days)")
     tab.click(css("dialog button", text: "Withdraw"))
     expect waiting(tab).is_empty()
+  })
+}
+
+test "a request about an entry that an officer has since removed can only be declined" {
+  play(() => {
+    cast = second_thoughts()
+    office = signed_in("admin").open_tab("/roster/{cast.ann_id}")
+    for (entry, item) in [
+      ("the visit of 5–9 Apr 2027", "Remove it"),
+      ("the leave of 19–23 Apr 2027", "Remove it"),
+      ("the break of 15–21 Mar 2027", "Cancel it"),
+      ("the stay of 14 Feb 2027 onward", "Remove it"),
+    ] {
+      office.click("Change {entry}")
+      office.click(item)
+      office.type("Reason, which they'll see", "Entered by mistake")
+      office.click("Change the record")
+    }
+
+    reasons: List<Text> = [
+      "That visit has since been changed or removed.",
+      "That leave has since been changed or removed.",
+      "That break has since been canceled.",
+      "That stay has since been changed or removed.",
+    ]
+
+    tab = cast.ann.open_tab("/")
+    expect objections(tab) == reasons.map(why => "{stuck} {why}")
+    expect tab.texts(css("[aria-label='From the benefits officer'] .badge"))
+      == List.filled(4, Text("By an officer"))
+
+    office.visit("/approvals")
+    expect office.texts(css(".objection")) == reasons
+    expect office.texts(css(".verdict button:disabled"))
+      == ["Confirm", "Confirm", "Approve", "Confirm"]
+    for _ in reasons {
+      office.click(css(".request:first-child button", text: "Decline"))
+      office.type("Reason", "It's gone")
+      office.click(css("dialog button", text: "Decline"))
+    }
+
+    expect office.is_visible("Nothing is waiting.")
   })
 }
 

@@ -4,8 +4,8 @@ import server/scenarios
 import /share/samples { span, stay }
 import ../helpers/cast { midway, newcomer, on_long_visit }
 import ../helpers/screen {
-  anns_stays, check_move_before_visit, confirm, consequences, enter_stay, enter_visit, headline,
-  listed, statement_rows, waiting, warnings,
+  anns_stays, check_move_before_visit, confirm, consequences, enter_stay, enter_visit, entered_days,
+  headline, listed, statement_rows, waiting, warnings,
 }
 import ../helpers/steps { grant }
 import ../helpers/users { signed_in }
@@ -86,7 +86,7 @@ test "a long visit can have leave, a break and a transfer within it, and needs n
     expect tab.texts(css(".parts li > div > span")) == ["Kabul", "In hand today"]
     expect tab.texts(css(".parts .number")) == ["25/28", "25/28"]
     tab.click("Request a break")
-    expect (tab.value("First day"), tab.value("Last day")) == ("2027-03-04", "2027-03-10")
+    expect entered_days(tab) == ("2027-03-04", "2027-03-10")
     expect consequences(tab) == ["It's exactly earned by its first day."]
     tab.click("Cancel")
 
