@@ -22,7 +22,6 @@
 .sign-in-again[open] { display: grid; gap: 1rem }
 .sign-in-again > .row { order: -1 }
 .sign-in-again::backdrop { background: var(--background) }
-fieldset[name=code] { display: contents }
 
 /* The frame */
 .account { min-width: 0; max-width: 100%; height: auto; padding: 0.25rem }

@@ -6,11 +6,10 @@ import ../share/change { Change }
 import ../share/effect { Effect }
 import ../share/record { Span }
 import ../share/samples { day, span, stay }
-import ./account { joined }
 import ./away
 import ./decisions
 import ./helpers/steps { add_location, add_posts, approval, ask, grant }
-import ./helpers/users { invited, signed_in }
+import ./helpers/users { invited, invited_staff, signed_in }
 import ./locations
 import ./main { play }
 import ./people
@@ -72,7 +71,7 @@ test "an officer who is disabled or demoted can't use the ids that they had" wit
 test "a colleague can't tell where someone is, or what they've asked for" with scenarios {
   set_time_limit(5m)
   two_worlds.run(play, worlds => {
-    ((ann, ann_id), bo, (juba, kabul)) = (invited("ann"), joined("bo"), add_posts())
+    ((ann, ann_id), bo, (juba, kabul)) = (invited("ann"), invited_staff("bo"), add_posts())
     grant(bo, :add_stay(stay(juba, "01-01")))
     _ = worlds.secretly_either(
       owner: ann,
@@ -88,7 +87,7 @@ test "a colleague can't tell where someone is, or what they've asked for" with s
 test "a colleague can't tell whether someone has any stays, requests or history" with scenarios {
   set_time_limit(5m)
   two_worlds.run(play, worlds => {
-    ((ann, ann_id), bo, (juba, _)) = (invited("ann"), joined("bo"), add_posts())
+    ((ann, ann_id), bo, (juba, _)) = (invited("ann"), invited_staff("bo"), add_posts())
     grant(bo, :add_stay(stay(juba, "01-01")))
     _ = worlds.secretly(owner: ann, outsiders: [copy bo, anonymous()], () => {
       declined = ask(ann, :add_stay(stay(juba, "02-01")))
@@ -154,7 +153,7 @@ const needs_an_account =
 // This is called for each of two users, on one server. If the test can't make an export work, it
 // prints a line to add here, and a release waits for that.
 fn set_up_users(name: Str) -> Customer {
-  (user, signed_out, admin) = (joined(name), joined("old-{name}"), signed_in("admin"))
+  (user, signed_out, admin) = (invited_staff(name), invited_staff("old-{name}"), signed_in("admin"))
   expect signed_out.post("/_calls/sign_out", "").status() == 204
   ((clerk, _), (leaver, leaver_id)) =
     (invited("clerk-{name}", :officer), invited("left-{name}", :officer))

@@ -1,9 +1,8 @@
 import tasks
 import server/scenarios
 import ../share/samples { span, stay }
-import ./account { joined }
 import ./helpers/steps { add_posts, approval, ask, grant, record_of }
-import ./helpers/users { invited, signed_in }
+import ./helpers/users { invited, invited_staff, signed_in }
 import ./main { play }
 
 with scenarios
@@ -37,7 +36,7 @@ test "nobody confirms their own stay or approves their own break, whatever their
 
 test "staff can't see the queue, or decide for a colleague" {
   play(() => {
-    (ann, bo, (juba, _)) = (joined("ann"), joined("bo"), add_posts())
+    (ann, bo, (juba, _)) = (invited_staff("ann"), invited_staff("bo"), add_posts())
     id = ask(ann, :add_stay(stay(juba, "01-01")))
     expect bo.send(Server.decisions.queue()) fails e and e.kind is :forbidden
     expect bo.send(approval(id)) fails e and e.kind is :forbidden
@@ -46,7 +45,7 @@ test "staff can't see the queue, or decide for a colleague" {
 
 test "a break can't be approved until the stay that earns it is confirmed" {
   play(() => {
-    (ann, admin, (juba, _)) = (joined("ann"), signed_in("admin"), add_posts())
+    (ann, admin, (juba, _)) = (invited_staff("ann"), signed_in("admin"), add_posts())
     stay_id = ask(ann, :add_stay(stay(juba, "01-01")))
     break_id = ask(ann, :add_break(span("03-08", "03-14")))
     expect admin.send(approval(break_id)) fails e and e.message.starts_with("Only 0%")
@@ -58,7 +57,7 @@ test "a break can't be approved until the stay that earns it is confirmed" {
 
 test "an approval is refused if it would now do more than the officer was shown" {
   play(() => {
-    (ann, admin, (juba, kabul)) = (joined("ann"), signed_in("admin"), add_posts())
+    (ann, admin, (juba, kabul)) = (invited_staff("ann"), signed_in("admin"), add_posts())
     first = ask(ann, :add_stay(stay(juba, "01-01")))
     second = ask(ann, :add_stay(stay(kabul, "02-01")))
     stale = approval(second)
@@ -71,7 +70,7 @@ test "an approval is refused if it would now do more than the officer was shown"
 
 test "a transfer isn't approved unwarned if a return to the old posting has since been confirmed" {
   play(() => {
-    (ann, admin, (juba, kabul)) = (joined("ann"), signed_in("admin"), add_posts())
+    (ann, admin, (juba, kabul)) = (invited_staff("ann"), signed_in("admin"), add_posts())
     grant(ann, :add_stay(stay(juba, "01-01")))
     grant(ann, :add_stay(stay(kabul, "04-01")))
     id = ask(ann, :add_stay(stay(kabul, "03-08")))
@@ -98,7 +97,7 @@ test "when an approval, a refusal and a withdrawal race, just one of them happen
 
 test "two officers at once can't spend one earned break twice" {
   play(() => {
-    (ann, (olga, _), (juba, kabul)) = (joined("ann"), invited("olga", :officer), add_posts())
+    (ann, (olga, _), (juba, kabul)) = (invited_staff("ann"), invited("olga", :officer), add_posts())
     grant(ann, :add_stay(stay(juba, "01-01")))
 
     // Both breaks would be earned in Kabul, but Ann then withdraws that report.
@@ -116,7 +115,7 @@ test "two officers at once can't spend one earned break twice" {
 
 test "an approval is saved once, even if the server crashes or its disk fails" {
   play(() => {
-    ann = joined("ann")
+    ann = invited_staff("ann")
     approving = approval(ask(ann, :add_stay(stay(add_posts().0, "01-01"))))
     same_call = signed_in("admin").with_header("idempotency-key", "k1")
     _ = simulate(() => same_call.post_call(approving))

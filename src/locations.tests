@@ -1,8 +1,7 @@
 import test_tabs { css }
 import server/scenarios { anonymous }
-import ./account { joined }
 import ./helpers/steps { add_location }
-import ./helpers/users { signed_in }
+import ./helpers/users { invited_staff, signed_in }
 import ./main { play }
 
 with scenarios
@@ -19,7 +18,7 @@ test "an officer adds locations, which staff can read but not add to" with test_
       tab.click("Add location")
     }
 
-    ann = joined("ann")
+    ann = invited_staff("ann")
     hers = ann.open_tab("/locations")
     expect hers.texts(css(".place")) == ["Geneva", "Juba"]
     expect hers.texts(css(".cycle")) == ["No rest breaks", "Every 42 days"]

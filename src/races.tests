@@ -8,10 +8,12 @@ import ../share/days { earliest_day }
 import ../share/location { CycleSetting }
 import ../share/record { Stay }
 import ../share/samples { day, span, stay }
-import ./account { joined }
+import ./account
 import ./decisions
 import ./helpers/steps { add_posts, approval_by, ask, grant, record_of }
-import ./helpers/users { Ousting, added_by_settings, id_of, invited, oust, signed_in }
+import ./helpers/users {
+  Ousting, added_by_settings, id_of, invited, invited_staff, oust, signed_in,
+}
 import ./locations
 import ./main { play }
 import ./people
@@ -74,7 +76,7 @@ test "whenever an approval, a refusal and a withdrawal come, just one of them ha
 test "whenever two officers approve, one earned break isn't spent twice" {
   set_time_limit(2m)
   play(() => {
-    (ann, (olga, _), (juba, kabul)) = (joined("ann"), invited("olga", :officer), add_posts())
+    (ann, (olga, _), (juba, kabul)) = (invited_staff("ann"), invited("olga", :officer), add_posts())
     (officers, breaks) =
       ([signed_in("admin"), olga], [span("03-08", "03-09"), span("03-15", "03-16")])
     grant(ann, :add_stay(stay(juba, "01-01")))
@@ -101,7 +103,7 @@ test "whenever two officers approve, one earned break isn't spent twice" {
 test "whenever two officers approve, leave and a break don't get the same day" {
   set_time_limit(2m)
   play(() => {
-    (ann, (olga, _), (juba, _)) = (joined("ann"), invited("olga", :officer), add_posts())
+    (ann, (olga, _), (juba, _)) = (invited_staff("ann"), invited("olga", :officer), add_posts())
     (officers, days) = ([signed_in("admin"), olga], span("03-08", "03-09"))
     grant(ann, :add_stay(stay(juba, "01-01")))
     var winners = Set<Int>()
@@ -152,7 +154,7 @@ test "whenever two officers set a cycle from the same screen, neither is silentl
 test "whenever someone reports a stay from two devices, it waits once" {
   set_time_limit(2m)
   play(() => {
-    (devices, (juba, _)) = ([joined("ann"), signed_in("ann")], add_posts())
+    (devices, (juba, _)) = ([invited_staff("ann"), signed_in("ann")], add_posts())
     for delays in timings(2) {
       reporting = Server.requests.send(:add_stay(stay(juba, "01-01")), "")
       _ = winner_of(delays, "clashes with a request", i => devices[i].post_call(reporting))

@@ -1,9 +1,8 @@
 import server/scenarios { anonymous, kill, start }
 import ../share/record { Span, Stay }
 import ../share/samples { day, span, stay }
-import ./account { joined }
 import ./helpers/steps { add_location, ask }
-import ./helpers/users { signed_in }
+import ./helpers/users { invited_staff, signed_in }
 import ./main { play }
 
 with scenarios
@@ -12,7 +11,7 @@ fn add_juba() -> Text { add_location(signed_in("admin"), "Juba", "South Sudan", 
 
 test "a reported stay waits, counts for nothing, and can be withdrawn only by its sender" {
   play(() => {
-    (ann, bo, juba) = (joined("ann"), joined("bo"), add_juba())
+    (ann, bo, juba) = (invited_staff("ann"), invited_staff("bo"), add_juba())
     id = ask(ann, :add_stay(stay(juba, "01-01")), note: "Flight UN 412")
     file = ann.send(Server.records.mine())
     expect file.waiting.map(it => it.note) == ["Flight UN 412"]
@@ -31,7 +30,7 @@ test "a reported stay waits, counts for nothing, and can be withdrawn only by it
 
 test "a request is checked as if the waiting ones had been approved" {
   play(() => {
-    (ann, juba) = (joined("ann"), add_juba())
+    (ann, juba) = (invited_staff("ann"), add_juba())
     expect ask(ann, :add_break(span("03-08", "03-14"))) fails e
       and e.message == "Only 0% of a break is earned by that day."
     _ = ask(ann, :add_stay(stay(juba, "01-01")))
@@ -44,7 +43,7 @@ test "a request is checked as if the waiting ones had been approved" {
 
 test "a mistyped year, an unknown location and a flood of requests are refused" {
   play(() => {
-    (ann, juba) = (joined("ann"), add_juba())
+    (ann, juba) = (invited_staff("ann"), add_juba())
     far_ahead = Stay { location_id: juba, first: day("03-01") + 732, last: none }
     expect ask(ann, :add_stay(far_ahead)) fails e and e.message.contains("Check the year")
     expect ask(ann, :add_stay(stay("nowhere", "01-01"))) fails e and e.message.contains("listed")
@@ -59,7 +58,7 @@ test "a mistyped year, an unknown location and a flood of requests are refused" 
 
 test "a visit or leave can't begin more than two years ahead, even by a correction" {
   play(() => {
-    (ann, juba) = (joined("ann"), add_juba())
+    (ann, juba) = (invited_staff("ann"), add_juba())
     (visit, spell) = (stay(juba, "01-01", "01-02"), span("01-01", "01-02"))
     for change in [Change.add_visit(visit), :add_leave(spell)] { _ = ask(ann, change) }
     for first in [day("03-01") + 732, day("03-01") + 731] {
@@ -83,7 +82,7 @@ test "a visit or leave can't begin more than two years ahead, even by a correcti
 
 test "a request is saved once, even if it's sent again after the server is killed" {
   play(() => {
-    (ann, juba) = (joined("ann"), add_juba())
+    (ann, juba) = (invited_staff("ann"), add_juba())
     same_call = ann.with_header("idempotency-key", "k1")
     id = ask(same_call, :add_stay(stay(juba, "01-01")))
     kill()

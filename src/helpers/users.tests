@@ -28,6 +28,8 @@ pub fn invited(name: Str, role: Role = :staff) -> (TestClient, Text) {
   invited_by(signed_in("admin"), name, role)
 }
 
+pub fn invited_staff(name: Str) -> TestClient { invited(name).0 }
+
 pub fn invited_by(officer: TestClient, name: Str, role: Role) -> (TestClient, Text) {
   accept(send_invitation(officer, name, role))
   (signed_in(name), id_of(officer, name))
@@ -40,13 +42,12 @@ pub fn send_invitation(officer: TestClient, name: Str, role: Role) -> Text {
   mailed_code(name, since)
 }
 
-// Returns the code in the newest mail to them, which starts with that or with a link that ends in
-// it.
+// Returns the code in the newest mail to them, which starts with a link that ends in it.
 pub fn mailed_code(name: Str, since: Checkpoint) -> Text {
   to_them: Text = "MAIL {name.lower_ascii()}@example.com"
   expect becomes_true(20s, () => not since.outgoing_calls(to_them).is_empty())
   line = copy last_as_reply(since.outgoing_calls(to_them)).body.lines()[0]
-  Text(line.cut('#').1 else line)
+  Text(line.cut('#').1 else panic("the mail has no link"))
 }
 
 pub fn accept(code: Str) {

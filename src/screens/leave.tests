@@ -2,14 +2,13 @@
 import test_tabs { BrowserTab, css }
 import server/scenarios
 import /share/samples { day, span }
-import ../account { joined }
 import ../helpers/cast { midway, newcomer }
 import ../helpers/screen {
   confirm, consequences, enter_days, enter_leave, enter_stay, entered_days, headline, listed,
   statement_rows, waiting, warnings,
 }
 import ../helpers/steps { approval, ask, confirmed_ledger, grant }
-import ../helpers/users { invited, signed_in }
+import ../helpers/users { invited, invited_staff, signed_in }
 import ../main { play }
 import ../records
 
@@ -52,7 +51,7 @@ test "leave earns nothing once it's confirmed, and its days come back when it's 
 
 test "a colleague can't see leave, and an officer can't confirm their own or a sponsor's" {
   play(() => {
-    (cast, bo, (olga, _)) = (midway(), joined("bo"), invited("olga", :officer))
+    (cast, bo, (olga, _)) = (midway(), invited_staff("bo"), invited("olga", :officer))
     grant(cast.ann, :add_leave(span("02-20", "02-24")))
     expect bo.send(Server.records.of(cast.ann_id)) fails e and e.kind is :forbidden
     for address in ["/", "/roster", "/roster/{cast.ann_id}"] {

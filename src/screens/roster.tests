@@ -1,11 +1,10 @@
 import test_tabs { css }
 import server/scenarios
 import /share/samples { day, span, stay }
-import ../account { joined }
 import ../helpers/cast { midway, posted }
 import ../helpers/screen { headline, table_rows }
 import ../helpers/steps { add_posts, ask, grant }
-import ../helpers/users { invited, signed_in }
+import ../helpers/users { invited, invited_staff, signed_in }
 import ../main { play }
 import ../people
 import ../records
@@ -89,7 +88,7 @@ test "an officer opens someone's file, and a colleague can't" {
     expect tab.texts(css("h1")) == ["ann"] and headline(tab).contains("Monday 15 Mar 2027")
     expect tab.is_visible("1 request is waiting")
 
-    bo = joined("bo")
+    bo = invited_staff("bo")
     expect bo.send(Server.records.of(cast.ann_id)) fails e and e.kind is :forbidden
     for address in ["/roster", "/roster/{cast.ann_id}"] {
       expect not bo.open_tab(address).has_text(css("body"), "Juba")

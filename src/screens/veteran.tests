@@ -3,10 +3,9 @@ import test_tabs { css }
 import server/scenarios
 import /share/record { Span, Stay }
 import /share/samples { day }
-import ../account { joined }
 import ../helpers/screen { enter_stay, headline }
 import ../helpers/steps { add_location, add_posts, grant }
-import ../helpers/users { signed_in }
+import ../helpers/users { invited_staff, signed_in }
 import ../main { play }
 
 with scenarios, test_tabs
@@ -15,7 +14,7 @@ with scenarios, test_tabs
 test "twelve years of moves and breaks still add up to the day" {
   set_time_limit(3m)
   play(() => {
-    (admin, ann) = (signed_in("admin"), joined("ann"))
+    (admin, ann) = (signed_in("admin"), invited_staff("ann"))
     ids = List.filled_by(60, i => add_location(admin, "Post {i}", "Somewhere", 40 + i % 2 * 2))
     rounds = 90
     for round in 0..rounds {
@@ -47,7 +46,7 @@ test "twelve years of moves and breaks still add up to the day" {
 test "twelve years of visits and leave over one posting still add up to the day" {
   set_time_limit(3m)
   play(() => {
-    (ann, (juba, kabul), rounds) = (joined("ann"), add_posts(), 90)
+    (ann, (juba, kabul), rounds) = (invited_staff("ann"), add_posts(), 90)
     grant(ann, :add_stay(Stay { location_id: juba, first: day("03-01") - rounds * 48, last: none }))
     for round in 0..rounds {
       first = day("03-01") - (rounds - round) * 48
