@@ -2,7 +2,7 @@
 import calls
 import server/backend { Password, Session, User }
 import ./access
-import ./roles { Role }
+import ./roles
 import ./state { database, State }
 
 pub type UserName = state.UserName
@@ -16,7 +16,7 @@ export query me(user: User, db: State) -> Me {
   Me {
     name: name_of(db, user.id),
     is_officer: access.is_officer(user),
-    is_admin: user.role >= Role.admin.rank(),
+    is_admin: roles.is_admin(user.role),
     to_decide: access.count_to_decide(db, user),
   }
 }

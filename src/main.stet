@@ -23,9 +23,12 @@ import ./state { database }
 // one.
 claim never uses private_rows.read_as except [access.open, state.State.rules]
 
-// So no route can raise a role without recording who it's owed to, or demote or disable an admin
-// without withdrawing their invitations.
+// So no route can raise a role without recording who it's owed to.
 claim never uses members.set_role except [people.give_role]
+
+// Nor can one demote or disable an admin without withdrawing their invitations. An invitation only
+// sets the role of someone who has never signed in, and so has sponsored nobody.
+claim never uses people.give_role except [people.set_role, people.Invitation.save]
 claim never uses members.disable except [people.set_disabled]
 
 fn main() {

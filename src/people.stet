@@ -6,12 +6,10 @@
 // read what's private to them. People choose their own passwords, by a link that's mailed to them.
 import calls
 import server/backend { After, Staff, Tx }
-import server/members
+import server/members { Member }
 import server/password_reset
-import ./account
 import ./account { UserName }
 import ./account_mail
-import ./roles
 import ./roles { Role }
 import ./state { database, State }
 
@@ -58,9 +56,7 @@ export query list(officer: Staff) -> List<Person> {
     is_invited: member.invited,
     is_disabled: member.disabled,
     may_change: member.role < officer.role
-      or (member.role == officer.role
-        and officer.role >= Role.admin.rank()
-        and member.id != officer.id),
+      or (member.role == officer.role and roles.is_admin(officer.role) and member.id != officer.id),
   })
 }
 
@@ -78,9 +74,7 @@ Invitation is backend.Change {
   fn save(self, officer: Staff, edit db: State, edit tx: Tx) {
     if @role is not :staff { roles.check_at_least(officer.role, :admin) }
     member = password_reset.invite(edit tx, @email, members.as_staff(officer), database)
-
-    // Inviting someone again as an officer counts too, whatever they were invited as before.
-    _ = give_role(officer, edit db, edit tx, member.id, @role, Role.staff.rank())
+    give_role(officer, edit db, edit tx, member.id, @role, :invitation)
     db.names.put(member.id, @name)
   }
 }
@@ -101,41 +95,9 @@ export mutation set_role(
 ) -> List<Text> {
   roles.check_at_least(officer.role, :admin)
   member = tx.members.get(id) else fail calls.not_found()
-  give_role(officer, edit db, edit tx, id, role, member.role)
-}
-
-// Nothing else sets a role, as a claim in main.stet checks. Returns the names of those whose
-// invitations this withdrew.
-pub fn give_role(
-  officer: Staff,
-  edit db: State,
-  edit tx: Tx,
-  id: Str,
-  role: Role,
-  old_rank: Int,
-) -> List<Text> {
-  claim if succeeds and role.rank() > old_rank {
-    db.sponsors.differs_only_at(old db.sponsors, id) and every other: Text {
-      db.sponsors_of(id).has(other)
-        == (other == tx.user_id
-          or (old db).sponsors_of(id).has(other)
-          or (old db).sponsors_of(tx.user_id).has(other))
-    }
-  }
-
-  claim if role.rank() <= old_rank { identical(db.sponsors, old db.sponsors) }
-
-  members.set_role(edit tx, id, role.rank(), members.as_staff(officer), database)
-  if role is not :admin and old_rank >= Role.admin.rank() {
-    return withdraw_sponsored(officer, edit db, edit tx, id)
-  }
-
-  if role.rank() <= old_rank { return [] }
-  var sponsors = db.sponsors_of(id)
-  sponsors.add(tx.user_id)
-  for sponsor in db.sponsors_of(tx.user_id) { sponsors.add(sponsor) }
-  db.sponsors.put(id, sponsors)
-  []
+  give_role(officer, edit db, edit tx, id, role, :change(member.role))
+  if role is :admin { return [] }
+  withdraw_if_admin(officer, edit db, edit tx, member)
 }
 
 // For someone who has left. They're signed out and can't sign in, and their rows stay. Returns
@@ -153,15 +115,59 @@ export mutation set_disabled(
   }
 
   members.disable(edit tx, id, members.as_staff(officer), database)
-  is_admin = tx.members.get(id) is some(member) and member.role >= Role.admin.rank()
-  if is_admin { withdraw_sponsored(officer, edit db, edit tx, id) } else { [] }
+  member = tx.members.get(id) else fail calls.not_found()
+  withdraw_if_admin(officer, edit db, edit tx, member)
 }
 
-// For an admin who is disabled or demoted. Any unused invitation to a role that they sponsored may
-// be to an address of their own. Returns the names that those were for.
-fn withdraw_sponsored(officer: Staff, edit db: State, edit tx: Tx, admin_id: Str) -> List<Text> {
+// ## Sponsors
+
+// How someone comes to be given a role.
+type Occasion = invitation | change(old_rank: Int)
+
+// Nothing else sets a role, as a claim in main.stet checks.
+fn give_role(officer: Staff, edit db: State, edit tx: Tx, id: Str, role: Role, occasion: Occasion) {
+  spec is_raised = occasion is :change(old_rank) and role.rank() > old_rank
+  spec is_appointed = is_raised or (occasion is :invitation and role is not :staff)
+  claim if succeeds and is_appointed {
+    db.sponsors.differs_only_at(old db.sponsors, id) and every other: Text {
+      db.sponsors_of(id).has(other)
+        == (other == tx.user_id
+          or (old db).sponsors_of(id).has(other)
+          or (old db).sponsors_of(tx.user_id).has(other))
+    }
+  }
+
+  claim if not is_appointed { identical(db.sponsors, old db.sponsors) }
+
+  members.set_role(edit tx, id, role.rank(), members.as_staff(officer), database)
+  if occasion.makes_sponsor(role) { add_sponsors(edit db, id, tx.user_id) }
+}
+
+fn Occasion.makes_sponsor(self, role: Role) -> Bool {
+  match self {
+    // Inviting someone again as an officer counts too, whatever they were invited as before.
+    :invitation => role is not :staff
+    :change(old_rank) => role.rank() > old_rank
+  }
+}
+
+// They now owe their role to its giver, and to all of the giver's sponsors.
+fn add_sponsors(edit db: State, id: Str, giver_id: Str) {
+  var sponsors = db.sponsors_of(id)
+  sponsors.add(giver_id)
+  for sponsor in db.sponsors_of(giver_id) { sponsors.add(sponsor) }
+  db.sponsors.put(id, sponsors)
+}
+
+// `ousted` is an account that's being disabled or demoted, with the role that it had. If that was
+// admin, any unused invitation to a role that they sponsored may be to an address of their own. So
+// this withdraws those, and returns the names that they were for.
+fn withdraw_if_admin(officer: Staff, edit db: State, edit tx: Tx, ousted: Member) -> List<Text> {
+  claim identical(db.sponsors, old db.sponsors)
+
+  if not roles.is_admin(ousted.role) { return [] }
   unused = tx.members.list().items.filter(
-    it => it.invited and it.role >= Role.officer.rank() and db.sponsors_of(it.id).has(admin_id)
+    it => it.invited and it.role >= Role.officer.rank() and db.sponsors_of(it.id).has(ousted.id)
   )
   names = unused.map(member => account.name_of(db, member.id))
   for member in unused { withdraw(officer, edit db, edit tx, member.id) }

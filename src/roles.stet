@@ -16,6 +16,8 @@ pub fn with_rank(rank: Int) -> Role {
   Role.all.filter(role => role.rank() <= rank).max_by(role => role.rank()) else :staff
 }
 
+pub fn is_admin(rank: Int) -> Bool { rank >= Role.admin.rank() }
+
 pub fn check_at_least(rank: Int, least: Role) {
   if rank < least.rank() { fail calls.forbidden("You aren't allowed to do that.") }
 }
