@@ -128,15 +128,7 @@ type Occasion = invitation | change(old_rank: Int)
 fn give_role(officer: Staff, edit db: State, edit tx: Tx, id: Str, role: Role, occasion: Occasion) {
   spec is_raised = occasion is :change(old_rank) and role.rank() > old_rank
   spec is_appointed = is_raised or (occasion is :invitation and role is not :staff)
-  claim if succeeds and is_appointed {
-    db.sponsors.differs_only_at(old db.sponsors, id) and every other: Text {
-      db.sponsors_of(id).has(other)
-        == (other == tx.user_id
-          or (old db).sponsors_of(id).has(other)
-          or (old db).sponsors_of(tx.user_id).has(other))
-    }
-  }
-
+  claim if succeeds and is_appointed { is_sponsored(old db, db, id, tx.user_id) }
   claim if not is_appointed { identical(db.sponsors, old db.sponsors) }
 
   members.set_role(edit tx, id, role.rank(), members.as_staff(officer), database)
@@ -151,12 +143,23 @@ fn Occasion.makes_sponsor(self, role: Role) -> Bool {
   }
 }
 
-// They now owe their role to its giver, and to all of the giver's sponsors.
 fn add_sponsors(edit db: State, id: Str, giver_id: Str) {
+  claim is_sponsored(old db, db, id, giver_id)
+
   var sponsors = db.sponsors_of(id)
   sponsors.add(giver_id)
   for sponsor in db.sponsors_of(giver_id) { sponsors.add(sponsor) }
   db.sponsors.put(id, sponsors)
+}
+
+// They've gained just the giver and all of the giver's sponsors, and nobody else has gained any.
+spec fn is_sponsored(before: State, after: State, id: Str, giver_id: Str) -> Bool {
+  after.sponsors.differs_only_at(before.sponsors, id) and every other: Text {
+    after.sponsors_of(id).has(other)
+      == (other == giver_id
+        or before.sponsors_of(id).has(other)
+        or before.sponsors_of(giver_id).has(other))
+  }
 }
 
 // `ousted` is an account that's being disabled or demoted, with the role that it had. If that was
