@@ -133,26 +133,6 @@ pub fn Change.applied_to(self, ledger: Ledger) -> Ledger {
   }
 }
 
-// The ledger as it would be if each of these that can be made were made, in turn.
-pub fn all_applied(changes: [Change], ledger: Ledger) -> Ledger { tried_in_turn(changes, ledger).0 }
-
-// Gives that ledger, and for each change why it couldn't be made, or none if it was.
-pub fn tried_in_turn(changes: [Change], ledger: Ledger) -> (Ledger, List<Text?>) {
-  claim result.1.size == changes.size
-
-  var changed = copy ledger, objections = List<Text?>()
-  for change in changes {
-    changed = change.applied_to(changed) catch obstacle {
-      objections.push(obstacle.explained(changed))
-      continue
-    }
-
-    objections.push(none)
-  }
-
-  (changed, objections)
-}
-
 // Whether it only puts right what's already in the record.
 pub fn Change.is_correction(self) -> Bool {
   match self {
@@ -463,24 +443,6 @@ pub fn Change.objection(self, ledger: Ledger) -> Text? {
   claim (result is none) == is_allowed(self, ledger)
 
   _ = @applied_to(ledger) catch obstacle { return obstacle.explained(ledger) }
-  none
-}
-
-// Why it can't be asked for, or none if it can. `hoped_for` has the waiting requests applied.
-pub fn Change.objection_to_asking(self, confirmed: Ledger, hoped_for: Ledger) -> Text? {
-  claim (result is none) == is_allowed(self, hoped_for)
-
-  _ = @applied_to(hoped_for) catch obstacle {
-    why = obstacle.explained(hoped_for)
-    if @objection(confirmed) is not none { return why }
-    clash = "That clashes with a request that you have waiting."
-    if obstacle is :no_such_stay | :no_such_visit | :no_such_leave | :no_such_break {
-      return "{clash} Withdraw it, or wait for a decision."
-    }
-
-    return "{clash} {why}"
-  }
-
   none
 }
 

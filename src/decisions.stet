@@ -5,8 +5,9 @@ import server/private_rows { Private }
 import ../share/change { Change }
 import ../share/effect { Effect }
 import ../share/record { Record }
+import ../share/waiting { Waiting }
 import ./access
-import ./records { Waiting }
+import ./records
 import ./requests { check_not_far_ahead }
 import ./state { Decision, Note, Request, State, Verdict, held, leads_to }
 

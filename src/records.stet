@@ -3,11 +3,10 @@ import server/backend { Staff, User }
 import ../share/change { Change }
 import ../share/ledger { Ledger }
 import ../share/record { Record }
+import ../share/waiting { Waiting }
 import ./access
 import ./account
 import ./state { State }
-
-pub data Waiting { key id: Text, change: Change, note: Text, sent: Moment }
 
 pub type Verdict = state.Verdict
 

@@ -4,8 +4,9 @@ import calls
 import time
 import server/backend { Tx, User }
 import server/private_rows { Private }
-import ../share/change { Change, all_applied }
+import ../share/change { Change }
 import ../share/ledger { Ledger }
+import ../share/waiting { WaitingList }
 import ./access
 import ./records
 import ./state { database, Request, State }
@@ -26,21 +27,17 @@ export mutation send(user: User, edit db: State, edit tx: Tx, change: Change, no
 // Fails if this can't be sent. Otherwise it returns the ledger that it was checked against, in
 // which the caller's waiting requests are approved.
 pub fn ledger_if_may_ask(db: State, user: User, change: Change, now: Moment) -> Ledger {
-  waiting = records.waiting_of(db, user, user.id).map(request => request.change)
-  if waiting.size >= most_waiting {
+  sent = records.waiting_of(db, user, user.id)
+  if sent.size >= most_waiting {
     fail calls.invalid(
       "You have {most_waiting} requests waiting. Withdraw one, or wait for a decision."
     )
   }
 
   check_not_far_ahead(change, now)
-  confirmed = records.ledger_of(db, user, user.id)
-  hoped_for = all_applied(waiting, confirmed)
-  if change.objection_to_asking(confirmed, hoped_for) is some(objection) {
-    fail calls.invalid(objection)
-  }
-
-  hoped_for
+  waiting = WaitingList(sent, records.ledger_of(db, user, user.id))
+  if waiting.objection_to_asking(change) is some(objection) { fail calls.invalid(objection) }
+  take waiting.hoped_for
 }
 
 export mutation withdraw(user: User, edit db: State, id: Text) {

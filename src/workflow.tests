@@ -2,7 +2,7 @@
 // steps on both the server and a plain model, which says which of them have to be accepted.
 import calls { Seen }
 import server/scenarios { kill, start }
-import ../share/change { Change, all_applied }
+import ../share/change { Change }
 import ../share/effect { Effect }
 import ../share/ledger { Ledger }
 import ../share/record { Record }
@@ -39,7 +39,11 @@ fn compare_with_model(actions: [Action]) -> Int {
   for action in actions {
     match action {
       :ask(wish) => {
-        hoped_for = all_applied(waiting.map(it => it.1), ledger)
+        var hoped_for = copy ledger
+        for (_, earlier) in waiting {
+          hoped_for = earlier.applied_to(hoped_for) catch _ { continue }
+        }
+
         change = wish.change(hoped_for.record, juba, kabul) else continue
         id = ann.send(Server.requests.send(change, "")) catch e {
           expect e.kind is :invalid and change.objection(hoped_for) is not none

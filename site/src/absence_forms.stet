@@ -14,7 +14,8 @@ pub view VisitForm(target: Target, was: Stay? = none, on.close) {
 
   <ChangeForm
     title={
-      was.map(visit => "Correct the visit to {target.ledger.place_of(visit)}") else "Report a visit"
+      was.map(visit => "Correct the visit to {target.ledger().place_of(visit)}")
+        else "Report a visit"
     }
     entry={visit_entry(was, @location_id, @first, @last)}
     target={target}
@@ -22,7 +23,7 @@ pub view VisitForm(target: Target, was: Stay? = none, on.close) {
   >
     <LocationField
       label="Location"
-      locations={target.ledger.locations}
+      locations={target.ledger().locations}
       location_id={edit @location_id}
     />
     <div class="field-pair">

@@ -25,13 +25,13 @@ view Correction(was: Stay, target: Target, on.close) {
   var last: time.Date? = was.last.map(day => date_of(day))
 
   <ChangeForm
-    title="Correct the stay in {target.ledger.place_of(was)}"
+    title="Correct the stay in {target.ledger().place_of(was)}"
     entry={corrected(was, @location_id, @first, @last)}
     target={target}
     on.close={on.close()}
   >
     <StayFields
-      locations={target.ledger.locations}
+      locations={target.ledger().locations}
       location_id={edit @location_id}
       first={edit @first}
       last={edit @last}
@@ -47,11 +47,11 @@ fn corrected(was: Stay, location_id: Str, first: time.Date?, last: time.Date?) -
 
 view Undoing(change: Change, target: Target, on.close) {
   <ChangeForm
-    title={title_of(change, target.ledger)}
+    title={title_of(change, target.ledger())}
     entry={:ready(change)}
     target={target}
     on.close={on.close()}
   >
-    <p>{dates_of(change, target.ledger)}</p>
+    <p>{dates_of(change, target.ledger())}</p>
   </ChangeForm>
 }

@@ -8,11 +8,11 @@ import ../../share/effect { Effect }
 import ../../share/ledger { Ledger }
 import ../../share/location { Locations }
 import ../../share/sponsors { role_is_owed }
+import ../../share/waiting { Waiting }
 import ../../src/absences { AlsoAway }
 import ../../src/away
 import ../../src/decisions { Applicant, Proposal }
 import ../../src/locations
-import ../../src/records { Waiting }
 import ./away_list { AwayList }
 import ./consequences { Consequences }
 import ./layout { Field, FormButtons, FormDialog, Shell }

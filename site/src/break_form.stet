@@ -9,8 +9,8 @@ import ./layout { Field }
 import ./today
 
 pub view BreakForm(target: Target, on.close) {
-  var first: time.Date? = date_of(suggestion(target.ledger).first)
-  var last: time.Date? = date_of(suggestion(target.ledger).last)
+  var first: time.Date? = date_of(suggestion(target.ledger()).first)
+  var last: time.Date? = date_of(suggestion(target.ledger()).last)
   var length = usual_break
 
   // Moving the first day moves the whole break.

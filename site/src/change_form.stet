@@ -2,13 +2,13 @@
 import calls
 import time
 import widgets/toasts
-import ../../share/change { Change, tried_in_turn }
+import ../../share/change { Change }
 import ../../share/days { Day }
 import ../../share/effect { Effect }
 import ../../share/ledger { Ledger }
 import ../../share/record { Span }
+import ../../share/waiting { WaitingList }
 import ../../src/decisions
-import ../../src/records { Waiting }
 import ../../src/requests
 import ./away_list { OwnAwayList }
 import ./consequences { Consequences }
@@ -39,30 +39,30 @@ pub fn span_in(first: time.Date?, last: time.Date?) -> Span {
   Span { first: first_day, last: last_day_in(last, first_day) }
 }
 
-// A person asks for a change to their own record, and an officer makes one to someone else's.
-pub type Purpose = request(confirmed: Ledger) | correction(person_id: Text)
+// Whose record a form changes. A person asks for a change to their own, and an officer makes one to
+// someone else's.
+pub type Target = request(WaitingList) | correction(person_id: Text, confirmed: Ledger)
 
-// Whose record a form changes, and how. For a request, `ledger` allows for those that are waiting,
-// as the server does, and `objections` says of each why it can't be approved, if it can't.
-pub data Target { ledger: Ledger, purpose: Purpose, objections: List<Text?> = [] }
-
-pub fn own_target(confirmed: Ledger, waiting: [Waiting]) -> Target {
-  (ledger, objections) = tried_in_turn(waiting.map(request => request.change), confirmed)
-  Target { ledger, purpose: :request(confirmed), objections }
+// What the form's change would apply to.
+pub fn Target.ledger(self) -> read Ledger {
+  match self {
+    :request(waiting) => waiting.hoped_for
+    :correction(_, confirmed) => confirmed
+  }
 }
 
 fn Target.objection_to(self, entry: Entry) -> Text? {
   :ready(change) = entry else return none
-  match @purpose {
-    :request(confirmed) => change.objection_to_asking(confirmed, @ledger)
-    :correction(_) => change.objection(@ledger)
+  match self {
+    :request(waiting) => waiting.objection_to_asking(change)
+    :correction(_, confirmed) => change.objection(confirmed)
   }
 }
 
 // `children` are the fields.
 pub view ChangeForm(title: Str, entry: Entry, target: Target, on.close, children: view()) {
   live objection = target.objection_to(entry)
-  live is_request = target.purpose is :request(_)
+  live is_request = target is :request(_)
 
   <FormDialog title={title} on.close={on.close()}>
     <form
@@ -75,18 +75,12 @@ pub view ChangeForm(title: Str, entry: Entry, target: Target, on.close, children
       children()
       if entry is :ready(change) {
         <div aria-live="polite">
-          <Consequences change={change} ledger={target.ledger} objection={@objection}/>
+          <Consequences change={change} ledger={target.ledger()} objection={@objection}/>
           if @objection is none and change is :add_break(span) {
-            <OwnAwayList span={span} ledger={target.ledger}/>
+            <OwnAwayList span={span} ledger={target.ledger()}/>
           }
-          if target.objections.any(it => it is not none) {
-            <small class="muted hint">
-              "This leaves out waiting requests that can't be approved, and assumes that the rest are."
-            </small>
-          } else if not target.objections.is_empty() {
-            <small class="muted hint">
-              "This assumes that your waiting requests are approved."
-            </small>
+          if target is :request(waiting) and not waiting.is_empty() {
+            <small class="muted hint">{assumption(waiting)}</small>
           }
         </div>
       }
@@ -107,22 +101,30 @@ pub view ChangeForm(title: Str, entry: Entry, target: Target, on.close, children
   </FormDialog>
 }
 
+fn assumption(waiting: WaitingList) -> Text {
+  if waiting.has_stuck() {
+    "This leaves out waiting requests that can't be approved, and assumes that the rest are."
+  } else {
+    "This assumes that your waiting requests are approved."
+  }
+}
+
 fn send(entry: Entry, target: Target, note: requests.Note) {
   change = match entry {
     :ready(ready) => ready
     :unfinished(field, problem) => fail calls.invalid(problem, field: field)
   }
 
-  match target.purpose {
+  match target {
     :request(_) => {
       _ = await Server.requests.send(change, note)
       toasts.show("Sent to the benefits officer.", kind: :success)
     }
-    :correction(person_id) => {
+    :correction(person_id, confirmed) => {
       reason = decisions.Reason.of(note) else fail calls.invalid("Give a reason.", field: "note")
 
       // allow(unchecked-edit): the effect follows the fields as the officer types.
-      seen = calls.Seen.of(Effect(change, target.ledger))
+      seen = calls.Seen.of(Effect(change, confirmed))
       await Server.decisions.correct(person_id, change, seen, reason)
       toasts.show("The record has been changed.", kind: :success)
     }

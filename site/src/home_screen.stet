@@ -1,14 +1,14 @@
 // A person's own page.
 import icons { Icon }
 import ../../share/days { full_text }
-import ../../share/forecast { next_break }
 import ../../share/ledger { Ledger }
+import ../../share/waiting { WaitingList }
 import ../../src/locations
 import ../../src/records
 import ./absence_forms { LeaveForm, VisitForm }
 import ./amend_form { AmendForm, Amendment }
 import ./break_form { BreakForm }
-import ./change_form { own_target }
+import ./change_form { Target }
 import ./getting_started { GettingStarted }
 import ./history_list { RecentDecisions }
 import ./layout { Shell }
@@ -19,7 +19,6 @@ import ./stay_form { NewStayForm }
 import ./timeline { TimelineCard }
 import ./today
 import ./waiting_card { WaitingCard }
-import ./wording { next_break_text }
 
 type Form = new_stay | new_visit | new_leave | new_break | amend(Amendment)
 
@@ -27,8 +26,9 @@ view Home() at "/" in Shell {
   live file = await Server.records.mine()
   live locations = await Server.locations.all()
   live ledger = Ledger { record: @file.record, locations: Frozen.of(@locations) }
-  live target = own_target(@ledger, @file.waiting)
-  live is_new = not @target.ledger.record.has_whereabouts()
+  live waiting = WaitingList(@file.waiting, @ledger)
+  live target = Target.request(@waiting)
+  live is_new = not @waiting.hoped_for.record.has_whereabouts()
   var open_form: Form? = none
 
   <header>
@@ -53,14 +53,7 @@ view Home() at "/" in Shell {
       <GettingStarted has_locations={not @locations.is_empty()}/>
     }
     <div class="columns cards">
-      if not @file.waiting.is_empty() {
-        <WaitingCard
-          waiting={@file.waiting}
-          objections={@target.objections}
-          ledger={@ledger}
-          next_break={next_break_text(next_break(@target.ledger, today.day))}
-        />
-      }
+      if not @waiting.is_empty() { <WaitingCard waiting={@waiting}/> }
       <RecentDecisions history={@file.history} ledger={@ledger}/>
       if not @file.record.is_blank() { <ProgressCard ledger={@ledger}/> }
     </div>

@@ -5,7 +5,6 @@ import ../../share/sponsors { role_is_owed }
 import ../../src/locations
 import ../../src/records
 import ./amend_form { AmendForm, Amendment }
-import ./change_form { Target }
 import ./layout { Shell }
 import ./outlook { Outlook }
 import ./progress_card { ProgressCard }
@@ -45,10 +44,6 @@ view PersonScreen(id: Text) at "/roster/{id}" in Shell {
     on.amend={@amending = value}
   />
   if @amending is some(amendment) {
-    <AmendForm
-      amendment={amendment}
-      target={Target { ledger: @ledger, purpose: :correction(id) }}
-      on.close={@amending = none}
-    />
+    <AmendForm amendment={amendment} target={:correction(id, @ledger)} on.close={@amending = none}/>
   }
 }

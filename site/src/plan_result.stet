@@ -1,5 +1,5 @@
 // One transfer, side by side with staying put.
-import ../../share/change { Change, all_applied }
+import ../../share/change { Change }
 import ../../share/days { Day, day_text }
 import ../../share/effect { Effect }
 import ../../share/ledger { Ledger }
@@ -11,7 +11,7 @@ const ordinals: [Str] = ["Next break", "The one after", "The third"]
 
 // `children` are its buttons.
 pub view Comparison(ledger: Ledger, change: Change, children: view()) {
-  live moving = all_applied([change], ledger)
+  live moving = change.applied_to(ledger) catch _ { copy ledger }
   live has_booking = ledger.record.breaks.any(span => span.last >= today.day)
 
   if change.objection(ledger) is some(objection) {

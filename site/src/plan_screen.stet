@@ -3,9 +3,9 @@ import time
 import ../../share/days { Day, date_of, day_text, latest_day }
 import ../../share/ledger { Ledger }
 import ../../share/transfer { transfer }
+import ../../share/waiting { WaitingList }
 import ../../src/locations
 import ../../src/records
-import ./change_form { own_target }
 import ./layout { Field, Shell }
 import ./plan_options { Options }
 import ./plan_result { Comparison }
@@ -59,7 +59,7 @@ view PlanScreen() at "/plan" in Shell {
   </div>
   if @is_reporting {
     <NewStayForm
-      target={own_target(@ledger, @file.waiting)}
+      target={:request(WaitingList(@file.waiting, @ledger))}
       planned_location={@location_id}
       planned_arrival={@date}
       on.close={@is_reporting = false}

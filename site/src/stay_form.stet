@@ -18,12 +18,12 @@ pub view NewStayForm(
   var last: time.Date? = none
   var returns = true
 
-  live host = host_name(target.ledger, @location_id, @first, @last)
+  live host = host_name(target.ledger(), @location_id, @first, @last)
   live entry = new_stay(@location_id, @first, @last, is_visit: @host is not none and @returns)
 
   <ChangeForm title="Report a stay" entry={@entry} target={target} on.close={on.close()}>
     <StayFields
-      locations={target.ledger.locations}
+      locations={target.ledger().locations}
       location_id={edit @location_id}
       first={edit @first}
       last={edit @last}

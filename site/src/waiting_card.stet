@@ -2,29 +2,27 @@
 import icons { Icon }
 import widgets/dialog
 import ../../share/change { Change }
+import ../../share/forecast { next_break }
 import ../../share/ledger { Ledger }
-import ../../src/records { Waiting }
+import ../../share/waiting { Judged, WaitingList }
 import ../../src/requests
-import ./wording { dates_of, icon_of, summary_of, title_of }
+import ./today
+import ./wording { dates_of, icon_of, next_break_text, summary_of, title_of }
 
-// `objections` says of each request why it can't be approved, if it can't. `next_break` is when the
-// next break would be if they were all approved.
-pub view WaitingCard(
-  waiting: List<Waiting>,
-  objections: List<Text?>,
-  ledger: Ledger,
-  next_break: Str,
-) {
+pub view WaitingCard(waiting: WaitingList) {
   <section class="card stack waiting" aria-label="Waiting for an officer">
     <h2>"Waiting for an officer"</h2>
     <NoDecider/>
     <ul class="list">
-      for i, request in waiting {
-        <WaitingRow request={request} objection={objections[i]} ledger={ledger}/>
+      for request in waiting.requests {
+        <WaitingRow request={request} ledger={waiting.confirmed}/>
       }
     </ul>
-    if objections.all(it => it is none) {
-      <p class="muted if-approved">"Next break if approved: " <strong>{next_break}</strong></p>
+    if not waiting.has_stuck() {
+      <p class="muted if-approved">
+        "Next break if approved: "
+        <strong>{next_break_text(next_break(waiting.hoped_for, today.day))}</strong>
+      </p>
     }
   </section>
 }
@@ -38,7 +36,7 @@ pub view NoDecider() {
   }
 }
 
-view WaitingRow(request: Waiting, objection: Text?, ledger: Ledger) {
+view WaitingRow(request: Judged, ledger: Ledger) {
   live summary = summary_of(request.change, ledger)
 
   <li>
@@ -54,7 +52,7 @@ view WaitingRow(request: Waiting, objection: Text?, ledger: Ledger) {
     >
       "Withdraw"
     </button>
-    if objection is some(why) {
+    if request.objection is some(why) {
       <p class="alert warning objection">"This can't be approved as it stands. {why}"</p>
     }
   </li>
