@@ -1,5 +1,5 @@
-// What each change has to do, said one day at a time. change.stet is proved to agree with this, and
-// none of it is ever run.
+// What each change has to do, said one day at a time. applying.stet is proved to agree with this,
+// and none of it is ever run.
 import ./change { Change }
 import ./credit { one_break }
 import ./days { Day, latest_day }

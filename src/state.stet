@@ -284,7 +284,7 @@ fn rules_for_decisions(before: State, after: State, edit tx: saved_state.Tx) {
     tx.keeps_rule("only its sender removes a request without a decision on it", is_answered)
   proved require kept_requests_answered
 
-  // A record can only take a step that share/change.stet allows, so this is also what stops a
+  // A record can only take a step that share/applying.stet allows, so this is also what stops a
   // break that isn't earned.
   is_carried_out = history.all_changes(before.history, (key, _, line) => {
     decision = inside(line) else return false
