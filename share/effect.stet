@@ -1,7 +1,6 @@
 // What a change does besides what it says, which is shown to whoever asks for it or decides on it.
 import ./change { Change }
 import ./change_rules { has_room, place_after_stay, place_on }
-import ./credit { one_break }
 import ./days { Day }
 import ./ledger { Ledger }
 import ./record { Record, Span, Stay, are_in_turn, gaps_in }
@@ -70,15 +69,30 @@ pub fn Effect.new(change: Change, before: Ledger) -> Effect {
     }
   }
 
-  already_unearned = before.unearned_breaks()
+  Effect.between(change, before, after)
+}
+
+// For a caller that already has `after`, the ledger that the change leads to.
+pub fn Effect.between(change: Change, before: Ledger, after: Ledger) -> Effect {
   removed = before.record.stays.filter(stay => not after.record.stays.has(stay))
   Effect {
     removed,
     added: after.record.stays.filter(stay => not before.record.stays.has(stay)),
     vacated: uncovered(uncovered(removed, after.record.stays), after.record.visits),
-    unearned: after.unearned_breaks().filter(span => not already_unearned.has(span)),
+    unearned: newly_unearned(before, after),
     going_back: stay_back_at_old_post(change, before.record),
   }
+}
+
+fn newly_unearned(before: Ledger, after: Ledger) -> List<Span> {
+  claim every j, span in after.record.breaks {
+    result.has(span)
+      == (not after.is_earned(j, span)
+        and every i, other in before.record.breaks { other != span or before.is_earned(i, other) })
+  }
+
+  already_unearned = before.unearned_breaks()
+  after.unearned_breaks().filter(span => not already_unearned.has(span))
 }
 
 // The parts of these stays that none of the others has.
@@ -120,29 +134,4 @@ fn stay_back_at_old_post(change: Change, before: Record) -> Stay? {
   before.stays.first_where(
     stay => stay.first > moved.first and stay.location_id == left.location_id
   )
-}
-
-// A change that moves this many whole breaks may have a mistyped year.
-const suspect_swing = 3
-
-// The whole breaks that a change to anything but a break adds to what's in hand today, if they're
-// enough to warn of. It's negative for a loss. This isn't part of an Effect, since only the reader
-// has a today.
-pub fn large_swing(change: Change, before: Ledger, today: Day) -> Int? {
-  claim if change is :add_break(_) | :cancel_break(_) { result is none }
-  claim if change is not :add_break(_) | :cancel_break(_)
-      and change.applied_to(before) returns changed {
-    gain = changed.earned_until(today) - before.earned_until(today)
-    if result is some(count) {
-      (count >= 3 and count * one_break() <= gain < (count + 1) * one_break())
-        or (count <= -3 and (count - 1) * one_break() < gain <= count * one_break())
-    } else {
-      -3 * one_break() < gain < 3 * one_break()
-    }
-  }
-
-  if change is :add_break(_) | :cancel_break(_) { return none }
-  after = change.applied_to(before) catch _ { return none }
-  wholes = after.balance_on(today).minus(before.balance_on(today)).wholes()
-  if wholes.abs() >= suspect_swing { wholes } else { none }
 }

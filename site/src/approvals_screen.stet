@@ -4,9 +4,9 @@ import calls
 import icons { Icon }
 import widgets/relative_time { RelativeTime }
 import widgets/toasts
-import ../../share/effect { Effect }
 import ../../share/ledger { Ledger }
 import ../../share/location { Locations }
+import ../../share/preview { outcome_of }
 import ../../share/sponsors { role_is_owed }
 import ../../share/waiting { Waiting }
 import ../../src/absences { AlsoAway }
@@ -79,16 +79,16 @@ fn whereabouts_text(ledger: Ledger, day: Int) -> Text {
 
 view RequestRow(applicant: Applicant, request: Waiting, ledger: Ledger, also_away: read AlsoAway?) {
   live change = request.change
+  live outcome = outcome_of(@change, ledger)
   live decision = calls.deciding_on(Proposal {
     person_id: applicant.id,
     request_id: request.id,
-    effect: Effect(@change, ledger),
+    effect: @outcome.effect(),
   })
 
   live summary = "{applicant.name}: {summary_of(@change, ledger)}"
   live verb = if @change is :add_break(_) | :cancel_break(_) { "Approve" } else { "Confirm" }
-  live objection = @change.objection(ledger)
-  live is_blocked = @objection is not none
+  live is_blocked = @outcome is :refused(_)
   var is_declining = false
 
   <li class="request">
@@ -97,7 +97,7 @@ view RequestRow(applicant: Applicant, request: Waiting, ledger: Ledger, also_awa
       <small>"Sent " <RelativeTime at={request.sent} is_past={true}/></small>
     </ChangeSummary>
     <div class="outcome">
-      <Consequences change={@change} ledger={ledger} objection={@objection}/>
+      <Consequences outcome={@outcome}/>
       if not @is_blocked and also_away is some(list) { <AwayList list={list} ledger={ledger}/> }
       if @is_blocked and applicant.waiting.first()?.id != request.id {
         <small class="muted hint">

@@ -6,6 +6,7 @@ import ../../share/change { Change }
 import ../../share/days { Day }
 import ../../share/effect { Effect }
 import ../../share/ledger { Ledger }
+import ../../share/preview { Outcome, outcome_of }
 import ../../share/record { Span }
 import ../../share/waiting { WaitingList }
 import ../../src/decisions
@@ -51,17 +52,18 @@ pub fn Target.ledger(self) -> read Ledger {
   }
 }
 
-fn Target.objection_to(self, entry: Entry) -> Text? {
-  :ready(change) = entry else return none
-  match self {
-    :request(waiting) => waiting.objection_to_asking(change)
-    :correction(_, confirmed) => change.objection(confirmed)
+// A request is refused in the server's words, which say if it's a waiting one that's in the way.
+fn Target.outcome(self, change: Change) -> Outcome {
+  if self is :request(waiting) and waiting.objection_to_asking(change) is some(why) {
+    return :refused(why)
   }
+
+  outcome_of(change, @ledger())
 }
 
 // `children` are the fields.
 pub view ChangeForm(title: Str, entry: Entry, target: Target, on.close, children: view()) {
-  live objection = target.objection_to(entry)
+  live outcome = if entry is :ready(change) { some(target.outcome(change)) } else { none }
   live is_request = target is :request(_)
 
   <FormDialog title={title} on.close={on.close()}>
@@ -73,10 +75,10 @@ pub view ChangeForm(title: Str, entry: Entry, target: Target, on.close, children
       }
     >
       children()
-      if entry is :ready(change) {
+      if @outcome is some(outcome) {
         <div aria-live="polite">
-          <Consequences change={change} ledger={target.ledger()} objection={@objection}/>
-          if @objection is none and change is :add_break(span) {
+          <Consequences outcome={outcome}/>
+          if outcome is :allowed(preview) and preview.change is :add_break(span) {
             <OwnAwayList span={span} ledger={target.ledger()}/>
           }
           if target is :request(waiting) and not waiting.is_empty() {
@@ -94,7 +96,7 @@ pub view ChangeForm(title: Str, entry: Entry, target: Target, on.close, children
       />
       <FormButtons
         submit={if @is_request { "Send" } else { "Change the record" }}
-        is_disabled={@objection is not none}
+        is_disabled={@outcome is some(:refused(_))}
         on.cancel={on.close()}
       />
     </form>
