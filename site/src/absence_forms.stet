@@ -4,8 +4,8 @@ import time
 import ../../share/days { date_of }
 import ../../share/record { Span, Stay }
 import ./change_form { ChangeForm, Entry, Target, span_in, unchanged }
+import ./entry_fields { LocationField }
 import ./layout { Field }
-import ./stay_form { LocationField }
 
 pub view VisitForm(target: Target, was: Stay? = none, on.close) {
   var location_id = Text(was?.location_id else "")

@@ -14,10 +14,11 @@ import ../../src/away
 import ../../src/decisions { Applicant, Proposal }
 import ../../src/locations
 import ./away_list { AwayList }
+import ./change_summary { ChangeSummary }
 import ./consequences { Consequences }
 import ./layout { Field, FormButtons, FormDialog, Shell }
 import ./today
-import ./waiting_card { ChangeSummary, NoDecider }
+import ./waiting_card { NoDecider }
 import ./wording { summary_of }
 
 view ApprovalsScreen() at "/approvals" in Shell {

@@ -2,8 +2,8 @@
 import ../../share/days { day_text }
 import ../../share/ledger { Ledger }
 import ../../src/records { Decided }
+import ./change_summary { ChangeSummary }
 import ./today
-import ./waiting_card { ChangeSummary }
 
 pub view HistoryList(history: List<Decided>, ledger: Ledger) {
   if history.is_empty() { <p class="empty">"Nothing has been decided yet."</p> }

@@ -8,8 +8,8 @@ import ../../share/days { Day, date_of, day_text, earliest_day, range_text }
 import ../../share/location { Cycle, CycleSetting, Place }
 import ../../src/account
 import ../../src/locations
+import ./cycle_views { CycleBadge, CycleField }
 import ./layout { Field, FormButtons, FormDialog, Shell }
-import ./locations_screen { CycleBadge, CycleField }
 import ./revision_list { RevisionList }
 import ./today
 

@@ -2,10 +2,11 @@
 import fields
 import icons { Icon }
 import extra/data_table { DataTable }
-import ../../share/days { day_text, days_text }
+import ../../share/days { day_text }
 import ../../share/location { Cycle, Location }
 import ../../src/account
 import ../../src/locations
+import ./cycle_views { CycleBadge, CycleField, cycle_text }
 import ./layout { Field, FormButtons, FormDialog, Shell }
 import ./today
 
@@ -68,24 +69,6 @@ view LocationsScreen() at "/locations" in Shell {
     }
   </DataTable>
   if @is_adding { <NewLocation on.close={@is_adding = false}/> }
-}
-
-pub fn cycle_text(cycle: Cycle?) -> Text {
-  cycle.map(days => "Every {days_text(days)}") else "No rest breaks"
-}
-
-pub view CycleBadge(cycle: Cycle?) {
-  <span class="cycle badge" class.primary={cycle is not none}>{cycle_text(cycle)}</span>
-}
-
-pub view CycleField(cycle: Cycle? = none) {
-  <Field
-    label="Days that earn a break"
-    name="cycle"
-    value={cycle.map(days => "{days}") else ""}
-    inputmode="numeric"
-    hint="Six weeks is 42. Leave it blank if days here earn nothing."
-  />
 }
 
 view NewLocation(on.close) {

@@ -6,7 +6,7 @@ import ../../share/forecast { next_due }
 import ../../share/ledger { Ledger }
 import ../../share/location { Cycle }
 import ../../share/transfer { Shift, transfer }
-import ./locations_screen { CycleBadge }
+import ./cycle_views { CycleBadge }
 import ./plan_result { ShiftBadge, start_text }
 import ./today
 

@@ -6,10 +6,11 @@ import ../../share/transfer { transfer }
 import ../../share/waiting { WaitingList }
 import ../../src/locations
 import ../../src/records
+import ./entry_fields { LocationField }
 import ./layout { Field, Shell }
 import ./plan_options { Options }
 import ./plan_result { Comparison }
-import ./stay_form { LocationField, NewStayForm }
+import ./stay_form { NewStayForm }
 import ./today
 
 view PlanScreen() at "/plan" in Shell {

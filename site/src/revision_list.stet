@@ -2,7 +2,7 @@
 import ../../share/days { day_text, earliest_day }
 import ../../share/location { Location }
 import ../../src/locations
-import ./locations_screen { cycle_text }
+import ./cycle_views { cycle_text }
 import ./today
 
 pub view RevisionList(location_id: Text) {

@@ -1,10 +1,10 @@
 // Reporting a stay.
-import locale
 import time
 import ../../share/ledger { Ledger }
 import ../../share/location { Locations }
 import ../../share/record { Stay }
 import ./change_form { ChangeForm, Entry, Target, day_in, last_day_in }
+import ./entry_fields { LocationField }
 import ./layout { Field }
 
 pub view NewStayForm(
@@ -57,24 +57,6 @@ pub view StayFields(
       hint="Blank if it's ongoing."
     />
   </div>
-}
-
-pub view LocationField(label: Str, locations: Locations, edit location_id: Text) {
-  <div>
-    <label>
-      {label}
-      <select name="location" value={edit @location_id}>
-        <option value="">"Choose a location"</option>
-        for (id, name) in choices(locations) key id { <option value={id}>{name}</option> }
-      </select>
-    </label>
-  </div>
-}
-
-fn choices(locations: Locations) -> List<(Text, Text)> {
-  var all = locations.map((id, it) => (Text(id), "{it.place.name}, {it.place.country}"))
-  locale.sort_by(edit all, choice => choice.1)
-  all
 }
 
 // Reads the fields of a stay. It fails with the Entry that says what's wrong.

@@ -1,13 +1,12 @@
 // A person's own requests that no officer has decided yet.
-import icons { Icon }
 import widgets/dialog
-import ../../share/change { Change }
 import ../../share/forecast { next_break }
 import ../../share/ledger { Ledger }
 import ../../share/waiting { Judged, WaitingList }
 import ../../src/requests
+import ./change_summary { ChangeSummary }
 import ./today
-import ./wording { dates_of, icon_of, next_break_text, summary_of, title_of }
+import ./wording { next_break_text, summary_of }
 
 pub view WaitingCard(waiting: WaitingList) {
   <section class="card stack waiting" aria-label="Waiting for an officer">
@@ -56,14 +55,4 @@ view WaitingRow(request: Judged, ledger: Ledger) {
       <p class="alert warning objection">"This can't be approved as it stands. {why}"</p>
     }
   </li>
-}
-
-// `children` are further lines under the dates.
-pub view ChangeSummary(change: Change, ledger: Ledger, children: view()) {
-  <span class="change-icon"><Icon name={icon_of(change)}/></span>
-  <div class="change">
-    <strong>{title_of(change, ledger)}</strong>
-    <small class="dates">{dates_of(change, ledger)}</small>
-    children()
-  </div>
 }
