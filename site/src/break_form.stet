@@ -4,8 +4,9 @@ import ../../share/days { date_of }
 import ../../share/forecast { next_due, usual_break, usual_span }
 import ../../share/ledger { Ledger }
 import ../../share/record { Span }
-import ./change_form { ChangeForm, Entry, Target, span_in }
-import ./layout { Field }
+import ./change_form { ChangeForm, Target }
+import ./entry_fields { DayFields }
+import ./form_input { FormInput, input_of, span_in }
 import ./today
 
 pub view BreakForm(target: Target, on.close) {
@@ -24,20 +25,16 @@ pub view BreakForm(target: Target, on.close) {
 
   <ChangeForm
     title="Request a break"
-    entry={new_break(@first, @last)}
+    input={new_break(@first, @last)}
     target={target}
     on.close={on.close()}
   >
-    <div class="field-pair">
-      <Field
-        label="First day"
-        name="first"
-        type="date"
-        value={edit @first}
-        on.change={move_break()}
-      />
-      <Field label="Last day" name="last" type="date" value={edit @last} on.change={note_length()}/>
-    </div>
+    <DayFields
+      first={edit @first}
+      last={edit @last}
+      on.first_change={move_break()}
+      on.last_change={note_length()}
+    />
   </ChangeForm>
 }
 
@@ -45,6 +42,6 @@ fn suggestion(ledger: Ledger) -> Span {
   usual_span(next_due(ledger, today.day)?.start else today.day)
 }
 
-fn new_break(first: time.Date?, last: time.Date?) -> Entry {
-  :ready(:add_break(span_in(first, last) catch entry { return entry }))
+fn new_break(first: time.Date?, last: time.Date?) -> FormInput {
+  input_of(() => :add_break(span_in(first, last)))
 }

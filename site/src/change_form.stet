@@ -1,44 +1,17 @@
 // The frame that's shared by every form which changes a record.
 import calls
-import time
 import widgets/toasts
 import ../../share/change { Change }
-import ../../share/days { Day }
 import ../../share/effect { Effect }
 import ../../share/ledger { Ledger }
 import ../../share/preview { Outcome, outcome_of }
-import ../../share/record { Span }
 import ../../share/waiting { WaitingList }
 import ../../src/decisions
 import ../../src/requests
 import ./away_list { OwnAwayList }
 import ./consequences { Consequences }
+import ./form_input { FormInput }
 import ./layout { Field, FormButtons, FormDialog }
-
-// What the fields come to so far.
-pub type Entry = ready(Change) | unfinished(field: Text, problem: Text)
-
-pub const unchanged = Entry.unfinished("last", "Nothing has been changed yet.")
-
-// Reads a date field. It fails with the Entry that says what's wrong.
-pub fn day_in(field: Str, date: time.Date?) -> Day {
-  entered = date else fail Entry.unfinished(field, "Enter a date.")
-  Day.of(entered.day_number()) else fail Entry.unfinished(field, "Enter a date from 2000 to 2099.")
-}
-
-pub fn last_day_in(date: time.Date?, first: Day) -> Day {
-  last = day_in("last", date)
-  if last < first {
-    fail Entry.unfinished("last", "The last day can't be before the first.")
-  }
-
-  last
-}
-
-pub fn span_in(first: time.Date?, last: time.Date?) -> Span {
-  first_day = day_in("first", first)
-  Span { first: first_day, last: last_day_in(last, first_day) }
-}
 
 // Whose record a form changes. A person asks for a change to their own, and an officer makes one to
 // someone else's.
@@ -62,15 +35,15 @@ fn Target.outcome(self, change: Change) -> Outcome {
 }
 
 // `children` are the fields.
-pub view ChangeForm(title: Str, entry: Entry, target: Target, on.close, children: view()) {
-  live outcome = if entry is :ready(change) { some(target.outcome(change)) } else { none }
+pub view ChangeForm(title: Str, input: FormInput, target: Target, on.close, children: view()) {
+  live outcome = if input is :ready(change) { some(target.outcome(change)) } else { none }
   live is_request = target is :request(_)
 
   <FormDialog title={title} on.close={on.close()}>
     <form
       on.submit={
         // allow(unchecked-edit): `form` only gives the note, which starts blank.
-        await send(entry, target, form)
+        await send(input, target, form)
         on.close()
       }
     >
@@ -111,10 +84,10 @@ fn assumption(waiting: WaitingList) -> Text {
   }
 }
 
-fn send(entry: Entry, target: Target, note: requests.Note) {
-  change = match entry {
+fn send(input: FormInput, target: Target, note: requests.Note) {
+  change = match input {
     :ready(ready) => ready
-    :unfinished(field, problem) => fail calls.invalid(problem, field: field)
+    :unfinished(problem) => fail calls.invalid(problem.message, field: problem.field)
   }
 
   match target {

@@ -5,19 +5,20 @@ import ../../share/ledger { Ledger }
 import ../../share/waiting { WaitingList }
 import ../../src/locations
 import ../../src/records
-import ./absence_forms { LeaveForm, VisitForm }
 import ./amend_form { AmendForm, Amendment }
 import ./break_form { BreakForm }
 import ./change_form { Target }
 import ./getting_started { GettingStarted }
 import ./history_list { RecentDecisions }
 import ./layout { Shell }
+import ./leave_form { LeaveForm }
 import ./outlook { Outlook }
 import ./progress_card { ProgressCard }
 import ./record_tabs { RecordTabs }
 import ./stay_form { NewStayForm }
 import ./timeline { TimelineCard }
 import ./today
+import ./visit_form { VisitForm }
 import ./waiting_card { WaitingCard }
 
 type Form = new_stay | new_visit | new_leave | new_break | amend(Amendment)
