@@ -9,130 +9,152 @@ import ./colors { place_class }
 import ./today
 
 pub view RecordLists(ledger: Ledger, may_amend: Bool, on.amend: Amendment) {
-  live unearned = ledger.unearned_breaks()
-
   <div class="columns entries">
-    <section class="stays">
-      <h2>"Confirmed stays"</h2>
-      if ledger.record.stays.is_empty() { <p class="empty">"No stays are confirmed yet."</p> }
-      <ul class="list">
-        for stay in ledger.record.stays.reversed() key stay.first {
-          <StayRow stay={stay} ledger={ledger} may_amend={may_amend} on.amend={on.amend(value)}/>
-        }
-      </ul>
-    </section>
-    <section class="breaks">
-      <h2>"Approved breaks"</h2>
-      if ledger.record.breaks.is_empty() { <p class="empty">"No breaks are approved yet."</p> }
-      <ul class="list">
-        for span in ledger.record.breaks.reversed() key span.first {
-          <BreakRow
-            span={span}
-            is_earned={not @unearned.has(span)}
-            may_amend={may_amend}
-            on.amend={on.amend(value)}
-          />
-        }
-      </ul>
-    </section>
+    for list in [stay_list(ledger), break_list(ledger)] {
+      <ListSection list={list} may_amend={may_amend} on.amend={on.amend(value)}/>
+    }
   </div>
   <div class="columns entries absences">
-    <section class="visits">
-      <h2>"Confirmed visits"</h2>
-      if ledger.record.visits.is_empty() { <p class="empty">"No visits are confirmed yet."</p> }
-      <ul class="list">
-        for visit in ledger.record.visits.reversed() key visit.first {
-          <VisitRow visit={visit} ledger={ledger} may_amend={may_amend} on.amend={on.amend(value)}/>
-        }
-      </ul>
-    </section>
-    <section class="spells">
-      <h2>"Confirmed leave"</h2>
-      if ledger.record.leave.is_empty() { <p class="empty">"No leave is confirmed yet."</p> }
-      <ul class="list">
-        for spell in ledger.record.leave.reversed() key spell.first {
-          <LeaveRow spell={spell} may_amend={may_amend} on.amend={on.amend(value)}/>
-        }
-      </ul>
-    </section>
+    for list in [visit_list(ledger), leave_list(ledger)] {
+      <ListSection list={list} may_amend={may_amend} on.amend={on.amend(value)}/>
+    }
   </div>
 }
 
-view StayRow(stay: Stay, ledger: Ledger, may_amend: Bool, on.amend: Amendment) {
-  <li>
-    <span class="swatch {place_class(ledger, stay.location_id)}"></span>
-    <div><span>{ledger.place_of(stay)}</span><small>{stay.dates()}</small></div>
-    <When first={stay.first} end={stay.end()}/>
-    if may_amend {
-      <RowMenu about="the stay of {stay.dates()}">
-        <menus.MenuItem on.click={on.amend(:correct_stay(stay))}>
-          "Correct or end it"
-        </menus.MenuItem>
-        <menus.MenuItem on.click={on.amend(:undo(:remove_stay(stay)))}>"Remove it"</menus.MenuItem>
-      </RowMenu>
-    }
-  </li>
+// ## What each list says
+
+// The rows are oldest first, as in the record.
+data EntryList { key class: Literal, heading: Text, if_empty: Text, rows: List<Row> }
+
+// `end` is the day after the entry's last. `name` is what its menu's label calls it.
+data Row {
+  key first: Int,
+  end: Int,
+  color: Literal,
+  title: Text,
+  detail: Text,
+  name: Text,
+  amendments: List<Amendment>,
+  is_unearned: Bool = false,
 }
 
-view VisitRow(visit: Stay, ledger: Ledger, may_amend: Bool, on.amend: Amendment) {
-  <li>
-    <span class="swatch {place_class(ledger, visit.location_id)}"></span>
-    <div><span>{ledger.place_of(visit)}</span><small>{visit.dates()}</small></div>
-    <When first={visit.first} end={visit.end()}/>
-    if may_amend {
-      <RowMenu about="the visit of {visit.dates()}">
-        <menus.MenuItem on.click={on.amend(:correct_visit(visit))}>"Correct it"</menus.MenuItem>
-        <menus.MenuItem on.click={on.amend(:undo(:remove_visit(visit)))}>
-          "Remove it"
-        </menus.MenuItem>
-      </RowMenu>
-    }
-  </li>
-}
-
-view LeaveRow(spell: Span, may_amend: Bool, on.amend: Amendment) {
-  <li>
-    <span class="swatch on-leave"></span>
-    <div><span>{spell.dates()}</span><small>{days_text(spell.length())}</small></div>
-    <When first={spell.first} end={spell.last + 1}/>
-    if may_amend {
-      <RowMenu about="the leave of {spell.dates()}">
-        <menus.MenuItem on.click={on.amend(:correct_leave(spell))}>"Correct it"</menus.MenuItem>
-        <menus.MenuItem on.click={on.amend(:undo(:remove_leave(spell)))}>
-          "Remove it"
-        </menus.MenuItem>
-      </RowMenu>
-    }
-  </li>
-}
-
-view BreakRow(span: Span, is_earned: Bool, may_amend: Bool, on.amend: Amendment) {
-  <li>
-    <span class="swatch rest"></span>
-    <div><span>{span.dates()}</span><small>{days_text(span.length())}</small></div>
-    <span class="marks">
-      if not is_earned { <span class="badge warning">"Not fully earned"</span> }
-      <When first={span.first} end={span.last + 1}/>
-    </span>
-    if may_amend {
-      <RowMenu about="the break of {span.dates()}">
-        <menus.MenuItem on.click={on.amend(:undo(:cancel_break(span)))}>"Cancel it"</menus.MenuItem>
-      </RowMenu>
-    }
-  </li>
-}
-
-view When(first: Int, end: Int) {
-  if today.day < first {
-    <span class="badge">"Ahead"</span>
-  } else if today.day < end {
-    <span class="badge success">"Now"</span>
+fn stay_list(ledger: Ledger) -> EntryList {
+  EntryList {
+    class: "stays",
+    heading: "Confirmed stays",
+    if_empty: "No stays are confirmed yet.",
+    rows: ledger.record.stays.map(stay => place_row("stay", stay, ledger, [
+      :correct_stay(stay),
+      :undo(:remove_stay(stay)),
+    ])),
   }
 }
 
-view RowMenu(about: Str, children: view()) {
-  <menus.Menu aria-label="Change {about}" class="ghost icon small">
-    view label() { <Icon name={icons.ellipsis}/> }
-    children()
-  </menus.Menu>
+fn visit_list(ledger: Ledger) -> EntryList {
+  EntryList {
+    class: "visits",
+    heading: "Confirmed visits",
+    if_empty: "No visits are confirmed yet.",
+    rows: ledger.record.visits.map(visit => place_row("visit", visit, ledger, [
+      :correct_visit(visit),
+      :undo(:remove_visit(visit)),
+    ])),
+  }
+}
+
+fn leave_list(ledger: Ledger) -> EntryList {
+  EntryList {
+    class: "spells",
+    heading: "Confirmed leave",
+    if_empty: "No leave is confirmed yet.",
+    rows: ledger.record.leave.map(spell => days_row("leave", spell, "on-leave", [
+      :correct_leave(spell),
+      :undo(:remove_leave(spell)),
+    ])),
+  }
+}
+
+fn break_list(ledger: Ledger) -> EntryList {
+  unearned = ledger.unearned_breaks()
+  EntryList {
+    class: "breaks",
+    heading: "Approved breaks",
+    if_empty: "No breaks are approved yet.",
+    rows: ledger.record.breaks.map(span => Row {
+      ..days_row("break", span, "rest", [:undo(:cancel_break(span))]),
+      is_unearned: unearned.has(span),
+    }),
+  }
+}
+
+fn place_row(noun: Str, stay: Stay, ledger: Ledger, take amendments: List<Amendment>) -> Row {
+  dates = stay.dates()
+  Row {
+    first: stay.first,
+    end: stay.end(),
+    color: place_class(ledger, stay.location_id),
+    title: ledger.place_of(stay),
+    detail: dates,
+    name: "the {noun} of {dates}",
+    amendments,
+  }
+}
+
+fn days_row(noun: Str, span: Span, color: Literal, take amendments: List<Amendment>) -> Row {
+  dates = span.dates()
+  Row {
+    first: span.first,
+    end: span.last + 1,
+    color,
+    title: dates,
+    detail: days_text(span.length()),
+    name: "the {noun} of {dates}",
+    amendments,
+  }
+}
+
+fn label_of(amendment: Amendment) -> Str {
+  match amendment {
+    :correct_stay(_) => "Correct or end it"
+    :correct_visit(_) | :correct_leave(_) => "Correct it"
+    :undo(:cancel_break(_)) => "Cancel it"
+    :undo(_) => "Remove it"
+  }
+}
+
+// ## How they're drawn
+
+view ListSection(list: EntryList, may_amend: Bool, on.amend: Amendment) {
+  <section class={list.class}>
+    <h2>{list.heading}</h2>
+    if list.rows.is_empty() { <p class="empty">{list.if_empty}</p> }
+    <ul class="list">
+      for row in list.rows.reversed() {
+        <EntryRow row={row} may_amend={may_amend} on.amend={on.amend(value)}/>
+      }
+    </ul>
+  </section>
+}
+
+view EntryRow(row: Row, may_amend: Bool, on.amend: Amendment) {
+  <li>
+    <span class="swatch {row.color}"></span>
+    <div><span>{row.title}</span><small>{row.detail}</small></div>
+    <span class="marks">
+      if row.is_unearned { <span class="badge warning">"Not fully earned"</span> }
+      if today.day < row.first {
+        <span class="badge">"Ahead"</span>
+      } else if today.day < row.end {
+        <span class="badge success">"Now"</span>
+      }
+    </span>
+    if may_amend {
+      <menus.Menu aria-label="Change {row.name}" class="ghost icon small">
+        view label() { <Icon name={icons.ellipsis}/> }
+        for i, amendment in row.amendments key i {
+          <menus.MenuItem on.click={on.amend(amendment)}>{label_of(amendment)}</menus.MenuItem>
+        }
+      </menus.Menu>
+    }
+  </li>
 }
