@@ -14,14 +14,13 @@ pub view Comparison(ledger: Ledger, change: Change, children: view()) {
   live outcome = outcome_of(change, ledger)
 
   match @outcome {
-    :allowed(preview) => <SideBySide preview={preview}>children()</SideBySide>
+    :allowed(preview) => <SideBySide staying={ledger} preview={preview}>children()</SideBySide>
     :refused(why) => <p class="alert warning">{why}</p>
   }
 }
 
-view SideBySide(preview: Preview, children: view()) {
-  (staying, moving) = (preview.before, preview.after)
-
+// Each preview has a new copy of `staying`, and using that would draw its timeline again each time.
+view SideBySide(staying: Ledger, preview: Preview, children: view()) {
   <section id="comparison" tabindex="-1" class="card stack" aria-label="What the move would do">
     <div class="row"><h2>"What the move would do"</h2><div class="end">children()</div></div>
     for span in preview.effect.unearned key span.first {
@@ -35,7 +34,7 @@ view SideBySide(preview: Preview, children: view()) {
       </p>
     }
     <dl class="shifts">
-      for i, shift in shifts(staying, moving, today.day, ordinals.size) key i {
+      for i, shift in shifts(staying, preview.after, today.day, ordinals.size) key i {
         <div>
           <dt>{ordinals[i]}</dt>
           <dd class="when">{start_text(shift.moving)}</dd>
@@ -49,7 +48,9 @@ view SideBySide(preview: Preview, children: view()) {
       }
     </dl>
     <div class="staying"><h3>"If you stay"</h3><Timeline ledger={staying} days_back={40}/></div>
-    <div class="moving"><h3>"If you move"</h3><Timeline ledger={moving} days_back={40}/></div>
+    <div class="moving">
+      <h3>"If you move"</h3><Timeline ledger={preview.after} days_back={40}/>
+    </div>
     <Legend record={staying.record}/>
   </section>
 }
