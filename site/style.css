@@ -64,7 +64,6 @@
 .cards:empty { display: none }
 .entries { --column-width: 21rem }
 .entries .marks { display: grid; flex: none; justify-items: end; gap: 0.25rem }
-.entries .marks:empty { display: none }
 .absences { margin-top: 2rem }
 .change-icon { display: grid; flex: none; place-items: center; width: 2.25rem; height: 2.25rem; border-radius: 50%; background: var(--muted); color: var(--primary-text) }
 .list > li:has(> .change) { flex-wrap: wrap; justify-content: end }

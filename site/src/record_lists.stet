@@ -140,14 +140,7 @@ view EntryRow(row: Row, may_amend: Bool, on.amend: Amendment) {
   <li>
     <span class="swatch {row.color}"></span>
     <div><span>{row.title}</span><small>{row.detail}</small></div>
-    <span class="marks">
-      if row.is_unearned { <span class="badge warning">"Not fully earned"</span> }
-      if today.day < row.first {
-        <span class="badge">"Ahead"</span>
-      } else if today.day < row.end {
-        <span class="badge success">"Now"</span>
-      }
-    </span>
+    if row.is_unearned or today.day < row.end { <Marks row={row}/> }
     if may_amend {
       <menus.Menu aria-label="Change {row.name}" class="ghost icon small">
         view label() { <Icon name={icons.ellipsis}/> }
@@ -157,4 +150,15 @@ view EntryRow(row: Row, may_amend: Bool, on.amend: Amendment) {
       </menus.Menu>
     }
   </li>
+}
+
+view Marks(row: Row) {
+  <span class="marks">
+    if row.is_unearned { <span class="badge warning">"Not fully earned"</span> }
+    if today.day < row.first {
+      <span class="badge">"Ahead"</span>
+    } else if today.day < row.end {
+      <span class="badge success">"Now"</span>
+    }
+  </span>
 }
